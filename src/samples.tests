@@ -17,3 +17,28 @@ pub fn font_file(layout: Int, drawings: [(Char, Str)]) -> Text {
 pub fn font_of(layout: Int, drawings: [(Char, Str)]) -> Font {
   font.parse(font_file(layout, drawings)) catch _ { panic("a sample font is well formed") }
 }
+
+pub const outline_file: [u8] = embed "../examples/outline.flf"
+
+pub fn outline() -> Font {
+  font.parse(outline_file) catch _ { panic("the example is well formed") }
+}
+
+// A few letters in the shapes of FIGlet's usual font, whose banners are well known.
+pub fn classic_file() -> Text {
+  font_file(143, [
+    (' ', ` $@ $@ $@ $@ $@ $`),
+    ('H', `  _   _ @ | | | |@ | |_| |@ |  _  |@ |_| |_|@        `),
+    ('W', ` __        __@ \ \      / /@  \ \ /\ / / @   \ V  V /  @    \_/\_/   @             `),
+    ('d', "      _ @   __| |@  / _` |@ | (_| |@  \\__,_|@        "),
+    ('e', `       @   ___ @  / _ \@ |  __/@  \___|@       `),
+    ('l', `  _ @ | |@ | |@ | |@ |_|@    `),
+    ('o', `        @   ___  @  / _ \ @ | (_) |@  \___/ @        `),
+    ('r', `       @  _ __ @ | '__|@ | |   @ |_|   @       `),
+    ('y', `        @  _   _ @ | | | |@ | |_| |@  \__, |@  |___/ `),
+  ])
+}
+
+pub fn classic() -> Font {
+  font.parse(classic_file()) catch _ { panic("it's well formed") }
+}

@@ -1,0 +1,45 @@
+// A block of strokes, apart from where it stands on its lines.
+
+// No row ends in a space, and there's no blank column on the left, so two pictures are equal just
+// when their strokes are.
+pub type Picture { pub readonly rows: List<List<Char>> }
+
+// Makes a picture of the strokes in these rows.
+pub fn Picture.new(rows: [List<Char>]) -> Picture {
+  left = indent(rows)
+  Picture { rows: rows.map(row => cropped(row, left)) }
+}
+
+fn cropped(row: [Char], left: Size) -> List<Char> {
+  end = stroke_end(row)
+  if end <= left { [] } else { copy row[left..end] }
+}
+
+// Returns how many columns come before the first stroke in any row, or 0 if there's none.
+pub fn indent(rows: [List<Char>]) -> Size {
+  rows.filter_map(row => row.find_where(cell => cell != ' ')).min() else 0
+}
+
+// Returns the column after a row's last stroke.
+pub fn stroke_end(row: [Char]) -> Size {
+  if row.find_last_where(cell => cell != ' ') is some(last) { last + 1 } else { 0 }
+}
+
+// A row is blank beyond its ends.
+pub fn cell_at(row: [Char], column: Int) -> Char {
+  if 0 <= column < row.size { row[column] } else { ' ' }
+}
+
+pub fn text_of(cells: [Char]) -> Text {
+  var text = ""
+  for cell in cells { text.push_char(cell) }
+  text
+}
+
+pub fn Picture.width(self) -> Size { @rows.map(row => row.size).max() else 0 }
+
+pub fn Picture.stroke_count(self) -> Int { @rows.sum(row => row.count(cell => cell != ' ')) }
+
+pub fn Picture.text(self) -> Text { @rows.map(row => text_of(row) + "\n").join("") }
+
+expect Picture(["   a b ".char_list(), [' '], "  c".char_list()]).text() == " a b\n\nc\n"

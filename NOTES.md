@@ -4,9 +4,8 @@
 - **Which fonts?** The spec doesn't name a format. The program takes FIGlet fonts (.flf), which carry
   their own rules for merging strokes, and draws as FIGlet does.
 - **Is a font that has only capitals ambiguous everywhere?** Taken strictly it is, and nothing in it
-  could be replaced. So a small letter that's drawn just like its capital is read as the capital, and
-  a no-break space that's drawn like a space as a space. Any other look-alikes, such as O and 0, are
-  ambiguous.
+  could be replaced. So a small letter that's drawn just like its capital is read as the capital.
+  Any other look-alikes, such as O and 0, are ambiguous.
 - **How wide is the screen?** A file doesn't say. It's 80 columns, or as wide as the old banner's
   longest line if that's more, unless `--width` gives it.
 

@@ -118,11 +118,13 @@ fn glyph_lines(lines: [Text], at: Int, height: Size) -> [Text] {
   lines[at..at + height]
 }
 
-// A later drawing of a letter replaces an earlier one, and an empty one means that there's none.
+// A later drawing of a letter replaces an earlier one. Fonts fill in for the letters that they lack
+// with blanks, so only the space is kept without a stroke.
 fn Font.define(edit self, letter: Char, lines: [Text], blank_sign: Char) {
   rows = lines.map(line => cells_of(line, blank_sign))
   width = rows.map(row => row.size).max() else 0
-  if width == 0 {
+  has_stroke = rows.any(row => row.any(cell => is_visible(cell)))
+  if width == 0 or (letter != ' ' and not has_stroke) {
     _ = @glyphs.swap_remove(letter)
   } else {
     @glyphs[letter] = Glyph { letter, width, rows: rows.map(cells => Row(cells, width)) }
@@ -144,15 +146,11 @@ fn Row.new(take cells: List<Char>, width: Size) -> Row {
   Row { cells, lead, end }
 }
 
-pub fn Glyph.is_blank(self) -> Bool {
-  @rows.all(row => not row.cells.any(cell => is_visible(cell)))
-}
-
 // Returns the letter that `letter` is read as. That's itself, unless it's a small letter that's
-// drawn just like its capital, or a no-break space that's drawn like a space.
+// drawn just like its capital.
 pub fn Font.read_as(self, letter: Char) -> Char {
-  twin = if letter == '\u{a0}' { ' ' } else { unicode.upper_char(letter) }
+  capital = unicode.upper_char(letter)
   glyph = @glyphs.get(letter) else return letter
-  twin_glyph = @glyphs.get(twin) else return letter
-  if glyph.rows == twin_glyph.rows { twin } else { letter }
+  capital_glyph = @glyphs.get(capital) else return letter
+  if glyph.rows == capital_glyph.rows { capital } else { letter }
 }

@@ -6,7 +6,7 @@ fn drawing(parsed: Font, letter: Char) -> List<Text>? {
 }
 
 test "letters lose their end marks, and short rows are filled out" {
-  parsed = font_of(0, [('A', " /$ @/_")])
+  parsed = font_of(0, [('A', " /$ @/_"), ('B', "$ @$ ")])
   expect parsed.height == 2
   expect drawing(parsed, 'A') == [" /$ ", "/_  "]
   expect parsed.glyphs.get('A')?.rows.map(row => (row.lead, row.end)) == [(1, 3), (0, 2)]

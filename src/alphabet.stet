@@ -1,0 +1,37 @@
+// What the searches need to know about a font, worked out once.
+import ./font { Font, Glyph }
+import ./merging { is_visible }
+
+pub type Alphabet {
+  pub readonly font: Font,
+  pub readonly glyphs: List<Glyph>,  // the letters that a reading may have
+  pub readonly max_width: Size,
+  pub readonly max_lead: Size,  // the most blank columns that any of them begins with
+  strokes: Set<Char>,
+}
+
+pub fn Alphabet.new(take font: Font) -> Alphabet {
+  glyphs = font.glyphs.values().filter(glyph => font.read_as(glyph.letter) == glyph.letter)
+  var own = Set<Char>()
+  for glyph in glyphs {
+    for row in glyph.rows { own.extend(row.cells.filter(cell => is_visible(cell))) }
+  }
+
+  var strokes = copy own
+  for left in own {
+    for right in own {
+      if font.layout.merge(left, right) is some(merged) { strokes.add(merged) }
+    }
+  }
+
+  max_width = glyphs.map(glyph => glyph.width).max() else 0
+  max_lead = glyphs.filter_map(glyph => lead_of(glyph)).max() else 0
+  Alphabet { font, glyphs, max_width, max_lead, strokes }
+}
+
+fn lead_of(glyph: Glyph) -> Size? {
+  glyph.rows.filter_map(row => row.cells.find_where(cell => is_visible(cell))).min()
+}
+
+// Whether a banner in this font can have this character in it.
+pub fn Alphabet.may_draw(self, cell: Char) -> Bool { cell == ' ' or @strokes.has(cell) }

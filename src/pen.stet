@@ -1,0 +1,103 @@
+// Traces letters over a picture, counting the cells where they differ from it.
+//
+// A new letter can only merge with the last stroke of each row, and never lands to the left of it.
+// So all that's before those strokes is settled, and they're all that a pen has to remember. Two
+// wordings that leave the same pen go on alike, which is what keeps a search small.
+import ./font { Glyph, Row }
+import ./merging { Layout, is_visible }
+import ./picture { Picture, cell_at }
+
+// The last stroke or hard blank of a row, and the column after it. Until there's one, it's a space.
+data Tip { cell: Char, end: Int }
+
+// `length` is the column after the last letter. Columns are the picture's.
+pub type Pen { pub readonly length: Int, tips: List<Tip>, may_merge: Bool }
+
+pub fn Pen.new(column: Int, height: Size) -> Pen {
+  Pen {
+    length: column,
+    tips: List.filled(height, Tip { cell: ' ', end: column }),
+    may_merge: false,
+  }
+}
+
+// Adds a letter, and returns the new pen and how many of the cells that it settles are wrong.
+// Returns none if that's more than `max_misses`.
+pub fn Pen.trace(
+  self,
+  glyph: Glyph,
+  layout: Layout,
+  target: Picture,
+  max_misses: Int,
+) -> (Pen, Int)? {
+  start = @length - @overlap(glyph, layout)
+  var misses = 0
+  for at, row in glyph.rows {
+    if row.end == 0 { continue }
+    wanted = target.rows[at]
+    if start + row.lead >= @tips[at].end { misses += @tips[at].misses_to(start + row.lead, wanted) }
+    for offset in row.lead..row.end - 1 {
+      misses += miss(@tips[at].cover(row, offset, start, layout), wanted, start + offset)
+      if misses > max_misses { return none }
+    }
+  }
+
+  if misses > max_misses { return none }
+  var tips = copy @tips
+  for at, row in glyph.rows {
+    if row.end == 0 { continue }
+    tips[at] = Tip { cell: @tips[at].cover(row, row.end - 1, start, layout), end: start + row.end }
+  }
+
+  (Pen { length: start + glyph.width, tips, may_merge: glyph.width > 1 }, misses)
+}
+
+fn Pen.overlap(self, glyph: Glyph, layout: Layout) -> Int {
+  if layout is :apart { return 0 }
+  var overlap: Int = glyph.width
+  for at, row in glyph.rows {
+    tip = @tips[at]
+    room = @length - tip.end + row.lead
+    if room >= overlap { continue }
+    merges = @may_merge
+      and glyph.width > 1
+      and tip.cell != ' '
+      and layout.merge(tip.cell, row.cells[row.lead]) is not none
+    overlap = if merges { room + 1 } else { room }
+  }
+
+  overlap
+}
+
+// Returns how many unsettled cells before `column` are wrong as they stand.
+pub fn Pen.misses_before(self, column: Int, target: Picture) -> Int {
+  var misses = 0
+  for at, tip in @tips {
+    if tip.end <= column { misses += tip.misses_to(column, target.rows[at]) }
+  }
+
+  misses
+}
+
+// Returns how many more cells are wrong if the wording ends here.
+pub fn Pen.misses_at_end(self, target: Picture) -> Int {
+  @misses_before(max(@length, target.width()), target)
+}
+
+// Counts the misses at this tip, and in the blanks from there up to `column`.
+fn Tip.misses_to(self, column: Int, wanted: [Char]) -> Int {
+  var misses = if @cell == ' ' { 0 } else { miss(@cell, wanted, @end - 1) }
+  for blank in @end..column { misses += miss(' ', wanted, blank) }
+  misses
+}
+
+// Returns what a cell of the row becomes, when the row is put down at the column `start`.
+fn Tip.cover(self, row: Row, offset: Int, start: Int, layout: Layout) -> Char {
+  if start + offset >= @end { return row.cells[offset] }
+  layout.merge(@cell, row.cells[offset]) else panic("only strokes that merge are overlapped")
+}
+
+fn miss(cell: Char, wanted: [Char], column: Int) -> Int {
+  shown = if is_visible(cell) { cell } else { ' ' }
+  if shown == cell_at(wanted, column) { 0 } else { 1 }
+}

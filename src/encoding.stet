@@ -17,3 +17,10 @@ pub fn Encoding.decode(self, line: [u8]) -> Text {
     }
   }
 }
+
+pub fn Encoding.size_of(self, sign: Char) -> Int {
+  match self {
+    :utf8 => sign.utf8_size()
+    :latin1 => 1
+  }
+}

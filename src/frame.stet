@@ -1,0 +1,104 @@
+// Tells a banner's marks from its strokes. No list of comment marks is needed: they're whatever
+// every line begins and ends with. That can take in some strokes too, so there may be several
+// frames to try.
+import unicode
+import ./alphabet { Alphabet }
+import ./picture { cell_at }
+import ./script { Line }
+
+// How many columns at each end of every line are marks. The left ones include their indentation.
+pub data Frame { left: Size, right: Size }
+
+// How many ways to cut each end are tried, beyond the marks that can't be strokes.
+const max_cuts = 4
+
+// Returns a line with its marks blanked out, so that its strokes keep their columns.
+pub fn Frame.body(self, line: Line) -> List<Char> {
+  List.filled(@left, ' ') + line.signs[@left..line.signs.size - @right]
+}
+
+pub fn Frame.right_mark(self, line: Line) -> [Char] { line.signs[line.signs.size - @right..] }
+
+// Whether `line` has the marks that `model` has, and nothing between them.
+pub fn Frame.is_empty_row(self, line: Line, model: Line) -> Bool {
+  line.signs.size >= @left + @right
+    and line.signs[..@left] == model.signs[..@left]
+    and @right_mark(line) == @right_mark(model)
+    and @body(line).all(sign => sign == ' ')
+}
+
+// Whether a blank column parts the strokes from each mark that `other` doesn't have.
+pub fn Frame.stands_clear_of(self, other: Frame, band: [Line]) -> Bool {
+  band.all(line => {
+    (@left == other.left or cell_at(line.signs, @left) == ' ')
+      and (@right == other.right or cell_at(line.signs, line.signs.size - @right - 1) == ' ')
+  })
+}
+
+// Returns the frame that takes in all that these lines share at their ends.
+pub fn widest(band: [Line]) -> Frame {
+  require band.size > 0
+
+  model = band[band.size - 1].signs
+  shortest = band.map(line => line.signs.size).min() else panic("the band has a line")
+  var left: Size = 0, right: Size = 0
+  while left < shortest and shares_column(band, left) { left += 1 }
+  while left + right < shortest
+      and band.all(
+        line => line.signs[line.signs.size - right - 1] == model[model.size - right - 1]
+      ) {
+    right += 1
+  }
+
+  Frame { left, right }
+}
+
+fn shares_column(band: [Line], column: Size) -> Bool {
+  sign = band[band.size - 1].signs[column]
+
+  // In C, a comment's first line has "/*" where the others have " *".
+  opens_comment = sign == ' ' and band[0].signs[column..].first_items(2) == ['/', '*']
+  (opens_comment or band[0].signs[column] == sign)
+    and band[1..].all(line => line.signs[column] == sign)
+}
+
+// Returns the frames that these lines might have, the narrowest first.
+pub fn candidates(band: [Line], alphabet: Alphabet) -> List<Frame> {
+  shared = widest(band)
+  model = band[band.size - 1]
+  lefts = cuts(model.signs[..shared.left], alphabet)
+  rights = cuts(shared.right_mark(model).reversed(), alphabet)
+  is_aligned = band.all(line => line.signs.size == model.signs.size)
+
+  var frames = List<Frame>()
+  for left in lefts {
+    for right in rights {
+      frame = Frame { left, right }
+
+      // A mark on the right closes one on the left, and is either a border or a quote.
+      closes = left > 0 and (is_aligned or frame.right_mark(model).any(sign => is_quote(sign)))
+      if right == 0 or closes { frames.push(frame) }
+    }
+  }
+
+  frames.sorted_by(frame => frame.left + frame.right)
+}
+
+pub fn is_quote(sign: Char) -> Bool { sign is '"' | '\'' }
+
+// Returns the sizes that a mark might have, given the shared signs from the line's edge inward.
+fn cuts(shared: [Char], alphabet: Alphabet) -> List<Size> {
+  var sizes: List<Size> = [0]
+  for at, sign in shared {
+    if not alphabet.may_draw(sign) { sizes.clear() }
+    if sign != ' ' and not continues(sign, cell_at(shared, at + 1)) { sizes.push(at + 1) }
+  }
+
+  sizes.truncate(max_cuts)
+  sizes
+}
+
+// A mark doesn't end inside a word, or inside a run such as "###".
+fn continues(sign: Char, next: Char) -> Bool {
+  sign == next or (unicode.is_letter(sign) and unicode.is_letter(next))
+}

@@ -1,0 +1,18 @@
+import ./picture { text_of }
+
+fn shown(contents: [u8]) -> List<Text> { Script(contents).lines.map(line => text_of(line.signs)) }
+
+test "line endings, trailing blanks and a byte-order mark don't show" {
+  expect shown("\u{feff}a \r\n\nb") == ["a", "", "b"]
+  expect shown("") == []
+}
+
+test "a tab reaches the next stop" {
+  script = Script("\né\tx")
+  expect text_of(script.lines[1].signs) == "é       x"
+  expect script.cells(script.lines[1]).map(cell => cell.at) == [1, 3, 3, 3, 3, 3, 3, 3, 4]
+}
+
+test "each line has its own encoding" { expect shown(concat(["é\n", [0xE9]])) == ["é", "é"] }
+
+test "the text ends at a zero byte" { expect shown("a\nb\u{0}c\nd") == ["a", "b"] }

@@ -12,10 +12,10 @@ pub data Frame { left: Size, right: Size }
 // How many ways to cut each end are tried, beyond the marks that can't be strokes.
 const max_cuts = 4
 
+pub fn Frame.between(self, line: Line) -> [Char] { line.signs[@left..line.signs.size - @right] }
+
 // Returns a line with its marks blanked out, so that its strokes keep their columns.
-pub fn Frame.body(self, line: Line) -> List<Char> {
-  List.filled(@left, ' ') + line.signs[@left..line.signs.size - @right]
-}
+pub fn Frame.body(self, line: Line) -> List<Char> { List.filled(@left, ' ') + @between(line) }
 
 pub fn Frame.right_mark(self, line: Line) -> [Char] { line.signs[line.signs.size - @right..] }
 
@@ -24,7 +24,7 @@ pub fn Frame.is_empty_row(self, line: Line, model: Line) -> Bool {
   line.signs.size >= @left + @right
     and line.signs[..@left] == model.signs[..@left]
     and @right_mark(line) == @right_mark(model)
-    and @body(line).all(sign => sign == ' ')
+    and @between(line).all(sign => sign == ' ')
 }
 
 // Whether a blank column parts the strokes from each mark that `other` doesn't have.

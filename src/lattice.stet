@@ -31,7 +31,7 @@ pub fn search(alphabet: Alphabet, target: Picture) -> Lattice? {
       (next, _) = here.trace(glyph, alphabet.font.layout, target, max_misses: 0) else continue
       if next.length > horizon or (is_space and next == here) { continue }
 
-      if not is_space and next.misses_at_end(target) == 0 {
+      if not is_space and next.completes(target) {
         steps[node].push(Step { letter: glyph.letter, to: finish })
       }
 

@@ -84,10 +84,19 @@ pub fn Pen.misses_at_end(self, target: Picture) -> Int {
   @misses_before(max(@length, target.width()), target)
 }
 
+// Whether nothing more is wrong if the wording ends here. It doesn't scan the rest of the picture.
+pub fn Pen.completes(self, target: Picture) -> Bool {
+  for at, tip in @tips {
+    if tip.end < target.rows[at].size and not target.rows[at].is_empty() { return false }
+  }
+
+  @misses_at_end(target) == 0
+}
+
 // Counts the misses at this tip, and in the blanks from there up to `column`.
 fn Tip.misses_to(self, column: Int, wanted: [Char]) -> Int {
   var misses = if @cell == ' ' { 0 } else { miss(@cell, wanted, @end - 1) }
-  for blank in @end..column { misses += miss(' ', wanted, blank) }
+  for blank in @end..min(column, wanted.size) { misses += miss(' ', wanted, blank) }
   misses
 }
 

@@ -1,4 +1,5 @@
-// Fonts for the tests.
+// Fonts and banners for the tests.
+import ./drawing { draw }
 import ./font { Font }
 
 // Returns a font file with these drawings, whose rows are separated by "@". It has no other
@@ -41,4 +42,28 @@ pub fn classic_file() -> Text {
 
 pub fn classic() -> Font {
   font.parse(classic_file()) catch _ { panic("it's well formed") }
+}
+
+// A font whose strokes are also a comment mark, and whose I is just a column of them.
+pub fn hashes() -> Font {
+  font_of(0, [
+    (' ', "$$@$$@$$@$$"),
+    ('I', "# @# @# @  "),
+    ('C', "### @#   @### @    "),
+    ('H', "# # @### @# # @    "),
+    ('T', "### @ #  @ #  @    "),
+    ('O', "### @# # @### @    "),
+    ('Q', "### @# # @### @  # "),
+  ])
+}
+
+// Returns a banner's rows, which are all as wide as the widest.
+pub fn rows_of(lettering: Font, wording: Str) -> List<Text> {
+  banner = draw(lettering, wording) catch _ { panic("the font has these letters") }
+  banner.text().lines().map(row => row.pad_end(banner.width()))
+}
+
+// Returns a line for each row, between these marks.
+pub fn framed(left: Str, rows: [Text], right: Str = "") -> Text {
+  rows.map(row => "{left}{row}{right}".trim_end() + "\n").join("")
 }

@@ -1,0 +1,49 @@
+// A banner, and the verdict on how it reads.
+import unicode
+import ./drawing
+import ./font { Font }
+import ./lattice { Lattice }
+import ./picture { Picture }
+import ./place { Place }
+
+// How many of an ambiguous banner's wordings are shown.
+const max_wordings = 4
+
+// One way to take a banner's lines, and all the wordings that draw it when it's taken that way.
+pub data View { place: Place, lattice: Lattice }
+
+pub type Reading = exact(wording: Text) | ambiguous(wordings: List<Text>, has_more: Bool)
+
+// `place` is the likeliest of the views' places.
+pub type Banner { pub readonly place: Place, pub readonly reading: Reading, views: List<View> }
+
+// Returns none if the strokes read only as punctuation, as boxes and rules do.
+pub fn judge(font: Font, take views: List<View>) -> Banner? {
+  claim if result is some(banner) and banner.reading is :exact(wording) {
+    draws(font, wording, banner.place.picture)
+  }
+
+  wordings = views.flat_map(view => view.lattice.wordings(max_wordings + 1))
+  if not wordings.any(wording => wording.chars.any(letter => is_word_letter(letter))) {
+    return none
+  }
+
+  place = copy views[0].place
+  if wordings is [wording] {
+    if not draws(font, wording, place.picture) { panic("the search and the drawing disagree") }
+    return Banner { place, reading: :exact(wording), views }
+  }
+
+  has_more = wordings.size > max_wordings
+  Banner { place, reading: :ambiguous(copy wordings.first_items(max_wordings), has_more), views }
+}
+
+// Whether drawing the wording gives just these strokes.
+pub fn draws(font: Font, wording: Str, strokes: Picture) -> Bool {
+  drawn = drawing.draw(font, wording) catch _ { return false }
+  drawn.rows == strokes.rows
+}
+
+pub fn is_word_letter(letter: Char) -> Bool {
+  unicode.is_letter(letter) or unicode.is_digit(letter)
+}

@@ -1,0 +1,79 @@
+import ./font { Font }
+import ./samples { classic, framed, hashes, outline, rows_of }
+import ./script { Script }
+
+// Describes each banner by the line and column of its strokes, counted from 0, and its wordings.
+fn found_in(lettering: Font, text: Str) -> List<Text> {
+  lines = Script(text).lines
+  find(lines, Alphabet(lettering)).map(found => {
+    wordings = match found.reading {
+      :exact(wording) => copy wording
+      :ambiguous(several, _) => several.join(" or ")
+    }
+
+    "{found.place.first_line()}:{found.place.column(lines)} {wordings}"
+  })
+}
+
+test "finds a banner between any marks" {
+  (left, right) = each(
+    ("", ""),
+    ("#", ""),
+    ("  // ", ""),
+    ("REM ", ""),
+    (";; ", " ;;"),
+    ("|  ", "  |"),
+    ("/* ", " */"),
+    ("puts(\"", "\");"),
+  )
+  text = "start\n" + framed(left, rows_of(classic(), "Hello World"), right) + "end\n"
+  expect found_in(classic(), text) == ["1:{left.size} Hello World"]
+}
+
+test "finds a banner whose blank rows were deleted" {
+  rows = rows_of(classic(), "ore")[1..5]
+  expect found_in(classic(), "#####\n" + framed("# ", rows) + "#####") == ["1:2 ore"]
+}
+
+test "finds banners that are stacked, in order" {
+  text = framed("# ", rows_of(classic(), "ore")[1..5] + rows_of(classic(), "Holy"))
+  expect found_in(classic(), text + text) == ["0:2 ore", "4:2 Holy", "10:2 ore", "14:2 Holy"]
+}
+
+test "a banner's upper rows aren't read without its last" {
+  expect found_in(hashes(), "\n" + framed("", rows_of(hashes(), "TQT"))) == ["1:0 TQT"]
+}
+
+test "look-alikes are ambiguous" {
+  expect found_in(outline(), framed("# ", rows_of(outline(), "X10"))) == ["0:2 X10 or X1O"]
+}
+
+test "a comment mark isn't mistaken for strokes of the same character" {
+  rows = rows_of(hashes(), "HOT")
+  expect found_in(hashes(), framed("# ", rows)) == ["0:2 HOT"]
+  expect found_in(hashes(), framed("# ", rows, "   #")) == ["0:2 HOT"]
+  expect found_in(hashes(), framed("", rows)) == ["0:0 HOT"]
+}
+
+test "a column that could be a mark or a letter is ambiguous" {
+  expect found_in(hashes(), framed("# ", rows_of(hashes(), "HOT")[..3])) == ["0:0 IHOT or HOT"]
+}
+
+test "code, boxes and rules aren't banners" {
+  text = "#####\n#\n#\n#\n# ---\n# ___\n+--+\n|  |\n+--+\n\nif x; then\n  y\nfi\n"
+  lettering = match each(0..3) {
+    0 => classic()
+    1 => outline()
+    else => hashes()
+  }
+
+  expect found_in(lettering, text) == []
+}
+
+test "reads back whatever is drawn" (picks: List<u8>, indent: u8) {
+  letters = "ABCDEFGHIJKLMNPQRSTUVWXYZ123456789 -+/:".char_list()
+  wording = "M" + picks.map(pick => "{letters[Int(pick) % letters.size]}").join("") + "2"
+  left = "#" + " ".repeat(Int(indent))
+  expect found_in(outline(), framed(left, rows_of(outline(), wording)))
+    == ["0:{left.size} {wording}"]
+}

@@ -1,0 +1,59 @@
+// Where a banner stands in a script.
+import ./frame { Frame }
+import ./picture { Picture, indent }
+import ./script { Line }
+
+// The lines `top..bottom` show the font's rows from `first_row` on. The other rows are blank, since
+// people often delete those. `picture` has them all.
+pub data Place { top: Int, bottom: Int, first_row: Int, frame: Frame, picture: Picture }
+
+// Returns a place for each way that the strokes in the lines `top..bottom` fit the font's rows. It
+// has only the lines from the first stroke to the last.
+pub fn candidates(lines: [Line], top: Int, bottom: Int, frame: Frame, height: Size) -> List<Place> {
+  bodies = lines[top..bottom].map(line => frame.body(line))
+  first = bodies.find_where(body => has_stroke(body)) else return []
+  last = bodies.find_last_where(body => has_stroke(body)) else return []
+  rows = bodies[first..last + 1]
+
+  // A single row, such as a line of dashes, would read as something in too many fonts.
+  if rows.size < 2 { return [] }
+  List.filled_by(height - rows.size + 1, first_row => {
+    var padded = List.filled(first_row, List<Char>()) + rows
+    padded.grow_to(height, [])
+    Place { top: top + first, bottom: top + last + 1, first_row, frame, picture: Picture(padded) }
+  })
+}
+
+fn has_stroke(body: [Char]) -> Bool { body.any(sign => sign != ' ') }
+
+pub fn Place.size(self) -> Int { @bottom - @top }
+
+// Takes in the empty lines above and below that stand for the font's blank rows.
+pub fn Place.grow(edit self, lines: [Line], is_taken: [Bool]) {
+  model = lines[@bottom - 1]
+  while @first_row > 0
+      and @top > 0
+      and not is_taken[@top - 1]
+      and @frame.is_empty_row(lines[@top - 1], model) {
+    @top -= 1
+    @first_row -= 1
+  }
+
+  while @first_row + @size() < @picture.rows.size
+      and @bottom < lines.size
+      and not is_taken[@bottom]
+      and @frame.is_empty_row(lines[@bottom], model) {
+    @bottom += 1
+  }
+}
+
+// Returns the column of the leftmost stroke.
+pub fn Place.column(self, lines: [Line]) -> Size {
+  indent(lines[@top..@bottom].map(line => @frame.body(line)))
+}
+
+// Returns the first line that has a stroke.
+pub fn Place.first_line(self) -> Int {
+  row = @picture.rows.find_where(row => not row.is_empty()) else panic("a banner has strokes")
+  @top + row - @first_row
+}

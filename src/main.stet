@@ -2,9 +2,14 @@
 import cli
 import io
 import system
+import ./alphabet { Alphabet }
 import ./drawing
+import ./files
+import ./finder
 import ./font { Font }
 import ./merging { Layout, Rule }
+import ./report
+import ./script { Script }
 
 // Reads banners of large letters back into words, and draws them again with new words.
 data Options {
@@ -14,7 +19,10 @@ data Options {
 }
 
 type Command =
+  | list(paths: Paths)   // list the banners in files and folders
   | draw(wording: Text)  // print a wording as a banner
+
+type Paths = List<cli.File> where it.size > 0
 
 Options is cli.Cli {
   font as "-f --font FONT", merge as "--merge RULES", command as "COMMAND"
@@ -23,22 +31,76 @@ Options is cli.Cli {
 // Stops the whole run, with a message for the user.
 type Trouble { message: Text }
 
-const trouble_code: u8 = 2
+// How a file or a whole run went. A later case outweighs an earlier one.
+table Outcome   | code: u8 {
+  nothing_found | 1
+  done          | 0
+  trouble       | 2
+}
+
+fn Outcome.add(edit self, other: Outcome) {
+  if Int(other) > Int(self) { self = other }
+}
 
 fn main() -> u8 {
   options = cli.read<Options>("unbanner") catch e { return cli.report(e) }
-  run(options) catch trouble { return complain(trouble_code, trouble.message) }
+  outcome = run(options) catch e { complain(e.message) }
+  outcome.code
 }
 
-fn run(options: Options) -> u8 {
+fn run(options: Options) -> Outcome {
   lettering = load_font(options)
   match options.command {
+    :list(paths) => {
+      alphabet = reading_alphabet(lettering)
+      for_each_file(paths, path => list(path, alphabet))
+    }
     :draw(wording) => {
       banner = drawing.draw(lettering, wording) catch e { fail missing_letter(e.letter) }
       for line in banner.text().lines() { Console.print(line) }
-      0
+      :done
     }
   }
+}
+
+fn list(path: Path, alphabet: Alphabet) -> Outcome {
+  text = files.read_text_part(path)
+  script = Script(text)
+  banners = finder.find(script.lines, alphabet)
+  for found in banners {
+    Console.print(
+      report.line_about(path.display(), script.lines, found, report.describe(found.reading))
+    )
+  }
+
+  if banners.is_empty() { :nothing_found } else { :done }
+}
+
+// A file that fails is reported, and the others still get their turn.
+fn for_each_file(paths: Paths, visit: fn(Path) -> Outcome fails io.Error | files.Utf16) -> Outcome {
+  var outcome = Outcome.nothing_found
+  for named in paths {
+    (found, failures) = files.below(named.path())
+    for failure in failures { outcome.add(complain(failure.unquoted())) }
+    for path in found {
+      outcome.add(visit(path) catch e {
+        match e {
+          io.Error(failure) => complain(failure.unquoted())
+          files.Utf16(_) => complain("{path.display()}: UTF-16 isn't supported")
+        }
+      })
+    }
+  }
+
+  outcome
+}
+
+fn reading_alphabet(take lettering: Font) -> Alphabet {
+  if lettering.height < 2 {
+    fail Trouble { message: "a font that's one line high has no banners" }
+  }
+
+  Alphabet(lettering)
 }
 
 fn load_font(options: Options) -> Font {
@@ -70,7 +132,7 @@ fn parse_layout(text: Str) -> Layout? {
 
 fn missing_letter(letter: Char) -> Trouble { Trouble { message: "the font has no \"{letter}\"" } }
 
-// Prints a message on standard error, and returns the exit code.
-fn complain(code: u8, message: Str) -> u8 {
-  io.report(code, "unbanner: {system.unquoted_line(message)}")
+fn complain(message: Str) -> Outcome {
+  _ = io.report(Outcome.trouble.code, "unbanner: {system.unquoted_line(message)}")
+  :trouble
 }

@@ -1,6 +1,6 @@
 // These tests run the real main on a simulated machine.
-import server/scenarios { CommandResult, run_command }
-import ./samples { classic_file, outline_file }
+import server/scenarios { CommandResult, run_command, write_file }
+import ./samples { classic_file, font_file, framed, outline, outline_file, rows_of }
 
 fn with_tool(scene: fn()) {
   classic = classic_file()
@@ -25,10 +25,49 @@ test "draw follows the font's rules, or those that are given" with scenarios {
 test "a bad font, rule or letter is reported" with scenarios {
   with_tool(() => {
     expect run_command("draw -f x.flf A") == trouble("x.flf: no such file or folder")
-    scenarios.write_file("x.flf", "flf2a$ 6")
+    write_file("x.flf", "flf2a$ 6")
     expect run_command("draw -f x.flf A") == trouble("x.flf:1: the font's header is damaged")
     expect run_command("draw -f outline.flf A --merge equal,odd")
       == trouble("--merge: unknown rule in \"equal,odd\"")
     expect run_command("draw -f outline.flf A=") == trouble("the font has no \"=\"")
+  })
+}
+
+fn commented(wording: Str) -> Text { framed("# ", rows_of(outline(), wording)) }
+
+test "list gives each banner's place and wording" with scenarios {
+  with_tool(() => {
+    write_file("etc/boot", "x\n" + commented("ATLAS 12") + commented("X10"))
+    write_file("etc/rc/old", commented("ZOO 0"))
+    write_file("etc/.git/copy", commented("ATLAS"))
+    write_file("etc/plain", "no banner\n")
+    result = run_command("list -f outline.flf etc")
+    expect result.exit_code == 0
+    expect result.stdout.lines() == [
+      `etc/boot:2:3: exact "ATLAS 12"`,
+      `etc/boot:9:3: ambiguous "X10" or "X1O"`,
+      `etc/rc/old:1:3: ambiguous "Z00 0" or "ZO0 0" or "Z0O 0" or "Z00 O"`,
+    ]
+    expect run_command("list -f outline.flf etc/plain") == CommandResult { exit_code: 1 }
+  })
+}
+
+test "a file that can't be read doesn't stop the others" with scenarios {
+  with_tool(() => {
+    write_file("wide", [0xFF, 0xFE, '#', 0])
+    write_file("boot", commented("HI"))
+    expect run_command("list -f outline.flf gone wide boot") == CommandResult {
+      exit_code: 2,
+      stdout: "boot:1:3: exact \"HI\"\n",
+      stderr: "unbanner: gone: no such file or folder\nunbanner: wide: UTF-16 isn't supported\n",
+    }
+  })
+}
+
+test "plain text isn't a banner" with scenarios {
+  with_tool(() => {
+    write_file("term.flf", font_file(0, [('A', "A")]))
+    expect run_command("list -f term.flf term.flf")
+      == trouble("a font that's one line high has no banners")
   })
 }

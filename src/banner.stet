@@ -2,6 +2,7 @@
 import unicode
 import ./drawing
 import ./font { Font }
+import ./guessing { Guess }
 import ./lattice { Lattice }
 import ./picture { Picture }
 import ./place { Place }
@@ -12,9 +13,12 @@ const max_wordings = 4
 // One way to take a banner's lines, and all the wordings that draw it when it's taken that way.
 pub data View { place: Place, lattice: Lattice }
 
-pub type Reading = exact(wording: Text) | ambiguous(wordings: List<Text>, has_more: Bool)
+pub type Reading =
+  | exact(wording: Text)
+  | ambiguous(wordings: List<Text>, has_more: Bool)
+  | inexact(Guess)
 
-// `place` is the likeliest of the views' places.
+// `place` is the likeliest of the views' places. An inexact banner has no views.
 pub type Banner { pub readonly place: Place, pub readonly reading: Reading, views: List<View> }
 
 // Returns none if the strokes read only as punctuation, as boxes and rules do.
@@ -36,6 +40,15 @@ pub fn judge(font: Font, take views: List<View>) -> Banner? {
 
   has_more = wordings.size > max_wordings
   Banner { place, reading: :ambiguous(copy wordings.first_items(max_wordings), has_more), views }
+}
+
+// Returns none for a guess of under two letters, since many a doodle is close to one letter.
+pub fn guessed(take place: Place, take guess: Guess) -> Banner? {
+  if guess.misses == 0 or guess.wording.char_list().count(letter => is_word_letter(letter)) < 2 {
+    return none
+  }
+
+  Banner { place, reading: :inexact(guess), views: [] }
 }
 
 // Whether drawing the wording gives just these strokes.

@@ -9,6 +9,7 @@ fn found_in(lettering: Font, text: Str) -> List<Text> {
     wordings = match found.reading {
       :exact(wording) => copy wording
       :ambiguous(several, _) => several.join(" or ")
+      :inexact(guess) => "{guess.wording} but for {guess.misses}"
     }
 
     "{found.place.first_line()}:{found.place.column(lines)} {wordings}"
@@ -57,6 +58,14 @@ test "a comment mark isn't mistaken for strokes of the same character" {
 
 test "a column that could be a mark or a letter is ambiguous" {
   expect found_in(hashes(), framed("# ", rows_of(hashes(), "HOT")[..3])) == ["0:0 IHOT or HOT"]
+}
+
+test "a banner that was touched up is inexact" {
+  var rows = rows_of(classic(), "Hello World")
+  rows[4] += "  v2.1"
+  rows[2] = rows[2].replace("`", "'")
+  text = "# ------\n" + framed("# ", rows) + "# by Ann\n"
+  expect found_in(classic(), text) == ["1:2 Hello World but for 5"]
 }
 
 test "code, boxes and rules aren't banners" {

@@ -71,3 +71,11 @@ test "plain text isn't a banner" with scenarios {
       == trouble("a font that's one line high has no banners")
   })
 }
+
+test "list says how far off an inexact reading is" with scenarios {
+  with_tool(() => {
+    write_file("boot", commented("ATLAS").replace("|_| |_| |_|", "|_| |_| |.|"))
+    expect run_command("list -f outline.flf boot").stdout
+      == "boot:1:3: inexact \"ATLAS\", 1 character off\n"
+  })
+}

@@ -16,6 +16,8 @@ pub fn describe(reading: Reading) -> Text {
       shown = wordings.map(wording => quoted(wording)).join(" or ")
       if has_more { "ambiguous {shown} or others" } else { "ambiguous {shown}" }
     }
+    :inexact(guess) =>
+      "inexact {quoted(guess.wording)}, {guess.misses.with_noun("character", "characters")} off"
   }
 }
 

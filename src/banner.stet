@@ -1,11 +1,11 @@
 // A banner, and the verdict on how it reads.
-import unicode
 import ./drawing
 import ./font { Font }
 import ./guessing { Guess }
 import ./lattice { Lattice }
 import ./picture { Picture }
 import ./place { Place }
+import ./word { Word, is_word_letter }
 
 // How many of an ambiguous banner's wordings are shown.
 const max_wordings = 4
@@ -57,6 +57,11 @@ pub fn draws(font: Font, wording: Str, strokes: Picture) -> Bool {
   drawn.rows == strokes.rows
 }
 
-pub fn is_word_letter(letter: Char) -> Bool {
-  unicode.is_letter(letter) or unicode.is_digit(letter)
+// Whether the word is in any of the banner's wordings, even one that isn't shown.
+pub fn Banner.may_hold(self, word: Word) -> Bool {
+  match @reading {
+    :exact(wording) => word.is_in(wording)
+    :ambiguous(_, _) => @views.any(view => view.lattice.holds(word))
+    :inexact(guess) => word.is_in(guess.wording)
+  }
 }

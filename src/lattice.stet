@@ -3,6 +3,7 @@
 import ./alphabet { Alphabet }
 import ./pen { Pen }
 import ./picture { Picture }
+import ./word { Word }
 
 data Step { letter: Char, to: Int }
 
@@ -102,4 +103,22 @@ fn Lattice.spell(self, first: Step) -> Text {
   }
 
   wording
+}
+
+// Whether the word is in any of the wordings.
+pub fn Lattice.holds(self, word: Word) -> Bool {
+  var nodes = Set.of([start])
+  for leaving in @steps {
+    for step in leaving {
+      if word.may_follow(step.letter) { nodes.add(step.to) }
+    }
+  }
+
+  for letter in word.letters {
+    nodes = Set.of(nodes.keys().flat_map(node => {
+      @steps[node].filter(step => step.letter == letter).map(step => step.to)
+    }))
+  }
+
+  nodes.any(node => node == finish or @steps[node].any(step => word.may_precede(step.letter)))
 }

@@ -40,6 +40,12 @@ test "a long run of look-alikes is read at once" {
   expect readings(outline(), "O".repeat(300)).size == 9
 }
 
+test "a word is found in any of the wordings, but only whole" {
+  found = search(Alphabet(outline()), draw(outline(), "X100 ZOO")) else panic("it has a reading")
+  expect found.holds(Word(outline(), each("X1OO", "X100", "Z0O", "X10O ZOO")))
+  expect not found.holds(Word(outline(), each("X1", "100", "OO", "X1000")))
+}
+
 // Tiny fonts with few strokes are full of look-alikes, and of letters that tuck under others.
 table Cell | sign: Str {
   space    | " "
@@ -89,7 +95,10 @@ test "agrees with drawing every short wording" (spacing: Spacing, shapes: [Shape
   target = draw(lettering, candidates[Int(pick) % candidates.size])
   alike = candidates.filter(wording => draw(lettering, wording) == target)
 
-  found = (search(Alphabet(lettering), target) else panic("it has a reading")).wordings(9)
+  graph = search(Alphabet(lettering), target) else panic("it has a reading")
+  expect alike.all(wording => graph.holds(Word(lettering, wording)))
+
+  found = graph.wordings(9)
   expect found.all(wording => draw(lettering, wording) == target)
   expect Set.of(found).size == found.size
   expect alike.all(wording => found[0].size <= wording.size)

@@ -10,6 +10,7 @@ import ./font { Font }
 import ./merging { Layout, Rule }
 import ./report
 import ./script { Script }
+import ./word { Word }
 
 // Reads banners of large letters back into words, and draws them again with new words.
 data Options {
@@ -19,14 +20,21 @@ data Options {
 }
 
 type Command =
-  | list(paths: Paths)   // list the banners in files and folders
-  | draw(wording: Text)  // print a wording as a banner
+  | list(paths: Paths, Listing)  // list the banners in files and folders
+  | draw(wording: Text)          // print a wording as a banner
 
+data Listing {
+  word: Phrase?,  // only banners that may have this word
+}
+
+type Phrase = Text where not it.is_blank(), "can't be blank"
 type Paths = List<cli.File> where it.size > 0
 
 Options is cli.Cli {
   font as "-f --font FONT", merge as "--merge RULES", command as "COMMAND"
 }
+
+Listing is cli.Cli { word as "--word WORD" }
 
 // Stops the whole run, with a message for the user.
 type Trouble { message: Text }
@@ -51,9 +59,10 @@ fn main() -> u8 {
 fn run(options: Options) -> Outcome {
   lettering = load_font(options)
   match options.command {
-    :list(paths) => {
+    :list(paths, listing) => {
+      word = listing.word.map(text => Word(lettering, text))
       alphabet = reading_alphabet(lettering)
-      for_each_file(paths, path => list(path, alphabet))
+      for_each_file(paths, path => list(path, alphabet, word))
     }
     :draw(wording) => {
       banner = drawing.draw(lettering, wording) catch e { fail missing_letter(e.letter) }
@@ -63,10 +72,11 @@ fn run(options: Options) -> Outcome {
   }
 }
 
-fn list(path: Path, alphabet: Alphabet) -> Outcome {
+fn list(path: Path, alphabet: Alphabet, word: Word?) -> Outcome {
   text = files.read_text_part(path)
   script = Script(text)
-  banners = finder.find(script.lines, alphabet)
+  var banners = finder.find(script.lines, alphabet)
+  if word is some(wanted) { banners.retain(found => found.may_hold(wanted)) }
   for found in banners {
     Console.print(
       report.line_about(path.display(), script.lines, found, report.describe(found.reading))

@@ -79,3 +79,14 @@ test "list says how far off an inexact reading is" with scenarios {
       == "boot:1:3: inexact \"ATLAS\", 1 character off\n"
   })
 }
+
+test "--word looks at every reading, even those that aren't shown" with scenarios {
+  with_tool(() => {
+    write_file("boot", commented("ATLAS") + commented("ZOOOOM"))
+    expect run_command("list -f outline.flf --word atlas boot").stdout
+      == "boot:1:3: exact \"ATLAS\"\n"
+    shown = run_command("list -f outline.flf --word ZOOOOM boot").stdout
+    expect shown.starts_with("boot:8:3: ambiguous") and shown.ends_with(" or others\n")
+    expect run_command("list -f outline.flf --word ZOOM boot") == CommandResult { exit_code: 1 }
+  })
+}

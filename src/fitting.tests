@@ -1,0 +1,72 @@
+import ./alphabet { Alphabet }
+import ./drawing { draw }
+import ./finder
+import ./samples { classic, framed, rows_of }
+import ./script { Script }
+
+// Returns what the banner in `text` becomes.
+fn refitted(text: Str, wording: Str, width: Width? = none) -> Text {
+  lines = Script(text).lines
+  spot = copy finder.find(lines, Alphabet(classic()))[0].place
+  strokes = draw(classic(), wording) catch _ { panic("the font has these letters") }
+  fit(lines, spot, strokes, screen_width(lines, spot, width))
+    .map(line => text_of(line.signs) + "\n")
+    .join("")
+}
+
+fn rows(wording: Str) -> List<Text> { rows_of(classic(), wording) }
+
+// "Hello" is 22 columns wide, and "World" 29.
+fn boxed(wording: Str, before: Int, inside: Int) -> Text {
+  framed("#", rows(wording).map(row => (" ".repeat(before) + row).pad_end(inside)), "#")
+}
+
+test "a banner keeps its marks and its left edge" {
+  left = each("", "#", "  //    ")
+  expect refitted(framed(left, rows("Hello")), "World") == framed(left, rows("World"))
+}
+
+test "a border stays where it is, and a blank stays before it" {
+  expect refitted(boxed("Hello", 1, 31), "World") == boxed("World", 1, 31)
+  expect refitted(boxed("Hello", 1, 30), "World") fails TooWide { needed: 29, available: 28 }
+}
+
+test "a centered banner stays centered" {
+  expect refitted(boxed("Hello", 9, 40), "World") == boxed("World", 6, 40)
+  expect refitted(boxed("Hello", 4, 31), "World") == boxed("World", 1, 31)
+  expect refitted(framed(" ".repeat(29), rows("Hello")), "World")
+    == framed(" ".repeat(26), rows("World"))
+}
+
+test "a closing quote makes way" {
+  expect refitted(framed("say \"", rows("Hello"), "\""), "World")
+    == framed("say \"", rows("World"), "\"")
+  ragged = ["Hello", "Hell"].map(
+    word => framed("say \"", rows(word).map(row => copy row.trim_end()), "\"")
+  )
+  expect refitted(ragged[0], "Hell") == ragged[1]
+}
+
+test "the marks count toward the screen's width" {
+  text = framed("# ", rows("Hello"))
+  expect refitted(text, "World", 31) == framed("# ", rows("World"))
+  expect refitted(text, "World", 30) fails TooWide { needed: 29, available: 28 }
+  expect refitted(boxed("Hello", 1, 40), "Hell", 41) fails TooWide { needed: 42, available: 41 }
+  expect refitted(framed("注 ", rows("Hello")), "World", 31) fails TooWide {
+    needed: 32,
+    available: 31,
+  }
+}
+
+test "the screen is 80 columns, or as wide as the old banner" {
+  expect refitted(framed("#" + " ".repeat(50), rows("Hello")), "World").lines()[0].size == 80 - 1
+  expect refitted(framed("#" + " ".repeat(51), rows("Hello")), "World") fails TooWide { .. }
+  wide = "#" + " ".repeat(100)
+  expect refitted(framed(wide, rows("World")), "Hello") == framed(wide, rows("Hello"))
+}
+
+test "deleted rows come back only if they're needed, and inside the comment" {
+  short = framed(" * ", rows("ore")[1..5]).replace(" *   ___", "/*   ___")
+  expect refitted(short, "ore") == short
+  expect refitted(short, "Holy") == "/" + framed(" * ", rows("Holy"))[1..]
+}

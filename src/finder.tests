@@ -4,7 +4,7 @@ import ./script { Script }
 
 // Describes each banner by the line and column of its strokes, counted from 0, and its wordings.
 fn found_in(lettering: Font, text: Str) -> List<Text> {
-  lines = Script(text).lines
+  lines = Script("notes", text).lines
   find(lines, Alphabet(lettering)).map(found => {
     wordings = match found.reading {
       :exact(wording) => copy wording
@@ -66,6 +66,13 @@ test "a banner that was touched up is inexact" {
   rows[2] = rows[2].replace("`", "'")
   text = "# ------\n" + framed("# ", rows) + "# by Ann\n"
   expect found_in(classic(), text) == ["1:2 Hello World but for 5"]
+}
+
+test "a shell's escapes are read as the strokes that they print" {
+  rows = rows_of(classic(), "World")
+  double = framed("echo \"", rows.map(row => row.replace(`\`, `\\`).replace("`", "\\`")), "\"")
+  single = framed("echo '", rows.map(row => row.replace("'", `'\''`)), "'")
+  expect found_in(classic(), "#!/bin/sh\n" + double + single) == ["1:6 World", "7:6 World"]
 }
 
 test "code, boxes and rules aren't banners" {

@@ -6,7 +6,7 @@ import ./script { Script }
 
 // Returns what the banner in `text` becomes.
 fn refitted(text: Str, wording: Str, width: Width? = none) -> Text {
-  lines = Script(text).lines
+  lines = Script("notes", text).lines
   spot = copy finder.find(lines, Alphabet(classic()))[0].place
   strokes = draw(classic(), wording) catch _ { panic("the font has these letters") }
   fit(lines, spot, strokes, screen_width(lines, spot, width))

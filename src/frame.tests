@@ -2,7 +2,8 @@ import ./samples { classic }
 import ./script { Script }
 
 fn frames(text: Str) -> List<(Size, Size)> {
-  candidates(Script(text).lines, Alphabet(classic())).map(frame => (frame.left, frame.right))
+  candidates(Script("notes", text).lines, Alphabet(classic()))
+    .map(frame => (frame.left, frame.right))
 }
 
 test "what can't be a stroke is a mark" {
@@ -24,7 +25,7 @@ test "strokes that happen to end each line aren't a mark" {
 test "a C comment may open on the first row" { expect frames("/*  _\n * |_|") == [(2, 0)] }
 
 test "an empty row has both marks" {
-  lines = Script("# | #\n#   #\n#\n#####\n;   #").lines
+  lines = Script("notes", "# | #\n#   #\n#\n#####\n;   #").lines
   expect lines.map(line => Frame { left: 1, right: 1 }.is_empty_row(line, lines[0]))
     == [false, true, false, false, false]
 }

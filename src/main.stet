@@ -74,7 +74,7 @@ fn run(options: Options) -> Outcome {
 
 fn list(path: Path, alphabet: Alphabet, word: Word?) -> Outcome {
   text = files.read_text_part(path)
-  script = Script(text)
+  script = Script(path.display(), text)
   var banners = finder.find(script.lines, alphabet)
   if word is some(wanted) { banners.retain(found => found.may_hold(wanted)) }
   for found in banners {

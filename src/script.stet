@@ -1,30 +1,48 @@
 // A file's text, laid out in columns.
 import ./encoding { Encoding }
 import ./picture { stroke_end }
+import ./shell { Quoting, Scanner }
 
 const tab_stop = 8
 const byte_order_mark = "\u{feff}"
 
 // `start..end` are its bytes in the file, without the line ending, and the next line begins at
-// `next`. `signs` has what shows in each column, up to the last that isn't blank.
-pub data Line { start: Size, end: Size, next: Size, encoding: Encoding, signs: List<Char> }
+// `next`. `signs` has what shows in each column, up to the last that isn't blank. `before` has the
+// quotes that are open as it begins.
+pub data Line {
+  start: Size,
+  end: Size,
+  next: Size,
+  encoding: Encoding,
+  before: Scanner,
+  signs: List<Char>,
+}
 
-// One column of a line, and where its bytes begin in the file. A tab fills several.
-pub data Cell { sign: Char, at: Size }
+// One column of a line, where its bytes begin in the file, and what's in force after it. A tab
+// fills several cells, and an escape one.
+pub data Cell { sign: Char, at: Size, quoting: Quoting }
 
 pub type Script { pub readonly contents: [u8], pub readonly lines: List<Line> }
 
 // The text ends at the first zero byte. Recovery scripts often carry an archive after their text.
-pub fn Script.new(contents: [u8]) -> Script {
+pub fn Script.new(name: Str, contents: [u8]) -> Script {
   text = contents[..contents.find_or_end(0)]
-  var lines = List<Line>()
+  var lines = List<Line>(), scanner = Scanner(name, text)
   var start: Size = if text.starts_with(byte_order_mark) { byte_order_mark.size } else { 0 }
   while start < text.size {
     feed = start + text[start..].find_or_end('\n')
     end = if feed > start and text[feed - 1] == '\r' { feed - 1 } else { feed }
     next = min(feed + 1, text.size)
-    var line = Line { start, end, next, encoding: encoding.of(text[start..end]), signs: [] }
-    line.signs = cells_of(contents, line).map(cell => cell.sign)
+    var line = Line {
+      start,
+      end,
+      next,
+      encoding: encoding.of(text[start..end]),
+      before: scanner,
+      signs: [],
+    }
+
+    line.signs = cells_of(contents, line, edit scanner).map(cell => cell.sign)
     line.signs.truncate(stroke_end(line.signs))
     lines.push(line)
     start = next
@@ -33,18 +51,26 @@ pub fn Script.new(contents: [u8]) -> Script {
   Script { contents, lines }
 }
 
-pub fn Script.cells(self, line: Line) -> List<Cell> { cells_of(@contents, line) }
+pub fn Script.cells(self, line: Line) -> List<Cell> {
+  var scanner = copy line.before
+  cells_of(@contents, line, edit scanner)
+}
 
-fn cells_of(contents: [u8], line: Line) -> List<Cell> {
+fn cells_of(contents: [u8], line: Line, edit scanner: Scanner) -> List<Cell> {
   var cells = List<Cell>(), at = line.start
-  for sign in line.encoding.decode(contents[line.start..line.end]).chars {
-    if sign == '\t' {
-      cells.grow_by(tab_stop - cells.size % tab_stop, Cell { sign: ' ', at })
+  for token in scanner.scan(line.encoding.decode(contents[line.start..line.end]).char_list()) {
+    if token.sign == '\t' {
+      cells.grow_by(tab_stop - cells.size % tab_stop, Cell {
+        sign: ' ',
+        at,
+        quoting: token.quoting,
+      })
     } else {
-      cells.push(Cell { sign, at })
+      cells.push(Cell { sign: token.sign, at, quoting: token.quoting })
     }
 
-    at += line.encoding.size_of(sign)
+    // An escape is all ASCII.
+    at += token.size * line.encoding.size_of(token.sign)
   }
 
   cells

@@ -1,6 +1,8 @@
 import ./picture { text_of }
 
-fn shown(contents: [u8]) -> List<Text> { Script(contents).lines.map(line => text_of(line.signs)) }
+fn shown(contents: [u8]) -> List<Text> {
+  Script("notes", contents).lines.map(line => text_of(line.signs))
+}
 
 test "line endings, trailing blanks and a byte-order mark don't show" {
   expect shown("\u{feff}a \r\n\nb") == ["a", "", "b"]
@@ -8,7 +10,7 @@ test "line endings, trailing blanks and a byte-order mark don't show" {
 }
 
 test "a tab reaches the next stop" {
-  script = Script("\né\tx")
+  script = Script("notes", "\né\tx")
   expect text_of(script.lines[1].signs) == "é       x"
   expect script.cells(script.lines[1]).map(cell => cell.at) == [1, 3, 3, 3, 3, 3, 3, 3, 4]
 }

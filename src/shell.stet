@@ -1,0 +1,135 @@
+// Follows a shell script's quotes, so that
+// `echo "\`"` is read as the one stroke that it prints, and new strokes can be escaped to suit the place where they go.
+import ./picture
+
+pub type Quoting =
+  | unknown  // The file isn't a shell script.
+  | code
+  | literal  // a comment, or a here-document whose end word is quoted
+  | single   // '…'
+  | double   // "…"
+  | dollar   // $'…'
+  | here_document
+
+// `size` characters that show as `sign`. `quoting` is what's in force after them.
+pub data Token { sign: Char, size: Size, quoting: Quoting }
+
+data HereDocument { end_word: List<Char>, may_indent: Bool, quoting: Quoting }
+
+// `open` has what's still to be closed, the innermost last. There, `code` stands for a parenthesis.
+// `documents` follow the current line, or include it.
+pub type Scanner { is_shell: Bool, open: List<Quoting> = [], documents: List<HereDocument> = [] }
+
+pub fn Scanner.new(name: Str, text: [u8]) -> Scanner { Scanner { is_shell: is_shell(name, text) } }
+
+const shells: List<Text> = ["sh", "ash", "bash", "dash", "ksh", "mksh", "zsh", "openrc-run"]
+
+fn is_shell(name: Str, text: [u8]) -> Bool {
+  if text.cut('\n').0.strip_prefix("#!") is some(command) {
+    return command.utf8_lossy()
+      .split_in(ascii_set(" \t\r/"))
+      .any(word => shells.any(shell => shell == word))
+  }
+
+  file = name.cut_last('/').1 else name
+  shells.any(shell => file.ends_with(".{shell}") or file.ends_with("{shell}rc"))
+    or file == "rc"
+    or file.starts_with("rc.")
+    or file.ends_with("profile")
+    or (not file.has('.') and text.contains("cat <<"))
+}
+
+// What's in force at the start of the next line.
+pub fn Scanner.quoting(self) -> Quoting {
+  if not @is_shell { return :unknown }
+  @documents.first()?.quoting else @open.last() else :code
+}
+
+// Takes the next line.
+pub fn Scanner.scan(edit self, line: [Char]) -> List<Token> {
+  var quoting = @quoting(), tokens = List<Token>(), at = 0
+  if @documents.first() is some(document) and document.ends_at(line) {
+    _ = @documents.remove(0)
+    return line.map(sign => Token { sign, size: 1, quoting: :code })
+  }
+
+  while at < line.size {
+    token = unescaped(line[at..], quoting)
+      else Token { sign: line[at], size: 1, quoting: @after(line, at, quoting) }
+    tokens.push(token)
+    at += token.size
+    quoting = token.quoting
+  }
+
+  tokens
+}
+
+fn HereDocument.ends_at(self, line: [Char]) -> Bool {
+  tabs = if @may_indent { line.find_where(sign => sign != '\t') else line.size } else { 0 }
+  line[tabs..] == @end_word
+}
+
+// Returns what's in force after the character at `at`.
+fn Scanner.after(edit self, line: [Char], at: Int, quoting: Quoting) -> Quoting {
+  (sign, previous) = (line[at], line.get(at - 1) else ' ')
+  match (quoting, sign) {
+    (:code, _) if is_escaped(line, at) => return :code
+    (:code, '#') if previous is ' ' | '\t' | ';' | '&' | '|' | '(' => return :literal
+    (:code, '\'') => @open.push(if previous == '$' { :dollar } else { :single })
+    (:code, '"') => @open.push(:double)
+    (:code, '(') if not @open.is_empty() => @open.push(:code)
+    (:double, '(') if previous == '$' and not is_escaped(line, at - 1) => @open.push(:code)
+    (:code, ')') | (:single | :dollar, '\'') | (:double, '"') => _ = @open.pop()
+    (:code, '<') if previous != '<' => if here_document(line, at) is some(next) {
+      @documents.push(next)
+    }
+    else => return quoting
+  }
+
+  @open.last() else :code
+}
+
+fn is_escaped(line: [Char], at: Int) -> Bool {
+  (at - 1 - (line[..at].find_last_where(sign => sign != '\\') else -1)) % 2 == 1
+}
+
+// Returns the here-document that's announced at `at`, as by <<EOF or <<-'EOF'.
+fn here_document(line: [Char], at: Int) -> HereDocument? {
+  (before, after) = (picture.text_of(line[..at]), picture.text_of(line[at..]))
+  if before.count("((") > before.count("))") { return none }  // It's a shift.
+  rest = try after.strip_prefix("<<")
+  word = try rest.trim_prefix("-").trim_start().split_in(ascii_set(" \t;&|<>()")).first()
+  end_word = word.char_list().filter(sign => sign is not '\'' | '"' | '\\')
+  if end_word.is_empty() { return none }
+  quoting: Quoting = if end_word.size < word.char_count() { :literal } else { :here_document }
+  HereDocument { end_word, may_indent: rest.starts_with("-"), quoting }
+}
+
+// The characters that lose their meaning after a backslash.
+table escapable(quoting: Quoting) -> Str {
+  :double                                  => "\\`$\""
+  :here_document                           => "\\`$"
+  :dollar                                  => "\\'"
+  :unknown or :code or :literal or :single => ""
+}
+
+// Returns the escape that `rest` begins with, if any.
+fn unescaped(rest: [Char], quoting: Quoting) -> Token? {
+  match rest {
+    ['\\', sign, ..] if escapable(quoting).chars.has(sign) => Token { sign, size: 2, quoting }
+    ['\'', '\\', '\'', '\'', ..] if quoting == :single => Token { sign: '\'', size: 4, quoting }
+    ['\'', '"', '\'', '"', '\'', ..] if quoting == :single => Token { sign: '\'', size: 5, quoting }
+    else => none
+  }
+}
+
+// Returns how to write a stroke that comes before `next`, or at the end of its line.
+pub fn escaped(stroke: Char, next: Char?, quoting: Quoting) -> Text {
+  if quoting == :single and stroke == '\'' { return `'\''` }
+  special = escapable(quoting)
+
+  // A backslash that escapes nothing is left bare, so that the rows still line up in the script.
+  is_idle =
+    stroke == '\\' and quoting != :dollar and next is some(sign) and not special.chars.has(sign)
+  if special.chars.has(stroke) and not is_idle { "\\{stroke}" } else { "{stroke}" }
+}

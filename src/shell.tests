@@ -1,0 +1,54 @@
+// Returns what's in force at the end of a script's last line.
+fn final_quoting(text: Str) -> Quoting? {
+  var scanner = Scanner("x.sh", ""), last: Quoting? = none
+  for line in text.lines() { last = scanner.scan(line.char_list()).last()?.quoting }
+  last
+}
+
+test "knows a shell script by its first line, or else its name" {
+  expect is_shell("x", each("#!/bin/sh\n", "#!/usr/bin/env bash\r\n", "cat <<EOF\n"))
+  expect is_shell(each("a/b.sh", "etc/rc.local", ".bashrc", "etc/profile"), "")
+  expect not is_shell("x.sh", "#!/usr/bin/python3\n")
+  expect not is_shell(each("motd", "a.sh/b.bat"), "echo hi\n")
+  expect not is_shell("guide.md", "cat <<EOF\n")
+}
+
+test "follows quotes and comments" {
+  expect final_quoting(each(`a # it's`, `a;#"`)) == :literal
+  expect final_quoting(each(`a $# b#`, `a \" \'`, `a "'" '"'`, `"$(b "it's")"`, "# it's\na"))
+    == :code
+  expect final_quoting(each(`a "\" #`, "a \"\nb", `a \\"`, `"\$(`)) == :double
+  expect final_quoting(each(`a '\`, `a 'b'\''`)) == :single
+  expect final_quoting(`a $'\'`) == :dollar
+}
+
+test "follows here-documents" {
+  expect final_quoting(each("a <<E\n# '", "a << E >b\n E", "a <<'D' <<E\nD\nb")) == :here_document
+  expect final_quoting(each("a <<'E'\nb", "a <<\\E\nb", "a <<-\"E\"\nb")) == :literal
+  expect final_quoting(each("a <<E\n'\nE\nb", "a <<-E\n\tE\nb", "a <<<E\nb", "$((1<<n))\nb"))
+    == :code
+}
+
+table Stroke | sign: Char {
+  a          | 'a'
+  back       | '\\'
+  tick       | '`'
+  cash       | '$'
+  one        | '\''
+  two        | '"'
+  open       | '('
+}
+
+test "escaped strokes are read back, and leave the quotes as they were" (strokes: List<Stroke>) {
+  var scanner = Scanner("x.sh", "")
+  _ = scanner.scan(each("'", "\"", "$'", "<<E", "<<'E'").char_list())
+  before = copy scanner
+  signs = strokes.map(stroke => stroke.sign)
+  var written = ""
+  for at, sign in signs {
+    written.add(escaped(sign, signs.get(at + 1), scanner.quoting()))
+  }
+
+  expect scanner.scan(written.char_list()).map(token => token.sign) == signs
+  expect scanner == before
+}

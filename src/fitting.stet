@@ -50,15 +50,9 @@ pub fn fit(lines: [Line], place: Place, strokes: Picture, screen: Int) -> List<N
 
   closing = closing_of(lines, place)
   (start, width) = (start_of(lines, place, closing, strokes.width(), screen), strokes.width())
-  first =
-    min(place.first_row, strokes.rows.find_where(row => not row.is_empty()) else place.first_row)
-  last = max(
-    place.first_row + place.size() - 1,
-    strokes.rows.find_last_where(row => not row.is_empty()) else 0,
-  )
-
+  (first, end) = rows_to_show(place, strokes)
   var new_lines = List<NewLine>()
-  for at, row in strokes.rows[first..last + 1] {
+  for at, row in strokes.rows[first..end] {
     // Extra lines copy the last line's marks, since the first may open a comment.
     model = min(place.top + at, place.bottom - 1)
     signs = compose(lines[model], place, row, start, closing, start + width)
@@ -68,6 +62,21 @@ pub fn fit(lines: [Line], place: Place, strokes: Picture, screen: Int) -> List<N
   }
 
   new_lines
+}
+
+// Returns the range of the font's rows that the old banner showed or the new strokes need.
+fn rows_to_show(place: Place, strokes: Picture) -> (Int, Int) {
+  var first = place.first_row, end = place.first_row + place.size()
+  for at, row in strokes.rows {
+    if row.is_empty() { continue }
+    first = min(first, at)
+    end = max(end, at + 1)
+  }
+
+  // A backslash at the end of a comment can swallow the next line, so let that be a blank row.
+  ends_comment = place.frame.left > 0 and place.frame.right == 0
+  if ends_comment and end < strokes.rows.size and strokes.rows[end - 1].last() == '\\' { end += 1 }
+  (first, end)
 }
 
 fn closing_of(lines: [Line], place: Place) -> Closing {

@@ -1,14 +1,15 @@
 import ./alphabet { Alphabet }
 import ./drawing { draw }
 import ./finder
-import ./samples { classic, framed, rows_of }
+import ./font { Font }
+import ./samples { classic, font_of, framed, rows_of }
 import ./script { Script }
 
 // Returns what the banner in `text` becomes.
-fn refitted(text: Str, wording: Str, width: Width? = none) -> Text {
+fn refitted(text: Str, wording: Str, width: Width? = none, lettering: Font = classic()) -> Text {
   lines = Script("notes", text).lines
-  spot = copy finder.find(lines, Alphabet(classic()))[0].place
-  strokes = draw(classic(), wording) catch _ { panic("the font has these letters") }
+  spot = copy finder.find(lines, Alphabet(lettering))[0].place
+  strokes = draw(lettering, wording) catch _ { panic("the font has these letters") }
   fit(lines, spot, strokes, screen_width(lines, spot, width))
     .map(line => text_of(line.signs) + "\n")
     .join("")
@@ -69,4 +70,9 @@ test "deleted rows come back only if they're needed, and inside the comment" {
   short = framed(" * ", rows("ore")[1..5]).replace(" *   ___", "/*   ___")
   expect refitted(short, "ore") == short
   expect refitted(short, "Holy") == "/" + framed(" * ", rows("Holy"))[1..]
+}
+
+test "a comment that would end in a backslash gets its blank row back" {
+  lettering = font_of(0, [('a', "aa@a @  "), ('b', `b @b\@  `)])
+  expect refitted("// aa\n// a\n", "b", lettering: lettering) == "// b\n// b\\\n//\n"
 }

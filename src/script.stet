@@ -56,6 +56,11 @@ pub fn Script.cells(self, line: Line) -> List<Cell> {
   cells_of(@contents, line, edit scanner)
 }
 
+// Returns what's in force just before a column.
+pub fn Script.quoting_at(self, line: Line, column: Size) -> Quoting {
+  if column == 0 { line.before.quoting() } else { @cells(line)[column - 1].quoting }
+}
+
 fn cells_of(contents: [u8], line: Line, edit scanner: Scanner) -> List<Cell> {
   var cells = List<Cell>(), at = line.start
   for token in scanner.scan(line.encoding.decode(contents[line.start..line.end]).char_list()) {

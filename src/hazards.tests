@@ -1,0 +1,49 @@
+import ./alphabet { Alphabet }
+import ./drawing { draw }
+import ./finder
+import ./fitting
+import ./font { Font }
+import ./samples { classic, font_of, framed, rows_of }
+
+fn hazard_in(name: Str, text: Str, wording: Str, lettering: Font = classic()) -> Hazard? {
+  script = Script(name, text)
+  spot = copy finder.find(script.lines, Alphabet(lettering))[0].place
+  strokes = draw(lettering, wording) catch _ { panic("the font has these letters") }
+  find(script, spot, fitting.fit(script.lines, spot, strokes, 80) catch _ { panic("it fits") })
+}
+
+// "Hell" has | _ / and \. An r adds an apostrophe, a d a backtick, and an e ends in a backslash.
+fn hell(left: Str, right: Str = "") -> Text { framed(left, rows_of(classic(), "Hell"), right) }
+
+test "comments and plain text take any stroke" {
+  expect hazard_in("notes", hell(each("", "# ", "// ", " * ", "REM ", "' ", "| ")), "World") is none
+}
+
+test "a string takes no new quote or backtick, and no backslash at its end" {
+  expect hazard_in("a.py", hell("print('", "')"), "Her") == :stroke("'")
+  expect hazard_in("a.py", hell("print(\"", "\")"), "Her") is none
+  expect hazard_in("a.pl", hell("print \"", "\";"), "Held") == :stroke("`")
+  expect hazard_in("a.py", hell("print('", "')"), "He") == :stroke("\\")
+  expect hazard_in("a.js", "x = `\n" + hell("") + "`", "Held") == :stroke("`")
+}
+
+test "a command takes no special character that it didn't have" {
+  expect hazard_in("a.bat", hell("echo "), "Her") == :stroke("'")
+  expect hazard_in("a.bat", hell("echo "), "Hello") is none
+}
+
+test "a comment isn't closed or continued" {
+  stars = font_of(0, [('a', "aa @a  "), ('b', "*/ @b  "), ('c', "/c @c  "), ('d', `d  @dd\`)])
+  rows = rows_of(stars, "aa")
+  expect hazard_in("a.c", framed(" * ", rows), "ab", stars) == :stroke("*/")
+  expect hazard_in("a.c", framed(" *", rows), "ca", stars) == :stroke("*/")
+  expect hazard_in("a.c", framed("// ", rows), "ab", stars) is none
+  expect hazard_in("motd", framed("", rows_of(stars, "ba")), "ab", stars) is none
+  expect hazard_in("a.c", framed("// ", rows), "ad", stars) == :stroke("\\")
+}
+
+test "in a shell script, only strokes that are already code are refused" {
+  expect hazard_in("a.sh", hell("echo '", "'"), "World") is none
+  expect hazard_in("a.sh", "cat <<E\n" + hell("") + "E", "World") is none
+  expect hazard_in("a.sh", hell(each("", "echo ")), "Hello") == :shell_code
+}

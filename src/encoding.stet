@@ -24,3 +24,15 @@ pub fn Encoding.size_of(self, sign: Char) -> Int {
     :latin1 => 1
   }
 }
+
+// Returns none if the encoding lacks one of the characters.
+pub fn Encoding.encode(self, text: Str) -> List<u8>? {
+  match self {
+    :utf8 => copy text.bytes
+    :latin1 => {
+      var bytes = List<u8>()
+      for sign in text.chars { bytes.push(try u8.of(Int(sign))) }
+      bytes
+    }
+  }
+}

@@ -1,0 +1,93 @@
+import ./alphabet { Alphabet }
+import ./drawing { draw }
+import ./finder
+import ./font { Font }
+import ./samples { classic, font_of, framed, rows_of }
+
+fn edits_for(script: Script, wording: Str, lettering: Font) -> List<Edit> {
+  strokes = draw(lettering, wording) catch _ { panic("the font has these letters") }
+  finder.find(script.lines, Alphabet(lettering)).map(found => {
+    lines = fitting.fit(script.lines, found.place, strokes, 80) catch _ { panic("it fits") }
+    Edit { place: found.place, lines }
+  })
+}
+
+// Gives every banner this wording.
+fn rewritten(
+  contents: [u8],
+  wording: Str,
+  lettering: Font = classic(),
+  name: Str = "notes",
+) -> List<u8>? {
+  script = Script(name, contents)
+  rewrite(name, script, edits_for(script, wording, lettering))
+}
+
+fn rows(wording: Str) -> List<Text> { rows_of(classic(), wording) }
+
+table Indent | text: Str {
+  bare       | ""
+  hash       | "# "
+  tabbed     | "\t//\t"
+  accented   | "# é "
+}
+
+fn file_with(wording: Str, parts: [(Indent, u8)], ending: Str, is_ended: Bool) -> List<u8> {
+  var contents = copy "\u{feff}".bytes
+  for (indent, byte) in parts {
+    contents.append(concat(["x", [max(byte, 1)], "y \t\n"]))
+    contents.extend(framed(indent.text, rows(wording)).replace("\n", ending))
+  }
+
+  if not is_ended { contents.truncate(contents.size - ending.size) }
+  contents
+}
+
+test "only the strokes change" (parts: [(Indent, u8); 3], is_dos: Bool, is_ended: Bool) {
+  ending = if is_dos { "\r\n" } else { "\n" }
+  expect rewritten(file_with("Holy", parts, ending, is_ended), "Wordy")
+    == file_with("Wordy", parts, ending, is_ended)
+}
+
+test "an added line has the others' ending, even at the end of the file" {
+  (short, long) = (framed("# ", rows("ore")[1..5]), framed("# ", rows("Holy")))
+  expect rewritten(short.trim_end().replace("\n", "\r\n"), "Holy")
+    == long.trim_end().replace("\n", "\r\n").bytes
+}
+
+test "a row at the end of the file may become blank" {
+  expect rewritten(framed("", rows("Holy")).trim_end(), "Hello") == framed("", rows("Hello")).bytes
+}
+
+test "a tab gives way to strokes" {
+  lettering = font_of(0, [('a', "        a@aaaaaaaaa"), ('b', "   b@bbbb")])
+  expect rewritten("\ta\naaaaaaaaa", "b", lettering) == "   b\nbbbb".bytes
+}
+
+test "a shell's quotes get escapes" {
+  expect rewritten(framed("echo '", rows("Hello"), "'"), "Her", name: "a.sh")
+    == framed("echo '", rows("Her").map(row => row.replace("'", `'\''`)), "'").bytes
+}
+
+test "a Latin-1 banner stays Latin-1, or isn't written" {
+  lettering = font_of(0, [('a', "°a@a°"), ('b', "b±@±b"), ('c', "c█@█c")])
+  contents: List<u8> = [0xB0, 'a', '\n', 'a', 0xB0]
+  expect rewritten(contents, "b", lettering) == concat(["b", [0xB1], "\n", [0xB1], "b"])
+  expect rewritten(contents, "c", lettering) is none
+}
+
+test "the check notices a changed line, a lost one and an open quote" {
+  text = framed("echo '", rows("Hello"), "'") + "exit\n"
+  script = Script("a.sh", text)
+  edits = edits_for(script, "Her", classic())
+  right = (rewrite("a.sh", script, edits) else panic("it can be written")).utf8_lossy()
+  expect reads_back("a.sh", right, script, edits)
+  wrong = match each(0..4) {
+    0 => text
+    1 => right.replace("exit", "exits")
+    2 => right.replace("exit\n", "")
+    else => right.replace(`'\''`, "'")
+  }
+
+  expect not reads_back("a.sh", wrong, script, edits)
+}

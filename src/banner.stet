@@ -65,3 +65,43 @@ pub fn Banner.may_hold(self, word: Word) -> Bool {
     :inexact(guess) => word.is_in(guess.wording)
   }
 }
+
+// A banner whose wording is beyond doubt.
+pub check Settled { pub wording: Text, pub place: Place }
+
+// An exact banner is settled as it is. An ambiguous one is settled if just one of the assumed
+// wordings draws it, and an inexact one never is.
+pub fn Banner.settle(self, font: Font, assumed: [Text]) -> Settled? {
+  claim if @reading is :exact(wording) { result is some(settled) and settled.wording == wording }
+  claim if @reading is :inexact(_) { result is none }
+  claim if @reading is :ambiguous(_, _) and assumed.is_empty() { result is none }
+
+  match @reading {
+    :exact(wording) => Settled { wording, place: @place }
+    :inexact(_) => none
+    :ambiguous(_, _) => {
+      if assumed.is_empty() { return none }
+      var fitting = List<Settled>()
+      for wording in Set.of(assumed.map(text => font.spell(text.trim()))) {
+        for view in @views {
+          if draws(font, wording, view.place.picture) {
+            fitting.push(Settled { wording, place: view.place })
+          }
+        }
+      }
+
+      if fitting.size == 1 { fitting.pop() } else { none }
+    }
+  }
+}
+
+// Returns the lines that any way of taking the banner has, from the first up to the last.
+pub fn Banner.span(self) -> (Int, Int) {
+  var top = @place.top, bottom = @place.bottom
+  for view in @views {
+    top = min(top, view.place.top)
+    bottom = max(bottom, view.place.bottom)
+  }
+
+  (top, bottom)
+}

@@ -43,7 +43,8 @@ fn each_band(line_count: Size, height: Size, visit: fn(Int, Int)) {
 }
 
 fn keep(take found: Banner, edit banners: List<Banner>, edit is_taken: List<Bool>) {
-  for at in found.place.top..found.place.bottom { is_taken[at] = true }
+  (top, bottom) = found.span()
+  for at in top..bottom { is_taken[at] = true }
   banners.push(found)
 }
 

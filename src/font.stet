@@ -154,3 +154,8 @@ pub fn Font.read_as(self, letter: Char) -> Char {
   capital_glyph = @glyphs.get(capital) else return letter
   if glyph.rows == capital_glyph.rows { capital } else { letter }
 }
+
+// Returns the text as a reading of its banner would spell it.
+pub fn Font.spell(self, text: Str) -> Text {
+  text.chars.map(letter => "{@read_as(letter)}").join("")
+}

@@ -10,7 +10,7 @@ pub type Word { pub readonly letters: Letters }
 pub fn Word.new(font: Font, text: Str) -> Word {
   require not text.is_empty()
 
-  Word { letters: text.char_list().map(letter => font.read_as(letter)) }
+  Word { letters: font.spell(text).char_list() }
 }
 
 pub fn is_word_letter(letter: Char) -> Bool {

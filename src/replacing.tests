@@ -1,0 +1,69 @@
+import ./font { Font }
+import ./samples { framed, hashes, outline, rows_of }
+
+fn commented(wording: Str) -> Text { framed("# ", rows_of(outline(), wording)) }
+
+// Returns the verdicts, and the text to save.
+fn replaced(
+  text: Str,
+  old_word: Str,
+  new_word: Str,
+  assumed: [Text] = [],
+  lettering: Font = outline(),
+) -> (List<Verdict>, Text?) {
+  request = Request { old_word: Word(lettering, old_word), new_word, assumed, width: none }
+  made = plan("notes", Script("notes", text), Alphabet(lettering), request) catch _ {
+    panic("no letter is missing")
+  }
+
+  (made.entries.map(entry => copy entry.verdict), made.contents.map(bytes => bytes.utf8_lossy()))
+}
+
+test "each banner that has the word is drawn again" {
+  (verdicts, text) =
+    replaced(commented("ATLAS 2") + commented("ATLAS2") + commented("ATLAS"), "atlas", "VEGA")
+  expect verdicts == [:redrawn("ATLAS 2", "VEGA 2"), :redrawn("ATLAS", "VEGA")]
+  expect text == commented("VEGA 2") + commented("ATLAS2") + commented("VEGA")
+  expect replaced(commented("ATLAS"), "VEGA", "X") == ([], none)
+}
+
+test "one banner that's too wide holds back the whole file" {
+  (verdicts, text) = replaced(commented("X") + commented("X SERVER 12"), "X", "ATLAS")
+  expect verdicts is [:redrawn(_, _), :refused(_, _, :too_wide(TooWide { available: 78, .. }))]
+  expect text is none
+}
+
+test "ambiguous and inexact banners are passed over" {
+  unsure = commented("X 10") + commented("X 12").replace("|_   _|", "|_ . _|")
+  expect replaced(unsure, "X", "Y") == ([:unsure, :unsure], none)
+  expect replaced(unsure + commented("X"), "X", "Y").1 == unsure + commented("Y")
+}
+
+test "an ambiguous banner is settled by exactly one wording that draws it" {
+  text = commented("X 10")
+  expect replaced(text, "10", "12", ["X 11", "x 10", "X 10"]).1 == commented("X 12")
+  expect replaced(text, "10", "12", ["X 1O"]) == ([], none)
+  expect replaced(text, "10", "12", ["X 10", "X 1O"]) == ([:unsure], none)
+  expect replaced(text, "10", "12", ["X 11"]) == ([:unsure], none)
+}
+
+test "an assumed wording also says what's a mark" {
+  text = framed("# ", rows_of(hashes(), "HOT")[..3])
+  expect replaced(text, "HOT", "COT", ["HOT"], hashes()).1
+    == framed("# ", rows_of(hashes(), "COT")[..3])
+  expect replaced(text, "IHOT", "COT", ["IHOT"], hashes()).1
+    == framed("", rows_of(hashes(), "COT")[..3])
+}
+
+test "a script that carries data is left alone" {
+  expect replaced(commented("X") + "exit\n\u{0}data", "X", "Y")
+    == ([:refused("X", "Y", :has_payload)], none)
+}
+
+test "strokes that the file's encoding lacks are refused" {
+  lettering = samples.font_of(0, [('a', "ab@ba"), ('c', "c█@█c")])
+  contents = concat([[0xA7], " ab\n", [0xA7], " ba\n"])
+  request = Request { old_word: Word(lettering, "a"), new_word: "c", assumed: [], width: none }
+  made = plan("notes", Script("notes", contents), Alphabet(lettering), request)
+  expect made.contents is none and made.entries[0].verdict == :refused("a", "c", :unwritable)
+}

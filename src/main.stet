@@ -6,9 +6,11 @@ import ./alphabet { Alphabet }
 import ./drawing
 import ./files
 import ./finder
+import ./fitting { Width }
 import ./font { Font }
 import ./merging { Layout, Rule }
-import ./report
+import ./replacing { Request }
+import ./report { Fate }
 import ./script { Script }
 import ./word { Word }
 
@@ -21,10 +23,17 @@ data Options {
 
 type Command =
   | list(paths: Paths, Listing)  // list the banners in files and folders
-  | draw(wording: Text)          // print a wording as a banner
+  | replace(old_word: Phrase, new_word: Phrase, paths: Paths, Replacing)  // replace a word in them
+  | draw(wording: Text)  // print a wording as a banner
 
 data Listing {
   word: Phrase?,  // only banners that may have this word
+}
+
+data Replacing {
+  width: Width?,         // the screen's width (80, or the old banner's if that's more)
+  assume: List<Phrase>,  // take this as the wording of an ambiguous banner that it draws
+  dry_run: Bool,         // say what would happen, and write nothing
 }
 
 type Phrase = Text where not it.is_blank(), "can't be blank"
@@ -36,6 +45,10 @@ Options is cli.Cli {
 
 Listing is cli.Cli { word as "--word WORD" }
 
+Replacing is cli.Cli {
+  width as "--width COLUMNS", assume as "--assume WORDING", dry_run as "-n --dry-run"
+}
+
 // Stops the whole run, with a message for the user.
 type Trouble { message: Text }
 
@@ -43,6 +56,7 @@ type Trouble { message: Text }
 table Outcome   | code: u8 {
   nothing_found | 1
   done          | 0
+  left_undone   | 1
   trouble       | 2
 }
 
@@ -64,6 +78,16 @@ fn run(options: Options) -> Outcome {
       alphabet = reading_alphabet(lettering)
       for_each_file(paths, path => list(path, alphabet, word))
     }
+    :replace(old_word, new_word, paths, choices) => {
+      request = Request {
+        old_word: Word(lettering, old_word),
+        new_word,
+        assumed: choices.assume.map(text => Text(text)),
+        width: choices.width,
+      }
+
+      replace_all(paths, reading_alphabet(lettering), request, choices.dry_run)
+    }
     :draw(wording) => {
       banner = drawing.draw(lettering, wording) catch e { fail missing_letter(e.letter) }
       for line in banner.text().lines() { Console.print(line) }
@@ -84,6 +108,55 @@ fn list(path: Path, alphabet: Alphabet, word: Word?) -> Outcome {
   }
 
   if banners.is_empty() { :nothing_found } else { :done }
+}
+
+fn replace_all(paths: Paths, alphabet: Alphabet, request: Request, is_dry_run: Bool) -> Outcome {
+  claim if is_dry_run { files.replace never called }
+
+  for letter in request.new_word.chars {
+    if not alphabet.font.glyphs.has(letter) { fail missing_letter(letter) }
+  }
+
+  // A file that's named twice is replaced once, since the new word may contain the old.
+  var written = Set<(Int, Int)>()
+  outcome = for_each_file(paths, path => {
+    if files.identity(path) is some(file) and written.has(file) { return :done }
+    (file_outcome, was_saved) = replace_in(path, alphabet, request, is_dry_run)
+    if was_saved and files.identity(path) is some(file) { written.add(file) }
+    file_outcome
+  })
+
+  if outcome == :nothing_found { _ = complain("no banner has that word") }
+  outcome
+}
+
+// Returns how it went, and whether the file was saved.
+fn replace_in(
+  path: Path,
+  alphabet: Alphabet,
+  request: Request,
+  is_dry_run: Bool,
+) -> (Outcome, Bool) {
+  text = files.read_text_part(path)
+  script = Script(path.display(), text)
+  plan = replacing.plan(path.display(), script, alphabet, request) catch _ {
+    panic("the font has the new word's letters, and those of a reading")
+  }
+
+  var fate = Fate.held_back
+  if plan.contents is some(contents) {
+    if not is_dry_run { files.replace(path, text, contents) }
+    fate = if is_dry_run { :previewed } else { :saved }
+  }
+
+  var outcome = Outcome.nothing_found
+  for entry in plan.entries {
+    message = report.describe_entry(entry, fate)
+    Console.print(report.line_about(path.display(), script.lines, entry.banner, message))
+    outcome.add(if entry.verdict is :redrawn(_, _) { :done } else { :left_undone })
+  }
+
+  (outcome, fate == :saved)
 }
 
 // A file that fails is reported, and the others still get their turn.

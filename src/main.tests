@@ -1,5 +1,7 @@
 // These tests run the real main on a simulated machine.
-import server/scenarios { CommandResult, run_command, write_file }
+import server/scenarios {
+  CommandResult, check_all_or_nothing, check_concurrent, read_file, run_command, write_file,
+}
 import ./samples { classic_file, font_file, framed, outline, outline_file, rows_of }
 
 fn with_tool(scene: fn()) {
@@ -88,5 +90,85 @@ test "--word looks at every reading, even those that aren't shown" with scenario
     shown = run_command("list -f outline.flf --word ZOOOOM boot").stdout
     expect shown.starts_with("boot:8:3: ambiguous") and shown.ends_with(" or others\n")
     expect run_command("list -f outline.flf --word ZOOM boot") == CommandResult { exit_code: 1 }
+  })
+}
+
+test "replace redraws the banner, and a dry run only says so" with scenarios {
+  with_tool(() => {
+    write_file("boot", "x\n" + commented("ATLAS 12"))
+    expect run_command("replace -f outline.flf -n ATLAS VEGA boot")
+      == CommandResult { stdout: "boot:2:3: would replace \"ATLAS 12\" with \"VEGA 12\"\n" }
+    expect read_file("boot") == "x\n" + commented("ATLAS 12")
+    expect run_command("replace -f outline.flf ATLAS VEGA boot")
+      == CommandResult { stdout: "boot:2:3: replaced \"ATLAS 12\" with \"VEGA 12\"\n" }
+    expect read_file("boot") == "x\n" + commented("VEGA 12")
+    expect run_command("replace -f outline.flf ATLAS VEGA boot")
+      == CommandResult { exit_code: 1, stderr: "unbanner: no banner has that word\n" }
+    expect run_command("replace -f outline.flf VEGA A=B boot") == trouble("the font has no \"=\"")
+  })
+}
+
+test "a banner that's too wide leaves its file untouched, but not the others" with scenarios {
+  with_tool(() => {
+    write_file("long", commented("X") + commented("X 12"))
+    write_file("short", commented("X"))
+    result = run_command("replace -f outline.flf --width 30 X ZZZ long short")
+    expect result.exit_code == 1
+    expect result.stdout.lines() == [
+      `long:1:3: didn't replace "X" with "ZZZ": another banner in the file was refused`,
+      `long:8:3: can't replace "X 12" with "ZZZ 12": it needs 35 columns, and there are 28`,
+      `short:1:3: replaced "X" with "ZZZ"`,
+    ]
+    expect read_file("long") == commented("X") + commented("X 12")
+    expect read_file("short") == commented("ZZZ")
+  })
+}
+
+test "an ambiguous banner is replaced only once its wording is given" with scenarios {
+  with_tool(() => {
+    write_file("boot", commented("X10"))
+    expect run_command("replace -f outline.flf X10 X12 boot")
+      == CommandResult { exit_code: 1, stdout: "boot:1:3: skipped ambiguous \"X10\" or \"X1O\"\n" }
+    expect read_file("boot") == commented("X10")
+    expect run_command("replace -f outline.flf --assume X10 X10 X12 boot").exit_code == 0
+    expect read_file("boot") == commented("X12")
+  })
+}
+
+test "a file that's named twice is replaced once" with scenarios {
+  with_tool(() => {
+    write_file("etc/boot", commented("X"))
+    expect run_command("replace -f outline.flf X X-2 etc etc/boot").exit_code == 0
+    expect read_file("etc/boot") == commented("X-2")
+  })
+}
+
+test "a script with an archive after it is listed, but not changed" with scenarios {
+  with_tool(() => {
+    write_file("rescue", commented("X") + "\u{0}data")
+    expect run_command("list -f outline.flf rescue").stdout == "rescue:1:3: exact \"X\"\n"
+    expect run_command("replace -f outline.flf X Y rescue").stdout.contains("binary data follows")
+    expect read_file("rescue") == commented("X") + "\u{0}data"
+  })
+}
+
+test "whatever fails, the file is the old one or the new one" with scenarios {
+  with_tool(() => {
+    write_file("boot", commented("X"))
+    check_all_or_nothing("replace -f outline.flf X Y boot")
+  })
+}
+
+table Concurrent | arguments: Str {
+  first          | "replace -f outline.flf X Y boot"
+  second         | "replace -f outline.flf A B boot"
+  list           | "list -f outline.flf boot"
+}
+
+test "two runs at once don't undo each other" (first: Concurrent, second: Concurrent)
+    with scenarios {
+  with_tool(() => {
+    write_file("boot", commented("X A"))
+    check_concurrent(first.arguments, second.arguments, busy: ["changed"])
   })
 }

@@ -1,6 +1,7 @@
 // Words what was found, a line for each banner.
 import printf
 import ./banner { Banner, Reading }
+import ./replacing { Entry, Refusal }
 import ./script { Line }
 
 // Begins with the file, line and column of the banner's strokes, as a compiler's message does.
@@ -18,6 +19,33 @@ pub fn describe(reading: Reading) -> Text {
     }
     :inexact(guess) =>
       "inexact {quoted(guess.wording)}, {guess.misses.with_noun("character", "characters")} off"
+  }
+}
+
+// What became of a file's plan.
+pub type Fate = saved | previewed | held_back
+
+pub fn describe_entry(entry: Entry, fate: Fate) -> Text {
+  match entry.verdict {
+    :unsure => "skipped {describe(entry.banner.reading)}"
+    :refused(from, to, refusal) => "can't replace {change(from, to)}: {reason(refusal)}"
+    :redrawn(from, to) => match fate {
+      :saved => "replaced {change(from, to)}"
+      :previewed => "would replace {change(from, to)}"
+      :held_back => "didn't replace {change(from, to)}: another banner in the file was refused"
+    }
+  }
+}
+
+fn change(from: Str, to: Str) -> Text { "{quoted(from)} with {quoted(to)}" }
+
+fn reason(refusal: Refusal) -> Text {
+  match refusal {
+    :too_wide(size) => "it needs {size.needed} columns, and there are {size.available}"
+    :hazard(:stroke(strokes)) => "its {strokes} could be taken for code there"
+    :hazard(:shell_code) => "the shell takes these lines for code"
+    :has_payload => "binary data follows the text, and would move"
+    :unwritable => "the file's encoding or quotes can't hold the new strokes"
   }
 }
 

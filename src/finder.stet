@@ -2,9 +2,10 @@
 import ./alphabet { Alphabet }
 import ./banner { Banner, View }
 import ./frame { Frame }
-import ./guessing
+import ./guessing { Guess }
 import ./lattice
-import ./place
+import ./picture { Picture, text_of }
+import ./place { Place }
 import ./script { Line }
 
 // Returns the banners in order. No two share a line.
@@ -13,9 +14,8 @@ pub fn find(lines: [Line], alphabet: Alphabet) -> List<Banner> {
   each_band(lines.size, alphabet.font.height, (top, bottom) => {
     if is_taken[top..bottom].has(true) { return }
     views = views_of(lines, top, bottom, alphabet, is_taken)
-    if banner.judge(alphabet.font, views) is some(found) {
-      keep(found, edit banners, edit is_taken)
-    }
+    found = banner.judge(alphabet.font, views) else return
+    keep(with_tails(found.place, lines, alphabet, is_taken) else found, edit banners, edit is_taken)
   })
 
   var guesses = List<Banner>()
@@ -84,6 +84,34 @@ fn views_of(
 fn outranks(view: View, other: View) -> Bool {
   view.place.top - view.place.first_row == other.place.top - other.place.first_row
     and view.place.size() > other.place.size()
+}
+
+// A version or a date often shares a line with a banner's tails. The rows above it may read
+// exactly, but wrongly, with O for Q. Returns the inexact banner that takes in those tails, if
+// there is one.
+fn with_tails(above: Place, lines: [Line], alphabet: Alphabet, is_taken: [Bool]) -> Banner? {
+  line = try lines.get(above.bottom)
+  if above.first_row + above.size() == alphabet.font.height or is_taken[above.bottom] {
+    return none
+  }
+
+  if not above.frame.encloses(line, lines[above.bottom - 1]) { return none }
+
+  var tails = List<Text>(), remark_size = 0
+  for word in text_of(above.frame.body(line)).split(' ') {
+    is_drawn = word.chars.all(sign => alphabet.may_draw(sign))
+    tails.push(if is_drawn { word } else { " ".repeat(word.char_count()) })
+    if not is_drawn { remark_size += word.char_count() }
+  }
+
+  if tails.all(word => word.is_blank()) { return none }
+  var rows = List.filled(above.first_row, List<Char>())
+  for row in lines[above.top..above.bottom] { rows.push(above.frame.body(row)) }
+  rows.push(tails.join(" ").char_list())
+  rows.grow_to(alphabet.font.height, [])
+  whole = Place { ..above, bottom: above.bottom + 1, picture: Picture(rows) }
+  wording = (try lattice.search(alphabet, whole.picture)).wordings(2)[0]
+  banner.guessed(whole, Guess { wording, misses: remark_size })
 }
 
 // Returns a banner for each way of taking the lines `top..bottom` that's close to some wording.

@@ -45,6 +45,14 @@ test "a banner's upper rows aren't read without its last" {
   expect found_in(hashes(), "\n" + framed("", rows_of(hashes(), "TQT"))) == ["1:0 TQT"]
 }
 
+test "nor are they if a remark shares the last row's line" {
+  var rows = rows_of(hashes(), "TQT")
+  rows[3] += " v2.1"
+  expect found_in(hashes(), framed("// ", rows)) == ["0:3 TQT but for 4"]
+  rows[3] = each("v2.1", "###########", "# by Ann")
+  expect found_in(hashes(), framed("// ", rows)) == ["0:3 TOT"]
+}
+
 test "look-alikes are ambiguous" {
   expect found_in(outline(), framed("# ", rows_of(outline(), "X10"))) == ["0:2 X10 or X1O"]
 }

@@ -19,12 +19,15 @@ pub fn Frame.body(self, line: Line) -> List<Char> { List.filled(@left, ' ') + @b
 
 pub fn Frame.right_mark(self, line: Line) -> [Char] { line.signs[line.signs.size - @right..] }
 
-// Whether `line` has the marks that `model` has, and nothing between them.
-pub fn Frame.is_empty_row(self, line: Line, model: Line) -> Bool {
+// Whether `line` has the marks that `model` has.
+pub fn Frame.encloses(self, line: Line, model: Line) -> Bool {
   line.signs.size >= @left + @right
     and line.signs[..@left] == model.signs[..@left]
     and @right_mark(line) == @right_mark(model)
-    and @between(line).all(sign => sign == ' ')
+}
+
+pub fn Frame.is_empty_row(self, line: Line, model: Line) -> Bool {
+  @encloses(line, model) and @between(line).all(sign => sign == ' ')
 }
 
 // Whether a blank column parts the strokes from each mark that `other` doesn't have.

@@ -73,6 +73,7 @@ fn HereDocument.ends_at(self, line: [Char]) -> Bool {
 fn Scanner.after(edit self, line: [Char], at: Int, quoting: Quoting) -> Quoting {
   (sign, previous) = (line[at], line.get(at - 1) else ' ')
   match (quoting, sign) {
+    (:code, '\\') => return :code
     (:code, _) if is_escaped(line, at) => return :code
     (:code, '#') if previous is ' ' | '\t' | ';' | '&' | '|' | '(' => return :literal
     (:code, '\'') => @open.push(if previous == '$' { :dollar } else { :single })
@@ -95,9 +96,9 @@ fn is_escaped(line: [Char], at: Int) -> Bool {
 
 // Returns the here-document that's announced at `at`, as by <<EOF or <<-'EOF'.
 fn here_document(line: [Char], at: Int) -> HereDocument? {
-  (before, after) = (picture.text_of(line[..at]), picture.text_of(line[at..]))
+  if line.get(at + 1) != '<' { return none }
+  (before, rest) = (picture.text_of(line[..at]), picture.text_of(line[at + 2..]))
   if before.count("((") > before.count("))") { return none }  // It's a shift.
-  rest = try after.strip_prefix("<<")
   word = try rest.trim_prefix("-").trim_start().split_in(ascii_set(" \t;&|<>()")).first()
   end_word = word.char_list().filter(sign => sign is not '\'' | '"' | '\\')
   if end_word.is_empty() { return none }

@@ -1,0 +1,23 @@
+#!/bin/sh
+# Gives the built program, $PROGRAM, many banners, a very wide one and a very long line of code.
+set -eu
+font=$(dirname "$0")/../examples/outline.flf
+
+commented() { "$PROGRAM" draw --font "$font" "$1" | sed 's/^/# /; s/ *$//'; }
+repeated() { awk -v n="$1" '{ all = all $0 "\n" } END { while (n--) printf "%s", all }'; }
+
+commented "ATLAS 12" | repeated 5000 > many.sh
+commented "VEGA 12" | repeated 5000 > expected
+"$PROGRAM" replace --font "$font" ATLAS VEGA many.sh > out
+cmp expected many.sh
+
+commented "$(echo "ZOO" | repeated 2000 | tr '\n' ' ')" > wide.sh
+"$PROGRAM" list --font "$font" --word Z0O wide.sh | grep -q '^wide.sh:1:3: ambiguous'
+
+{
+  echo "x <y 'a' (b)" | repeated 200000 | tr '\n' ' '
+  printf '%s\n' '\\' | repeated 100000 | tr -d '\n'
+  echo
+  commented ATLAS
+} > long.sh
+test "$("$PROGRAM" list --font "$font" long.sh)" = 'long.sh:2:3: exact "ATLAS"'

@@ -64,6 +64,13 @@ fn Outcome.add(edit self, other: Outcome) {
   if Int(other) > Int(self) { self = other }
 }
 
+// Nothing is written but a plan's contents, and those in one step.
+claim before files.replace(_, _, contents) {
+  last replacing.plan returned plan and plan.contents == contents
+}
+
+claim never uses files except [files.read, files.replace]
+
 fn main() -> u8 {
   options = cli.read<Options>("unbanner") catch e { return cli.report(e) }
   outcome = run(options) catch e { complain(e.message) }
@@ -71,6 +78,10 @@ fn main() -> u8 {
 }
 
 fn run(options: Options) -> Outcome {
+  claim if files.replace called {
+    options.command is :replace(_, _, _, choices) and not choices.dry_run
+  }
+
   lettering = load_font(options)
   match options.command {
     :list(paths, listing) => {

@@ -33,6 +33,17 @@ pub fn plan(name: Str, script: Script, alphabet: Alphabet, request: Request) -> 
     result.contents is none
   }
 
+  // A banner that's in doubt is passed over, and is no reason to save the file.
+  claim if succeeds and request.assumed.is_empty() {
+    every entry in result.entries {
+      entry.banner.reading is :exact(_) or entry.verdict is :unsure
+    }
+  }
+
+  claim if succeeds and result.entries.all(entry => entry.verdict is :unsure) {
+    result.contents is none
+  }
+
   var entries = List<Entry>(), edits = List<Edit>()
   for found in finder.find(script.lines, alphabet) {
     if not found.may_hold(request.old_word) { continue }
@@ -73,6 +84,10 @@ fn redraw(
   wording: Str,
   width: Width?,
 ) -> Edit {
+  claim if succeeds and width is some(screen) {
+    every line in result.lines { fitting.width_on_screen(line.signs) <= screen }
+  }
+
   if script.contents.has(0) { fail Refusal.has_payload }
   strokes = drawing.draw(alphabet.font, wording)
   screen = fitting.screen_width(script.lines, settled.place, width)

@@ -1,8 +1,8 @@
 # Notes
 
 ## Open questions
-- **Which fonts?** The spec doesn't name a format. The program takes FIGlet fonts (.flf), which carry
-  their own rules for merging strokes, and draws as FIGlet does.
+- **Which fonts?** The spec doesn't name a format. The program takes FIGlet fonts (.flf), which
+  carry their own rules for merging strokes, and draws as FIGlet does.
 - **Is a font that has only capitals ambiguous everywhere?** Taken strictly it is, and nothing in it
   could be replaced. So a small letter that's drawn just like its capital is read as the capital.
   Any other look-alikes, such as O and 0, are ambiguous.
@@ -13,7 +13,40 @@
 1. A reading that's called exact, drawn again, gives the banner's strokes character for character.
 2. A banner that can be read in two ways is flagged, and isn't replaced unless I say how it reads.
 3. If a new banner doesn't fit between its marks and on the screen, its file isn't touched.
-4. A replacement changes the banner's strokes and nothing else: the comment marks and the rest of the
-   file stay as they were.
-5. New strokes never end the comment or the quotes that they're in, so my script still runs as it did.
+4. A replacement changes the banner's strokes and nothing else: the comment marks and the rest of
+   the file stay as they were.
+5. New strokes never end the comment or the quotes that they're in, so my script still runs as it
+   did.
 6. Listing and dry runs write nothing, and a crash leaves a file all old or all new.
+
+## Other rules
+Finding:
+- A banner has strokes on two lines or more, and a letter or a digit. Each block of the font's
+  height is a banner of its own, so a phrase that wraps is two.
+- Marks are whatever all its lines begin and end with. The first may have `/*` for the others' ` *`.
+  A banner that stands beside a logo or a paragraph is inexact at best.
+- Blank rows may have been deleted. Tabs reach every eighth column, and count as blanks.
+- An inexact reading has two letters or more, and misses at most one character for five strokes.
+- A column that could be either a mark or a letter such as I makes the banner ambiguous.
+- Spaces at a wording's ends, or that take no room, aren't read. A letter without strokes is
+  missing.
+- Folders are searched to the bottom, apart from links and .git. A file's text ends at its first
+  zero byte. A line that isn't UTF-8 is Latin-1, and a UTF-16 file is reported.
+- Fonts that are zipped, run from right to left or are one line high aren't supported. Nor is
+  merging between one line of lettering and the next.
+
+Replacing:
+- Only whole words match: ATLAS is in ATLAS-2, but not in ATLAS2. Case matters if the font shows it.
+- A centered banner stays centered, and any other keeps its left edge. A border stays where it is,
+  with a blank before it if it had one, and a closing quote moves. Deleted rows come back if they're
+  needed.
+- One refused banner holds back its whole file, but not other files. A skipped one holds back
+  nothing.
+- In a shell script, strokes are escaped for their quotes or here-document, though not for the
+  escapes of `printf` or `echo -e` themselves. A banner outside any comment, quote or here-document
+  is refused. A shell script is known by its `#!` line, or else by its name or a `cat <<`.
+- In other files, strokes are refused if they'd close or continue a comment, or bring into a string
+  or a command a special character that the old banner didn't have.
+- A file with binary data after its text is never changed, since it may find that data by position.
+- A file that changes during the run is reported and left alone. Saving parts a file from its hard
+  links.

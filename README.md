@@ -46,12 +46,13 @@ word unreplaced, and 2 for a bad option, font or file. NOTES.md has the finer ru
 ## How sure it is
 
 Proved:
-- If a new banner is refused, as for its width, nothing is saved to its file. With `--width`, each
-  line that's laid out for a new banner is within that many columns.
-- Without `--assume`, a banner that's flagged as ambiguous or inexact is passed over.
+- If a new banner is refused, as for its width, nothing is saved to its file.
+- Without `--assume`, a banner that's flagged as ambiguous or inexact is only ever skipped, and a file
+  with only skipped banners isn't saved.
 - Only `replace` writes files, and never in a dry run.
 
 Checked on every call:
+- Each line of a new banner is within the screen's width.
 - An exact reading is drawn again, and has to match the banner's strokes.
 - New contents are read back before they're saved. Every other line has to show what it did, and
   begin in the same shell quotes.

@@ -2,7 +2,7 @@
 import server/scenarios {
   CommandResult, check_all_or_nothing, check_concurrent, read_file, run_command, write_file,
 }
-import ./samples { classic_file, font_file, framed, outline, outline_file, rows_of }
+import ./samples { classic_file, font_file, framed, models_file, outline, outline_file, rows_of }
 
 fn with_tool(scene: fn()) {
   classic = classic_file()
@@ -149,6 +149,65 @@ test "a script with an archive after it is listed, but not changed" with scenari
     expect run_command("list -f outline.flf rescue").stdout == "rescue:1:3: exact \"X\"\n"
     expect run_command("replace -f outline.flf X Y rescue").stdout.contains("binary data follows")
     expect read_file("rescue") == commented("X") + "\u{0}data"
+  })
+}
+
+// Returns a script that prints a banner in models.flf, a row at a time.
+fn printing(shell: Str, left: Str, wording: Str, right: Str, backslash: Str = `\`) -> Text {
+  lettering = font.parse(models_file()) catch _ { panic("it's well formed") }
+  rows = rows_of(lettering, wording).map(row => row.replace(`\`, backslash))
+  "#!/bin/{shell}\n{framed(left, rows, right)}echo end\n"
+}
+
+test "a banner in printf's format gets its backslashes doubled" with scenarios {
+  with_tool(() => {
+    write_file("models.flf", models_file())
+    (left, right, backslash) = each(("printf '", `\n'`, `\\`), (`printf "`, `\n"`, `\\\\`))
+    write_file("boot.sh", printing("sh", left, "TITLE", right))
+    expect run_command("replace --font models.flf TITLE VEGA boot.sh")
+      == CommandResult { stdout: "boot.sh:2:9: replaced \"TITLE\" with \"VEGA\"\n" }
+    expect read_file("boot.sh") == printing("sh", left, "VEGA", right, backslash)
+    expect run_command("list --font models.flf boot.sh")
+      == CommandResult { stdout: "boot.sh:2:9: exact \"VEGA\"\n" }
+  })
+}
+
+test "doubled backslashes are read as printf and echo -e print them" with scenarios {
+  with_tool(() => {
+    write_file("models.flf", models_file())
+    rows: List<Text> = [
+      `    _  _____ _        _    ____`,
+      `   / \\|_   _| |      / \\  / ___|`,
+      `  / _ \\ | | | |     / _ \\ \\___ \\`,
+      ` / ___ \\| | | |___ / ___ \\ ___) |`,
+      `/_/   \\_\\_| |_____/_/   \\_\\____/`,
+    ]
+    in_double_quotes = rows.map(row => row.replace(`\`, `\\`))
+    write_file("p.sh", "#!/bin/sh\n" + framed("printf '", rows, `\n'`))
+    write_file("e.sh", "#!/bin/bash\n" + framed(`echo -e "`, in_double_quotes, `"`))
+    write_file("b.sh", "#!/bin/sh\n" + framed(`printf '%b\n' '`, rows, "'"))
+    expect run_command("list --font models.flf p.sh e.sh b.sh") == CommandResult {
+      stdout: "p.sh:2:9: exact \"ATLAS\"\ne.sh:2:10: exact \"ATLAS\"\nb.sh:2:16: exact \"ATLAS\"\n",
+    }
+  })
+}
+
+test "plain echo takes two backslashes in a row only under bash" with scenarios {
+  with_tool(() => {
+    write_file("models.flf", models_file())
+    write_file("boot.sh", printing("sh", "echo '", "TITLE", "'"))
+    expect run_command("replace --font models.flf TITLE Astro boot.sh") == CommandResult {
+      exit_code: 1,
+      stdout: `boot.sh:2:7: can't replace "TITLE" with "Astro": `
+        + "its \\ could be taken for code there\n",
+    }
+
+    expect read_file("boot.sh") == printing("sh", "echo '", "TITLE", "'")
+
+    write_file("boot.sh", printing("bash", "echo '", "TITLE", "'"))
+    expect run_command("replace --font models.flf TITLE Astro boot.sh")
+      == CommandResult { stdout: "boot.sh:2:7: replaced \"TITLE\" with \"Astro\"\n" }
+    expect read_file("boot.sh") == printing("bash", "echo '", "Astro", "'")
   })
 }
 

@@ -44,6 +44,26 @@ pub fn classic() -> Font {
   font.parse(classic_file()) catch _ { panic("it's well formed") }
 }
 
+// Enough letters in those shapes for TITLE, which has no backslash, ATLAS and VEGA, which have one
+// at a row's end, and Astro, which has two side by side.
+pub fn models_file() -> Text {
+  font_file(24463, [
+    (' ', ` $@ $@ $@ $@ $@ $`),
+    ('A', `    _    @   / \   @  / _ \  @ / ___ \ @/_/   \_\@         `),
+    ('E', ` _____ @| ____|@|  _|  @| |___ @|_____|@       `),
+    ('G', `  ____ @ / ___|@| |  _ @| |_| |@ \____|@       `),
+    ('I', ` ___ @|_ _|@ | | @ | | @|___|@     `),
+    ('L', ` _     @| |    @| |    @| |___ @|_____|@       `),
+    ('S', ` ____  @/ ___| @\___ \ @ ___) |@|____/ @       `),
+    ('T', ` _____ @|_   _|@  | |  @  | |  @  |_|  @       `),
+    ('V', `__     __@\ \   / /@ \ \ / / @  \ V /  @   \_/   @         `),
+    ('o', `       @  ___  @ / _ \ @| (_) |@ \___/ @       `),
+    ('r', `      @ _ __ @| '__|@| |   @|_|   @      `),
+    ('s', `     @ ___ @/ __|@\__ \@|___/@     `),
+    ('t', ` _   @| |_ @| __|@| |_ @ \__|@     `),
+  ])
+}
+
 // A font whose strokes are also a comment mark, and whose I is just a column of them.
 pub fn hashes() -> Font {
   font_of(0, [

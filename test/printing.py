@@ -1,0 +1,161 @@
+#!/usr/bin/env python3
+"""Replaces random banners that scripts print in many ways, with bash and dash as the judges. The
+script has to print the new banner stroke for stroke, and all else as it did. A replacement may be
+refused only if those shells misprint the new banner when this test writes it there itself."""
+import itertools
+import os
+import random
+import re
+import subprocess
+
+HEIGHT, WIDTH = 4, 4
+STROKES = ["_|/\\", "\\%s_-", "\\'\"`$|", "\\nce01x", "%b-\\█"]
+SHELLS = {"/bin/sh": ["bash", "dash"], "/usr/bin/env bash": ["bash"]}
+
+
+def verbatim(row):
+    return row
+
+
+def with_escapes(row):
+    return row.replace("\\", "\\\\")
+
+
+def as_format(row):
+    return re.sub("^-", r"\\055", with_escapes(row).replace("%", "%%"))
+
+
+QUOTES = {
+    "'": lambda text: text.replace("'", "'\\''"),
+    '"': lambda text: re.sub(r'([\\"`$])', r"\\\1", text),
+    "$'": lambda text: re.sub(r"([\\'])", r"\\\1", text),
+}
+
+# The line with ROW is repeated for each row. « and » stand for any kind of quotes.
+WAYS = {
+    as_format: [
+        r"printf «ROW\n»",
+        r"printf -- «ROW\n»",
+        r"printf «\033[1mROW\033[0m\n»",
+        r"printf «%s ROW 100%%\n» «a\b»",
+        r"printf $(echo a)«ROW\n»",
+        r"printf `echo a`«ROW\n»",
+        r"""printf «ROW»"\n" """,
+        r"true && LC_ALL=C command printf 2>&1 «ROW\n» | cat",
+        r"if echo a; then \printf «ROW\n»; fi",
+        r"case a in a) printf «ROW\n» ;; esac",
+        r"f() { printf «ROW\n»; }; f",
+        r"""printf '%s\n' "$(printf «ROW»)" """,
+        "printf «\nROW\n»",
+    ],
+    with_escapes: [
+        "echo -e «ROW»",
+        r"echo -n -Ee «\033[1mROW\033[0m\n»",
+        r"printf '%b\n' «ROW»",
+        r"printf '%%%s%-3b\n' a b c «ROW»",
+        r"""printf "%*s%b\n" 3 '' «ROW»""",
+        "printf '%b\\n' \\\n  «ROW» \\\n  last",
+        "echo -e «\nROW\n»",
+    ],
+    verbatim: [
+        "echo «ROW»",
+        "echo -n «ROW»; echo",
+        "echo printf -e «ROW»",
+        "echo «\nROW\n»",
+        r"printf '%s\n' «ROW»",
+        r"printf '%b%s\n' echo «ROW»",
+        r"printf '%%b%s\n' «ROW»",
+        r"printf a; show «ROW»",
+        "printf '%s\\n' \\\n  «ROW» \\\n  last",
+    ],
+}
+
+
+def random_glyph(strokes):
+    """No row is blank, and neither edge is the same all the way down, as a mark would be."""
+    rows = [random.choices(strokes + " ", k=WIDTH) for _ in range(HEIGHT)]
+    for row in rows:
+        row[1] = random.choice(strokes)
+    rows[0][0] = rows[0][-1] = " "
+    rows[1][0], rows[1][-1] = random.choices(strokes, k=2)
+    return ["".join(row) for row in rows]
+
+
+def write(name, text):
+    with open(name, "w", encoding="utf-8") as file:
+        file.write(text)
+
+
+def write_font(glyphs):
+    rows = [row for code in range(32, 127) for row in glyphs.get(chr(code), [""] * HEIGHT)]
+    write("font.flf", f"flf2a~ {HEIGHT} 1 1 0 0 0 0\n" + "".join(row + "@\n" for row in rows))
+
+
+def run(*command):
+    return subprocess.run(command, capture_output=True, encoding="utf-8", errors="replace")
+
+
+def try_way(way, escape, quote, interpreter, strokes):
+    """Returns whether the banner was replaced."""
+
+    def script(rows):
+        lines = [f"#!{interpreter}", r"""show() { printf '%s\n' "$1"; }"""]
+        for line in way.replace("«", quote).replace("»", quote[-1]).split("\n"):
+            written = [QUOTES[quote](escape(row)) for row in rows]
+            lines += [line.replace("ROW", row) for row in written] if "ROW" in line else [line]
+        return "\n".join(lines + ["echo end\n"])
+
+    outline = script([f"<{at}>" for at in range(HEIGHT)])
+    outlines = {shell: run(shell, "-c", outline).stdout for shell in SHELLS[interpreter]}
+
+    def prints(text, rows):
+        row_pattern = lambda at: re.escape(rows[int(at[1])]) + " *"
+        for shell, expected in outlines.items():
+            pattern = re.sub(r"<(\d)>", row_pattern, re.escape(expected))
+            done = run(shell, "-c", text)
+            if done.stderr or not re.fullmatch(pattern, done.stdout):
+                return False
+        return True
+
+    # Each old banner prints properly, and its closing marks are either lined up or ragged.
+    width = random.choice([0, 2 * WIDTH])
+    padded = lambda rows: [row.ljust(width) for row in rows]
+    drawn = lambda first, second: [(a + b).rstrip() for a, b in zip(glyphs[first], glyphs[second])]
+    for _ in range(1000):
+        glyphs = {letter: random_glyph(strokes) for letter in "ABCD"}
+        old, new = drawn(*"AB"), drawn(*"CD")
+        before = script(padded(old))
+        if prints(before, old):
+            break
+    else:
+        raise AssertionError("no banner prints properly in this way")
+
+    write_font(glyphs)
+    write("script", before)
+    unbanner = lambda *arguments: run(os.environ["PROGRAM"], *arguments, "-f", "font.flf", "script")
+    assert unbanner("list").stdout.endswith(' exact "AB"\n'), before
+
+    done = unbanner("replace", "--width", "120", "AB", "CD")
+    with open("script", encoding="utf-8") as file:
+        after = file.read()
+    if not prints(script(padded(new)), new):
+        assert done.stdout.endswith(" could be taken for code there\n"), (done, after)
+        assert done.returncode == 1 and after == before
+        return False
+
+    assert done.returncode == 0, (done, before, new)
+    assert prints(after, new), after
+    assert unbanner("list").stdout.endswith(' exact "CD"\n'), after
+    return True
+
+
+random.seed(0)
+outcomes = []
+for escape, ways in WAYS.items():
+    for way, quote, interpreter, strokes in itertools.product(ways, QUOTES, SHELLS, STROKES):
+        if quote == "$'" and "dash" in SHELLS[interpreter]:
+            continue  # dash doesn't have these quotes.
+        print(repr(way), quote, interpreter, strokes)
+        outcomes.append(try_way(way, escape, quote, interpreter, strokes))
+
+assert 0 < outcomes.count(False) < len(outcomes) / 10, outcomes.count(False)

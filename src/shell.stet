@@ -1,6 +1,8 @@
-// Follows a shell script's quotes, so that
-// `echo "\`"` is read as the one stroke that it prints, and new strokes can be escaped to suit the place where they go.
+// Follows a shell script's quotes and commands, so that an escape is read as the one stroke that it
+// prints, and new strokes can be escaped to suit the place where they go.
+import ./command { Command }
 import ./picture
+import ./printing { Printing }
 
 pub type Quoting =
   | unknown  // The file isn't a shell script.
@@ -17,8 +19,16 @@ pub data Token { sign: Char, size: Size, quoting: Quoting }
 data HereDocument { end_word: List<Char>, may_indent: Bool, quoting: Quoting }
 
 // `open` has what's still to be closed, the innermost last. There, `code` stands for a parenthesis.
-// `documents` follow the current line, or include it.
-pub type Scanner { is_shell: Bool, open: List<Quoting> = [], documents: List<HereDocument> = [] }
+// `documents` follow the current line, or include it. `outer` has the commands that go on once the
+// open parentheses close.
+pub type Scanner {
+  is_shell: Bool,
+  open: List<Quoting> = [],
+  documents: List<HereDocument> = [],
+  command: Command = Command(),
+  outer: List<Command> = [],
+  in_backticks: Bool = false,
+}
 
 pub fn Scanner.new(name: Str, text: [u8]) -> Scanner { Scanner { is_shell: is_shell(name, text) } }
 
@@ -45,6 +55,9 @@ pub fn Scanner.quoting(self) -> Quoting {
   @documents.first()?.quoting else @open.last() else :code
 }
 
+// How text would be printed at this point.
+pub fn Scanner.printing(self) -> Printing { @command.printing() }
+
 // Takes the next line.
 pub fn Scanner.scan(edit self, line: [Char]) -> List<Token> {
   var quoting = @quoting(), tokens = List<Token>(), at = 0
@@ -56,12 +69,60 @@ pub fn Scanner.scan(edit self, line: [Char]) -> List<Token> {
   while at < line.size {
     token = unescaped(line[at..], quoting)
       else Token { sign: line[at], size: 1, quoting: @after(line, at, quoting) }
+    @follow_command(line, at, token, quoting)
     tokens.push(token)
     at += token.size
     quoting = token.quoting
   }
 
+  match quoting {
+    :code => if not is_escaped(line, line.size) { @end_command() }
+    :single | :double | :dollar => @command.break_word()
+    :unknown | :literal | :here_document => {}
+  }
+
   tokens
+}
+
+// Passes the token at `at` on to the command. `quoting` is what was in force before it.
+fn Scanner.follow_command(edit self, line: [Char], at: Int, token: Token, quoting: Quoting) {
+  match (quoting, token.quoting) {
+    (:unknown | :literal | :here_document, _) => {}
+    (:code, :literal) => @end_command()
+    (:code, :code) => @follow_code(line, at)
+    (:code, _) | (_, :code) => if token.sign is '(' | ')' {
+      @follow_code(line, at)
+    } else {
+      @command.begin_word()
+    }
+    else => @command.add(token.sign)
+  }
+}
+
+// Takes a character outside quotes. What's in backticks is just part of a word.
+fn Scanner.follow_code(edit self, line: [Char], at: Int) {
+  (sign, previous) = (line[at], line.get(at - 1) else ' ')
+  if sign == '`' and not is_escaped(line, at) { @in_backticks = not @in_backticks }
+  match sign {
+    '\\' => if at + 1 < line.size { @command.begin_word() }
+    _ if @in_backticks or is_escaped(line, at) => @command.add(sign)
+    ' ' | '\t' => @command.end_word()
+    '<' | '>' => @command.redirect()
+    '&' | '|' if previous is '<' | '>' => {}
+    '&' if line.get(at + 1) == '>' => @command.end_word()
+    ';' | '&' | '|' => @end_command()
+    '(' => {
+      @outer.push(if previous is '$' | '<' | '>' { @command } else { Command() })
+      @end_command()
+    }
+    ')' => @command = @outer.pop() else Command()  // A case's pattern has no opening one.
+    else => @command.add(sign)
+  }
+}
+
+fn Scanner.end_command(edit self) {
+  @command = Command()
+  @in_backticks = false
 }
 
 fn HereDocument.ends_at(self, line: [Char]) -> Bool {

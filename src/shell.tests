@@ -29,6 +29,56 @@ test "follows here-documents" {
     == :code
 }
 
+// Returns how text would be printed at the end of a script.
+fn final_printing(text: Str) -> Printing {
+  var scanner = Scanner("x.sh", "")
+  for line in text.lines() { _ = scanner.scan(line.char_list()) }
+  scanner.printing()
+}
+
+test "finds printf's format, whatever comes before it" {
+  before = each(
+    "",
+    "a; ",
+    "echo a | ",
+    "echo a # b\n",
+    "then A=/bin/echo sudo /bin/",
+    "f() \{ \\",
+    "echo) ",
+  )
+  between = each(" ", " -- ", " -v a ", " >&2 ", " >a 2>&1 ", " &>a ", " \\\n", " $(a b)", " `a b`")
+  expect final_printing("{before}printf{between}'a") == :format
+  expect final_printing(each(`echo "$(printf 'a`, `printf "$(echo "a")b`, "printf 'a\nb"))
+    == :format
+}
+
+test "matches printf's arguments with its conversions" {
+  expect final_printing(
+    each(
+      "printf %b '",
+      "printf '%s%-3b' '' '",
+      "printf %%%b '",
+      "printf %*b 3 a 3 '",
+      "printf '%s\n%b' a '",
+    )
+  ) == :escapes
+  expect final_printing(
+    each("printf %s '", "printf %%b '", "printf %b%s a\\ b '", `printf "$a" '`, "printf %b >'")
+  ) == :verbatim
+}
+
+test "follows echo's options" {
+  expect final_printing(each("echo -e '", "echo -n '-Een' a '", "echo -e a -E '")) == :escapes
+  expect final_printing(each("echo '", "echo -eE '", "echo a -e '", "echo -ex '", "echo printf '"))
+    == :plain_echo
+}
+
+test "a command's end is the end of its way of printing" {
+  expect final_printing(
+    each("echo -e a\nb '", "printf; b '", "printf # '", "echo -e <<E\n'", `printf "$(b '`)
+  ) == :verbatim
+}
+
 table Stroke | sign: Char {
   a          | 'a'
   back       | '\\'

@@ -1,0 +1,119 @@
+// Follows the words of one shell command, far enough to tell how the current word is printed.
+import ./printing { Printing }
+
+// What the current word may be.
+type Stage =
+  | name  // All before echo or printf is passed over, such as `then`, `sudo` or `LC_ALL=C`.
+  | echo_option(Printing)
+  | echo_text(Printing)
+  | printf_format
+  | printf_variable  // after -v
+  | printf_argument(conversion: Size)
+
+// `word` is the current word so far, without its quotes, or none between words. `is_target` says
+// that it belongs to a redirection. `conversions` has one for each argument that the format takes.
+pub type Command {
+  stage: Stage = :name,
+  word: Text? = none,
+  is_target: Bool = false,
+  conversions: List<Printing> = [],
+}
+
+pub fn Command.new() -> Command { Command {} }
+
+pub fn Command.printing(self) -> Printing {
+  if @is_target { return :verbatim }
+  match @stage {
+    :name | :printf_variable => :verbatim
+    :echo_option(how) | :echo_text(how) => how
+    :printf_format => :format
+    :printf_argument(at) => if @conversions.is_empty() { :verbatim } else { @conversions[at] }
+  }
+}
+
+// Quotes make a word, even if there's nothing in them.
+pub fn Command.begin_word(edit self) {
+  if @word is none { @word = "" }
+}
+
+pub fn Command.add(edit self, sign: Char) {
+  if edit @word is some(word) { word.push_char(sign) } else { @word = "{sign}" }
+}
+
+// Takes a < or a >. A number just before it names a stream, and isn't an argument.
+pub fn Command.redirect(edit self) {
+  if @word?.to_u64() is not none and not @is_target { @word = none }
+  @end_word()
+  @is_target = true
+}
+
+// Takes a line's end inside quotes. The word so far is forgotten, so that the state doesn't depend
+// on a banner's strokes. With a line feed in it, it's no name or option anyway.
+pub fn Command.break_word(edit self) {
+  if @printing() == :format and @word is some(word) { @conversions.append(conversions_in(word)) }
+  @word = "\n"
+}
+
+pub fn Command.end_word(edit self) {
+  word = @word.take() else return
+  if replace(edit @is_target, false) { return }
+  match @stage {
+    :name => @stage = stage_after_name(word)
+    :echo_option(how) => @stage = stage_after_echo_option(word, how)
+    :echo_text(_) => {}
+    :printf_format if word == "--" => {}
+    :printf_format if word == "-v" => @stage = :printf_variable
+    :printf_format => {
+      @conversions.append(conversions_in(word))
+      @stage = :printf_argument(0)
+    }
+    :printf_variable => @stage = :printf_format
+
+    // The format is used again for as long as there are arguments.
+    :printf_argument(at) =>
+      @stage = :printf_argument(if at + 1 < @conversions.size { at + 1 } else { 0 })
+  }
+}
+
+fn stage_after_name(word: Str) -> Stage {
+  if word.has('=') { return :name }
+  match word.cut_last('/').1 else word {
+    "echo" => :echo_option(:plain_echo)
+    "printf" => :printf_format
+    else => :name
+  }
+}
+
+pub fn is_echo_option(word: Str) -> Bool {
+  letters = word.strip_prefix("-") else return false
+  not letters.is_empty() and letters.chars.all(letter => letter is 'n' | 'e' | 'E')
+}
+
+fn stage_after_echo_option(word: Str, how: Printing) -> Stage {
+  if not is_echo_option(word) { return :echo_text(how) }
+  match word.bytes.last_where(letter => letter != 'n') {
+    some('e') => :echo_option(:escapes)
+    some('E') => :echo_option(:plain_echo)
+    else => :echo_option(how)
+  }
+}
+
+// What may come between a percent sign and its conversion's letter.
+const modifiers = ascii_set("-+ #'.*0123456789")
+
+// Returns how a format prints each argument that it takes. A star takes one for a width.
+fn conversions_in(format: [u8]) -> List<Printing> {
+  var found = List<Printing>(), is_open = false
+  for byte in format {
+    if byte == '%' {
+      is_open = not is_open
+    } else if is_open and modifiers.has(byte) {
+      if byte == '*' { found.push(:verbatim) }
+    } else if is_open {
+      found.push(if byte == 'b' { :escapes } else { :verbatim })
+      is_open = false
+    }
+  }
+
+  found
+}

@@ -16,7 +16,8 @@
 4. A replacement changes the banner's strokes and nothing else: the comment marks and the rest of
    the file stay as they were.
 5. New strokes never end the comment or the quotes that they're in, so my script still runs as it
-   did.
+   did. When a banner that my shell script prints is replaced, the script prints the new banner
+   stroke for stroke, and all else as it did.
 6. Listing and dry runs write nothing, and a crash leaves a file all old or all new.
 
 ## Other rules
@@ -26,6 +27,8 @@ Finding:
 - Marks are whatever all its lines begin and end with. The first may have `/*` for the others' ` *`.
   A banner that stands beside a logo or a paragraph is inexact at best.
 - Blank rows may have been deleted. Tabs reach every eighth column, and count as blanks.
+- An escaped stroke takes one column, and a mark such as `\n` or `%s` as many as it's written in.
+- To `printf` and `echo -e`, a lone backslash is a stroke unless it begins an escape in some shell.
 - An inexact reading has two letters or more, and misses at most one character for five strokes.
 - A column that could be either a mark or a letter such as I makes the banner ambiguous.
 - Spaces at a wording's ends, or that take no room, aren't read. A letter without strokes is
@@ -42,9 +45,10 @@ Replacing:
   needed.
 - One refused banner holds back its whole file, but not other files. A skipped one holds back
   nothing.
-- In a shell script, strokes are escaped for their quotes or here-document, though not for the
-  escapes of `printf` or `echo -e` themselves. A banner outside any comment, quote or here-document
-  is refused. A shell script is known by its `#!` line, or else by its name or a `cat <<`.
+- In a shell script, strokes are escaped for their quotes or here-document, and for the `printf` or
+  `echo -e` that prints them. A banner outside any comment, quote or here-document is refused. A
+  shell script is known by its `#!` line, or else by its name or a `cat <<`.
+- A dash that begins a row of a format is written as `\055`, so that it isn't taken for an option.
 - In other files, strokes are refused if they'd close or continue a comment, or bring into a string
   or a command a special character that the old banner didn't have.
 - A file with binary data after its text is never changed, since it may find that data by position.

@@ -83,6 +83,20 @@ test "a shell's escapes are read as the strokes that they print" {
   expect found_in(classic(), "#!/bin/sh\n" + double + single) == ["1:6 World", "7:6 World"]
 }
 
+test "an escape or a conversion isn't read as the strokes that it looks like" {
+  (stroke, escaped) = each((`\b`, `\\b`), ("%s", "%%s"))
+  lettering = samples.font_of(0, [('a', "a{stroke}a@aaa ")])
+  script = "#!/bin/sh\nprintf 'a?a\\n'\nprintf 'aaa \\n'\n"
+  expect found_in(lettering, script.replace("?", escaped)) == ["1:8 a"]
+  expect found_in(lettering, script.replace("?", stroke)) == []
+}
+
+test "a lone backslash that escapes nothing is a stroke" {
+  text = framed("printf '", rows_of(classic(), "Hello"), `\n'`)
+    + framed("printf $'", rows_of(classic(), "He").map(row => row.replace(`\`, `\\`)), `\n'`)
+  expect found_in(classic(), "#!/bin/bash\n" + text) == ["1:8 Hello", "7:9 He"]
+}
+
 test "code, boxes and rules aren't banners" {
   text = "#####\n#\n#\n#\n# ---\n# ___\n+--+\n|  |\n+--+\n\nif x; then\n  y\nfi\n"
   lettering = match each(0..3) {

@@ -3,6 +3,7 @@ import unicode
 import ./frame { is_quote }
 import ./picture { Picture, stroke_end, text_of }
 import ./place { Place }
+import ./printing { escape_mark }
 import ./script { Line }
 
 pub type Width = Int where it >= 1
@@ -92,7 +93,11 @@ fn closing_of(lines: [Line], place: Place) -> Closing {
 
   column = band[0].signs.size - place.frame.right
   first = band[0].signs[column]
-  if is_quote(first) or first == '\\' { :aligned_quote(column, gap) } else { :border(column, gap) }
+  if is_quote(first) or first == '\\' or first == escape_mark {
+    :aligned_quote(column, gap)
+  } else {
+    :border(column, gap)
+  }
 }
 
 // Returns the column where strokes of this width begin. A centered banner keeps its center, and any

@@ -59,6 +59,8 @@ test "the marks count toward the screen's width" {
   }
 }
 
+expect width_on_screen([escape_mark, 'n', printing.conversion_mark, 's']) == 4
+
 test "the screen is 80 columns, or as wide as the old banner" {
   expect refitted(framed("#" + " ".repeat(50), rows("Hello")), "World").lines()[0].size == 80 - 1
   expect refitted(framed("#" + " ".repeat(51), rows("Hello")), "World") fails TooWide { .. }

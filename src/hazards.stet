@@ -23,7 +23,7 @@ pub fn find(script: Script, place: Place, new_lines: [NewLine]) -> Hazard? {
   }
 
   for line in band {
-    quoting = script.quoting_at(line, place.frame.left)
+    (quoting, _) = script.in_force_at(line, place.frame.left)
     cells = script.cells(line)[place.frame.left..line.signs.size - place.frame.right]
     if quoting == :code or cells.any(cell => cell.quoting != quoting) { return :shell_code }
   }

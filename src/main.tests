@@ -192,6 +192,16 @@ test "doubled backslashes are read as printf and echo -e print them" with scenar
   })
 }
 
+test "an escaped stroke takes one column, and a mark as many as it's written in" with scenarios {
+  with_tool(() => {
+    write_file("models.flf", models_file())
+    write_file("boot.sh", printing("sh", "printf '%s", "TITLE", `\n'`))
+    expect run_command("replace -f models.flf --width 40 TITLE VEGA boot.sh").stdout
+      .ends_with("it needs 28 columns, and there are 27\n")
+    expect run_command("replace -f models.flf --width 41 TITLE VEGA boot.sh").exit_code == 0
+  })
+}
+
 test "plain echo takes two backslashes in a row only under bash" with scenarios {
   with_tool(() => {
     write_file("models.flf", models_file())

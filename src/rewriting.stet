@@ -73,7 +73,12 @@ fn banner_bytes(script: Script, change: Edit) -> List<u8>? {
 
 fn line_bytes(script: Script, place: Place, line: NewLine, encoding: Encoding) -> List<u8>? {
   model = script.lines[line.model]
-  if line.signs == model.signs { return copy script.contents[model.start..model.end] }
+  (quoting, how) = script.in_force_at(model, place.frame.left)
+
+  // Even a row that stays the same is written again if it may have a backslash that isn't doubled.
+  if line.signs == model.signs and not (how.has_escapes() and line.signs.has('\\')) {
+    return copy script.contents[model.start..model.end]
+  }
 
   cells = script.cells(model)
   (old_end, new_end) = (model.signs.size - place.frame.right, line.signs.size - place.frame.right)
@@ -87,12 +92,8 @@ fn line_bytes(script: Script, place: Place, line: NewLine, encoding: Encoding) -
 
   while place.frame.left < kept < cells.size and cells[kept].at == cells[kept - 1].at { kept -= 1 }
 
-  quoting = script.quoting_at(model, place.frame.left)
-  var strokes = ""
-  for at in kept..new_end {
-    strokes.add(shell.escaped(line.signs[at], line.signs.get(at + 1), quoting))
-  }
-
+  (is_first, after) = (kept == place.frame.left, line.signs.get(new_end))
+  strokes = shell.written(line.signs[kept..new_end], is_first, after, quoting, how)
   left = script.contents[model.start..cells.get(kept)?.at else model.end]
   right_start = if place.frame.right == 0 { model.end } else { cells[old_end].at }
   concat([left, try encoding.encode(strokes), script.contents[right_start..model.end]])

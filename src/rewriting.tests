@@ -69,6 +69,12 @@ test "a shell's quotes get escapes" {
     == framed("echo '", rows("Her").map(row => row.replace("'", `'\''`)), "'").bytes
 }
 
+test "a format's lone backslashes are doubled even in a row that stays the same" {
+  (left, right) = ("printf '", `'"\n"`)
+  expect rewritten(framed(left, rows("He"), right), "He", name: "a.sh")
+    == framed(left, rows("He").map(row => row.replace(`\`, `\\`)), right).bytes
+}
+
 test "a Latin-1 banner stays Latin-1, or isn't written" {
   lettering = font_of(0, [('a', "°a@a°"), ('b', "b±@±b"), ('c', "c█@█c")])
   contents: List<u8> = [0xB0, 'a', '\n', 'a', 0xB0]

@@ -1,6 +1,7 @@
 // A file's text, laid out in columns.
 import ./encoding { Encoding }
 import ./picture { stroke_end }
+import ./printing { Printing }
 import ./shell { Quoting, Scanner }
 
 const tab_stop = 8
@@ -20,7 +21,7 @@ pub data Line {
 
 // One column of a line, where its bytes begin in the file, and what's in force after it. A tab
 // fills several cells, and an escape one.
-pub data Cell { sign: Char, at: Size, quoting: Quoting }
+pub data Cell { sign: Char, at: Size, quoting: Quoting, printing: Printing }
 
 pub type Script { pub readonly contents: [u8], pub readonly lines: List<Line> }
 
@@ -57,25 +58,26 @@ pub fn Script.cells(self, line: Line) -> List<Cell> {
 }
 
 // Returns what's in force just before a column.
-pub fn Script.quoting_at(self, line: Line, column: Size) -> Quoting {
-  if column == 0 { line.before.quoting() } else { @cells(line)[column - 1].quoting }
+pub fn Script.in_force_at(self, line: Line, column: Size) -> (Quoting, Printing) {
+  if column == 0 { return (line.before.quoting(), line.before.printing()) }
+  cell = @cells(line)[column - 1]
+  (cell.quoting, cell.printing)
 }
 
 fn cells_of(contents: [u8], line: Line, edit scanner: Scanner) -> List<Cell> {
-  var cells = List<Cell>(), at = line.start
-  for token in scanner.scan(line.encoding.decode(contents[line.start..line.end]).char_list()) {
+  written = line.encoding.decode(contents[line.start..line.end]).char_list()
+  var cells = List<Cell>(), at = line.start, passed = 0
+  for token in scanner.scan(written) {
+    cell = Cell { sign: token.sign, at, quoting: token.quoting, printing: token.printing }
     if token.sign == '\t' {
-      cells.grow_by(tab_stop - cells.size % tab_stop, Cell {
-        sign: ' ',
-        at,
-        quoting: token.quoting,
-      })
+      cells.grow_by(tab_stop - cells.size % tab_stop, Cell { ..cell, sign: ' ' })
     } else {
-      cells.push(Cell { sign: token.sign, at, quoting: token.quoting })
+      cells.push(cell)
     }
 
     // An escape is all ASCII.
-    at += token.size * line.encoding.size_of(token.sign)
+    at += token.size * line.encoding.size_of(written[passed])
+    passed += token.size
   }
 
   cells

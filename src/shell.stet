@@ -2,7 +2,7 @@
 // prints, and new strokes can be escaped to suit the place where they go.
 import ./command { Command }
 import ./picture
-import ./printing { Printing }
+import ./printing { Printing, escape_mark }
 
 pub type Quoting =
   | unknown  // The file isn't a shell script.
@@ -13,8 +13,8 @@ pub type Quoting =
   | dollar   // $'…'
   | here_document
 
-// `size` characters that show as `sign`. `quoting` is what's in force after them.
-pub data Token { sign: Char, size: Size, quoting: Quoting }
+// `size` characters that show as `sign`. `quoting` and `printing` are in force after them.
+pub data Token { sign: Char, size: Size, quoting: Quoting, printing: Printing = :verbatim }
 
 data HereDocument { end_word: List<Char>, may_indent: Bool, quoting: Quoting }
 
@@ -70,7 +70,7 @@ pub fn Scanner.scan(edit self, line: [Char]) -> List<Token> {
     token = unescaped(line[at..], quoting)
       else Token { sign: line[at], size: 1, quoting: @after(line, at, quoting) }
     @follow_command(line, at, token, quoting)
-    tokens.push(token)
+    tokens.push(Token { ..token, printing: @printing() })
     at += token.size
     quoting = token.quoting
   }
@@ -81,7 +81,36 @@ pub fn Scanner.scan(edit self, line: [Char]) -> List<Token> {
     :unknown | :literal | :here_document => {}
   }
 
-  tokens
+  if not tokens.any(token => token.printing.has_escapes()) { return tokens }
+  var printed = List<Token>()
+  for run in tokens.chunks_by(token => (token.quoting, token.printing)) {
+    printed.append(as_printed(run))
+  }
+
+  printed
+}
+
+// Joins the tokens that print as one stroke. They all have the same quoting and printing.
+fn as_printed(run: [Token]) -> List<Token> {
+  (quoting, how) = (run[0].quoting, run[0].printing)
+  if quoting is not :single | :double | :dollar or not how.has_escapes() { return copy run }
+
+  // The shell has dealt with its own escapes in $'…' before the command sees them.
+  var signs = run.map(token => token.sign)
+  for at, token in run {
+    if quoting == :dollar and token.size == 1 and how.begins_escape(signs[at..]) {
+      signs[at] = escape_mark
+    }
+  }
+
+  var printed = List<Token>(), at = 0
+  while at < run.size {
+    (sign, count) = how.first_sign(signs[at..])
+    printed.push(Token { ..run[at], sign, size: run[at..at + count].sum(token => token.size) })
+    at += count
+  }
+
+  printed
 }
 
 // Passes the token at `at` on to the command. `quoting` is what was in force before it.
@@ -185,8 +214,27 @@ fn unescaped(rest: [Char], quoting: Quoting) -> Token? {
   }
 }
 
-// Returns how to write a stroke that comes before `next`, or at the end of its line.
-pub fn escaped(stroke: Char, next: Char?, quoting: Quoting) -> Text {
+// Returns how to write strokes that come before `after`, or at the end of their line. `is_first`
+// says that they come right after the marks.
+pub fn written(
+  strokes: [Char],
+  is_first: Bool,
+  after: Char?,
+  quoting: Quoting,
+  how: Printing,
+) -> Text {
+  var text = ""
+  for at, stroke in strokes {
+    // Rows with doubled backslashes don't line up anyway, so none of those is left bare.
+    next: Char? = if how.has_escapes() { none } else { strokes.get(at + 1) else after }
+    for sign in how.escaped(stroke, is_first and at == 0) { text.add(escaped(sign, next, quoting)) }
+  }
+
+  text
+}
+
+// Returns how to quote a stroke that comes before `next`.
+fn escaped(stroke: Char, next: Char?, quoting: Quoting) -> Text {
   if quoting == :single and stroke == '\'' { return `'\''` }
   special = escapable(quoting)
 

@@ -87,18 +87,17 @@ table Stroke | sign: Char {
   one        | '\''
   two        | '"'
   open       | '('
+  percent    | '%'
+  dash       | '-'
 }
 
 test "escaped strokes are read back, and leave the quotes as they were" (strokes: List<Stroke>) {
   var scanner = Scanner("x.sh", "")
-  _ = scanner.scan(each("'", "\"", "$'", "<<E", "<<'E'").char_list())
+  opening = each("", "printf ", "echo -e ", "echo ") + each("'", "\"", "$'", "<<E", "<<'E'")
+  _ = scanner.scan(opening.char_list())
   before = copy scanner
   signs = strokes.map(stroke => stroke.sign)
-  var written = ""
-  for at, sign in signs {
-    written.add(escaped(sign, signs.get(at + 1), scanner.quoting()))
-  }
-
-  expect scanner.scan(written.char_list()).map(token => token.sign) == signs
+  text = written(signs, true, none, scanner.quoting(), scanner.printing())
+  expect scanner.scan(text.char_list()).map(token => token.sign) == signs
   expect scanner == before
 }

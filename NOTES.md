@@ -48,6 +48,9 @@ Replacing:
 - In a shell script, strokes are escaped for their quotes or here-document, and for the `printf` or
   `echo -e` that prints them. A banner outside any comment, quote or here-document is refused. A
   shell script is known by its `#!` line, or else by its name or a `cat <<`.
+- Plain `echo` is read as if it had no escapes. Unless the `#!` line names bash, new strokes are
+  refused if dash's `echo` would take one for an escape. That includes a backslash right before a
+  variable or a command's output, which may begin with another.
 - A dash that begins a row of a format is written as `\055`, so that it isn't taken for an option.
 - In other files, strokes are refused if they'd close or continue a comment, or bring into a string
   or a command a special character that the old banner didn't have.

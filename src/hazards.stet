@@ -1,11 +1,13 @@
-// Judges whether new strokes could be taken for code. A shell's are escaped, but in other languages
-// there's only the look of the marks to go by, so this errs toward refusing.
+// Judges whether new strokes could be taken for code. Most of a shell's can be escaped, but in
+// other languages there's only the look of the marks to go by, so this errs toward refusing.
 import unicode
 import ./fitting { NewLine }
-import ./frame { is_quote }
+import ./frame { Frame, is_quote }
 import ./picture { text_of }
 import ./place { Place }
+import ./printing { Printing }
 import ./script { Line, Script }
+import ./shell
 
 pub type Hazard =
   | stroke(Text)  // These strokes would mean something there.
@@ -28,7 +30,37 @@ pub fn find(script: Script, place: Place, new_lines: [NewLine]) -> Hazard? {
     if quoting == :code or cells.any(cell => cell.quoting != quoting) { return :shell_code }
   }
 
+  for line in new_lines {
+    if misprinted(script, place.frame, line) is some(sign) { return :stroke("{sign}") }
+  }
+
   none
+}
+
+// Returns a stroke that a shell script wouldn't print, and that isn't helped by an escape.
+fn misprinted(script: Script, marks: Frame, line: NewLine) -> Char? {
+  (_, how) = script.in_force_at(script.lines[line.model], marks.left)
+  if how == :plain_echo
+      and echoes_differ(line.signs, marks)
+      and not shell.names_bash(script.contents) {
+    return '\\'
+  }
+
+  none
+}
+
+// Whether dash's echo would take a stroke for part of an escape, which bash's never does.
+fn echoes_differ(signs: [Char], marks: Frame) -> Bool {
+  end = signs.size - marks.right
+
+  // An escape may begin or end in a mark, even past a closing quote. A variable or a command there
+  // may well give a backslash, as a color code does.
+  var text = copy signs[max(marks.left - 1, 0)..end]
+  if signs[end..].first_where(sign => not is_quote(sign)) is some(next) {
+    text.push(if next is '$' | '`' { '\\' } else { next })
+  }
+
+  any at in 0..text.size { Printing.plain_echo.begins_escape(text[at..]) }
 }
 
 fn risky_strokes(lines: [Line], place: Place, new_lines: [NewLine]) -> Text? {

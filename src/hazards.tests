@@ -42,8 +42,16 @@ test "a comment isn't closed or continued" {
   expect hazard_in("a.c", framed("// ", rows), "ad", stars) == :stroke("\\")
 }
 
-test "in a shell script, only strokes that are already code are refused" {
+test "in a shell script, strokes that are already code are refused, but not those that can be escaped" {
   expect hazard_in("a.sh", hell("echo '", "'"), "World") is none
   expect hazard_in("a.sh", "cat <<E\n" + hell("") + "E", "World") is none
   expect hazard_in("a.sh", hell(each("", "echo ")), "Hello") == :shell_code
+}
+
+test "plain echo refuses a backslash that dash would join with a mark" {
+  text = hell("echo '", each(`\033[0m'`, `'"\n"`, `'"$PLAIN"`))
+  expect hazard_in("a.sh", text, "He") == :stroke("\\")
+  expect hazard_in("a.sh", text, "Hel") is none
+  expect hazard_in("a.sh", "#!/bin/bash\n" + text, "He") is none
+  expect hazard_in("a.sh", hell("echo '", each("'", "' a", "'; echo")), "He") is none
 }

@@ -217,7 +217,7 @@ test "plain echo takes two backslashes in a row only under bash" with scenarios 
     write_file("boot.sh", printing("bash", "echo '", "TITLE", "'"))
     expect run_command("replace --font models.flf TITLE Astro boot.sh")
       == CommandResult { stdout: "boot.sh:2:7: replaced \"TITLE\" with \"Astro\"\n" }
-    expect read_file("boot.sh") == printing("bash", "echo '", "Astro", "'")
+    expect read_file("boot.sh") == printing("bash", "echo '", "Astro", "'").replace("'__", `'\''__`)
   })
 }
 

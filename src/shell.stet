@@ -49,6 +49,12 @@ fn is_shell(name: Str, text: [u8]) -> Bool {
     or (not file.has('.') and text.contains("cat <<"))
 }
 
+// Whether the #! line names bash, and not just a folder of that name.
+pub fn names_bash(text: [u8]) -> Bool {
+  command = text.cut('\n').0.strip_prefix("#!") else return false
+  command.words().any(word => (word.cut_last('/').1 else word) == "bash".bytes)
+}
+
 // What's in force at the start of the next line.
 pub fn Scanner.quoting(self) -> Quoting {
   if not @is_shell { return :unknown }

@@ -13,6 +13,11 @@ test "knows a shell script by its first line, or else its name" {
   expect not is_shell("guide.md", "cat <<EOF\n")
 }
 
+test "knows bash only by the first line" {
+  expect names_bash(each("#!/bin/bash -e\n", "#! /usr/bin/env bash\r\n"))
+  expect not names_bash(each("#!/bin/sh\nbash\n", "#!/opt/bash/sh\n", "# bash\n", ""))
+}
+
 test "follows quotes and comments" {
   expect final_quoting(each(`a # it's`, `a;#"`)) == :literal
   expect final_quoting(each(`a $# b#`, `a \" \'`, `a "'" '"'`, `"$(b "it's")"`, "# it's\na"))

@@ -55,3 +55,26 @@ test "plain echo refuses a backslash that dash would join with a mark" {
   expect hazard_in("a.sh", "#!/bin/bash\n" + text, "He") is none
   expect hazard_in("a.sh", hell("echo '", each("'", "' a", "'; echo")), "He") is none
 }
+
+test "a stroke doesn't run on from a variable's name" {
+  lettering = font_of(0, [('a', " _ @|_|"), ('b', "__ @ _|"), ('c', " __@|__")])
+  rows = rows_of(lettering, "a")
+  (quoted, document) = (framed(`echo -e "$RED`, rows, `"`), "cat <<E\n{framed("$RED", rows)}E")
+  for text in [quoted, document] {
+    expect hazard_in("a.sh", text, "b", lettering) == :stroke("_")
+    expect hazard_in("a.sh", text, "c", lettering) is none
+    expect hazard_in("a.sh", text.replace("$RED", `${RED}`), "b", lettering) is none
+  }
+}
+
+test "a stroke doesn't run on from an escape's digits" {
+  lettering = font_of(0, [('a', " _ @|_|"), ('b', "11 @ 11")])
+  text = framed(each(`printf '\7`, `echo -e '\x7`, `a $'\7`), rows_of(lettering, "a"), "'")
+  expect hazard_in("a.sh", text, "b", lettering) == :stroke("1")
+}
+
+test "a row isn't taken for echo's option" {
+  lettering = font_of(0, [('a', "_ @|_"), ('b', "-n@n-")])
+  text = framed(each("echo '", "echo -e '"), rows_of(lettering, "a"), "'")
+  expect hazard_in("a.sh", text, "b", lettering) == :stroke("-")
+}

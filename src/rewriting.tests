@@ -75,6 +75,16 @@ test "a format's lone backslashes are doubled even in a row that stays the same"
     == framed(left, rows("He").map(row => row.replace(`\`, `\\`)), right).bytes
 }
 
+test "every row gets the tabs that <<- takes off" {
+  (before, after) = (framed("\t\t", rows("ore")), framed("\t\t", rows("Holy")))
+  expect rewritten("cat <<-'E'\n{before}E", "Holy", name: "a.sh") == "cat <<-'E'\n{after}E".bytes
+  expect rewritten("cat <<-'E'\n{after}E", "ore", name: "a.sh") == "cat <<-'E'\n{before}E".bytes
+
+  // This one is centered, so a wider one would begin inside its tabs.
+  centered = framed("\t\t\t\t", rows("Hell"))
+  expect rewritten("cat <<-'E'\n{centered}E", "Hello", name: "a.sh") is none
+}
+
 test "a Latin-1 banner stays Latin-1, or isn't written" {
   lettering = font_of(0, [('a', "°a@a°"), ('b', "b±@±b"), ('c', "c█@█c")])
   contents: List<u8> = [0xB0, 'a', '\n', 'a', 0xB0]

@@ -38,6 +38,8 @@ WAYS = {
         r"printf -- «ROW\n»",
         r"printf «\033[1mROW\033[0m\n»",
         r"printf «%s ROW 100%%\n» «a\b»",
+        r"printf «$UNSETROW\n»",
+        r"printf «\33ROW\n»",
         r"printf $(echo a)«ROW\n»",
         r"printf `echo a`«ROW\n»",
         r"""printf «ROW»"\n" """,
@@ -52,6 +54,7 @@ WAYS = {
         "echo -e «ROW»",
         r"echo -n -Ee «\033[1mROW\033[0m\n»",
         r"printf '%b\n' «ROW»",
+        r"printf '%b\n' «\03ROW»",
         r"printf '%%%s%-3b\n' a b c «ROW»",
         r"""printf "%*s%b\n" 3 '' «ROW»""",
         "printf '%b\\n' \\\n  «ROW» \\\n  last",
@@ -66,18 +69,23 @@ WAYS = {
         r"printf '%b%s\n' echo «ROW»",
         r"printf '%%b%s\n' «ROW»",
         r"printf a; show «ROW»",
+        "show «$UNSETROW»",
+        "show «$ROW»",
+        "cat <<-'END'\n\tROW\n\tEND",
         "printf '%s\\n' \\\n  «ROW» \\\n  last",
     ],
 }
 
 
 def random_glyph(strokes):
-    """No row is blank, and neither edge is the same all the way down, as a mark would be."""
+    """Only the last row may be blank. Neither edge is the same all the way down, as a mark is."""
     rows = [random.choices(strokes + " ", k=WIDTH) for _ in range(HEIGHT)]
     for row in rows:
         row[1] = random.choice(strokes)
     rows[0][0] = rows[0][-1] = " "
     rows[1][0], rows[1][-1] = random.choices(strokes, k=2)
+    if random.random() < 0.6:
+        rows[-1] = " " * WIDTH
     return ["".join(row) for row in rows]
 
 
@@ -101,7 +109,7 @@ def try_way(way, escape, quote, interpreter, strokes):
     def script(rows):
         lines = [f"#!{interpreter}", r"""show() { printf '%s\n' "$1"; }"""]
         for line in way.replace("«", quote).replace("»", quote[-1]).split("\n"):
-            written = [QUOTES[quote](escape(row)) for row in rows]
+            written = [QUOTES[quote](escape(row)) if "«" in way else row for row in rows]
             lines += [line.replace("ROW", row) for row in written] if "ROW" in line else [line]
         return "\n".join(lines + ["echo end\n"])
 
@@ -109,9 +117,13 @@ def try_way(way, escape, quote, interpreter, strokes):
     outlines = {shell: run(shell, "-c", outline).stdout for shell in SHELLS[interpreter]}
 
     def prints(text, rows):
-        row_pattern = lambda at: re.escape(rows[int(at[1])]) + " *"
+        """The blanks after a row's last stroke are the banner's own, and may change."""
+
+        def row_pattern(at):
+            return re.escape(((" " if at[1] else "") + rows[int(at[2])]).rstrip()) + " *"
+
         for shell, expected in outlines.items():
-            pattern = re.sub(r"<(\d)>", row_pattern, re.escape(expected))
+            pattern = re.sub(r"(\\ )?<(\d)>", row_pattern, re.escape(expected))
             done = run(shell, "-c", text)
             if done.stderr or not re.fullmatch(pattern, done.stdout):
                 return False

@@ -1,13 +1,14 @@
 // Judges whether new strokes could be taken for code. Most of a shell's can be escaped, but in
 // other languages there's only the look of the marks to go by, so this errs toward refusing.
 import unicode
+import ./command { is_echo_option }
 import ./fitting { NewLine }
 import ./frame { Frame, is_quote }
 import ./picture { text_of }
 import ./place { Place }
-import ./printing { Printing }
+import ./printing { Printing, escape_mark }
 import ./script { Line, Script }
-import ./shell
+import ./shell { Quoting }
 
 pub type Hazard =
   | stroke(Text)  // These strokes would mean something there.
@@ -17,6 +18,7 @@ const line_comments: List<Text> = ["#", "//", ";", "--", "%", "!", "::", "rem", 
 const closers: List<Text> = ["*/", "-->", "*)", "#>", `"""`, "'''"]
 const special_in_quotes = "\\`$"
 const special_in_code = "\\`$\"'|&<>^%;"
+const special_after_dollar = `({[-#?*@!`
 
 pub fn find(script: Script, place: Place, new_lines: [NewLine]) -> Hazard? {
   band = script.lines[place.top..place.bottom]
@@ -39,15 +41,36 @@ pub fn find(script: Script, place: Place, new_lines: [NewLine]) -> Hazard? {
 
 // Returns a stroke that a shell script wouldn't print, and that isn't helped by an escape.
 fn misprinted(script: Script, marks: Frame, line: NewLine) -> Char? {
-  (_, how) = script.in_force_at(script.lines[line.model], marks.left)
+  (quoting, how) = script.in_force_at(script.lines[line.model], marks.left)
   if how == :plain_echo
       and echoes_differ(line.signs, marks)
       and not shell.names_bash(script.contents) {
     return '\\'
   }
 
-  none
+  strokes = line.signs[marks.left..line.signs.size - marks.right]
+  first = try strokes.first()
+  is_option = how is :plain_echo | :escapes and is_echo_option(text_of(strokes))
+  if is_option or runs_on(line.signs[..marks.left], first, quoting, how) { first } else { none }
 }
+
+// Whether a stroke would become part of the variable or the numeric escape that a mark ends in.
+fn runs_on(mark: [Char], stroke: Char, quoting: Quoting, how: Printing) -> Bool {
+  at = mark.find_last_where(sign => not is_in_name(sign)) else return false
+  if mark[at] == '$' and quoting is :double | :here_document {
+    return is_in_name(stroke) or (at + 1 == mark.size and special_after_dollar.chars.has(stroke))
+  }
+
+  is_escape =
+    mark[at] == escape_mark or (mark[at] == '\\' and (quoting == :dollar or how == :plain_echo))
+  is_escape and match mark.get(at + 1) {
+    some('0'..='7') => stroke.to_digit(8) is not none
+    some('x' | 'u' | 'U') => stroke.to_digit(16) is not none
+    else => false
+  }
+}
+
+fn is_in_name(sign: Char) -> Bool { sign is 'a'..='z' | 'A'..='Z' | '0'..='9' | '_' }
 
 // Whether dash's echo would take a stroke for part of an escape, which bash's never does.
 fn echoes_differ(signs: [Char], marks: Frame) -> Bool {

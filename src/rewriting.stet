@@ -2,7 +2,7 @@
 import ./encoding { Encoding }
 import ./fitting { NewLine }
 import ./place { Place }
-import ./script { Line, Script }
+import ./script { Line, Script, tab_stop }
 import ./shell { Scanner }
 
 // The lines that take the place of a banner's.
@@ -80,6 +80,14 @@ fn line_bytes(script: Script, place: Place, line: NewLine, encoding: Encoding) -
     return copy script.contents[model.start..model.end]
   }
 
+  // Spaces in place of tabs that the shell takes off would push the row to the right.
+  tabs = stripped_tabs(script, place)
+  if tabs > 0 and not line.signs.is_empty() {
+    if line.signs.first_items(tabs * tab_stop).any(sign => sign != ' ') { return none }
+    row = shell.written(line.signs[tabs * tab_stop..], true, none, quoting, how)
+    return encoding.encode("\t".repeat(tabs) + row)
+  }
+
   cells = script.cells(model)
   (old_end, new_end) = (model.signs.size - place.frame.right, line.signs.size - place.frame.right)
 
@@ -97,4 +105,15 @@ fn line_bytes(script: Script, place: Place, line: NewLine, encoding: Encoding) -
   left = script.contents[model.start..cells.get(kept)?.at else model.end]
   right_start = if place.frame.right == 0 { model.end } else { cells[old_end].at }
   concat([left, try encoding.encode(strokes), script.contents[right_start..model.end]])
+}
+
+// Returns how many tabs the shell takes off every row of a banner that has no marks.
+fn stripped_tabs(script: Script, place: Place) -> Size {
+  band = script.lines[place.top..place.bottom]
+  if place.frame.left > 0 or not band[0].before.strips_tabs() { return 0 }
+  band
+      .filter(line => not line.signs.is_empty())
+      .map(line => script.contents[line.start..line.end].skip(0, "\t"))
+      .min()
+    else panic("a banner has strokes")
 }

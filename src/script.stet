@@ -4,7 +4,7 @@ import ./picture { stroke_end }
 import ./printing { Printing }
 import ./shell { Quoting, Scanner }
 
-const tab_stop = 8
+pub const tab_stop = 8
 const byte_order_mark = "\u{feff}"
 
 // `start..end` are its bytes in the file, without the line ending, and the next line begins at

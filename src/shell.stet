@@ -61,6 +61,9 @@ pub fn Scanner.quoting(self) -> Quoting {
   @documents.first()?.quoting else @open.last() else :code
 }
 
+// Whether the shell takes off the tabs that the next line begins with, as it does after <<-.
+pub fn Scanner.strips_tabs(self) -> Bool { @documents.first()?.may_indent == true }
+
 // How text would be printed at this point.
 pub fn Scanner.printing(self) -> Printing { @command.printing() }
 

@@ -54,6 +54,24 @@ test "list gives each banner's place and wording" with scenarios {
   })
 }
 
+test "an ambiguous banner shows all its wordings, or the first four" with scenarios {
+  with_tool(() => {
+    write_file("a.sh", commented("ATLAS BOOT"))
+    write_file("b.sh", commented("BOOT ROM"))
+    write_file("c.sh", commented("ATLAS 300"))
+    boot = `ambiguous "ATLAS BOOT" or "ATLAS B00T" or "ATLAS B0OT" or "ATLAS BO0T"`
+    result = run_command("list --font outline.flf a.sh b.sh c.sh")
+    expect result.exit_code == 0
+    expect result.stdout.lines() == [
+      "a.sh:1:3: {boot}",
+      `b.sh:1:3: ambiguous "BOOT ROM" or "B00T ROM" or "B0OT ROM" or "BO0T ROM" or others`,
+      `c.sh:1:3: ambiguous "ATLAS 300" or "ATLAS 30O" or "ATLAS 3OO" or "ATLAS 3O0"`,
+    ]
+    expect run_command("replace --font outline.flf ATLAS VEGA a.sh")
+      == CommandResult { exit_code: 1, stdout: "a.sh:1:3: skipped {boot}\n" }
+  })
+}
+
 test "a file that can't be read doesn't stop the others" with scenarios {
   with_tool(() => {
     write_file("wide", [0xFF, 0xFE, '#', 0])

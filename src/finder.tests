@@ -1,5 +1,5 @@
 import ./font { Font }
-import ./samples { classic, framed, hashes, outline, rows_of }
+import ./samples { classic, font_of, framed, hashes, in_shown_order, outline, rows_of }
 import ./script { Script }
 
 // Describes each banner by the line and column of its strokes, counted from 0, and its wordings.
@@ -57,6 +57,56 @@ test "look-alikes are ambiguous" {
   expect found_in(outline(), framed("# ", rows_of(outline(), "X10"))) == ["0:2 X10 or X1O"]
 }
 
+// A font's letters, and the strokes of both their rows.
+const look_alikes: List<(Char, Text)> = [
+  ('A', "a"),
+  ('3', "t"),
+  ('O', "o"),
+  ('0', "o"),
+  ('Ö', "o"),
+  ('l', "i"),
+  ('1', "i"),
+  ('!', "i"),
+  ('V', "v"),
+  ('W', "vv"),
+  ('d', "oi"),
+  ('7', "vi"),
+]
+
+fn wordings_of(strokes: Str) -> List<Text> {
+  if strokes.is_empty() { return [""] }
+  var wordings = List<Text>()
+  for (letter, own) in look_alikes {
+    rest = strokes.strip_prefix(own) else continue
+    wordings.append(wordings_of(rest).map(ending => "{letter}{ending}"))
+  }
+
+  wordings
+}
+
+type Stroke = a | t | o | i | v
+type Strokes = List<Stroke> where 1 <= it.size <= 7
+
+test "a reading has every wording in order, or the first four and says so" (picks: Strokes) {
+  drawings = look_alikes.map(((letter, own)) => (letter, "{own}@{own.upper_ascii()}"))
+  lettering = font_of(0, drawings.map(drawing => (drawing.0, drawing.1[..])))
+  strokes = picks.map(pick => pick.name).join("")
+  text = "{strokes}\n{strokes.upper_ascii()}\n"
+  [found] = find(Script("notes", text).lines, Alphabet(lettering)) else panic("there's a banner")
+
+  wordings = in_shown_order(wordings_of(strokes))
+  if wordings is [wording] {
+    expect found.reading == :exact(wording)
+  } else {
+    expect found.reading == :ambiguous(copy wordings.first_items(4), wordings.size > 4)
+  }
+}
+
+test "a banner is found even if all that's shown of it is punctuation" {
+  lettering = font_of(0, "!#%&*+A".chars.map(letter => (letter, "ab@ba")))
+  expect found_in(lettering, "ab\nba\n") == ["0:0 ! or # or % or &"]
+}
+
 test "a comment mark isn't mistaken for strokes of the same character" {
   rows = rows_of(hashes(), "HOT")
   expect found_in(hashes(), framed("# ", rows)) == ["0:2 HOT"]
@@ -85,7 +135,7 @@ test "a shell's escapes are read as the strokes that they print" {
 
 test "an escape or a conversion isn't read as the strokes that it looks like" {
   (stroke, escaped) = each((`\b`, `\\b`), ("%s", "%%s"))
-  lettering = samples.font_of(0, [('a', "a{stroke}a@aaa ")])
+  lettering = font_of(0, [('a', "a{stroke}a@aaa ")])
   script = "#!/bin/sh\nprintf 'a?a\\n'\nprintf 'aaa \\n'\n"
   expect found_in(lettering, script.replace("?", escaped)) == ["1:8 a"]
   expect found_in(lettering, script.replace("?", stroke)) == []

@@ -1,6 +1,6 @@
 import ./drawing { draw }
 import ./font { Font }
-import ./samples { classic, font_of, outline }
+import ./samples { classic, font_of, in_shown_order, outline }
 
 fn readings(lettering: Font, wording: Str) -> List<Text> {
   target = draw(lettering, wording) catch _ { panic("the font has these letters") }
@@ -102,5 +102,7 @@ test "agrees with drawing every short wording" (spacing: Spacing, shapes: [Shape
   expect found.all(wording => draw(lettering, wording) == target)
   expect Set.of(found).size == found.size
   expect alike.all(wording => found[0].size <= wording.size)
-  if found.size == 1 { expect alike == found }
+
+  // Some of those may be longer than the candidates, but no candidate is passed over.
+  expect found == in_shown_order(Set.of(found + alike).keys()).first_items(9)
 }

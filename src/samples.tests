@@ -87,3 +87,17 @@ pub fn rows_of(lettering: Font, wording: Str) -> List<Text> {
 pub fn framed(left: Str, rows: [Text], right: Str = "") -> Text {
   rows.map(row => "{left}{row}{right}".trim_end() + "\n").join("")
 }
+
+// Returns the wordings in the order in which they're to be shown. It's the tests' own model.
+pub fn in_shown_order(wordings: [Text]) -> List<Text> {
+  wordings.sorted_by(wording => {
+    kinds = wording.chars.map(letter => kind_of(letter)).join("")
+    (kinds.count("a1") + kinds.count("1a"), wording.char_count(), wording.char_list())
+  })
+}
+
+table kind_of(letter: Char) -> Str {
+  '0'..='9'                     => "1"
+  'a'..='z' or 'A'..='Z' or 'Ö' => "a"
+  else                          => "."
+}

@@ -19,6 +19,7 @@
    did. When a banner that my shell script prints is replaced, the script prints the new banner
    stroke for stroke, and all else as it did.
 6. Listing and dry runs write nothing, and a crash leaves a file all old or all new.
+7. A list of wordings that doesn't end in "or others" has every wording that draws the banner.
 
 ## Other rules
 Finding:

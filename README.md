@@ -8,13 +8,13 @@ Build it with `stet release -o out/unbanner`, and put out/ on your PATH. Then:
     $ unbanner list --font examples/outline.flf examples
     examples/rescue.sh:3:15: exact "ATLAS"
     examples/rescue.sh:12:7: exact "ATLAS RESCUE"
-    examples/rescue.sh:19:3: ambiguous "ATLAS 300" or "ATLAS 3O0" or "ATLAS 30O"
+    examples/rescue.sh:19:3: ambiguous "ATLAS 300" or "ATLAS 30O" or "ATLAS 3OO" or "ATLAS 3O0"
 
     $ cp examples/rescue.sh copy.sh
     $ unbanner replace --font examples/outline.flf ATLAS VEGA copy.sh
     copy.sh:3:15: replaced "ATLAS" with "VEGA"
     copy.sh:12:7: replaced "ATLAS RESCUE" with "VEGA RESCUE"
-    copy.sh:19:3: skipped ambiguous "ATLAS 300" or "ATLAS 3O0" or "ATLAS 30O"
+    copy.sh:19:3: skipped ambiguous "ATLAS 300" or "ATLAS 30O" or "ATLAS 3OO" or "ATLAS 3O0"
 
     $ unbanner replace --font examples/outline.flf --assume "ATLAS 300" ATLAS VEGA copy.sh
     copy.sh:19:3: replaced "ATLAS 300" with "VEGA 300"

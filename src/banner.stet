@@ -27,19 +27,19 @@ pub fn judge(font: Font, take views: List<View>) -> Banner? {
     draws(font, wording, banner.place.picture)
   }
 
-  wordings = views.flat_map(view => view.lattice.wordings(max_wordings + 1))
-  if not wordings.any(wording => wording.chars.any(letter => is_word_letter(letter))) {
-    return none
-  }
+  if not views.any(view => view.lattice.has_word_letter()) { return none }
 
+  wordings = views.flat_map(view => view.lattice.wordings(max_wordings + 1))
   place = copy views[0].place
   if wordings is [wording] {
     if not draws(font, wording, place.picture) { panic("the search and the drawing disagree") }
     return Banner { place, reading: :exact(wording), views }
   }
 
-  has_more = wordings.size > max_wordings
-  Banner { place, reading: :ambiguous(copy wordings.first_items(max_wordings), has_more), views }
+  // Two views may share a wording. It's shown once, but the banner's place is still in doubt.
+  distinct = Set.of(wordings).keys().sorted_by(wording => lattice.rank(wording))
+  has_more = distinct.size > max_wordings
+  Banner { place, reading: :ambiguous(copy distinct.first_items(max_wordings), has_more), views }
 }
 
 // Returns none for a guess of under two letters, since many a doodle is close to one letter.

@@ -110,7 +110,7 @@ fn with_tails(above: Place, lines: [Line], alphabet: Alphabet, is_taken: [Bool])
   rows.push(tails.join(" ").char_list())
   rows.grow_to(alphabet.font.height, [])
   whole = Place { ..above, bottom: above.bottom + 1, picture: Picture(rows) }
-  wording = (try lattice.search(alphabet, whole.picture)).wordings(2)[0]
+  wording = (try lattice.search(alphabet, whole.picture)).shortest_wording()
   banner.guessed(whole, Guess { wording, misses: remark_size })
 }
 

@@ -102,6 +102,15 @@ test "a reading has every wording in order, or the first four and says so" (pick
   }
 }
 
+test "a wording that fits the lines in several ways is shown once, and is still ambiguous" {
+  lettering = font_of(0, [('a', "ab@ba@  "), ('b', "  @ab@ba")])
+  expect found_in(lettering, "ab\nba\n") == ["0:0 a or b"]
+
+  lines = Script("notes", "ab\nba\n").lines
+  view = copy views_of(lines, 0, 2, Alphabet(lettering), [false, false])[0]
+  expect banner.judge(lettering, List.filled(5, view))?.reading == :ambiguous(["a"], false)
+}
+
 test "a banner is found even if all that's shown of it is punctuation" {
   lettering = font_of(0, "!#%&*+A".chars.map(letter => (letter, "ab@ba")))
   expect found_in(lettering, "ab\nba\n") == ["0:0 ! or # or % or &"]
@@ -115,7 +124,7 @@ test "a comment mark isn't mistaken for strokes of the same character" {
 }
 
 test "a column that could be a mark or a letter is ambiguous" {
-  expect found_in(hashes(), framed("# ", rows_of(hashes(), "HOT")[..3])) == ["0:0 IHOT or HOT"]
+  expect found_in(hashes(), framed("# ", rows_of(hashes(), "HOT")[..3])) == ["0:0 HOT or IHOT"]
 }
 
 test "a banner that was touched up is inexact" {

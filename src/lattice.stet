@@ -1,9 +1,10 @@
 // Finds every wording that draws a picture. There can be very many, or no end of them if a letter
 // can vanish into its neighbor, so they're kept as the paths of a graph whose nodes are pens.
+import unicode
 import ./alphabet { Alphabet }
 import ./pen { Pen }
 import ./picture { Picture }
-import ./word { Word }
+import ./word { Word, is_word_letter }
 
 data Step { letter: Char, to: Int }
 
@@ -75,34 +76,93 @@ fn without_dead_ends(take steps: List<List<Step>>) -> Lattice? {
   Lattice { steps }
 }
 
-// Returns a shortest wording, and then some that branch off it, up to `limit` in all. If there's
-// any other wording, it has to branch off somewhere, so this returns two or more.
-pub fn Lattice.wordings(self, limit: Int) -> List<Text> {
-  require limit >= 2
+type Kind = letter | digit | other
 
-  var found: List<Text> = [@spell(@steps[start][0])]
-  var node = start, so_far = ""
-  while node != finish {
-    for step in @steps[node][1..] {
-      if found.size < limit { found.push(so_far + @spell(step)) }
+fn kind_of(sign: Char) -> Kind {
+  if unicode.is_letter(sign) { :letter } else if unicode.is_digit(sign) { :digit } else { :other }
+}
+
+// A clash is a place where a letter stands right next to a digit.
+fn clashes_between(left: Char, right: Char) -> Int {
+  if (kind_of(left), kind_of(right)) is (:letter, :digit) | (:digit, :letter) { 1 } else { 0 }
+}
+
+// Wordings are ordered by their clashes, then by their length, and then by their characters' codes.
+pub fn rank(wording: Str) -> (Int, Int, List<Char>) {
+  letters = wording.char_list()
+  var clashes = 0
+  for at in 1..letters.size { clashes += clashes_between(letters[at - 1], letters[at]) }
+  (clashes, letters.size, letters)
+}
+
+// The end of a wording, from `node` to the finish. After `first` comes the ending whose number is
+// `rest`, which begins with `second`. Endings are numbered in order, so comparing these fields in
+// turn agrees with `rank`, without spelling anything out.
+data Ending { clashes: Int, size: Int, first: Char, second: Char, rest: Int, node: Int }
+
+Ending is Ordered
+
+// Returns the first `limit` wordings by rank, or all of them if there are fewer.
+pub fn Lattice.wordings(self, limit: Int) -> List<Text> {
+  var arriving = List.filled(@steps.size, List<(Int, Char)>())
+  for node, leaving in @steps {
+    for step in leaving { arriving[step.to].push((node, step.letter)) }
+  }
+
+  var found = List<Text>(), endings = List<Ending>(), counts = Map<(Int, Kind), Int>()
+  var waiting = Heap<Ending>()
+  empty = Ending { clashes: 0, size: 0, first: ' ', second: ' ', rest: 0, node: finish }
+  waiting.push(empty, (a, b) => a < b)
+  while found.size < limit and waiting.pop((a, b) => a < b) is some(ending) {
+    // Of a node's endings, those that begin with the same kind keep their order whatever comes
+    // before them. So only the first few can matter.
+    edit count = counts.get_or_insert((ending.node, kind_of(ending.first)), 0)
+    if count == limit { continue }
+    count += 1
+
+    if ending.node == start { found.push(ending.spell(endings)) }
+    for (node, letter) in arriving[ending.node] {
+      longer = Ending {
+        clashes: ending.clashes + clashes_between(letter, ending.first),
+        size: ending.size + 1,
+        first: letter,
+        second: ending.first,
+        rest: endings.size,
+        node,
+      }
+
+      waiting.push(longer, (a, b) => a < b)
     }
 
-    so_far.push_char(@steps[node][0].letter)
-    node = @steps[node][0].to
+    endings.push(ending)
   }
 
   found
 }
 
-// Spells the shortest way to the finish that begins with this step.
-fn Lattice.spell(self, first: Step) -> Text {
-  var wording = "{first.letter}", node = first.to
+fn Ending.spell(self, endings: [Ending]) -> Text {
+  var wording = "", ending = self
+  while ending.size > 0 {
+    wording.push_char(ending.first)
+    ending = endings[ending.rest]
+  }
+
+  wording
+}
+
+pub fn Lattice.shortest_wording(self) -> Text {
+  var wording = "", node = start
   while node != finish {
     wording.push_char(@steps[node][0].letter)
     node = @steps[node][0].to
   }
 
   wording
+}
+
+// Whether any of the wordings has a letter or a digit.
+pub fn Lattice.has_word_letter(self) -> Bool {
+  @steps.any(leaving => leaving.any(step => is_word_letter(step.letter)))
 }
 
 // Whether the word is in any of the wordings.

@@ -23,7 +23,8 @@ test "so do two letters that run together into a third" {
 }
 
 test "a letter that can vanish into its neighbor doesn't make the search endless" {
-  expect readings(font_of(129, [('l', " |@ |")]), "l") == ["l", "ll"]
+  expect readings(font_of(129, [('l', " |@ |")]), "l")
+    == List.filled_by(9, at => "l".repeat(at + 1))
 }
 
 test "a space that moves nothing isn't read" {

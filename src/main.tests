@@ -48,7 +48,7 @@ test "list gives each banner's place and wording" with scenarios {
     expect result.stdout.lines() == [
       `etc/boot:2:3: exact "ATLAS 12"`,
       `etc/boot:9:3: ambiguous "X10" or "X1O"`,
-      `etc/rc/old:1:3: ambiguous "Z00 0" or "ZO0 0" or "Z0O 0" or "Z00 O"`,
+      `etc/rc/old:1:3: ambiguous "ZOO 0" or "ZOO O" or "Z00 0" or "Z00 O" or others`,
     ]
     expect run_command("list -f outline.flf etc/plain") == CommandResult { exit_code: 1 }
   })
@@ -105,7 +105,7 @@ test "--word looks at every reading, even those that aren't shown" with scenario
     write_file("boot", commented("ATLAS") + commented("ZOOOOM"))
     expect run_command("list -f outline.flf --word atlas boot").stdout
       == "boot:1:3: exact \"ATLAS\"\n"
-    shown = run_command("list -f outline.flf --word ZOOOOM boot").stdout
+    shown = run_command("list -f outline.flf --word {each("ZOOOOM", "Z0O0OM")} boot").stdout
     expect shown.starts_with("boot:8:3: ambiguous") and shown.ends_with(" or others\n")
     expect run_command("list -f outline.flf --word ZOOM boot") == CommandResult { exit_code: 1 }
   })

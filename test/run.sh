@@ -9,7 +9,7 @@ chmod 750 rescue.sh
 diff - out <<'END'
 ./rescue.sh:3:15: exact "ATLAS"
 ./rescue.sh:12:7: exact "ATLAS RESCUE"
-./rescue.sh:19:3: ambiguous "ATLAS 300" or "ATLAS 3O0" or "ATLAS 30O"
+./rescue.sh:19:3: ambiguous "ATLAS 300" or "ATLAS 30O" or "ATLAS 3OO" or "ATLAS 3O0"
 END
 
 if "$PROGRAM" replace --font outline.flf ATLAS ANDROMEDA rescue.sh > out; then exit 1; fi

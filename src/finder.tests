@@ -142,6 +142,12 @@ test "a shell's escapes are read as the strokes that they print" {
   expect found_in(classic(), "#!/bin/sh\n" + double + single) == ["1:6 World", "7:6 World"]
 }
 
+test "finds a banner whose rows all end in a stroke that looks like their closing quote" {
+  lettering = font_of(0, [('a', `|_"@_|"`)])
+  text = framed(`echo "`, [`|_\"`, `_|\"`], `"`)
+  expect found_in(lettering, "#!/bin/sh\n" + text) == ["1:6 a"]
+}
+
 test "an escape or a conversion isn't read as the strokes that it looks like" {
   (stroke, escaped) = each((`\b`, `\\b`), ("%s", "%%s"))
   lettering = font_of(0, [('a', "a{stroke}a@aaa ")])

@@ -101,7 +101,8 @@ fn cuts(shared: [Char], alphabet: Alphabet) -> List<Size> {
   sizes
 }
 
-// A mark doesn't end inside a word, or inside a run such as "###".
+// A mark doesn't end inside a word, or inside a run such as "###". But a quote beside another
+// may be an escaped stroke.
 fn continues(sign: Char, next: Char) -> Bool {
-  sign == next or (unicode.is_letter(sign) and unicode.is_letter(next))
+  (sign == next and not is_quote(sign)) or (unicode.is_letter(sign) and unicode.is_letter(next))
 }

@@ -26,6 +26,7 @@ test "finds a banner between any marks" {
     ("|  ", "  |"),
     ("/* ", " */"),
     ("puts(\"", "\");"),
+    (`printf '%s%s\n' '' '`, "'"),
   )
   text = "start\n" + framed(left, rows_of(classic(), "Hello World"), right) + "end\n"
   expect found_in(classic(), text) == ["1:{left.size} Hello World"]

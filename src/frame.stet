@@ -91,18 +91,25 @@ pub fn is_quote(sign: Char) -> Bool { sign is '"' | '\'' }
 
 // Returns the sizes that a mark might have, given the shared signs from the line's edge inward.
 fn cuts(shared: [Char], alphabet: Alphabet) -> List<Size> {
-  var sizes: List<Size> = [0]
+  var sizes: List<Size> = [0], between_quotes = List<Size>()
   for at, sign in shared {
-    if not alphabet.may_draw(sign) { sizes.clear() }
-    if sign != ' ' and not continues(sign, cell_at(shared, at + 1)) { sizes.push(at + 1) }
+    if not alphabet.may_draw(sign) {
+      sizes.clear()
+      between_quotes.clear()
+    }
+
+    next = cell_at(shared, at + 1)
+    if sign != ' ' and not continues(sign, next) { sizes.push(at + 1) }
+
+    // A quote beside another may be an escaped stroke. That mustn't crowd out the likelier cuts.
+    if is_quote(sign) and next == sign { between_quotes.push(at + 1) }
   }
 
   sizes.truncate(max_cuts)
-  sizes
+  sizes + between_quotes.first_items(max_cuts)
 }
 
-// A mark doesn't end inside a word, or inside a run such as "###". But a quote beside another
-// may be an escaped stroke.
+// A mark doesn't end inside a word, or inside a run such as "###".
 fn continues(sign: Char, next: Char) -> Bool {
-  (sign == next and not is_quote(sign)) or (unicode.is_letter(sign) and unicode.is_letter(next))
+  sign == next or (unicode.is_letter(sign) and unicode.is_letter(next))
 }

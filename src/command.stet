@@ -54,6 +54,13 @@ pub fn Command.break_word(edit self) {
   @word = "\n"
 }
 
+// Takes a line's end after a backslash. Only a word that may be a name or an option is remembered.
+pub fn Command.continue_line(edit self) {
+  word = @word else return
+  matters = stage_after_name(word) != :name or is_echo_option(word) or word is "--" | "-v"
+  if not matters { @break_word() }
+}
+
 pub fn Command.end_word(edit self) {
   word = @word.take() else return
   if replace(edit @is_target, false) { return }

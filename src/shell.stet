@@ -18,15 +18,18 @@ pub data Token { sign: Char, size: Size, quoting: Quoting, printing: Printing = 
 
 data HereDocument { end_word: List<Char>, may_indent: Bool, quoting: Quoting }
 
+// A command that goes on after a $(…) in it, when the parentheses are back at this depth.
+data Suspended { command: Command, depth: Size }
+
 // `open` has what's still to be closed, the innermost last. There, `code` stands for a parenthesis.
-// `documents` follow the current line, or include it. `outer` has the commands that go on once the
-// open parentheses close.
+// `documents` follow the current line, or include it. `depth` counts the open parentheses.
 pub type Scanner {
   is_shell: Bool,
   open: List<Quoting> = [],
   documents: List<HereDocument> = [],
   command: Command = Command(),
-  outer: List<Command> = [],
+  suspended: List<Suspended> = [],
+  depth: Size = 0,
   in_backticks: Bool = false,
 }
 
@@ -85,7 +88,7 @@ pub fn Scanner.scan(edit self, line: [Char]) -> List<Token> {
   }
 
   match quoting {
-    :code => if not is_escaped(line, line.size) { @end_command() }
+    :code => if is_escaped(line, line.size) { @command.continue_line() } else { @end_command() }
     :single | :double | :dollar => @command.break_word()
     :unknown | :literal | :here_document => {}
   }
@@ -150,10 +153,20 @@ fn Scanner.follow_code(edit self, line: [Char], at: Int) {
     '&' if line.get(at + 1) == '>' => @command.end_word()
     ';' | '&' | '|' => @end_command()
     '(' => {
-      @outer.push(if previous is '$' | '<' | '>' { @command } else { Command() })
+      if previous is '$' | '<' | '>' {
+        @suspended.push(Suspended { command: @command, depth: @depth })
+      }
+
+      @depth += 1
       @end_command()
     }
-    ')' => @command = @outer.pop() else Command()  // A case's pattern has no opening one.
+    ')' => {
+      if @depth > 0 { @depth -= 1 }  // A case's pattern has no opening one.
+      @end_command()
+      if @suspended.last()?.depth == @depth and @suspended.pop() is some(outer) {
+        @command = outer.command
+      }
+    }
     else => @command.add(sign)
   }
 }

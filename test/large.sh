@@ -1,5 +1,5 @@
 #!/bin/sh
-# Gives the built program, $PROGRAM, many banners, a very wide one and a very long line of code.
+# Gives the built program, $PROGRAM, many banners, a very wide one and very long commands.
 set -eu
 font=$(dirname "$0")/../examples/outline.flf
 
@@ -21,3 +21,10 @@ commented "$(echo "ZOO" | repeated 2000 | tr '\n' ' ')" > wide.sh
   commented ATLAS
 } > long.sh
 test "$("$PROGRAM" list --font "$font" long.sh)" = 'long.sh:2:3: exact "ATLAS"'
+
+{
+  printf '%s\n' 'a-word-that-goes-on\' | repeated 20000
+  echo 'a ( b' | repeated 20000
+  commented ATLAS
+} > open.sh
+test "$("$PROGRAM" list --font "$font" open.sh)" = 'open.sh:40001:3: exact "ATLAS"'

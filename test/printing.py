@@ -49,6 +49,7 @@ WAYS = {
         r"f() { printf «ROW\n»; }; f",
         r"""printf '%s\n' "$(printf «ROW»)" """,
         "printf «\nROW\n»",
+        "printf \\\n«ROW\\n»\\\n",
     ],
     with_escapes: [
         "echo -e «ROW»",
@@ -56,7 +57,7 @@ WAYS = {
         r"printf '%b\n' «ROW»",
         r"printf '%b\n' «\03ROW»",
         r"printf '%%%s%-3b\n' a b c «ROW»",
-        r"""printf "%*s%b\n" 3 '' «ROW»""",
+        r"""printf "%*s%b\n" $(((1 + 2) * 1)) '' «ROW»""",
         "printf '%b\\n' \\\n  «ROW» \\\n  last",
         "echo -e «\nROW\n»",
     ],
@@ -69,6 +70,7 @@ WAYS = {
         r"printf '%b%s\n' echo «ROW»",
         r"printf '%%b%s\n' «ROW»",
         r"printf a; show «ROW»",
+        "printf\\\n '%s\\n'\\\n «ROW»\\\n last",
         "show «$UNSETROW»",
         "show «$ROW»",
         "cat <<-'END'\n\tROW\n\tEND",

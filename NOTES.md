@@ -5,7 +5,9 @@
   carry their own rules for merging strokes, and draws as FIGlet does.
 - **Is a font that has only capitals ambiguous everywhere?** Taken strictly it is, and nothing in it
   could be replaced. So a small letter that's drawn just like its capital is read as the capital.
-  Any other look-alikes, such as O and 0, are ambiguous.
+  Any other look-alikes, such as O and 0, are ambiguous, and only those count for rule 7.
+- **Which word is the command?** A script may put `sudo`, `chroot /mnt` or a function of its own
+  before `printf` or `echo`. So the first word of a command that names either is taken to run it.
 - **How wide is the screen?** A file doesn't say. It's 80 columns, or as wide as the old banner's
   longest line if that's more, unless `--width` gives it.
 
@@ -23,8 +25,8 @@
 
 ## Other rules
 Finding:
-- A banner has strokes on two lines or more, and a letter or a digit. Each block of the font's
-  height is a banner of its own, so a phrase that wraps is two.
+- A banner has strokes on two lines or more, and a letter or a digit in one of its wordings. Each
+  block of the font's height is a banner of its own, so a phrase that wraps is two.
 - Marks are whatever all its lines begin and end with. The first may have `/*` for the others' ` *`.
   A banner that stands beside a logo or a paragraph is inexact at best.
 - Blank rows may have been deleted. Tabs reach every eighth column, and count as blanks.

@@ -54,10 +54,11 @@ Replacing:
 - Plain `echo` is read as if it had no escapes. Unless the `#!` line names bash, new strokes are
   refused if dash's `echo` would take one for an escape. That includes a backslash right before a
   variable or a command's output, which may begin with another.
-- A stroke is refused if it could run on from a mark that ends in a name or digits, such as `$RED` or
-  `\33`, and so is a row that looks like an option of `echo`.
+- A stroke is refused if it could run on from a mark that ends in a name or digits, such as `$RED`
+  or `\33`, and so is a row that looks like an option of `echo`.
 - In a `<<-` here-document, every new row gets the banner's tabs, and one that would begin inside
   them is refused.
+- A deleted row can't come back if that would move `printf`'s later arguments to other conversions.
 - A dash that begins a row of a format is written as `\055`, so that it isn't taken for an option.
 - In other files, strokes are refused if they'd close or continue a comment, or bring into a string
   or a command a special character that the old banner didn't have.

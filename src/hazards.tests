@@ -42,7 +42,7 @@ test "a comment isn't closed or continued" {
   expect hazard_in("a.c", framed("// ", rows), "ad", stars) == :stroke("\\")
 }
 
-test "in a shell script, strokes that are already code are refused, but not those that can be escaped" {
+test "a shell script takes strokes that can be escaped, but not those that are already code" {
   expect hazard_in("a.sh", hell("echo '", "'"), "World") is none
   expect hazard_in("a.sh", "cat <<E\n" + hell("") + "E", "World") is none
   expect hazard_in("a.sh", hell(each("", "echo ")), "Hello") == :shell_code

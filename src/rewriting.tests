@@ -85,6 +85,12 @@ test "every row gets the tabs that <<- takes off" {
   expect rewritten("cat <<-'E'\n{centered}E", "Hello", name: "a.sh") is none
 }
 
+test "a row isn't added if it would move later arguments to other conversions" {
+  arguments = framed("  '", rows("Hello")[..5], `' \`) + "  last\n"
+  expect rewritten("printf '%s\\n' \\\n{arguments}", "Holy", name: "a.sh") is not none
+  expect rewritten("printf '%s\\n%s\\n%s!\\n' \\\n{arguments}", "Holy", name: "a.sh") is none
+}
+
 test "a Latin-1 banner stays Latin-1, or isn't written" {
   lettering = font_of(0, [('a', "°a@a°"), ('b', "b±@±b"), ('c', "c█@█c")])
   contents: List<u8> = [0xB0, 'a', '\n', 'a', 0xB0]

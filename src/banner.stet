@@ -69,12 +69,41 @@ pub fn Banner.may_hold(self, word: Word) -> Bool {
 // A banner whose wording is beyond doubt.
 pub check Settled { pub wording: Text, pub place: Place }
 
+// Whether this is one of the ways to take the banner's lines.
+pub spec fn Banner.may_stand_at(self, place: Place) -> Bool {
+  place == @place or any view in @views { view.place == place }
+}
+
+// Returns the wording that the user means by `--assume text`.
+pub fn meant_by(font: Font, text: Str) -> Text { font.spell(text.trim()) }
+
 // An exact banner is settled as it is. An ambiguous one is settled if just one of the assumed
 // wordings draws it, and an inexact one never is.
 pub fn Banner.settle(self, font: Font, assumed: [Text]) -> Settled? {
-  claim if @reading is :exact(wording) { result is some(settled) and settled.wording == wording }
+  claim if @reading is :exact(wording) {
+    result is some(settled) and settled.wording == wording and settled.place == @place
+  }
+
   claim if @reading is :inexact(_) { result is none }
   claim if @reading is :ambiguous(_, _) and assumed.is_empty() { result is none }
+  claim if result is some(settled) { @may_stand_at(settled.place) }
+
+  // An ambiguous banner only gets a wording that was given, and that draws it.
+  claim if @reading is :ambiguous(_, _) and result is some(settled) {
+    (any text in assumed { meant_by(font, text) == settled.wording })
+      and draws(font, settled.wording, settled.place.picture)
+  }
+
+  // It's never a choice among several that were given.
+  claim if @reading is :ambiguous(_, _) and result is some(settled) {
+    every text in assumed {
+      every view in @views {
+        if draws(font, meant_by(font, text), view.place.picture) {
+          meant_by(font, text) == settled.wording and view.place == settled.place
+        }
+      }
+    }
+  }
 
   match @reading {
     :exact(wording) => Settled { wording, place: @place }
@@ -82,8 +111,14 @@ pub fn Banner.settle(self, font: Font, assumed: [Text]) -> Settled? {
     :ambiguous(_, _) => {
       if assumed.is_empty() { return none }
       var fitting = List<Settled>()
-      for wording in Set.of(assumed.map(text => font.spell(text.trim()))) {
-        for view in @views {
+      wordings = Set.of(assumed.map(text => meant_by(font, text))).keys()
+      for tried, wording in wordings {
+        invariant every other in wordings[..tried] { has_each_fit(fitting, font, other, @views) }
+
+        for at, view in @views {
+          invariant every other in wordings[..tried] { has_each_fit(fitting, font, other, @views) }
+          invariant has_each_fit(fitting, font, wording, @views[..at])
+
           if draws(font, wording, view.place.picture) {
             fitting.push(Settled { wording, place: view.place })
           }
@@ -91,6 +126,14 @@ pub fn Banner.settle(self, font: Font, assumed: [Text]) -> Settled? {
       }
 
       if fitting.size == 1 { fitting.pop() } else { none }
+    }
+  }
+}
+
+spec fn has_each_fit(fitting: [Settled], font: Font, wording: Str, views: [View]) -> Bool {
+  every view in views {
+    if draws(font, wording, view.place.picture) {
+      any fit in fitting { fit.wording == wording and fit.place == view.place }
     }
   }
 }

@@ -47,6 +47,12 @@ test "an ambiguous banner is settled by exactly one wording that draws it" {
   expect replaced(text, "10", "12", ["X 11"]) == ([:unsure], none)
 }
 
+test "an assumed wording may have blanks around it, and settles no banner but its own" {
+  others = commented("X 20") + commented("X 12").replace("|_   _|", "|_ . _|")
+  expect replaced(commented("X 10") + others, "X", "Y", [" x 10 ", "X 12"])
+    == ([:redrawn("X 10", "Y 10"), :unsure, :unsure], commented("Y 10") + others)
+}
+
 test "an assumed wording also says what's a mark" {
   text = framed("# ", rows_of(hashes(), "HOT")[..3])
   expect replaced(text, "HOT", "COT", ["HOT"], hashes()).1

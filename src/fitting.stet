@@ -1,6 +1,6 @@
 // Puts new strokes where a banner stood, between its marks and within the screen's width.
 import unicode
-import ./frame { is_quote }
+import ./frame { Frame, is_quote }
 import ./picture { Picture, stroke_end, text_of }
 import ./place { Place }
 import ./printing { escape_mark }
@@ -29,16 +29,79 @@ type Closing =
 // The columns `start..end` may have strokes.
 data Room { start: Int, end: Int }
 
+// Whether the screen has this many columns, for a new banner at this place.
+pub spec fn screen_has(columns: Int, lines: [Line], place: Place, given: Width?) -> Bool {
+  if given is some(screen) { return columns <= screen }
+  columns <= 80 or any at, line in lines {
+    place.top <= at < place.bottom and columns <= width_on_screen(line.signs)
+  }
+}
+
+// Whether the new lines show all of these strokes and no others, between the old lines' marks. The
+// first line is the font's row `first`, and the strokes begin at `column`.
+pub spec fn shows_at(
+  new_lines: [NewLine],
+  strokes: Picture,
+  lines: [Line],
+  place: Place,
+  first: Int,
+  column: Int,
+) -> Bool {
+  0 <= first
+    and first + new_lines.size <= strokes.rows.size
+    and new_lines.size >= place.bottom - place.top
+    and (every at, row in strokes.rows { row.size == 0 or first <= at < first + new_lines.size })
+    and every at, line in new_lines {
+      line.model == min(place.top + at, place.bottom - 1)
+        and 0 <= line.model < lines.size
+        and has_marks(line.signs, lines[line.model].signs, place.frame)
+        and has_strokes(line.signs, strokes.rows[first + at], place.frame, column)
+    }
+}
+
+pub spec fn shows(new_lines: [NewLine], strokes: Picture, lines: [Line], place: Place) -> Bool {
+  any first: Int {
+    any column: Int { shows_at(new_lines, strokes, lines, place, first, column) }
+  }
+}
+
+pub spec fn has_marks(signs: [Char], model: [Char], marks: Frame) -> Bool {
+  marks.left + marks.right <= signs.size
+    and max(marks.left, marks.right) <= model.size
+    and signs[..marks.left] == model[..marks.left]
+    and signs[signs.size - marks.right..] == model[model.size - marks.right..]
+}
+
+// Whether there's just `row` between the marks, at `column`, with blanks around it.
+pub spec fn has_strokes(signs: [Char], row: [Char], marks: Frame, column: Int) -> Bool {
+  end = signs.size - marks.right
+  (row.size == 0 or (marks.left <= column and column + row.size <= end))
+    and every at in marks.left..end {
+      signs[at] == if column <= at < column + row.size { row[at - column] } else { ' ' }
+    }
+}
+
+// Whether the banner's right marks are lined up, and are neither a closing quote nor an escape.
+pub spec fn has_border(lines: [Line], place: Place) -> Bool {
+  top = lines.get(place.top) else return false
+  0 < place.frame.right <= top.signs.size
+    and top.signs[top.signs.size - place.frame.right] is not '"' | '\'' | '\\' | '\u{fdd0}'
+    and every at, line in lines {
+      if place.top <= at < place.bottom { line.signs.size == top.signs.size }
+    }
+}
+
 // A file doesn't say how wide its screen is, but it's no narrower than a banner that was made for
 // it.
 pub fn screen_width(lines: [Line], place: Place, given: Width?) -> Int {
-  given else max(
-    usual_screen_width,
-    widest(lines[place.top..place.bottom].map(line => copy line.signs)),
-  )
+  claim every columns: Int {
+    (columns <= result) == screen_has(columns, lines, place, given)
+  }
+
+  given else max(usual_screen_width, widest(lines[place.top..place.bottom]))
 }
 
-fn widest(rows: [List<Char>]) -> Int { rows.map(row => width_on_screen(row)).max() else 0 }
+fn widest(band: [Line]) -> Int { band.map(line => width_on_screen(line.signs)).max() else 0 }
 
 pub fn width_on_screen(signs: [Char]) -> Int { unicode.display_width(text_of(signs)) }
 
@@ -49,11 +112,35 @@ pub fn fit(lines: [Line], place: Place, strokes: Picture, screen: Int) -> List<N
     every line in result { width_on_screen(line.signs) <= screen }
   }
 
+  claim if succeeds { shows(result, strokes, lines, place) }
+
+  // A border is never pushed out to make room.
+  claim if succeeds and has_border(lines, place) {
+    every line in result { line.signs.size == lines[place.top].signs.size }
+  }
+
   closing = closing_of(lines, place)
   (start, width) = (start_of(lines, place, closing, strokes.width(), screen), strokes.width())
   (first, end) = rows_to_show(place, strokes)
   var new_lines = List<NewLine>()
   for at, row in strokes.rows[first..end] {
+    invariant new_lines.size == at
+    invariant if has_border(lines, place) and closing is :border(column, _) {
+      every line in new_lines { line.signs.size == column + place.frame.right }
+    }
+
+    invariant every done, line in new_lines {
+      line.model == min(place.top + done, place.bottom - 1)
+        and 0 <= line.model < lines.size
+        and has_marks(line.signs, lines[line.model].signs, place.frame)
+        and has_strokes(
+          line.signs,
+          strokes.rows[first + done],
+          place.frame,
+          max(start, place.frame.left),
+        )
+    }
+
     // Extra lines copy the last line's marks, since the first may open a comment.
     model = min(place.top + at, place.bottom - 1)
     signs = compose(lines[model], place, row, start, closing, start + width)
@@ -62,11 +149,15 @@ pub fn fit(lines: [Line], place: Place, strokes: Picture, screen: Int) -> List<N
     new_lines.push(NewLine { model, signs })
   }
 
+  prove shows_at(new_lines, strokes, lines, place, first, max(start, place.frame.left))
   new_lines
 }
 
 // Returns the range of the font's rows that the old banner showed or the new strokes need.
 fn rows_to_show(place: Place, strokes: Picture) -> (Int, Int) {
+  claim result.0 <= place.first_row and result.1 >= place.first_row + place.bottom - place.top
+  claim every at, row in strokes.rows { row.is_empty() or result.0 <= at < result.1 }
+
   var first = place.first_row, end = place.first_row + place.size()
   for at, row in strokes.rows {
     if row.is_empty() { continue }
@@ -81,6 +172,12 @@ fn rows_to_show(place: Place, strokes: Picture) -> (Int, Int) {
 }
 
 fn closing_of(lines: [Line], place: Place) -> Closing {
+  claim if has_border(lines, place) {
+    result is :border(column, gap)
+      and gap >= 0
+      and column + place.frame.right == lines[place.top].signs.size
+  }
+
   if place.frame.right == 0 { return :nothing }
   band = lines[place.top..place.bottom]
   gap = band
@@ -103,6 +200,8 @@ fn closing_of(lines: [Line], place: Place) -> Closing {
 // Returns the column where strokes of this width begin. A centered banner keeps its center, and any
 // other its left edge.
 fn start_of(lines: [Line], place: Place, closing: Closing, width: Int, screen: Int) -> Int {
+  claim if succeeds and closing is :border(column, gap) and gap >= 0 { result + width <= column }
+
   (old_start, old_width) = (place.column(lines), place.picture.width())
   (edge, end) = match closing {
     :border(column, gap) => (column, column - min(gap, 1))
@@ -139,6 +238,12 @@ fn compose(
   closing: Closing,
   end: Int,
 ) -> List<Char> {
+  claim has_marks(result, model.signs, place.frame)
+  claim has_strokes(result, row, place.frame, max(start, place.frame.left))
+  claim if closing is :border(column, _) and max(start, place.frame.left) + row.size <= column {
+    result.size == column + place.frame.right
+  }
+
   var signs = copy model.signs[..place.frame.left]
   if not row.is_empty() {
     signs.grow_to(start, ' ')

@@ -1,4 +1,6 @@
 // Writes new banners into a script's bytes, keeping the old bytes wherever it can.
+part proofs/rewriting
+
 import ./encoding { Encoding }
 import ./fitting { NewLine }
 import ./place { Place }
@@ -11,29 +13,133 @@ pub data Edit { place: Place, lines: List<NewLine> }
 // What a line shows, and the quotes that are open as it begins.
 data Look { signs: List<Char>, before: Scanner }
 
+// The script's bytes, with new ones in place of each edit's lines. The last one keeps its ending.
+pub spec fn spliced(script: Script, edits: [Edit]) -> [u8] {
+  spliced_start(script, edits) + bytes_between(script, end_of(script, edits), script.contents.size)
+}
+
+// The same, up to the end of the last edit.
+spec fn spliced_start(script: Script, edits: [Edit]) -> [u8] {
+  last = edits.last() else return []
+  earlier = edits[..edits.size - 1]
+  start = script.lines.get(last.place.top)?.start else 0
+  spliced_start(script, earlier)
+    + bytes_between(script, end_of(script, earlier), start)
+    + (banner_bytes(script, last) else [])
+}
+
+// Where the last edit ends in the old bytes.
+spec fn end_of(script: Script, edits: [Edit]) -> Int {
+  last = edits.last() else return 0
+  script.lines.get(last.place.bottom - 1)?.end else 0
+}
+
+spec fn bytes_between(script: Script, from: Int, to: Int) -> [u8] {
+  if 0 <= from <= to <= script.contents.size { script.contents[from..to] } else { [] }
+}
+
+// Whether each edit has some of the script's lines, and comes after those before it.
+pub spec fn are_in_order(edits: [Edit], line_count: Int) -> Bool {
+  every at, change in edits {
+    0 <= change.place.top < change.place.bottom <= line_count
+      and every earlier in 0..at { edits[earlier].place.bottom <= change.place.top }
+  }
+}
+
+pub spec fn are_untouched(top: Int, bottom: Int, edits: [Edit]) -> Bool {
+  every change in edits { bottom <= change.place.top or change.place.bottom <= top }
+}
+
+// Whether `contents` has the script's lines `top..bottom` byte for byte, with their endings.
+pub spec fn keeps_lines(contents: [u8], script: Script, top: Int, bottom: Int) -> Bool {
+  first = script.lines.get(top) else return false
+  last = script.lines.get(bottom - 1) else return false
+  first.start <= last.next <= script.contents.size
+    and contents.contains(script.contents[first.start..last.next])
+}
+
+// Whether the lines of a file, from `top` on, show these new lines.
+pub spec fn has_new_lines(saved: [Line], top: Int, new_lines: [NewLine]) -> Bool {
+  0 <= top
+    and top + new_lines.size <= saved.size
+    and every at, line in new_lines { saved[top + at].signs == line.signs }
+}
+
+// How many more lines a file has after these edits.
+pub spec fn lines_added(edits: [Edit]) -> Int {
+  edits.sum(change => change.lines.size - (change.place.bottom - change.place.top))
+}
+
 // Returns the script's new contents. Returns none if they wouldn't read back as they're meant to,
 // as when a stroke isn't in the file's encoding. The edits have to be in order.
 pub fn rewrite(name: Str, script: Script, edits: [Edit]) -> List<u8>? {
   claim if result is some(contents) { reads_back(name, contents, script, edits) }
+  claim if result is some(contents) { contents == spliced(script, edits) }
+
+  // Lines that no edit touches keep their bytes.
+  claim if result is some(contents) and are_in_order(edits, script.lines.size) {
+    every bottom in 0..=script.lines.size {
+      every top in 0..bottom {
+        if are_untouched(top, bottom, edits) { keeps_lines(contents, script, top, bottom) }
+      }
+    }
+  }
 
   var contents = List<u8>(), at: Size = 0
-  for change in edits {
+  for done, change in edits {
+    invariant at == end_of(script, edits[..done])
+      and contents == spliced_start(script, edits[..done])
+    invariant every earlier in edits[..done] { banner_bytes(script, earlier) returns _ }
+
     contents.extend(script.contents[at..script.lines[change.place.top].start])
     contents.append(try banner_bytes(script, change))
     at = script.lines[change.place.bottom - 1].end
   }
 
   contents.extend(script.contents[at..])
+  prove every bottom in 0..=script.lines.size {
+    every top in 0..bottom {
+      if are_in_order(edits, script.lines.size) and are_untouched(top, bottom, edits) {
+        keeps_lines(contents, script, top, bottom)
+      }
+    }
+  } by {
+    other_lines_are_kept(script, edits, top, bottom)
+  }
+
   if reads_back(name, contents, script, edits) { contents } else { none }
 }
 
 // Whether `contents` shows the script's lines with just these edits, each in the same quotes as
 // before.
 pub fn reads_back(name: Str, contents: [u8], script: Script, edits: [Edit]) -> Bool {
+  claim if result {
+    every at, change in edits {
+      has_new_lines(
+        Script(name, contents).lines,
+        change.place.top + lines_added(edits[..at]),
+        change.lines,
+      )
+    }
+  }
+
   var expected = List<Look>(), at = 0
-  for change in edits {
+  for done, change in edits {
+    invariant expected.size == at + lines_added(edits[..done])
+    invariant every earlier in 0..done {
+      looks_like(
+        expected,
+        edits[earlier].place.top + lines_added(edits[..earlier]),
+        edits[earlier].lines,
+      )
+    }
+
     expected.append(looks_of(script.lines[at..change.place.top]))
-    for line in change.lines {
+    spec above = expected
+    for row, line in change.lines {
+      invariant expected.size == above.size + row and expected[..above.size] == above
+      invariant looks_like(expected, above.size, change.lines[..row])
+
       expected.push(Look { signs: line.signs, before: script.lines[line.model].before })
     }
 
@@ -41,6 +147,12 @@ pub fn reads_back(name: Str, contents: [u8], script: Script, edits: [Edit]) -> B
   }
 
   looks_of(Script(name, contents).lines) == expected + looks_of(script.lines[at..])
+}
+
+spec fn looks_like(looks: [Look], top: Int, new_lines: [NewLine]) -> Bool {
+  0 <= top
+    and top + new_lines.size <= looks.size
+    and every at, line in new_lines { looks[top + at].signs == line.signs }
 }
 
 fn looks_of(lines: [Line]) -> List<Look> {

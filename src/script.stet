@@ -24,13 +24,41 @@ pub data Line {
 pub data Cell { sign: Char, at: Size, quoting: Quoting, printing: Printing }
 
 pub type Script { pub readonly contents: [u8], pub readonly lines: List<Line> }
+  claim every line in @lines { line.is_cut_from(@contents) }
+  claim every at in 1..@lines.size { @lines[at].start == @lines[at - 1].next }
+
+// Whether the line's bytes are one line of the file, and then its ending and nothing else.
+pub spec fn Line.is_cut_from(self, contents: [u8]) -> Bool {
+  @start <= @end <= @next <= contents.size
+    and (every at in @start..@end { contents[at] != '\n' })
+    and match @next - @end {
+      0 => @next == contents.size or contents[@next] == 0
+      1 => contents[@end] is '\r' | '\n'
+      2 => contents[@end] == '\r' and contents[@end + 1] == '\n'
+      else => false
+    }
+}
+
+pub proof fn Script.lines_are_in_order(self, earlier: Int, later: Int) {
+  require 0 <= earlier < later < @lines.size
+  claim @lines[earlier].next <= @lines[later].start
+  decreases later - earlier
+
+  if earlier + 1 < later { @lines_are_in_order(earlier, later - 1) }
+}
 
 // The text ends at the first zero byte. Recovery scripts often carry an archive after their text.
 pub fn Script.new(name: Str, contents: [u8]) -> Script {
+  claim result.contents == contents
+
   text = contents[..contents.find_or_end(0)]
   var lines = List<Line>(), scanner = Scanner(name, text)
   var start: Size = if text.starts_with(byte_order_mark) { byte_order_mark.size } else { 0 }
   while start < text.size {
+    invariant every line in lines { line.is_cut_from(contents) }
+    invariant every at in 1..lines.size { lines[at].start == lines[at - 1].next }
+    invariant lines.is_empty() or lines[lines.size - 1].next == start
+
     feed = start + text[start..].find_or_end('\n')
     end = if feed > start and text[feed - 1] == '\r' { feed - 1 } else { feed }
     next = min(feed + 1, text.size)

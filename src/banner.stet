@@ -19,13 +19,19 @@ pub type Reading =
   | inexact(Guess)
 
 // `place` is the likeliest of the views' places. An inexact banner has no views.
-pub type Banner { pub readonly place: Place, pub readonly reading: Reading, views: List<View> }
+pub type Banner {
+  pub readonly place: Place,
+  pub readonly reading: Reading,
+  pub readonly views: List<View>,
+}
 
 // Returns none if the strokes read only as punctuation, as boxes and rules do.
 pub fn judge(font: Font, take views: List<View>) -> Banner? {
   claim if result is some(banner) and banner.reading is :exact(wording) {
     draws(font, wording, banner.place.picture)
   }
+
+  claim if result is some(banner) { banner.views == views and banner.place == views[0].place }
 
   if not views.any(view => view.lattice.has_word_letter()) { return none }
 
@@ -44,6 +50,10 @@ pub fn judge(font: Font, take views: List<View>) -> Banner? {
 
 // Returns none for a guess of under two letters, since many a doodle is close to one letter.
 pub fn guessed(take place: Place, take guess: Guess) -> Banner? {
+  claim if result is some(banner) {
+    banner.place == place and banner.reading is :inexact(_) and banner.views.is_empty()
+  }
+
   if guess.misses == 0 or guess.wording.char_list().count(letter => is_word_letter(letter)) < 2 {
     return none
   }
@@ -138,10 +148,39 @@ spec fn has_each_fit(fitting: [Settled], font: Font, wording: Str, views: [View]
   }
 }
 
+// The first line that any way of taking the banner has.
+pub spec fn Banner.top(self) -> Int {
+  claim result <= @place.top and every view in @views { result <= view.place.top }
+  claim result == @place.top or any view in @views { result == view.place.top }
+
+  min(@place.top, @views.map(view => view.place.top).min() else @place.top)
+}
+
+// The line after the last one.
+pub spec fn Banner.bottom(self) -> Int {
+  claim result >= @place.bottom and every view in @views { result >= view.place.bottom }
+  claim result == @place.bottom or any view in @views { result == view.place.bottom }
+
+  max(@place.bottom, @views.map(view => view.place.bottom).max() else @place.bottom)
+}
+
+// Whether each way of taking the banner has some lines, of a file that has this many.
+pub spec fn Banner.is_within(self, line_count: Int) -> Bool {
+  0 <= @top()
+    and @bottom() <= line_count
+    and @place.top < @place.bottom
+    and every view in @views { view.place.top < view.place.bottom }
+}
+
 // Returns the lines that any way of taking the banner has, from the first up to the last.
 pub fn Banner.span(self) -> (Int, Int) {
+  claim result == (@top(), @bottom())
+
   var top = @place.top, bottom = @place.bottom
-  for view in @views {
+  for at, view in @views {
+    invariant @top() <= top <= @place.top and @place.bottom <= bottom <= @bottom()
+    invariant every done in @views[..at] { top <= done.place.top and done.place.bottom <= bottom }
+
     top = min(top, view.place.top)
     bottom = max(bottom, view.place.bottom)
   }

@@ -5,13 +5,20 @@ import ./frame { Frame }
 import ./guessing { Guess }
 import ./lattice
 import ./picture { Picture, text_of }
-import ./place { Place }
+import ./place { Place, are_free }
 import ./script { Line }
 
 // Returns the banners in order. No two share a line.
 pub fn find(lines: [Line], alphabet: Alphabet) -> List<Banner> {
+  claim every found in result { found.is_within(lines.size) }
+  claim every later in 0..result.size {
+    every at in 0..later { result[at].bottom() <= result[later].top() }
+  }
+
   var banners = List<Banner>(), is_taken = List.filled(lines.size, false)
   each_band(lines.size, alphabet.font.height, (top, bottom) => {
+    invariant is_taken.size == lines.size and are_kept(banners, is_taken)
+
     if is_taken[top..bottom].has(true) { return }
     views = views_of(lines, top, bottom, alphabet, is_taken)
     found = banner.judge(alphabet.font, views) else return
@@ -20,6 +27,8 @@ pub fn find(lines: [Line], alphabet: Alphabet) -> List<Banner> {
 
   var guesses = List<Banner>()
   each_band(lines.size, alphabet.font.height, (top, bottom) => {
+    invariant every found in guesses { is_guess(found) }
+
     if not is_taken[top..bottom].has(true) {
       guesses.append(guesses_at(lines, top, bottom, alphabet))
     }
@@ -27,6 +36,8 @@ pub fn find(lines: [Line], alphabet: Alphabet) -> List<Banner> {
 
   guesses.sort_by(found => -merit(found))
   for found in take guesses {
+    invariant is_taken.size == lines.size and are_kept(banners, is_taken)
+
     if not is_taken[found.place.top..found.place.bottom].has(true) {
       keep(found, edit banners, edit is_taken)
     }
@@ -42,10 +53,42 @@ fn each_band(line_count: Size, height: Size, visit: fn(Int, Int)) {
   }
 }
 
+// Whether no two of the banners share a line, and all their lines are marked as taken.
+spec fn are_kept(banners: [Banner], is_taken: [Bool]) -> Bool {
+  (every found in banners {
+    found.is_within(is_taken.size) and every at in found.top()..found.bottom() { is_taken[at] }
+  })
+    and every later in 0..banners.size {
+      every at in 0..later {
+        banners[at].bottom() <= banners[later].top() or banners[later].bottom() <= banners[at].top()
+      }
+    }
+}
+
+spec fn is_guess(found: Banner) -> Bool {
+  found.reading is :inexact(_) and found.views.is_empty() and found.place.top < found.place.bottom
+}
+
 fn keep(take found: Banner, edit banners: List<Banner>, edit is_taken: List<Bool>) {
+  proved require are_kept(banners, is_taken) and found.is_within(is_taken.size)
+  proved require are_free(is_taken, found.top(), found.bottom())
+  claim are_kept(banners, is_taken) and is_taken.size == old is_taken.size
+  claim banners == old banners + [found]
+
   (top, bottom) = found.span()
+  prove every other in banners { other.bottom() <= top or bottom <= other.top() } by {
+    prove is_taken[other.top()] and not is_taken[top]
+  }
+
   for at in top..bottom { is_taken[at] = true }
   banners.push(found)
+}
+
+// Whether the place has some lines, and only free ones lie between them and `top..bottom`.
+spec fn is_grown_from(spot: Place, top: Int, bottom: Int, is_taken: [Bool]) -> Bool {
+  spot.top < spot.bottom
+    and are_free(is_taken, spot.top, top)
+    and are_free(is_taken, bottom, spot.bottom)
 }
 
 // Returns each way to read the lines `top..bottom` exactly.
@@ -56,6 +99,8 @@ fn views_of(
   alphabet: Alphabet,
   is_taken: [Bool],
 ) -> List<View> {
+  claim every view in result { is_grown_from(view.place, top, bottom, is_taken) }
+
   band = lines[top..bottom]
   if not looks_drawn(band, alphabet, max_stray_percent: 0) { return [] }
 
@@ -90,6 +135,12 @@ fn outranks(view: View, other: View) -> Bool {
 // exactly, but wrongly, with O for Q. Returns the inexact banner that takes in those tails, if
 // there is one.
 fn with_tails(above: Place, lines: [Line], alphabet: Alphabet, is_taken: [Bool]) -> Banner? {
+  claim if result is some(found) and above.top < above.bottom {
+    is_guess(found)
+      and found.place.top == above.top
+      and are_free(is_taken, above.bottom, found.place.bottom)
+  }
+
   line = try lines.get(above.bottom)
   if above.first_row + above.size() == alphabet.font.height or is_taken[above.bottom] {
     return none
@@ -116,6 +167,8 @@ fn with_tails(above: Place, lines: [Line], alphabet: Alphabet, is_taken: [Bool])
 
 // Returns a banner for each way of taking the lines `top..bottom` that's close to some wording.
 fn guesses_at(lines: [Line], top: Int, bottom: Int, alphabet: Alphabet) -> List<Banner> {
+  claim every found in result { is_guess(found) }
+
   band = lines[top..bottom]
 
   // With fewer rows than half the font's, there's too little to go by.

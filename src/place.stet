@@ -10,6 +10,8 @@ pub data Place { top: Int, bottom: Int, first_row: Int, frame: Frame, picture: P
 // Returns a place for each way that the strokes in the lines `top..bottom` fit the font's rows. It
 // has only the lines from the first stroke to the last.
 pub fn candidates(lines: [Line], top: Int, bottom: Int, frame: Frame, height: Size) -> List<Place> {
+  claim every place in result { top <= place.top < place.bottom <= bottom }
+
   bodies = lines[top..bottom].map(line => frame.body(line))
   first = bodies.find_where(body => has_stroke(body)) else return []
   last = bodies.find_last_where(body => has_stroke(body)) else return []
@@ -28,8 +30,16 @@ fn has_stroke(body: [Char]) -> Bool { body.any(sign => sign != ' ') }
 
 pub fn Place.size(self) -> Int { @bottom - @top }
 
+// Whether the file has the lines `top..bottom`, and no banner has any of them yet.
+pub spec fn are_free(is_taken: [Bool], top: Int, bottom: Int) -> Bool {
+  every at in top..bottom { 0 <= at < is_taken.size and not is_taken[at] }
+}
+
 // Takes in the empty lines above and below that stand for the font's blank rows.
 pub fn Place.grow(edit self, lines: [Line], is_taken: [Bool]) {
+  claim @top <= old @top and @bottom >= old @bottom and @picture == old @picture
+  claim are_free(is_taken, @top, old @top) and are_free(is_taken, old @bottom, @bottom)
+
   model = lines[@bottom - 1]
   while @first_row > 0
       and @top > 0

@@ -3,8 +3,10 @@ import ./alphabet { Alphabet }
 import ./banner { Banner, Settled }
 import ./drawing { MissingLetter }
 import ./finder
+import ./font { Font }
 import ./fitting { TooWide, Width }
 import ./hazards { Hazard }
+import ./place { Place }
 import ./rewriting { Edit }
 import ./script { Script }
 import ./word { Word }
@@ -21,10 +23,58 @@ pub type Refusal =
 // What becomes of a banner that may have the word.
 pub type Verdict = redrawn(from: Text, to: Text) | refused(from: Text, to: Text, Refusal) | unsure
 
-pub data Entry { banner: Banner, verdict: Verdict }
+// `change` is the edit that redraws the banner, which ties the verdict to the plan's contents.
+pub data Entry { banner: Banner, verdict: Verdict, change: ProofOnly<Edit?> = proof_only(none) }
 
 // `contents` is what to save, or none if the file is to be left alone.
 pub data Plan { entries: List<Entry>, contents: List<u8>? }
+
+spec fn edits_of(entries: [Entry]) -> [Edit] { entries.filter_map(entry => entry.change) }
+
+// Whether the banner reads as this wording, or the user has said that it does and it draws it.
+spec fn is_beyond_doubt(
+  found: Banner,
+  place: Place,
+  wording: Str,
+  font: Font,
+  assumed: [Text],
+) -> Bool {
+  found.may_stand_at(place) and match found.reading {
+    :exact(only) => wording == only and place == found.place
+    :ambiguous(_, _) => (any text in assumed { banner.meant_by(font, text) == wording })
+      and banner.draws(font, wording, place.picture)
+    :inexact(_) => false
+  }
+}
+
+// Whether the edit's lines are the wording's drawing between the old marks, and are no wider than
+// the screen or the old border.
+spec fn is_redrawing(
+  change: Edit,
+  wording: Str,
+  script: Script,
+  font: Font,
+  width: Width?,
+) -> Bool {
+  Edit { place, lines } = change
+  drawing.draw(font, wording) returns strokes
+    and fitting.shows(lines, strokes, script.lines, place)
+    and (every line in lines {
+      fitting.screen_has(fitting.width_on_screen(line.signs), script.lines, place, width)
+    })
+    and if fitting.has_border(script.lines, place) {
+      every line in lines { line.signs.size == script.lines[place.top].signs.size }
+    }
+}
+
+// Whether the entry has an edit just if it says that it's redrawn, and the edit does what it says.
+spec fn Entry.is_true(self, script: Script, font: Font, request: Request) -> Bool {
+  :redrawn(from, to) = @verdict else return @change is none
+  @change is some(change)
+    and is_beyond_doubt(@banner, change.place, from, font, request.assumed)
+    and to == request.old_word.replace_in(from, request.new_word)
+    and is_redrawing(change, to, script, font, request.width)
+}
 
 // One refusal holds back the whole file. A banner that's merely unsure is passed over.
 pub fn plan(name: Str, script: Script, alphabet: Alphabet, request: Request) -> Plan
@@ -44,8 +94,51 @@ pub fn plan(name: Str, script: Script, alphabet: Alphabet, request: Request) -> 
     result.contents is none
   }
 
+  // What's saved is the old file, byte for byte, but for the edits that the entries report.
+  claim if succeeds and result.contents is some(contents) {
+    contents == rewriting.spliced(script, edits_of(result.entries))
+      and rewriting.reads_back(name, contents, script, edits_of(result.entries))
+      and every entry in result.entries { entry.is_true(script, alphabet.font, request) }
+  }
+
+  // Each new banner shows in the saved file, where the old one stood.
+  claim if succeeds and result.contents is some(contents) {
+    edits = edits_of(result.entries)
+    every at, change in edits {
+      top = change.place.top + rewriting.lines_added(edits[..at])
+      rewriting.has_new_lines(Script(name, contents).lines, top, change.lines)
+    }
+  }
+
+  // A skipped banner's lines aren't edited, however they're taken, and keep their bytes.
+  claim if succeeds and result.contents is some(contents) {
+    every entry in result.entries {
+      (top, bottom) = (entry.banner.top(), entry.banner.bottom())
+      if entry.verdict is :unsure {
+        rewriting.are_untouched(top, bottom, edits_of(result.entries))
+          and rewriting.keeps_lines(contents, script, top, bottom)
+      }
+    }
+  }
+
   var entries = List<Entry>(), edits = List<Edit>()
-  for found in finder.find(script.lines, alphabet) {
+  banners = finder.find(script.lines, alphabet)
+  for at, found in banners {
+    spec passed = if at == 0 { 0 } else { banners[at - 1].bottom() }
+
+    invariant edits == edits_of(entries) and rewriting.are_in_order(edits, script.lines.size)
+    invariant every change in edits { change.place.bottom <= passed }
+    invariant every entry in entries { entry.is_true(script, alphabet.font, request) }
+    invariant every entry in entries {
+      entry.banner.is_within(script.lines.size) and entry.banner.bottom() <= passed
+    }
+
+    invariant every entry in entries {
+      if entry.verdict is :unsure {
+        rewriting.are_untouched(entry.banner.top(), entry.banner.bottom(), edits)
+      }
+    }
+
     if not found.may_hold(request.old_word) { continue }
     settled = found.settle(alphabet.font, request.assumed) else {
       entries.push(Entry { banner: found, verdict: :unsure })
@@ -54,12 +147,14 @@ pub fn plan(name: Str, script: Script, alphabet: Alphabet, request: Request) -> 
 
     if not request.old_word.is_in(settled.wording) { continue }
     wording = request.old_word.replace_in(settled.wording, request.new_word)
-    edits.push(redraw(script, alphabet, settled, wording, request.width) catch Refusal(refusal) {
+    change = redraw(script, alphabet, settled, wording, request.width) catch Refusal(refusal) {
       entries.push(Entry { banner: found, verdict: :refused(settled.wording, wording, refusal) })
       continue
-    })
+    }
 
-    entries.push(Entry { banner: found, verdict: :redrawn(settled.wording, wording) })
+    verdict = Verdict.redrawn(settled.wording, wording)
+    entries.push(Entry { banner: found, verdict, change: proof_only(change) })
+    edits.push(change)
   }
 
   if edits.is_empty() or entries.any(entry => entry.verdict is :refused(_, _, _)) {
@@ -86,6 +181,10 @@ fn redraw(
 ) -> Edit {
   claim if succeeds and width is some(screen) {
     every line in result.lines { fitting.width_on_screen(line.signs) <= screen }
+  }
+
+  claim if succeeds {
+    result.place == settled.place and is_redrawing(result, wording, script, alphabet.font, width)
   }
 
   if script.contents.has(0) { fail Refusal.has_payload }

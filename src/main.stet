@@ -69,6 +69,15 @@ claim before files.replace(_, _, contents) {
   last replacing.plan returned plan and plan.contents == contents
 }
 
+// A file only gets a plan that was made from its own text.
+claim before files.replace(path, as_read, _) {
+  last files.read_text_part(path) returned text and text == as_read
+}
+
+claim before files.replace(_, as_read, _) {
+  last replacing.plan(_, planned, _, _) returned _ and planned.contents == as_read
+}
+
 claim never uses files except [files.read, files.replace]
 
 fn main() -> u8 {
@@ -80,6 +89,15 @@ fn main() -> u8 {
 fn run(options: Options) -> Outcome {
   claim if files.replace called {
     options.command is :replace(_, _, _, choices) and not choices.dry_run
+  }
+
+  // A plan goes by the width, the wordings and the new word that the user gave.
+  claim before replacing.plan(_, _, _, request) {
+    options.command is :replace(_, new_word, _, choices)
+      and request.new_word == new_word
+      and request.width == choices.width
+      and request.assumed.size == choices.assume.size
+      and every at, text in choices.assume { request.assumed[at] == text }
   }
 
   lettering = load_font(options)
@@ -148,6 +166,9 @@ fn replace_in(
   request: Request,
   is_dry_run: Bool,
 ) -> (Outcome, Bool) {
+  // Nothing is reported as replaced until it has been saved.
+  claim before report.describe_entry(_, fate) { (fate == :saved) == (files.replace returned _) }
+
   text = files.read_text_part(path)
   script = Script(path.display(), text)
   plan = replacing.plan(path.display(), script, alphabet, request) catch _ {

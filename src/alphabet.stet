@@ -9,8 +9,26 @@ pub type Alphabet {
   pub readonly max_lead: Size,  // the most blank columns that any of them begins with
   strokes: Set<Char>,
 }
+  // No letter is left out, unless it's read as another.
+  claim every letter, glyph in @font.glyphs {
+    @font.read_as(letter) != letter or @glyphs.has(glyph)
+  }
+  claim every glyph in @glyphs {
+    glyph.rows.size == @font.height
+      and glyph.width <= @max_width
+      and (glyph.letter == ' ' or has_stroke_by(glyph, @max_lead))
+  }
+
+// Whether the glyph has a stroke in this column or an earlier one.
+pub spec fn has_stroke_by(glyph: Glyph, column: Int) -> Bool {
+  any row in glyph.rows {
+    any at, cell in row.cells { at <= column and is_visible(cell) }
+  }
+}
 
 pub fn Alphabet.new(take font: Font) -> Alphabet {
+  claim identical(result.font, font)
+
   glyphs = font.glyphs.values().filter(glyph => font.read_as(glyph.letter) == glyph.letter)
   var own = Set<Char>()
   for glyph in glyphs {
@@ -30,6 +48,8 @@ pub fn Alphabet.new(take font: Font) -> Alphabet {
 }
 
 fn lead_of(glyph: Glyph) -> Size? {
+  claim if glyph.letter != ' ' { result is some(lead) and has_stroke_by(glyph, lead) }
+
   glyph.rows.filter_map(row => row.cells.find_where(cell => is_visible(cell))).min()
 }
 

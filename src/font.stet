@@ -5,12 +5,25 @@ import ./merging { Layout, Rule, hard_blank, is_visible }
 
 // One row of a letter. `lead` counts the spaces before its first stroke or hard blank, and `end` is
 // the column after its last. In a row of spaces, they're the row's width and 0.
-pub data Row { cells: List<Char>, lead: Size, end: Size }
+pub type Row { pub readonly cells: List<Char>, pub readonly lead: Size, pub readonly end: Size }
+  claim if @end == 0 {
+    @lead == @cells.size
+  } else {
+    @lead < @end <= @cells.size and @cells[@lead] != ' ' and @cells[@end - 1] != ' '
+  }
+  claim every at, cell in @cells { cell == ' ' or @lead <= at < @end }
 
-// The drawing of one letter. Every row is `width` cells long.
-pub data Glyph { letter: Char, width: Size, rows: List<Row> }
+// The drawing of one letter.
+pub type Glyph { pub readonly letter: Char, pub readonly width: Size, pub readonly rows: List<Row> }
+  claim every row in @rows { row.cells.size == @width }
+  claim @letter == ' ' or @rows.any(row => row.cells.any(cell => is_visible(cell)))
 
-pub data Font { height: Size, layout: Layout, glyphs: Map<Char, Glyph> }
+pub type Font {
+  pub readonly height: Size,
+  pub layout: Layout,
+  pub readonly glyphs: Map<Char, Glyph>,
+}
+  claim every letter, glyph in @glyphs { glyph.letter == letter and glyph.rows.size == @height }
 
 pub table Fault | message: Str {
   not_a_font    | "this isn't a FIGlet font (unzip it first, if it's zipped)"
@@ -121,6 +134,9 @@ fn glyph_lines(lines: [Text], at: Int, height: Size) -> [Text] {
 // A later drawing of a letter replaces an earlier one. Fonts fill in for the letters that they lack
 // with blanks, so only the space is kept without a stroke.
 fn Font.define(edit self, letter: Char, lines: [Text], blank_sign: Char) {
+  proved require lines.size == @height
+  claim @height == old @height
+
   rows = lines.map(line => cells_of(line, blank_sign))
   width = rows.map(row => row.size).max() else 0
   has_stroke = rows.any(row => row.any(cell => is_visible(cell)))
@@ -140,6 +156,9 @@ fn cells_of(line: Str, blank_sign: Char) -> List<Char> {
 }
 
 fn Row.new(take cells: List<Char>, width: Size) -> Row {
+  proved require cells.size <= width
+  claim result.cells.size == width and result.cells[..cells.size] == cells
+
   cells.grow_to(width, ' ')
   lead = cells.find_where(cell => cell != ' ') else width
   end = if cells.find_last_where(cell => cell != ' ') is some(last) { last + 1 } else { 0 }
@@ -149,6 +168,13 @@ fn Row.new(take cells: List<Char>, width: Size) -> Row {
 // Returns the letter that `letter` is read as. That's itself, unless it's a small letter that's
 // drawn just like its capital.
 pub fn Font.read_as(self, letter: Char) -> Char {
+  claim if result != letter {
+    result == unicode.upper_char(letter)
+      and @glyphs.get(letter) is some(small)
+      and @glyphs.get(result) is some(capital)
+      and small.rows == capital.rows
+  }
+
   capital = unicode.upper_char(letter)
   glyph = @glyphs.get(letter) else return letter
   capital_glyph = @glyphs.get(capital) else return letter

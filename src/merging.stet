@@ -28,7 +28,7 @@ pub fn Layout.merge(self, left: Char, right: Char) -> Char? {
 
   // Merging never rubs a stroke out, so a blank in a banner was a blank in every letter.
   claim if result is some(merged) {
-    is_visible(merged) == (is_visible(left) or is_visible(right))
+    merged != ' ' and is_visible(merged) == (is_visible(left) or is_visible(right))
   }
 
   match self {

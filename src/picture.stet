@@ -6,8 +6,18 @@ pub type Picture { pub readonly rows: List<List<Char>> }
 
 // Makes a picture of the strokes in these rows.
 pub fn Picture.new(rows: [List<Char>]) -> Picture {
+  claim result.rows.size == rows.size
+  claim every at, row in rows { is_cropped(result.rows[at], row, indent(rows)) }
+
   left = indent(rows)
   Picture { rows: rows.map(row => cropped(row, left)) }
+}
+
+// Whether `kept` is the row without its first `left` columns and its last blanks, and no stroke is
+// lost.
+pub spec fn is_cropped(kept: [Char], row: [Char], left: Int) -> Bool {
+  (kept.size == 0 or (left + kept.size <= row.size and kept[kept.size - 1] != ' '))
+    and every column, cell in row { cell == sign_at(kept, column - left) }
 }
 
 fn cropped(row: [Char], left: Size) -> List<Char> {
@@ -17,6 +27,10 @@ fn cropped(row: [Char], left: Size) -> List<Char> {
 
 // Returns how many columns come before the first stroke in any row, or 0 if there's none.
 pub fn indent(rows: [List<Char>]) -> Size {
+  claim every row in rows {
+    every column, cell in row { cell == ' ' or column >= result }
+  }
+
   rows.filter_map(row => row.find_where(cell => cell != ' ')).min() else 0
 }
 
@@ -26,7 +40,13 @@ pub fn stroke_end(row: [Char]) -> Size {
 }
 
 // A row is blank beyond its ends.
+pub spec fn sign_at(row: [Char], column: Int) -> Char {
+  if 0 <= column < row.size { row[column] } else { ' ' }
+}
+
 pub fn cell_at(row: [Char], column: Int) -> Char {
+  claim result == sign_at(row, column)
+
   if 0 <= column < row.size { row[column] } else { ' ' }
 }
 

@@ -98,3 +98,57 @@ pub spec fn Canvas.shows(self, strokes: Picture, margin: Int) -> Bool {
       and every column, cell in row { shown(cell) == sign_at(wanted, column - margin) }
   }
 }
+
+// Whether the canvas agrees with the picture in all the cells that no later letter could put right.
+// Those are the margin, and all before a row's last stroke.
+pub spec fn Canvas.may_lead_to(self, strokes: Picture, margin: Int) -> Bool {
+  strokes.rows.size == @rows.size
+    and every at, row in @rows { is_right_so_far(row, strokes.rows[at], margin) }
+}
+
+pub spec fn is_right_so_far(row: [Char], wanted: [Char], margin: Int) -> Bool {
+  every column, cell in row {
+    if column < margin or column < end_of(row) - 1 {
+      shown(cell) == sign_at(wanted, column - margin)
+    }
+  }
+}
+
+// Whether `after` is a row with a glyph's row put down at `start`, no further left than the row's
+// last stroke.
+pub spec fn is_continued(
+  after: [Char],
+  row: [Char],
+  next: Row,
+  start: Int,
+  layout: Layout,
+) -> Bool {
+  after == overlaid(row, next.cells, start, layout)
+    and after.size >= row.size
+    and if next.end == 0 {
+      end_of(after) == end_of(row)
+    } else {
+      start + next.lead >= max(end_of(row) - 1, 0) and end_of(after) == start + next.end
+    }
+}
+
+// A letter only ever continues each row. That's what lets a pen forget the rest.
+pub proof fn Canvas.continues_row(self, glyph: Glyph, layout: Layout, at: Int) {
+  require @is_even(), glyph.rows.size == @rows.size, 0 <= at < @rows.size
+  claim is_continued(
+    @with_glyph(glyph, layout).rows[at],
+    @rows[at],
+    glyph.rows[at],
+    @length - @overlap(glyph, layout),
+    layout,
+  )
+
+  (row, next, start) = (@rows[at], glyph.rows[at], @length - @overlap(glyph, layout))
+  after = overlaid(row, next.cells, start, layout)
+  prove @overlap(glyph, layout) <= @room(glyph, layout, at)
+  if next.end == 0 {
+    prove end_of(row) == 0 or after[end_of(row) - 1] != ' '
+  } else {
+    prove after[start + next.end - 1] != ' '
+  }
+}

@@ -3,7 +3,6 @@ import ./drawing
 import ./font { Font }
 import ./guessing { Guess }
 import ./lattice { Lattice }
-import ./picture { Picture }
 import ./place { Place }
 import ./word { Word, is_word_letter }
 
@@ -28,7 +27,7 @@ pub type Banner {
 // Returns none if the strokes read only as punctuation, as boxes and rules do.
 pub fn judge(font: Font, take views: List<View>) -> Banner? {
   claim if result is some(banner) and banner.reading is :exact(wording) {
-    draws(font, wording, banner.place.picture)
+    drawing.draws(font, wording, banner.place.picture)
   }
 
   claim if result is some(banner) { banner.views == views and banner.place == views[0].place }
@@ -38,7 +37,10 @@ pub fn judge(font: Font, take views: List<View>) -> Banner? {
   wordings = views.flat_map(view => view.lattice.wordings(max_wordings + 1))
   place = copy views[0].place
   if wordings is [wording] {
-    if not draws(font, wording, place.picture) { panic("the search and the drawing disagree") }
+    if not drawing.draws(font, wording, place.picture) {
+      panic("the search and the drawing disagree")
+    }
+
     return Banner { place, reading: :exact(wording), views }
   }
 
@@ -59,12 +61,6 @@ pub fn guessed(take place: Place, take guess: Guess) -> Banner? {
   }
 
   Banner { place, reading: :inexact(guess), views: [] }
-}
-
-// Whether drawing the wording gives just these strokes.
-pub fn draws(font: Font, wording: Str, strokes: Picture) -> Bool {
-  drawn = drawing.draw(font, wording) catch _ { return false }
-  drawn.rows == strokes.rows
 }
 
 // Whether the word is in any of the banner's wordings, even one that isn't shown.
@@ -101,14 +97,14 @@ pub fn Banner.settle(self, font: Font, assumed: [Text]) -> Settled? {
   // An ambiguous banner only gets a wording that was given, and that draws it.
   claim if @reading is :ambiguous(_, _) and result is some(settled) {
     (any text in assumed { meant_by(font, text) == settled.wording })
-      and draws(font, settled.wording, settled.place.picture)
+      and drawing.draws(font, settled.wording, settled.place.picture)
   }
 
   // It's never a choice among several that were given.
   claim if @reading is :ambiguous(_, _) and result is some(settled) {
     every text in assumed {
       every view in @views {
-        if draws(font, meant_by(font, text), view.place.picture) {
+        if drawing.draws(font, meant_by(font, text), view.place.picture) {
           meant_by(font, text) == settled.wording and view.place == settled.place
         }
       }
@@ -129,7 +125,7 @@ pub fn Banner.settle(self, font: Font, assumed: [Text]) -> Settled? {
           invariant every other in wordings[..tried] { has_each_fit(fitting, font, other, @views) }
           invariant has_each_fit(fitting, font, wording, @views[..at])
 
-          if draws(font, wording, view.place.picture) {
+          if drawing.draws(font, wording, view.place.picture) {
             fitting.push(Settled { wording, place: view.place })
           }
         }
@@ -142,7 +138,7 @@ pub fn Banner.settle(self, font: Font, assumed: [Text]) -> Settled? {
 
 spec fn has_each_fit(fitting: [Settled], font: Font, wording: Str, views: [View]) -> Bool {
   every view in views {
-    if draws(font, wording, view.place.picture) {
+    if drawing.draws(font, wording, view.place.picture) {
       any fit in fitting { fit.wording == wording and fit.place == view.place }
     }
   }

@@ -1,7 +1,9 @@
 // What drawing a wording means, for proofs alone. `drawing` is proved to give these strokes, and
 // the search to miss no wording that does.
+part proofs/canvas
+
 import ./font { Font, Glyph, Row }
-import ./merging { Layout, hard_blank }
+import ./merging { Layout, hard_blank, is_visible }
 import ./picture { Picture, sign_at }
 
 // The letters so far, with their hard blanks. Every row is `length` cells long.
@@ -16,6 +18,19 @@ pub spec fn canvas_of(font: Font, letters: [Char]) -> Canvas {
 
   before = canvas_of(font, letters[..letters.size - 1])
   if font.glyphs.get(last) is some(glyph) { before.with_glyph(glyph, font.layout) } else { before }
+}
+
+// Whether a wording is spelled as readings are. A small letter that's drawn like its capital is
+// written as the capital, and there's no space at either end, nor one that takes no room.
+pub spec fn is_spelled_as_read(font: Font, letters: [Char]) -> Bool {
+  letters.size > 0
+    and letters[0] != ' '
+    and letters[letters.size - 1] != ' '
+    and every at, letter in letters {
+      font.read_as(letter) == letter
+        and (letter != ' '
+          or canvas_of(font, letters[..at + 1]).length > canvas_of(font, letters[..at]).length)
+    }
 }
 
 pub spec fn Canvas.is_even(self) -> Bool {
@@ -130,25 +145,4 @@ pub spec fn is_continued(
     } else {
       start + next.lead >= max(end_of(row) - 1, 0) and end_of(after) == start + next.end
     }
-}
-
-// A letter only ever continues each row. That's what lets a pen forget the rest.
-pub proof fn Canvas.continues_row(self, glyph: Glyph, layout: Layout, at: Int) {
-  require @is_even(), glyph.rows.size == @rows.size, 0 <= at < @rows.size
-  claim is_continued(
-    @with_glyph(glyph, layout).rows[at],
-    @rows[at],
-    glyph.rows[at],
-    @length - @overlap(glyph, layout),
-    layout,
-  )
-
-  (row, next, start) = (@rows[at], glyph.rows[at], @length - @overlap(glyph, layout))
-  after = overlaid(row, next.cells, start, layout)
-  prove @overlap(glyph, layout) <= @room(glyph, layout, at)
-  if next.end == 0 {
-    prove end_of(row) == 0 or after[end_of(row) - 1] != ' '
-  } else {
-    prove after[start + next.end - 1] != ' '
-  }
 }

@@ -100,3 +100,9 @@ fn add_row(edit row: List<Char>, cells: [Char], overlap: Int, layout: Layout) {
     }
   }
 }
+
+// Whether drawing the wording gives just these strokes.
+pub fn draws(font: Font, wording: Str, strokes: Picture) -> Bool {
+  drawn = draw(font, wording) catch _ { return false }
+  drawn.rows == strokes.rows
+}

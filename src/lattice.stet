@@ -1,7 +1,13 @@
 // Finds every wording that draws a picture. There can be very many, or no end of them if a letter
 // can vanish into its neighbor, so they're kept as the paths of a graph whose nodes are pens.
+part proofs/lattice
+
 import unicode
 import ./alphabet { Alphabet }
+import ./canvas { canvas_of, is_spelled_as_read }
+import ./drawing { draws }
+import ./font { Font, Glyph }
+import ./merging { is_visible }
 import ./pen { Pen }
 import ./picture { Picture }
 import ./word { Word, is_word_letter }
@@ -15,19 +21,70 @@ pub type Lattice { steps: List<List<Step>> }
 const start = 0
 const finish = 1
 
+// Whether a path from `node` to the finish spells these letters.
+spec fn has_path(steps: [List<Step>], node: Int, letters: [Char]) -> Bool {
+  decreases letters.size
+
+  if letters.size == 0 { return node == finish }
+  0 <= node < steps.size and any step in steps[node] {
+    step.letter == letters[0] and has_path(steps, step.to, letters[1..])
+  }
+}
+
+pub spec fn Lattice.spells(self, wording: Str) -> Bool {
+  has_path(@steps, start, wording.char_list())
+}
+
+// Whether the wording draws these strokes, and is spelled as readings are.
+pub spec fn is_reading(font: Font, wording: Str, strokes: Picture) -> Bool {
+  draws(font, wording, strokes) and is_spelled_as_read(font, wording.char_list())
+}
+
 // Returns none if no wording draws the picture. Spaces at a wording's ends can't be seen, and nor
 // can one that moves nothing, so those aren't read.
 pub fn search(alphabet: Alphabet, target: Picture) -> Lattice? {
   require target.rows.size == alphabet.font.height
 
+  // No wording is missed, however long it is.
+  claim every wording: Text {
+    if is_reading(alphabet.font, wording, target) {
+      result is some(found) and found.spells(wording)
+    }
+  }
+
   var steps: List<List<Step>> = [[], []]
   var nodes = Map<Pen, Int>(), waiting = Deque<(Int, Pen)>()
-  for lead in 0..=alphabet.max_lead { waiting.push_back((start, Pen(-lead, alphabet.font.height))) }
+  for lead in 0..alphabet.max_lead + 1 {
+    invariant waiting.items().size == lead and has_first_pens(waiting.items(), alphabet.font, lead)
+
+    waiting.push_back((start, Pen(-lead, alphabet.font.height)))
+  }
+
+  // `queued` has all that has ever waited, and the first `done` have had their turn.
+  spec var queued = waiting.items()
+  spec var done = 0
 
   // Past this column, no letter could reach back to the picture.
   horizon = target.width() + alphabet.max_width
   while waiting.pop_front() is some((node, here)) {
-    for glyph in alphabet.glyphs {
+    invariant 0 <= done <= queued.size and waiting.items() == queued[done..]
+    invariant has_first_pens(queued, alphabet.font, alphabet.max_lead + 1)
+    invariant steps.size > finish
+      and every pen, to in nodes { to > finish and queued.has((to, pen)) }
+    invariant are_explored(queued[..done], steps, queued, alphabet, target, horizon)
+
+    for tried, glyph in alphabet.glyphs {
+      invariant done < queued.size
+        and queued[done] == (node, here)
+        and waiting.items() == queued[done + 1..]
+      invariant has_first_pens(queued, alphabet.font, alphabet.max_lead + 1)
+      invariant steps.size > finish
+        and every pen, to in nodes { to > finish and queued.has((to, pen)) }
+      invariant are_explored(queued[..done], steps, queued, alphabet, target, horizon)
+      invariant every earlier in alphabet.glyphs[..tried] {
+        is_tried(earlier, node, here, steps, queued, alphabet, target, horizon)
+      }
+
       is_space = glyph.letter == ' '
       if is_space and node == start { continue }
       (next, _) = here.trace(glyph, alphabet.font.layout, target, max_misses: 0) else continue
@@ -41,36 +98,87 @@ pub fn search(alphabet: Alphabet, target: Picture) -> Lattice? {
       if to == steps.size {
         steps.push([])
         nodes[next] = to
+        spec queued += [(to, next)]
         waiting.push_back((to, next))
       }
 
       steps[node].push(Step { letter: glyph.letter, to })
     }
+
+    spec done += 1
+  }
+
+  prove every wording: Text {
+    if is_reading(alphabet.font, wording, target) { has_path(steps, start, wording.char_list()) }
+  } by {
+    reading_has_path(wording, steps, queued, alphabet, target, horizon)
   }
 
   without_dead_ends(steps)
 }
 
 fn without_dead_ends(take steps: List<List<Step>>) -> Lattice? {
+  claim every letters: List<Char> {
+    if has_path(steps, start, letters) {
+      result is some(kept) and has_path(kept.steps, start, letters)
+    }
+  }
+
   var sources = List.filled(steps.size, List<Int>())
   for node, leaving in steps {
-    for step in leaving { sources[step.to].push(node) }
+    invariant every earlier in 0..node { is_source_of(earlier, steps[earlier], sources) }
+
+    for at, step in leaving {
+      invariant every earlier in 0..node { is_source_of(earlier, steps[earlier], sources) }
+      invariant is_source_of(node, leaving[..at], sources)
+
+      sources[step.to].push(node)
+    }
   }
 
   var distances = Map.of_pairs([(finish, 0)]), waiting = Deque<Int>()
   waiting.push_back(finish)
   while waiting.pop_front() is some(node) {
-    for source in sources[node] {
+    invariant distances.has(finish)
+    invariant every reached, _ in distances {
+      waiting.items().has(reached) or has_sources(distances, reached, sources)
+    }
+
+    for at, source in sources[node] {
+      invariant distances.has(finish)
+        and every earlier in sources[node][..at] { distances.has(earlier) }
+      invariant every reached, _ in distances {
+        reached == node or waiting.items().has(reached) or has_sources(distances, reached, sources)
+      }
+
       if distances.has(source) { continue }
       distances[source] = distances[node] + 1
       waiting.push_back(source)
     }
   }
 
+  spec all_steps = steps
+  prove every letters: List<Char> {
+    if has_path(all_steps, start, letters) { distances.has(start) }
+  } by {
+    path_is_alive(all_steps, distances, start, letters)
+  }
+
   if not distances.has(start) { return none }
-  for edit leaving in steps {
+  for node, edit leaving in steps {
+    invariant steps.size == all_steps.size and steps[node..] == all_steps[node..]
+    invariant every earlier in 0..node {
+      has_live_steps(steps[earlier], all_steps[earlier], distances)
+    }
+
     leaving.retain(step => distances.has(step.to))
     leaving.sort_by(step => distances[step.to])
+  }
+
+  prove every letters: List<Char> {
+    if has_path(all_steps, start, letters) { has_path(steps, start, letters) }
+  } by {
+    path_is_kept(all_steps, steps, distances, start, letters)
   }
 
   Lattice { steps }

@@ -42,7 +42,7 @@ spec fn is_beyond_doubt(
   found.may_stand_at(place) and match found.reading {
     :exact(only) => wording == only and place == found.place
     :ambiguous(_, _) => (any text in assumed { banner.meant_by(font, text) == wording })
-      and banner.draws(font, wording, place.picture)
+      and drawing.draws(font, wording, place.picture)
     :inexact(_) => false
   }
 }

@@ -1,8 +1,8 @@
 // A banner, and the verdict on how it reads.
-import ./drawing
+import ./drawing { draws }
 import ./font { Font }
 import ./guessing { Guess }
-import ./lattice { Lattice }
+import ./lattice { Lattice, is_reading }
 import ./place { Place }
 import ./word { Word, is_word_letter }
 
@@ -11,6 +11,12 @@ const max_wordings = 4
 
 // One way to take a banner's lines, and all the wordings that draw it when it's taken that way.
 pub data View { place: Place, lattice: Lattice }
+
+pub spec fn View.is_complete(self, font: Font) -> Bool {
+  every wording: Text {
+    if is_reading(font, wording, @place.picture) { @lattice.spells(wording) }
+  }
+}
 
 pub type Reading =
   | exact(wording: Text)
@@ -24,29 +30,61 @@ pub type Banner {
   pub readonly views: List<View>,
 }
 
+// Whether an exact banner's wording draws it and no other does, and an ambiguous one shows all of
+// its wordings or else says that it has more.
+pub spec fn Banner.is_read_truly(self, font: Font) -> Bool {
+  match @reading {
+    :exact(wording) => draws(font, wording, @place.picture) and @has_no_others(font, [wording])
+    :ambiguous(wordings, has_more) => has_more or @has_no_others(font, wordings)
+    :inexact(_) => true
+  }
+}
+
+// Whether only these wordings draw the banner, in any of the ways to take its lines.
+pub spec fn Banner.has_no_others(self, font: Font, wordings: [Text]) -> Bool {
+  every other: Text {
+    wordings.has(other)
+      or (not is_reading(font, other, @place.picture)
+        and every view in @views { not is_reading(font, other, view.place.picture) })
+  }
+}
+
 // Returns none if the strokes read only as punctuation, as boxes and rules do.
 pub fn judge(font: Font, take views: List<View>) -> Banner? {
+  proved require every view in views { view.is_complete(font) }
+  claim if result is some(banner) { banner.is_read_truly(font) }
   claim if result is some(banner) and banner.reading is :exact(wording) {
-    drawing.draws(font, wording, banner.place.picture)
+    draws(font, wording, banner.place.picture)
   }
 
   claim if result is some(banner) { banner.views == views and banner.place == views[0].place }
 
   if not views.any(view => view.lattice.has_word_letter()) { return none }
 
-  wordings = views.flat_map(view => view.lattice.wordings(max_wordings + 1))
-  place = copy views[0].place
-  if wordings is [wording] {
-    if not drawing.draws(font, wording, place.picture) {
-      panic("the search and the drawing disagree")
+  var wordings = List<Text>(), has_more = false
+  for at, view in views {
+    invariant has_more or every other: Text {
+      every earlier in views[..at] {
+        if earlier.lattice.spells(other) { wordings.has(other) }
+      }
     }
+
+    wordings.append(view.lattice.all_wordings(max_wordings) else {
+      has_more = true
+      view.lattice.wordings(max_wordings)
+    })
+  }
+
+  place = copy views[0].place
+  if wordings is [wording] and not has_more {
+    if not draws(font, wording, place.picture) { panic("the search and the drawing disagree") }
 
     return Banner { place, reading: :exact(wording), views }
   }
 
   // Two views may share a wording. It's shown once, but the banner's place is still in doubt.
   distinct = Set.of(wordings).keys().sorted_by(wording => lattice.rank(wording))
-  has_more = distinct.size > max_wordings
+  if distinct.size > max_wordings { has_more = true }
   Banner { place, reading: :ambiguous(copy distinct.first_items(max_wordings), has_more), views }
 }
 
@@ -97,14 +135,14 @@ pub fn Banner.settle(self, font: Font, assumed: [Text]) -> Settled? {
   // An ambiguous banner only gets a wording that was given, and that draws it.
   claim if @reading is :ambiguous(_, _) and result is some(settled) {
     (any text in assumed { meant_by(font, text) == settled.wording })
-      and drawing.draws(font, settled.wording, settled.place.picture)
+      and draws(font, settled.wording, settled.place.picture)
   }
 
   // It's never a choice among several that were given.
   claim if @reading is :ambiguous(_, _) and result is some(settled) {
     every text in assumed {
       every view in @views {
-        if drawing.draws(font, meant_by(font, text), view.place.picture) {
+        if draws(font, meant_by(font, text), view.place.picture) {
           meant_by(font, text) == settled.wording and view.place == settled.place
         }
       }
@@ -125,7 +163,7 @@ pub fn Banner.settle(self, font: Font, assumed: [Text]) -> Settled? {
           invariant every other in wordings[..tried] { has_each_fit(fitting, font, other, @views) }
           invariant has_each_fit(fitting, font, wording, @views[..at])
 
-          if drawing.draws(font, wording, view.place.picture) {
+          if draws(font, wording, view.place.picture) {
             fitting.push(Settled { wording, place: view.place })
           }
         }
@@ -138,7 +176,7 @@ pub fn Banner.settle(self, font: Font, assumed: [Text]) -> Settled? {
 
 spec fn has_each_fit(fitting: [Settled], font: Font, wording: Str, views: [View]) -> Bool {
   every view in views {
-    if drawing.draws(font, wording, view.place.picture) {
+    if draws(font, wording, view.place.picture) {
       any fit in fitting { fit.wording == wording and fit.place == view.place }
     }
   }

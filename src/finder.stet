@@ -10,6 +10,7 @@ import ./script { Line }
 
 // Returns the banners in order. No two share a line.
 pub fn find(lines: [Line], alphabet: Alphabet) -> List<Banner> {
+  claim every found in result { found.is_read_truly(alphabet.font) }
   claim every found in result { found.is_within(lines.size) }
   claim every later in 0..result.size {
     every at in 0..later { result[at].bottom() <= result[later].top() }
@@ -18,10 +19,18 @@ pub fn find(lines: [Line], alphabet: Alphabet) -> List<Banner> {
   var banners = List<Banner>(), is_taken = List.filled(lines.size, false)
   each_band(lines.size, alphabet.font.height, (top, bottom) => {
     invariant is_taken.size == lines.size and are_kept(banners, is_taken)
+    invariant every other in banners { other.is_read_truly(alphabet.font) }
 
     if is_taken[top..bottom].has(true) { return }
     views = views_of(lines, top, bottom, alphabet, is_taken)
     found = banner.judge(alphabet.font, views) else return
+    prove are_free(is_taken, top, bottom) and top < bottom
+    prove every view in found.views { is_grown_from(view.place, top, bottom, is_taken) }
+    prove is_grown_from(found.place, top, bottom, is_taken)
+    prove are_free(is_taken, found.top(), top) and are_free(is_taken, bottom, found.bottom())
+    prove are_free(is_taken, found.top(), found.bottom())
+    prove not is_taken[found.top()] and not is_taken[found.bottom() - 1]
+    prove are_free(is_taken, found.top(), found.bottom()) and found.is_within(lines.size)
     keep(with_tails(found.place, lines, alphabet, is_taken) else found, edit banners, edit is_taken)
   })
 
@@ -37,6 +46,7 @@ pub fn find(lines: [Line], alphabet: Alphabet) -> List<Banner> {
   guesses.sort_by(found => -merit(found))
   for found in take guesses {
     invariant is_taken.size == lines.size and are_kept(banners, is_taken)
+    invariant every other in banners { other.is_read_truly(alphabet.font) }
 
     if not is_taken[found.place.top..found.place.bottom].has(true) {
       keep(found, edit banners, edit is_taken)
@@ -100,18 +110,25 @@ fn views_of(
   is_taken: [Bool],
 ) -> List<View> {
   claim every view in result { is_grown_from(view.place, top, bottom, is_taken) }
+  claim every view in result { view.is_complete(alphabet.font) }
 
   band = lines[top..bottom]
   if not looks_drawn(band, alphabet, max_stray_percent: 0) { return [] }
 
   var views = List<View>(), fills_band = false
   for marks in frame.candidates(band, alphabet) {
+    invariant every view in views { view.is_complete(alphabet.font) }
+    invariant every view in views { is_grown_from(view.place, top, bottom, is_taken) }
+
     // A letter's edge isn't a mark, even if the rest of the letter looks like another.
     if views.first() is some(first) and not marks.stands_clear_of(first.place.frame, band) {
       continue
     }
 
     for spot in place.candidates(lines, top, bottom, marks, alphabet.font.height) {
+      invariant every view in views { view.is_complete(alphabet.font) }
+      invariant every view in views { is_grown_from(view.place, top, bottom, is_taken) }
+
       found = lattice.search(alphabet, spot.picture) else continue
       if spot.size() == band.size { fills_band = true }
       var grown = copy spot

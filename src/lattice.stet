@@ -9,7 +9,7 @@ import ./drawing { draws }
 import ./font { Font, Glyph }
 import ./merging { is_visible }
 import ./pen { Pen }
-import ./picture { Picture }
+import ./picture { Picture, text_of }
 import ./word { Word, is_word_letter }
 
 data Step { letter: Char, to: Int }
@@ -37,7 +37,9 @@ pub spec fn Lattice.spells(self, wording: Str) -> Bool {
 
 // Whether the wording draws these strokes, and is spelled as readings are.
 pub spec fn is_reading(font: Font, wording: Str, strokes: Picture) -> Bool {
-  draws(font, wording, strokes) and is_spelled_as_read(font, wording.char_list())
+  draws(font, wording, strokes) returns _
+    and draws(font, wording, strokes)
+    and is_spelled_as_read(font, wording.char_list())
 }
 
 // Returns none if no wording draws the picture. Spaces at a wording's ends can't be seen, and nor
@@ -183,6 +185,57 @@ fn without_dead_ends(take steps: List<List<Step>>) -> Lattice? {
 
   Lattice { steps }
 }
+
+// Returns every wording, in no special order, or none if there are more than `limit`.
+pub fn Lattice.all_wordings(self, limit: Int) -> List<Text>? {
+  claim if result is some(wordings) {
+    every wording: Text {
+      if @spells(wording) { wordings.has(wording) }
+    }
+  }
+
+  var found = List<List<Char>>(), stems: List<Stem> = [Stem { letters: [], node: start }]
+  while stems.pop() is some(next) {
+    invariant every letters: List<Char> {
+      if has_path(@steps, start, letters) {
+        found.has(letters) or stems.any(stem => stem.leads_to(letters, @steps))
+      }
+    }
+
+    var stem = next
+    spec first = stem
+    while stem.node != finish and @steps[stem.node] is [step] {
+      invariant every letters: List<Char> {
+        if first.leads_to(letters, @steps) { stem.leads_to(letters, @steps) }
+      }
+
+      stem.letters.push(step.letter)
+      stem.node = step.to
+    }
+
+    spec others = stems
+    for at, step in @steps[stem.node] {
+      invariant stems.size == others.size + at and stems[..others.size] == others
+      invariant every earlier in 0..at {
+        stems[others.size + earlier].node == @steps[stem.node][earlier].to
+          and stems[others.size + earlier].letters
+            == stem.letters + [@steps[stem.node][earlier].letter]
+      }
+
+      stems.push(Stem { letters: stem.letters + [step.letter], node: step.to })
+    }
+
+    if stem.node == finish { found.push(stem.letters) }
+
+    // Each stem leads to a wording of its own.
+    if found.size + stems.size > limit { return none }
+  }
+
+  found.map(letters => text_of(letters))
+}
+
+// The beginning of a wording, and the node that it has reached.
+data Stem { letters: List<Char>, node: Int }
 
 type Kind = letter | digit | other
 

@@ -41,6 +41,19 @@ test "a long run of look-alikes is read at once" {
   expect readings(outline(), "O".repeat(300)).size == 9
 }
 
+fn all_readings(lettering: Font, wording: Str, limit: Int) -> List<Text>? {
+  target = draw(lettering, wording) catch _ { panic("the font has these letters") }
+  graph = search(Alphabet(lettering), target) else panic("it has a reading")
+  graph.all_wordings(limit)?.sorted()
+}
+
+test "all the wordings are given up to the limit, and none beyond it" {
+  expect all_readings(outline(), "ATLAS", 1) == ["ATLAS"]
+  expect all_readings(outline(), "BOOT", 4) == ["B00T", "B0OT", "BO0T", "BOOT"]
+  expect all_readings(outline(), "BOOT", 3) is none
+  expect all_readings(font_of(129, [('l', " |@ |")]), "l", 99) is none
+}
+
 test "a word is found in any of the wordings, but only whole" {
   found = search(Alphabet(outline()), draw(outline(), "X100 ZOO")) else panic("it has a reading")
   expect found.holds(Word(outline(), each("X1OO", "X100", "Z0O", "X10O ZOO")))
@@ -102,6 +115,7 @@ test "agrees with drawing every short wording" (spacing: Spacing, shapes: [Shape
   found = graph.wordings(9)
   expect found.all(wording => draw(lettering, wording) == target)
   expect Set.of(found).size == found.size
+  expect graph.all_wordings(8)?.sorted() == if found.size <= 8 { found.sorted() } else { none }
   expect alike.all(wording => found[0].size <= wording.size)
 
   // Some of those may be longer than the candidates, but no candidate is passed over.

@@ -51,8 +51,24 @@ pub fn cell_at(row: [Char], column: Int) -> Char {
 }
 
 pub fn text_of(cells: [Char]) -> Text {
+  claim every other: Text {
+    if other.char_list() == cells { other == result }
+  }
+
   var text = ""
-  for cell in cells { text.push_char(cell) }
+  for at, cell in cells {
+    invariant utf8_chars(text) == cells[..at].map(done => Int(u32(done)))
+
+    proof utf8_push(text, Int(u32(cell)))
+    text.push_char(cell)
+  }
+
+  prove every other: Text {
+    if other.char_list() == cells { other == text }
+  } by {
+    utf8_back(other, text)
+  }
+
   text
 }
 

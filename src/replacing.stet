@@ -31,7 +31,7 @@ pub data Plan { entries: List<Entry>, contents: List<u8>? }
 
 spec fn edits_of(entries: [Entry]) -> [Edit] { entries.filter_map(entry => entry.change) }
 
-// Whether the banner reads as this wording, or the user has said that it does and it draws it.
+// Whether the wording draws the banner, and either no other does or the user gave it.
 spec fn is_beyond_doubt(
   found: Banner,
   place: Place,
@@ -40,7 +40,10 @@ spec fn is_beyond_doubt(
   assumed: [Text],
 ) -> Bool {
   found.may_stand_at(place) and match found.reading {
-    :exact(only) => wording == only and place == found.place
+    :exact(only) => wording == only
+      and place == found.place
+      and drawing.draws(font, wording, place.picture)
+      and found.has_no_others(font, [wording])
     :ambiguous(_, _) => (any text in assumed { banner.meant_by(font, text) == wording })
       and drawing.draws(font, wording, place.picture)
     :inexact(_) => false

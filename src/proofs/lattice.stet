@@ -260,3 +260,7 @@ proof fn path_is_kept(
     }
   }
 }
+
+spec fn Stem.leads_to(self, letters: [Char], steps: [List<Step>]) -> Bool {
+  @letters.is_prefix_of(letters) and has_path(steps, @node, letters[@letters.size..])
+}

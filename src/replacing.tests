@@ -73,3 +73,76 @@ test "strokes that the file's encoding lacks are refused" {
   made = plan("notes", Script("notes", contents), Alphabet(lettering), request)
   expect made.contents is none and made.entries[0].verdict == :refused("a", "c", :unwritable)
 }
+
+test "the usual screen takes a line of 80 columns, but not of 81" {
+  indented = " ".repeat(79 - rows_of(outline(), "YY")[0].size)
+  (fits, too_wide) = ("#{indented}", "# {indented}")
+  expect replaced(framed(fits, rows_of(outline(), "X")), "X", "YY").1
+    == framed(fits, rows_of(outline(), "YY"))
+  expect replaced(framed(too_wide, rows_of(outline(), "X")), "X", "YY")
+    is ([:refused(_, _, :too_wide(_))], none)
+}
+
+// A banner's wording, before and after X is replaced by YY with `--assume "X 20"`.
+table Wording | before: Str | after: Str {
+  exact       | "X 12"      | "YY 12"
+  assumed     | "X 20"      | "YY 20"
+  ambiguous   | "X 10"      | "X 10"
+  touched_up  | "X 13"      | "X 13"
+  other       | "X2"        | "X2"
+}
+
+// Tabs and the blanks after a border don't show, so only the bytes can tell if they're kept.
+table Marks | left: Str | right: Str {
+  hash      | "# "      | ""
+  tabbed    | "\t;\t"   | ""
+  boxed     | "#\t§ "   | "#\t§ \t"
+}
+
+data Part { wording: Wording, marks: Marks, is_dos: Bool, is_latin1: Bool, remark: [u8; 3] }
+type Parts = List<Part> where it.size <= 4
+
+// Returns a line of any bytes, and then the part's banner, as it is before or after.
+fn Part.bytes(self, is_after: Bool) -> List<u8> {
+  var rows = rows_of(outline(), if is_after { @wording.after } else { @wording.before })
+  if @wording == :touched_up { rows[0] += " ." }
+
+  // A row that's drawn again loses the blanks that it ends in, but no other does.
+  is_redrawn = is_after and @wording.after != @wording.before
+  var bytes = concat(["x", @remark.map(byte => max(byte, 1)), "y \t\n"])
+  for at, row in rows {
+    var line = copy "{@marks.left}{row}".trim_end()
+    if not @marks.right.is_empty() {
+      line = "{@marks.left}{row.pad_end(50)}{@marks.right}"
+    } else if at == 0 and not is_redrawn {
+      line += " \t"
+    }
+
+    line += if @is_dos { "\r\n" } else { "\n" }
+    bytes.extend(if @is_latin1 { line.chars.map(sign => u8(Int(sign))) } else { line.bytes })
+  }
+
+  bytes
+}
+
+test "a file of many banners changes only in the strokes of the settled ones" (parts: Parts) {
+  before = parts.flat_map(part => part.bytes(is_after: false))
+  after = parts.flat_map(part => part.bytes(is_after: true))
+  request = Request {
+    old_word: Word(outline(), "X"),
+    new_word: "YY",
+    assumed: ["X 20"],
+    width: none,
+  }
+
+  made = plan("notes", Script("notes", before), Alphabet(outline()), request)
+
+  expect made.contents == if after == before { none } else { after }
+  expect made.entries.map(entry => copy entry.verdict) == parts.filter_map(part => {
+    match part.wording {
+      :exact | :assumed => Verdict.redrawn(part.wording.before, part.wording.after)
+      :ambiguous | :touched_up => Verdict.unsure
+      :other => none
+    }
+  })
+}

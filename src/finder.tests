@@ -1,6 +1,7 @@
 import ./font { Font }
 import ./samples { classic, font_of, framed, hashes, in_shown_order, outline, rows_of }
 import ./script { Script }
+import ./word { Word }
 
 // Describes each banner by the line and column of its strokes, counted from 0, and its wordings.
 fn found_in(lettering: Font, text: Str) -> List<Text> {
@@ -88,18 +89,35 @@ fn wordings_of(strokes: Str) -> List<Text> {
 type Stroke = a | t | o | i | v
 type Strokes = List<Stroke> where 1 <= it.size <= 7
 
-test "a reading has every wording in order, or the first four and says so" (picks: Strokes) {
+fn look_alike_font() -> Font {
   drawings = look_alikes.map(((letter, own)) => (letter, "{own}@{own.upper_ascii()}"))
-  lettering = font_of(0, drawings.map(drawing => (drawing.0, drawing.1[..])))
-  strokes = picks.map(pick => pick.name).join("")
-  text = "{strokes}\n{strokes.upper_ascii()}\n"
-  [found] = find(Script("notes", text).lines, Alphabet(lettering)) else panic("there's a banner")
+  font_of(0, drawings.map(drawing => (drawing.0, drawing.1[..])))
+}
 
+fn look_alike_banner(strokes: Str) -> Banner {
+  text = "{strokes}\n{strokes.upper_ascii()}\n"
+  [found] =
+    find(Script("notes", text).lines, Alphabet(look_alike_font())) else panic("there's a banner")
+  found
+}
+
+test "a reading has every wording in order, or the first four and says so" (picks: Strokes) {
+  strokes = picks.map(pick => pick.name).join("")
+  found = look_alike_banner(strokes)
   wordings = in_shown_order(wordings_of(strokes))
   if wordings is [wording] {
     expect found.reading == :exact(wording)
   } else {
     expect found.reading == :ambiguous(copy wordings.first_items(4), wordings.size > 4)
+  }
+}
+
+test "a banner may hold a word just if one of its wordings has it" (picks: Strokes) {
+  (lettering, strokes) = (look_alike_font(), picks.map(pick => pick.name).join(""))
+  (found, wordings) = (look_alike_banner(strokes), wordings_of(strokes))
+  for text in ["A", "0", "W", "VV", "d", "O!", "!1", "7!A"] {
+    word = Word(lettering, text)
+    expect found.may_hold(word) == wordings.any(wording => word.is_in(wording))
   }
 }
 
@@ -126,6 +144,30 @@ test "a comment mark isn't mistaken for strokes of the same character" {
 
 test "a column that could be a mark or a letter is ambiguous" {
   expect found_in(hashes(), framed("# ", rows_of(hashes(), "HOT")[..3])) == ["0:0 HOT or IHOT"]
+}
+
+// The proofs stop at the ways of taking a banner's lines. This tries the choice of those, in a font
+// whose strokes look like the marks.
+test "whatever its marks, a banner shows its true wording, and is exact with no other" {
+  (left, right) =
+    each(("", ""), ("# ", ""), ("## ", ""), ("// ", ""), ("# ", " #"), ("# # ", " # #"))
+  lettering = hashes()
+  for letter in "ICHTOQ".chars {
+    for wording in ["{letter}H", "H{letter}", "I{letter}T", "O {letter}", "{letter} T I"] {
+      all_rows = rows_of(lettering, wording)
+      for rows in [all_rows, all_rows.filter(row => not row.is_blank())] {
+        lines = Script("notes", framed(left, rows, right)).lines
+        [found] = find(lines, Alphabet(lettering)) else panic("there's one banner")
+        expect match found.reading {
+          :exact(only) => only == wording
+          :ambiguous(shown, has_more) => has_more or shown.has(wording)
+          :inexact(_) => false
+        }
+
+        expect found.settle(lettering, [wording])?.wording == wording
+      }
+    }
+  }
 }
 
 test "a banner that was touched up is inexact" {

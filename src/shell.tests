@@ -27,6 +27,23 @@ test "follows quotes and comments" {
   expect final_quoting(`a $'\'`) == :dollar
 }
 
+test "parentheses inside a quoted command don't end it" {
+  expect final_quoting(`a "$( (b); c '`) == :single
+  expect final_quoting(`a "$( (b); c)`) == :double
+}
+
+test "both ways to write an apostrophe in single quotes are one stroke" {
+  var scanner = Scanner("x.sh", "")
+  tokens = scanner.scan(each(`'a'\''b`, `'a'"'"'b`).char_list())
+  expect tokens.map(token => token.sign) == "'a'b".char_list()
+  expect tokens.all(token => token.quoting == :single)
+}
+
+test "a name or an option may go on in the next line" {
+  expect final_printing(each("printf\\\n '", "printf --\\\n '")) == :format
+  expect final_printing("echo -e\\\n '") == :escapes
+}
+
 test "follows here-documents" {
   expect final_quoting(each("a <<E\n# '", "a << E >b\n E", "a <<'D' <<E\nD\nb")) == :here_document
   expect final_quoting(each("a <<'E'\nb", "a <<\\E\nb", "a <<-\"E\"\nb")) == :literal

@@ -1,3 +1,4 @@
+import ./picture
 import ./samples { classic, outline }
 
 test "only whole words are replaced" {
@@ -10,4 +11,17 @@ test "only whole words are replaced" {
 test "case matters only if the font shows it" {
   expect Word(outline(), "Atlas").is_in("ATLAS")
   expect not Word(classic(), "hello").is_in("Hello")
+}
+
+type Piece = x | y | digit | space | dash
+
+// The claims on a plan go by `replace_in`, so it's compared with a model that shares nothing with
+// it.
+test "a word is replaced just where it's a whole run of letters and digits" (pieces: List<Piece>) {
+  wording = pieces.map(piece => ["XY", "Y", "2", " ", "-"][Int(piece)]).join("")
+  runs = wording.char_list().chunks_by(sign => sign is ' ' | '-').map(run => picture.text_of(run))
+  word = Word(outline(), "XY")
+  expect word.is_in(wording) == runs.has("XY")
+  expect word.replace_in(wording, "XY XY")
+    == runs.map(run => if run == "XY" { "XY XY" } else { copy run }).join("")
 }

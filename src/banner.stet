@@ -159,10 +159,7 @@ pub fn Banner.settle(self, font: Font, assumed: [Text]) -> Settled? {
       for tried, wording in wordings {
         invariant every other in wordings[..tried] { has_each_fit(fitting, font, other, @views) }
 
-        for at, view in @views {
-          invariant every other in wordings[..tried] { has_each_fit(fitting, font, other, @views) }
-          invariant has_each_fit(fitting, font, wording, @views[..at])
-
+        for view in @views {
           if draws(font, wording, view.place.picture) {
             fitting.push(Settled { wording, place: view.place })
           }
@@ -211,10 +208,7 @@ pub fn Banner.span(self) -> (Int, Int) {
   claim result == (@top(), @bottom())
 
   var top = @place.top, bottom = @place.bottom
-  for at, view in @views {
-    invariant @top() <= top <= @place.top and @place.bottom <= bottom <= @bottom()
-    invariant every done in @views[..at] { top <= done.place.top and done.place.bottom <= bottom }
-
+  for view in @views {
     top = min(top, view.place.top)
     bottom = max(bottom, view.place.bottom)
   }

@@ -87,9 +87,6 @@ fn add_row(edit row: List<Char>, cells: [Char], overlap: Int, layout: Layout) {
   row.grow_to(start + cells.size, ' ')
   for offset, cell in cells {
     invariant row.size == start + cells.size
-    invariant every column, now in row {
-      now == joined(sign_at(old row, column), sign_at(cells[..offset], column - start), layout)
-    }
 
     if cell == ' ' { continue }
     under = row[start + offset]

@@ -24,13 +24,7 @@ pub fn find(lines: [Line], alphabet: Alphabet) -> List<Banner> {
     if is_taken[top..bottom].has(true) { return }
     views = views_of(lines, top, bottom, alphabet, is_taken)
     found = banner.judge(alphabet.font, views) else return
-    prove are_free(is_taken, top, bottom) and top < bottom
-    prove every view in found.views { is_grown_from(view.place, top, bottom, is_taken) }
-    prove is_grown_from(found.place, top, bottom, is_taken)
-    prove are_free(is_taken, found.top(), top) and are_free(is_taken, bottom, found.bottom())
-    prove are_free(is_taken, found.top(), found.bottom())
-    prove not is_taken[found.top()] and not is_taken[found.bottom() - 1]
-    prove are_free(is_taken, found.top(), found.bottom()) and found.is_within(lines.size)
+    proof span_is_free(found, top, bottom, is_taken)
     keep(with_tails(found.place, lines, alphabet, is_taken) else found, edit banners, edit is_taken)
   })
 
@@ -99,6 +93,15 @@ spec fn is_grown_from(spot: Place, top: Int, bottom: Int, is_taken: [Bool]) -> B
   spot.top < spot.bottom
     and are_free(is_taken, spot.top, top)
     and are_free(is_taken, bottom, spot.bottom)
+}
+
+proof fn span_is_free(found: Banner, top: Int, bottom: Int, is_taken: [Bool]) {
+  require are_free(is_taken, top, bottom), is_grown_from(found.place, top, bottom, is_taken)
+  require every view in found.views { is_grown_from(view.place, top, bottom, is_taken) }
+  claim are_free(is_taken, found.top(), found.bottom()) and found.is_within(is_taken.size)
+
+  prove are_free(is_taken, found.top(), top) and are_free(is_taken, bottom, found.bottom())
+  prove not is_taken[found.top()] and not is_taken[found.bottom() - 1]
 }
 
 // Returns each way to read the lines `top..bottom` exactly.

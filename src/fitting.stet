@@ -178,6 +178,8 @@ fn closing_of(lines: [Line], place: Place) -> Closing {
       and column + place.frame.right == lines[place.top].signs.size
   }
 
+  claim if result is not :nothing { place.has_stroke_in(lines) }
+
   if place.frame.right == 0 { return :nothing }
   band = lines[place.top..place.bottom]
   gap = band
@@ -201,6 +203,7 @@ fn closing_of(lines: [Line], place: Place) -> Closing {
 // other its left edge.
 fn start_of(lines: [Line], place: Place, closing: Closing, width: Int, screen: Int) -> Int {
   claim if succeeds and closing is :border(column, gap) and gap >= 0 { result + width <= column }
+  claim if succeeds and place.has_stroke_in(lines) { result >= place.frame.left }
 
   (old_start, old_width) = (place.column(lines), place.picture.width())
   (edge, end) = match closing {

@@ -15,7 +15,14 @@ const max_cuts = 4
 pub fn Frame.between(self, line: Line) -> [Char] { line.signs[@left..line.signs.size - @right] }
 
 // Returns a line with its marks blanked out, so that its strokes keep their columns.
-pub fn Frame.body(self, line: Line) -> List<Char> { List.filled(@left, ' ') + @between(line) }
+pub fn Frame.body(self, line: Line) -> List<Char> {
+  claim result.size == line.signs.size - @right and @left <= result.size
+  claim every column, sign in result {
+    sign == if column < @left { ' ' } else { line.signs[column] }
+  }
+
+  List.filled(@left, ' ') + @between(line)
+}
 
 pub fn Frame.right_mark(self, line: Line) -> [Char] { line.signs[line.signs.size - @right..] }
 

@@ -73,13 +73,14 @@ pub fn search(alphabet: Alphabet, target: Picture) -> Lattice? {
     invariant has_first_pens(queued, alphabet.font, alphabet.max_lead + 1)
     invariant steps.size > finish
       and every pen, to in nodes { to > finish and queued.has((to, pen)) }
+
+    // Once nothing waits, every letter has been tried after every pen that was reached.
     invariant are_explored(queued[..done], steps, queued, alphabet, target, horizon)
 
     for tried, glyph in alphabet.glyphs {
       invariant done < queued.size
         and queued[done] == (node, here)
         and waiting.items() == queued[done + 1..]
-      invariant has_first_pens(queued, alphabet.font, alphabet.max_lead + 1)
       invariant steps.size > finish
         and every pen, to in nodes { to > finish and queued.has((to, pen)) }
       invariant are_explored(queued[..done], steps, queued, alphabet, target, horizon)
@@ -130,12 +131,7 @@ fn without_dead_ends(take steps: List<List<Step>>) -> Lattice? {
   for node, leaving in steps {
     invariant every earlier in 0..node { is_source_of(earlier, steps[earlier], sources) }
 
-    for at, step in leaving {
-      invariant every earlier in 0..node { is_source_of(earlier, steps[earlier], sources) }
-      invariant is_source_of(node, leaving[..at], sources)
-
-      sources[step.to].push(node)
-    }
+    for step in leaving { sources[step.to].push(node) }
   }
 
   var distances = Map.of_pairs([(finish, 0)]), waiting = Deque<Int>()

@@ -85,8 +85,6 @@ pub fn Pen.trace(
 
   var misses = 0
   for at, row in glyph.rows {
-    invariant if fits { misses == 0 }
-
     if row.end == 0 { continue }
     wanted = target.rows[at]
     if start + row.lead >= @tips[at].end { misses += @tips[at].misses_to(start + row.lead, wanted) }
@@ -101,7 +99,6 @@ pub fn Pen.trace(
   if misses > max_misses { return none }
   var tips = copy @tips
   for at, row in glyph.rows {
-    invariant tips.size == @tips.size
     invariant every other, tip in tips {
       if other < at {
         @tips[other].moves_to(tip, glyph.rows[other], start, layout)

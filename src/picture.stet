@@ -31,6 +31,10 @@ pub fn indent(rows: [List<Char>]) -> Size {
     every column, cell in row { cell == ' ' or column >= result }
   }
 
+  claim if rows.any(row => row.any(cell => cell != ' ')) {
+    any row in rows { sign_at(row, result) != ' ' }
+  }
+
   rows.filter_map(row => row.find_where(cell => cell != ' ')).min() else 0
 }
 

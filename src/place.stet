@@ -57,8 +57,17 @@ pub fn Place.grow(edit self, lines: [Line], is_taken: [Bool]) {
   }
 }
 
+pub spec fn Place.has_stroke_in(self, lines: [Line]) -> Bool {
+  any at, line in lines {
+    @top <= at < @bottom
+      and any column in @frame.left..line.signs.size - @frame.right { line.signs[column] != ' ' }
+  }
+}
+
 // Returns the column of the leftmost stroke.
 pub fn Place.column(self, lines: [Line]) -> Size {
+  claim if @has_stroke_in(lines) { result >= @frame.left }
+
   indent(lines[@top..@bottom].map(line => @frame.body(line)))
 }
 

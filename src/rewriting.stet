@@ -89,7 +89,6 @@ pub fn rewrite(name: Str, script: Script, edits: [Edit]) -> List<u8>? {
   for done, change in edits {
     invariant at == end_of(script, edits[..done])
       and contents == spliced_start(script, edits[..done])
-    invariant every earlier in edits[..done] { banner_bytes(script, earlier) returns _ }
 
     contents.extend(script.contents[at..script.lines[change.place.top].start])
     contents.append(try banner_bytes(script, change))

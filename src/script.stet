@@ -55,8 +55,6 @@ pub fn Script.new(name: Str, contents: [u8]) -> Script {
   var lines = List<Line>(), scanner = Scanner(name, text)
   var start: Size = if text.starts_with(byte_order_mark) { byte_order_mark.size } else { 0 }
   while start < text.size {
-    invariant every line in lines { line.is_cut_from(contents) }
-    invariant every at in 1..lines.size { lines[at].start == lines[at - 1].next }
     invariant lines.is_empty() or lines[lines.size - 1].next == start
 
     feed = start + text[start..].find_or_end('\n')

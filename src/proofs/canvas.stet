@@ -10,15 +10,6 @@ pub proof fn Canvas.continues_row(self, glyph: Glyph, layout: Layout, at: Int) {
     @length - @overlap(glyph, layout),
     layout,
   )
-
-  (row, next, start) = (@rows[at], glyph.rows[at], @length - @overlap(glyph, layout))
-  after = overlaid(row, next.cells, start, layout)
-  prove @overlap(glyph, layout) <= @room(glyph, layout, at)
-  if next.end == 0 {
-    prove end_of(row) == 0 or after[end_of(row) - 1] != ' '
-  } else {
-    prove after[start + next.end - 1] != ' '
-  }
 }
 
 // If a wording may lead to a picture, then so may each of its beginnings, which is no wider.
@@ -41,9 +32,6 @@ pub proof fn beginning_may_lead_to(
     }
 
     beginning_may_lead_to(font, shorter, count, strokes, margin)
-    prove shorter[..count] == letters[..count]
-  } else {
-    prove letters[..count] == letters
   }
 }
 
@@ -57,18 +45,6 @@ proof fn no_letter_mends(
   require drawn.is_even(), glyph.rows.size == drawn.rows.size
   require drawn.with_glyph(glyph, layout).may_lead_to(strokes, margin)
   claim drawn.may_lead_to(strokes, margin)
-
-  prove every at, row in drawn.rows { is_right_so_far(row, strokes.rows[at], margin) } by {
-    drawn.continues_row(glyph, layout, at)
-    after = drawn.with_glyph(glyph, layout).rows[at]
-    prove every column, cell in row {
-      if column < end_of(row) - 1 { after[column] == cell }
-    }
-
-    prove every column, cell in row {
-      if is_visible(cell) { is_visible(after[column]) }
-    }
-  }
 }
 
 // A glyph's stroke can't be rubbed out, so it has to lie within the picture.
@@ -92,5 +68,4 @@ pub proof fn stroke_is_within(
   claim if longer.shows(strokes, margin) { column - margin < strokes.rows[at].size }
 
   drawn.continues_row(glyph, layout, at)
-  prove is_visible(longer.rows[at][column])
 }

@@ -78,7 +78,6 @@ proof fn reading_has_path(
   } by {
     margin_is_tried(letters, alphabet, target, margin)
     ends_by_horizon(letters, alphabet, target, margin, horizon)
-    prove letters[..0] == [] and letters[0..] == letters
     rest_has_path(
       letters,
       0,
@@ -102,9 +101,6 @@ proof fn margin_is_tried(letters: [Char], alphabet: Alphabet, target: Picture, m
   font = alphabet.font
   (blank, glyph) = (canvas_of(font, []), font.glyphs[letters[0]])
   canvas.beginning_may_lead_to(font, letters, 1, target, margin)
-  prove letters[..1][..0] == []
-  prove canvas_of(font, letters[..1]) == blank.with_glyph(glyph, font.layout)
-  prove alphabet.glyphs.has(glyph)
   prove every at, row in glyph.rows {
     every offset, cell in row.cells {
       if is_visible(cell) { margin <= offset }
@@ -129,7 +125,6 @@ proof fn ends_by_horizon(
   font = alphabet.font
   (before, glyph) =
     (canvas_of(font, letters[..letters.size - 1]), font.glyphs[letters[letters.size - 1]])
-  prove alphabet.glyphs.has(glyph)
   prove every at, row in glyph.rows {
     every offset, cell in row.cells {
       if is_visible(cell) { canvas_of(font, letters).length - margin <= horizon }
@@ -163,19 +158,12 @@ proof fn rest_has_path(
   font = alphabet.font
   glyph = font.glyphs[letters[count]]
   longer = canvas_of(font, letters[..count + 1])
-  prove letters[..count + 1][..count] == letters[..count]
-  prove longer == canvas_of(font, letters[..count]).with_glyph(glyph, font.layout)
   canvas.beginning_may_lead_to(font, letters, count + 1, target, margin)
-  prove alphabet.glyphs.has(glyph)
   prove is_tried(glyph, node, here, steps, queued, alphabet, target, horizon)
   traced = here.trace(glyph, font.layout, target, 0)
-  prove traced is not none
   if traced is some((next, _)) {
     prove next.follows(longer, margin)
-    prove letters[count..][1..] == letters[count + 1..]
     if count + 1 == letters.size {
-      prove letters[..count + 1] == letters
-      prove next.completes(target)
       prove has_path(steps, finish, letters[count + 1..])
     } else {
       prove every step in steps[node] {

@@ -47,7 +47,6 @@ proof fn fits_if_right(
       pen.tips[at].fits(row, start - margin, layout, target.rows[at])
     }
   } by {
-    drawn.continues_row(glyph, layout, at)
     row_fits(pen.tips[at], drawn.rows[at], margin, row, start, layout, target.rows[at])
   }
 }
@@ -71,17 +70,6 @@ proof fn row_fits(
   )
   require canvas.is_right_so_far(canvas.overlaid(row, next.cells, start, layout), wanted, margin)
   claim tip.fits(next, start - margin, layout, wanted)
-
-  after = canvas.overlaid(row, next.cells, start, layout)
-  prove every blank in tip.end..start - margin + next.lead {
-    after[blank + margin] == ' ' and sign_at(wanted, blank) == ' '
-  }
-
-  prove every offset in next.lead..next.end - 1 {
-    after[start + offset] == tip.covered(next, offset, start - margin, layout)
-  }
-
-  prove if 0 < end_of(row) <= start + next.lead { after[end_of(row) - 1] == tip.cell }
 }
 
 proof fn tips_keep_up(
@@ -101,11 +89,5 @@ proof fn tips_keep_up(
 
   claim every at, tip in tips {
     tip.is_end_of(drawn.with_glyph(glyph, layout).rows[at], margin)
-  }
-
-  prove every at, tip in tips {
-    tip.is_end_of(drawn.with_glyph(glyph, layout).rows[at], margin)
-  } by {
-    drawn.continues_row(glyph, layout, at)
   }
 }

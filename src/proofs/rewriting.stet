@@ -40,8 +40,5 @@ proof fn other_bytes_are_kept(script: Script, edits: [Edit], from: Int, to: Int,
     earlier = edits[..edits.size - 1]
     next = script.lines[edits[edits.size - 1].place.top].start
     other_bytes_are_kept(script, earlier, from, to, next)
-    prove (
-      spliced_start(script, earlier) + bytes_between(script, end_of(script, earlier), next)
-    ).is_prefix_of(start + rest)
   }
 }

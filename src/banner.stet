@@ -4,6 +4,7 @@ import ./font { Font }
 import ./guessing { Guess }
 import ./lattice { Lattice, is_reading }
 import ./place { Place }
+import ./script { Line }
 import ./word { Word, is_word_letter }
 
 // How many of an ambiguous banner's wordings are shown.
@@ -47,6 +48,13 @@ pub spec fn Banner.has_no_others(self, font: Font, wordings: [Text]) -> Bool {
       or (not is_reading(font, other, @place.picture)
         and every view in @views { not is_reading(font, other, view.place.picture) })
   }
+}
+
+// Whether the pictures that were read are those that the lines have. An inexact banner's needn't
+// be.
+pub spec fn Banner.is_cut_from(self, lines: [Line]) -> Bool {
+  @reading is :inexact(_)
+    or (@place.is_cut_from(lines) and every view in @views { view.place.is_cut_from(lines) })
 }
 
 // Returns none if the strokes read only as punctuation, as boxes and rules do.

@@ -10,7 +10,10 @@ import ./script { Line }
 
 // Returns the banners in order. No two share a line.
 pub fn find(lines: [Line], alphabet: Alphabet) -> List<Banner> {
-  claim every found in result { found.is_read_truly(alphabet.font) }
+  claim every found in result {
+    found.is_read_truly(alphabet.font) and found.is_cut_from(lines)
+  }
+
   claim every found in result { found.is_within(lines.size) }
   claim every later in 0..result.size {
     every at in 0..later { result[at].bottom() <= result[later].top() }
@@ -19,7 +22,9 @@ pub fn find(lines: [Line], alphabet: Alphabet) -> List<Banner> {
   var banners = List<Banner>(), is_taken = List.filled(lines.size, false)
   each_band(lines.size, alphabet.font.height, (top, bottom) => {
     invariant is_taken.size == lines.size and are_kept(banners, is_taken)
-    invariant every other in banners { other.is_read_truly(alphabet.font) }
+    invariant every other in banners {
+      other.is_read_truly(alphabet.font) and other.is_cut_from(lines)
+    }
 
     if is_taken[top..bottom].has(true) { return }
     views = views_of(lines, top, bottom, alphabet, is_taken)
@@ -40,7 +45,9 @@ pub fn find(lines: [Line], alphabet: Alphabet) -> List<Banner> {
   guesses.sort_by(found => -merit(found))
   for found in take guesses {
     invariant is_taken.size == lines.size and are_kept(banners, is_taken)
-    invariant every other in banners { other.is_read_truly(alphabet.font) }
+    invariant every other in banners {
+      other.is_read_truly(alphabet.font) and other.is_cut_from(lines)
+    }
 
     if not is_taken[found.place.top..found.place.bottom].has(true) {
       keep(found, edit banners, edit is_taken)
@@ -113,14 +120,19 @@ fn views_of(
   is_taken: [Bool],
 ) -> List<View> {
   claim every view in result { is_grown_from(view.place, top, bottom, is_taken) }
-  claim every view in result { view.is_complete(alphabet.font) }
+  claim every view in result {
+    view.is_complete(alphabet.font) and view.place.is_cut_from(lines)
+  }
 
   band = lines[top..bottom]
   if not looks_drawn(band, alphabet, max_stray_percent: 0) { return [] }
 
   var views = List<View>(), fills_band = false
   for marks in frame.candidates(band, alphabet) {
-    invariant every view in views { view.is_complete(alphabet.font) }
+    invariant every view in views {
+      view.is_complete(alphabet.font) and view.place.is_cut_from(lines)
+    }
+
     invariant every view in views { is_grown_from(view.place, top, bottom, is_taken) }
 
     // A letter's edge isn't a mark, even if the rest of the letter looks like another.
@@ -129,7 +141,10 @@ fn views_of(
     }
 
     for spot in place.candidates(lines, top, bottom, marks, alphabet.font.height) {
-      invariant every view in views { view.is_complete(alphabet.font) }
+      invariant every view in views {
+        view.is_complete(alphabet.font) and view.place.is_cut_from(lines)
+      }
+
       invariant every view in views { is_grown_from(view.place, top, bottom, is_taken) }
 
       found = lattice.search(alphabet, spot.picture) else continue

@@ -55,7 +55,7 @@ pub spec fn shows_at(
       line.model == min(place.top + at, place.bottom - 1)
         and 0 <= line.model < lines.size
         and has_marks(line.signs, lines[line.model].signs, place.frame)
-        and has_strokes(line.signs, strokes.rows[first + at], place.frame, column)
+        and frame.has_strokes(line.signs, strokes.rows[first + at], place.frame, column)
     }
 }
 
@@ -70,15 +70,6 @@ pub spec fn has_marks(signs: [Char], model: [Char], marks: Frame) -> Bool {
     and max(marks.left, marks.right) <= model.size
     and signs[..marks.left] == model[..marks.left]
     and signs[signs.size - marks.right..] == model[model.size - marks.right..]
-}
-
-// Whether there's just `row` between the marks, at `column`, with blanks around it.
-pub spec fn has_strokes(signs: [Char], row: [Char], marks: Frame, column: Int) -> Bool {
-  end = signs.size - marks.right
-  (row.size == 0 or (marks.left <= column and column + row.size <= end))
-    and every at in marks.left..end {
-      signs[at] == if column <= at < column + row.size { row[at - column] } else { ' ' }
-    }
 }
 
 // Whether the banner's right marks are lined up, and are neither a closing quote nor an escape.
@@ -133,7 +124,7 @@ pub fn fit(lines: [Line], place: Place, strokes: Picture, screen: Int) -> List<N
       line.model == min(place.top + done, place.bottom - 1)
         and 0 <= line.model < lines.size
         and has_marks(line.signs, lines[line.model].signs, place.frame)
-        and has_strokes(
+        and frame.has_strokes(
           line.signs,
           strokes.rows[first + done],
           place.frame,
@@ -242,7 +233,7 @@ fn compose(
   end: Int,
 ) -> List<Char> {
   claim has_marks(result, model.signs, place.frame)
-  claim has_strokes(result, row, place.frame, max(start, place.frame.left))
+  claim frame.has_strokes(result, row, place.frame, max(start, place.frame.left))
   claim if closing is :border(column, _) and max(start, place.frame.left) + row.size <= column {
     result.size == column + place.frame.right
   }

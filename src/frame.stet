@@ -120,3 +120,12 @@ fn cuts(shared: [Char], alphabet: Alphabet) -> List<Size> {
 fn continues(sign: Char, next: Char) -> Bool {
   sign == next or (unicode.is_letter(sign) and unicode.is_letter(next))
 }
+
+// Whether there's just `row` between the marks, at `column`, with blanks around it.
+pub spec fn has_strokes(signs: [Char], row: [Char], marks: Frame, column: Int) -> Bool {
+  end = signs.size - marks.right
+  (row.size == 0 or (marks.left <= column and column + row.size <= end))
+    and every at in marks.left..end {
+      signs[at] == if column <= at < column + row.size { row[at - column] } else { ' ' }
+    }
+}

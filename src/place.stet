@@ -1,5 +1,5 @@
 // Where a banner stands in a script.
-import ./frame { Frame }
+import ./frame { Frame, has_strokes }
 import ./picture { Picture, indent }
 import ./script { Line }
 
@@ -7,10 +7,29 @@ import ./script { Line }
 // people often delete those. `picture` has them all.
 pub data Place { top: Int, bottom: Int, first_row: Int, frame: Frame, picture: Picture }
 
+// Whether the picture is all that the place's lines have between their marks, from `column` on.
+pub spec fn Place.is_cut_at(self, lines: [Line], column: Int) -> Bool {
+  0 <= @top <= @bottom <= lines.size
+    and 0 <= @first_row <= @picture.rows.size - (@bottom - @top)
+    and every at, row in @picture.rows {
+      line = @top + at - @first_row
+      if @top <= line < @bottom {
+        has_strokes(lines[line].signs, row, @frame, column)
+      } else {
+        row.size == 0
+      }
+    }
+}
+
+pub spec fn Place.is_cut_from(self, lines: [Line]) -> Bool {
+  any column: Size { @is_cut_at(lines, column) }
+}
+
 // Returns a place for each way that the strokes in the lines `top..bottom` fit the font's rows. It
 // has only the lines from the first stroke to the last.
 pub fn candidates(lines: [Line], top: Int, bottom: Int, frame: Frame, height: Size) -> List<Place> {
   claim every place in result { top <= place.top < place.bottom <= bottom }
+  claim every place in result { place.is_cut_from(lines) }
 
   bodies = lines[top..bottom].map(line => frame.body(line))
   first = bodies.find_where(body => has_stroke(body)) else return []
@@ -22,7 +41,17 @@ pub fn candidates(lines: [Line], top: Int, bottom: Int, frame: Frame, height: Si
   List.filled_by(height - rows.size + 1, first_row => {
     var padded = List.filled(first_row, List<Char>()) + rows
     padded.grow_to(height, [])
-    Place { top: top + first, bottom: top + last + 1, first_row, frame, picture: Picture(padded) }
+    place = Place {
+      top: top + first,
+      bottom: top + last + 1,
+      first_row,
+      frame,
+      picture: Picture(padded),
+    }
+
+    prove padded[first_row] == rows[0] and indent(padded) >= frame.left
+    prove place.is_cut_at(lines, indent(padded))
+    place
   })
 }
 
@@ -39,12 +68,19 @@ pub spec fn are_free(is_taken: [Bool], top: Int, bottom: Int) -> Bool {
 pub fn Place.grow(edit self, lines: [Line], is_taken: [Bool]) {
   claim @top <= old @top and @bottom >= old @bottom and @picture == old @picture
   claim are_free(is_taken, @top, old @top) and are_free(is_taken, old @bottom, @bottom)
+  claim every column: Size {
+    if (old self).is_cut_at(lines, column) { @is_cut_at(lines, column) }
+  }
 
   model = lines[@bottom - 1]
   while @first_row > 0
       and @top > 0
       and not is_taken[@top - 1]
       and @frame.is_empty_row(lines[@top - 1], model) {
+    invariant every column: Size {
+      if (old self).is_cut_at(lines, column) { @is_cut_at(lines, column) }
+    }
+
     @top -= 1
     @first_row -= 1
   }
@@ -53,6 +89,10 @@ pub fn Place.grow(edit self, lines: [Line], is_taken: [Bool]) {
       and @bottom < lines.size
       and not is_taken[@bottom]
       and @frame.is_empty_row(lines[@bottom], model) {
+    invariant every column: Size {
+      if (old self).is_cut_at(lines, column) { @is_cut_at(lines, column) }
+    }
+
     @bottom += 1
   }
 }

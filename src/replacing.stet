@@ -74,6 +74,7 @@ spec fn is_redrawing(
 spec fn Entry.is_true(self, script: Script, font: Font, request: Request) -> Bool {
   :redrawn(from, to) = @verdict else return @change is none
   @change is some(change)
+    and change.place.is_cut_from(script.lines)
     and is_beyond_doubt(@banner, change.place, from, font, request.assumed)
     and to == request.old_word.replace_in(from, request.new_word)
     and is_redrawing(change, to, script, font, request.width)

@@ -28,14 +28,15 @@ Finding:
 - A banner has strokes on two lines or more, and a letter or a digit in one of its wordings. Each
   block of the font's height is a banner of its own, so a phrase that wraps is two.
 - Marks are whatever all its lines begin and end with. The first may have `/*` for the others' ` *`.
-  A banner that stands beside a logo or a paragraph is inexact at best.
+  A banner that stands beside a logo or a paragraph is inexact at best, and one whose rows of
+  strokes are all alike may not be found.
 - Blank rows may have been deleted. Tabs reach every eighth column, and count as blanks.
 - An escaped stroke takes one column, and a mark such as `\n` or `%s` as many as it's written in.
 - To `printf` and `echo -e`, a lone backslash is a stroke unless it begins an escape in some shell.
 - An inexact reading has two letters or more, and misses at most one character for five strokes.
 - A column that could be either a mark or a letter such as I makes the banner ambiguous.
-- Spaces at a wording's ends, or that take no room, aren't read. A letter without strokes is
-  missing.
+- Spaces at a wording's ends aren't read, and one that takes no room may not be. Wordings that
+  differ only in those don't count for rules 2 and 7. A letter without strokes is missing.
 - Folders are searched to the bottom, apart from links and .git. A file's text ends at its first
   zero byte. A line that isn't UTF-8 is Latin-1, and a UTF-16 file is reported.
 - Fonts that are zipped, run from right to left or are one line high aren't supported. Nor is

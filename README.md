@@ -72,26 +72,48 @@ command, so run the script after a replacement:
 
 ## How sure it is
 
-Proved:
+Proved, for every font and file:
+- No second wording draws an exact banner, and a list without "or others" leaves none out. That
+  covers wordings of any length, apart from those with a space at an end, a space that takes no
+  room, or a small letter that's read as its capital. It covers the ways of telling marks from
+  strokes that the program settles on. Choosing those is only tested.
+- The strokes that are read as exact or ambiguous are all that the banner's lines show between their
+  marks, and no two banners share a line.
+- A banner is replaced only if it's exact, or if it's ambiguous and its wording was given with
+  `--assume`, draws it, and is the only one given that does. A file with only skipped banners isn't
+  saved.
+- A saved file is the old one, byte for byte, apart from the lines of the banners that are reported
+  as replaced. So a skipped banner keeps its bytes, even when another in its file is replaced.
+- A new banner's lines are laid out as the drawing of the wording that's reported, between the old
+  marks, and a border keeps its column. That the saved bytes show those lines is checked, as below.
 - If a new banner is refused, as for its width, nothing is saved to its file.
-- Without `--assume`, a banner that's flagged as ambiguous or inexact is only ever skipped, and a file
-  with only skipped banners isn't saved.
-- Only `replace` writes files, and never in a dry run.
+- Only `replace` writes files, and never in a dry run. A file gets only what was worked out from its
+  own text, with the new word, `--width` and `--assume` that were given.
 
-Checked on every call:
-- Each line of a new banner is within the screen's width.
+Checked on every call, with a proof that nothing is called exact or saved without the check:
 - An exact reading is drawn again, and has to match the banner's strokes.
-- New contents are read back before they're saved. Every other line has to show what it did, and
-  begin in the same shell quotes and at the same point in its command.
+- Each line of a new banner is within `--width`, or without it, within 80 columns or the old
+  banner's width.
+- New contents are read back before they're saved. The new banners have to show as they were laid
+  out, and every other line as it did. Each has to begin in the same shell quotes and at the same
+  point in its command.
+
+The proofs take for granted what a font file means, which strokes merge, and what a line shows once
+its tabs, encoding and escapes are worked out. They don't say that any banner is found or replaced,
+or that a run never panics.
 
 Only tested:
 - That fonts are read and drawn as FIGlet does. The tests use a separate model of its rules and a
   well-known banner, and not FIGlet itself or its fonts.
-- That banners are found, that their marks are told from their strokes, and that every ambiguous one
-  is flagged. The search is compared with drawing all short wordings in small fonts.
-- That a list of wordings is in order, and complete unless it ends in "or others". It's compared
-  with all the wordings, in a font of look-alikes.
-- That borders stay put, and that the rest of the file keeps its bytes.
+- That banners are found, and that their marks are told from their strokes, or else flagged as
+  ambiguous.
+- That each wording in a list draws the banner, that they're in order, that "or others" means that
+  there are more, and how the list is printed. It's compared with all the wordings, in a font of
+  look-alikes.
+- That only whole words are found and replaced, in any of a banner's wordings, and how the case and
+  blanks of an assumed wording are evened out.
+- How many columns a line takes on the screen.
+- That the marks on a replaced banner's own lines keep their bytes, and the lines their endings.
 - That new strokes don't become code, and that a script prints its new banner stroke for stroke and
   all else as it did. Both bash and dash run the results, so the tests need them.
 - That a crash leaves a file all old or all new, and that two runs don't undo each other.

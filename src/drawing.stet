@@ -26,19 +26,7 @@ pub fn draw(font: Font, wording: Str) -> Picture {
     may_merge = previous_width > 1 and glyph.width > 1
     overlap = overlap_of(rows, glyph, font.layout, may_merge)
     prove overlap == before.overlap(glyph, font.layout)
-    for at, row in glyph.rows {
-      invariant rows.size == before.rows.size and rows[at..] == before.rows[at..]
-      invariant every added in 0..at {
-        rows[added] == overlaid(
-          before.rows[added],
-          glyph.rows[added].cells,
-          before.length - overlap,
-          font.layout,
-        )
-      }
-
-      add_row(edit rows[at], row.cells, overlap, font.layout)
-    }
+    for at, row in glyph.rows { add_row(edit rows[at], row.cells, overlap, font.layout) }
 
     previous_width = glyph.width
   }
@@ -86,8 +74,6 @@ fn add_row(edit row: List<Char>, cells: [Char], overlap: Int, layout: Layout) {
   start = row.size - overlap
   row.grow_to(start + cells.size, ' ')
   for offset, cell in cells {
-    invariant row.size == start + cells.size
-
     if cell == ' ' { continue }
     under = row[start + offset]
     row[start + offset] = if under == ' ' {

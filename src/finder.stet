@@ -106,9 +106,6 @@ proof fn span_is_free(found: Banner, top: Int, bottom: Int, is_taken: [Bool]) {
   require are_free(is_taken, top, bottom), is_grown_from(found.place, top, bottom, is_taken)
   require every view in found.views { is_grown_from(view.place, top, bottom, is_taken) }
   claim are_free(is_taken, found.top(), found.bottom()) and found.is_within(is_taken.size)
-
-  prove are_free(is_taken, found.top(), top) and are_free(is_taken, bottom, found.bottom())
-  prove not is_taken[found.top()] and not is_taken[found.bottom() - 1]
 }
 
 // Returns each way to read the lines `top..bottom` exactly.

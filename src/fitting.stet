@@ -116,9 +116,6 @@ pub fn fit(lines: [Line], place: Place, strokes: Picture, screen: Int) -> List<N
   var new_lines = List<NewLine>()
   for at, row in strokes.rows[first..end] {
     invariant new_lines.size == at
-    invariant if has_border(lines, place) and closing is :border(column, _) {
-      every line in new_lines { line.signs.size == column + place.frame.right }
-    }
 
     invariant every done, line in new_lines {
       line.model == min(place.top + done, place.bottom - 1)

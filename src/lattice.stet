@@ -70,7 +70,6 @@ pub fn search(alphabet: Alphabet, target: Picture) -> Lattice? {
   horizon = target.width() + alphabet.max_width
   while waiting.pop_front() is some((node, here)) {
     invariant 0 <= done <= queued.size and waiting.items() == queued[done..]
-    invariant has_first_pens(queued, alphabet.font, alphabet.max_lead + 1)
     invariant steps.size > finish
       and every pen, to in nodes { to > finish and queued.has((to, pen)) }
 

@@ -77,10 +77,6 @@ pub fn Place.grow(edit self, lines: [Line], is_taken: [Bool]) {
       and @top > 0
       and not is_taken[@top - 1]
       and @frame.is_empty_row(lines[@top - 1], model) {
-    invariant every column: Size {
-      if (old self).is_cut_at(lines, column) { @is_cut_at(lines, column) }
-    }
-
     @top -= 1
     @first_row -= 1
   }
@@ -89,10 +85,6 @@ pub fn Place.grow(edit self, lines: [Line], is_taken: [Bool]) {
       and @bottom < lines.size
       and not is_taken[@bottom]
       and @frame.is_empty_row(lines[@bottom], model) {
-    invariant every column: Size {
-      if (old self).is_cut_at(lines, column) { @is_cut_at(lines, column) }
-    }
-
     @bottom += 1
   }
 }

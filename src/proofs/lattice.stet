@@ -157,15 +157,11 @@ proof fn rest_has_path(
 
   font = alphabet.font
   glyph = font.glyphs[letters[count]]
-  longer = canvas_of(font, letters[..count + 1])
   canvas.beginning_may_lead_to(font, letters, count + 1, target, margin)
   prove is_tried(glyph, node, here, steps, queued, alphabet, target, horizon)
   traced = here.trace(glyph, font.layout, target, 0)
   if traced is some((next, _)) {
-    prove next.follows(longer, margin)
-    if count + 1 == letters.size {
-      prove has_path(steps, finish, letters[count + 1..])
-    } else {
+    if count + 1 < letters.size {
       prove every step in steps[node] {
         if step.to > finish and queued.has((step.to, next)) {
           has_path(steps, step.to, letters[count + 1..])

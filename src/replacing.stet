@@ -31,7 +31,8 @@ pub data Plan { entries: List<Entry>, contents: List<u8>? }
 
 spec fn edits_of(entries: [Entry]) -> [Edit] { entries.filter_map(entry => entry.change) }
 
-// Whether the wording draws the banner, and either no other does or the user gave it.
+// Whether the wording draws the banner, and either no other does, or the user gave it and no other
+// that does.
 spec fn is_beyond_doubt(
   found: Banner,
   place: Place,
@@ -46,6 +47,11 @@ spec fn is_beyond_doubt(
       and found.has_no_others(font, [wording])
     :ambiguous(_, _) => (any text in assumed { banner.meant_by(font, text) == wording })
       and drawing.draws(font, wording, place.picture)
+      and every text in assumed {
+        banner.meant_by(font, text) == wording or every view in found.views {
+          not drawing.draws(font, banner.meant_by(font, text), view.place.picture)
+        }
+      }
     :inexact(_) => false
   }
 }

@@ -35,8 +35,8 @@ Finding:
 - To `printf` and `echo -e`, a lone backslash is a stroke unless it begins an escape in some shell.
 - An inexact reading has two letters or more, and misses at most one character for five strokes.
 - A column that could be either a mark or a letter such as I makes the banner ambiguous.
-- Spaces at a wording's ends aren't read, and one that takes no room may not be. Wordings that
-  differ only in those don't count for rules 2 and 7. A letter without strokes is missing.
+- Spaces at a wording's ends aren't read, and one that takes no room may not be. A letter without
+  strokes is missing.
 - Folders are searched to the bottom, apart from links and .git. A file's text ends at its first
   zero byte. A line that isn't UTF-8 is Latin-1, and a UTF-16 file is reported.
 - Fonts that are zipped, run from right to left or are one line high aren't supported. Nor is

@@ -107,9 +107,9 @@ Only tested:
   well-known banner, and not FIGlet itself or its fonts.
 - That banners are found, and that their marks are told from their strokes, or else flagged as
   ambiguous.
-- That each wording in a list draws the banner, that they're in order, that "or others" means that
-  there are more, and how the list is printed. It's compared with all the wordings, in a font of
-  look-alikes.
+- That each wording in a list draws the banner, that they're in order, and that "or others" means
+  that there are more. It's compared with all the wordings, in a font of look-alikes.
+- That readings and verdicts are printed as they were worked out.
 - That only whole words are found and replaced, in any of a banner's wordings, and how the case and
   blanks of an assumed wording are evened out.
 - How many columns a line takes on the screen.

@@ -100,6 +100,19 @@ test "list says how far off an inexact reading is" with scenarios {
   })
 }
 
+test "a touched-up banner is found by a word that has look-alikes" with scenarios {
+  with_tool(() => {
+    var rows = rows_of(outline(), "BOOT ROM")
+    rows[5] += "  v2"
+    write_file("boot", framed("# ", rows))
+    reading = `inexact "BOOT ROM", 2 characters off`
+    expect run_command("list -f outline.flf --word ROM boot")
+      == CommandResult { stdout: "boot:1:3: {reading}\n" }
+    expect run_command("replace -f outline.flf ROM DISK boot")
+      == CommandResult { exit_code: 1, stdout: "boot:1:3: skipped {reading}\n" }
+  })
+}
+
 test "--word looks at every reading, even those that aren't shown" with scenarios {
   with_tool(() => {
     write_file("boot", commented("ATLAS") + commented("ZOOOOM"))

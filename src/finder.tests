@@ -121,6 +121,19 @@ test "a banner may hold a word just if one of its wordings has it" (picks: Strok
   }
 }
 
+test "a touch-up hides none of a banner's words, and the likeliest is shown" (picks: Strokes) {
+  (lettering, strokes) = (look_alike_font(), "aai" + picks.map(pick => pick.name).join(""))
+  lines = Script("notes", "{strokes}\n{strokes.upper_ascii()}   .\n").lines
+  [found] = find(lines, Alphabet(lettering)) else panic("there's a banner")
+  wordings = in_shown_order(wordings_of(strokes))
+  for text in wordings.first_items(9) + ["A", "0", "W", "VV", "d"] {
+    word = Word(lettering, text)
+    expect found.may_hold(word) == wordings.any(wording => word.is_in(wording))
+  }
+
+  expect found.reading == :inexact(Guess { wording: wordings[0], misses: 1 })
+}
+
 test "a wording that fits the lines in several ways is shown once, and is still ambiguous" {
   lettering = font_of(0, [('a', "ab@ba@  "), ('b', "  @ab@ba")])
   expect found_in(lettering, "ab\nba\n") == ["0:0 a or b"]

@@ -1,5 +1,5 @@
 import ./drawing { draw }
-import ./samples { classic, outline }
+import ./samples { classic, font_of, outline }
 
 type Column = Int where 0 <= it < 52
 type Row = Int where 0 <= it < 6
@@ -18,6 +18,13 @@ test "sees through a few stray marks, and counts them" (spots: [(Row, Column); 4
 test "sees through a lost first column" {
   rows = draw(outline(), "ATLAS").rows.map(row => copy row[min(1, row.size)..])
   expect guess(Alphabet(outline()), Picture(rows)) == Guess { wording: "ATLAS", misses: 5 }
+}
+
+test "tells narrow letters apart, however many there are" {
+  drawings = "ABCDEFGH".chars.map(letter => (letter, "{letter}@x"))
+  lettering = font_of(0, drawings.map(drawing => (drawing.0, drawing.1[..])))
+  expect guess(Alphabet(lettering), Picture(["HGFE".char_list(), "xxxx .".char_list()]))
+    == Guess { wording: "HGFE", misses: 1 }
 }
 
 test "gives up on what's far from any wording" {

@@ -7,7 +7,9 @@ import ./picture { Picture }
 pub data Guess { wording: Text, misses: Int }
 
 // A wording so far. `misses` counts only settled cells, and `estimate` adds those that look wrong.
-data Trial { pen: Pen, wording: Text, misses: Int, estimate: Int }
+// `doubts` counts all the unsettled cells that are wrong so far, which may be a whole narrow
+// letter.
+data Trial { pen: Pen, wording: Text, misses: Int, estimate: Int, doubts: Int = 0 }
 
 // A guess may miss one cell for this many strokes.
 const strokes_per_miss = 5
@@ -58,8 +60,9 @@ pub fn guess(alphabet: Alphabet, target: Picture) -> Guess? {
         }
 
         edit beam = beams.get_or_insert(next.length, [])
-        beam.push(Trial { pen: next, wording, misses, estimate })
-        beam.sort_by(other => (other.estimate, other.wording.size))
+        doubts = next.misses_before(next.length, target)
+        beam.push(Trial { pen: next, wording, misses, estimate, doubts })
+        beam.sort_by(other => (other.estimate, other.doubts, other.wording.size))
         beam.truncate(beam_size)
       }
     }

@@ -1,5 +1,6 @@
 // A banner, and the verdict on how it reads.
-import ./drawing { draws }
+import ./alphabet { Alphabet }
+import ./drawing { draw, draws }
 import ./font { Font }
 import ./guessing { Guess }
 import ./lattice { Lattice, is_reading }
@@ -24,11 +25,13 @@ pub type Reading =
   | ambiguous(wordings: List<Text>, has_more: Bool)
   | inexact(Guess)
 
-// `place` is the likeliest of the views' places. An inexact banner has no views.
+// `place` is the likeliest of the views' places. An inexact banner has no views. Its `guesses` are
+// all the wordings that are drawn just like the one that's shown.
 pub type Banner {
   pub readonly place: Place,
   pub readonly reading: Reading,
   pub readonly views: List<View>,
+  guesses: Lattice? = none,
 }
 
 // Whether an exact banner's wording draws it and no other does, and an ambiguous one shows all of
@@ -97,7 +100,7 @@ pub fn judge(font: Font, take views: List<View>) -> Banner? {
 }
 
 // Returns none for a guess of under two letters, since many a doodle is close to one letter.
-pub fn guessed(take place: Place, take guess: Guess) -> Banner? {
+pub fn guessed(alphabet: Alphabet, take place: Place, guess: Guess) -> Banner? {
   claim if result is some(banner) {
     banner.place == place and banner.reading is :inexact(_) and banner.views.is_empty()
   }
@@ -106,7 +109,10 @@ pub fn guessed(take place: Place, take guess: Guess) -> Banner? {
     return none
   }
 
-  Banner { place, reading: :inexact(guess), views: [] }
+  strokes = draw(alphabet.font, guess.wording) catch _ { panic("a guess has the font's letters") }
+  guesses = lattice.search(alphabet, strokes) else panic("a guess draws its own strokes")
+  likeliest = Guess { wording: guesses.wordings(1)[0], misses: guess.misses }
+  Banner { place, reading: :inexact(likeliest), views: [], guesses }
 }
 
 // Whether the word is in any of the banner's wordings, even one that isn't shown.
@@ -114,7 +120,7 @@ pub fn Banner.may_hold(self, word: Word) -> Bool {
   match @reading {
     :exact(wording) => word.is_in(wording)
     :ambiguous(_, _) => @views.any(view => view.lattice.holds(word))
-    :inexact(guess) => word.is_in(guess.wording)
+    :inexact(_) => @guesses?.holds(word) else panic("an inexact banner has guesses")
   }
 }
 

@@ -194,7 +194,7 @@ fn with_tails(above: Place, lines: [Line], alphabet: Alphabet, is_taken: [Bool])
   rows.grow_to(alphabet.font.height, [])
   whole = Place { ..above, bottom: above.bottom + 1, picture: Picture(rows) }
   wording = (try lattice.search(alphabet, whole.picture)).shortest_wording()
-  banner.guessed(whole, Guess { wording, misses: remark_size })
+  banner.guessed(alphabet, whole, Guess { wording, misses: remark_size })
 }
 
 // Returns a banner for each way of taking the lines `top..bottom` that's close to some wording.
@@ -212,7 +212,7 @@ fn guesses_at(lines: [Line], top: Int, bottom: Int, alphabet: Alphabet) -> List<
     for spot in place.candidates(lines, top, bottom, marks, alphabet.font.height) {
       if spot.size() < band.size { break }
       guess = guessing.guess(alphabet, spot.picture) else continue
-      if banner.guessed(spot, guess) is some(found) { guesses.push(found) }
+      if banner.guessed(alphabet, spot, guess) is some(found) { guesses.push(found) }
     }
   }
 

@@ -55,6 +55,11 @@ test "nor are they if a remark shares the last row's line" {
   expect found_in(hashes(), framed("// ", rows)) == ["0:3 TOT"]
 }
 
+test "nor if the last row's line closes the banner's quotes" {
+  text = "echo \"\n" + framed("", rows_of(hashes(), "TQT")).trim_end() + "\"\n"
+  expect found_in(hashes(), text) == ["1:0 TQT but for 1"]
+}
+
 test "look-alikes are ambiguous" {
   expect found_in(outline(), framed("# ", rows_of(outline(), "X10"))) == ["0:2 X10 or X1O"]
 }

@@ -60,6 +60,40 @@ test "nor if the last row's line closes the banner's quotes" {
   expect found_in(hashes(), text) == ["1:0 TQT but for 1"]
 }
 
+// Ö is O with a row above it, Q with a row below, and G with two.
+fn tailed_font() -> Font {
+  font_of(0, [
+    ('T', "    @### @ #  @ #  @    @    "),
+    ('O', "    @### @# # @### @    @    "),
+    ('Ö', "# # @### @# # @### @    @    "),
+    ('Q', "    @### @# # @### @ #  @    "),
+    ('G', "    @### @# # @### @  # @##  "),
+  ])
+}
+
+test "whatever is done to its first or last line, a banner isn't taken for other letters" {
+  wording = each("TÖT", "TQT", "TGT", "ÖT", "TQ", "GT", "ÖQG", "G")
+  rows = rows_of(tailed_font(), wording).filter(row => not row.is_blank())
+  (left, right) = each(("", ""), (" * ", ""), (`  "`, `",`))
+  for at in [0, rows.size - 1] {
+    for ending in [`"`, `\n");`, ".", " */", "   v2.1"] {
+      var lines = rows.map(row => framed(left, [row], right))
+      lines[at] = "{left}{rows[at].trim_end()}{ending}\n"
+      script = Script("notes", "start\n{lines.join("")}end\n")
+      for found in find(script.lines, Alphabet(tailed_font())) {
+        expect found.reading is :inexact(guess) and guess.wording == wording
+      }
+    }
+  }
+}
+
+test "a touched-up tail is the banner's, but a rule or another banner isn't" {
+  upper = rows_of(tailed_font(), "TOT")[1..4]
+  expect found_in(tailed_font(), framed("", upper + ["     ##"])) == ["0:0 TQT but for 1"]
+  rule: List<Text> = ["#".repeat(11)]
+  expect found_in(tailed_font(), framed("", rule + upper + upper + rule)) == ["1:0 TOT", "4:0 TOT"]
+}
+
 test "look-alikes are ambiguous" {
   expect found_in(outline(), framed("# ", rows_of(outline(), "X10"))) == ["0:2 X10 or X1O"]
 }

@@ -99,15 +99,9 @@ pub fn judge(font: Font, take views: List<View>) -> Banner? {
   Banner { place, reading: :ambiguous(copy distinct.first_items(max_wordings), has_more), views }
 }
 
-// Returns none for a guess of under two letters, since many a doodle is close to one letter.
-pub fn guessed(alphabet: Alphabet, take place: Place, guess: Guess) -> Banner? {
-  claim if result is some(banner) {
-    banner.place == place and banner.reading is :inexact(_) and banner.views.is_empty()
-  }
-
-  if guess.misses == 0 or guess.wording.char_list().count(letter => is_word_letter(letter)) < 2 {
-    return none
-  }
+// Returns an inexact banner, which shows the likeliest wording that's drawn as the guess is.
+pub fn guessed(alphabet: Alphabet, take place: Place, guess: Guess) -> Banner {
+  claim result.place == place and result.reading is :inexact(_) and result.views.is_empty()
 
   strokes = draw(alphabet.font, guess.wording) catch _ { panic("a guess has the font's letters") }
   guesses = lattice.search(alphabet, strokes) else panic("a guess draws its own strokes")

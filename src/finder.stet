@@ -2,11 +2,12 @@
 import ./alphabet { Alphabet }
 import ./banner { Banner, View }
 import ./frame { Frame }
-import ./guessing { Guess }
+import ./guessing
 import ./lattice
-import ./picture { Picture, text_of }
 import ./place { Place, are_free }
 import ./script { Line }
+import ./tails
+import ./word { is_word_letter }
 
 // Returns the banners in order. No two share a line.
 pub fn find(lines: [Line], alphabet: Alphabet) -> List<Banner> {
@@ -30,7 +31,11 @@ pub fn find(lines: [Line], alphabet: Alphabet) -> List<Banner> {
     views = views_of(lines, top, bottom, alphabet, is_taken)
     found = banner.judge(alphabet.font, views) else return
     proof span_is_free(found, top, bottom, is_taken)
-    keep(with_tails(found.place, lines, alphabet, is_taken) else found, edit banners, edit is_taken)
+    if tails.around(found.place, lines, alphabet, is_taken) is some(taller) {
+      keep(banner.guessed(alphabet, taller.place, taller.guess), edit banners, edit is_taken)
+    } else {
+      keep(found, edit banners, edit is_taken)
+    }
   })
 
   var guesses = List<Banner>()
@@ -163,40 +168,6 @@ fn outranks(view: View, other: View) -> Bool {
     and view.place.size() > other.place.size()
 }
 
-// A version or a date often shares a line with a banner's tails. The rows above it may read
-// exactly, but wrongly, with O for Q. Returns the inexact banner that takes in those tails, if
-// there is one.
-fn with_tails(above: Place, lines: [Line], alphabet: Alphabet, is_taken: [Bool]) -> Banner? {
-  claim if result is some(found) and above.top < above.bottom {
-    is_guess(found)
-      and found.place.top == above.top
-      and are_free(is_taken, above.bottom, found.place.bottom)
-  }
-
-  line = try lines.get(above.bottom)
-  if above.first_row + above.size() == alphabet.font.height or is_taken[above.bottom] {
-    return none
-  }
-
-  if not above.frame.encloses(line, lines[above.bottom - 1]) { return none }
-
-  var tails = List<Text>(), remark_size = 0
-  for word in text_of(above.frame.body(line)).split(' ') {
-    is_drawn = word.chars.all(sign => alphabet.may_draw(sign))
-    tails.push(if is_drawn { word } else { " ".repeat(word.char_count()) })
-    if not is_drawn { remark_size += word.char_count() }
-  }
-
-  if tails.all(word => word.is_blank()) { return none }
-  var rows = List.filled(above.first_row, List<Char>())
-  for row in lines[above.top..above.bottom] { rows.push(above.frame.body(row)) }
-  rows.push(tails.join(" ").char_list())
-  rows.grow_to(alphabet.font.height, [])
-  whole = Place { ..above, bottom: above.bottom + 1, picture: Picture(rows) }
-  wording = (try lattice.search(alphabet, whole.picture)).shortest_wording()
-  banner.guessed(alphabet, whole, Guess { wording, misses: remark_size })
-}
-
 // Returns a banner for each way of taking the lines `top..bottom` that's close to some wording.
 fn guesses_at(lines: [Line], top: Int, bottom: Int, alphabet: Alphabet) -> List<Banner> {
   claim every found in result { is_guess(found) }
@@ -212,7 +183,10 @@ fn guesses_at(lines: [Line], top: Int, bottom: Int, alphabet: Alphabet) -> List<
     for spot in place.candidates(lines, top, bottom, marks, alphabet.font.height) {
       if spot.size() < band.size { break }
       guess = guessing.guess(alphabet, spot.picture) else continue
-      if banner.guessed(alphabet, spot, guess) is some(found) { guesses.push(found) }
+
+      // Many a doodle is close to one letter.
+      letters = guess.wording.char_list().count(letter => is_word_letter(letter))
+      if guess.misses > 0 and letters >= 2 { guesses.push(banner.guessed(alphabet, spot, guess)) }
     }
   }
 

@@ -1,4 +1,5 @@
 import ./font { Font }
+import ./guessing { Guess }
 import ./samples { classic, font_of, framed, hashes, in_shown_order, outline, rows_of }
 import ./script { Script }
 import ./word { Word }

@@ -64,6 +64,14 @@ pub spec fn are_free(is_taken: [Bool], top: Int, bottom: Int) -> Bool {
   every at in top..bottom { 0 <= at < is_taken.size and not is_taken[at] }
 }
 
+// Whether this place has all of the other's lines, and only free ones besides.
+pub spec fn Place.is_around(self, other: Place, is_taken: [Bool]) -> Bool {
+  @top <= other.top
+    and other.bottom <= @bottom
+    and are_free(is_taken, @top, other.top)
+    and are_free(is_taken, other.bottom, @bottom)
+}
+
 // Takes in the empty lines above and below that stand for the font's blank rows.
 pub fn Place.grow(edit self, lines: [Line], is_taken: [Bool]) {
   claim @top <= old @top and @bottom >= old @bottom and @picture == old @picture

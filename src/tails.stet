@@ -1,0 +1,92 @@
+// A banner's dots and tails often share their line with a remark or a closing quote. Its other rows
+// may then read exactly, but wrongly, with O for Ö or Q. This looks for such strokes around them.
+import ./alphabet { Alphabet }
+import ./guessing { Guess }
+import ./picture { Picture }
+import ./place { Place, are_free }
+import ./script { Line }
+import ./word { is_word_letter }
+
+// A banner with more of the font's rows. `merit` is how many of their strokes the guess explains,
+// less how many it doesn't.
+pub data Taller { place: Place, guess: Guess, merit: Int }
+
+// Returns the banner that the rows at `core` are only a part of, if there is one.
+pub fn around(core: Place, lines: [Line], alphabet: Alphabet, is_taken: [Bool]) -> Taller? {
+  claim if result is some(taller) { taller.place.is_around(core, is_taken) }
+
+  (highest, lowest) = free_rows(core, is_taken)
+  var best: Taller? = none
+  for top in highest..=core.top {
+    for bottom in core.bottom..=lowest {
+      taller = guess_with(top, bottom, core, lines, alphabet) else continue
+      if taller.merit >= (best?.merit else 0) { best = taller }
+    }
+  }
+
+  best
+}
+
+// Returns the lines that may show the font's rows, as far as no other banner has them.
+fn free_rows(core: Place, is_taken: [Bool]) -> (Int, Int) {
+  claim are_free(is_taken, result.0, core.top) and are_free(is_taken, core.bottom, result.1)
+
+  first = core.top - core.first_row
+  var top = core.top, bottom = core.bottom
+  while top > first and is_taken.get(top - 1) == false { top -= 1 }
+  while bottom < first + core.picture.rows.size and is_taken.get(bottom) == false { bottom += 1 }
+  (top, bottom)
+}
+
+// Guesses at the lines `top..bottom`, if the outermost of those that are added have strokes.
+fn guess_with(top: Int, bottom: Int, core: Place, lines: [Line], alphabet: Alphabet) -> Taller? {
+  claim if result is some(taller) { taller.place.top == top and taller.place.bottom == bottom }
+
+  if bottom - top == core.size() { return none }
+  first_row = core.first_row - (core.top - top)
+  reach = core.column(lines) + core.picture.width() + alphabet.max_width
+  var rows = List.filled(first_row, List<Char>()), left_out = 0
+  for at in top..bottom {
+    if core.top <= at < core.bottom {
+      rows.push(core.frame.body(lines[at]))
+      continue
+    }
+
+    body = without_marks(lines[at], core, lines)
+    row = likely_strokes(body.first_items(reach), alphabet)
+    if ink(row) == 0 and (at == top or at == bottom - 1) { return none }
+    left_out += ink(body) - ink(row)
+    rows.push(row)
+  }
+
+  rows.grow_to(alphabet.font.height, [])
+  whole = Place { ..core, top, bottom, first_row, picture: Picture(rows) }
+  guess = try guessing.guess(alphabet, whole.picture)
+  merit = whole.picture.stroke_count() - core.picture.stroke_count() - 2 * guess.misses
+
+  // If every stroke is right, it's a mark that differs.
+  Taller { place: whole, guess: Guess { ..guess, misses: max(guess.misses + left_out, 1) }, merit }
+}
+
+// Blanks out the columns of the banner's marks, on a line that may have others.
+fn without_marks(line: Line, core: Place, lines: [Line]) -> List<Char> {
+  if core.frame.encloses(line, lines[core.bottom - 1]) { return core.frame.body(line) }
+  left = min(core.frame.left, line.signs.size)
+  List.filled(left, ' ') + line.signs[left..]
+}
+
+// Keeps each word as far as the font can draw it, unless that ends between two letters of a remark.
+fn likely_strokes(signs: [Char], alphabet: Alphabet) -> List<Char> {
+  var row = List<Char>()
+  for word in signs.chunks_by(sign => sign == ' ') {
+    end = word.find_where(sign => not alphabet.may_draw(sign)) else word.size
+    is_remark = 0 < end < word.size and is_word_letter(word[end - 1]) and is_word_letter(word[end])
+    kept = if is_remark { 0 } else { end }
+    row.extend(word[..kept])
+    row.grow_by(word.size - kept, ' ')
+  }
+
+  row
+}
+
+fn ink(row: [Char]) -> Int { row.count(sign => sign != ' ') }

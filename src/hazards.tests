@@ -27,6 +27,26 @@ test "a string takes no new quote or backtick, and no backslash at its end" {
   expect hazard_in("a.js", "x = `\n" + hell("") + "`", "Held") == :stroke("`")
 }
 
+test "a string takes no new escape, even if it had a backslash" {
+  lettering = font_of(0, [('a', `\_|@|_ `), ('b', `\\|@|_ `), ('c', `|_\@_| `)])
+  rows = rows_of(lettering, "a")
+  expect hazard_in("a.py", framed(`print("`, rows, `")`), "b", lettering) == :stroke(`\\`)
+  expect hazard_in("a.py", framed(`print(r"`, rows, `")`), "b", lettering) is none
+  expect hazard_in("a.py", "x = '''\n{framed("", rows)}'''", "c", lettering) == :stroke(`\`)
+}
+
+test "a string isn't closed, however far above it was opened" {
+  banner = hell(each("", "# "))
+  expect hazard_in("a.js", "x = `\nWelcome to\n{banner}`", "Held") == :stroke("`")
+  expect hazard_in("a.js", "x = `\nWelcome`;\n{banner}", "Held") is none
+}
+
+test "nor is a string in a script that the shell passes on" {
+  expect hazard_in("a.sh", "cat >rc <<'E'\n{hell(`echo "`, `"`)}E", "Held") == :stroke("`")
+  expect hazard_in("a.sh", hell(`ssh a "echo '`, `'"`), "Her") == :stroke("'")
+  expect hazard_in("a.sh", hell("# echo '", "'"), "Her") is none
+}
+
 test "a command takes no special character that it didn't have" {
   expect hazard_in("a.bat", hell("echo "), "Her") == :stroke("'")
   expect hazard_in("a.bat", hell("echo "), "Hello") is none

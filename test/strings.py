@@ -1,0 +1,82 @@
+#!/usr/bin/env python3
+"""Replaces random banners in scripts whose quotes are hard to follow, and runs the scripts. Each
+has to be left as it was, or else print the new banner where it printed the old one."""
+import os
+import random
+import subprocess
+import sys
+from pathlib import Path
+
+HEIGHT = 3
+HARMLESS = "_|/"
+STROKES = [HARMLESS, "_|\\", "\\n0_", "_|`", "_|'", '_|"', "_$(}"]
+RUNNERS = {".py": [sys.executable, "-SWignore"], ".sh": ["bash"]}
+
+# The line with ROW is repeated for each row. Here only harmless strokes have to be taken.
+UNFOLLOWED = [
+    ("a.py", 'print("ROW")'),
+    ("a.py", "print(r'ROW')"),
+    ("a.py", 'print("""\nROW\n""")'),
+    ("a.py", 'print("""\\\nROW\n""")'),
+    ("a.py", "x = '\"'  # it's\nprint('''Welcome\nto\n# ROW\n''')"),
+    ("a.sh", "bash <<'END'\necho \"ROW\"\nEND"),
+    ("a.sh", "bash <<END\necho 'ROW'\nEND"),
+    ("a.sh", "bash <<'END'\necho \"Welcome\nROW\n\"\nEND"),
+    ("a.sh", "bash <<'END'\ncat <<INNER\nROW\nINNER\nEND"),
+    ("a.sh", "bash -c \"echo 'ROW'\""),
+    ("a.sh", "eval '\necho \"ROW\"\n'"),
+]
+
+
+def random_glyph(strokes):
+    """Neither edge is the same all the way down, as a mark is."""
+    return ["+=+=+"] + ["".join(random.choices(strokes, k=5)) for _ in range(HEIGHT - 1)]
+
+
+def run(*command):
+    return subprocess.run(
+        command, stdin=subprocess.DEVNULL, capture_output=True, encoding="utf-8", errors="replace"
+    )
+
+
+def try_way(name, way, strokes, may_refuse):
+    script = Path(name)
+
+    def write(rows):
+        lines = []
+        for line in way.split("\n"):
+            lines += [line.replace("ROW", row) for row in rows] if "ROW" in line else [line]
+        script.write_text("\n".join(lines) + "\n")
+
+    def printed():
+        done = run(*RUNNERS[script.suffix], name)
+        return done.stdout + done.stderr
+
+    write([f"{{{at}}}" for at in range(HEIGHT)])
+    outline = printed()
+
+    # The old banner has some of the same strokes, if the script prints them properly.
+    for old_strokes in [strokes + HARMLESS] * 3 + [HARMLESS]:
+        old = random_glyph(old_strokes)
+        write(old)
+        if printed() == outline.format(*old):
+            break
+
+    new = random_glyph(strokes)[::-1]
+    glyphs = [{"A": old, "B": new}.get(chr(code), [""] * HEIGHT) for code in range(32, 127)]
+    rows = "".join(row + "@\n" for glyph in glyphs for row in glyph)
+    Path("font.flf").write_text(f"flf2a~ {HEIGHT} 1 1 0 0 0 0\n{rows}")
+
+    before = script.read_text()
+    done = run(os.environ["PROGRAM"], "replace", "-f", "font.flf", "A", "B", name)
+    if done.returncode == 0:
+        assert printed() == outline.format(*new), script.read_text()
+    else:
+        assert may_refuse and done.returncode == 1 and "can't replace" in done.stdout, (done, before)
+        assert script.read_text() == before
+
+
+random.seed(0)
+for strokes in STROKES * 4:
+    for name, way in UNFOLLOWED:
+        try_way(name, way, strokes, may_refuse=strokes != HARMLESS)

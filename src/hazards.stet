@@ -7,14 +7,21 @@ import ./frame { Frame, is_quote }
 import ./picture { text_of }
 import ./place { Place }
 import ./printing { Printing, escape_mark }
-import ./script { Line, Script }
+import ./script { Line, Script, inner_start }
 import ./shell { Quoting }
+import ./strings { LongString, opens_string }
 
 pub type Hazard =
   | stroke(Text)  // These strokes would mean something there.
   | shell_code    // The old strokes aren't all in one comment, quote or here-document.
 
-const line_comments: List<Text> = ["#", "//", ";", "--", "%", "!", "::", "rem", "@rem", "dnl"]
+// The characters that may mean something where a banner stands. With `has_escapes`, what one
+// means may depend on what follows it.
+data Special { signs: Text = "", has_escapes: Bool = false }
+
+// A special character or an escape. `escapes_end` is for a backslash that's the last of its row.
+data Use { strokes: Text, escapes_end: Bool }
+
 const closers: List<Text> = ["*/", "-->", "*)", "#>", `"""`, "'''"]
 const special_in_quotes = "\\`$"
 const special_in_code = "\\`$\"'|&<>^%;"
@@ -36,7 +43,21 @@ pub fn find(script: Script, place: Place, new_lines: [NewLine]) -> Hazard? {
     if misprinted(script, place.frame, line) is some(sign) { return :stroke("{sign}") }
   }
 
-  none
+  special = special_when_passed_on(script, place)
+  new_special(script.lines, place, new_lines, special).map(strokes => :stroke(strokes))
+}
+
+// The shell's text may be code in its turn, as it is for `sh -c` or `cat >rc.local`. Then a string
+// in it gets no escapes, so it's judged as one of another language is.
+fn special_when_passed_on(script: Script, place: Place) -> Special {
+  line = script.lines[place.top]
+  cells = script.cells(line)[..place.frame.left]
+  is_comment = cells.last()?.quoting == :literal and line.before.quoting() != :literal
+  if is_comment { return Special {} }
+
+  mark = line.signs[inner_start(line, cells)..place.frame.left]
+  is_open = "\"'`".chars.any(quote => mark.count(sign => sign == quote) % 2 == 1)
+  special_in(line.string).plus(if is_open { special_after(mark) } else { Special {} })
 }
 
 // Returns a stroke that a shell script wouldn't print, and that isn't helped by an escape.
@@ -87,27 +108,26 @@ fn echoes_differ(signs: [Char], marks: Frame) -> Bool {
 }
 
 fn risky_strokes(lines: [Line], place: Place, new_lines: [NewLine]) -> Text? {
-  last = lines[place.bottom - 1]
+  (last, string) = (lines[place.bottom - 1], lines[place.top].string)
   (left, right) = (place.frame.left, place.frame.right)
-  mark = text_of(last.signs[..left]).trim().lower_ascii()
-  if is_line_comment(mark, right) {
+  mark = last.signs[..left]
+  is_basic = text_of(mark).trim() == "'" and right == 0
+  if string is none and (is_basic or strings.is_line_comment(mark)) {
     // In C or a makefile, this would join the next line to the comment.
     joins = new_lines.last()?.signs.last() == '\\' and last.signs.last() != '\\'
     return if joins { "\\" } else { none }
   }
 
-  // Whatever the old strokes had is harmless there.
+  opening = if left > 0 { mark } else { opening_above(lines[..place.top]) }
+  special = special_in(string).plus(special_after(opening))
+  if new_special(lines, place, new_lines, special) is some(strokes) { return strokes }
+
   old_strokes =
     lines[place.top..place.bottom].map(line => text_of(place.frame.between(line))).join("\n")
-  special = special_after(if left > 0 { mark } else { quote_above(lines[..place.top]) })
   for line in new_lines {
-    strokes = line.signs[left..line.signs.size - right]
-    for sign in strokes {
-      if special.chars.has(sign) and not old_strokes.chars.has(sign) { return "{sign}" }
-    }
-
     // The marks' inner edges can combine with a stroke, as the star of " *" does with a slash.
-    if strokes.last() == '\\' and right > 0 and not special.is_empty() { return "\\" }
+    strokes = line.signs[left..line.signs.size - right]
+    if strokes.last() == '\\' and right > 0 and not special.signs.is_empty() { return "\\" }
     if strokes.is_empty() { continue }
     edged = text_of(line.signs[max(left - 1, 0)..line.signs.size - max(right - 1, 0)])
     for closer in closers {
@@ -118,29 +138,76 @@ fn risky_strokes(lines: [Line], place: Place, new_lines: [NewLine]) -> Text? {
   none
 }
 
-fn is_line_comment(mark: Str, right: Size) -> Bool {
-  is_basic = mark == "'" and right == 0
-  first_word = mark.cut(' ').0
-  is_basic or line_comments.any(sign => {
-    if sign.bytes.any(byte => byte.is_letter()) {
-      first_word == sign
+// Returns a special character or an escape in the new strokes. Any that the old had is harmless.
+fn new_special(lines: [Line], place: Place, new_lines: [NewLine], special: Special) -> Text? {
+  marks = place.frame
+  harmless =
+    Set.of(lines[place.top..place.bottom].flat_map(line => special.uses_in(marks.between(line))))
+  new_lines
+    .flat_map(line => special.uses_in(line.signs[marks.left..line.signs.size - marks.right]))
+    .first_where(use => not harmless.has(use))?.strokes
+}
+
+// Returns each special character in a row, along with the next if that changes its meaning.
+fn Special.uses_in(self, row: [Char]) -> List<Use> {
+  var uses = List<Use>(), at = 0
+  while at < row.size {
+    size = if @has_escapes and row.get(at + 1) is some(next) and combines(row[at], next) {
+      2
     } else {
-      mark.starts_with(sign)
+      1
     }
-  })
+
+    if @signs.chars.has(row[at]) {
+      escapes_end = @has_escapes and row[at..] == ['\\']
+      uses.push(Use { strokes: text_of(row[at..at + size]), escapes_end })
+    }
+
+    at += size
+  }
+
+  uses
 }
 
-// Returns the quote that ends the last line before a bare banner, which may open a long string.
-fn quote_above(lines: [Line]) -> Text {
-  sign = lines.last_where(line => not line.signs.is_empty())?.signs.last() else return ""
-  if opens_string(sign) { "{sign}" } else { "" }
+fn combines(sign: Char, next: Char) -> Bool {
+  match sign {
+    '\\' => opens_string(next) or next is '\\' | '$' or (is_in_name(next) and next != '_')
+    '$' => next == '$' or is_in_name(next) or special_after_dollar.chars.has(next)
+    '%' => next == '%' or is_in_name(next)
+    else => false
+  }
 }
 
-fn opens_string(sign: Char) -> Bool { is_quote(sign) or sign == '`' }
+fn Special.plus(self, other: Special) -> Special {
+  Special { signs: @signs + other.signs, has_escapes: @has_escapes or other.has_escapes }
+}
 
-// Returns the characters that may mean something after this mark.
-fn special_after(mark: Str) -> Text {
-  quotes = mark.char_list().filter(sign => opens_string(sign))
-  if not quotes.is_empty() { return text_of(quotes) + special_in_quotes }
-  if mark.chars.any(sign => unicode.is_letter(sign)) { special_in_code } else { "" }
+// Returns the last line before a bare banner, if it ends in a quote that may open a long string.
+fn opening_above(lines: [Line]) -> [Char] {
+  line = lines.last_where(other => not other.signs.is_empty()) else return []
+  if opens_string(line.signs[line.signs.size - 1]) { line.signs } else { [] }
+}
+
+fn special_in(string: LongString?) -> Special {
+  match string {
+    some(:quoted(quote, _, is_raw)) => Special {
+      signs: "{quote}{special_in_quotes}",
+      has_escapes: not is_raw,
+    }
+    some(:document(_)) => Special { signs: special_in_quotes, has_escapes: true }
+    none => Special {}
+  }
+}
+
+fn special_after(mark: [Char]) -> Special {
+  opening = mark.find_where(sign => opens_string(sign)) else return Special {
+    signs: if mark.any(sign => unicode.is_letter(sign)) { special_in_code } else { "" },
+  }
+
+  quotes = text_of(mark.filter(sign => opens_string(sign)))
+  percent = if text_of(mark).lower_ascii().contains("printf") { "%" } else { "" }
+  Special {
+    signs: "{quotes}{special_in_quotes}{percent}",
+    has_escapes: not strings.is_raw_after(mark[..opening]),
+  }
 }

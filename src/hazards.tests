@@ -3,7 +3,7 @@ import ./drawing { draw }
 import ./finder
 import ./fitting
 import ./font { Font }
-import ./samples { classic, font_of, framed, rows_of }
+import ./samples { classic, font_file, font_of, framed, rows_of }
 
 fn hazard_in(name: Str, text: Str, wording: Str, lettering: Font = classic()) -> Hazard? {
   script = Script(name, text)
@@ -33,6 +33,20 @@ test "a string takes no new escape, even if it had a backslash" {
   expect hazard_in("a.py", framed(`print("`, rows, `")`), "b", lettering) == :stroke(`\\`)
   expect hazard_in("a.py", framed(`print(r"`, rows, `")`), "b", lettering) is none
   expect hazard_in("a.py", "x = '''\n{framed("", rows)}'''", "c", lettering) == :stroke(`\`)
+}
+
+test "a string takes no new variable, even if it had a dollar sign" {
+  file = font_file(0, [('a', "$|@|_"), ('b', "$(@|_")])
+  lettering = font.parse(file.replace("flf2a$", "flf2a~"))
+  text = framed(`print "`, rows_of(lettering, "a"), `";`)
+  expect hazard_in("a.pl", text, "b", lettering) == :stroke("$(")
+}
+
+test "another language's printf takes no new percent sign" {
+  lettering = font_of(0, [('a', "_|@|_"), ('b', "%s@|_")])
+  rows = rows_of(lettering, "a")
+  expect hazard_in("a.c", framed(`printf("`, rows, `");`), "b", lettering) == :stroke("%s")
+  expect hazard_in("a.c", framed(`puts("`, rows, `");`), "b", lettering) is none
 }
 
 test "a string isn't closed, however far above it was opened" {

@@ -3,19 +3,21 @@ import ./encoding { Encoding }
 import ./picture { stroke_end }
 import ./printing { Printing }
 import ./shell { Quoting, Scanner }
+import ./strings { LongString }
 
 pub const tab_stop = 8
 const byte_order_mark = "\u{feff}"
 
 // `start..end` are its bytes in the file, without the line ending, and the next line begins at
 // `next`. `signs` has what shows in each column, up to the last that isn't blank. `before` has the
-// quotes that are open as it begins.
+// shell's quotes that are open as it begins, and `string` any other string that seems to be.
 pub data Line {
   start: Size,
   end: Size,
   next: Size,
   encoding: Encoding,
   before: Scanner,
+  string: LongString?,
   signs: List<Char>,
 }
 
@@ -52,7 +54,7 @@ pub fn Script.new(name: Str, contents: [u8]) -> Script {
   claim result.contents == contents
 
   text = contents[..contents.find_or_end(0)]
-  var lines = List<Line>(), scanner = Scanner(name, text)
+  var lines = List<Line>(), scanner = Scanner(name, text), string: LongString? = none
   var start: Size = if text.starts_with(byte_order_mark) { byte_order_mark.size } else { 0 }
   while start < text.size {
     invariant lines.is_empty() or lines[lines.size - 1].next == start
@@ -66,10 +68,18 @@ pub fn Script.new(name: Str, contents: [u8]) -> Script {
       next,
       encoding: encoding.of(text[start..end]),
       before: scanner,
+      string,
       signs: [],
     }
 
-    line.signs = cells_of(contents, line, edit scanner).map(cell => cell.sign)
+    cells = cells_of(contents, line, edit scanner)
+    line.signs = cells.map(cell => cell.sign)
+
+    // In a shell script, another string can only be inside one of the shell's own.
+    ends_in_code = scanner.quoting() == :code or cells.last()?.quoting == :code
+    inner = if ends_in_code { cells.size } else { inner_start(line, cells) }
+    string = strings.open_after(line.signs[inner..], if inner == 0 { string } else { none })
+
     line.signs.truncate(stroke_end(line.signs))
     lines.push(line)
     start = next
@@ -88,6 +98,17 @@ pub fn Script.in_force_at(self, line: Line, column: Size) -> (Quoting, Printing)
   if column == 0 { return (line.before.quoting(), line.before.printing()) }
   cell = @cells(line)[column - 1]
   (cell.quoting, cell.printing)
+}
+
+// Returns the column after the last of these cells that opens or closes any of the shell's quotes.
+pub fn inner_start(line: Line, cells: [Cell]) -> Int {
+  for at in reverse 0..cells.size {
+    if cells[at].quoting != (cells.get(at - 1)?.quoting else line.before.quoting()) {
+      return at + 1
+    }
+  }
+
+  0
 }
 
 fn cells_of(contents: [u8], line: Line, edit scanner: Scanner) -> List<Cell> {

@@ -82,6 +82,11 @@ test "a shell script takes strokes that can be escaped, but not those that are a
   expect hazard_in("a.sh", hell(each("", "echo ")), "Hello") == :shell_code
 }
 
+test "a banner in backticks is code, since the shell reads it twice" {
+  expect hazard_in("a.sh", hell("a=`echo '", "'`"), "Held") == :shell_code
+  expect hazard_in("a.sh", "a=`cat <<'E'\n{hell("")}E\n`", "Held") == :shell_code
+}
+
 test "plain echo refuses a backslash that dash would join with a mark" {
   text = hell("echo '", each(`\033[0m'`, `'"\n"`, `'"$PLAIN"`))
   expect hazard_in("a.sh", text, "He") == :stroke("\\")

@@ -32,6 +32,17 @@ test "parentheses inside a quoted command don't end it" {
   expect final_quoting(`a "$( (b); c)`) == :double
 }
 
+test "keeps its place after quotes inside quotes" {
+  earlier = each(
+    `a "${b:-"it's"}"`,
+    "a \"`b \"it's\"`\"",
+    `a "$(case b in b) c "it's";; esac)"`,
+    "a <<'B C'\nB C",
+    "a b\\ #'\n'",
+  )
+  expect final_quoting("{earlier}\na \"") == :double
+}
+
 test "both ways to write an apostrophe in single quotes are one stroke" {
   var scanner = Scanner("x.sh", "")
   tokens = scanner.scan(each(`'a'\''b`, `'a'"'"'b`).char_list())

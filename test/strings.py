@@ -3,6 +3,7 @@
 has to be left as it was, or else print the new banner where it printed the old one."""
 import os
 import random
+import re
 import subprocess
 import sys
 from pathlib import Path
@@ -25,7 +26,43 @@ UNFOLLOWED = [
     ("a.sh", "bash <<'END'\ncat <<INNER\nROW\nINNER\nEND"),
     ("a.sh", "bash -c \"echo 'ROW'\""),
     ("a.sh", "eval '\necho \"ROW\"\n'"),
+    ("a.sh", "x=`echo 'ROW'`; echo \"$x\""),
+    ("a.sh", "x=`cat <<'END'\nROW\nEND\n`; echo \"$x\""),
 ]
+
+# Commands to go above a banner, where any strokes have to be taken. Each COMMAND or WORD is
+# filled in at random.
+COMMANDS = [
+    ": WORD WORD",
+    ": WORD # it's\n:",
+    "( COMMAND\n)",
+    "case WORD in a) COMMAND\n;; (b) COMMAND\nesac",
+    "if :; then case a in b) : esac WORD;; esac; fi",
+    ": case in WORD",
+    ": <<'THE END'\nit's\nTHE END\n:",
+    ': <<""\nit\'s\n\n:',
+    ": $((1 +\n(2) <<3)) WORD",
+]
+WORDS = [
+    '"it\'s"',
+    "'\"'",
+    "a\\ #'\n'",
+    "\\$'\\'",
+    '"${x:-"it\'s"}"',
+    "\"${x#'\"'}\"",
+    "${x:- #(<<WORD}",
+    '"`: "it\'s"`"',
+    "`: # it's`",
+    '"$( COMMAND\n)"',
+    '"${x:-$( COMMAND\n)}"',
+    "$( COMMAND\n)",
+]
+FOLLOWED = ['echo "ROW"', "echo 'ROW'", "cat <<END\nROW\nEND"]
+
+
+def filled(text):
+    choices = {"COMMAND": COMMANDS, "WORD": WORDS}
+    return re.sub("COMMAND|WORD", lambda gap: filled(random.choice(choices[gap[0]])), text)
 
 
 def random_glyph(strokes):
@@ -80,3 +117,5 @@ random.seed(0)
 for strokes in STROKES * 4:
     for name, way in UNFOLLOWED:
         try_way(name, way, strokes, may_refuse=strokes != HARMLESS)
+    for way in FOLLOWED * 3:
+        try_way("a.sh", filled("COMMAND\n") + way, strokes, may_refuse=False)

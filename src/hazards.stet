@@ -52,12 +52,21 @@ pub fn find(script: Script, place: Place, new_lines: [NewLine]) -> Hazard? {
 fn special_when_passed_on(script: Script, place: Place) -> Special {
   line = script.lines[place.top]
   cells = script.cells(line)[..place.frame.left]
-  is_comment = cells.last()?.quoting == :literal and line.before.quoting() != :literal
+  (quoting, _) = script.in_force_at(line, place.frame.left)
+  is_comment = quoting == :literal and line.before.quoting() != :literal
   if is_comment { return Special {} }
 
   mark = line.signs[inner_start(line, cells)..place.frame.left]
   is_open = "\"'`".chars.any(quote => mark.count(sign => sign == quote) % 2 == 1)
-  special_in(line.string).plus(if is_open { special_after(mark) } else { Special {} })
+  special_in(line.string).plus(
+    if is_open {
+      special_after(mark)
+    } else if quoting == :backticks {
+      Special { signs: special_in_code + "()", has_escapes: true }
+    } else {
+      Special {}
+    }
+  )
 }
 
 // Returns a stroke that a shell script wouldn't print, and that isn't helped by an escape.

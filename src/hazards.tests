@@ -82,9 +82,9 @@ test "a shell script takes strokes that can be escaped, but not those that are a
   expect hazard_in("a.sh", hell(each("", "echo ")), "Hello") == :shell_code
 }
 
-test "a banner in backticks is code, since the shell reads it twice" {
-  expect hazard_in("a.sh", hell("a=`echo '", "'`"), "Held") == :shell_code
-  expect hazard_in("a.sh", "a=`cat <<'E'\n{hell("")}E\n`", "Held") == :shell_code
+test "a banner in backticks takes no new special stroke, since the shell reads it twice" {
+  expect hazard_in("a.sh", hell("a=`echo '", "'`"), "Held") == :stroke("`")
+  expect hazard_in("a.sh", "a=`cat <<'E'\n{hell("")}E\n`", "Held") == :stroke("`")
 }
 
 test "plain echo refuses a backslash that dash would join with a mark" {

@@ -1,7 +1,7 @@
 // Follows a shell script's quotes and commands, so that an escape is read as the one stroke that it
 // prints, and new strokes can be escaped to suit the place where they go.
 import ./command { Command }
-import ./picture
+import ./picture { text_of }
 import ./printing { Printing, escape_mark }
 
 pub type Quoting =
@@ -12,6 +12,7 @@ pub type Quoting =
   | double   // "…"
   | dollar   // $'…'
   | here_document
+  | backticks  // The shell reads what's in them twice, which isn't followed.
 
 // `size` characters that show as `sign`. `quoting` and `printing` are in force after them.
 pub data Token { sign: Char, size: Size, quoting: Quoting, printing: Printing = :verbatim }
@@ -21,16 +22,23 @@ data HereDocument { end_word: List<Char>, may_indent: Bool, quoting: Quoting }
 // A command that goes on after a $(…) in it, when the parentheses are back at this depth.
 data Suspended { command: Command, depth: Size }
 
-// `open` has what's still to be closed, the innermost last. There, `code` stands for a parenthesis.
-// `documents` follow the current line, or include it. `depth` counts the open parentheses.
+// What's still to be closed. Quotes begin afresh inside any of these.
+type Opening =
+  | quote(Quoting)
+  | braces(Quoting)  // ${…}, in code or in double quotes
+  | parenthesis
+  | arithmetic
+  | case  // Its patterns end in a parenthesis that closes nothing.
+
+// `open` has the innermost last. `documents` follow the current line, or include it. `depth` counts
+// the open parentheses.
 pub type Scanner {
   is_shell: Bool,
-  open: List<Quoting> = [],
+  open: List<Opening> = [],
   documents: List<HereDocument> = [],
   command: Command = Command(),
   suspended: List<Suspended> = [],
   depth: Size = 0,
-  in_backticks: Bool = false,
 }
 
 pub fn Scanner.new(name: Str, text: [u8]) -> Scanner { Scanner { is_shell: is_shell(name, text) } }
@@ -61,7 +69,11 @@ pub fn names_bash(text: [u8]) -> Bool {
 // What's in force at the start of the next line.
 pub fn Scanner.quoting(self) -> Quoting {
   if not @is_shell { return :unknown }
-  @documents.first()?.quoting else @open.last() else :code
+  @documents.first()?.quoting else @inner_quoting()
+}
+
+fn Scanner.inner_quoting(self) -> Quoting {
+  if @open.last() is some(:quote(quoting) | :braces(quoting)) { quoting } else { :code }
 }
 
 // Whether the shell takes off the tabs that the next line begins with, as it does after <<-.
@@ -79,17 +91,19 @@ pub fn Scanner.scan(edit self, line: [Char]) -> List<Token> {
   }
 
   while at < line.size {
+    outer = copy @open.last()
     token = unescaped(line[at..], quoting)
       else Token { sign: line[at], size: 1, quoting: @after(line, at, quoting) }
-    @follow_command(line, at, token, quoting)
+    @follow_command(line, at, token, quoting, outer)
     tokens.push(Token { ..token, printing: @printing() })
     at += token.size
     quoting = token.quoting
   }
 
   match quoting {
+    :code if @open.last() == :braces(:code) => @command.break_word()
     :code => if is_escaped(line, line.size) { @command.continue_line() } else { @end_command() }
-    :single | :double | :dollar => @command.break_word()
+    :single | :double | :dollar | :backticks => @command.break_word()
     :unknown | :literal | :here_document => {}
   }
 
@@ -125,11 +139,20 @@ fn as_printed(run: [Token]) -> List<Token> {
   printed
 }
 
-// Passes the token at `at` on to the command. `quoting` is what was in force before it.
-fn Scanner.follow_command(edit self, line: [Char], at: Int, token: Token, quoting: Quoting) {
+// Passes the token at `at` on to the command. `quoting` and `outer` were in force before it.
+fn Scanner.follow_command(
+  edit self,
+  line: [Char],
+  at: Int,
+  token: Token,
+  quoting: Quoting,
+  outer: Opening?,
+) {
   match (quoting, token.quoting) {
     (:unknown | :literal | :here_document, _) => {}
     (:code, :literal) => @end_command()
+    (:code, :code) if outer == :braces(:code) and @open.last() == outer => @command.add(token.sign)
+    (:code, :code) if outer == :case and token.sign == ')' => @end_command()
     (:code, :code) => @follow_code(line, at)
     (:code, _) | (_, :code) => if token.sign is '(' | ')' {
       @follow_code(line, at)
@@ -140,13 +163,12 @@ fn Scanner.follow_command(edit self, line: [Char], at: Int, token: Token, quotin
   }
 }
 
-// Takes a character outside quotes. What's in backticks is just part of a word.
+// Takes a character outside quotes.
 fn Scanner.follow_code(edit self, line: [Char], at: Int) {
   (sign, previous) = (line[at], line.get(at - 1) else ' ')
-  if sign == '`' and not is_escaped(line, at) { @in_backticks = not @in_backticks }
   match sign {
     '\\' => if at + 1 < line.size { @command.begin_word() }
-    _ if @in_backticks or is_escaped(line, at) => @command.add(sign)
+    _ if is_escaped(line, at) => @command.add(sign)
     ' ' | '\t' => @command.end_word()
     '<' | '>' => @command.redirect()
     '&' | '|' if previous is '<' | '>' => {}
@@ -171,10 +193,7 @@ fn Scanner.follow_code(edit self, line: [Char], at: Int) {
   }
 }
 
-fn Scanner.end_command(edit self) {
-  @command = Command()
-  @in_backticks = false
-}
+fn Scanner.end_command(edit self) { @command = Command() }
 
 fn HereDocument.ends_at(self, line: [Char]) -> Bool {
   tabs = if @may_indent { line.find_where(sign => sign != '\t') else line.size } else { 0 }
@@ -183,47 +202,101 @@ fn HereDocument.ends_at(self, line: [Char]) -> Bool {
 
 // Returns what's in force after the character at `at`.
 fn Scanner.after(edit self, line: [Char], at: Int, quoting: Quoting) -> Quoting {
-  (sign, previous) = (line[at], line.get(at - 1) else ' ')
+  if quoting is :unknown | :literal | :here_document { return quoting }
+  (sign, previous, inner) = (line[at], line.get(at - 1) else ' ', copy @open.last())
+  follows_dollar = previous == '$' and not is_escaped(line, at - 1)
   match (quoting, sign) {
-    (:code, '\\') => return :code
-    (:code, _) if is_escaped(line, at) => return :code
-    (:code, '#') if previous is ' ' | '\t' | ';' | '&' | '|' | '(' => return :literal
-    (:code, '\'') => @open.push(if previous == '$' { :dollar } else { :single })
-    (:code, '"') => @open.push(:double)
-    (:code, '(') if not @open.is_empty() => @open.push(:code)
-    (:double, '(') if previous == '$' and not is_escaped(line, at - 1) => @open.push(:code)
-    (:code, ')') | (:single | :dollar, '\'') | (:double, '"') => _ = @open.pop()
-    (:code, '<') if previous != '<' => if here_document(line, at) is some(next) {
-      @documents.push(next)
+    (:single | :dollar, _) => if sign == '\'' { _ = @open.pop() }
+    (:code | :backticks, _) if sign == '\\' or is_escaped(line, at) => {}
+    (:backticks, _) => if sign == '`' { _ = @open.pop() }
+    (_, '`') => @open.push(:quote(:backticks))
+    (_, '{') if follows_dollar => @open.push(:braces(quoting))
+    (_, '}') if inner is some(:braces(_)) => _ = @open.pop()
+    (_, '(') if follows_dollar => @open.push(:parenthesis)
+    (_, '"') if inner == :quote(:double) => _ = @open.pop()
+    (:double, '"') if previous == '\'' and line.get(at + 1) == '\'' => {}  // as in "${a#'"'}"
+    (_, '"') => @open.push(:quote(:double))
+    (:code, '\'') => @open.push(:quote(if follows_dollar { :dollar } else { :single }))
+    _ if quoting == :double or inner == :braces(:code) => {}
+    (_, '#') if previous is ' ' | '\t' | ';' | '&' | '|' | '(' => if at == 0
+        or not is_escaped(line, at - 1) {
+      return :literal
     }
-    else => return quoting
+    else => @follow_syntax(line, at)
   }
 
-  @open.last() else :code
+  @inner_quoting()
 }
+
+// Takes a character between words, or in an unquoted one. Parentheses and cases matter only inside
+// a $(…), to find its end.
+fn Scanner.follow_syntax(edit self, line: [Char], at: Int) {
+  (previous, inner) = (line.get(at - 1) else ' ', copy @open.last())
+  match line[at] {
+    '(' if previous == '(' or inner == :arithmetic => @open.push(:arithmetic)
+    '<' if previous != '<' and inner != :arithmetic => if here_document(line[at..]) is some(next) {
+      @documents.push(next)
+    }
+    _ if inner is none => {}
+    '(' => @open.push(:parenthesis)
+    ')' if inner != :case => _ = @open.pop()
+    'c' if is_keyword("case", line, at) => @open.push(:case)
+    'e' if inner == :case and is_keyword("esac", line, at) => _ = @open.pop()
+    else => {}
+  }
+}
+
+// Whether the word is at `at`, where a command may begin.
+fn is_keyword(word: Str, line: [Char], at: Int) -> Bool {
+  if text_of(line[at..].first_items(word.size)) != word { return false }
+  if not ends_word(line.get(at + word.size) else ' ') { return false }
+  end = line[..at].find_last_where(sign => sign is not ' ' | '\t') else return true
+  if ends_word(line[end]) { return line[end] is not '<' | '>' }
+
+  start = (line[..end].find_last_where(sign => ends_word(sign)) else -1) + 1
+  end + 1 < at and text_of(line[start..end + 1]) is "do" | "then" | "else" | "\{" | "!"
+}
+
+fn ends_word(sign: Char) -> Bool { " \t;&|<>()".chars.has(sign) }
 
 fn is_escaped(line: [Char], at: Int) -> Bool {
   (at - 1 - (line[..at].find_last_where(sign => sign != '\\') else -1)) % 2 == 1
 }
 
-// Returns the here-document that's announced at `at`, as by <<EOF or <<-'EOF'.
-fn here_document(line: [Char], at: Int) -> HereDocument? {
-  if line.get(at + 1) != '<' { return none }
-  (before, rest) = (picture.text_of(line[..at]), picture.text_of(line[at + 2..]))
-  if before.count("((") > before.count("))") { return none }  // It's a shift.
-  word = try rest.trim_prefix("-").trim_start().split_in(ascii_set(" \t;&|<>()")).first()
-  end_word = word.char_list().filter(sign => sign is not '\'' | '"' | '\\')
-  if end_word.is_empty() { return none }
-  quoting: Quoting = if end_word.size < word.char_count() { :literal } else { :here_document }
-  HereDocument { end_word, may_indent: rest.starts_with("-"), quoting }
+// Returns the here-document that the text begins by announcing, as with <<EOF or <<-'THE END'.
+fn here_document(text: [Char]) -> HereDocument? {
+  if text.get(1) != '<' { return none }
+  may_indent = text.get(2) == '-'
+  rest = text[if may_indent { 3 } else { 2 }..]
+  start = try rest.find_where(sign => sign is not ' ' | '\t')
+  if ends_word(rest[start]) { return none }
+
+  var document = HereDocument { end_word: [], may_indent, quoting: :here_document }
+  var quote: Char? = none
+  for sign in rest[start..] {
+    if quote is none and ends_word(sign) { break }
+    if quote is none and sign is '\'' | '"' | '\\' {
+      quote = sign
+      document.quoting = :literal
+    } else if quote == '\\' {
+      document.end_word.push(sign)
+      quote = none
+    } else if quote == sign {
+      quote = none
+    } else {
+      document.end_word.push(sign)
+    }
+  }
+
+  document
 }
 
 // The characters that lose their meaning after a backslash.
 table escapable(quoting: Quoting) -> Str {
-  :double                                  => "\\`$\""
-  :here_document                           => "\\`$"
-  :dollar                                  => "\\'"
-  :unknown or :code or :literal or :single => ""
+  :double        => "\\`$\""
+  :here_document => "\\`$"
+  :dollar        => "\\'"
+  :unknown or :code or :literal or :single or :backticks => ""
 }
 
 // Returns the escape that `rest` begins with, if any.

@@ -118,4 +118,4 @@ for strokes in STROKES * 4:
     for name, way in UNFOLLOWED:
         try_way(name, way, strokes, may_refuse=strokes != HARMLESS)
     for way in FOLLOWED * 3:
-        try_way("a.sh", filled("COMMAND\n") + way, strokes, may_refuse=False)
+        try_way("a.sh", filled("#!/bin/bash\nCOMMAND\n") + way, strokes, may_refuse=False)

@@ -85,6 +85,12 @@ test "every row gets the tabs that <<- takes off" {
   expect rewritten("cat <<-'E'\n{centered}E", "Hello", name: "a.sh") is none
 }
 
+test "a row that was blank gets the tab that the others have in their quotes" {
+  before = framed("echo '\t", rows("Hello")[..5], "'") + "echo ''\n"
+  after = rewritten(before, "Holy", name: "a.sh") else panic("it can be written")
+  expect after.utf8_lossy().count("echo '\t") == 6
+}
+
 test "a row isn't added if it would move later arguments to other conversions" {
   arguments = framed("  '", rows("Hello")[..5], `' \`) + "  last\n"
   expect rewritten("printf '%s\\n' \\\n{arguments}", "Holy", name: "a.sh") is not none

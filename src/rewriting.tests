@@ -2,6 +2,7 @@ import ./alphabet { Alphabet }
 import ./drawing { draw }
 import ./finder
 import ./font { Font }
+import ./picture { Picture }
 import ./samples { classic, font_of, framed, rows_of }
 
 fn edits_for(script: Script, wording: Str, lettering: Font) -> List<Edit> {
@@ -89,6 +90,26 @@ test "a row that was blank gets the tab that the others have in their quotes" {
   before = framed("echo '\t", rows("Hello")[..5], "'") + "echo ''\n"
   after = rewritten(before, "Holy", name: "a.sh") else panic("it can be written")
   expect after.utf8_lossy().count("echo '\t") == 6
+}
+
+// Returns the strokes on the screen, where tabs are counted from the opening quote.
+fn printed(text: [u8], opening: Str) -> Picture {
+  shown = text.utf8_lossy().lines().map(line => copy line.trim_prefix(opening).trim_suffix("'"))
+  Picture(Script("screen", shown.join("\n") + "\n").lines.map(line => copy line.signs))
+}
+
+test "wherever its tabs are, a banner in quotes prints in line or isn't written" {
+  (opening, indent) =
+    (each("a '", "  echo '", "echo '"), each("\t", " \t ", "\t\t\t\t", "\t\t\t    "))
+  for (from, to) in [("Hell", "Holy"), ("ole", "Hello"), ("Holy", "ole"), ("Hell", "Hello")] {
+    quoted = rows(from).map(row => if row.is_blank() { "" } else { "{indent}{row.trim_end()}" })
+    after = rewritten(framed(opening, quoted, "'"), to, name: "a.sh") else {
+      expect indent == "\t\t\t\t"  // It's centered, so a wider one would begin inside its tabs.
+      continue
+    }
+
+    expect printed(after, opening) == draw(classic(), to)
+  }
 }
 
 test "a row isn't added if it would move later arguments to other conversions" {

@@ -3,8 +3,9 @@ part proofs/rewriting
 
 import ./encoding { Encoding }
 import ./fitting { NewLine }
+import ./frame { is_quote }
 import ./place { Place }
-import ./script { Line, Script, tab_stop }
+import ./script { Cell, Line, Script, tab_stop }
 import ./shell { Scanner }
 
 // The lines that take the place of a banner's.
@@ -204,18 +205,41 @@ fn line_bytes(script: Script, place: Place, line: NewLine, encoding: Encoding) -
 
   // The blanks that both lines begin with are kept, in case they're tabs. A tab is kept whole or
   // not.
+  tabs_end = end_of_quoted_tabs(script, place)
+  indented = script.lines[if tabs_end is none { line.model } else { place.first_line() }]
+  indent = script.cells(indented)
   var kept = place.frame.left
-  while kept < min(old_end, new_end) and model.signs[kept] == ' ' and line.signs[kept] == ' ' {
+  while kept < min(indented.signs.size - place.frame.right, new_end)
+      and indented.signs[kept] == ' '
+      and line.signs[kept] == ' ' {
     kept += 1
   }
 
-  while place.frame.left < kept < cells.size and cells[kept].at == cells[kept - 1].at { kept -= 1 }
+  if tabs_end is some(end) and kept < min(end, new_end) { return none }
+  while place.frame.left < kept < indent.size and indent[kept].at == indent[kept - 1].at {
+    kept -= 1
+  }
 
   (is_first, after) = (kept == place.frame.left, line.signs.get(new_end))
   strokes = shell.written(line.signs[kept..new_end], is_first, after, quoting, how)
-  left = script.contents[model.start..cells.get(kept)?.at else model.end]
+  left = script.contents[model.start..offset(model, cells, place.frame.left)]
+  blanks =
+    script.contents[offset(indented, indent, place.frame.left)..offset(indented, indent, kept)]
   right_start = if place.frame.right == 0 { model.end } else { cells[old_end].at }
-  concat([left, try encoding.encode(strokes), script.contents[right_start..model.end]])
+  concat([left, blanks, try encoding.encode(strokes), script.contents[right_start..model.end]])
+}
+
+// Returns where a column's bytes begin in the file.
+fn offset(line: Line, cells: [Cell], column: Int) -> Size { cells.get(column)?.at else line.end }
+
+// A tab in quotes reaches another column when it's printed, so every row needs the same ones. If
+// the banner is indented by such tabs, returns the column after the last in its first row.
+fn end_of_quoted_tabs(script: Script, place: Place) -> Int? {
+  line = script.lines[place.first_line()]
+  if not line.signs[..place.frame.left].any(sign => is_quote(sign)) { return none }
+  indent = script.cells(line)[place.frame.left..place.column(script.lines)]
+  last = try indent.find_last_where(cell => script.contents[cell.at] == '\t')
+  place.frame.left + last + 1
 }
 
 // Returns how many tabs the shell takes off every row of a banner that has no marks.

@@ -32,6 +32,11 @@ test "a border stays where it is, and a blank stays before it" {
   expect refitted(boxed("Hello", 1, 30), "World") fails TooWide { needed: 29, available: 28 }
 }
 
+test "so does a border that follows a color code" {
+  text = framed(`say "| \e[1m`, rows("Hello"), `\e[0m |"`)
+  expect refitted(text, "World") fails TooWide { needed: 29, available: 22 }
+}
+
 test "a centered banner stays centered" {
   expect refitted(boxed("Hello", 9, 40), "World") == boxed("World", 6, 40)
   expect refitted(boxed("Hello", 4, 31), "World") == boxed("World", 1, 31)

@@ -37,6 +37,29 @@ test "so does a border that follows a color code" {
   expect refitted(text, "World") fails TooWide { needed: 29, available: 22 }
 }
 
+test "whatever a box is made of, it keeps its width" {
+  (left, right) = each(
+    ("#", "#"),
+    ("'", "'"),
+    (`"`, `"`),
+    ("//", `\\`),
+    (`say "|`, `|"`),
+    (`say "#\033[1m`, `\033[0;39m#\n"`),
+    (`say "║\e[1m`, `\e[m ║"`),
+  )
+  rule = "{left}{"=".repeat(30)}{right}\n"
+  box = ["Hello", "Hell"].map(
+    word => framed(left, rows(word).map(row => " {row}".pad_end(30)), right)
+  )
+  expect refitted("{rule}{box[0]}{rule}", "Hell") == box[1]
+  expect refitted("{rule}{box[0]}{rule}", "World") fails TooWide { needed: 29, available: 28 }
+}
+
+test "escapes and quotes alone aren't a border" {
+  (left, right) = each((`say "\e[1m`, `\e[0;39m\n" | tee`), (`"`, `"`))
+  expect refitted(framed(left, rows("Hello"), right), "World") == framed(left, rows("World"), right)
+}
+
 test "a centered banner stays centered" {
   expect refitted(boxed("Hello", 9, 40), "World") == boxed("World", 6, 40)
   expect refitted(boxed("Hello", 4, 31), "World") == boxed("World", 1, 31)

@@ -180,11 +180,29 @@ fn closing_of(lines: [Line], place: Place) -> Closing {
 
   column = band[0].signs.size - place.frame.right
   first = band[0].signs[column]
-  if is_quote(first) or first == '\\' or first == escape_mark {
-    :aligned_quote(column, gap)
+  makes_way = if is_quote(first) {
+    not is_boxed_by_quotes(lines, place)
   } else {
-    :border(column, gap)
+    (first == '\\' or first == escape_mark) and not has_edge(band[0].signs[column..])
   }
+
+  if makes_way { :aligned_quote(column, gap) } else { :border(column, gap) }
+}
+
+// In BASIC and Vim a quote is a comment mark. It's a box's side if the line above has it too.
+fn is_boxed_by_quotes(lines: [Line], place: Place) -> Bool {
+  above = lines.get(place.top - 1) else return false
+  top = lines[place.top]
+  marks = top.signs[..place.frame.left] + place.frame.right_mark(top)
+  marks.all(sign => sign == ' ' or is_quote(sign))
+    and above.signs.size == top.signs.size
+    and place.frame.encloses(above, top)
+}
+
+// Whether a right mark that begins like an escape shows the side of a box before any quote.
+fn has_edge(mark: [Char]) -> Bool {
+  shown = mark[..mark.find_where(sign => is_quote(sign)) else mark.size]
+  mark == ['\\', '\\'] or shown.any(sign => sign is '|' | '#' | '*' | '+' | '=' | '!' | '─'..='▟')
 }
 
 // Returns the column where strokes of this width begin. A centered banner keeps its center, and any

@@ -125,6 +125,13 @@ test "a Latin-1 banner stays Latin-1, or isn't written" {
   expect rewritten(contents, "c", lettering) is none
 }
 
+test "a banner that was all ASCII gets the encoding of the rest of its file" {
+  lettering = font_of(0, [('a', "ab@ba"), ('b', "b±@±b")])
+  (own, around) = (each(Encoding.all), each("café\n?", "?café\n"))
+  contents = own.encode(around.replace("?", "ab\nba\n")) else panic("both have é")
+  expect rewritten(contents, "b", lettering) == own.encode(around.replace("?", "b±\n±b\n"))
+}
+
 test "the check notices a changed line, a lost one and an open quote" {
   text = framed("echo '", rows("Hello"), "'") + "exit\n"
   script = Script("a.sh", text)

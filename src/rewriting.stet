@@ -162,7 +162,7 @@ fn looks_of(lines: [Line]) -> List<Look> {
 // Returns the bytes that go from the start of a banner's first line to the end of its last.
 fn banner_bytes(script: Script, change: Edit) -> List<u8>? {
   band = script.lines[change.place.top..change.place.bottom]
-  encoding: Encoding = if band.any(line => line.encoding == :latin1) { :latin1 } else { :utf8 }
+  encoding = script.encoding_of(band)
   var bytes = List<u8>()
   for at, line in change.lines {
     if at > 0 {

@@ -25,7 +25,7 @@ pub data Line {
 // fills several cells, and an escape one.
 pub data Cell { sign: Char, at: Size, quoting: Quoting, printing: Printing }
 
-pub type Script { pub readonly contents: [u8], pub readonly lines: List<Line> }
+pub type Script { pub readonly contents: [u8], pub readonly lines: List<Line>, encoding: Encoding }
   claim every line in @lines { line.is_cut_from(@contents) }
   claim every at in 1..@lines.size { @lines[at].start == @lines[at - 1].next }
 
@@ -85,12 +85,18 @@ pub fn Script.new(name: Str, contents: [u8]) -> Script {
     start = next
   }
 
-  Script { contents, lines }
+  Script { contents, lines, encoding: encoding.of(text) }
 }
 
 pub fn Script.cells(self, line: Line) -> List<Cell> {
   var scanner = copy line.before
   cells_of(@contents, line, edit scanner)
+}
+
+// Returns the encoding of these lines, or that of the whole file if they're all ASCII.
+pub fn Script.encoding_of(self, band: [Line]) -> Encoding {
+  if band.all(line => @contents[line.start..line.end].is_ascii()) { return @encoding }
+  if band.any(line => line.encoding == :latin1) { :latin1 } else { :utf8 }
 }
 
 // Returns what's in force just before a column.

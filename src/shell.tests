@@ -13,6 +13,12 @@ test "knows a shell script by its first line, or else its name" {
   expect not is_shell("guide.md", "cat <<EOF\n")
 }
 
+test "another language's file isn't a shell script, even if it's named like one" {
+  expect not is_shell(each("rc.py", "etc/rc.lua", "rc.main.c", ".cshrc", ".tcshrc", "Makefile"), "")
+  expect not is_shell(each("Makefile", "GNUmakefile", ".cshrc"), "cat <<EOF\n")
+  expect is_shell(each("rc.sysinit", "rc.S", ".shrc", "bash.bashrc"), "")
+}
+
 test "knows bash only by the first line" {
   expect names_bash(each("#!/bin/bash -e\n", "#! /usr/bin/env bash\r\n"))
   expect not names_bash(each("#!/bin/sh\nbash\n", "#!/opt/bash/sh\n", "# bash\n", ""))

@@ -45,6 +45,12 @@ pub fn Scanner.new(name: Str, text: [u8]) -> Scanner { Scanner { is_shell: is_sh
 
 const shells: List<Text> = ["sh", "ash", "bash", "dash", "ksh", "mksh", "zsh", "openrc-run"]
 
+// Files of other languages that may look like shell scripts end in these, as rc.lua does.
+const other_endings: List<Text> = [
+  "cshrc", "akefile", ".bat", ".c", ".cmd", ".cpp", ".csh", ".go", ".h", ".js", ".lua", ".php",
+  ".pl", ".ps1", ".py", ".rb", ".rs", ".tcl", ".vim", ".xml",
+]
+
 fn is_shell(name: Str, text: [u8]) -> Bool {
   if text.cut('\n').0.strip_prefix("#!") is some(command) {
     return command.utf8_lossy()
@@ -53,6 +59,7 @@ fn is_shell(name: Str, text: [u8]) -> Bool {
   }
 
   file = name.cut_last('/').1 else name
+  if other_endings.any(ending => file.ends_with(ending)) { return false }
   shells.any(shell => file.ends_with(".{shell}") or file.ends_with("{shell}rc"))
     or file == "rc"
     or file.starts_with("rc.")

@@ -140,3 +140,14 @@ test "escaped strokes are read back, and leave the quotes as they were" (strokes
   expect scanner.scan(text.char_list()).map(token => token.sign) == signs
   expect scanner == before
 }
+
+fn scanner_after(text: Str) -> Scanner {
+  var scanner = Scanner("x.sh", "")
+  for line in text.lines() { _ = scanner.scan(line.char_list()) }
+  scanner
+}
+
+// Each line of a script has a copy of the scanner.
+test "quotes that are never closed don't pile up" {
+  expect scanner_after("a \"$(\n".repeat(1000)).open.size < 100
+}

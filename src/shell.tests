@@ -151,3 +151,16 @@ fn scanner_after(text: Str) -> Scanner {
 test "quotes that are never closed don't pile up" {
   expect scanner_after("a \"$(\n".repeat(1000)).open.size < 100
 }
+
+test "whatever is repeated, the scanner stops growing" {
+  start = each("", "printf \"", "a <<", "a \"$(")
+  piece = each("a", "%s", "$(", "\"$(", `${`, "((", " <<E", ";case a in ") + each("", "\n", "\\\n")
+  [shorter, longer] = [5000, 5002].map(count => {
+    var scanner = scanner_after("{start}{piece.repeat(count)}$(")
+    scanner.depth = 0
+    for edit outer in scanner.suspended { outer.depth = 0 }
+    scanner
+  }) else panic("there are two")
+
+  expect shorter == longer
+}

@@ -31,6 +31,9 @@ pub fn Command.printing(self) -> Printing {
   }
 }
 
+// How many characters and conversions it remembers.
+pub fn Command.size(self) -> Int { (@word?.size else 0) + @conversions.size }
+
 // Quotes make a word, even if there's nothing in them.
 pub fn Command.begin_word(edit self) {
   if @word is none { @word = "" }

@@ -14,6 +14,7 @@ import ./strings { LongString, opens_string }
 pub type Hazard =
   | stroke(Text)  // These strokes would mean something there.
   | shell_code    // The old strokes aren't all in one comment, quote or here-document.
+  | too_tangled   // The script's quotes weren't followed this far.
 
 // The characters that may mean something where a banner stands. With `has_escapes`, what one
 // means may depend on what follows it.
@@ -34,6 +35,7 @@ pub fn find(script: Script, place: Place, new_lines: [NewLine]) -> Hazard? {
   }
 
   for line in band {
+    if line.before.has_given_up { return :too_tangled }
     (quoting, _) = script.in_force_at(line, place.frame.left)
     cells = script.cells(line)[place.frame.left..line.signs.size - place.frame.right]
     if quoting == :code or cells.any(cell => cell.quoting != quoting) { return :shell_code }

@@ -87,6 +87,11 @@ test "a banner in backticks takes no new special stroke, since the shell reads i
   expect hazard_in("a.sh", "a=`cat <<'E'\n{hell("")}E\n`", "Held") == :stroke("`")
 }
 
+test "a banner is refused after a command that's too deep to follow" {
+  nested = [10, 100].map(depth => "a \"$(\n".repeat(depth) + ")\"\n".repeat(depth) + hell("# "))
+  expect nested.map(text => hazard_in("a.sh", text, "Hello")) == [none, :too_tangled]
+}
+
 test "plain echo refuses a backslash that dash would join with a mark" {
   text = hell("echo '", each(`\033[0m'`, `'"\n"`, `'"$PLAIN"`))
   expect hazard_in("a.sh", text, "He") == :stroke("\\")

@@ -44,6 +44,7 @@ fn reason(refusal: Refusal) -> Text {
     :too_wide(size) => "it needs {size.needed} columns, and there are {size.available}"
     :hazard(:stroke(strokes)) => "its {strokes} could be taken for code there"
     :hazard(:shell_code) => "the shell takes these lines for code"
+    :hazard(:too_tangled) => "a command above it is too long or too deeply nested to follow"
     :has_payload => "binary data follows the text, and would move"
     :unwritable => "the file's encoding or quotes can't hold the new strokes"
   }

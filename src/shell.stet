@@ -39,7 +39,12 @@ pub type Scanner {
   command: Command = Command(),
   suspended: List<Suspended> = [],
   depth: Size = 0,
+  pub readonly has_given_up: Bool = false,
 }
+
+// Each line of a script has a copy of the scanner, so it gives up before it gets larger than this.
+const max_nesting = 48
+const max_remembered = 4096
 
 pub fn Scanner.new(name: Str, text: [u8]) -> Scanner { Scanner { is_shell: is_shell(name, text) } }
 
@@ -91,10 +96,11 @@ pub fn Scanner.printing(self) -> Printing { @command.printing() }
 
 // Takes the next line.
 pub fn Scanner.scan(edit self, line: [Char]) -> List<Token> {
+  if @has_given_up { return as_code(line) }
   var quoting = @quoting(), tokens = List<Token>(), at = 0
   if @documents.first() is some(document) and document.ends_at(line) {
     _ = @documents.remove(0)
-    return line.map(sign => Token { sign, size: 1, quoting: :code })
+    return as_code(line)
   }
 
   while at < line.size {
@@ -114,6 +120,7 @@ pub fn Scanner.scan(edit self, line: [Char]) -> List<Token> {
     :unknown | :literal | :here_document => {}
   }
 
+  if @is_too_large() { self = Scanner { is_shell: true, has_given_up: true } }
   if not tokens.any(token => token.printing.has_escapes()) { return tokens }
   var printed = List<Token>()
   for run in tokens.chunks_by(token => (token.quoting, token.printing)) {
@@ -121,6 +128,17 @@ pub fn Scanner.scan(edit self, line: [Char]) -> List<Token> {
   }
 
   printed
+}
+
+fn as_code(line: [Char]) -> List<Token> {
+  line.map(sign => Token { sign, size: 1, quoting: :code })
+}
+
+fn Scanner.is_too_large(self) -> Bool {
+  remembered = @command.size()
+    + @suspended.sum(outer => outer.command.size())
+    + @documents.sum(document => document.end_word.size)
+  @open.size + @documents.size + @suspended.size > max_nesting or remembered > max_remembered
 }
 
 // Joins the tokens that print as one stroke. They all have the same quoting and printing.

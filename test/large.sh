@@ -28,3 +28,9 @@ test "$("$PROGRAM" list --font "$font" long.sh)" = 'long.sh:2:3: exact "ATLAS"'
   commented ATLAS
 } > open.sh
 test "$("$PROGRAM" list --font "$font" open.sh)" = 'open.sh:40001:3: exact "ATLAS"'
+
+{
+  echo 'a "$(' | repeated 20000
+  commented ATLAS
+} > nested.sh
+test "$("$PROGRAM" list --font "$font" nested.sh)" = 'nested.sh:20001:3: exact "ATLAS"'

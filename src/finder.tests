@@ -34,6 +34,12 @@ test "finds a banner between any marks" {
   expect found_in(classic(), text) == ["1:{left.size} Hello World"]
 }
 
+test "finds a banner whose comments close right after each row" {
+  (left, right) = each(("/* ", " */"), ("<!-- ", " -->"), ("(* ", "  *)"), ("<# ", " #>"))
+  rows = rows_of(classic(), "Hello").map(row => copy row.trim_end())
+  expect found_in(classic(), framed(left, rows, right)) == ["0:{left.size} Hello"]
+}
+
 test "finds a banner whose blank rows were deleted" {
   rows = rows_of(classic(), "ore")[1..5]
   expect found_in(classic(), "#####\n" + framed("# ", rows) + "#####") == ["1:2 ore"]

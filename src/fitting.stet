@@ -170,12 +170,7 @@ fn closing_of(lines: [Line], place: Place) -> Closing {
 
   if place.frame.right == 0 { return :nothing }
   band = lines[place.top..place.bottom]
-  gap = band
-      .map(line => place.frame.between(line))
-      .filter(row => stroke_end(row) > 0)
-      .map(row => row.size - stroke_end(row))
-      .min()
-    else panic("a banner has strokes")
+  gap = place.frame.gaps(band).min() else panic("a banner has strokes")
   if not band.all(line => line.signs.size == band[0].signs.size) { return :ragged_quote(gap) }
 
   column = band[0].signs.size - place.frame.right

@@ -76,6 +76,12 @@ test "a closing quote makes way" {
   expect refitted(ragged[0], "Hell") == ragged[1]
 }
 
+test "so does a comment's end that follows each row" {
+  ragged =
+    ["Holy", "Wordy"].map(word => framed("/* ", rows(word).map(row => copy row.trim_end()), " */"))
+  expect refitted(ragged[0], "Wordy") == ragged[1]
+}
+
 test "the marks count toward the screen's width" {
   text = framed("# ", rows("Hello"))
   expect refitted(text, "World", 31) == framed("# ", rows("World"))

@@ -3,7 +3,7 @@
 // frames to try.
 import unicode
 import ./alphabet { Alphabet }
-import ./picture { cell_at }
+import ./picture { cell_at, stroke_end, text_of }
 import ./script { Line }
 
 // How many columns at each end of every line are marks. The left ones include their indentation.
@@ -85,13 +85,30 @@ pub fn candidates(band: [Line], alphabet: Alphabet) -> List<Frame> {
     for right in rights {
       frame = Frame { left, right }
 
-      // A mark on the right closes one on the left, and is either a border or a quote.
-      closes = left > 0 and (is_aligned or frame.right_mark(model).any(sign => is_quote(sign)))
+      // A mark on the right closes one on the left, and is a border, a quote or a comment's end.
+      has_quote = frame.right_mark(model).any(sign => is_quote(sign))
+      closes = left > 0 and (is_aligned or has_quote or frame.ends_comments(band))
       if right == 0 or closes { frames.push(frame) }
     }
   }
 
   frames.sorted_by(frame => frame.left + frame.right)
+}
+
+pub const comment_ends: List<Text> = ["*/", "-->", "*)", "#>"]
+
+// Whether the right mark ends a comment, equally far from each row's strokes. One that doesn't keep
+// its distance is a crooked border.
+fn Frame.ends_comments(self, band: [Line]) -> Bool {
+  comment_ends.has(text_of(@right_mark(band[0]))) and Set.of(@gaps(band)).size == 1
+}
+
+// Returns how many blanks come before the right mark, in each row that has strokes.
+pub fn Frame.gaps(self, band: [Line]) -> List<Int> {
+  band
+    .map(line => @between(line))
+    .filter(row => stroke_end(row) > 0)
+    .map(row => row.size - stroke_end(row))
 }
 
 pub fn is_quote(sign: Char) -> Bool { sign is '"' | '\'' }

@@ -23,7 +23,7 @@ data Special { signs: Text = "", has_escapes: Bool = false }
 // A special character or an escape. `escapes_end` is for a backslash that's the last of its row.
 data Use { strokes: Text, escapes_end: Bool }
 
-const closers: List<Text> = ["*/", "-->", "*)", "#>", `"""`, "'''"]
+const closers: List<Text> = frame.comment_ends + [`"""`, "'''"]
 const special_in_quotes = "\\`$"
 const special_in_code = "\\`$\"'|&<>^%;"
 const special_after_dollar = `({[-#?*@!`

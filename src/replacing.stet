@@ -86,6 +86,12 @@ spec fn Entry.is_true(self, script: Script, font: Font, request: Request) -> Boo
     and is_redrawing(change, to, script, font, request.width)
 }
 
+spec fn is_accounted_for(found: Banner, entries: [Entry], request: Request) -> Bool {
+  not found.may_hold(request.old_word)
+    or (found.reading is :ambiguous(_, _) and not request.assumed.is_empty())
+    or any entry in entries { entry.banner.place == found.place }
+}
+
 // One refusal holds back the whole file. A banner that's merely unsure is passed over.
 pub fn plan(name: Str, script: Script, alphabet: Alphabet, request: Request) -> Plan
     fails MissingLetter {
@@ -102,6 +108,13 @@ pub fn plan(name: Str, script: Script, alphabet: Alphabet, request: Request) -> 
 
   claim if succeeds and result.entries.all(entry => entry.verdict is :unsure) {
     result.contents is none
+  }
+
+  // No banner is passed over in silence, unless an assumed wording says that it lacks the word.
+  claim if succeeds {
+    every found in finder.find(script.lines, alphabet) {
+      is_accounted_for(found, result.entries, request)
+    }
   }
 
   // What's saved is the old file, byte for byte, but for the edits that the entries report.
@@ -137,6 +150,7 @@ pub fn plan(name: Str, script: Script, alphabet: Alphabet, request: Request) -> 
     spec passed = if at == 0 { 0 } else { banners[at - 1].bottom() }
 
     invariant edits == edits_of(entries) and rewriting.are_in_order(edits, script.lines.size)
+    invariant every earlier in banners[..at] { is_accounted_for(earlier, entries, request) }
     invariant every change in edits { change.place.bottom <= passed }
     invariant every entry in entries { entry.is_true(script, alphabet.font, request) }
     invariant every entry in entries {

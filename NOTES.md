@@ -9,7 +9,23 @@
 - **Which word is the command?** A script may put `sudo`, `chroot /mnt` or a function of its own
   before `printf` or `echo`. So the first word of a command that names either is taken to run it.
 - **How wide is the screen?** A file doesn't say. It's 80 columns, or as wide as the old banner's
-  longest line if that's more, unless `--width` gives it.
+  longest line if that's more, unless `--width` gives it. Marks count as they're written,
+  even `echo "`, so a printed banner may be refused though it would fit, and isn't kept centered on
+  the screen. The alternative is to measure only what's printed.
+- **Should a banner be found when its lines' marks differ?** Today it's inexact, or missed without a
+  word. That's so if the opening quote shares the first row, if the first row has `>` and the others
+  `>>`, or if it stands beside a logo. So is one with another language's escapes, such as C's `\\`
+  or a batch file's `^|`, and lines that end only in a carriage return aren't told apart. Finding
+  these needs marks and escapes for each line.
+- **Should a banner be refused when the way it's printed isn't followed?** After
+  `printf "$BANNER"`, two new backslashes print as one. Refusing those would also refuse them for
+  every function and variable that prints them properly, so they're written. README.md has the list.
+- **Should batch files be followed as shell scripts are?** A row that becomes blank leaves a bare
+  `echo`, for which DOS prints "ECHO is off". The alternative is to write `echo.`, or to refuse.
+- **Does a script find text after its end by position?** One that reads base64 by `tail -n +20 "$0"`
+  breaks if a deleted row comes back. Only data with a zero byte is noticed.
+- **Is a lined-up `${RESET}` a border?** A variable may hold one, so it's taken for one, and a wider
+  wording is refused. The alternative is to let it move, as `\033[0m` does.
 
 ## Rules that must always hold
 1. A reading that's called exact, drawn again, gives the banner's strokes character for character.
@@ -34,6 +50,8 @@ Finding:
 - An escaped stroke takes one column, and a mark such as `\n` or `%s` as many as it's written in.
 - To `printf` and `echo -e`, a lone backslash is a stroke unless it begins an escape in some shell.
 - An inexact reading has two letters or more, and misses at most one character for five strokes.
+- Rows that read exactly are inexact if the lines around them look like the dots or tails of another
+  wording, which has to explain at least half of their strokes.
 - A column that could be either a mark or a letter such as I makes the banner ambiguous.
 - Spaces at a wording's ends aren't read, and one that takes no room may not be. A letter without
   strokes is missing.
@@ -45,8 +63,9 @@ Finding:
 Replacing:
 - Only whole words match: ATLAS is in ATLAS-2, but not in ATLAS2. Case matters if the font shows it.
 - A centered banner stays centered, and any other keeps its left edge. A border stays where it is,
-  with a blank before it if it had one, and a closing quote moves. Deleted rows come back if they're
-  needed.
+  with a blank before it if it had one, and a closing quote moves, as does a `*/` that follows each
+  row. Deleted rows come back if they're needed.
+- New strokes have the old banner's encoding, or the whole file's if the banner was all ASCII.
 - One refused banner holds back its whole file, but not other files. A skipped one holds back
   nothing.
 - In a shell script, strokes are escaped for their quotes or here-document, and for the `printf` or
@@ -57,12 +76,16 @@ Replacing:
   variable or a command's output, which may begin with another.
 - A stroke is refused if it could run on from a mark that ends in a name or digits, such as `$RED`
   or `\33`, and so is a row that looks like an option of `echo`.
-- In a `<<-` here-document, every new row gets the banner's tabs, and one that would begin inside
-  them is refused.
+- In quotes or a `<<-` here-document, every new row gets the banner's tabs, and one that would begin
+  inside them is refused. So is one that would change the width of a tab in its right mark.
+- Banners are refused below a line that leaves over 48 quotes, parentheses or here-documents open,
+  or over 4,096 characters of unfinished words around a `$(`, or that many conversions.
 - A deleted row can't come back if that would move `printf`'s later arguments to other conversions.
 - A dash that begins a row of a format is written as `\055`, so that it isn't taken for an option.
 - In other files, strokes are refused if they'd close or continue a comment, or bring into a string
-  or a command a special character that the old banner didn't have.
+  or a command a special character or an escape that the old banner didn't have. The same goes for
+  backticks, and for a string in text that a shell script passes on. Whether a line is in a long
+  string is guessed from the quotes above it.
 - A file with binary data after its text is never changed, since it may find that data by position.
 - A file that changes during the run is reported and left alone. Saving parts a file from its hard
   links.

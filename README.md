@@ -35,7 +35,8 @@ Build it with `stet release -o out/unbanner`, and put out/ on your PATH. Then:
 
 An ambiguous banner shows all its wordings, or the first four and then "or others". First come those
 with the fewest places where a letter stands right next to a digit, then the shorter, and then the
-one with the lower character code at the first difference. The order settles nothing.
+one with the lower character code at the first difference. The order settles nothing. An inexact
+banner shows only the first of its look-alikes, but is found by a word in any of them.
 
 | Option | Meaning |
 |-|-|
@@ -65,7 +66,8 @@ command, so run the script after a replacement:
   `$(…)`, as in `printf "$BANNER"` or `echo "$(cat <<END …)"`.
 - A command, an option or a format that's in a variable, as in `$ECHO` or `printf "$FORMAT"`, and
   an unquoted variable or pattern that isn't just one of `printf`'s arguments.
-- A command that the shell reads twice: in backticks, or for `eval`, `sh -c` or `ssh`.
+- A command that the shell reads twice: in backticks, in a here-document, or for `eval`, `sh -c` or
+  `ssh`. There, new strokes are refused if they look special to the inner quotes.
 - A conversion that cuts or alters its text, such as `%.20s` or `%q`.
 - Other commands' escapes, as in `print`, `awk` or `sed`, and bash's `xpg_echo` option.
 - `printf` and `echo` in a file that isn't a shell script, such as a makefile.
@@ -82,10 +84,13 @@ Proved, for every font and file:
 - A banner is replaced only if it's exact, or if it's ambiguous and its wording was given with
   `--assume`, draws it, and is the only one given that does. A file with only skipped banners isn't
   saved.
+- Every banner that's found and may have the word gets a verdict, apart from an ambiguous one when
+  `--assume` is given.
 - A saved file is the old one, byte for byte, apart from the lines of the banners that are reported
   as replaced. So a skipped banner keeps its bytes, even when another in its file is replaced.
 - A new banner's lines are laid out as the drawing of the wording that's reported, between the old
-  marks, and a border keeps its column. That the saved bytes show those lines is checked, as below.
+  marks. A border keeps its column, if it doesn't begin with a quote or a backslash. That the saved
+  bytes show those lines is checked, as below.
 - If a new banner is refused, as for its width, nothing is saved to its file.
 - Only `replace` writes files, and never in a dry run. A file gets only what was worked out from its
   own text, with the new word, `--width` and `--assume` that were given.
@@ -98,22 +103,24 @@ Checked on every call, with a proof that nothing is called exact or saved withou
   out, and every other line as it did. Each has to begin in the same shell quotes and at the same
   point in its command.
 
-The proofs take for granted what a font file means, which strokes merge, and what a line shows once
-its tabs, encoding and escapes are worked out. They don't say that any banner is found or replaced,
-or that a run never panics.
+The proofs take for granted what a font file means, which strokes merge, what a line shows once its
+tabs, encoding and escapes are worked out, and that a file's bytes are read and written as they're
+given. The read-back shares those guesses, so it's no proof that a script still runs. The proofs
+don't say that any banner is found or replaced, or that a run never panics.
 
 Only tested:
 - That fonts are read and drawn as FIGlet does. The tests use a separate model of its rules and a
   well-known banner, and not FIGlet itself or its fonts.
 - That banners are found, and that their marks are told from their strokes, or else flagged as
-  ambiguous.
+  ambiguous. Likewise that a banner whose dots or tails are spoiled is flagged as inexact.
 - That each wording in a list draws the banner, that they're in order, and that "or others" means
   that there are more. It's compared with all the wordings, in a font of look-alikes.
 - That readings and verdicts are printed as they were worked out.
 - That only whole words are found and replaced, in any of a banner's wordings, and how the case and
   blanks of an assumed wording are evened out.
-- How many columns a line takes on the screen.
+- How many columns a line takes on the screen, and that a border of quotes, or one after a color
+  code, keeps its column.
 - That the marks on a replaced banner's own lines keep their bytes, and the lines their endings.
 - That new strokes don't become code, and that a script prints its new banner stroke for stroke and
-  all else as it did. Both bash and dash run the results, so the tests need them.
+  all else as it did. Bash, dash and Python run the results, so the tests need them.
 - That a crash leaves a file all old or all new, and that two runs don't undo each other.

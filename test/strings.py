@@ -109,8 +109,8 @@ def try_way(name, way, strokes, may_refuse):
     if done.returncode == 0:
         assert printed() == outline.format(*new), script.read_text()
     else:
-        assert may_refuse and done.returncode == 1 and "can't replace" in done.stdout, (done, before)
-        assert script.read_text() == before
+        assert may_refuse and "can't replace" in done.stdout, (done, before)
+        assert done.returncode == 1 and script.read_text() == before
 
 
 random.seed(0)

@@ -2,7 +2,9 @@
 import server/scenarios {
   CommandResult, check_all_or_nothing, check_concurrent, read_file, run_command, write_file,
 }
-import ./samples { classic_file, font_file, framed, models_file, outline, outline_file, rows_of }
+import ./samples {
+  classic_file, font_file, framed, models, models_file, outline, outline_file, rows_of,
+}
 
 fn with_tool(scene: fn()) {
   classic = classic_file()
@@ -185,8 +187,7 @@ test "a script with an archive after it is listed, but not changed" with scenari
 
 // Returns a script that prints a banner in models.flf, a row at a time.
 fn printing(shell: Str, left: Str, wording: Str, right: Str, backslash: Str = `\`) -> Text {
-  lettering = font.parse(models_file()) catch _ { panic("it's well formed") }
-  rows = rows_of(lettering, wording).map(row => row.replace(`\`, backslash))
+  rows = rows_of(models(), wording).map(row => row.replace(`\`, backslash))
   "#!/bin/{shell}\n{framed(left, rows, right)}echo end\n"
 }
 
@@ -249,6 +250,18 @@ test "plain echo takes two backslashes in a row only under bash" with scenarios 
     expect run_command("replace --font models.flf TITLE Astro boot.sh")
       == CommandResult { stdout: "boot.sh:2:7: replaced \"TITLE\" with \"Astro\"\n" }
     expect read_file("boot.sh") == printing("bash", "echo '", "Astro", "'").replace("'__", `'\''__`)
+  })
+}
+
+test "a batch file's row that becomes blank is written with a dot" with scenarios {
+  with_tool(() => {
+    write_file("models.flf", models_file())
+    before = "@echo off\n" + framed("echo ", rows_of(models(), "AVA")[..5])
+    after = "@echo off\necho.\n" + framed("echo ", rows_of(models(), "vv")[1..5])
+    write_file("BOOT.BAT", before.replace("\n", "\r\n"))
+    expect run_command("replace --font models.flf AVA vv BOOT.BAT")
+      == CommandResult { stdout: "BOOT.BAT:2:6: replaced \"AVA\" with \"vv\"\n" }
+    expect read_file("BOOT.BAT") == after.replace("\n", "\r\n")
   })
 }
 

@@ -45,23 +45,37 @@ pub fn classic() -> Font {
 }
 
 // Enough letters in those shapes for TITLE, which has no backslash, ATLAS and VEGA, which have one
-// at a row's end, and Astro, which has two side by side.
+// at a row's end, Astro, which has two side by side, vv, whose top row is blank, Vega, which has a
+// tail, and MERCURY, which is wide.
 pub fn models_file() -> Text {
   font_file(24463, [
     (' ', ` $@ $@ $@ $@ $@ $`),
     ('A', `    _    @   / \   @  / _ \  @ / ___ \ @/_/   \_\@         `),
+    ('C', `  ____ @ / ___|@| |    @| |___ @ \____|@       `),
     ('E', ` _____ @| ____|@|  _|  @| |___ @|_____|@       `),
     ('G', `  ____ @ / ___|@| |  _ @| |_| |@ \____|@       `),
     ('I', ` ___ @|_ _|@ | | @ | | @|___|@     `),
     ('L', ` _     @| |    @| |    @| |___ @|_____|@       `),
+    ('M', ` __  __ @|  \/  |@| |\/| |@| |  | |@|_|  |_|@        `),
+    ('R', ` ____  @|  _ \ @| |_) |@|  _ < @|_| \_\@       `),
     ('S', ` ____  @/ ___| @\___ \ @ ___) |@|____/ @       `),
     ('T', ` _____ @|_   _|@  | |  @  | |  @  |_|  @       `),
+    ('U', ` _   _ @| | | |@| | | |@| |_| |@ \___/ @       `),
     ('V', `__     __@\ \   / /@ \ \ / / @  \ V /  @   \_/   @         `),
+    ('Y', `__   __@\ \ / /@ \ V / @  | |  @  |_|  @       `),
+    ('a', "       @  __ _ @ / _` |@| (_| |@ \\__,_|@       "),
+    ('e', `      @  ___ @ / _ \@|  __/@ \___|@      `),
+    ('g', "       @  __ _ @ / _` |@| (_| |@ \\__, |@ |___/ "),
     ('o', `       @  ___  @ / _ \ @| (_) |@ \___/ @       `),
     ('r', `      @ _ __ @| '__|@| |   @|_|   @      `),
     ('s', `     @ ___ @/ __|@\__ \@|___/@     `),
     ('t', ` _   @| |_ @| __|@| |_ @ \__|@     `),
+    ('v', `       @__   __@\ \ / /@ \ V / @  \_/  @       `),
   ])
+}
+
+pub fn models() -> Font {
+  font.parse(models_file()) catch _ { panic("it's well formed") }
 }
 
 // A font whose strokes are also a comment mark, and whose I is just a column of them.

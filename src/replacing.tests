@@ -10,9 +10,10 @@ fn replaced(
   new_word: Str,
   assumed: [Text] = [],
   lettering: Font = outline(),
+  name: Str = "notes",
 ) -> (List<Verdict>, Text?) {
   request = Request { old_word: Word(lettering, old_word), new_word, assumed, width: none }
-  made = plan("notes", Script("notes", text), Alphabet(lettering), request) catch _ {
+  made = plan(name, Script(name, text), Alphabet(lettering), request) catch _ {
     panic("no letter is missing")
   }
 
@@ -145,4 +146,43 @@ test "a file of many banners changes only in the strokes of the settled ones" (p
       :other => none
     }
   })
+}
+
+// Its letters have a blank row at the top, in the middle, at the bottom or nowhere.
+fn gappy_font() -> Font {
+  samples.font_of(0, [
+    ('a', "    @_/_ @/_. @(_) "),
+    ('b', " __ @    @(_) @/_/ "),
+    ('c', "._/ @/_) @ (_ @    "),
+    ('d', "__/ @ _) @(/_ @)_. "),
+  ])
+}
+
+// Returns what DOS prints for each line. The character after echo only parts it from its text.
+fn printed_by_dos(batch: Str) -> List<Text> {
+  batch.lines().map(line => {
+    text = copy line.lower_ascii().cut_text("echo").1?.cut('>').0 else panic("each line has echo")
+    if text.is_blank() { "ECHO is off." } else { copy text[1..].trim_end() }
+  })
+}
+
+test "whichever rows are blank, DOS prints a batch file's new banner" {
+  name = each("a.bat", "A.CMD", "rc.Bat")
+  (left, right) = each(
+    ("echo ", ""),
+    ("  @ECHO\t", ""),
+    ("echo.", ""),
+    (">>motd echo ", ""),
+    ("if exist a echo ", " >>motd"),
+    ("echo ", ">>motd"),
+  )
+  lettering = gappy_font()
+  var text = framed(left, rows_of(lettering, "dd"), right), from = "dd"
+  for to in ["aa", "bb", "cc", "aa", "cc", "bb", "aa", "dd"] {
+    text = replaced(text, from, to, [], lettering, name).1 else panic("{from} is replaced")
+    expect printed_by_dos(text) == rows_of(lettering, to).map(row => copy row.trim_end())
+    from = to
+  }
+
+  expect text == framed(left, rows_of(lettering, "dd"), right)
 }

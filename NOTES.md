@@ -20,8 +20,6 @@
 - **Should a banner be refused when the way it's printed isn't followed?** After
   `printf "$BANNER"`, two new backslashes print as one. Refusing those would also refuse them for
   every function and variable that prints them properly, so they're written. README.md has the list.
-- **Should batch files be followed as shell scripts are?** A row that becomes blank leaves a bare
-  `echo`, for which DOS prints "ECHO is off". The alternative is to write `echo.`, or to refuse.
 - **Does a script find text after its end by position?** One that reads base64 by `tail -n +20 "$0"`
   breaks if a deleted row comes back. Only data with a zero byte is noticed.
 - **Is a lined-up `${RESET}` a border?** A variable may hold one, so it's taken for one, and a wider
@@ -86,6 +84,8 @@ Replacing:
   or a command a special character or an escape that the old banner didn't have. The same goes for
   backticks, and for a string in text that a shell script passes on. Whether a line is in a long
   string is guessed from the quotes above it.
+- In a .bat or .cmd file, whatever the case of its name, an `echo` row without strokes is written as
+  `echo.`. A dot right after `echo` is read as a blank, and rows that had one keep it.
 - A file with binary data after its text is never changed, since it may find that data by position.
 - A file that changes during the run is reported and left alone. Saving parts a file from its hard
   links.

@@ -259,10 +259,16 @@ fn compose(
       :nothing => 0
       :border(column, _) => column
       :aligned_quote(column, gap) => if gap <= 1 { end + gap } else { max(column, end) }
-      :ragged_quote(gap) => signs.size + gap
+      :ragged_quote(gap) => signs.size + max(gap, least_gap(model, place.frame, row))
     },
     ' ',
   )
   signs.extend(place.frame.right_mark(model))
   signs
+}
+
+// Returns how many blanks have to part a row from its right mark.
+fn least_gap(model: Line, marks: Frame, row: [Char]) -> Int {
+  has_dot = row.is_empty() and model.echo_end == marks.left
+  if has_dot { 1 } else { 0 }
 }

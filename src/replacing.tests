@@ -184,5 +184,6 @@ test "whichever rows are blank, DOS prints a batch file's new banner" {
     from = to
   }
 
-  expect text == framed(left, rows_of(lettering, "dd"), right)
+  // A row that has been blank has a space for its tab, which is one column here.
+  expect text.replace("\t", " ") == framed(left.replace("\t", " "), rows_of(lettering, "dd"), right)
 }

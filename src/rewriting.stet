@@ -4,6 +4,7 @@ part proofs/rewriting
 import ./encoding { Encoding }
 import ./fitting { NewLine }
 import ./frame { is_quote }
+import ./picture { stroke_end }
 import ./place { Place }
 import ./script { Cell, Line, Script, tab_stop }
 import ./shell { Scanner }
@@ -171,7 +172,8 @@ fn banner_bytes(script: Script, change: Edit) -> List<u8>? {
       bytes.extend(script.contents[above.end..above.next])
     }
 
-    bytes.append(try line_bytes(script, change.place, line, encoding))
+    written = try line_bytes(script, change.place, line, encoding)
+    bytes.append(with_dot(script, change.place, line, written))
   }
 
   // A blank row at the end of the file is no line at all without an ending.
@@ -227,6 +229,25 @@ fn line_bytes(script: Script, place: Place, line: NewLine, encoding: Encoding) -
     script.contents[offset(indented, indent, place.frame.left)..offset(indented, indent, kept)]
   right_start = if place.frame.right == 0 { model.end } else { cells[old_end].at }
   concat([left, blanks, try encoding.encode(strokes), script.contents[right_start..model.end]])
+}
+
+// Puts a dot after a batch file's echo if its row is blank, or if the old strokes had one too.
+fn with_dot(script: Script, place: Place, line: NewLine, take bytes: List<u8>) -> List<u8> {
+  (model, left) = (script.lines[line.model], place.frame.left)
+  if model.echo_end != left { return bytes }
+  is_blank = stroke_end(line.signs[..line.signs.size - place.frame.right]) == left
+  was_blank = stroke_end(place.frame.between(model)) == 0
+  sample = script.lines[if was_blank { place.first_line() } else { line.model }]
+  has_dot = is_blank or script.contents[offset(sample, script.cells(sample), left)] == '.'
+
+  at = offset(model, script.cells(model), left) - model.start
+  if bytes.get(at) is some(' ' | '.') {
+    bytes[at] = if has_dot { '.' } else { ' ' }
+  } else if has_dot {
+    bytes.insert(at, '.')
+  }
+
+  bytes
 }
 
 // Returns where a column's bytes begin in the file.

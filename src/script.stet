@@ -1,4 +1,5 @@
 // A file's text, laid out in columns.
+import ./batch
 import ./encoding { Encoding }
 import ./picture { stroke_end }
 import ./printing { Printing }
@@ -11,6 +12,7 @@ const byte_order_mark = "\u{feff}"
 // `start..end` are its bytes in the file, without the line ending, and the next line begins at
 // `next`. `signs` has what shows in each column, up to the last that isn't blank. `before` has the
 // shell's quotes that are open as it begins, and `string` any other string that seems to be.
+// `echo_end` is the column after a batch file's echo, where a dot shows as a blank.
 pub data Line {
   start: Size,
   end: Size,
@@ -19,6 +21,7 @@ pub data Line {
   before: Scanner,
   string: LongString?,
   signs: List<Char>,
+  echo_end: Size? = none,
 }
 
 // One column of a line, where its bytes begin in the file, and what's in force after it. A tab
@@ -55,6 +58,7 @@ pub fn Script.new(name: Str, contents: [u8]) -> Script {
 
   text = contents[..contents.find_or_end(0)]
   var lines = List<Line>(), scanner = Scanner(name, text), string: LongString? = none
+  is_batch = scanner.quoting() == :unknown and batch.is_batch_file(name)
   var start: Size = if text.starts_with(byte_order_mark) { byte_order_mark.size } else { 0 }
   while start < text.size {
     invariant lines.is_empty() or lines[lines.size - 1].next == start
@@ -74,6 +78,10 @@ pub fn Script.new(name: Str, contents: [u8]) -> Script {
 
     cells = cells_of(contents, line, edit scanner)
     line.signs = cells.map(cell => cell.sign)
+    if is_batch and batch.echo_end(line.signs) is some(column) {
+      line.echo_end = column
+      if column < line.signs.size { line.signs[column] = ' ' }
+    }
 
     // In a shell script, another string can only be inside one of the shell's own.
     ends_in_code = scanner.quoting() == :code or cells.last()?.quoting == :code

@@ -1,5 +1,6 @@
 // Follows a shell script's quotes and commands, so that an escape is read as the one stroke that it
 // prints, and new strokes can be escaped to suit the place where they go.
+import ./batch { is_batch_file }
 import ./command { Command }
 import ./picture { text_of }
 import ./printing { Printing, escape_mark }
@@ -52,8 +53,8 @@ const shells: List<Text> = ["sh", "ash", "bash", "dash", "ksh", "mksh", "zsh", "
 
 // Files of other languages that may look like shell scripts end in these, as rc.lua does.
 const other_endings: List<Text> = [
-  "cshrc", "akefile", ".bat", ".c", ".cmd", ".cpp", ".csh", ".go", ".h", ".js", ".lua", ".php",
-  ".pl", ".ps1", ".py", ".rb", ".rs", ".tcl", ".vim", ".xml",
+  "cshrc", "akefile", ".c", ".cpp", ".csh", ".go", ".h", ".js", ".lua", ".php", ".pl", ".ps1",
+  ".py", ".rb", ".rs", ".tcl", ".vim", ".xml",
 ]
 
 fn is_shell(name: Str, text: [u8]) -> Bool {
@@ -64,7 +65,7 @@ fn is_shell(name: Str, text: [u8]) -> Bool {
   }
 
   file = name.cut_last('/').1 else name
-  if other_endings.any(ending => file.ends_with(ending)) { return false }
+  if is_batch_file(file) or other_endings.any(ending => file.ends_with(ending)) { return false }
   shells.any(shell => file.ends_with(".{shell}") or file.ends_with("{shell}rc"))
     or file == "rc"
     or file.starts_with("rc.")

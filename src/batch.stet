@@ -1,0 +1,23 @@
+// In a batch file, an echo with no text prints "ECHO is off", so a blank row is written as `echo.`.
+import ./picture { text_of }
+import ./strings
+
+pub fn is_batch_file(name: Str) -> Bool {
+  [".bat", ".cmd"].any(ending => name.lower_ascii().ends_with(ending))
+}
+
+// Returns the column after a line's echo. A dot there isn't printed, any more than a blank is.
+pub fn echo_end(line: [Char]) -> Size? {
+  for end in 4..line.size + 1 {
+    is_word = line.get(end - 5) is none | some(' ' | '@' | '(' | '&')
+      and line.get(end) is none | some(' ' | '.')
+    if is_word and text_of(line[end - 4..end]).lower_ascii() == "echo" {
+      return if strings.is_line_comment(line) { none } else { end }
+    }
+  }
+
+  none
+}
+
+expect echo_end(each("@echo", "@Echo.", "(ECHO a").char_list()) == 5
+expect echo_end(each("echoes", "set a=echo", "rem echo", ":: echo").char_list()) is none

@@ -253,6 +253,24 @@ test "plain echo takes two backslashes in a row only under bash" with scenarios 
   })
 }
 
+test "a colored banner may grow, unless it's in a box" with scenarios {
+  with_tool(() => {
+    write_file("models.flf", models_file())
+    (left, right) = (`echo -e "${GREEN}`, `${RESET}"`)
+    box = printing("bash", `echo -e "|${GREEN}`, "ATLAS", `${RESET}|"`, `\\\\`)
+    write_file("green.sh", printing("bash", left, "ATLAS", right, `\\\\`))
+    write_file("box.sh", box)
+    result = run_command("replace --font models.flf ATLAS MERCURY green.sh box.sh")
+    expect result.stdout.lines() == [
+      `green.sh:2:18: replaced "ATLAS" with "MERCURY"`,
+      `box.sh:2:19: can't replace "ATLAS" with "MERCURY": it needs 43 columns, and there are 33`,
+    ]
+    expect result.exit_code == 1
+    expect read_file("green.sh") == printing("bash", left, "MERCURY", right, `\\\\`)
+    expect read_file("box.sh") == box
+  })
+}
+
 test "a batch file's row that becomes blank is written with a dot" with scenarios {
   with_tool(() => {
     write_file("models.flf", models_file())

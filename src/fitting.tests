@@ -60,6 +60,37 @@ test "escapes and quotes alone aren't a border" {
   expect refitted(framed(left, rows("Hello"), right), "World") == framed(left, rows("World"), right)
 }
 
+const colors: List<Text> = [
+  `${RESET}`,
+  "$NC",
+  "$1",
+  `${color[0]:-}`,
+  "$(RESET)",
+  "$(tput sgr0)",
+  `\033[0m`,
+  `\e[0;39m`,
+  `\x1B[K`,
+  "\u{1b}[m",
+]
+
+test "whatever variables and colors a mark has, it's a border just if it shows a side" {
+  (first, ending) = (colors[each(0..colors.size)], each(`"`, ` " | tee`, `\n");`, ""))
+  for second in colors + [""] {
+    right = "{first}{second}{ending}"
+    expect refitted(framed(`say "`, rows("Hello"), right), "World")
+      == framed(`say "`, rows("World"), right)
+    for boxed_in in ["{first}|{second}", "{first}{second} #", "║{first}{second}"] {
+      text = framed(`say "`, rows("Hello"), boxed_in + ending)
+      expect refitted(text, "World") fails TooWide { needed: 29, available: 22 }
+    }
+  }
+}
+
+test "any sign after a variable is a side, and so is a dollar sign that names none" {
+  right = each(`${RESET}:"`, `$NC o"`, `${RESET:-|}"`, `$(echo :)"`, "$", "$$")
+  expect refitted(framed(`say "`, rows("Hello"), right), "World") fails TooWide { .. }
+}
+
 test "a centered banner stays centered" {
   expect refitted(boxed("Hello", 9, 40), "World") == boxed("World", 6, 40)
   expect refitted(boxed("Hello", 4, 31), "World") == boxed("World", 1, 31)

@@ -22,8 +22,6 @@
   every function and variable that prints them properly, so they're written. README.md has the list.
 - **Does a script find text after its end by position?** One that reads base64 by `tail -n +20 "$0"`
   breaks if a deleted row comes back. Only data with a zero byte is noticed.
-- **Is a lined-up `${RESET}` a border?** A variable may hold one, so it's taken for one, and a wider
-  wording is refused. The alternative is to let it move, as `\033[0m` does.
 
 ## Rules that must always hold
 1. A reading that's called exact, drawn again, gives the banner's strokes character for character.
@@ -63,6 +61,9 @@ Replacing:
 - A centered banner stays centered, and any other keeps its left edge. A border stays where it is,
   with a blank before it if it had one, and a closing quote moves, as does a `*/` that follows each
   row. Deleted rows come back if they're needed.
+- A right mark that has only variables and color codes before its closing quote or its line's end
+  moves too, even with blanks or a `\n` among them. One that shows a side, as `${RESET}|` does, is a
+  border.
 - New strokes have the old banner's encoding, or the whole file's if the banner was all ASCII.
 - One refused banner holds back its whole file, but not other files. A skipped one holds back
   nothing.

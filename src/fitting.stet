@@ -1,5 +1,6 @@
 // Puts new strokes where a banner stood, between its marks and within the screen's width.
 import unicode
+import ./colors
 import ./frame { Frame, is_quote }
 import ./picture { Picture, stroke_end, text_of }
 import ./place { Place }
@@ -72,11 +73,13 @@ pub spec fn has_marks(signs: [Char], model: [Char], marks: Frame) -> Bool {
     and signs[signs.size - marks.right..] == model[model.size - marks.right..]
 }
 
-// Whether the banner's right marks are lined up, and are neither a closing quote nor an escape.
+// Whether the banner's right marks are lined up, and aren't a closing quote, an escape or just
+// colors.
 pub spec fn has_border(lines: [Line], place: Place) -> Bool {
   top = lines.get(place.top) else return false
   0 < place.frame.right <= top.signs.size
     and top.signs[top.signs.size - place.frame.right] is not '"' | '\'' | '\\' | '\u{fdd0}'
+    and not is_just_colors(top.signs[top.signs.size - place.frame.right..])
     and every at, line in lines {
       if place.top <= at < place.bottom { line.signs.size == top.signs.size }
     }
@@ -178,7 +181,8 @@ fn closing_of(lines: [Line], place: Place) -> Closing {
   makes_way = if is_quote(first) {
     not is_boxed_by_quotes(lines, place)
   } else {
-    (first == '\\' or first == escape_mark) and not has_edge(band[0].signs[column..])
+    mark = band[0].signs[column..]
+    is_just_colors(mark) or ((first == '\\' or first == escape_mark) and not has_edge(mark))
   }
 
   if makes_way { :aligned_quote(column, gap) } else { :border(column, gap) }
@@ -196,8 +200,17 @@ fn is_boxed_by_quotes(lines: [Line], place: Place) -> Bool {
 
 // Whether a right mark that begins like an escape shows the side of a box before any quote.
 fn has_edge(mark: [Char]) -> Bool {
-  shown = mark[..mark.find_where(sign => is_quote(sign)) else mark.size]
-  mark == ['\\', '\\'] or shown.any(sign => sign is '|' | '#' | '*' | '+' | '=' | '!' | '─'..='▟')
+  mark == ['\\', '\\']
+    or before_quote(mark).any(sign => sign is '|' | '#' | '*' | '+' | '=' | '!' | '─'..='▟')
+}
+
+// Whether a right mark begins with a variable or a color code, and shows nothing before any quote.
+pub fn is_just_colors(mark: [Char]) -> Bool {
+  mark.first() is some('$' | '\u{1b}') and colors.shown(before_quote(mark)).all(sign => sign == ' ')
+}
+
+fn before_quote(mark: [Char]) -> [Char] {
+  mark[..mark.find_where(sign => is_quote(sign)) else mark.size]
 }
 
 // Returns the column where strokes of this width begin. A centered banner keeps its center, and any

@@ -60,7 +60,7 @@ test "escapes and quotes alone aren't a border" {
   expect refitted(framed(left, rows("Hello"), right), "World") == framed(left, rows("World"), right)
 }
 
-const colors: List<Text> = [
+const unseen: List<Text> = [
   `${RESET}`,
   "$NC",
   "$1",
@@ -74,8 +74,8 @@ const colors: List<Text> = [
 ]
 
 test "whatever variables and colors a mark has, it's a border just if it shows a side" {
-  (first, ending) = (colors[each(0..colors.size)], each(`"`, ` " | tee`, `\n");`, ""))
-  for second in colors + [""] {
+  (first, ending) = (unseen[each(0..unseen.size)], each(`"`, ` " | tee`, `\n");`, ""))
+  for second in unseen + [""] {
     right = "{first}{second}{ending}"
     expect refitted(framed(`say "`, rows("Hello"), right), "World")
       == framed(`say "`, rows("World"), right)

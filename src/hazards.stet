@@ -1,6 +1,7 @@
 // Judges whether new strokes could be taken for code. Most of a shell's can be escaped, but in
 // other languages there's only the look of the marks to go by, so this errs toward refusing.
 import unicode
+import ./colors { is_in_name }
 import ./command { is_echo_option }
 import ./fitting { NewLine }
 import ./frame { Frame, is_quote }
@@ -101,8 +102,6 @@ fn runs_on(mark: [Char], stroke: Char, quoting: Quoting, how: Printing) -> Bool 
     else => false
   }
 }
-
-fn is_in_name(sign: Char) -> Bool { sign is 'a'..='z' | 'A'..='Z' | '0'..='9' | '_' }
 
 // Whether dash's echo would take a stroke for part of an escape, which bash's never does.
 fn echoes_differ(signs: [Char], marks: Frame) -> Bool {

@@ -1,0 +1,62 @@
+// Tells the parts of a mark that take no room on the screen. A variable is taken to hold a color.
+import ./picture { text_of }
+import ./printing { escape_mark }
+
+// The ways to write the escape character, after a backslash.
+const escape_names: List<Text> = ["033", "33", "e", "E", "x1b", "x1B", "u001b", "u001B"]
+
+// Returns the mark without its variables, its color codes and any \n.
+pub fn shown(mark: [Char]) -> List<Char> {
+  var kept = List<Char>(), at = 0
+  while at < mark.size {
+    if hidden_end(mark, at) is some(end) {
+      at = end
+    } else {
+      kept.push(mark[at])
+      at += 1
+    }
+  }
+
+  kept
+}
+
+// Returns the end of the variable, the color code or the \n that begins at `at`.
+fn hidden_end(mark: [Char], at: Int) -> Int? {
+  match mark[at..] {
+    ['$', '{', ..] => closed_by("}", mark, skip(mark, at + 2, "[]:-"))
+    ['$', '(', ..] if has_at("tput ", mark, at + 2) => closed_by(")", mark, skip(mark, at + 2, " "))
+    ['$', '(', ..] => closed_by(")", mark, skip(mark, at + 2, ""))
+    ['$', '0'..='9', ..] => at + 2
+    ['$', sign, ..] if is_in_name(sign) => skip(mark, at + 1, "")
+    ['\u{1b}', ..] => color_end(mark, at + 1)
+    [sign, ..] if sign == '\\' or sign == escape_mark => {
+      if mark.get(at + 1) == 'n' { return at + 2 }
+      name = try escape_names.first_where(name => has_at(name, mark, at + 1))
+      color_end(mark, at + 1 + name.size)
+    }
+    else => none
+  }
+}
+
+// `at` is just after an escape character.
+fn color_end(mark: [Char], at: Int) -> Int? {
+  if mark.get(at) != '[' { return none }
+  digits = try mark[at + 1..].find_where(sign => sign is not '0'..='9' | ';')
+  closed_by("mK", mark, at + 1 + digits)
+}
+
+fn closed_by(closers: Str, mark: [Char], at: Int) -> Int? {
+  if closers.chars.has(try mark.get(at)) { at + 1 } else { none }
+}
+
+// Passes over a name, which may also have these other signs in it.
+fn skip(mark: [Char], at: Int, others: Str) -> Int {
+  rest = mark[at..]
+  at + (rest.find_where(sign => not is_in_name(sign) and not others.chars.has(sign)) else rest.size)
+}
+
+fn has_at(text: Str, mark: [Char], at: Int) -> Bool {
+  text_of(mark[at..].first_items(text.size)) == text
+}
+
+pub fn is_in_name(sign: Char) -> Bool { sign is 'a'..='z' | 'A'..='Z' | '0'..='9' | '_' }

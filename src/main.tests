@@ -185,6 +185,26 @@ test "a script with an archive after it is listed, but not changed" with scenari
   })
 }
 
+test "a script that reads itself gets no more lines" with scenarios {
+  with_tool(() => {
+    write_file("models.flf", models_file())
+    (atlas, vega) = (rows_of(models(), "ATLAS"), rows_of(models(), "Vega"))
+    payload = " \"$0\" | base64 -d\nexit\naGVsbG8K\n"
+    five = "#!/bin/sh\n{framed("# ", atlas[..5])}tail -n +9{payload}"
+    write_file("five.sh", five)
+    write_file("six.sh", "#!/bin/sh\n{framed("# ", atlas)}tail -n +10{payload}")
+    result = run_command("replace --font models.flf ATLAS Vega five.sh six.sh")
+    expect result.stdout.lines() == [
+      `five.sh:2:3: can't replace "ATLAS" with "Vega": `
+        + "the script reads itself, and its lines would move",
+      `six.sh:2:3: replaced "ATLAS" with "Vega"`,
+    ]
+    expect result.exit_code == 1
+    expect read_file("five.sh") == five
+    expect read_file("six.sh") == "#!/bin/sh\n{framed("# ", vega)}tail -n +10{payload}"
+  })
+}
+
 // Returns a script that prints a banner in models.flf, a row at a time.
 fn printing(shell: Str, left: Str, wording: Str, right: Str, backslash: Str = `\`) -> Text {
   rows = rows_of(models(), wording).map(row => row.replace(`\`, backslash))

@@ -20,8 +20,6 @@
 - **Should a banner be refused when the way it's printed isn't followed?** After
   `printf "$BANNER"`, two new backslashes print as one. Refusing those would also refuse them for
   every function and variable that prints them properly, so they're written. README.md has the list.
-- **Does a script find text after its end by position?** One that reads base64 by `tail -n +20 "$0"`
-  breaks if a deleted row comes back. Only data with a zero byte is noticed.
 
 ## Rules that must always hold
 1. A reading that's called exact, drawn again, gives the banner's strokes character for character.
@@ -88,5 +86,7 @@ Replacing:
 - In a .bat or .cmd file, whatever the case of its name, an `echo` row without strokes is written as
   `echo.`. A dot right after `echo` is read as a blank, and rows that had one keep it.
 - A file with binary data after its text is never changed, since it may find that data by position.
+- If a line of a shell script, outside its comments, has `$0`, `${0}` or `BASH_SOURCE` and also the
+  word `tail`, `head`, `sed` or `awk`, a replacement that would add lines is refused.
 - A file that changes during the run is reported and left alone. Saving parts a file from its hard
   links.

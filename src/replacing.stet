@@ -18,6 +18,7 @@ pub type Refusal =
   | too_wide(TooWide)
   | hazard(Hazard)
   | has_payload  // A script may find the data after its text by its position.
+  | reads_itself
   | unwritable
 
 // What becomes of a banner that may have the word.
@@ -57,7 +58,7 @@ spec fn is_beyond_doubt(
 }
 
 // Whether the edit's lines are the wording's drawing between the old marks, and are no wider than
-// the screen or the old border.
+// the screen or the old border. In a script that reads itself, they're as many as the old ones.
 spec fn is_redrawing(
   change: Edit,
   wording: Str,
@@ -68,6 +69,7 @@ spec fn is_redrawing(
   Edit { place, lines } = change
   drawing.draw(font, wording) returns strokes
     and fitting.shows(lines, strokes, script.lines, place)
+    and (not script.reads_itself or lines.size == place.bottom - place.top)
     and (every line in lines {
       fitting.screen_has(fitting.width_on_screen(line.signs), script.lines, place, width)
     })
@@ -219,5 +221,6 @@ fn redraw(
   }
 
   if hazards.find(script, settled.place, lines) is some(hazard) { fail Refusal.hazard(hazard) }
+  if script.reads_itself and lines.size > settled.place.size() { fail Refusal.reads_itself }
   Edit { place: settled.place, lines }
 }

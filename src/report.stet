@@ -46,6 +46,7 @@ fn reason(refusal: Refusal) -> Text {
     :hazard(:shell_code) => "the shell takes these lines for code"
     :hazard(:too_tangled) => "a command above it is too long or too deeply nested to follow"
     :has_payload => "binary data follows the text, and would move"
+    :reads_itself => "the script reads itself, and its lines would move"
     :unwritable => "the file's encoding or quotes can't hold the new strokes"
   }
 }

@@ -1,5 +1,6 @@
 // A file's text, laid out in columns.
 import ./batch
+import ./colors { is_in_name }
 import ./encoding { Encoding }
 import ./picture { stroke_end }
 import ./printing { Printing }
@@ -8,6 +9,8 @@ import ./strings { LongString }
 
 pub const tab_stop = 8
 const byte_order_mark = "\u{feff}"
+const own_names: List<Text> = ["$0", `${0}`, "BASH_SOURCE"]
+const line_pickers: List<Text> = ["tail", "head", "sed", "awk"]
 
 // `start..end` are its bytes in the file, without the line ending, and the next line begins at
 // `next`. `signs` has what shows in each column, up to the last that isn't blank. `before` has the
@@ -28,7 +31,14 @@ pub data Line {
 // fills several cells, and an escape one.
 pub data Cell { sign: Char, at: Size, quoting: Quoting, printing: Printing }
 
-pub type Script { pub readonly contents: [u8], pub readonly lines: List<Line>, encoding: Encoding }
+// `reads_itself` says that it's a shell script that may find some of its own lines by their
+// numbers.
+pub type Script {
+  pub readonly contents: [u8],
+  pub readonly lines: List<Line>,
+  pub readonly reads_itself: Bool,
+  encoding: Encoding,
+}
   claim every line in @lines { line.is_cut_from(@contents) }
   claim every at in 1..@lines.size { @lines[at].start == @lines[at - 1].next }
 
@@ -58,6 +68,7 @@ pub fn Script.new(name: Str, contents: [u8]) -> Script {
 
   text = contents[..contents.find_or_end(0)]
   var lines = List<Line>(), scanner = Scanner(name, text), string: LongString? = none
+  var reads_itself = false
   is_batch = scanner.quoting() == :unknown and batch.is_batch_file(name)
   var start: Size = if text.starts_with(byte_order_mark) { byte_order_mark.size } else { 0 }
   while start < text.size {
@@ -83,6 +94,8 @@ pub fn Script.new(name: Str, contents: [u8]) -> Script {
       if column < line.signs.size { line.signs[column] = ' ' }
     }
 
+    if picks_own_lines(text[start..end], line, cells) { reads_itself = true }
+
     // In a shell script, another string can only be inside one of the shell's own.
     ends_in_code = scanner.quoting() == :code or cells.last()?.quoting == :code
     inner = if ends_in_code { cells.size } else { inner_start(line, cells) }
@@ -93,7 +106,24 @@ pub fn Script.new(name: Str, contents: [u8]) -> Script {
     start = next
   }
 
-  Script { contents, lines, encoding: encoding.of(text) }
+  Script { contents, lines, reads_itself, encoding: encoding.of(text) }
+}
+
+// Whether a shell's line, outside its comment, names the script and a command that picks lines.
+fn picks_own_lines(bytes: [u8], line: Line, cells: [Cell]) -> Bool {
+  quoting = line.before.quoting()
+  if quoting == :unknown { return false }
+  comment = if quoting == :literal {
+    none
+  } else {
+    cells.first_where(cell => cell.quoting == :literal)
+  }
+
+  code = bytes[..(comment?.at else line.end) - line.start]
+  own_names.any(name => code.contains(name))
+    and code
+      .split_where(byte => not is_in_name(Char(byte)))
+      .any(word => line_pickers.any(command => command.bytes == word))
 }
 
 pub fn Script.cells(self, line: Line) -> List<Cell> {

@@ -273,6 +273,47 @@ test "plain echo takes two backslashes in a row only under bash" with scenarios 
   })
 }
 
+// Returns scripts that print a banner through a variable, through a function and with cat.
+fn indirect_scripts(wording: Str, blank: Str = "") -> List<(Text, Text)> {
+  rows = rows_of(models(), wording)
+  said = framed("say '", rows, "{blank}'")
+  [
+    ("var.sh", "#!/bin/bash\nB='\n{framed("", rows)}'\nprintf \"$B\"\n"),
+    ("say.sh", "#!/bin/bash\nsay() \{ printf \"$1\\n\"; }\n{said}"),
+    ("cat.sh", "#!/bin/bash\ncat <<'END'\n{framed("", rows)}END\n"),
+  ]
+}
+
+test "a banner whose printing isn't followed takes no new escape" with scenarios {
+  with_tool(() => {
+    write_file("models.flf", models_file())
+    for (name, text) in indirect_scripts("TITLE") { write_file(name, text) }
+    result = run_command("replace --font models.flf TITLE Astro var.sh say.sh cat.sh")
+    expect result.stdout.lines() == [
+      `var.sh:3:1: can't replace "TITLE" with "Astro": its \ could be taken for code there`,
+      `say.sh:3:6: can't replace "TITLE" with "Astro": its \ could be taken for code there`,
+      `cat.sh:3:1: replaced "TITLE" with "Astro"`,
+    ]
+    expect result.exit_code == 1
+    for (name, text) in indirect_scripts("TITLE")[..2] { expect read_file(name) == text }
+  })
+}
+
+test "a backslash doesn't end a text whose printing isn't followed" with scenarios {
+  with_tool(() => {
+    write_file("models.flf", models_file())
+    for (name, text) in indirect_scripts("TITLE") { write_file(name, text) }
+    expect run_command("replace --font models.flf TITLE VEGA var.sh say.sh") == CommandResult {
+      stdout: `var.sh:3:1: replaced "TITLE" with "VEGA"`
+        + "\n"
+        + `say.sh:3:6: replaced "TITLE" with "VEGA"`
+        + "\n",
+    }
+
+    for (name, text) in indirect_scripts("VEGA", " ")[..2] { expect read_file(name) == text }
+  })
+}
+
 test "a colored banner may grow, unless it's in a box" with scenarios {
   with_tool(() => {
     write_file("models.flf", models_file())

@@ -17,9 +17,6 @@
   `>>`, or if it stands beside a logo. So is one with another language's escapes, such as C's `\\`
   or a batch file's `^|`, and lines that end only in a carriage return aren't told apart. Finding
   these needs marks and escapes for each line.
-- **Should a banner be refused when the way it's printed isn't followed?** After
-  `printf "$BANNER"`, two new backslashes print as one. Refusing those would also refuse them for
-  every function and variable that prints them properly, so they're written. README.md has the list.
 
 ## Rules that must always hold
 1. A reading that's called exact, drawn again, gives the banner's strokes character for character.
@@ -71,6 +68,12 @@ Replacing:
 - Plain `echo` is read as if it had no escapes. Unless the `#!` line names bash, new strokes are
   refused if dash's `echo` would take one for an escape. That includes a backslash right before a
   variable or a command's output, which may begin with another.
+- A shell script's banner is followed if it's given straight to `printf` or `echo`, or is a
+  here-document that `cat` writes straight to the screen or a file. In any other that isn't in a
+  comment, a `%` is refused unless the old banner had one, and so is a backslash that begins an
+  escape in some shell, unless it had that escape. One right before a variable counts as such.
+- There, a backslash that would end the quoted text or a here-document's banner gets a blank after
+  it. Closing quotes that were lined up stay so.
 - A stroke is refused if it could run on from a mark that ends in a name or digits, such as `$RED`
   or `\33`, and so is a row that looks like an option of `echo`.
 - In quotes or a `<<-` here-document, every new row gets the banner's tabs, and one that would begin

@@ -12,19 +12,22 @@ type Stage =
 
 // `word` is the current word so far, without its quotes, or none between words. `is_target` says
 // that it belongs to a redirection. `conversions` has one for each argument that the format takes.
+// `document` says which of the line's here-documents is the command's input.
 pub type Command {
   stage: Stage = :name,
   word: Text? = none,
   is_target: Bool = false,
   conversions: List<Printing> = [],
+  is_cat: Bool = false,
+  pub document: Size? = none,
 }
 
 pub fn Command.new() -> Command { Command {} }
 
 pub fn Command.printing(self) -> Printing {
-  if @is_target { return :verbatim }
+  if @is_target { return :unfollowed }
   match @stage {
-    :name | :printf_variable => :verbatim
+    :name | :printf_variable => :unfollowed
     :echo_option(how) | :echo_text(how) => how
     :printf_format => :format
     :printf_argument(at) => if @conversions.is_empty() { :verbatim } else { @conversions[at] }
@@ -60,7 +63,8 @@ pub fn Command.break_word(edit self) {
 // Takes a line's end after a backslash. Only a word that may be a name or an option is remembered.
 pub fn Command.continue_line(edit self) {
   word = @word else return
-  matters = stage_after_name(word) != :name or is_echo_option(word) or word is "--" | "-v"
+  matters =
+    name_in(word) is "cat" | "echo" | "printf" or is_echo_option(word) or word is "--" | "-v"
   if not matters { @break_word() }
 }
 
@@ -68,6 +72,7 @@ pub fn Command.end_word(edit self) {
   word = @word.take() else return
   if replace(edit @is_target, false) { return }
   match @stage {
+    :name if name_in(word) == "cat" => @is_cat = true
     :name => @stage = stage_after_name(word)
     :echo_option(how) => @stage = stage_after_echo_option(word, how)
     :echo_text(_) => {}
@@ -85,9 +90,20 @@ pub fn Command.end_word(edit self) {
   }
 }
 
+// Takes the command's end, and returns its here-document if cat writes that out as it is.
+pub fn Command.finish(edit self) -> Size? {
+  @end_word()
+  ended = replace(edit self, Command())
+  if ended.is_cat { ended.document } else { none }
+}
+
+// Returns the command that a word may name, without its folder. An assignment names none.
+fn name_in(word: Str) -> Str {
+  if word.has('=') { "" } else { word.cut_last('/').1 else word }
+}
+
 fn stage_after_name(word: Str) -> Stage {
-  if word.has('=') { return :name }
-  match word.cut_last('/').1 else word {
+  match name_in(word) {
     "echo" => :echo_option(:plain_echo)
     "printf" => :printf_format
     else => :name

@@ -116,6 +116,10 @@ pub fn fit(lines: [Line], place: Place, strokes: Picture, screen: Int) -> List<N
   closing = closing_of(lines, place)
   (start, width) = (start_of(lines, place, closing, strokes.width(), screen), strokes.width())
   (first, end) = rows_to_show(place, strokes)
+
+  // Closing quotes that are lined up stay so, even if a row needs a blank before its own.
+  reach =
+    strokes.rows.map(row => row.size + least_gap(lines[place.top], place.frame, row)).max() else 0
   var new_lines = List<NewLine>()
   for at, row in strokes.rows[first..end] {
     invariant new_lines.size == at
@@ -134,7 +138,7 @@ pub fn fit(lines: [Line], place: Place, strokes: Picture, screen: Int) -> List<N
 
     // Extra lines copy the last line's marks, since the first may open a comment.
     model = min(place.top + at, place.bottom - 1)
-    signs = compose(lines[model], place, row, start, closing, start + width)
+    signs = compose(lines[model], place, row, start, closing, start + width, start + reach)
     needed = width_on_screen(signs)
     if needed > screen { fail TooWide { needed, available: screen } }
     new_lines.push(NewLine { model, signs })
@@ -246,7 +250,8 @@ fn Room.start_near(self, wanted: Int, width: Int) -> Int {
   wanted.clamp(@start, @end - width)
 }
 
-// Returns a row of strokes between the marks of `model`. The banner's strokes take `start..end`.
+// Returns a row of strokes between the marks of `model`. The banner's strokes take `start..end`,
+// and no closing quote may come before `least_end`.
 fn compose(
   model: Line,
   place: Place,
@@ -254,6 +259,7 @@ fn compose(
   start: Int,
   closing: Closing,
   end: Int,
+  least_end: Int,
 ) -> List<Char> {
   claim has_marks(result, model.signs, place.frame)
   claim frame.has_strokes(result, row, place.frame, max(start, place.frame.left))
@@ -271,7 +277,7 @@ fn compose(
     match closing {
       :nothing => 0
       :border(column, _) => column
-      :aligned_quote(column, gap) => if gap <= 1 { end + gap } else { max(column, end) }
+      :aligned_quote(column, gap) => max(least_end, if gap <= 1 { end + gap } else { column })
       :ragged_quote(gap) => signs.size + max(gap, least_gap(model, place.frame, row))
     },
     ' ',
@@ -283,5 +289,8 @@ fn compose(
 // Returns how many blanks have to part a row from its right mark.
 fn least_gap(model: Line, marks: Frame, row: [Char]) -> Int {
   has_dot = row.is_empty() and model.echo_end == marks.left
-  if has_dot { 1 } else { 0 }
+
+  // It could begin an escape with whatever is put after the text.
+  has_backslash = row.last() == '\\' and model.ends_unfollowed_at(model.signs.size - marks.right)
+  if has_dot or has_backslash { 1 } else { 0 }
 }

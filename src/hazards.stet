@@ -42,12 +42,53 @@ pub fn find(script: Script, place: Place, new_lines: [NewLine]) -> Hazard? {
     if quoting == :code or cells.any(cell => cell.quoting != quoting) { return :shell_code }
   }
 
+  if new_unfollowed(script, place, new_lines) is some(sign) { return :stroke("{sign}") }
   for line in new_lines {
     if misprinted(script, place.frame, line) is some(sign) { return :stroke("{sign}") }
   }
 
   special = special_when_passed_on(script, place)
   new_special(script.lines, place, new_lines, special).map(strokes => :stroke(strokes))
+}
+
+// Text that isn't followed may reach printf after all. Returns the first sign of a conversion or an
+// escape in its new strokes. Any that the old had is harmless.
+fn new_unfollowed(script: Script, place: Place, new_lines: [NewLine]) -> Char? {
+  marks = place.frame
+  var harmless = Set<Text>()
+  for line in script.lines[place.top..place.bottom] {
+    end = line.signs.size - marks.right
+    text = if line.ends_unfollowed_at(end) { line.signs[..end] } else { line.signs[..] }
+    harmless.extend(special_to_printf(text, marks.left, end))
+  }
+
+  new_lines
+    .filter(line => script.in_force_at(script.lines[line.model], marks.left).1 == :unfollowed)
+    .flat_map(line => special_to_printf(line.signs, marks.left, line.signs.size - marks.right))
+    .first_where(special => not harmless.has(special))?.chars
+    .first()
+}
+
+// Returns each percent sign among the strokes `start..end`, and each escape that has one of them.
+fn special_to_printf(signs: [Char], start: Int, end: Int) -> List<Text> {
+  var found = List<Text>()
+  for at in max(start - 1, 0)..end {
+    if at >= start and signs[at] == '%' { found.push("%") }
+    next = signs.get(at + 1) else break
+    if Printing.unfollowed.begins_escape([
+      signs[at],
+      if at + 1 < end { next } else { at_worst(next) },
+    ]) {
+      found.push("\\{next}")
+    }
+  }
+
+  found
+}
+
+// A mark's variable or command may well give a backslash, as a color code does.
+fn at_worst(sign: Char) -> Char {
+  if sign is '$' | '`' { '\\' } else { sign }
 }
 
 // The shell's text may be code in its turn, as it is for `sh -c` or `cat >rc.local`. Then a string
@@ -107,11 +148,10 @@ fn runs_on(mark: [Char], stroke: Char, quoting: Quoting, how: Printing) -> Bool 
 fn echoes_differ(signs: [Char], marks: Frame) -> Bool {
   end = signs.size - marks.right
 
-  // An escape may begin or end in a mark, even past a closing quote. A variable or a command there
-  // may well give a backslash, as a color code does.
+  // An escape may begin or end in a mark, even past a closing quote.
   var text = copy signs[max(marks.left - 1, 0)..end]
   if signs[end..].first_where(sign => not is_quote(sign)) is some(next) {
-    text.push(if next is '$' | '`' { '\\' } else { next })
+    text.push(at_worst(next))
   }
 
   any at in 0..text.size { Printing.plain_echo.begins_escape(text[at..]) }

@@ -100,6 +100,27 @@ test "plain echo refuses a backslash that dash would join with a mark" {
   expect hazard_in("a.sh", hell("echo '", each("'", "' a", "'; echo")), "He") is none
 }
 
+test "text that isn't followed takes only the escapes and percent signs that it had" {
+  lettering = font_of(0, [
+    ('a', `_\|@|_ `),
+    ('b', `\\|@|_ `),
+    ('c', `\n|@|_ `),
+    ('d', `_%|@|_ `),
+    ('e', `\'|@|_ `),
+    ('f', `_|\@|_ `),
+  ])
+  for (from, to, sign) in [("a", "b", `\`), ("b", "c", `\`), ("b", "d", "%"), ("f", "e", `\`)] {
+    rows = rows_of(lettering, from).map(row => row.replace(`\`, `\\`))
+    expect hazard_in("a.sh", framed(`say "`, rows, `"`), to, lettering) == :stroke(sign)
+    expect hazard_in("a.sh", framed(`say "`, rows, `"`), "{from}a{from}", lettering) is none
+    expect hazard_in("a.sh", framed(`# say `, rows_of(lettering, from)), to, lettering) is none
+  }
+
+  expect hazard_in("a.sh", framed("a '", rows_of(lettering, "d"), "'"), "dd", lettering) is none
+  expect hazard_in("a.sh", framed("a '", rows_of(lettering, "f"), "'"), "e", lettering)
+    == :stroke(`\`)
+}
+
 test "a stroke doesn't run on from a variable's name" {
   lettering = font_of(0, [('a', " _ @|_|"), ('b', "__ @ _|"), ('c', " __@|__")])
   rows = rows_of(lettering, "a")

@@ -1,13 +1,14 @@
 // What printf and echo make of a text, once the shell has taken off its quotes.
 
-// `verbatim` is for printf's %s and any command that isn't followed, and `escapes` is for echo -e
-// and %b. A `doubled` stroke is written twice to print once. After a backslash, each of the
-// `escape_letters` means something to bash or to dash.
+// `verbatim` is for printf's %s and for cat, and `escapes` is for echo -e and %b. `unfollowed` text
+// may be printed in any of these ways. A `doubled` stroke is written twice to print once. After a
+// backslash, each of the `escape_letters` means something to bash or to dash.
 pub table Printing | doubled: Str | escape_letters: Str {
   verbatim         | ""           | ""
   plain_echo       | ""           | `\01234567abcefnrtv`
   escapes          | `\`          | `\01234567abcefnrtvEUux`
   format           | `\%`         | `\01234567abcefnrtvEUux'"?`
+  unfollowed       | ""           | `\01234567abcefnrtvEUux'"?`
 }
 
 // These stand for the backslash of an escape such as \n, and the percent sign of a conversion such

@@ -174,6 +174,7 @@ fn banner_bytes(script: Script, change: Edit) -> List<u8>? {
 
     written = try line_bytes(script, change.place, line, encoding)
     bytes.append(with_dot(script, change.place, line, written))
+    if ends_document_in_backslash(script, change, at) { bytes.push(' ') }
   }
 
   // A blank row at the end of the file is no line at all without an ending.
@@ -229,6 +230,17 @@ fn line_bytes(script: Script, place: Place, line: NewLine, encoding: Encoding) -
     script.contents[offset(indented, indent, place.frame.left)..offset(indented, indent, kept)]
   right_start = if place.frame.right == 0 { model.end } else { cells[old_end].at }
   concat([left, blanks, try encoding.encode(strokes), script.contents[right_start..model.end]])
+}
+
+// Whether a backslash may be the last of a here-document that isn't followed, once a $(…) has taken
+// off the line feeds after it.
+fn ends_document_in_backslash(script: Script, change: Edit, at: Int) -> Bool {
+  before = script.lines[change.lines[at].model].before
+  change.lines[at].signs.last() == '\\'
+    and change.place.frame.right == 0
+    and change.lines[at + 1..].all(line => line.signs.is_empty())
+    and before.quoting() is :literal | :here_document
+    and before.printing() == :unfollowed
 }
 
 // Puts a dot after a batch file's echo if its row is blank, or if the old strokes had one too.

@@ -25,7 +25,11 @@ pub data Line {
   string: LongString?,
   signs: List<Char>,
   echo_end: Size? = none,
+  quotes: List<Quote> = [],
 }
+
+// The columns `start..end` of a line are in the shell's quotes, which may go on past either end.
+pub data Quote { start: Size, end: Size, printing: Printing }
 
 // One column of a line, where its bytes begin in the file, and what's in force after it. A tab
 // fills several cells, and an escape one.
@@ -102,11 +106,32 @@ pub fn Script.new(name: Str, contents: [u8]) -> Script {
     string = strings.open_after(line.signs[inner..], if inner == 0 { string } else { none })
 
     line.signs.truncate(stroke_end(line.signs))
+    line.quotes = quotes_of(line, cells)
     lines.push(line)
     start = next
   }
 
   Script { contents, lines, reads_itself, encoding: encoding.of(text) }
+}
+
+fn quotes_of(line: Line, cells: [Cell]) -> List<Quote> {
+  var quotes = List<Quote>(), quoting = line.before.quoting()
+  var open = Quote { start: 0, end: line.signs.size, printing: line.before.printing() }
+  for at, cell in cells {
+    if cell.quoting == quoting { continue }
+    if quoting.is_quoted() { quotes.push(Quote { ..open, end: at }) }
+    quoting = cell.quoting
+    open = Quote { ..open, start: at + 1, printing: cell.printing }
+  }
+
+  if quoting.is_quoted() { quotes.push(open) }
+  quotes
+}
+
+// Whether quotes close at this column, around a text whose printing isn't followed.
+pub fn Line.ends_unfollowed_at(self, column: Int) -> Bool {
+  column < @signs.size
+    and @quotes.any(quote => quote.end == column and quote.printing == :unfollowed)
 }
 
 // Whether a shell's line, outside its comment, names the script and a command that picks lines.

@@ -15,10 +15,17 @@ pub type Quoting =
   | here_document
   | backticks  // The shell reads what's in them twice, which isn't followed.
 
+pub fn Quoting.is_quoted(self) -> Bool { self is :single | :double | :dollar }
+
 // `size` characters that show as `sign`. `quoting` and `printing` are in force after them.
 pub data Token { sign: Char, size: Size, quoting: Quoting, printing: Printing = :verbatim }
 
-data HereDocument { end_word: List<Char>, may_indent: Bool, quoting: Quoting }
+data HereDocument {
+  end_word: List<Char>,
+  may_indent: Bool,
+  quoting: Quoting,
+  printing: Printing = :unfollowed,
+}
 
 // A command that goes on after a $(…) in it, when the parentheses are back at this depth.
 data Suspended { command: Command, depth: Size }
@@ -92,8 +99,19 @@ fn Scanner.inner_quoting(self) -> Quoting {
 // Whether the shell takes off the tabs that the next line begins with, as it does after <<-.
 pub fn Scanner.strips_tabs(self) -> Bool { @documents.first()?.may_indent == true }
 
-// How text would be printed at this point.
-pub fn Scanner.printing(self) -> Printing { @command.printing() }
+// How text would be printed at the start of the next line.
+pub fn Scanner.printing(self) -> Printing {
+  @documents.first()?.printing else @printing_in(@quoting())
+}
+
+// The same at this point of a command's line. Nothing in a comment is special.
+fn Scanner.printing_in(self, quoting: Quoting) -> Printing {
+  match quoting {
+    :unknown | :literal => :verbatim
+    :backticks => :unfollowed
+    else => @command.printing()
+  }
+}
 
 // Takes the next line.
 pub fn Scanner.scan(edit self, line: [Char]) -> List<Token> {
@@ -104,12 +122,13 @@ pub fn Scanner.scan(edit self, line: [Char]) -> List<Token> {
     return as_code(line)
   }
 
+  in_document = copy @documents.first()?.printing
   while at < line.size {
     outer = copy @open.last()
     token = unescaped(line[at..], quoting)
       else Token { sign: line[at], size: 1, quoting: @after(line, at, quoting) }
     @follow_command(line, at, token, quoting, outer)
-    tokens.push(Token { ..token, printing: @printing() })
+    tokens.push(Token { ..token, printing: in_document else @printing_in(token.quoting) })
     at += token.size
     quoting = token.quoting
   }
@@ -145,7 +164,7 @@ fn Scanner.is_too_large(self) -> Bool {
 // Joins the tokens that print as one stroke. They all have the same quoting and printing.
 fn as_printed(run: [Token]) -> List<Token> {
   (quoting, how) = (run[0].quoting, run[0].printing)
-  if quoting is not :single | :double | :dollar or not how.has_escapes() { return copy run }
+  if not quoting.is_quoted() or not how.has_escapes() { return copy run }
 
   // The shell has dealt with its own escapes in $'…' before the command sees them.
   var signs = run.map(token => token.sign)
@@ -199,14 +218,16 @@ fn Scanner.follow_code(edit self, line: [Char], at: Int) {
     '<' | '>' => @command.redirect()
     '&' | '|' if previous is '<' | '>' => {}
     '&' if line.get(at + 1) == '>' => @command.end_word()
+    '|' if line.get(at + 1) != '|' => @command = Command()  // Its output is passed on.
     ';' | '&' | '|' => @end_command()
     '(' => {
+      if previous == '>' { @command.document = none }  // So it is to >(…).
       if previous is '$' | '<' | '>' {
         @suspended.push(Suspended { command: @command, depth: @depth })
       }
 
       @depth += 1
-      @end_command()
+      @command = Command()
     }
     ')' => {
       if @depth > 0 { @depth -= 1 }  // A case's pattern has no opening one.
@@ -219,7 +240,11 @@ fn Scanner.follow_code(edit self, line: [Char], at: Int) {
   }
 }
 
-fn Scanner.end_command(edit self) { @command = Command() }
+// Ends a command that doesn't write to a pipe. In a $(…), its output is still passed on.
+fn Scanner.end_command(edit self) {
+  at = @command.finish() else return
+  if @suspended.is_empty() and at < @documents.size { @documents[at].printing = :verbatim }
+}
 
 fn HereDocument.ends_at(self, line: [Char]) -> Bool {
   tabs = if @may_indent { line.find_where(sign => sign != '\t') else line.size } else { 0 }
@@ -261,6 +286,7 @@ fn Scanner.follow_syntax(edit self, line: [Char], at: Int) {
   match line[at] {
     '(' if previous == '(' or inner == :arithmetic => @open.push(:arithmetic)
     '<' if previous != '<' and inner != :arithmetic => if here_document(line[at..]) is some(next) {
+      @command.document = @documents.size
       @documents.push(next)
     }
     _ if inner is none => {}

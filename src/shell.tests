@@ -101,9 +101,9 @@ test "matches printf's arguments with its conversions" {
       "printf '%s\n%b' a '",
     )
   ) == :escapes
-  expect final_printing(
-    each("printf %s '", "printf %%b '", "printf %b%s a\\ b '", `printf "$a" '`, "printf %b >'")
-  ) == :verbatim
+  expect final_printing(each("printf %s '", "printf %%b '", "printf %b%s a\\ b '", `printf "$a" '`))
+    == :verbatim
+  expect final_printing("printf %b >'") == :unfollowed
 }
 
 test "follows echo's options" {
@@ -115,7 +115,36 @@ test "follows echo's options" {
 test "a command's end is the end of its way of printing" {
   expect final_printing(
     each("echo -e a\nb '", "printf; b '", "printf # '", "echo -e <<E\n'", `printf "$(b '`)
+  ) == :unfollowed
+}
+
+test "a here-document is followed just if cat writes it to the screen or a file" {
+  expect final_printing(
+    each(
+      "cat<<E",
+      "a | sudo /bin/cat >>b <<-'E' # c | d",
+      "<<E cat",
+      `cat <<E >"$(a | b)/c" 2>&1 || d | e`,
+      "a=$(b); (cat <<E)",
+      "sh <<D; cat <<E\nD",
+    )
   ) == :verbatim
+  expect final_printing(
+    each(
+      "tee a <<E",
+      "a=cat read b <<E",
+      "echo cat <<E",
+      "cat <<E | sh",
+      "cat <<E |&",
+      "cat <<E > >(sh)",
+      "a=$(cat <<E",
+      "echo \"$(\ncat <<E",
+      "echo `cat <<E",
+      "sh <(cat <<E",
+      "sh <<D; cat <<E",
+      "cat <<< '",
+    )
+  ) == :unfollowed
 }
 
 table Stroke | sign: Char {

@@ -1,7 +1,8 @@
 #!/usr/bin/env python3
 """Replaces random banners that scripts print in many ways, with bash and dash as the judges. The
 script has to print the new banner stroke for stroke, and all else as it did. A replacement may be
-refused only if those shells misprint the new banner when this test writes it there itself."""
+refused only if those shells misprint the new banner when this test writes it there itself, or
+if it has a % or an escape and goes through a function."""
 import itertools
 import os
 import random
@@ -79,6 +80,10 @@ WAYS = {
 }
 
 
+def special_in(rows):
+    return set(re.findall(r"""(?=(%|\\[\\0-7abcefnrtvEUux'"?]))""", "\n".join(rows)))
+
+
 def random_glyph(strokes):
     """Only the last row may be blank. Neither edge is the same all the way down, as a mark is."""
     rows = [random.choices(strokes + " ", k=WIDTH) for _ in range(HEIGHT)]
@@ -152,7 +157,8 @@ def try_way(way, escape, quote, interpreter, strokes):
     done = unbanner("replace", "--width", "120", "AB", "CD")
     with open("script", encoding="utf-8") as file:
         after = file.read()
-    if not prints(script(padded(new)), new):
+    is_risky = "show" in way and special_in(new) - special_in(old)
+    if is_risky or not prints(script(padded(new)), new):
         assert done.stdout.endswith(" could be taken for code there\n"), (done, after)
         assert done.returncode == 1 and after == before
         return False

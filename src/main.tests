@@ -273,6 +273,33 @@ test "plain echo takes two backslashes in a row only under bash" with scenarios 
   })
 }
 
+// Returns scripts whose first and last lines differ from the others outside the banner's quotes.
+fn uneven_scripts(rows: [Text]) -> List<(Text, Text)> {
+  ragged = rows.map(row => copy row.trim_end())
+  quote = "echo '{ragged[..rows.size - 1].join("\n")}\n{rows[rows.size - 1]}'\n"
+  motd = framed("echo '", rows[..1], "' > motd") + framed("echo '", rows[1..], "' >> motd")
+  arguments = "printf '%s\\n' \\\n  '{rows.join("' \\\n  '")}'\n"
+  [("quote.sh", quote), ("motd.sh", motd), ("args.sh", arguments)].map(
+    ((name, text)) => (Text(name), "#!/bin/bash\n{text}")
+  )
+}
+
+test "a banner's first and last lines may differ outside its quotes" with scenarios {
+  with_tool(() => {
+    write_file("models.flf", models_file())
+    for (name, text) in uneven_scripts(rows_of(models(), "ATLAS")[..5]) { write_file(name, text) }
+    files = "--font models.flf quote.sh motd.sh args.sh"
+    report = "quote.sh:2:1: ?\nmotd.sh:2:7: ?\nargs.sh:3:4: ?\n"
+    expect run_command("list {files}")
+      == CommandResult { stdout: report.replace("?", `exact "ATLAS"`) }
+    expect run_command("replace ATLAS Vega {files}")
+      == CommandResult { stdout: report.replace("?", `replaced "ATLAS" with "Vega"`) }
+    for (name, text) in uneven_scripts(rows_of(models(), "Vega")) { expect read_file(name) == text }
+    expect run_command("list {files}")
+      == CommandResult { stdout: report.replace("?", `exact "Vega"`) }
+  })
+}
+
 // Returns scripts that print a banner through a variable, through a function and with cat.
 fn indirect_scripts(wording: Str, blank: Str = "") -> List<(Text, Text)> {
   rows = rows_of(models(), wording)

@@ -1,7 +1,7 @@
 // Finds the banners in a script.
 import ./alphabet { Alphabet }
 import ./banner { Banner, View }
-import ./frame { Frame }
+import ./frame { Marks }
 import ./guessing
 import ./lattice
 import ./place { Place, are_free }
@@ -127,10 +127,8 @@ fn views_of(
   }
 
   band = lines[top..bottom]
-  if not looks_drawn(band, alphabet, max_stray_percent: 0) { return [] }
-
-  var views = List<View>(), fills_band = false
-  for marks in frame.candidates(band, alphabet) {
+  var views = List<View>(), narrowest: Marks? = none, fills_band = false
+  for marks in marks_to_try(band, alphabet, max_stray_percent: 0) {
     invariant every view in views {
       view.is_complete(alphabet.font) and view.place.is_cut_from(lines)
     }
@@ -138,9 +136,7 @@ fn views_of(
     invariant every view in views { is_grown_from(view.place, top, bottom, is_taken) }
 
     // A letter's edge isn't a mark, even if the rest of the letter looks like another.
-    if views.first() is some(first) and not marks.stands_clear_of(first.place.frame, band) {
-      continue
-    }
+    if narrowest is some(first) and not marks.stands_clear_of(first, band) { continue }
 
     for spot in place.candidates(lines, top, bottom, marks, alphabet.font.height) {
       invariant every view in views {
@@ -151,6 +147,7 @@ fn views_of(
 
       found = lattice.search(alphabet, spot.picture) else continue
       if spot.size() == band.size { fills_band = true }
+      if narrowest is none { narrowest = marks }
       var grown = copy spot
       grown.grow(lines, is_taken)
       views.push(View { place: grown, lattice: found })
@@ -176,10 +173,9 @@ fn guesses_at(lines: [Line], top: Int, bottom: Int, alphabet: Alphabet) -> List<
 
   // With fewer rows than half the font's, there's too little to go by.
   if band.size * 2 <= alphabet.font.height { return [] }
-  if not looks_drawn(band, alphabet, max_stray_percent: 20) { return [] }
 
   var guesses = List<Banner>()
-  for marks in frame.candidates(band, alphabet) {
+  for marks in marks_to_try(band, alphabet, max_stray_percent: 20) {
     for spot in place.candidates(lines, top, bottom, marks, alphabet.font.height) {
       if spot.size() < band.size { break }
       guess = guessing.guess(alphabet, spot.picture) else continue
@@ -198,6 +194,11 @@ fn guesses_at(lines: [Line], top: Int, bottom: Int, alphabet: Alphabet) -> List<
 fn merit(found: Banner) -> Int {
   :inexact(guess) = found.reading else panic("only guesses are ranked")
   found.place.picture.stroke_count() - 2 * guess.misses
+}
+
+fn marks_to_try(band: [Line], alphabet: Alphabet, max_stray_percent: Int) -> List<Marks> {
+  if not looks_drawn(band, alphabet, max_stray_percent) { return [] }
+  frame.candidates(band, alphabet).map(middle => Marks { middle })
 }
 
 // Whether the lines differ, and mostly in what the font can draw. This rules out most lines

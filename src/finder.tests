@@ -14,7 +14,7 @@ fn found_in(lettering: Font, text: Str) -> List<Text> {
       :inexact(guess) => "{guess.wording} but for {guess.misses}"
     }
 
-    "{found.place.first_line()}:{found.place.column(lines)} {wordings}"
+    "{found.place.first_line()}:{found.place.column()} {wordings}"
   })
 }
 

@@ -2,7 +2,7 @@
 import unicode
 import ./colors
 import ./frame { Frame, is_quote }
-import ./picture { Picture, stroke_end, text_of }
+import ./picture { Picture, text_of }
 import ./place { Place }
 import ./printing { escape_mark }
 import ./script { Line }
@@ -16,11 +16,14 @@ const centering_slack = 2
 
 pub data TooWide { needed: Int, available: Int }
 
-// A line of the new banner. It has the marks of the old line `model`, and `signs` is all that it
-// shows.
-pub data NewLine { model: Int, signs: List<Char> }
+// A line of the new banner. It has the left mark of the old line `model` and the right mark of
+// `right_model`, and `signs` is all that it shows.
+pub data NewLine { model: Int, right_model: Int, frame: Frame, signs: List<Char> }
 
-// Where the right marks go. A border stays put, but a closing quote makes way for the strokes.
+pub fn NewLine.strokes(self) -> [Char] { @signs[@frame.left..@signs.size - @frame.right] }
+
+// Where the right marks go. A border stays put, but a closing quote makes way for the strokes. Here
+// and below, columns are counted from the end of the left mark.
 type Closing =
   | nothing
   | border(column: Int, gap: Int)
@@ -28,7 +31,7 @@ type Closing =
   | ragged_quote(gap: Int)
 
 // The columns `start..end` may have strokes.
-data Room { start: Int, end: Int }
+data Room { start: Size, end: Int }
 
 // Whether the screen has this many columns, for a new banner at this place.
 pub spec fn screen_has(columns: Int, lines: [Line], place: Place, given: Width?) -> Bool {
@@ -39,50 +42,82 @@ pub spec fn screen_has(columns: Int, lines: [Line], place: Place, given: Width?)
 }
 
 // Whether the new lines show all of these strokes and no others, between the old lines' marks. The
-// first line is the font's row `first`, and the strokes begin at `column`.
+// first line is the font's row `first`, and the strokes begin `indent` columns after the marks.
 pub spec fn shows_at(
   new_lines: [NewLine],
   strokes: Picture,
   lines: [Line],
   place: Place,
   first: Int,
-  column: Int,
+  indent: Size,
 ) -> Bool {
   0 <= first
     and first + new_lines.size <= strokes.rows.size
     and new_lines.size >= place.bottom - place.top
     and (every at, row in strokes.rows { row.size == 0 or first <= at < first + new_lines.size })
     and every at, line in new_lines {
-      line.model == min(place.top + at, place.bottom - 1)
-        and 0 <= line.model < lines.size
-        and has_marks(line.signs, lines[line.model].signs, place.frame)
-        and frame.has_strokes(line.signs, strokes.rows[first + at], place.frame, column)
+      keeps_order(line, at, new_lines.size, place)
+        and has_marks(line, lines, place)
+        and frame.has_strokes(line.signs, strokes.rows[first + at], line.frame, indent)
     }
 }
 
 pub spec fn shows(new_lines: [NewLine], strokes: Picture, lines: [Line], place: Place) -> Bool {
   any first: Int {
-    any column: Int { shows_at(new_lines, strokes, lines, place, first, column) }
+    any indent: Size { shows_at(new_lines, strokes, lines, place, first, indent) }
   }
 }
 
-pub spec fn has_marks(signs: [Char], model: [Char], marks: Frame) -> Bool {
-  marks.left + marks.right <= signs.size
-    and max(marks.left, marks.right) <= model.size
-    and signs[..marks.left] == model[..marks.left]
-    and signs[signs.size - marks.right..] == model[model.size - marks.right..]
+// Whether the old lines keep their marks, in order, with the last one's still last. No other line
+// begins as an odd first line does, or ends as an odd last one does.
+pub spec fn keeps_order(line: NewLine, at: Int, count: Int, place: Place) -> Bool {
+  (top, last) = (place.top, place.bottom - 1)
+  if top + at < last or at == count - 1 or place.marks.last is none {
+    line.model == min(top + at, last) and line.right_model == line.model
+  } else {
+    line.right_model == last - 1
+      and line.model
+        == if last - 1 == top and place.marks.first is not none { last } else { last - 1 }
+  }
 }
+
+pub spec fn has_marks(line: NewLine, lines: [Line], place: Place) -> Bool {
+  (signs, Frame { left, right }) = (line.signs[..], line.frame)
+  opener = lines.get(line.model) else return false
+  closer = lines.get(line.right_model) else return false
+  left == place.frame_of(line.model).left
+    and right == place.frame_of(line.right_model).right
+    and left + right <= signs.size
+    and left <= opener.signs.size
+    and right <= closer.signs.size
+    and signs[..left] == opener.signs[..left]
+    and signs[signs.size - right..] == closer.signs[closer.signs.size - right..]
+}
+
+// How many columns a line has between its marks.
+pub spec fn room_in(signs: [Char], marks: Frame) -> Int { signs.size - marks.left - marks.right }
 
 // Whether the banner's right marks are lined up, and aren't a closing quote, an escape or just
 // colors.
 pub spec fn has_border(lines: [Line], place: Place) -> Bool {
   top = lines.get(place.top) else return false
-  0 < place.frame.right <= top.signs.size
-    and top.signs[top.signs.size - place.frame.right] is not '"' | '\'' | '\\' | '\u{fdd0}'
-    and not is_just_colors(top.signs[top.signs.size - place.frame.right..])
+  marks = place.frame_of(place.top)
+  0 < marks.right <= top.signs.size
+    and top.signs[top.signs.size - marks.right] is not '"' | '\'' | '\\' | '\u{fdd0}'
+    and not is_just_colors(top.signs[top.signs.size - marks.right..])
     and every at, line in lines {
-      if place.top <= at < place.bottom { line.signs.size == top.signs.size }
+      if place.top <= at < place.bottom {
+        room_in(line.signs, place.frame_of(at)) == room_in(top.signs, marks)
+      }
     }
+}
+
+// Whether the new lines have just as much room between their marks as the old ones had.
+pub spec fn keeps_border(new_lines: [NewLine], lines: [Line], place: Place) -> Bool {
+  top = lines.get(place.top) else return false
+  every line in new_lines {
+    room_in(line.signs, line.frame) == room_in(top.signs, place.frame_of(place.top))
+  }
 }
 
 // A file doesn't say how wide its screen is, but it's no narrower than a banner that was made for
@@ -109,43 +144,59 @@ pub fn fit(lines: [Line], place: Place, strokes: Picture, screen: Int) -> List<N
   claim if succeeds { shows(result, strokes, lines, place) }
 
   // A border is never pushed out to make room.
-  claim if succeeds and has_border(lines, place) {
-    every line in result { line.signs.size == lines[place.top].signs.size }
-  }
+  claim if succeeds and has_border(lines, place) { keeps_border(result, lines, place) }
 
-  closing = closing_of(lines, place)
-  (start, width) = (start_of(lines, place, closing, strokes.width(), screen), strokes.width())
+  (closing, width) = (closing_of(lines, place), strokes.width())
+  start = start_of(place, closing, width, screen)
   (first, end) = rows_to_show(place, strokes)
+  rows = strokes.rows[first..end]
 
   // Closing quotes that are lined up stay so, even if a row needs a blank before its own.
-  reach =
-    strokes.rows.map(row => row.size + least_gap(lines[place.top], place.frame, row)).max() else 0
+  var reach = start + width
+  for at, row in rows {
+    (_, closer) = models_of(place, at, rows.size)
+    reach = max(reach, start + row.size + least_gap(lines[closer], place.frame_of(closer), row))
+  }
+
   var new_lines = List<NewLine>()
-  for at, row in strokes.rows[first..end] {
+  for at, row in rows {
     invariant new_lines.size == at
 
     invariant every done, line in new_lines {
-      line.model == min(place.top + done, place.bottom - 1)
-        and 0 <= line.model < lines.size
-        and has_marks(line.signs, lines[line.model].signs, place.frame)
-        and frame.has_strokes(
-          line.signs,
-          strokes.rows[first + done],
-          place.frame,
-          max(start, place.frame.left),
-        )
+      keeps_order(line, done, rows.size, place)
+        and has_marks(line, lines, place)
+        and frame.has_strokes(line.signs, strokes.rows[first + done], line.frame, start)
     }
 
-    // Extra lines copy the last line's marks, since the first may open a comment.
-    model = min(place.top + at, place.bottom - 1)
-    signs = compose(lines[model], place, row, start, closing, start + width, start + reach)
+    (model, right_model) = models_of(place, at, rows.size)
+    (own, closer) = (place.frame_of(right_model), lines[right_model])
+    inside = padded(row, start, match closing {
+      :nothing => 0
+      :border(column, _) => column
+      :aligned_quote(column, gap) => max(reach, if gap <= 1 { start + width + gap } else { column })
+      :ragged_quote(gap) => end_of(row, start) + max(gap, least_gap(closer, own, row))
+    })
+
+    marks = Frame { left: place.frame_of(model).left, right: own.right }
+    signs = lines[model].signs[..marks.left] + inside + own.right_mark(closer)
     needed = width_on_screen(signs)
     if needed > screen { fail TooWide { needed, available: screen } }
-    new_lines.push(NewLine { model, signs })
+    new_lines.push(NewLine { model, right_model, frame: marks, signs })
   }
 
-  prove shows_at(new_lines, strokes, lines, place, first, max(start, place.frame.left))
+  prove shows_at(new_lines, strokes, lines, place, first, start)
   new_lines
+}
+
+// Returns the old lines whose left and right marks go to line `at`, of this many new ones.
+fn models_of(place: Place, at: Int, count: Int) -> (Int, Int) {
+  // Extra lines copy the last line's marks if they can, since the first may open a comment.
+  (own, last) = (place.top + at, place.bottom - 1)
+  if own < last { return (own, own) }
+  if at == count - 1 or place.marks.last is none { return (last, last) }
+
+  // Between two lines that are both odd, one begins as the second does, and ends as the first does.
+  (if place.size() == 2 and place.marks.first is not none { last } else { last - 1 }, last - 1)
 }
 
 // Returns the range of the font's rows that the old banner showed or the new strokes need.
@@ -161,7 +212,8 @@ fn rows_to_show(place: Place, strokes: Picture) -> (Int, Int) {
   }
 
   // A backslash at the end of a comment can swallow the next line, so let that be a blank row.
-  ends_comment = place.frame.left > 0 and place.frame.right == 0
+  marks = place.frame_of(place.bottom - 1)
+  ends_comment = marks.left > 0 and marks.right == 0
   if ends_comment and end < strokes.rows.size and strokes.rows[end - 1].last() == '\\' { end += 1 }
   (first, end)
 }
@@ -170,22 +222,18 @@ fn closing_of(lines: [Line], place: Place) -> Closing {
   claim if has_border(lines, place) {
     result is :border(column, gap)
       and gap >= 0
-      and column + place.frame.right == lines[place.top].signs.size
+      and column == room_in(lines[place.top].signs, place.frame_of(place.top))
   }
 
-  claim if result is not :nothing { place.has_stroke_in(lines) }
+  mark = place.frame_of(place.top).right_mark(lines[place.top])
+  first = mark.first() else return :nothing
+  rows = place.rows_in(lines)
+  (column, gap) = (rows[0].size, frame.gaps(rows).min() else panic("a banner has strokes"))
+  if not rows.all(row => row.size == column) { return :ragged_quote(gap) }
 
-  if place.frame.right == 0 { return :nothing }
-  band = lines[place.top..place.bottom]
-  gap = place.frame.gaps(band).min() else panic("a banner has strokes")
-  if not band.all(line => line.signs.size == band[0].signs.size) { return :ragged_quote(gap) }
-
-  column = band[0].signs.size - place.frame.right
-  first = band[0].signs[column]
   makes_way = if is_quote(first) {
     not is_boxed_by_quotes(lines, place)
   } else {
-    mark = band[0].signs[column..]
     is_just_colors(mark) or ((first == '\\' or first == escape_mark) and not has_edge(mark))
   }
 
@@ -195,11 +243,11 @@ fn closing_of(lines: [Line], place: Place) -> Closing {
 // In BASIC and Vim a quote is a comment mark. It's a box's side if the line above has it too.
 fn is_boxed_by_quotes(lines: [Line], place: Place) -> Bool {
   above = lines.get(place.top - 1) else return false
-  top = lines[place.top]
-  marks = top.signs[..place.frame.left] + place.frame.right_mark(top)
+  (top, own) = (lines[place.top], place.frame_of(place.top))
+  marks = top.signs[..own.left] + own.right_mark(top)
   marks.all(sign => sign == ' ' or is_quote(sign))
     and above.signs.size == top.signs.size
-    and place.frame.encloses(above, top)
+    and own.encloses(above, top)
 }
 
 // Whether a right mark that begins like an escape shows the side of a box before any quote.
@@ -219,26 +267,24 @@ fn before_quote(mark: [Char]) -> [Char] {
 
 // Returns the column where strokes of this width begin. A centered banner keeps its center, and any
 // other its left edge.
-fn start_of(lines: [Line], place: Place, closing: Closing, width: Int, screen: Int) -> Int {
+fn start_of(place: Place, closing: Closing, width: Int, screen: Int) -> Size {
   claim if succeeds and closing is :border(column, gap) and gap >= 0 { result + width <= column }
-  claim if succeeds and place.has_stroke_in(lines) { result >= place.frame.left }
 
-  (old_start, old_width) = (place.column(lines), place.picture.width())
+  (marks, before, old_width) = (place.marks.middle, place.indent, place.picture.width())
   (edge, end) = match closing {
     :border(column, gap) => (column, column - min(gap, 1))
-    else => (screen - place.frame.right, screen - place.frame.right)
+    else => (screen - marks.left - marks.right, screen - marks.left - marks.right)
   }
 
-  (before, after) = (old_start - place.frame.left, edge - old_start - old_width)
+  after = edge - before - old_width
   if before <= 1 or (before - after).abs() > centering_slack {
-    return Room { start: old_start, end }.start_near(old_start, width)
+    return Room { start: before, end }.start_near(before, width)
   }
 
-  start = if place.frame.left == 0 { 0 } else { place.frame.left + 1 }
-  Room { start, end }.start_near(old_start + (old_width - width) / 2, width)
+  Room { start: min(marks.left, 1), end }.start_near(before + (old_width - width) / 2, width)
 }
 
-fn Room.start_near(self, wanted: Int, width: Int) -> Int {
+fn Room.start_near(self, wanted: Int, width: Int) -> Size {
   claim fails == (width > @end - @start)
   claim if succeeds { @start <= result and result + width <= @end }
   claim if @start <= wanted and wanted + width <= @end { succeeds and result == wanted }
@@ -250,40 +296,18 @@ fn Room.start_near(self, wanted: Int, width: Int) -> Int {
   wanted.clamp(@start, @end - width)
 }
 
-// Returns a row of strokes between the marks of `model`. The banner's strokes take `start..end`,
-// and no closing quote may come before `least_end`.
-fn compose(
-  model: Line,
-  place: Place,
-  row: [Char],
-  start: Int,
-  closing: Closing,
-  end: Int,
-  least_end: Int,
-) -> List<Char> {
-  claim has_marks(result, model.signs, place.frame)
-  claim frame.has_strokes(result, row, place.frame, max(start, place.frame.left))
-  claim if closing is :border(column, _) and max(start, place.frame.left) + row.size <= column {
-    result.size == column + place.frame.right
-  }
+// Returns a row with blanks before it up to `start`, and after it up to `end`.
+fn padded(row: [Char], start: Size, end: Int) -> List<Char> {
+  claim frame.has_strokes(result, row, Frame { left: 0, right: 0 }, start)
+  claim result.size == max(end_of(row, start), end)
 
-  var signs = copy model.signs[..place.frame.left]
-  if not row.is_empty() {
-    signs.grow_to(start, ' ')
-    signs.extend(row)
-  }
-
-  signs.grow_to(
-    match closing {
-      :nothing => 0
-      :border(column, _) => column
-      :aligned_quote(column, gap) => max(least_end, if gap <= 1 { end + gap } else { column })
-      :ragged_quote(gap) => signs.size + max(gap, least_gap(model, place.frame, row))
-    },
-    ' ',
-  )
-  signs.extend(place.frame.right_mark(model))
+  var signs = if row.is_empty() { List<Char>() } else { List.filled(start, ' ') + row }
+  signs.grow_to(end, ' ')
   signs
+}
+
+fn end_of(row: [Char], start: Size) -> Int {
+  if row.is_empty() { 0 } else { start + row.size }
 }
 
 // Returns how many blanks have to part a row from its right mark.

@@ -9,20 +9,20 @@ import ./script { Line }
 // How many columns at each end of every line are marks. The left ones include their indentation.
 pub data Frame { left: Size, right: Size }
 
+// A banner's frames. Its `first` and `last` lines have their own if their marks differ from the
+// others'. Its rows line up where their left marks end.
+pub data Marks { middle: Frame, first: Frame? = none, last: Frame? = none }
+
+// Returns the frame of line `at`, in a banner of this many.
+pub fn Marks.of(self, at: Int, count: Int) -> Frame {
+  own = if at == 0 { @first } else if at == count - 1 { @last } else { none }
+  own else @middle
+}
+
 // How many ways to cut each end are tried, beyond the marks that can't be strokes.
 const max_cuts = 4
 
 pub fn Frame.between(self, line: Line) -> [Char] { line.signs[@left..line.signs.size - @right] }
-
-// Returns a line with its marks blanked out, so that its strokes keep their columns.
-pub fn Frame.body(self, line: Line) -> List<Char> {
-  claim result.size == line.signs.size - @right and @left <= result.size
-  claim every column, sign in result {
-    sign == if column < @left { ' ' } else { line.signs[column] }
-  }
-
-  List.filled(@left, ' ') + @between(line)
-}
 
 pub fn Frame.right_mark(self, line: Line) -> [Char] { line.signs[line.signs.size - @right..] }
 
@@ -38,11 +38,12 @@ pub fn Frame.is_empty_row(self, line: Line, model: Line) -> Bool {
 }
 
 // Whether a blank column parts the strokes from each mark that `other` doesn't have.
-pub fn Frame.stands_clear_of(self, other: Frame, band: [Line]) -> Bool {
-  band.all(line => {
-    (@left == other.left or cell_at(line.signs, @left) == ' ')
-      and (@right == other.right or cell_at(line.signs, line.signs.size - @right - 1) == ' ')
-  })
+pub fn Marks.stands_clear_of(self, others: Marks, band: [Line]) -> Bool {
+  every at, line in band {
+    (Frame { left, right }, other) = (@of(at, band.size), others.of(at, band.size))
+    (left == other.left or cell_at(line.signs, left) == ' ')
+      and (right == other.right or cell_at(line.signs, line.signs.size - right - 1) == ' ')
+  }
 }
 
 // Returns the frame that takes in all that these lines share at their ends.
@@ -100,15 +101,13 @@ pub const comment_ends: List<Text> = ["*/", "-->", "*)", "#>"]
 // Whether the right mark ends a comment, equally far from each row's strokes. One that doesn't keep
 // its distance is a crooked border.
 fn Frame.ends_comments(self, band: [Line]) -> Bool {
-  comment_ends.has(text_of(@right_mark(band[0]))) and Set.of(@gaps(band)).size == 1
+  comment_ends.has(text_of(@right_mark(band[0])))
+    and Set.of(gaps(band.map(line => copy @between(line)))).size == 1
 }
 
 // Returns how many blanks come before the right mark, in each row that has strokes.
-pub fn Frame.gaps(self, band: [Line]) -> List<Int> {
-  band
-    .map(line => @between(line))
-    .filter(row => stroke_end(row) > 0)
-    .map(row => row.size - stroke_end(row))
+pub fn gaps(rows: [List<Char>]) -> List<Int> {
+  rows.filter(row => stroke_end(row) > 0).map(row => row.size - stroke_end(row))
 }
 
 pub fn is_quote(sign: Char) -> Bool { sign is '"' | '\'' }
@@ -138,11 +137,10 @@ fn continues(sign: Char, next: Char) -> Bool {
   sign == next or (unicode.is_letter(sign) and unicode.is_letter(next))
 }
 
-// Whether there's just `row` between the marks, at `column`, with blanks around it.
-pub spec fn has_strokes(signs: [Char], row: [Char], marks: Frame, column: Int) -> Bool {
-  end = signs.size - marks.right
-  (row.size == 0 or (marks.left <= column and column + row.size <= end))
-    and every at in marks.left..end {
-      signs[at] == if column <= at < column + row.size { row[at - column] } else { ' ' }
-    }
+// Whether there's just `row` between the marks, after `indent` blanks and before any others.
+pub spec fn has_strokes(signs: [Char], row: [Char], marks: Frame, indent: Size) -> Bool {
+  (column, end) = (marks.left + indent, signs.size - marks.right)
+  (row.size == 0 or column + row.size <= end) and every at in marks.left..end {
+    signs[at] == if column <= at < column + row.size { row[at - column] } else { ' ' }
+  }
 }

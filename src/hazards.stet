@@ -35,16 +35,17 @@ pub fn find(script: Script, place: Place, new_lines: [NewLine]) -> Hazard? {
     return risky_strokes(script.lines, place, new_lines).map(strokes => :stroke(strokes))
   }
 
-  for line in band {
+  for at, line in band {
     if line.before.has_given_up { return :too_tangled }
-    (quoting, _) = script.in_force_at(line, place.frame.left)
-    cells = script.cells(line)[place.frame.left..line.signs.size - place.frame.right]
+    marks = place.frame_of(place.top + at)
+    (quoting, _) = script.in_force_at(line, marks.left)
+    cells = script.cells(line)[marks.left..line.signs.size - marks.right]
     if quoting == :code or cells.any(cell => cell.quoting != quoting) { return :shell_code }
   }
 
   if new_unfollowed(script, place, new_lines) is some(sign) { return :stroke("{sign}") }
   for line in new_lines {
-    if misprinted(script, place.frame, line) is some(sign) { return :stroke("{sign}") }
+    if misprinted(script, line) is some(sign) { return :stroke("{sign}") }
   }
 
   special = special_when_passed_on(script, place)
@@ -54,17 +55,19 @@ pub fn find(script: Script, place: Place, new_lines: [NewLine]) -> Hazard? {
 // Text that isn't followed may reach printf after all. Returns the first sign of a conversion or an
 // escape in its new strokes. Any that the old had is harmless.
 fn new_unfollowed(script: Script, place: Place, new_lines: [NewLine]) -> Char? {
-  marks = place.frame
   var harmless = Set<Text>()
-  for line in script.lines[place.top..place.bottom] {
+  for at in place.top..place.bottom {
+    (line, marks) = (script.lines[at], place.frame_of(at))
     end = line.signs.size - marks.right
     text = if line.ends_unfollowed_at(end) { line.signs[..end] } else { line.signs[..] }
     harmless.extend(special_to_printf(text, marks.left, end))
   }
 
   new_lines
-    .filter(line => script.in_force_at(script.lines[line.model], marks.left).1 == :unfollowed)
-    .flat_map(line => special_to_printf(line.signs, marks.left, line.signs.size - marks.right))
+    .filter(line => script.in_force_at(script.lines[line.model], line.frame.left).1 == :unfollowed)
+    .flat_map(
+      line => special_to_printf(line.signs, line.frame.left, line.signs.size - line.frame.right)
+    )
     .first_where(special => not harmless.has(special))?.chars
     .first()
 }
@@ -94,13 +97,13 @@ fn at_worst(sign: Char) -> Char {
 // The shell's text may be code in its turn, as it is for `sh -c` or `cat >rc.local`. Then a string
 // in it gets no escapes, so it's judged as one of another language is.
 fn special_when_passed_on(script: Script, place: Place) -> Special {
-  line = script.lines[place.top]
-  cells = script.cells(line)[..place.frame.left]
-  (quoting, _) = script.in_force_at(line, place.frame.left)
+  (line, left) = (script.lines[place.top], place.frame_of(place.top).left)
+  cells = script.cells(line)[..left]
+  (quoting, _) = script.in_force_at(line, left)
   is_comment = quoting == :literal and line.before.quoting() != :literal
   if is_comment { return Special {} }
 
-  mark = line.signs[inner_start(line, cells)..place.frame.left]
+  mark = line.signs[inner_start(line, cells)..left]
   is_open = "\"'`".chars.any(quote => mark.count(sign => sign == quote) % 2 == 1)
   special_in(line.string).plus(
     if is_open {
@@ -114,7 +117,8 @@ fn special_when_passed_on(script: Script, place: Place) -> Special {
 }
 
 // Returns a stroke that a shell script wouldn't print, and that isn't helped by an escape.
-fn misprinted(script: Script, marks: Frame, line: NewLine) -> Char? {
+fn misprinted(script: Script, line: NewLine) -> Char? {
+  marks = line.frame
   (quoting, how) = script.in_force_at(script.lines[line.model], marks.left)
   if how == :plain_echo
       and echoes_differ(line.signs, marks)
@@ -122,7 +126,7 @@ fn misprinted(script: Script, marks: Frame, line: NewLine) -> Char? {
     return '\\'
   }
 
-  strokes = line.signs[marks.left..line.signs.size - marks.right]
+  strokes = line.strokes()
   first = try strokes.first()
   is_option = how is :plain_echo | :escapes and is_echo_option(text_of(strokes))
   if is_option or runs_on(line.signs[..marks.left], first, quoting, how) { first } else { none }
@@ -159,7 +163,7 @@ fn echoes_differ(signs: [Char], marks: Frame) -> Bool {
 
 fn risky_strokes(lines: [Line], place: Place, new_lines: [NewLine]) -> Text? {
   (last, string) = (lines[place.bottom - 1], lines[place.top].string)
-  (left, right) = (place.frame.left, place.frame.right)
+  Frame { left, right } = place.marks.middle
   mark = last.signs[..left]
   is_basic = text_of(mark).trim() == "'" and right == 0
   if string is none and (is_basic or strings.is_line_comment(mark)) {
@@ -172,11 +176,10 @@ fn risky_strokes(lines: [Line], place: Place, new_lines: [NewLine]) -> Text? {
   special = special_in(string).plus(special_after(opening))
   if new_special(lines, place, new_lines, special) is some(strokes) { return strokes }
 
-  old_strokes =
-    lines[place.top..place.bottom].map(line => text_of(place.frame.between(line))).join("\n")
+  old_strokes = place.rows_in(lines).map(row => text_of(row)).join("\n")
   for line in new_lines {
     // The marks' inner edges can combine with a stroke, as the star of " *" does with a slash.
-    strokes = line.signs[left..line.signs.size - right]
+    strokes = line.strokes()
     if strokes.last() == '\\' and right > 0 and not special.signs.is_empty() { return "\\" }
     if strokes.is_empty() { continue }
     edged = text_of(line.signs[max(left - 1, 0)..line.signs.size - max(right - 1, 0)])
@@ -190,11 +193,9 @@ fn risky_strokes(lines: [Line], place: Place, new_lines: [NewLine]) -> Text? {
 
 // Returns a special character or an escape in the new strokes. Any that the old had is harmless.
 fn new_special(lines: [Line], place: Place, new_lines: [NewLine], special: Special) -> Text? {
-  marks = place.frame
-  harmless =
-    Set.of(lines[place.top..place.bottom].flat_map(line => special.uses_in(marks.between(line))))
+  harmless = Set.of(place.rows_in(lines).flat_map(row => special.uses_in(row)))
   new_lines
-    .flat_map(line => special.uses_in(line.signs[marks.left..line.signs.size - marks.right]))
+    .flat_map(line => special.uses_in(line.strokes()))
     .first_where(use => not harmless.has(use))?.strokes
 }
 

@@ -131,9 +131,7 @@ fn list(path: Path, alphabet: Alphabet, word: Word?) -> Outcome {
   var banners = finder.find(script.lines, alphabet)
   if word is some(wanted) { banners.retain(found => found.may_hold(wanted)) }
   for found in banners {
-    Console.print(
-      report.line_about(path.display(), script.lines, found, report.describe(found.reading))
-    )
+    Console.print(report.line_about(path.display(), found, report.describe(found.reading)))
   }
 
   if banners.is_empty() { :nothing_found } else { :done }
@@ -184,7 +182,7 @@ fn replace_in(
   var outcome = Outcome.nothing_found
   for entry in plan.entries {
     message = report.describe_entry(entry, fate)
-    Console.print(report.line_about(path.display(), script.lines, entry.banner, message))
+    Console.print(report.line_about(path.display(), entry.banner, message))
     outcome.add(if entry.verdict is :redrawn(_, _) { :done } else { :left_undone })
   }
 

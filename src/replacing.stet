@@ -74,7 +74,7 @@ spec fn is_redrawing(
       fitting.screen_has(fitting.width_on_screen(line.signs), script.lines, place, width)
     })
     and if fitting.has_border(script.lines, place) {
-      every line in lines { line.signs.size == script.lines[place.top].signs.size }
+      fitting.keeps_border(lines, script.lines, place)
     }
 }
 

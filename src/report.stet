@@ -2,11 +2,10 @@
 import printf
 import ./banner { Banner, Reading }
 import ./replacing { Entry, Refusal }
-import ./script { Line }
 
 // Begins with the file, line and column of the banner's strokes, as a compiler's message does.
-pub fn line_about(name: Str, lines: [Line], found: Banner, message: Str) -> Text {
-  (line, column) = (found.place.first_line() + 1, found.place.column(lines) + 1)
+pub fn line_about(name: Str, found: Banner, message: Str) -> Text {
+  (line, column) = (found.place.first_line() + 1, found.place.column() + 1)
   printf.replace_control_chars("{name}:{line}:{column}: {message}")
 }
 

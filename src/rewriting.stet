@@ -188,7 +188,7 @@ fn banner_bytes(script: Script, change: Edit) -> List<u8>? {
 
 fn line_bytes(script: Script, place: Place, line: NewLine, encoding: Encoding) -> List<u8>? {
   model = script.lines[line.model]
-  (quoting, how) = script.in_force_at(model, place.frame.left)
+  (quoting, how) = script.in_force_at(model, line.frame.left)
 
   // Even a row that stays the same is written again if it may have a backslash that isn't doubled.
   if line.signs == model.signs and not (how.has_escapes() and line.signs.has('\\')) {
@@ -203,33 +203,33 @@ fn line_bytes(script: Script, place: Place, line: NewLine, encoding: Encoding) -
     return encoding.encode("\t".repeat(tabs) + row)
   }
 
-  cells = script.cells(model)
-  (old_end, new_end) = (model.signs.size - place.frame.right, line.signs.size - place.frame.right)
-
   // The blanks that both lines begin with are kept, in case they're tabs. A tab is kept whole or
   // not.
   tabs_end = end_of_quoted_tabs(script, place)
-  indented = script.lines[if tabs_end is none { line.model } else { place.first_line() }]
-  indent = script.cells(indented)
-  var kept = place.frame.left
-  while kept < min(indented.signs.size - place.frame.right, new_end)
-      and indented.signs[kept] == ' '
-      and line.signs[kept] == ' ' {
+  source = if tabs_end is none { line.model } else { place.first_line() }
+  (indented, marks) = (script.lines[source], place.frame_of(source))
+  (old_row, new_row) = (marks.between(indented), line.strokes())
+  indent = script.cells(indented)[marks.left..]
+  var kept: Size = 0
+  while kept < min(old_row.size, new_row.size) and old_row[kept] == ' ' and new_row[kept] == ' ' {
     kept += 1
   }
 
-  if tabs_end is some(end) and kept < min(end, new_end) { return none }
-  while place.frame.left < kept < indent.size and indent[kept].at == indent[kept - 1].at {
-    kept -= 1
-  }
+  if tabs_end is some(end) and kept < min(end, new_row.size) { return none }
+  while 0 < kept < indent.size and indent[kept].at == indent[kept - 1].at { kept -= 1 }
 
-  (is_first, after) = (kept == place.frame.left, line.signs.get(new_end))
-  strokes = shell.written(line.signs[kept..new_end], is_first, after, quoting, how)
-  left = script.contents[model.start..offset(model, cells, place.frame.left)]
-  blanks =
-    script.contents[offset(indented, indent, place.frame.left)..offset(indented, indent, kept)]
-  right_start = if place.frame.right == 0 { model.end } else { cells[old_end].at }
-  concat([left, blanks, try encoding.encode(strokes), script.contents[right_start..model.end]])
+  after = line.signs.get(line.signs.size - line.frame.right)
+  strokes = shell.written(new_row[kept..], kept == 0, after, quoting, how)
+  left = script.contents[model.start..offset(model, script.cells(model), line.frame.left)]
+  blanks = script.contents[offset(indented, indent, 0)..offset(indented, indent, kept)]
+  right = right_bytes(script, script.lines[line.right_model], line.frame.right)
+  concat([left, blanks, try encoding.encode(strokes), right])
+}
+
+// Returns a right mark of this many columns, with any blanks after it.
+fn right_bytes(script: Script, line: Line, size: Size) -> List<u8> {
+  if size == 0 { return [] }
+  copy script.contents[script.cells(line)[line.signs.size - size].at..line.end]
 }
 
 // Whether a backslash may be the last of a here-document that isn't followed, once a $(…) has taken
@@ -237,7 +237,7 @@ fn line_bytes(script: Script, place: Place, line: NewLine, encoding: Encoding) -
 fn ends_document_in_backslash(script: Script, change: Edit, at: Int) -> Bool {
   before = script.lines[change.lines[at].model].before
   change.lines[at].signs.last() == '\\'
-    and change.place.frame.right == 0
+    and change.lines[at].frame.right == 0
     and change.lines[at + 1..].all(line => line.signs.is_empty())
     and before.quoting() is :literal | :here_document
     and before.printing() == :unfollowed
@@ -245,10 +245,10 @@ fn ends_document_in_backslash(script: Script, change: Edit, at: Int) -> Bool {
 
 // Puts a dot after a batch file's echo if its row is blank, or if the old strokes had one too.
 fn with_dot(script: Script, place: Place, line: NewLine, take bytes: List<u8>) -> List<u8> {
-  (model, left) = (script.lines[line.model], place.frame.left)
+  (model, left) = (script.lines[line.model], line.frame.left)
   if model.echo_end != left { return bytes }
-  is_blank = stroke_end(line.signs[..line.signs.size - place.frame.right]) == left
-  was_blank = stroke_end(place.frame.between(model)) == 0
+  is_blank = stroke_end(line.strokes()) == 0
+  was_blank = stroke_end(line.frame.between(model)) == 0
   sample = script.lines[if was_blank { place.first_line() } else { line.model }]
   has_dot = is_blank or script.contents[offset(sample, script.cells(sample), left)] == '.'
 
@@ -266,19 +266,19 @@ fn with_dot(script: Script, place: Place, line: NewLine, take bytes: List<u8>) -
 fn offset(line: Line, cells: [Cell], column: Int) -> Size { cells.get(column)?.at else line.end }
 
 // A tab in quotes reaches another column when it's printed, so every row needs the same ones. If
-// the banner is indented by such tabs, returns the column after the last in its first row.
+// the banner is indented by such tabs, returns how far they reach from its first row's left mark.
 fn end_of_quoted_tabs(script: Script, place: Place) -> Int? {
-  line = script.lines[place.first_line()]
-  if not line.signs[..place.frame.left].any(sign => is_quote(sign)) { return none }
-  indent = script.cells(line)[place.frame.left..place.column(script.lines)]
-  last = try indent.find_last_where(cell => script.contents[cell.at] == '\t')
-  place.frame.left + last + 1
+  mark = script.lines[place.top + 1].signs[..place.marks.middle.left]
+  if not mark.any(sign => is_quote(sign)) { return none }
+  first = place.first_line()
+  indent = script.cells(script.lines[first])[place.frame_of(first).left..][..place.indent]
+  (try indent.find_last_where(cell => script.contents[cell.at] == '\t')) + 1
 }
 
 // Returns how many tabs the shell takes off every row of a banner that has no marks.
 fn stripped_tabs(script: Script, place: Place) -> Size {
   band = script.lines[place.top..place.bottom]
-  if place.frame.left > 0 or not band[0].before.strips_tabs() { return 0 }
+  if place.marks.middle.left > 0 or not band[0].before.strips_tabs() { return 0 }
   band
       .filter(line => not line.signs.is_empty())
       .map(line => script.contents[line.start..line.end].skip(0, "\t"))

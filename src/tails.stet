@@ -1,6 +1,7 @@
 // A banner's dots and tails often share their line with a remark or a closing quote. Its other rows
 // may then read exactly, but wrongly, with O for Ö or Q. This looks for such strokes around them.
 import ./alphabet { Alphabet }
+import ./frame { Marks }
 import ./guessing { Guess }
 import ./picture { Picture }
 import ./place { Place, are_free }
@@ -44,11 +45,11 @@ fn guess_with(top: Int, bottom: Int, core: Place, lines: [Line], alphabet: Alpha
 
   if bottom - top == core.size() { return none }
   first_row = core.first_row - (core.top - top)
-  reach = core.column(lines) + core.picture.width() + alphabet.max_width
+  reach = core.indent + core.picture.width() + alphabet.max_width
   var rows = List.filled(first_row, List<Char>()), left_out = 0
   for at in top..bottom {
     if core.top <= at < core.bottom {
-      rows.push(core.frame.body(lines[at]))
+      rows.push(copy core.frame_of(at).between(lines[at]))
       continue
     }
 
@@ -60,7 +61,8 @@ fn guess_with(top: Int, bottom: Int, core: Place, lines: [Line], alphabet: Alpha
   }
 
   rows.grow_to(alphabet.font.height, [])
-  whole = Place { ..core, top, bottom, first_row, picture: Picture(rows) }
+  (marks, indent) = (Marks { middle: core.marks.middle }, picture.indent(rows))
+  whole = Place { top, bottom, first_row, marks, indent, picture: Picture(rows) }
   guess = try guessing.guess(alphabet, whole.picture)
   merit = whole.picture.stroke_count() - core.picture.stroke_count() - 2 * guess.misses
 
@@ -68,11 +70,11 @@ fn guess_with(top: Int, bottom: Int, core: Place, lines: [Line], alphabet: Alpha
   Taller { place: whole, guess: Guess { ..guess, misses: max(guess.misses + left_out, 1) }, merit }
 }
 
-// Blanks out the columns of the banner's marks, on a line that may have others.
+// Cuts off the columns of the banner's marks, on a line that may have others.
 fn without_marks(line: Line, core: Place, lines: [Line]) -> List<Char> {
-  if core.frame.encloses(line, lines[core.bottom - 1]) { return core.frame.body(line) }
-  left = min(core.frame.left, line.signs.size)
-  List.filled(left, ' ') + line.signs[left..]
+  (model, marks) = (lines[core.bottom - 1], core.frame_of(core.bottom - 1))
+  if marks.encloses(line, model) { return copy marks.between(line) }
+  copy line.signs[min(marks.left, line.signs.size)..]
 }
 
 // Keeps each word as far as the font can draw it, unless that ends between two letters of a remark.

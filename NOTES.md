@@ -37,6 +37,11 @@ Finding:
 - Marks are whatever all its lines begin and end with. The first may have `/*` for the others' ` *`.
   A banner that stands beside a logo or a paragraph is inexact at best, and one whose rows of
   strokes are all alike may not be found.
+- In a shell script, a quoted banner's first and last lines may differ from the others outside the
+  quotes. Its first row may begin at the opening quote, and its last end at the closing one. Rows
+  line up as they're printed, and the column that's reported is counted as on the second line.
+- Those lines may not print more beside their rows than the others do: no text before the row, none
+  joined to its closing quote, and no strokes in other quotes. Variables and color codes don't count.
 - Blank rows may have been deleted. Tabs reach every eighth column, and count as blanks.
 - An escaped stroke takes one column, and a mark such as `\n` or `%s` as many as it's written in.
 - To `printf` and `echo -e`, a lone backslash is a stroke unless it begins an escape in some shell.
@@ -56,6 +61,9 @@ Replacing:
 - A centered banner stays centered, and any other keeps its left edge. A border stays where it is,
   with a blank before it if it had one, and a closing quote moves, as does a `*/` that follows each
   row. Deleted rows come back if they're needed.
+- The first line's marks stay first and the last line's last, and a row that comes back gets those
+  of the lines between. If the banner is just two commands, and they differ in more than `>` and
+  `>>`, such a row is refused.
 - A right mark that has only variables and color codes before its closing quote or its line's end
   moves too, even with blanks or a `\n` among them. One that shows a side, as `${RESET}|` does, is a
   border.

@@ -1,4 +1,5 @@
 // Follows the words of one shell command, far enough to tell how the current word is printed.
+import ./colors
 import ./printing { Printing }
 
 // What the current word may be.
@@ -12,12 +13,14 @@ type Stage =
 
 // `word` is the current word so far, without its quotes, or none between words. `is_target` says
 // that it belongs to a redirection. `conversions` has one for each argument that the format takes.
-// `document` says which of the line's here-documents is the command's input.
+// `document` says which of the line's here-documents is the command's input. `is_indented` says
+// that the format prints something before its first conversion, on the same row.
 pub type Command {
   stage: Stage = :name,
   word: Text? = none,
   is_target: Bool = false,
   conversions: List<Printing> = [],
+  is_indented: Bool = false,
   is_cat: Bool = false,
   pub document: Size? = none,
 }
@@ -33,6 +36,9 @@ pub fn Command.printing(self) -> Printing {
     :printf_argument(at) => if @conversions.is_empty() { :verbatim } else { @conversions[at] }
   }
 }
+
+// Whether the command prints something before the current word, on the same row.
+pub fn Command.follows_text(self) -> Bool { @is_indented or @stage is :echo_text(_) }
 
 // How many characters and conversions it remembers.
 pub fn Command.size(self) -> Int { (@word?.size else 0) + @conversions.size }
@@ -80,6 +86,7 @@ pub fn Command.end_word(edit self) {
     :printf_format if word == "-v" => @stage = :printf_variable
     :printf_format => {
       @conversions.append(conversions_in(word))
+      @is_indented = indents(word)
       @stage = :printf_argument(0)
     }
     :printf_variable => @stage = :printf_format
@@ -122,6 +129,12 @@ fn stage_after_echo_option(word: Str, how: Printing) -> Stage {
     some('E') => :echo_option(:plain_echo)
     else => :echo_option(how)
   }
+}
+
+fn indents(format: Str) -> Bool {
+  if conversions_in(format).is_empty() { return false }
+  lead = format.cut('%').0.replace(`\n`, "\n")
+  not colors.shown((lead.cut_last('\n').1 else lead).char_list()).is_empty()
 }
 
 // What may come between a percent sign and its conversion's letter.

@@ -1,7 +1,8 @@
 // Finds the banners in a script.
 import ./alphabet { Alphabet }
 import ./banner { Banner, View }
-import ./frame { Marks }
+import ./ends
+import ./frame { Frame, Marks }
 import ./guessing
 import ./lattice
 import ./place { Place, are_free }
@@ -197,8 +198,17 @@ fn merit(found: Banner) -> Int {
 }
 
 fn marks_to_try(band: [Line], alphabet: Alphabet, max_stray_percent: Int) -> List<Marks> {
-  if not looks_drawn(band, alphabet, max_stray_percent) { return [] }
-  frame.candidates(band, alphabet).map(middle => Marks { middle })
+  var found = frames_to_try(band, alphabet, max_stray_percent).map(middle => Marks { middle })
+  if ends.evened(band, alphabet) is some(even) {
+    frames = frames_to_try(even.lines, alphabet, max_stray_percent)
+    found.append(frames.filter_map(inner => even.marks_for(inner, band)))
+  }
+
+  found
+}
+
+fn frames_to_try(band: [Line], alphabet: Alphabet, max_stray_percent: Int) -> List<Frame> {
+  if looks_drawn(band, alphabet, max_stray_percent) { frame.candidates(band, alphabet) } else { [] }
 }
 
 // Whether the lines differ, and mostly in what the font can draw. This rules out most lines

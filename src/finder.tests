@@ -244,6 +244,41 @@ test "a shell's escapes are read as the strokes that they print" {
   expect found_in(classic(), "#!/bin/sh\n" + double + single) == ["1:6 World", "7:6 World"]
 }
 
+// Returns a script with these rows in one pair of quotes.
+fn one_text(opening: Str, rows: [Text], closing: Str) -> Text {
+  "#!/bin/bash\n{opening}{rows.join("\n")}{closing}\n"
+}
+
+test "a first row is exact only if nothing that shows is printed before it" {
+  rows = rows_of(outline(), "HI")[..6]
+  for opening in ["echo '", "a; echo -e >b $C\"$D\"'", "B+=$'", `printf 'Hi\n\e[1m%s' '`] {
+    expect found_in(outline(), one_text(opening, rows, "'")) == ["1:0 HI"]
+  }
+
+  for opening in ["echo Hi '", `echo "$C" '`, "echo a='", `B="_"'`, "printf ' %s' '", "echo ' "] {
+    expect not found_in(outline(), one_text(opening, rows, "'")).has("1:0 HI")
+  }
+}
+
+test "strokes on a first or last line aren't taken for marks" {
+  rows = rows_of(outline(), "HI")[..6]
+  (opening, closing) = each(
+    ("printf '%s\\n' '_ _' '", "'"),
+    ("echo '", "' '|_|'"),
+    ("echo '", `'"|_|"`),
+    ("echo '", "'_"),
+    ("echo '", " _'"),
+  )
+  expect found_in(outline(), one_text(opening, rows, closing))
+    .all(found => found.contains("but for"))
+}
+
+test "a touch-up is counted alone, whatever the first and last lines have outside the quotes" {
+  var rows = copy rows_of(outline(), "HI")[..6]
+  rows[each(0, 2, 5)] += " ."
+  expect found_in(outline(), one_text("echo '", rows, "' >motd")) == ["1:0 HI but for 1"]
+}
+
 test "finds a banner whose rows all end in a stroke that looks like their closing quote" {
   lettering = font_of(0, [('a', `|_"@_|"`)])
   text = framed(`echo "`, [`|_\"`, `_|\"`], `"`)

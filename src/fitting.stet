@@ -170,7 +170,9 @@ pub fn fit(lines: [Line], place: Place, strokes: Picture, screen: Int) -> List<N
 
     (model, right_model) = models_of(place, at, rows.size)
     (own, closer) = (place.frame_of(right_model), lines[right_model])
-    inside = padded(row, start, match closing {
+    closes_text = closing is :nothing and own.right > 0
+    own_closing = if closes_text { closing_of_text(lines, place, row) } else { closing }
+    inside = padded(row, start, match own_closing {
       :nothing => 0
       :border(column, _) => column
       :aligned_quote(column, gap) => max(reach, if gap <= 1 { start + width + gap } else { column })
@@ -238,6 +240,15 @@ fn closing_of(lines: [Line], place: Place) -> Closing {
   }
 
   if makes_way { :aligned_quote(column, gap) } else { :border(column, gap) }
+}
+
+// Returns where a quote goes that ends the whole banner, after its new last row. A blank one is
+// filled out, which tells it from a line that only closes the quotes.
+fn closing_of_text(lines: [Line], place: Place, row: [Char]) -> Closing {
+  old_row = place.frame_of(place.bottom - 1).between(lines[place.bottom - 1])
+  margin = old_row.size - place.indent - place.picture.width()
+  if margin >= 0 or row.is_empty() { return :aligned_quote(old_row.size, max(margin, 0)) }
+  :ragged_quote(old_row.size - picture.stroke_end(old_row))
 }
 
 // In BASIC and Vim a quote is a comment mark. It's a box's side if the line above has it too.

@@ -3,6 +3,7 @@
 import unicode
 import ./colors { is_in_name }
 import ./command { is_echo_option }
+import ./ends
 import ./fitting { NewLine }
 import ./frame { Frame, is_quote }
 import ./picture { text_of }
@@ -16,6 +17,7 @@ pub type Hazard =
   | stroke(Text)  // These strokes would mean something there.
   | shell_code    // The old strokes aren't all in one comment, quote or here-document.
   | too_tangled   // The script's quotes weren't followed this far.
+  | no_marks      // The banner is two commands that differ, and either may be the odd one.
 
 // The characters that may mean something where a banner stands. With `has_escapes`, what one
 // means may depend on what follows it.
@@ -41,6 +43,10 @@ pub fn find(script: Script, place: Place, new_lines: [NewLine]) -> Hazard? {
     (quoting, _) = script.in_force_at(line, marks.left)
     cells = script.cells(line)[marks.left..line.signs.size - marks.right]
     if quoting == :code or cells.any(cell => cell.quoting != quoting) { return :shell_code }
+  }
+
+  if new_lines.any(line => line.model != line.right_model) and not ends.goes_on(band[0]) {
+    return :no_marks
   }
 
   if new_unfollowed(script, place, new_lines) is some(sign) { return :stroke("{sign}") }

@@ -4,7 +4,7 @@ import ./colors { is_in_name }
 import ./encoding { Encoding }
 import ./picture { stroke_end }
 import ./printing { Printing }
-import ./shell { Quoting, Scanner }
+import ./shell { Quoting, Scanner, Token }
 import ./strings { LongString }
 
 pub const tab_stop = 8
@@ -29,11 +29,22 @@ pub data Line {
 }
 
 // The columns `start..end` of a line are in the shell's quotes, which may go on past either end.
-pub data Quote { start: Size, end: Size, printing: Printing }
+// If they don't, `start` is after any `tabs` that they begin with. `follows_text` says that their
+// word isn't the first that's printed on its row.
+pub data Quote {
+  start: Size,
+  end: Size,
+  printing: Printing,
+  follows_text: Bool = false,
+  tabs: Size = 0,
+}
+
+// Whether the quotes open and close on this line.
+pub fn Line.encloses(self, quote: Quote) -> Bool { quote.start > 0 and quote.end < @signs.size }
 
 // One column of a line, where its bytes begin in the file, and what's in force after it. A tab
 // fills several cells, and an escape one.
-pub data Cell { sign: Char, at: Size, quoting: Quoting, printing: Printing }
+pub data Cell { sign: Char, at: Size, quoting: Quoting, printing: Printing, follows_text: Bool }
 
 // `reads_itself` says that it's a shell script that may find some of its own lines by their
 // numbers.
@@ -106,7 +117,7 @@ pub fn Script.new(name: Str, contents: [u8]) -> Script {
     string = strings.open_after(line.signs[inner..], if inner == 0 { string } else { none })
 
     line.signs.truncate(stroke_end(line.signs))
-    line.quotes = quotes_of(line, cells)
+    line.quotes = quotes_of(contents, line, cells)
     lines.push(line)
     start = next
   }
@@ -114,18 +125,31 @@ pub fn Script.new(name: Str, contents: [u8]) -> Script {
   Script { contents, lines, reads_itself, encoding: encoding.of(text) }
 }
 
-fn quotes_of(line: Line, cells: [Cell]) -> List<Quote> {
+fn quotes_of(contents: [u8], line: Line, cells: [Cell]) -> List<Quote> {
   var quotes = List<Quote>(), quoting = line.before.quoting()
   var open = Quote { start: 0, end: line.signs.size, printing: line.before.printing() }
   for at, cell in cells {
     if cell.quoting == quoting { continue }
-    if quoting.is_quoted() { quotes.push(Quote { ..open, end: at }) }
+    if quoting.is_quoted() {
+      quotes.push(past_tabs(Quote { ..open, end: at }, contents, cells))
+    }
+
     quoting = cell.quoting
-    open = Quote { ..open, start: at + 1, printing: cell.printing }
+    open = Quote { ..open, start: at + 1, printing: cell.printing, follows_text: cell.follows_text }
   }
 
   if quoting.is_quoted() { quotes.push(open) }
   quotes
+}
+
+// A tab's width in the script depends on where the quotes open, but its width on the screen
+// doesn't.
+fn past_tabs(quote: Quote, contents: [u8], cells: [Cell]) -> Quote {
+  if quote.start == 0 { return quote }
+  from = cells[quote.start].at
+  tabs = contents.skip(from, "\t") - from
+  width = cells[quote.start..].partition_point(cell => cell.at < from + tabs)
+  Quote { ..quote, start: quote.start + width, tabs }
 }
 
 // Whether quotes close at this column, around a text whose printing isn't followed.
@@ -183,13 +207,26 @@ pub fn inner_start(line: Line, cells: [Cell]) -> Int {
 fn cells_of(contents: [u8], line: Line, edit scanner: Scanner) -> List<Cell> {
   written = line.encoding.decode(contents[line.start..line.end]).char_list()
   var cells = List<Cell>(), at = line.start, passed = 0
-  for token in scanner.scan(written) {
-    cell = Cell { sign: token.sign, at, quoting: token.quoting, printing: token.printing }
-    if token.sign == '\t' {
-      cells.grow_by(tab_stop - cells.size % tab_stop, Cell { ..cell, sign: ' ' })
+  tokens = scanner.scan(written)
+
+  // In quotes that go on in the next line, tabs are counted from the opening one, so that they
+  // reach the same stops as that line's do.
+  var opening: Int? = none, origin: Size = 0
+  if tokens.last()?.quoting is some(open) and open.is_quoted() {
+    opening = tokens.find_last_where(token => token.quoting != open).map(before => before + 1)
+    if opening is none and line.before.quoting() != open { opening = 0 }
+  }
+
+  for index, token in tokens {
+    Token { sign, quoting, printing, follows_text, .. } = token
+    cell = Cell { sign, at, quoting, printing, follows_text }
+    if sign == '\t' {
+      cells.grow_by(tab_stop - (cells.size - origin) % tab_stop, Cell { ..cell, sign: ' ' })
     } else {
       cells.push(cell)
     }
+
+    if index == opening { origin = cells.size }
 
     // An escape is all ASCII.
     at += token.size * line.encoding.size_of(written[passed])

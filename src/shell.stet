@@ -18,7 +18,14 @@ pub type Quoting =
 pub fn Quoting.is_quoted(self) -> Bool { self is :single | :double | :dollar }
 
 // `size` characters that show as `sign`. `quoting` and `printing` are in force after them.
-pub data Token { sign: Char, size: Size, quoting: Quoting, printing: Printing = :verbatim }
+// `follows_text` says that their word isn't the first that's printed on its row.
+pub data Token {
+  sign: Char,
+  size: Size,
+  quoting: Quoting,
+  printing: Printing = :verbatim,
+  follows_text: Bool = false,
+}
 
 data HereDocument {
   end_word: List<Char>,
@@ -128,7 +135,8 @@ pub fn Scanner.scan(edit self, line: [Char]) -> List<Token> {
     token = unescaped(line[at..], quoting)
       else Token { sign: line[at], size: 1, quoting: @after(line, at, quoting) }
     @follow_command(line, at, token, quoting, outer)
-    tokens.push(Token { ..token, printing: in_document else @printing_in(token.quoting) })
+    how = in_document else @printing_in(token.quoting)
+    tokens.push(Token { ..token, printing: how, follows_text: @command.follows_text() })
     at += token.size
     quoting = token.quoting
   }

@@ -42,6 +42,9 @@ Finding:
   line up as they're printed, and the column that's reported is counted as on the second line.
 - Those lines may not print more beside their rows than the others do: no text before the row, none
   joined to its closing quote, and no strokes in other quotes. Variables and color codes don't count.
+- Such a line without strokes is a blank row only if it's plainly printed with the others. A quote
+  that opens alone is one if the last row has the closing quote, and a quote that closes alone is
+  one if blanks fill out the row before it.
 - Blank rows may have been deleted. Tabs reach every eighth column, and count as blanks.
 - An escaped stroke takes one column, and a mark such as `\n` or `%s` as many as it's written in.
 - To `printf` and `echo -e`, a lone backslash is a stroke unless it begins an escape in some shell.

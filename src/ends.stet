@@ -4,11 +4,13 @@ import ./alphabet { Alphabet }
 import ./colors
 import ./frame { Frame, Marks }
 import ./picture { stroke_end, text_of }
+import ./place { Place }
 import ./script { Line, Quote }
 
-// What a line has before and after a banner's quotes, along with the quotes themselves.
+// What stands on each side of something on a line.
 data Outside { left: List<Char>, right: List<Char> }
 
+// Returns what a line has around a banner's quotes, along with the quotes themselves.
 fn outside(line: Line, quote: Quote) -> Outside {
   Outside { left: line.signs[..quote.start], right: line.signs[quote.end..] }
 }
@@ -83,6 +85,56 @@ fn widened(marks: Frame, left: Size, right: Size) -> Frame {
   Frame { left: marks.left + left, right: marks.right + right }
 }
 
+// Returns the quotes that hold a line's row, and the marks that it has inside them.
+fn holding(line: Line, marks: Frame) -> (Quote, Outside)? {
+  end = line.signs.size - marks.right
+  quote = try line.quotes.first_where(quote => quote.start <= marks.left and end <= quote.end)
+  (quote, Outside { left: line.signs[quote.start..marks.left], right: line.signs[end..quote.end] })
+}
+
+// Which way a line lies from a banner.
+pub type Side = above | below
+
+// Returns the frame of a line next to a banner, if it's the banner's blank row though it differs
+// outside the quotes. With no strokes to go by, it has to be plain that it's printed with the rest.
+pub fn blank_row(lines: [Line], side: Side, place: Place) -> Frame? {
+  at = if side == :above { place.top } else { place.bottom - 1 }
+  (model, line) = (lines[at], lines[if side == :above { at - 1 } else { at + 1 }])
+  (own, inner) = try holding(model, place.marks.middle)
+  blanks = line.quotes.filter(quote => inner.is_all_of(line.signs[quote.start..quote.end]))
+  quote = try (if side == :above { blanks.last() } else { blanks.first() })
+  if quote.printing != own.printing or not starts_in_line(line, quote, model, own) { return none }
+
+  (mine, theirs) = (outside(line, quote), outside(model, own))
+  is_filled = quote.end - quote.start >= inner.left.size + place.indent + place.picture.width()
+  belongs = match side {
+    // A quote on a line of its own stays there, unless the other one shares a row's line.
+    :above if theirs.left.is_empty() => mine.right.is_empty() and place.marks.last is not none
+    :below if theirs.right.is_empty() => mine.left.is_empty() and is_filled
+    :above if goes_on(line) =>
+      mine.right == theirs.right and (is_filled or own.printing != :unfollowed)
+    :above => begins_file(mine, theirs)
+    :below => mine.left == theirs.left and (goes_on(model) or adds_to(mine.right, theirs.right))
+  }
+
+  if belongs { widened(mine.frame(), inner.left.size, inner.right.size) } else { none }
+}
+
+// Whether the text is just these marks, with blanks between them.
+fn Outside.is_all_of(self, text: [Char]) -> Bool {
+  end = text.size - @right.size
+  @left.size <= end
+    and text[..@left.size] == @left
+    and text[end..] == @right
+    and stroke_end(text[@left.size..end]) == 0
+}
+
+// Whether a right mark is the other, and then a comment, another command or the end of a list.
+fn adds_to(mark: [Char], other: [Char]) -> Bool {
+  packed(mark).strip_prefix(packed(other)) is some(rest)
+    and ["#", ";", "&&", ")"].any(next => rest.starts_with(next))
+}
+
 // Of a line's quotes, the banner's have the longest run of what the font can draw.
 fn likeliest(quotes: [Quote], line: Line, alphabet: Alphabet) -> Quote? {
   if quotes is [only] { return only }
@@ -109,37 +161,47 @@ fn begins_file(first: Outside, other: Outside) -> Bool {
 
 fn packed(signs: [Char]) -> Text { text_of(signs.filter(sign => sign != ' ')) }
 
-// What's printed along with a row. `is_indented` says that something comes before it, `after` is
-// joined to its end, and `strokes` are in the line's other quotes.
-data Company { is_indented: Bool, tabs: Size, after: List<Char>, strokes: List<List<Char>> }
-
-// Whether a row is printed in line with the model's, and with no more strokes beside it.
+// Whether a row is printed in line with the model's, and with no more beside it.
 fn lines_up(line: Line, quote: Quote, model: Line, own: Quote, alphabet: Alphabet) -> Bool {
-  beside = company(line, quote, alphabet)
-  beside == company(model, own, alphabet)
-    and (not beside.is_indented
-      or packed(line.signs[..quote.start]).ends_with(packed(model.signs[..own.start])))
+  starts_in_line(line, quote, model, own)
+    and joined_to(line, quote).right == joined_to(model, own).right
+    and other_strokes(line, quote, alphabet) == other_strokes(model, own, alphabet)
 }
 
-fn company(line: Line, quote: Quote, alphabet: Alphabet) -> Company {
-  var code = copy line.signs, strokes = List<List<Char>>()
+// Whether nothing is printed before either row, or else the same seems to be.
+fn starts_in_line(line: Line, quote: Quote, model: Line, own: Quote) -> Bool {
+  if quote.tabs != own.tabs or is_indented(line, quote) != is_indented(model, own) { return false }
+  not is_indented(line, quote)
+    or packed(line.signs[..quote.start]).ends_with(packed(model.signs[..own.start]))
+}
+
+fn is_indented(line: Line, quote: Quote) -> Bool {
+  quote.follows_text or not joined_to(line, quote).left.is_empty()
+}
+
+// Returns what the rest of the quotes' word shows.
+fn joined_to(line: Line, quote: Quote) -> Outside {
+  var code = copy line.signs
   for other in line.quotes {
     for at in other.start..other.end { code[at] = '"' }
-    text = line.signs[other.start..other.end]
-    is_drawn = stroke_end(text) > 0 and text.all(sign => alphabet.may_draw(sign))
-    if is_drawn and other != quote and other.printing == quote.printing { strokes.push(text) }
   }
 
   // An assignment's name isn't printed.
   breaks = if quote.printing == :unfollowed { " ;&|<>()`=" } else { " ;&|<>()`" }
   start = (code[..quote.start].find_last_where(sign => breaks.chars.has(sign)) else -1) + 1
   size = code[quote.end..].find_where(sign => breaks.chars.has(sign)) else (code.size - quote.end)
-  Company {
-    is_indented: quote.follows_text or not printed(line.signs[start..quote.start]).is_empty(),
-    tabs: quote.tabs,
-    after: printed(line.signs[quote.end..][..size]),
-    strokes,
+  Outside {
+    left: printed(line.signs[start..quote.start]),
+    right: printed(line.signs[quote.end..][..size]),
   }
+}
+
+// Returns the texts of a line's other quotes that are printed as these are, and could be strokes.
+fn other_strokes(line: Line, quote: Quote, alphabet: Alphabet) -> List<List<Char>> {
+  line.quotes
+    .filter(other => other != quote and other.printing == quote.printing)
+    .map(other => copy line.signs[other.start..other.end])
+    .filter(text => stroke_end(text) > 0 and text.all(sign => alphabet.may_draw(sign)))
 }
 
 // Returns what a part of a word shows, without its quotes.

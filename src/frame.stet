@@ -34,8 +34,10 @@ pub fn Frame.encloses(self, line: Line, model: Line) -> Bool {
 }
 
 pub fn Frame.is_empty_row(self, line: Line, model: Line) -> Bool {
-  @encloses(line, model) and @between(line).all(sign => sign == ' ')
+  @encloses(line, model) and @is_blank(line)
 }
+
+pub fn Frame.is_blank(self, line: Line) -> Bool { @between(line).all(sign => sign == ' ') }
 
 // Whether a blank column parts the strokes from each mark that `other` doesn't have.
 pub fn Marks.stands_clear_of(self, others: Marks, band: [Line]) -> Bool {

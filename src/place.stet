@@ -1,4 +1,5 @@
 // Where a banner stands in a script.
+import ./ends
 import ./frame { Frame, Marks, has_strokes }
 import ./picture { Picture }
 import ./script { Line }
@@ -108,6 +109,25 @@ pub fn Place.grow(edit self, lines: [Line], is_taken: [Bool]) {
       and not is_taken[@bottom]
       and @marks.middle.is_empty_row(lines[@bottom], model) {
     @bottom += 1
+  }
+
+  if @marks.last is none
+      and @first_row + @size() < @picture.rows.size
+      and is_taken.get(@bottom) == false
+      and ends.blank_row(lines, :below, self) is some(last)
+      and last.is_blank(lines[@bottom]) {
+    @bottom += 1
+    @marks.last = last
+  }
+
+  if @marks.first is none
+      and @first_row > 0
+      and is_taken.get(@top - 1) == false
+      and ends.blank_row(lines, :above, self) is some(first)
+      and first.is_blank(lines[@top - 1]) {
+    @top -= 1
+    @first_row -= 1
+    @marks.first = first
   }
 }
 

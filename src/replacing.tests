@@ -187,3 +187,50 @@ test "whichever rows are blank, DOS prints a batch file's new banner" {
   // A row that has been blank has a space for its tab, which is one column here.
   expect text.replace("\t", " ") == framed(left.replace("\t", " "), rows_of(lettering, "dd"), right)
 }
+
+// Returns a shell script with a line for each row, where ROW stands.
+fn script_of(rows: [Text], first: Str, middle: Str, last: Str) -> Text {
+  lines = List.filled_by(rows.size, at => {
+    line = if at == 0 { first } else if at == rows.size - 1 { last } else { middle }
+    line.replace("ROW", rows[at]).trim_end() + "\n"
+  })
+
+  "#!/bin/bash\n{lines.join("")}"
+}
+
+test "a first or last row that was blank gets strokes again on its own line" {
+  (first, middle, last) = each(
+    ("echo 'ROW", "ROW", "ROW' >a"),
+    ("echo '# ROW #", "# ROW #", "# ROW #'"),
+    ("echo 'ROW' >  a", "echo 'ROW' >> a", "echo 'ROW' >> a; cat a"),
+    (`printf '%s\n' 'ROW' \`, `  'ROW' \`, "  'ROW' >a"),
+    (`for a in 'ROW' \`, `'ROW' \`, "'ROW'; do"),
+  )
+  lettering = gappy_font()
+  var text = script_of(rows_of(lettering, "dd"), first, middle, last), from = "dd"
+  for to in ["aa", "cc", "bb", "cc", "aa", "dd"] {
+    text = replaced(text, from, to, [], lettering).1 else panic("{from} is replaced")
+    expect text == script_of(rows_of(lettering, to), first, middle, last)
+    from = to
+  }
+}
+
+test "a row that comes back doesn't go into other empty quotes" {
+  (above, left, right, below) = each(
+    ("B='", "", "", "'"),
+    ("printf '", "", "", "  '; echo a"),
+    ("echo a'", "", "", "'"),
+    ("PS1='        '", "echo '", "'", "IFS='        '"),
+    ("echo '' > b", "echo '", "' >> a", "echo '' > a"),
+    ("a && echo ''", "echo '", "'", "echo '' | b"),
+    (`a --title '' \`, "  '", `' \`, "  --end ''"),
+  )
+  lettering = gappy_font()
+  [upper, lower, whole] = ["cc", "aa", "dd"].map(wording => {
+    rows = rows_of(lettering, wording).filter(row => not row.is_blank())
+    "#!/bin/bash\n{above}\n{framed(left, rows, right)}{below}\n"
+  }) else panic("there are three")
+
+  expect replaced(upper, "cc", "dd", [], lettering).1 == whole
+  expect replaced(lower, "aa", "dd", [], lettering).1 == whole
+}

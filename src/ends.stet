@@ -92,6 +92,16 @@ fn holding(line: Line, marks: Frame) -> (Quote, Outside)? {
   (quote, Outside { left: line.signs[quote.start..marks.left], right: line.signs[end..quote.end] })
 }
 
+// Returns what a line prints in line with the model's row, if both are in quotes. It's for a line
+// that may be a banner's, whatever else it has.
+pub fn row_like(line: Line, model: Line, marks: Frame, alphabet: Alphabet) -> List<Char>? {
+  (_, inner) = try holding(model, marks)
+  quote = try likeliest(line.quotes, line, alphabet)
+  if marks.left > 0 and marks.encloses(line, model) { return colors.shown(marks.between(line)) }
+  inside = line.signs[quote.start..quote.end]
+  colors.shown(inside[min(inner.left.size, inside.size)..])
+}
+
 // Which way a line lies from a banner.
 pub type Side = above | below
 

@@ -94,6 +94,32 @@ test "whatever is done to its first or last line, a banner isn't taken for other
   }
 }
 
+test "nor in a shell's quotes, wherever they put those lines' strokes" {
+  wording = each("TÖT", "TQT", "TGT", "ÖT", "TQ", "ÖQG")
+  rows = rows_of(tailed_font(), wording).filter(row => not row.is_blank())
+  (first, left, right, last) = each(
+    (`echo "`, "", "", `"`),
+    (`clear; echo "`, `echo "`, `" >>a`, `"; cat a`),
+    (`printf '%s\n' "`, `  "`, `" \`, `"`),
+  )
+  for (before, after) in [("", ""), ("", " v2"), (`${BOLD}`, ""), ("", `${PLAIN}`)] {
+    for odd in [0, rows.size - 1] {
+      lines = List.filled_by(rows.size, at => {
+        row = if at == odd { "{before}{rows[at]}{after}" } else { copy rows[at] }
+        "{if at == 0 { first } else { left }}{row}{if at == rows.size - 1 { last } else { right }}\n"
+      })
+
+      for found in find(Script("a.sh", lines.join("")).lines, Alphabet(tailed_font())) {
+        expect match found.reading {
+          :exact(only) => only == wording and before + after == ""
+          :ambiguous(_, _) => false
+          :inexact(guess) => guess.wording == wording and before + after != ""
+        }
+      }
+    }
+  }
+}
+
 test "a touched-up tail is the banner's, but a rule or another banner isn't" {
   upper = rows_of(tailed_font(), "TOT")[1..4]
   expect found_in(tailed_font(), framed("", upper + ["     ##"])) == ["0:0 TQT but for 1"]

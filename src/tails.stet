@@ -1,6 +1,7 @@
 // A banner's dots and tails often share their line with a remark or a closing quote. Its other rows
 // may then read exactly, but wrongly, with O for Ö or Q. This looks for such strokes around them.
 import ./alphabet { Alphabet }
+import ./ends
 import ./frame { Marks }
 import ./guessing { Guess }
 import ./picture { Picture }
@@ -53,7 +54,7 @@ fn guess_with(top: Int, bottom: Int, core: Place, lines: [Line], alphabet: Alpha
       continue
     }
 
-    body = without_marks(lines[at], core, lines)
+    body = without_marks(lines[at], core, lines, alphabet)
     row = likely_strokes(body.first_items(reach), alphabet)
     if ink(row) == 0 and (at == top or at == bottom - 1) { return none }
     left_out += ink(body) - ink(row)
@@ -71,8 +72,9 @@ fn guess_with(top: Int, bottom: Int, core: Place, lines: [Line], alphabet: Alpha
 }
 
 // Cuts off the columns of the banner's marks, on a line that may have others.
-fn without_marks(line: Line, core: Place, lines: [Line]) -> List<Char> {
+fn without_marks(line: Line, core: Place, lines: [Line], alphabet: Alphabet) -> List<Char> {
   (model, marks) = (lines[core.bottom - 1], core.frame_of(core.bottom - 1))
+  if ends.row_like(line, model, marks, alphabet) is some(row) { return row }
   if marks.encloses(line, model) { return copy marks.between(line) }
   copy line.signs[min(marks.left, line.signs.size)..]
 }

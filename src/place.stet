@@ -89,6 +89,7 @@ pub spec fn Place.is_around(self, other: Place, is_taken: [Bool]) -> Bool {
 
 // Takes in the empty lines above and below that stand for the font's blank rows.
 pub fn Place.grow(edit self, lines: [Line], is_taken: [Bool]) {
+  require @size() >= 2
   claim @top <= old @top and @bottom >= old @bottom and @picture == old @picture
   claim are_free(is_taken, @top, old @top) and are_free(is_taken, old @bottom, @bottom)
   claim if (old self).is_cut_from(lines) { @is_cut_from(lines) }
@@ -111,6 +112,17 @@ pub fn Place.grow(edit self, lines: [Line], is_taken: [Bool]) {
     @bottom += 1
   }
 
+  @add_odd_last(lines, is_taken)
+  @add_odd_first(lines, is_taken)
+}
+
+// Takes in a blank row below, if it differs only outside a shell's quotes.
+fn Place.add_odd_last(edit self, lines: [Line], is_taken: [Bool]) {
+  require @size() >= 2
+  claim @top == old @top and @bottom >= old @bottom and @picture == old @picture
+  claim are_free(is_taken, old @bottom, @bottom)
+  claim if (old self).is_cut_from(lines) { @is_cut_from(lines) }
+
   if @marks.last is none
       and @first_row + @size() < @picture.rows.size
       and is_taken.get(@bottom) == false
@@ -119,6 +131,13 @@ pub fn Place.grow(edit self, lines: [Line], is_taken: [Bool]) {
     @bottom += 1
     @marks.last = last
   }
+}
+
+fn Place.add_odd_first(edit self, lines: [Line], is_taken: [Bool]) {
+  require @size() >= 2
+  claim @top <= old @top and @bottom == old @bottom and @picture == old @picture
+  claim are_free(is_taken, @top, old @top)
+  claim if (old self).is_cut_from(lines) { @is_cut_from(lines) }
 
   if @marks.first is none
       and @first_row > 0

@@ -8,6 +8,7 @@ pub type Alphabet {
   pub readonly max_width: Size,
   pub readonly max_lead: Size,  // the most blank columns that any of them begins with
   strokes: Set<Char>,
+  draws_ascii: List<Bool>,  // for each ASCII code, which is quicker than the set
 }
   // No letter is left out, unless it's read as another.
   claim every letter, glyph in @font.glyphs {
@@ -44,7 +45,8 @@ pub fn Alphabet.new(take font: Font) -> Alphabet {
 
   max_width = glyphs.map(glyph => glyph.width).max() else 0
   max_lead = glyphs.filter_map(glyph => lead_of(glyph)).max() else 0
-  Alphabet { font, glyphs, max_width, max_lead, strokes }
+  draws_ascii = List.filled_by(128, code => strokes.has(Char(u8(code))))
+  Alphabet { font, glyphs, max_width, max_lead, strokes, draws_ascii }
 }
 
 fn lead_of(glyph: Glyph) -> Size? {
@@ -54,4 +56,6 @@ fn lead_of(glyph: Glyph) -> Size? {
 }
 
 // Whether a banner in this font can have this character in it.
-pub fn Alphabet.may_draw(self, cell: Char) -> Bool { cell == ' ' or @strokes.has(cell) }
+pub fn Alphabet.may_draw(self, cell: Char) -> Bool {
+  cell == ' ' or (copy @draws_ascii.get(Int(cell)) else @strokes.has(cell))
+}

@@ -8,7 +8,7 @@ import ./place { Place }
 import ./script { Line, Quote }
 
 // What stands on each side of something on a line.
-data Outside { left: List<Char>, right: List<Char> }
+data Outside { left: [Char], right: [Char] }
 
 // Returns what a line has around a banner's quotes, along with the quotes themselves.
 fn outside(line: Line, quote: Quote) -> Outside {
@@ -23,46 +23,54 @@ pub type Evened { pub readonly lines: List<Line>, padding: Size, marks: Marks }
 
 // Returns none unless the band is in quotes, and its first or last line differs outside them.
 pub fn evened(band: [Line], alphabet: Alphabet) -> Evened? {
-  if band.any(line => line.quotes.is_empty()) { return none }
-  (last, is_one_text) = (band.size - 1, band[1].quotes[0].start == 0)
-  var quotes = List<Quote>()
-  for at, line in band {
-    quotes.push(
-      if is_one_text {
-        line.quotes[if at == 0 { line.quotes.size - 1 } else { 0 }]
-      } else {
-        try likeliest(line.quotes.filter(quote => line.encloses(quote)), line, alphabet)
-      }
-    )
+  (last, is_one_text) = (band.size - 1, (try band[1].quotes.first()).start == 0)
+  own = try row_quote(band, 1, is_one_text, alphabet)
+  var middle = outside(band[1], own)
+  if is_one_text and last > 1 and not middle.right.is_empty() { return none }
+  for at in 2..last {
+    if outside(band[at], try row_quote(band, at, is_one_text, alphabet)) != middle { return none }
   }
 
-  var middle = outside(band[1], quotes[1])
-  if (is_one_text and last > 1 and not middle.right.is_empty())
-      or any at in 2..last { outside(band[at], quotes[at]) != middle } {
+  first = try row_quote(band, 0, is_one_text, alphabet)
+  final = try row_quote(band, last, is_one_text, alphabet)
+  (head, foot) = (outside(band[0], first), outside(band[last], final))
+  if head == middle and foot == middle { return none }
+
+  // This rules out most lines quickly.
+  if not band[0].signs[first.start..first.end].any(sign => sign != ' ' and alphabet.may_draw(sign))
+      or not lines_up(band[0], first, band[1], own, alphabet)
+      or not lines_up(band[last], final, band[1], own, alphabet) {
     return none
   }
 
   // Of two lines, the first shows how a row ends if it goes on to the second. Else the second does,
   // but only if it adds to the file that the first began.
-  (head, foot) = (outside(band[0], quotes[0]), outside(band[last], quotes[last]))
-  if head == middle and foot == middle { return none }
   if last == 1 and goes_on(band[0]) { middle.right = head.right }
   is_in_doubt = last == 1 and not goes_on(band[0]) and not begins_file(head, foot)
-
-  for at in [0, last] {
-    if not lines_up(band[at], quotes[at], band[1], quotes[1], alphabet) { return none }
-  }
 
   var marks = Marks { middle: middle.frame() }
   if head != middle { marks.first = head.frame() }
   if foot != middle or is_in_doubt { marks.last = foot.frame() }
   lines = List.filled_by(band.size, at => {
-    inside = band[at].signs[quotes[at].start..quotes[at].end]
+    quote = row_quote(band, at, is_one_text, alphabet) else panic("each line was looked at")
+    inside = band[at].signs[quote.start..quote.end]
     signs = if is_one_text { copy inside[..stroke_end(inside)] } else { ['"'] + inside + ['"'] }
     Line { ..band[at], signs }
   })
 
   Evened { lines, padding: if is_one_text { 0 } else { 1 }, marks }
+}
+
+// Returns the quotes that hold the row of line `at`. Either one text has all the rows, or each has
+// quotes of its own.
+fn row_quote(band: [Line], at: Int, is_one_text: Bool, alphabet: Alphabet) -> Quote? {
+  line = band[at]
+  if is_one_text {
+    return copy line.quotes.get(if at == 0 { line.quotes.size - 1 } else { 0 })
+  }
+
+  quote = try likeliest(line, alphabet)
+  if line.encloses(quote) { quote } else { none }
 }
 
 // Returns the marks that the band has, if its evened lines have this frame.
@@ -96,7 +104,7 @@ fn holding(line: Line, marks: Frame) -> (Quote, Outside)? {
 // that may be a banner's, whatever else it has.
 pub fn row_like(line: Line, model: Line, marks: Frame, alphabet: Alphabet) -> List<Char>? {
   (_, inner) = try holding(model, marks)
-  quote = try likeliest(line.quotes, line, alphabet)
+  quote = try likeliest(line, alphabet)
   if marks.left > 0 and marks.encloses(line, model) { return colors.shown(marks.between(line)) }
   inside = line.signs[quote.start..quote.end]
   colors.shown(inside[min(inner.left.size, inside.size)..])
@@ -146,9 +154,9 @@ fn adds_to(mark: [Char], other: [Char]) -> Bool {
 }
 
 // Of a line's quotes, the banner's have the longest run of what the font can draw.
-fn likeliest(quotes: [Quote], line: Line, alphabet: Alphabet) -> Quote? {
-  if quotes is [only] { return only }
-  copy quotes.max_by(quote => {
+fn likeliest(line: Line, alphabet: Alphabet) -> Quote? {
+  if line.quotes is [only] { return only }
+  copy line.quotes.max_by(quote => {
     var run = 0, longest = 0
     for sign in line.signs[quote.start..quote.end] {
       run = if alphabet.may_draw(sign) { run + 1 } else { 0 }
@@ -174,7 +182,7 @@ fn packed(signs: [Char]) -> Text { text_of(signs.filter(sign => sign != ' ')) }
 // Whether a row is printed in line with the model's, and with no more beside it.
 fn lines_up(line: Line, quote: Quote, model: Line, own: Quote, alphabet: Alphabet) -> Bool {
   starts_in_line(line, quote, model, own)
-    and joined_to(line, quote).right == joined_to(model, own).right
+    and joined_to(line, quote).1 == joined_to(model, own).1
     and other_strokes(line, quote, alphabet) == other_strokes(model, own, alphabet)
 }
 
@@ -186,11 +194,11 @@ fn starts_in_line(line: Line, quote: Quote, model: Line, own: Quote) -> Bool {
 }
 
 fn is_indented(line: Line, quote: Quote) -> Bool {
-  quote.follows_text or not joined_to(line, quote).left.is_empty()
+  quote.follows_text or not joined_to(line, quote).0.is_empty()
 }
 
-// Returns what the rest of the quotes' word shows.
-fn joined_to(line: Line, quote: Quote) -> Outside {
+// Returns what the rest of the quotes' word shows, before them and after.
+fn joined_to(line: Line, quote: Quote) -> (List<Char>, List<Char>) {
   var code = copy line.signs
   for other in line.quotes {
     for at in other.start..other.end { code[at] = '"' }
@@ -200,10 +208,7 @@ fn joined_to(line: Line, quote: Quote) -> Outside {
   breaks = if quote.printing == :unfollowed { " ;&|<>()`=" } else { " ;&|<>()`" }
   start = (code[..quote.start].find_last_where(sign => breaks.chars.has(sign)) else -1) + 1
   size = code[quote.end..].find_where(sign => breaks.chars.has(sign)) else (code.size - quote.end)
-  Outside {
-    left: printed(line.signs[start..quote.start]),
-    right: printed(line.signs[quote.end..][..size]),
-  }
+  (printed(line.signs[start..quote.start]), printed(line.signs[quote.end..][..size]))
 }
 
 // Returns the texts of a line's other quotes that are printed as these are, and could be strokes.

@@ -65,8 +65,8 @@ Replacing:
   with a blank before it if it had one, and a closing quote moves, as does a `*/` that follows each
   row. Deleted rows come back if they're needed.
 - The first line's marks stay first and the last line's last, and a row that comes back gets those
-  of the lines between. If the banner is just two commands, and they differ in more than `>` and
-  `>>`, such a row is refused.
+  of the lines between. It's refused if the banner is just two commands that differ in more than
+  `>` and `>>`, or three lines of which no two are alike and whose last two begin differently.
 - A right mark that has only variables and color codes before its closing quote or its line's end
   moves too, even with blanks or a `\n` among them. One that shows a side, as `${RESET}|` does, is a
   border.

@@ -167,8 +167,20 @@ fn likeliest(line: Line, alphabet: Alphabet) -> Quote? {
   })
 }
 
+// Whether a banner's lines show what marks a row between them would have. A few that all differ
+// don't, as when each sets a variable of its own.
+pub fn shows_middle(band: [Line], marks: Marks) -> Bool {
+  last = marks.last else return true
+  match band {
+    _ if marks.first is none => true
+    [first, _] => goes_on(first)
+    [_, second, third] => second.signs[..marks.middle.left] == third.signs[..last.left]
+    else => true
+  }
+}
+
 // Whether the line's command goes on in the next, in quotes or after a backslash.
-pub fn goes_on(line: Line) -> Bool {
+fn goes_on(line: Line) -> Bool {
   line.quotes.last()?.end == line.signs.size or line.signs.last() == '\\'
 }
 

@@ -17,7 +17,7 @@ pub type Hazard =
   | stroke(Text)  // These strokes would mean something there.
   | shell_code    // The old strokes aren't all in one comment, quote or here-document.
   | too_tangled   // The script's quotes weren't followed this far.
-  | no_marks      // The banner is two commands that differ, and either may be the odd one.
+  | no_marks      // A row has to come back, and the banner's few lines all differ.
 
 // The characters that may mean something where a banner stands. With `has_escapes`, what one
 // means may depend on what follows it.
@@ -45,10 +45,7 @@ pub fn find(script: Script, place: Place, new_lines: [NewLine]) -> Hazard? {
     if quoting == :code or cells.any(cell => cell.quoting != quoting) { return :shell_code }
   }
 
-  if new_lines.any(line => line.model != line.right_model) and not ends.goes_on(band[0]) {
-    return :no_marks
-  }
-
+  if new_lines.size > band.size and not ends.shows_middle(band, place.marks) { return :no_marks }
   if new_unfollowed(script, place, new_lines) is some(sign) { return :stroke("{sign}") }
   for line in new_lines {
     if misprinted(script, line) is some(sign) { return :stroke("{sign}") }

@@ -234,3 +234,11 @@ test "a row that comes back doesn't go into other empty quotes" {
   expect replaced(upper, "cc", "dd", [], lettering).1 == whole
   expect replaced(lower, "aa", "dd", [], lettering).1 == whole
 }
+
+test "a row doesn't come back if each line sets a variable of its own" {
+  lettering = gappy_font()
+  text = script_of(rows_of(lettering, "cc")[..3], "a='ROW'", "b='ROW'", "c='ROW'")
+  expect replaced(text, "cc", "dd", [], lettering)
+    == ([:refused("cc", "dd", :hazard(:no_marks))], none)
+  expect replaced(text, "cc", "c", [], lettering).1 is not none
+}

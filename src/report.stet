@@ -44,7 +44,7 @@ fn reason(refusal: Refusal) -> Text {
     :hazard(:stroke(strokes)) => "its {strokes} could be taken for code there"
     :hazard(:shell_code) => "the shell takes these lines for code"
     :hazard(:too_tangled) => "a command above it is too long or too deeply nested to follow"
-    :hazard(:no_marks) => "its two lines differ, so a row between them has no marks to copy"
+    :hazard(:no_marks) => "its lines all differ, so a new row has no marks to copy"
     :has_payload => "binary data follows the text, and would move"
     :reads_itself => "the script reads itself, and its lines would move"
     :unwritable => "the file's encoding or quotes can't hold the new strokes"

@@ -34,3 +34,15 @@ test "$("$PROGRAM" list --font "$font" open.sh)" = 'open.sh:40001:3: exact "ATLA
   commented ATLAS
 } > nested.sh
 test "$("$PROGRAM" list --font "$font" nested.sh)" = 'nested.sh:20001:3: exact "ATLAS"'
+
+# Banners whose first and last lines differ, among lines that are nearly all quotes.
+written() { "$PROGRAM" draw --font "$font" "$1" | sed "s/ *$//; s/.*/echo '&' >> a/; 1s/>>/>/"; }
+for word in ATLAS VEGA; do
+  {
+    for name in a b c; do echo "$name $(echo "'' ' _' \"\$a\" '	a'" | repeated 50000 | tr '\n' ' ')"; done
+    written $word | repeated 5000
+    echo 'tail -n 1 "$0"'
+  } > $word.sh
+done
+"$PROGRAM" replace --font "$font" ATLAS VEGA ATLAS.sh > out
+cmp ATLAS.sh VEGA.sh

@@ -12,11 +12,10 @@
   longest line if that's more, unless `--width` gives it. Marks count as they're written,
   even `echo "`, so a printed banner may be refused though it would fit, and isn't kept centered on
   the screen. The alternative is to measure only what's printed.
-- **Should a banner be found when its lines' marks differ?** Today it's inexact, or missed without a
-  word. That's so if the opening quote shares the first row, if the first row has `>` and the others
-  `>>`, or if it stands beside a logo. So is one with another language's escapes, such as C's `\\`
-  or a batch file's `^|`, and lines that end only in a carriage return aren't told apart. Finding
-  these needs marks and escapes for each line.
+- **Is `B=$(echo '…')` followed?** It's given straight to `echo`, so it's taken to be, though a later
+  `printf "$B"` can misprint it. The alternative is to refuse escapes in every `$(…)` and pipe.
+- **Is a backslash right before a variable an escape?** In `say "…${RESET}"` the variable may begin
+  with another, so it's refused, as it is for plain `echo`. The alternative is a blank after it.
 
 ## Rules that must always hold
 1. A reading that's called exact, drawn again, gives the banner's strokes character for character.
@@ -26,7 +25,10 @@
    the file stay as they were.
 5. New strokes never end the comment or the quotes that they're in, so my script still runs as it
    did. When a banner that my shell script prints is replaced, the script prints the new banner
-   stroke for stroke, and all else as it did.
+   stroke for stroke, and all else as it did. The limit: that's sure only for a banner that's
+   followed, and whose output isn't printed again. For any other, only what `printf` or `echo`
+   could misprint is refused. A script that reads itself is noticed only by the rule below.
+   README.md lists the ways that are left out.
 6. Listing and dry runs write nothing, and a crash leaves a file all old or all new.
 7. A list of wordings that doesn't end in "or others" has every wording that draws the banner.
 
@@ -54,6 +56,8 @@ Finding:
 - A column that could be either a mark or a letter such as I makes the banner ambiguous.
 - Spaces at a wording's ends aren't read, and one that takes no room may not be. A letter without
   strokes is missing.
+- Another language's escapes, such as C's `\\` or a batch file's `^|`, aren't read as strokes, and
+  lines that end only in a carriage return aren't told apart.
 - Folders are searched to the bottom, apart from links and .git. A file's text ends at its first
   zero byte. A line that isn't UTF-8 is Latin-1, and a UTF-16 file is reported.
 - Fonts that are zipped, run from right to left or are one line high aren't supported. Nor is

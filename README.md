@@ -48,6 +48,15 @@ banner shows only the first of its look-alikes, but is found by a word in any of
 It exits with 0 if it found or replaced something, 1 if it found nothing or left a banner with the
 word unreplaced, and 2 for a bad option, font or file. NOTES.md has the finer rules.
 
+## Banners that are missed
+
+**An empty search doesn't show that a name is gone.** These banners are missed without a word, or
+are inexact at best:
+- Those beside a logo or a paragraph.
+- Those with C's or a batch file's escapes, such as `\\` or `^|`.
+- Those whose rows are all alike.
+- Those whose lines have different marks, apart from the first and last lines described below.
+
 ## Banners that a shell script prints
 
 | In | the strokes are |
@@ -60,17 +69,59 @@ Shells disagree about plain `echo`: dash prints two backslashes as one, and bash
 unless the `#!` line names bash, new strokes that the two would print differently are refused. Use
 `printf '%s\n'` for such a banner.
 
-These ways of printing aren't followed. Their strokes are escaped only for their own quotes and
-command, so run the script after a replacement:
-- Text that reaches `printf` or `echo` through a variable, an array, a function, an alias, a pipe or
-  `$(…)`, as in `printf "$BANNER"` or `echo "$(cat <<END …)"`.
-- A command, an option or a format that's in a variable, as in `$ECHO` or `printf "$FORMAT"`, and
-  an unquoted variable or pattern that isn't just one of `printf`'s arguments.
+### First and last lines
+
+A quoted banner's first and last lines may differ from the others outside the quotes. The first row
+may follow `echo '`, the last may end at the closing quote, and the first line may have `> motd` for
+the others' `>> motd`. Their marks stay first and last when a deleted row comes back.
+
+That stops at:
+- A difference inside the quotes, such as a color that only the first row begins with, or in a line
+  in the middle, as when each row has a variable of its own.
+- A first row that's printed after other text, as in `echo Hi '…`, and a line with strokes in its
+  other quotes. Text that an earlier command or argument leaves on the row isn't noticed.
+- Other files, and a script that's written out by a here-document.
+- A banner of two or three lines that all differ, which may be refused a row that comes back.
+
+### Printing that isn't followed
+
+A banner is followed if it's given straight to `printf` or `echo`, or is a here-document that `cat`
+writes straight to the screen or a file. Any other that isn't in a comment may still reach `printf`,
+as through a variable or a function. So a `%` or a backslash that begins an escape is refused there,
+unless the old banner had the same, and a backslash that would end the quoted text gets a blank
+after it.
+
+That doesn't cover these, so run the script after a replacement:
+- Output that's printed again: that of `printf` or `echo` in a pipe or `$(…)`, and that of a
+  function or a group of commands with `cat` in it.
+- A `%` or an escape that the old banner had too, but that printed wrongly, and a row that begins
+  with a dash and becomes a format.
+- An option or a format that's in a variable, as in `printf "$FORMAT" '…'`, and an unquoted variable
+  or pattern that isn't just one of `printf`'s arguments.
 - A command that the shell reads twice: in backticks, in a here-document, or for `eval`, `sh -c` or
-  `ssh`. There, new strokes are refused if they look special to the inner quotes.
+  `ssh`. There, new strokes are also refused if they look special to the inner quotes.
 - A conversion that cuts or alters its text, such as `%.20s` or `%q`.
-- Other commands' escapes, as in `print`, `awk` or `sed`, and bash's `xpg_echo` option.
+- Other commands' own escapes, as in `read`, `awk` or `sed`, and bash's `xpg_echo` option.
 - `printf` and `echo` in a file that isn't a shell script, such as a makefile.
+
+### Scripts that read themselves
+
+A replacement that would add lines is refused if one line of the script, outside its comments, has
+`$0`, `${0}` or `BASH_SOURCE` and also the word `tail`, `head`, `sed` or `awk`. That goes by the
+words alone, so it includes `awk '{ print $0 }'`. It doesn't notice a name that's put in a variable
+on another line, or any other command. A script that counts bytes, as with `tail -c`, can break
+even if no line is added.
+
+## Colors and batch files
+
+A right mark that has only variables and color codes, such as `${RESET}"`, moves to make room. One
+that shows a side, such as `${RESET}|"`, is a border and stays. A variable's value isn't looked up,
+so one that holds a side moves too. `$NAME`, `${NAME}`, `$(NAME)` and `$(tput …)` count, and other
+forms, such as `%NAME%` or `{NAME}`, are taken for borders.
+
+In a .bat or .cmd file, an `echo` row without strokes is written as `echo.`, which is read as a
+blank row. Nothing else of a batch file is followed: new strokes are refused if they look special,
+and aren't escaped.
 
 ## How sure it is
 
@@ -89,8 +140,10 @@ Proved, for every font and file:
 - A saved file is the old one, byte for byte, apart from the lines of the banners that are reported
   as replaced. So a skipped banner keeps its bytes, even when another in its file is replaced.
 - A new banner's lines are laid out as the drawing of the wording that's reported, between the old
-  marks. A border keeps its column, if it doesn't begin with a quote or a backslash. That the saved
-  bytes show those lines is checked, as below.
+  marks, with the first line's first and the last line's last. A border keeps its distance from the
+  left mark, if it doesn't begin with a quote or a backslash and isn't taken for just colors. That
+  the saved bytes show those lines is checked, as below.
+- No banner gains a line in a script that's taken to read itself.
 - If a new banner is refused, as for its width, nothing is saved to its file.
 - Only `replace` writes files, and never in a dry run. A file gets only what was worked out from its
   own text, with the new word, `--width` and `--assume` that were given.
@@ -120,6 +173,9 @@ Only tested:
   blanks of an assumed wording are evened out.
 - How many columns a line takes on the screen, and that a border of quotes, or one after a color
   code, keeps its column.
+- Which right marks are just colors, which scripts read themselves, and which banners are followed.
+- That a first or last line's row is found where it's printed.
+- That a batch file prints its blank rows. The tests use a model of `echo`, and not DOS itself.
 - That the marks on a replaced banner's own lines keep their bytes, and the lines their endings.
 - That new strokes don't become code, and that a script prints its new banner stroke for stroke and
   all else as it did. Bash, dash and Python run the results, so the tests need them.

@@ -12,8 +12,8 @@
   longest line if that's more, unless `--width` gives it. Marks count as they're written,
   even `echo "`, so a printed banner may be refused though it would fit, and isn't kept centered on
   the screen. The alternative is to measure only what's printed.
-- **Is `B=$(echo '…')` followed?** It's given straight to `echo`, so it's taken to be, though a later
-  `printf "$B"` can misprint it. The alternative is to refuse escapes in every `$(…)` and pipe.
+- **Is `B=$(echo '…')` followed?** It's given straight to `echo`, so it's taken to be, though a
+  later `printf "$B"` can misprint it. The alternative is to refuse escapes in any `$(…)` or pipe.
 - **Is a backslash right before a variable an escape?** In `say "…${RESET}"` the variable may begin
   with another, so it's refused, as it is for plain `echo`. The alternative is a blank after it.
 
@@ -43,7 +43,7 @@ Finding:
   quotes. Its first row may begin at the opening quote, and its last end at the closing one. Rows
   line up as they're printed, and the column that's reported is counted as on the second line.
 - Those lines may not print more beside their rows than the others do: no text before the row, none
-  joined to its closing quote, and no strokes in other quotes. Variables and color codes don't count.
+  joined to its closing quote, and no strokes in other quotes. Variables and colors don't count.
 - Such a line without strokes is a blank row only if it's plainly printed with the others. A quote
   that opens alone is one if the last row has the closing quote, and a quote that closes alone is
   one if blanks fill out the row before it.

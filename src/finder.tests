@@ -106,7 +106,8 @@ test "nor in a shell's quotes, wherever they put those lines' strokes" {
     for odd in [0, rows.size - 1] {
       lines = List.filled_by(rows.size, at => {
         row = if at == odd { "{before}{rows[at]}{after}" } else { copy rows[at] }
-        "{if at == 0 { first } else { left }}{row}{if at == rows.size - 1 { last } else { right }}\n"
+        opening = if at == 0 { first } else { left }
+        "{opening}{row}{if at == rows.size - 1 { last } else { right }}\n"
       })
 
       for found in find(Script("a.sh", lines.join("")).lines, Alphabet(tailed_font())) {

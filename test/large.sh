@@ -39,7 +39,9 @@ test "$("$PROGRAM" list --font "$font" nested.sh)" = 'nested.sh:20001:3: exact "
 written() { "$PROGRAM" draw --font "$font" "$1" | sed "s/ *$//; s/.*/echo '&' >> a/; 1s/>>/>/"; }
 for word in ATLAS VEGA; do
   {
-    for name in a b c; do echo "$name $(echo "'' ' _' \"\$a\" '	a'" | repeated 50000 | tr '\n' ' ')"; done
+    for name in a b c; do
+      echo "$name $(echo "'' ' _' \"\$a\" '	a'" | repeated 50000 | tr '\n' ' ')"
+    done
     written $word | repeated 5000
     echo 'tail -n 1 "$0"'
   } > $word.sh

@@ -55,7 +55,10 @@ def try_way(way, quote, old_rows, new_rows):
     strokes = STROKES[0] if "B=" in way[0] else random.choice(STROKES)
     old, new = random_glyph(strokes, *old_rows), random_glyph(strokes, *new_rows)
     write_font({"A": old, "B": new})
-    write(way, quote, new[min(old_rows[0], new_rows[0]) : max(old_rows[1], new_rows[1])])
+
+    # If the old top row is blank, the empty text after the opening quote is that row.
+    new_way = (way[0].replace("«\n", "«"), *way[1:]) if new_rows[0] < old_rows[0] else way
+    write(new_way, quote, new[min(old_rows[0], new_rows[0]) : max(old_rows[1], new_rows[1])])
     expected = printed()
 
     write(way, quote, old[slice(*old_rows)])

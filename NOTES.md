@@ -16,6 +16,10 @@
   later `printf "$B"` can misprint it. The alternative is to refuse escapes in any `$(…)` or pipe.
 - **Is a backslash right before a variable an escape?** In `say "…${RESET}"` the variable may begin
   with another, so it's refused, as it is for plain `echo`. The alternative is a blank after it.
+- **Whose is a variable that ends a caption?** `v$VERSION` and `v2.1$RESET` look alike. It's the
+  row's color if every row ends with it. Unless the caption sets a color of its own, it also is if a
+  row without a caption ends with it, or if some row begins with a color and it's a color code or is
+  named RESET, NC or NORMAL. Any other is the caption's. The alternative is to look up its value.
 
 ## Rules that must always hold
 1. A reading that's called exact, drawn again, gives the banner's strokes character for character.
@@ -31,14 +35,20 @@
    README.md lists the ways that are left out.
 6. Listing and dry runs write nothing, and a crash leaves a file all old or all new.
 7. A list of wordings that doesn't end in "or others" has every wording that draws the banner.
+8. Captions and logos keep their bytes, and new strokes never overwrite or touch them.
+9. A banner is exact only if its wording draws everything between its marks, apart from its
+   captions, logo and colors.
 
 ## Other rules
 Finding:
 - A banner has strokes on two lines or more, and a letter or a digit in one of its wordings. Each
   block of the font's height is a banner of its own, so a phrase that wraps is two.
 - Marks are whatever all its lines begin and end with. The first may have `/*` for the others' ` *`.
-  A banner that stands beside a logo or a paragraph is inexact at best, and one whose rows of
-  strokes are all alike may not be found.
+  A banner whose rows of strokes are all alike may not be found.
+- If every row has a caption, the right mark begins at a quote, an escape, or punctuation after a
+  blank. Any other ending that they share is the captions'.
+- The second line, on which columns are counted, is that of the strokes if a banner is inexact.
+  Otherwise blank rows count too.
 - In a shell script, a quoted banner's first and last lines may differ from the others outside the
   quotes. Its first row may begin at the opening quote, and its last end at the closing one. Rows
   line up as they're printed, and the column that's reported is counted as on the second line.
@@ -65,9 +75,13 @@ Finding:
 
 Replacing:
 - Only whole words match: ATLAS is in ATLAS-2, but not in ATLAS2. Case matters if the font shows it.
-- A centered banner stays centered, and any other keeps its left edge. A border stays where it is,
-  with a blank before it if it had one, and a closing quote moves, as does a `*/` that follows each
-  row. Deleted rows come back if they're needed.
+- A centered banner without a logo or a caption stays centered, and any other keeps its left edge. A
+  border stays where it is, with a blank before it if it had one, and a closing quote moves, as does
+  a `*/` that follows each row. Deleted rows come back if they're needed, but never beside a logo.
+- A caption whose row has no new strokes stops at the lettering's left edge, and a blank after the
+  mark. The others stop with it.
+- Colors and a caption's variables count toward the screen's width as they're written.
+- A blank row between colors of its own gets a blank, so that it's still read as a row.
 - The first line's marks stay first and the last line's last, and a row that comes back gets those
   of the lines between. It's refused if the banner is just two commands that differ in more than
   `>` and `>>`, or three lines of which no two are alike and whose last two begin differently.

@@ -59,3 +59,5 @@ fn lead_of(glyph: Glyph) -> Size? {
 pub fn Alphabet.may_draw(self, cell: Char) -> Bool {
   cell == ' ' or (copy @draws_ascii.get(Int(cell)) else @strokes.has(cell))
 }
+
+pub fn Alphabet.has_foreign(self, signs: [Char]) -> Bool { signs.any(sign => not @may_draw(sign)) }

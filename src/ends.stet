@@ -17,12 +17,27 @@ fn outside(line: Line, quote: Quote) -> Outside {
 
 fn Outside.frame(self) -> Frame { Frame { left: @left.size, right: @right.size } }
 
+// Returns the marks that a band might have. `frames_of` gives the frames to try for lines whose
+// marks are all alike.
+pub fn marks_by(
+  band: [Line],
+  alphabet: Alphabet,
+  frames_of: fn([Line]) -> List<Frame>,
+) -> List<Marks> {
+  var found = frames_of(band).map(middle => Marks { middle })
+  if evened(band, alphabet) is some(even) {
+    found.append(frames_of(even.lines).filter_map(inner => even.marks_for(inner, band)))
+  }
+
+  found
+}
+
 // `lines` has just what a band's quotes hold, between `padding` stand-ins for the rest. `marks` is
 // what was cut off.
-pub type Evened { pub readonly lines: List<Line>, padding: Size, marks: Marks }
+type Evened { lines: List<Line>, padding: Size, marks: Marks }
 
 // Returns none unless the band is in quotes, and its first or last line differs outside them.
-pub fn evened(band: [Line], alphabet: Alphabet) -> Evened? {
+fn evened(band: [Line], alphabet: Alphabet) -> Evened? {
   (last, is_one_text) = (band.size - 1, (try band[1].quotes.first()).start == 0)
   own = try row_quote(band, 1, is_one_text, alphabet)
   var middle = outside(band[1], own)
@@ -74,7 +89,7 @@ fn row_quote(band: [Line], at: Int, is_one_text: Bool, alphabet: Alphabet) -> Qu
 }
 
 // Returns the marks that the band has, if its evened lines have this frame.
-pub fn Evened.marks_for(self, inner: Frame, band: [Line]) -> Marks? {
+fn Evened.marks_for(self, inner: Frame, band: [Line]) -> Marks? {
   if min(inner.left, inner.right) < @padding { return none }
   (left, right) = (inner.left - @padding, inner.right - @padding)
   var marks = Marks { middle: widened(@marks.middle, left, right) }

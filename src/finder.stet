@@ -7,6 +7,7 @@ import ./guessing
 import ./lattice
 import ./place { Place, are_free }
 import ./script { Line }
+import ./splitting { Split }
 import ./tails
 import ./word { is_word_letter }
 
@@ -128,8 +129,31 @@ fn views_of(
   }
 
   band = lines[top..bottom]
+  bare = bare_splits(band, alphabet, max_stray_percent: 0)
+  views = views_by(bare, lines, top, bottom, alphabet, is_taken)
+  if not views.is_empty() { return views }
+
+  trimmed =
+    splitting.candidates(band, alphabet).filter_map(split => split.all_drawn(band, alphabet))
+  views_by(trimmed, lines, top, bottom, alphabet, is_taken)
+}
+
+fn views_by(
+  splits: [Split],
+  lines: [Line],
+  top: Int,
+  bottom: Int,
+  alphabet: Alphabet,
+  is_taken: [Bool],
+) -> List<View> {
+  claim every view in result { is_grown_from(view.place, top, bottom, is_taken) }
+  claim every view in result {
+    view.is_complete(alphabet.font) and view.place.is_cut_from(lines)
+  }
+
+  band = lines[top..bottom]
   var views = List<View>(), narrowest: Marks? = none, fills_band = false
-  for marks in marks_to_try(band, alphabet, max_stray_percent: 0) {
+  for split in splits {
     invariant every view in views {
       view.is_complete(alphabet.font) and view.place.is_cut_from(lines)
     }
@@ -137,9 +161,9 @@ fn views_of(
     invariant every view in views { is_grown_from(view.place, top, bottom, is_taken) }
 
     // A letter's edge isn't a mark, even if the rest of the letter looks like another.
-    if narrowest is some(first) and not marks.stands_clear_of(first, band) { continue }
+    if narrowest is some(first) and not split.marks.stands_clear_of(first, band) { continue }
 
-    for spot in place.candidates(lines, top, bottom, marks, alphabet.font.height) {
+    for spot in place.candidates(lines, top, bottom, split, alphabet.font.height) {
       invariant every view in views {
         view.is_complete(alphabet.font) and view.place.is_cut_from(lines)
       }
@@ -148,7 +172,7 @@ fn views_of(
 
       found = lattice.search(alphabet, spot.picture) else continue
       if spot.size() == band.size { fills_band = true }
-      if narrowest is none { narrowest = marks }
+      if narrowest is none { narrowest = split.marks }
       var grown = copy spot
       grown.grow(lines, is_taken)
       views.push(View { place: grown, lattice: found })
@@ -176,8 +200,8 @@ fn guesses_at(lines: [Line], top: Int, bottom: Int, alphabet: Alphabet) -> List<
   if band.size * 2 <= alphabet.font.height { return [] }
 
   var guesses = List<Banner>()
-  for marks in marks_to_try(band, alphabet, max_stray_percent: 20) {
-    for spot in place.candidates(lines, top, bottom, marks, alphabet.font.height) {
+  for split in bare_splits(band, alphabet, max_stray_percent: 20) {
+    for spot in place.candidates(lines, top, bottom, split, alphabet.font.height) {
       if spot.size() < band.size { break }
       guess = guessing.guess(alphabet, spot.picture) else continue
 
@@ -197,14 +221,11 @@ fn merit(found: Banner) -> Int {
   found.place.picture.stroke_count() - 2 * guess.misses
 }
 
-fn marks_to_try(band: [Line], alphabet: Alphabet, max_stray_percent: Int) -> List<Marks> {
-  var found = frames_to_try(band, alphabet, max_stray_percent).map(middle => Marks { middle })
-  if ends.evened(band, alphabet) is some(even) {
-    frames = frames_to_try(even.lines, alphabet, max_stray_percent)
-    found.append(frames.filter_map(inner => even.marks_for(inner, band)))
-  }
-
-  found
+// Returns the ways to take the band that have nothing but strokes between the marks.
+fn bare_splits(band: [Line], alphabet: Alphabet, max_stray_percent: Int) -> List<Split> {
+  ends
+    .marks_by(band, alphabet, lines => frames_to_try(lines, alphabet, max_stray_percent))
+    .map(marks => Split(marks, band.size))
 }
 
 fn frames_to_try(band: [Line], alphabet: Alphabet, max_stray_percent: Int) -> List<Frame> {

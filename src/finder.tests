@@ -57,6 +57,8 @@ test "a banner's upper rows aren't read without its last" {
 test "nor are they if a remark shares the last row's line" {
   var rows = rows_of(hashes(), "TQT")
   rows[3] += " v2.1"
+  expect found_in(hashes(), framed("// ", rows)) == ["0:3 TQT"]
+  rows[3] = rows_of(hashes(), "TQT")[3].trim_end() + "v2.1"
   expect found_in(hashes(), framed("// ", rows)) == ["0:3 TQT but for 4"]
   rows[3] = each("v2.1", "###########", "# by Ann")
   expect found_in(hashes(), framed("// ", rows)) == ["0:3 TOT"]
@@ -88,7 +90,11 @@ test "whatever is done to its first or last line, a banner isn't taken for other
       lines[at] = "{left}{rows[at].trim_end()}{ending}\n"
       script = Script("notes", "start\n{lines.join("")}end\n")
       for found in find(script.lines, Alphabet(tailed_font())) {
-        expect found.reading is :inexact(guess) and guess.wording == wording
+        if ending == "   v2.1" and right.is_empty() {
+          expect found.reading == :exact(wording)
+        } else {
+          expect found.reading is :inexact(guess) and guess.wording == wording
+        }
       }
     }
   }
@@ -112,9 +118,9 @@ test "nor in a shell's quotes, wherever they put those lines' strokes" {
 
       for found in find(Script("a.sh", lines.join("")).lines, Alphabet(tailed_font())) {
         expect match found.reading {
-          :exact(only) => only == wording and before + after == ""
+          :exact(only) => only == wording and before == ""
           :ambiguous(_, _) => false
-          :inexact(guess) => guess.wording == wording and before + after != ""
+          :inexact(guess) => guess.wording == wording and before != ""
         }
       }
     }
@@ -196,7 +202,7 @@ test "a banner may hold a word just if one of its wordings has it" (picks: Strok
 
 test "a touch-up hides none of a banner's words, and the likeliest is shown" (picks: Strokes) {
   (lettering, strokes) = (look_alike_font(), "aai" + picks.map(pick => pick.name).join(""))
-  lines = Script("notes", "{strokes}\n{strokes.upper_ascii()}   .\n").lines
+  lines = Script("notes", "{strokes}\n{strokes.upper_ascii()}.\n").lines
   [found] = find(lines, Alphabet(lettering)) else panic("there's a banner")
   wordings = in_shown_order(wordings_of(strokes))
   for text in wordings.first_items(9) + ["A", "0", "W", "VV", "d"] {
@@ -302,7 +308,7 @@ test "strokes on a first or last line aren't taken for marks" {
 
 test "a touch-up is counted alone, whatever the first and last lines have outside the quotes" {
   var rows = copy rows_of(outline(), "HI")[..6]
-  rows[each(0, 2, 5)] += " ."
+  rows[each(0, 2, 5)] += " _"
   expect found_in(outline(), one_text("echo '", rows, "' >motd")) == ["1:0 HI but for 1"]
 }
 

@@ -1,7 +1,8 @@
 // Puts new strokes where a banner stood, between its marks and within the screen's width.
 import unicode
+import ./captions { Caption }
 import ./colors
-import ./frame { Frame, is_quote }
+import ./frame { Frame, Trim, is_quote }
 import ./picture { Picture, text_of }
 import ./place { Place }
 import ./printing { escape_mark }
@@ -17,10 +18,20 @@ const centering_slack = 2
 pub data TooWide { needed: Int, available: Int }
 
 // A line of the new banner. It has the left mark of the old line `model` and the right mark of
-// `right_model`, and `signs` is all that it shows.
-pub data NewLine { model: Int, right_model: Int, frame: Frame, signs: List<Char> }
+// `right_model`, and any caption is that of `caption_model`. `signs` is all that it shows.
+pub data NewLine {
+  model: Int,
+  right_model: Int,
+  caption_model: Int,
+  frame: Frame,
+  trim: Trim,
+  signs: List<Char>,
+}
 
-pub fn NewLine.strokes(self) -> [Char] { @signs[@frame.left..@signs.size - @frame.right] }
+// Returns the frame around just its lettering.
+pub fn NewLine.inner(self) -> Frame { @trim.within(@frame) }
+
+pub fn NewLine.strokes(self) -> [Char] { @signs[@inner().left..@signs.size - @inner().right] }
 
 // Where the right marks go. A border stays put, but a closing quote makes way for the strokes. Here
 // and below, columns are counted from the end of the left mark.
@@ -58,7 +69,8 @@ pub spec fn shows_at(
     and every at, line in new_lines {
       keeps_order(line, at, new_lines.size, place)
         and has_marks(line, lines, place)
-        and frame.has_strokes(line.signs, strokes.rows[first + at], line.frame, indent)
+        and has_caption(line, captions.on_row(lines, place, first + at).signs)
+        and frame.has_strokes(line.signs, strokes.rows[first + at], line.frame, line.trim, indent)
     }
 }
 
@@ -92,6 +104,17 @@ pub spec fn has_marks(line: NewLine, lines: [Line], place: Place) -> Bool {
     and right <= closer.signs.size
     and signs[..left] == opener.signs[..left]
     and signs[signs.size - right..] == closer.signs[closer.signs.size - right..]
+}
+
+// Whether a blank and this caption are all that the line shows between its strokes and its right
+// mark.
+pub spec fn has_caption(line: NewLine, caption: [Char]) -> Bool {
+  if caption.size == 0 { return line.trim.caption == 0 }
+  end = line.signs.size - line.frame.right
+  start = end - line.trim.caption
+  line.frame.left < start
+    and caption.size <= line.trim.caption
+    and every at in start - 1..end { line.signs[at] == picture.sign_at(caption, at - start) }
 }
 
 // How many columns a line has between its marks.
@@ -147,12 +170,15 @@ pub fn fit(lines: [Line], place: Place, strokes: Picture, screen: Int) -> List<N
   claim if succeeds and has_border(lines, place) { keeps_border(result, lines, place) }
 
   (closing, width) = (closing_of(lines, place), strokes.width())
-  start = start_of(place, closing, width, screen)
+  moved = captions.moved(lines, place, strokes)
+  overhang = overhang_of(lines, place, closing, moved, width)
+  start = start_of(place, closing, width, overhang, screen)
   (first, end) = rows_to_show(place, strokes)
   rows = strokes.rows[first..end]
 
   // Closing quotes that are lined up stay so, even if a row needs a blank before its own.
-  var reach = start + width
+  edge = start + width + overhang
+  var reach = edge
   for at, row in rows {
     (_, closer) = models_of(place, at, rows.size)
     reach = max(reach, start + row.size + least_gap(lines[closer], place.frame_of(closer), row))
@@ -165,29 +191,67 @@ pub fn fit(lines: [Line], place: Place, strokes: Picture, screen: Int) -> List<N
     invariant every done, line in new_lines {
       keeps_order(line, done, rows.size, place)
         and has_marks(line, lines, place)
-        and frame.has_strokes(line.signs, strokes.rows[first + done], line.frame, start)
+        and has_caption(line, captions.on_row(lines, place, first + done).signs)
+        and frame.has_strokes(line.signs, strokes.rows[first + done], line.frame, line.trim, start)
     }
 
     (model, right_model) = models_of(place, at, rows.size)
     (own, closer) = (place.frame_of(right_model), lines[right_model])
+    caption = moved[first + at]
+    shown_end = max(end_of(row, start), caption.end())
     closes_text = closing is :nothing and own.right > 0
-    own_closing = if closes_text { closing_of_text(lines, place, row) } else { closing }
-    inside = padded(row, start, match own_closing {
+    own_closing = if closes_text {
+      closing_of_text(lines, place, is_blank: shown_end == 0)
+    } else {
+      closing
+    }
+
+    (inside, trim) = laid_out(row, start, caption, match own_closing {
       :nothing => 0
-      :border(column, _) => column
-      :aligned_quote(column, gap) => max(reach, if gap <= 1 { start + width + gap } else { column })
-      :ragged_quote(gap) => end_of(row, start) + max(gap, least_gap(closer, own, row))
+      :border(column, _) => border_on(first + at, lines, place, column)
+      :aligned_quote(column, gap) => max(reach, if gap <= 1 { edge + gap } else { column })
+      :ragged_quote(gap) => max(shown_end + gap, end_of(row, start) + least_gap(closer, own, row))
     })
 
     marks = Frame { left: place.frame_of(model).left, right: own.right }
     signs = lines[model].signs[..marks.left] + inside + own.right_mark(closer)
     needed = width_on_screen(signs)
     if needed > screen { fail TooWide { needed, available: screen } }
-    new_lines.push(NewLine { model, right_model, frame: marks, signs })
+    caption_model = place.line_of(first + at)
+    new_lines.push(NewLine { model, right_model, caption_model, frame: marks, trim, signs })
   }
 
   prove shows_at(new_lines, strokes, lines, place, first, start)
   new_lines
+}
+
+// Returns how much room the captions take, beyond the right edge of strokes of this width.
+fn overhang_of(
+  lines: [Line],
+  place: Place,
+  closing: Closing,
+  moved: [Caption],
+  width: Int,
+) -> Size {
+  var most: Size = 0
+  for row, caption in moved {
+    spare = if closing is :border(column, _) {
+      border_on(row, lines, place, column) - column
+    } else {
+      0
+    }
+
+    most = max(most, caption.end() - spare - place.indent - width)
+  }
+
+  most
+}
+
+// Returns the column of a border on this row of the font. One that follows a caption may be out of
+// line with the others, since a variable or a wide character isn't printed as wide as it's written.
+fn border_on(row: Int, lines: [Line], place: Place, usual: Int) -> Int {
+  at = place.line_of(row)
+  if place.top <= at < place.bottom { place.frame_of(at).between(lines[at]).size } else { usual }
 }
 
 // Returns the old lines whose left and right marks go to line `at`, of this many new ones.
@@ -215,7 +279,7 @@ fn rows_to_show(place: Place, strokes: Picture) -> (Int, Int) {
 
   // A backslash at the end of a comment can swallow the next line, so let that be a blank row.
   marks = place.frame_of(place.bottom - 1)
-  ends_comment = marks.left > 0 and marks.right == 0
+  ends_comment = marks.left > 0 and marks.right == 0 and place.trims[end - 1].caption == 0
   if ends_comment and end < strokes.rows.size and strokes.rows[end - 1].last() == '\\' { end += 1 }
   (first, end)
 }
@@ -230,24 +294,35 @@ fn closing_of(lines: [Line], place: Place) -> Closing {
   mark = place.frame_of(place.top).right_mark(lines[place.top])
   first = mark.first() else return :nothing
   rows = place.rows_in(lines)
-  (column, gap) = (rows[0].size, frame.gaps(rows).min() else panic("a banner has strokes"))
-  if not rows.all(row => row.size == column) { return :ragged_quote(gap) }
-
+  gaps = frame.gaps(rows)
+  (column, gap) = (rows[0].size, gaps.min() else panic("a banner has strokes"))
   makes_way = if is_quote(first) {
     not is_boxed_by_quotes(lines, place)
   } else {
     is_just_colors(mark) or ((first == '\\' or first == escape_mark) and not has_edge(mark))
   }
 
-  if makes_way { :aligned_quote(column, gap) } else { :border(column, gap) }
+  if rows.all(row => row.size == column) {
+    return if makes_way { :aligned_quote(column, gap) } else { :border(column, gap) }
+  }
+
+  // It's still a border if only captions put it out of line.
+  var columns = Set<Int>()
+  for at, row in rows {
+    if place.trim_of(place.top + at).caption == 0 { columns.add(row.size) }
+  }
+
+  if makes_way or columns.size > 1 or gaps.all(other => other == gap) { return :ragged_quote(gap) }
+  :border(columns.keys().first() else column, gap)
 }
 
 // Returns where a quote goes that ends the whole banner, after its new last row. A blank one is
 // filled out, which tells it from a line that only closes the quotes.
-fn closing_of_text(lines: [Line], place: Place, row: [Char]) -> Closing {
+fn closing_of_text(lines: [Line], place: Place, is_blank: Bool) -> Closing {
   old_row = place.frame_of(place.bottom - 1).between(lines[place.bottom - 1])
   margin = old_row.size - place.indent - place.picture.width()
-  if margin >= 0 or row.is_empty() { return :aligned_quote(old_row.size, max(margin, 0)) }
+  is_filled = margin >= 0 and place.trim_of(place.bottom - 1).caption == 0
+  if is_filled or is_blank { return :aligned_quote(old_row.size, max(margin, 0)) }
   :ragged_quote(old_row.size - picture.stroke_end(old_row))
 }
 
@@ -276,10 +351,14 @@ fn before_quote(mark: [Char]) -> [Char] {
   mark[..mark.find_where(sign => is_quote(sign)) else mark.size]
 }
 
-// Returns the column where strokes of this width begin. A centered banner keeps its center, and any
-// other its left edge.
-fn start_of(place: Place, closing: Closing, width: Int, screen: Int) -> Size {
-  claim if succeeds and closing is :border(column, gap) and gap >= 0 { result + width <= column }
+// Returns the column where strokes of this width begin. Centered lettering that stands alone keeps
+// its center, and any other its left edge.
+fn start_of(place: Place, closing: Closing, width: Int, overhang: Size, screen: Int) -> Size {
+  claim if succeeds and closing is :border(column, gap) and gap >= 0 {
+    result + width + overhang <= column
+  }
+
+  claim if succeeds and place.has_captions() { result == place.indent }
 
   (marks, before, old_width) = (place.marks.middle, place.indent, place.picture.width())
   (edge, end) = match closing {
@@ -288,11 +367,14 @@ fn start_of(place: Place, closing: Closing, width: Int, screen: Int) -> Size {
   }
 
   after = edge - before - old_width
-  if before <= 1 or (before - after).abs() > centering_slack {
-    return Room { start: before, end }.start_near(before, width)
+  if place.has_captions() or before <= 1 or (before - after).abs() > centering_slack {
+    return Room { start: before, end: end - overhang }.start_near(before, width)
   }
 
-  Room { start: min(marks.left, 1), end }.start_near(before + (old_width - width) / 2, width)
+  Room { start: min(marks.left, 1), end: end - overhang }.start_near(
+    before + (old_width - width) / 2,
+    width,
+  )
 }
 
 fn Room.start_near(self, wanted: Int, width: Int) -> Size {
@@ -307,9 +389,20 @@ fn Room.start_near(self, wanted: Int, width: Int) -> Size {
   wanted.clamp(@start, @end - width)
 }
 
+// Returns what a new line has between its marks, with blanks up to `end`.
+fn laid_out(row: [Char], start: Size, caption: Caption, end: Int) -> (List<Char>, Trim) {
+  require caption.signs.is_empty() or end_of(row, start) < caption.column
+
+  if caption.signs.is_empty() { return (padded(row, start, end), Trim {}) }
+  var signs = padded(row, start, caption.column) + caption.signs
+  signs.grow_to(end, ' ')
+  trim = Trim { caption: signs.size - caption.column }
+  (signs, trim)
+}
+
 // Returns a row with blanks before it up to `start`, and after it up to `end`.
 fn padded(row: [Char], start: Size, end: Int) -> List<Char> {
-  claim frame.has_strokes(result, row, Frame { left: 0, right: 0 }, start)
+  claim frame.has_strokes(result, row, Frame { left: 0, right: 0 }, Trim {}, start)
   claim result.size == max(end_of(row, start), end)
 
   var signs = if row.is_empty() { List<Char>() } else { List.filled(start, ' ') + row }

@@ -4,7 +4,9 @@
 import unicode
 import ./alphabet { Alphabet }
 import ./picture { cell_at, stroke_end, text_of }
+import ./printing { escape_mark }
 import ./script { Line }
+import ./word { is_word_letter }
 
 // How many columns at each end of every line are marks. The left ones include their indentation.
 pub data Frame { left: Size, right: Size }
@@ -17,6 +19,18 @@ pub data Marks { middle: Frame, first: Frame? = none, last: Frame? = none }
 pub fn Marks.of(self, at: Int, count: Int) -> Frame {
   own = if at == 0 { @first } else if at == count - 1 { @last } else { none }
   own else @middle
+}
+
+// What a line has between its marks that isn't lettering. `caption` counts the columns from its
+// caption's start to the right mark.
+pub data Trim { caption: Size = 0 }
+
+// Returns just the lettering of a row, in its own columns.
+pub fn Trim.lettering(self, row: [Char]) -> List<Char> { copy row[..row.size - @caption] }
+
+// Returns the frame around just the lettering.
+pub fn Trim.within(self, marks: Frame) -> Frame {
+  Frame { left: marks.left, right: marks.right + @caption }
 }
 
 // How many ways to cut each end are tried, beyond the marks that can't be strokes.
@@ -77,12 +91,54 @@ fn shares_column(band: [Line], column: Size) -> Bool {
 
 // Returns the frames that these lines might have, the narrowest first.
 pub fn candidates(band: [Line], alphabet: Alphabet) -> List<Frame> {
-  shared = widest(band)
-  model = band[band.size - 1]
+  (shared, model) = (widest(band), band[band.size - 1])
   lefts = cuts(model.signs[..shared.left], alphabet)
   rights = cuts(shared.right_mark(model).reversed(), alphabet)
-  is_aligned = band.all(line => line.signs.size == model.signs.size)
+  paired(band, lefts, rights, is_aligned: band.all(line => line.signs.size == model.signs.size))
+}
 
+// The same, for lines that may have captions. One of those may push its border out of line.
+pub fn captioned_candidates(band: [Line], alphabet: Alphabet) -> List<Frame> {
+  (shared, model) = (widest(band), band[band.size - 1])
+  (start, ending) = (model.signs[..shared.left], shared.right_mark(model))
+  bare_sizes = band.filter_map(line => {
+    if alphabet.has_foreign(last_word(shared.between(line))) { none } else { line.signs.size }
+  })
+
+  rights: List<Size> = if not bare_sizes.is_empty() {
+    cuts(ending.reversed(), alphabet)
+  } else if stroke_end(start) == 0 {
+    [0]
+  } else {
+    [mark_after_captions(ending)]
+  }
+
+  paired(
+    band,
+    cuts(start, alphabet),
+    rights,
+    is_aligned: bare_sizes.all(size => size == bare_sizes[0]),
+  )
+}
+
+fn last_word(row: [Char]) -> [Char] {
+  words = row[..stroke_end(row)]
+  words[(words.find_last_where(sign => sign == ' ') else -1) + 1..]
+}
+
+// Returns how much of the lines' shared ending is a mark, if they all have captions, which may end
+// alike too.
+fn mark_after_captions(ending: [Char]) -> Size {
+  for at, sign in ending {
+    is_side = ending.get(at - 1) == ' ' and sign != ' ' and not is_word_letter(sign)
+    if is_side or is_quote(sign) or sign == '\\' or sign == escape_mark { return ending.size - at }
+  }
+
+  0
+}
+
+fn paired(band: [Line], lefts: [Size], rights: [Size], is_aligned: Bool) -> List<Frame> {
+  model = band[band.size - 1]
   var frames = List<Frame>()
   for left in lefts {
     for right in rights {
@@ -139,9 +195,16 @@ fn continues(sign: Char, next: Char) -> Bool {
   sign == next or (unicode.is_letter(sign) and unicode.is_letter(next))
 }
 
-// Whether there's just `row` between the marks, after `indent` blanks and before any others.
-pub spec fn has_strokes(signs: [Char], row: [Char], marks: Frame, indent: Size) -> Bool {
-  (column, end) = (marks.left + indent, signs.size - marks.right)
+// Whether there's just `row` between the marks, `indent` columns after the left one, apart from
+// blanks and what's trimmed.
+pub spec fn has_strokes(
+  signs: [Char],
+  row: [Char],
+  marks: Frame,
+  trim: Trim,
+  indent: Size,
+) -> Bool {
+  (column, end) = (marks.left + indent, signs.size - marks.right - trim.caption)
   (row.size == 0 or column + row.size <= end) and every at in marks.left..end {
     signs[at] == if column <= at < column + row.size { row[at - column] } else { ' ' }
   }

@@ -41,7 +41,8 @@ pub fn find(script: Script, place: Place, new_lines: [NewLine]) -> Hazard? {
     if line.before.has_given_up { return :too_tangled }
     marks = place.frame_of(place.top + at)
     (quoting, _) = script.in_force_at(line, marks.left)
-    cells = script.cells(line)[marks.left..line.signs.size - marks.right]
+    inner = place.trim_of(place.top + at).within(marks)
+    cells = script.cells(line)[inner.left..line.signs.size - inner.right]
     if quoting == :code or cells.any(cell => cell.quoting != quoting) { return :shell_code }
   }
 
@@ -60,7 +61,7 @@ pub fn find(script: Script, place: Place, new_lines: [NewLine]) -> Hazard? {
 fn new_unfollowed(script: Script, place: Place, new_lines: [NewLine]) -> Char? {
   var harmless = Set<Text>()
   for at in place.top..place.bottom {
-    (line, marks) = (script.lines[at], place.frame_of(at))
+    (line, marks) = (script.lines[at], place.trim_of(at).within(place.frame_of(at)))
     end = line.signs.size - marks.right
     text = if line.ends_unfollowed_at(end) { line.signs[..end] } else { line.signs[..] }
     harmless.extend(special_to_printf(text, marks.left, end))
@@ -69,7 +70,7 @@ fn new_unfollowed(script: Script, place: Place, new_lines: [NewLine]) -> Char? {
   new_lines
     .filter(line => script.in_force_at(script.lines[line.model], line.frame.left).1 == :unfollowed)
     .flat_map(
-      line => special_to_printf(line.signs, line.frame.left, line.signs.size - line.frame.right)
+      line => special_to_printf(line.signs, line.inner().left, line.signs.size - line.inner().right)
     )
     .first_where(special => not harmless.has(special))?.chars
     .first()
@@ -121,7 +122,7 @@ fn special_when_passed_on(script: Script, place: Place) -> Special {
 
 // Returns a stroke that a shell script wouldn't print, and that isn't helped by an escape.
 fn misprinted(script: Script, line: NewLine) -> Char? {
-  marks = line.frame
+  marks = line.inner()
   (quoting, how) = script.in_force_at(script.lines[line.model], marks.left)
   if how == :plain_echo
       and echoes_differ(line.signs, marks)
@@ -179,13 +180,14 @@ fn risky_strokes(lines: [Line], place: Place, new_lines: [NewLine]) -> Text? {
   special = special_in(string).plus(special_after(opening))
   if new_special(lines, place, new_lines, special) is some(strokes) { return strokes }
 
-  old_strokes = place.rows_in(lines).map(row => text_of(row)).join("\n")
+  old_strokes = place.lettering_in(lines).map(row => text_of(row)).join("\n")
   for line in new_lines {
     // The marks' inner edges can combine with a stroke, as the star of " *" does with a slash.
     strokes = line.strokes()
     if strokes.last() == '\\' and right > 0 and not special.signs.is_empty() { return "\\" }
     if strokes.is_empty() { continue }
-    edged = text_of(line.signs[max(left - 1, 0)..line.signs.size - max(right - 1, 0)])
+    inner = line.inner()
+    edged = text_of(line.signs[max(inner.left - 1, 0)..line.signs.size - max(inner.right - 1, 0)])
     for closer in closers {
       if edged.contains(closer) and not old_strokes.contains(closer) { return closer }
     }
@@ -196,7 +198,7 @@ fn risky_strokes(lines: [Line], place: Place, new_lines: [NewLine]) -> Text? {
 
 // Returns a special character or an escape in the new strokes. Any that the old had is harmless.
 fn new_special(lines: [Line], place: Place, new_lines: [NewLine], special: Special) -> Text? {
-  harmless = Set.of(place.rows_in(lines).flat_map(row => special.uses_in(row)))
+  harmless = Set.of(place.lettering_in(lines).flat_map(row => special.uses_in(row)))
   new_lines
     .flat_map(line => special.uses_in(line.strokes()))
     .first_where(use => not harmless.has(use))?.strokes

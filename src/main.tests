@@ -105,7 +105,7 @@ test "list says how far off an inexact reading is" with scenarios {
 test "a touched-up banner is found by a word that has look-alikes" with scenarios {
   with_tool(() => {
     var rows = rows_of(outline(), "BOOT ROM")
-    rows[5] += "  v2"
+    rows[5] += "  __"
     write_file("boot", framed("# ", rows))
     reading = `inexact "BOOT ROM", 2 characters off`
     expect run_command("list -f outline.flf --word ROM boot")

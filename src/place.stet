@@ -1,35 +1,51 @@
 // Where a banner stands in a script.
 import ./ends
-import ./frame { Frame, Marks, has_strokes }
+import ./frame { Frame, Marks, Trim, has_strokes }
 import ./picture { Picture }
 import ./script { Line }
+import ./splitting { Split }
 
 // The lines `top..bottom` show the font's rows from `first_row` on. The other rows are blank, since
 // people often delete those. `picture` has them all, and begins `indent` columns after the marks.
+// `trims` also has one for each of the font's rows.
 pub data Place {
   top: Int,
   bottom: Int,
   first_row: Int,
   marks: Marks,
+  trims: List<Trim>,
   indent: Size,
   picture: Picture,
 }
 
 pub fn Place.frame_of(self, line: Int) -> Frame { @marks.of(line - @top, @bottom - @top) }
 
+pub fn Place.trim_of(self, line: Int) -> Trim { @trims[line - @top + @first_row] }
+
+// Returns the line that has this row of the font, unless the row was deleted.
+pub fn Place.line_of(self, row: Int) -> Int { @top + row - @first_row }
+
+pub fn Place.has_captions(self) -> Bool { @trims.any(trim => trim.caption > 0) }
+
 // Returns what each of its lines has between its marks.
 pub fn Place.rows_in(self, lines: [Line]) -> List<List<Char>> {
   List.filled_by(@size(), at => copy @frame_of(@top + at).between(lines[@top + at]))
 }
 
-// Whether the picture is all that the place's lines have between their marks.
+pub fn Place.lettering_in(self, lines: [Line]) -> List<List<Char>> {
+  rows = @rows_in(lines)
+  List.filled_by(rows.size, at => @trim_of(@top + at).lettering(rows[at]))
+}
+
+// Whether the picture is all that the place's lines have between their marks, but for their trims.
 pub spec fn Place.is_cut_from(self, lines: [Line]) -> Bool {
   0 <= @top <= @bottom <= lines.size
     and 0 <= @first_row <= @picture.rows.size - (@bottom - @top)
+    and @trims.size == @picture.rows.size
     and every at, row in @picture.rows {
       line = @top + at - @first_row
       if @top <= line < @bottom {
-        has_strokes(lines[line].signs, row, @frame_of(line), @indent)
+        has_strokes(lines[line].signs, row, @frame_of(line), @trims[at], @indent)
       } else {
         row.size == 0
       }
@@ -38,12 +54,13 @@ pub spec fn Place.is_cut_from(self, lines: [Line]) -> Bool {
 
 // Returns a place for each way that the strokes in the lines `top..bottom` fit the font's rows. It
 // has only the lines from the first stroke to the last.
-pub fn candidates(lines: [Line], top: Int, bottom: Int, marks: Marks, height: Size) -> List<Place> {
+pub fn candidates(lines: [Line], top: Int, bottom: Int, split: Split, height: Size) -> List<Place> {
+  require split.trims.size == bottom - top
   claim every place in result { top <= place.top < place.bottom <= bottom }
   claim every place in result { place.is_cut_from(lines) }
 
-  band = lines[top..bottom]
-  bodies = List.filled_by(band.size, at => copy marks.of(at, band.size).between(band[at]))
+  (band, marks) = (lines[top..bottom], split.marks)
+  bodies = split.lettering(band)
   first = bodies.find_where(body => has_stroke(body)) else return []
   last = bodies.find_last_where(body => has_stroke(body)) else return []
   rows = bodies[first..last + 1]
@@ -59,11 +76,14 @@ pub fn candidates(lines: [Line], top: Int, bottom: Int, marks: Marks, height: Si
   List.filled_by(height - rows.size + 1, first_row => {
     var padded = List.filled(first_row, List<Char>()) + rows
     padded.grow_to(height, [])
+    var trims = List.filled(first_row, Trim {}) + split.trims[first..last + 1]
+    trims.grow_to(height, Trim {})
     Place {
       top: top + first,
       bottom: top + last + 1,
       first_row,
       marks: kept,
+      trims,
       indent: picture.indent(padded),
       picture: Picture(padded),
     }

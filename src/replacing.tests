@@ -106,7 +106,7 @@ type Parts = List<Part> where it.size <= 4
 // Returns a line of any bytes, and then the part's banner, as it is before or after.
 fn Part.bytes(self, is_after: Bool) -> List<u8> {
   var rows = rows_of(outline(), if is_after { @wording.after } else { @wording.before })
-  if @wording == :touched_up { rows[0] += " ." }
+  if @wording == :touched_up { rows[0] += " _" }
 
   // A row that's drawn again loses the blanks that it ends in, but no other does.
   is_redrawn = is_after and @wording.after != @wording.before

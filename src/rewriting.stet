@@ -6,6 +6,7 @@ import ./fitting { NewLine }
 import ./frame { is_quote }
 import ./picture { stroke_end }
 import ./place { Place }
+import ./printing { conversion_mark }
 import ./script { Cell, Line, Script, tab_stop }
 import ./shell { Scanner }
 
@@ -195,12 +196,16 @@ fn line_bytes(script: Script, place: Place, line: NewLine, encoding: Encoding) -
     return copy script.contents[model.start..model.end]
   }
 
+  after = line.signs.get(line.signs.size - line.inner().right)
+  caption = try caption_bytes(script, place, line)
+  right = right_bytes(script, script.lines[line.right_model], line.frame.right)
+
   // Spaces in place of tabs that the shell takes off would push the row to the right.
   tabs = stripped_tabs(script, place)
   if tabs > 0 and not line.signs.is_empty() {
     if line.signs.first_items(tabs * tab_stop).any(sign => sign != ' ') { return none }
-    row = shell.written(line.signs[tabs * tab_stop..], true, none, quoting, how)
-    return encoding.encode("\t".repeat(tabs) + row)
+    row = shell.written(line.strokes()[tabs * tab_stop..], true, after, quoting, how)
+    return concat([try encoding.encode("\t".repeat(tabs) + row), caption, right])
   }
 
   // The blanks that both lines begin with are kept, in case they're tabs. A tab is kept whole or
@@ -218,12 +223,33 @@ fn line_bytes(script: Script, place: Place, line: NewLine, encoding: Encoding) -
   if tabs_end is some(end) and kept < min(end, new_row.size) { return none }
   while 0 < kept < indent.size and indent[kept].at == indent[kept - 1].at { kept -= 1 }
 
-  after = line.signs.get(line.signs.size - line.frame.right)
   strokes = shell.written(new_row[kept..], kept == 0, after, quoting, how)
   left = script.contents[model.start..offset(model, script.cells(model), line.frame.left)]
   blanks = script.contents[offset(indented, indent, 0)..offset(indented, indent, kept)]
-  right = right_bytes(script, script.lines[line.right_model], line.frame.right)
-  concat([left, blanks, try encoding.encode(strokes), right])
+  concat([left, blanks, try encoding.encode(strokes), caption, right])
+}
+
+// Returns the old bytes of the line's caption, and the blanks after it. Returns none if it would go
+// into other quotes, or away from the arguments of its conversions.
+fn caption_bytes(script: Script, place: Place, line: NewLine) -> List<u8>? {
+  if line.trim.caption == 0 { return List<u8>() }
+  (source, marks) = (script.lines[line.caption_model], place.frame_of(line.caption_model))
+  start = source.signs.size - place.trim_of(line.caption_model).within(marks).right
+  end = stroke_end(source.signs[..source.signs.size - marks.right])
+  loses_arguments = source.signs[start..end].has(conversion_mark)
+    and source.quotes.any(quote => quote.start <= start < quote.end and source.encloses(quote))
+    and marks.right_mark(source) != line.signs[line.signs.size - line.frame.right..]
+  in_force = script.in_force_at(script.lines[line.model], place.frame_of(line.model).left)
+  if loses_arguments or script.in_force_at(source, start) != in_force { return none }
+
+  cells = script.cells(source)
+  last = if marks.right == 0 and line.frame.right == 0 {
+    source.end
+  } else {
+    offset(source, cells, end)
+  }
+
+  concat([script.contents[cells[start].at..last], " ".repeat(line.trim.caption - (end - start))])
 }
 
 // Returns a right mark of this many columns, with any blanks after it.
@@ -237,7 +263,7 @@ fn right_bytes(script: Script, line: Line, size: Size) -> List<u8> {
 fn ends_document_in_backslash(script: Script, change: Edit, at: Int) -> Bool {
   before = script.lines[change.lines[at].model].before
   change.lines[at].signs.last() == '\\'
-    and change.lines[at].frame.right == 0
+    and change.lines[at].inner().right == 0
     and change.lines[at + 1..].all(line => line.signs.is_empty())
     and before.quoting() is :literal | :here_document
     and before.printing() == :unfollowed
@@ -247,7 +273,7 @@ fn ends_document_in_backslash(script: Script, change: Edit, at: Int) -> Bool {
 fn with_dot(script: Script, place: Place, line: NewLine, take bytes: List<u8>) -> List<u8> {
   (model, left) = (script.lines[line.model], line.frame.left)
   if model.echo_end != left { return bytes }
-  is_blank = stroke_end(line.strokes()) == 0
+  is_blank = stroke_end(line.strokes()) == 0 and line.inner() == line.frame
   was_blank = stroke_end(line.frame.between(model)) == 0
   sample = script.lines[if was_blank { place.first_line() } else { line.model }]
   has_dot = is_blank or script.contents[offset(sample, script.cells(sample), left)] == '.'

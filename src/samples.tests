@@ -46,9 +46,9 @@ pub fn classic() -> Font {
 
 // Enough letters in those shapes for TITLE, which has no backslash, ATLAS and VEGA, which have one
 // at a row's end, Astro, which has two side by side, vv, whose top row is blank, Vega, which has a
-// tail, and MERCURY, which is wide.
-pub fn models_file() -> Text {
-  font_file(24463, [
+// tail, and MERCURY, which is wide. It has any `more` too.
+pub fn models_file(more: [(Char, Str)] = []) -> Text {
+  usual: List<(Char, Str)> = [
     (' ', ` $@ $@ $@ $@ $@ $`),
     ('A', `    _    @   / \   @  / _ \  @ / ___ \ @/_/   \_\@         `),
     ('C', `  ____ @ / ___|@| |    @| |___ @ \____|@       `),
@@ -71,7 +71,9 @@ pub fn models_file() -> Text {
     ('s', `     @ ___ @/ __|@\__ \@|___/@     `),
     ('t', ` _   @| |_ @| __|@| |_ @ \__|@     `),
     ('v', `       @__   __@\ \ / /@ \ V / @  \_/  @       `),
-  ])
+  ]
+
+  font_file(24463, usual + more)
 }
 
 pub fn models() -> Font {

@@ -42,6 +42,23 @@ pub data Quote {
 // Whether the quotes open and close on this line.
 pub fn Line.encloses(self, quote: Quote) -> Bool { quote.start > 0 and quote.end < @signs.size }
 
+// Returns its quotes, as if they went on through each $(…) or `…` that's in them.
+pub fn Line.whole_quotes(self) -> List<Quote> {
+  var whole = List<Quote>(), suspended = List<Int>()
+  for quote in @quotes {
+    if @signs.get(quote.start - 1) is some(')' | '`') and suspended.pop() is some(outer) {
+      whole.truncate(outer + 1)
+      whole[outer].end = quote.end
+    } else {
+      whole.push(quote)
+    }
+
+    if @signs.get(quote.end) is some('(' | '`') { suspended.push(whole.size - 1) }
+  }
+
+  whole
+}
+
 // One column of a line, where its bytes begin in the file, and what's in force after it. A tab
 // fills several cells, and an escape one.
 pub data Cell { sign: Char, at: Size, quoting: Quoting, printing: Printing, follows_text: Bool }

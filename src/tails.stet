@@ -50,7 +50,7 @@ fn guess_with(top: Int, bottom: Int, core: Place, lines: [Line], alphabet: Alpha
   var rows = List.filled(first_row, List<Char>()), left_out = 0
   for at in top..bottom {
     if core.top <= at < core.bottom {
-      rows.push(copy core.frame_of(at).between(lines[at]))
+      rows.push(core.trim_of(at).lettering(core.frame_of(at).between(lines[at])))
       continue
     }
 
@@ -63,7 +63,7 @@ fn guess_with(top: Int, bottom: Int, core: Place, lines: [Line], alphabet: Alpha
 
   rows.grow_to(alphabet.font.height, [])
   (marks, indent) = (Marks { middle: core.marks.middle }, picture.indent(rows))
-  whole = Place { top, bottom, first_row, marks, indent, picture: Picture(rows) }
+  whole = Place { top, bottom, first_row, marks, trims: core.trims, indent, picture: Picture(rows) }
   guess = try guessing.guess(alphabet, whole.picture)
   merit = whole.picture.stroke_count() - core.picture.stroke_count() - 2 * guess.misses
 

@@ -1,0 +1,58 @@
+// A caption is text that follows a row's strokes. It begins at a word with a foreign character,
+// which is one that the font never draws.
+import ./alphabet { Alphabet }
+import ./picture { Picture, stroke_end }
+import ./place { Place }
+import ./script { Line }
+
+// A row's caption, which is empty if it has none. `column` is counted from the left mark.
+pub data Caption { signs: List<Char> = [], column: Size = 0 }
+
+pub fn Caption.end(self) -> Int { @column + @signs.size }
+
+// Returns where the row's caption begins, if its strokes reach at least as far as `from`.
+pub fn start_in(row: [Char], from: Size, alphabet: Alphabet) -> Size? {
+  claim if result is some(start) {
+    from <= start and row.get(start - 1) == ' ' and any at in start..row.size {
+      not alphabet.may_draw(row[at]) and every earlier in start..at { row[earlier] != ' ' }
+    }
+  }
+
+  var word: Size? = none
+  for at in max(from - 1, 0)..row.size {
+    if row[at] == ' ' {
+      word = at + 1
+    } else if word is not none and not alphabet.may_draw(row[at]) {
+      return word
+    }
+  }
+
+  none
+}
+
+// Returns the banner's caption on this row of the font.
+pub fn on_row(lines: [Line], place: Place, row: Int) -> Caption {
+  (at, size) = (place.line_of(row), place.trims[row].caption)
+  if size == 0 { return Caption {} }
+  body = place.frame_of(at).between(lines[at])
+  Caption { signs: copy body[body.size - size..stroke_end(body)], column: body.size - size }
+}
+
+// Returns the caption of each of the font's rows, where it goes beside the new strokes.
+pub fn moved(lines: [Line], place: Place, strokes: Picture) -> List<Caption> {
+  claim result.size == strokes.rows.size
+  claim every row, caption in result { caption.signs == on_row(lines, place, row).signs }
+
+  captions = List.filled_by(strokes.rows.size, row => on_row(lines, place, row))
+  var shift: Int = strokes.width() - place.picture.width()
+  for at, row in strokes.rows {
+    if captions[at].signs.is_empty() { continue }
+    least = if row.is_empty() { max(place.indent, 1) } else { place.indent + row.size + 1 }
+    shift = max(shift, least - captions[at].column)
+  }
+
+  captions.map(caption => Caption {
+    signs: caption.signs,
+    column: if caption.signs.is_empty() { 0 } else { caption.column + shift },
+  })
+}

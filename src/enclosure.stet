@@ -1,0 +1,46 @@
+// What stands beside a banner's strokes has to be in the same comment, quotes or command as they
+// are. If it ends those, it's a mark that differs, and moving it could break the script.
+import unicode
+import ./frame { Frame, Trim }
+import ./picture { stroke_end, text_of }
+import ./script { Line, Quote }
+import ./strings { LongString, opens_string }
+
+// Whether all of the row is in what its marks open. `string` is the one that the banner is in.
+pub fn holds(line: Line, marks: Frame, trim: Trim, string: LongString?) -> Bool {
+  (quotes, end) = (line.whole_quotes(), line.signs.size - marks.right)
+  if quotes.any(quote => opens_or_closes(quote, line, marks.left, end)) { return false }
+
+  own = quotes.first_where(quote => quote.start <= marks.left <= quote.end)
+  mark = line.signs[(own?.start else 0)..marks.left]
+  caption = line.signs[end - trim.caption..end]
+  not ends_text(caption, mark, marks.right_mark(line), string)
+    and not (own is none and ends_command(caption, mark))
+}
+
+fn opens_or_closes(quote: Quote, line: Line, start: Int, end: Int) -> Bool {
+  start <= quote.end < end
+    or (start < quote.start <= end and stroke_end(line.signs[start..quote.start]) > 0)
+}
+
+// Whether the signs look as if they close the string or the comment that a row is in.
+fn ends_text(signs: [Char], left: [Char], right: [Char], string: LongString?) -> Bool {
+  if string is not none and strings.open_after(signs, string) != string { return true }
+  if strings.is_line_comment(left) { return false }
+  frame.comment_ends.any(closer => text_of(signs).contains(closer)) or any at, sign in signs {
+    opens_string(sign) and left.has(sign) and not right.has(sign) and not is_in_word(signs, at)
+  }
+}
+
+// Whether the sign has a letter on each side, as an apostrophe does.
+fn is_in_word(signs: [Char], at: Int) -> Bool {
+  [at - 1, at + 1].all(next => unicode.is_letter(signs.get(next) else ' '))
+}
+
+// Whether the signs end a command that has no quotes, such as a batch file's echo.
+fn ends_command(signs: [Char], left: [Char]) -> Bool {
+  left.any(sign => unicode.is_letter(sign))
+    and not left.any(sign => opens_string(sign))
+    and not strings.is_line_comment(left)
+    and any at, sign in signs { sign is '<' | '>' | '&' | '|' and signs.get(at - 1) != '^' }
+}

@@ -1,0 +1,95 @@
+// Tells a band's lettering from what stands beside it, between its marks.
+import ./alphabet { Alphabet }
+import ./captions
+import ./enclosure
+import ./ends
+import ./frame { Frame, Marks, Trim }
+import ./picture { stroke_end }
+import ./script { Line }
+
+// One way to take a band. It has a trim for each line.
+pub data Split { marks: Marks, trims: List<Trim> }
+
+// Returns the split that takes all between the marks for strokes.
+pub fn Split.new(marks: Marks, count: Size) -> Split {
+  Split { marks, trims: List.filled(count, Trim {}) }
+}
+
+pub fn Split.frame_of(self, at: Int) -> Frame { @marks.of(at, @trims.size) }
+
+pub fn Split.lettering(self, band: [Line]) -> List<List<Char>> {
+  List.filled_by(band.size, at => @trims[at].lettering(@frame_of(at).between(band[at])))
+}
+
+// Returns the ways to take the band that may have more than strokes between the marks. Their
+// captions are still to be found.
+pub fn candidates(band: [Line], alphabet: Alphabet) -> List<Split> {
+  ends
+    .marks_by(band, alphabet, lines => frames_to_try(lines, alphabet))
+    .map(marks => Split(marks, band.size))
+    .filter(split => split.lettering(band).any(row => alphabet.has_foreign(row)))
+}
+
+fn frames_to_try(band: [Line], alphabet: Alphabet) -> List<Frame> {
+  if band.all(line => line.signs == band[0].signs) { return [] }
+  shared = frame.widest(band)
+  if may_have_strokes(band[0], shared, alphabet)
+      and may_have_strokes(band[band.size - 1], shared, alphabet) {
+    frame.captioned_candidates(band, alphabet)
+  } else {
+    []
+  }
+}
+
+// Whether the line has a word that the font can draw, once its marks are cut off. This rules out
+// most lines quickly.
+fn may_have_strokes(line: Line, shared: Frame, alphabet: Alphabet) -> Bool {
+  (signs, inner_end) = (line.signs[..], line.signs.size - shared.right)
+  start = (signs[..shared.left].find_last_where(sign => not alphabet.may_draw(sign)) else -1) + 1
+  more = signs[inner_end..].find_where(sign => not alphabet.may_draw(sign)) else shared.right
+  var is_drawn = false, has_foreign = false
+  for sign in signs[start..inner_end + more] {
+    if sign == ' ' and is_drawn { return true }
+    has_foreign = sign != ' ' and (has_foreign or not alphabet.may_draw(sign))
+    is_drawn = sign != ' ' and not has_foreign
+  }
+
+  is_drawn
+}
+
+// Returns the split with its captions, if each row's strokes reach at least as far as its entry in
+// `reaches`. Returns none if what's left can't be a banner's lettering.
+pub fn Split.with_captions(self, band: [Line], reaches: [Size], alphabet: Alphabet) -> Split? {
+  var split = copy self
+  for at, line in band {
+    body = @frame_of(at).between(line)
+    start = captions.start_in(body, reaches[at], alphabet) else continue
+    split.trims[at].caption = body.size - start
+  }
+
+  if split.is_sound(band) { split } else { none }
+}
+
+// Returns the split with its captions, if the font can draw all that's left.
+pub fn Split.all_drawn(self, band: [Line], alphabet: Alphabet) -> Split? {
+  split = try @with_captions(band, List.filled(band.size, Size(0)), alphabet)
+  if split.lettering(band).any(row => alphabet.has_foreign(row)) { none } else { split }
+}
+
+fn Split.is_sound(self, band: [Line]) -> Bool {
+  rows = @lettering(band)
+  if stroke_end(rows[0]) == 0 or stroke_end(rows[rows.size - 1]) == 0 or are_alike(rows) {
+    return false
+  }
+
+  // Text on a row without strokes has to be clear of the lettering's columns.
+  edge = rows.map(row => stroke_end(row)).max() else panic("the band has a line")
+  every at, trim in @trims {
+    (trim.caption == 0 or stroke_end(rows[at]) > 0 or rows[at].size >= edge)
+      and enclosure.holds(band[at], @frame_of(at), trim, band[0].string)
+  }
+}
+
+fn are_alike(rows: [List<Char>]) -> Bool {
+  rows.all(row => row[..stroke_end(row)] == rows[0][..stroke_end(rows[0])])
+}

@@ -30,6 +30,17 @@ pub fn start_in(row: [Char], from: Size, alphabet: Alphabet) -> Size? {
   none
 }
 
+// The same, for a row that may be touched up. Left of `edge`, a word that begins as strokes could
+// isn't taken for a caption's.
+pub fn sure_start_in(row: [Char], from: Size, edge: Size, alphabet: Alphabet) -> Size? {
+  var start = try start_in(row, from, alphabet)
+  while start < edge and alphabet.may_draw(row[start]) {
+    start = try start_in(row, start + 1, alphabet)
+  }
+
+  start
+}
+
 // Returns the banner's caption on this row of the font.
 pub fn on_row(lines: [Line], place: Place, row: Int) -> Caption {
   (at, size) = (place.line_of(row), place.trims[row].caption)

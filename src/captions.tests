@@ -119,3 +119,41 @@ test "a line of text under the lettering is no row" {
   expect replaced(text, "ATLAS", "Vega")
     == framed("# ", captioned("Vega", [(4, 1, "v2.1")]) + ["Startup"])
 }
+
+test "a blank row may have a caption, if that's clear of the lettering's columns" {
+  (row, old_word, new_word) = each((5, "ATLAS", "Vega"), (0, "ego", "Vega"))
+  (opening, between, closing) =
+    each(("# ", "\n# ", ""), ("echo '", "\n", "'"), ("echo '", "'\necho '", "'; :"))
+  [before, after] = [old_word, new_word].map(
+    word => "#!/bin/bash\n{opening}{captioned(word, [(row, 2, "v2.1")]).join(between)}{closing}\n"
+  ) else panic("there are two")
+  expect replaced(before, old_word, new_word) == after
+}
+
+test "text that begins in their last column is no row" {
+  under = captioned("ATLAS", [(5, -1, "v2.1")])
+  expect replaced(framed("# ", under), "ATLAS", "Vega") == framed("# ", bare("Vega") + under[5..])
+}
+
+test "nor is the end of a comment, a string or a here-document, however far it's indented" {
+  (head, foot) = each(("/*", "*/"), ("a = r\"\"\"", `"""`), ("cat <<-'END'", "END"))
+  ending = "{"\t".repeat(6)}{foot}\n"
+  expect replaced("{head}\n{framed("", bare("Aa")[..5])}{ending}", "Aa", "Ag")
+    == "{head}\n{framed("", bare("Ag"))}{ending}"
+}
+
+test "whichever stroke is touched up, lettering reads as it would without its captions" {
+  row = each(0..6)
+  beside =
+    captioned("Vega", [(0, -12, "Startup and recovery tools"), (2, 1, "v2.1"), (5, -4, "(c) Ann")])
+  for column, stroke in bare("Vega")[row].char_list() {
+    if stroke == ' ' { continue }
+    [alone, with_captions] = [bare("Vega"), beside].map(rows => {
+      var touched = copy rows
+      touched[row] = "{rows[row][..column]}x{rows[row][column + 1..]}"
+      listed(framed("# ", touched))
+    }) else panic("there are two")
+
+    expect with_captions == alone and alone == [`a:1:3: inexact "Vega", 1 character off`]
+  }
+}

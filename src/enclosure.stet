@@ -1,6 +1,7 @@
 // What stands beside a banner's strokes has to be in the same comment, quotes or command as they
 // are. If it ends those, it's a mark that differs, and moving it could break the script.
 import unicode
+import ./ends { Side }
 import ./frame { Frame, Trim }
 import ./picture { stroke_end, text_of }
 import ./script { Line, Quote }
@@ -18,13 +19,20 @@ pub fn holds(line: Line, marks: Frame, trim: Trim, string: LongString?) -> Bool 
     and not (own is none and ends_command(caption, mark))
 }
 
+// Whether a line with the marks of a banner's outermost one is in the same text as it is.
+pub fn is_shared(line: Line, outermost: Line, side: Side) -> Bool {
+  not line.ends_document
+    and line.before.quoting() == outermost.before.quoting()
+    and (side == :below or line.string == outermost.string)
+}
+
 fn opens_or_closes(quote: Quote, line: Line, start: Int, end: Int) -> Bool {
   start <= quote.end < end
     or (start < quote.start <= end and stroke_end(line.signs[start..quote.start]) > 0)
 }
 
 // Whether the signs look as if they close the string or the comment that a row is in.
-fn ends_text(signs: [Char], left: [Char], right: [Char], string: LongString?) -> Bool {
+pub fn ends_text(signs: [Char], left: [Char], right: [Char], string: LongString?) -> Bool {
   if string is not none and strings.open_after(signs, string) != string { return true }
   if strings.is_line_comment(left) { return false }
   frame.comment_ends.any(closer => text_of(signs).contains(closer)) or any at, sign in signs {

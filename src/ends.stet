@@ -128,18 +128,34 @@ pub fn row_like(line: Line, model: Line, marks: Frame, alphabet: Alphabet) -> Li
 // Which way a line lies from a banner.
 pub type Side = above | below
 
+// Returns the banner's own line on this side.
+pub fn Side.outermost(self, place: Place) -> Int {
+  if self == :above { place.top } else { place.bottom - 1 }
+}
+
+// Returns the line next to it.
+pub fn Side.beyond(self, place: Place) -> Int {
+  if self == :above { place.top - 1 } else { place.bottom }
+}
+
 // Returns the frame of a line next to a banner, if it's the banner's blank row though it differs
 // outside the quotes. With no strokes to go by, it has to be plain that it's printed with the rest.
-pub fn blank_row(lines: [Line], side: Side, place: Place) -> Frame? {
-  at = if side == :above { place.top } else { place.bottom - 1 }
-  (model, line) = (lines[at], lines[if side == :above { at - 1 } else { at + 1 }])
-  (own, inner) = try holding(model, place.marks.middle)
-  blanks = line.quotes.filter(quote => inner.is_all_of(line.signs[quote.start..quote.end]))
+// `model` is the banner's line beside it, and `is_row` says whether a frame leaves a blank row.
+pub fn blank_row(
+  line: Line,
+  model: Line,
+  marks: Frame,
+  side: Side,
+  place: Place,
+  is_row: fn(Frame) -> Bool,
+) -> Frame? {
+  (own, inner) = try holding(model, marks)
+  blanks = line.quotes.filter(quote => inner.frame_in(line, quote) is some(found) and is_row(found))
   quote = try (if side == :above { blanks.last() } else { blanks.first() })
   if quote.printing != own.printing or not starts_in_line(line, quote, model, own) { return none }
 
   (mine, theirs) = (outside(line, quote), outside(model, own))
-  is_filled = quote.end - quote.start >= inner.left.size + place.indent + place.picture.width()
+  is_filled = quote.end - quote.start >= inner.left.size + place.right_edge()
   belongs = match side {
     // A quote on a line of its own stays there, unless the other one shares a row's line.
     :above if theirs.left.is_empty() => mine.right.is_empty() and place.marks.last is not none
@@ -150,16 +166,15 @@ pub fn blank_row(lines: [Line], side: Side, place: Place) -> Frame? {
     :below => mine.left == theirs.left and (goes_on(model) or adds_to(mine.right, theirs.right))
   }
 
-  if belongs { widened(mine.frame(), inner.left.size, inner.right.size) } else { none }
+  if belongs { inner.frame_in(line, quote) } else { none }
 }
 
-// Whether the text is just these marks, with blanks between them.
-fn Outside.is_all_of(self, text: [Char]) -> Bool {
+// Returns the line's frame, if its quotes have these marks just inside them.
+fn Outside.frame_in(self, line: Line, quote: Quote) -> Frame? {
+  text = line.signs[quote.start..quote.end]
   end = text.size - @right.size
-  @left.size <= end
-    and text[..@left.size] == @left
-    and text[end..] == @right
-    and stroke_end(text[@left.size..end]) == 0
+  if end < @left.size or text[..@left.size] != @left or text[end..] != @right { return none }
+  widened(outside(line, quote).frame(), @left.size, @right.size)
 }
 
 // Whether a right mark is the other, and then a comment, another command or the end of a list.

@@ -1,9 +1,10 @@
 // Finds the banners in a script.
 import ./alphabet { Alphabet }
 import ./banner { Banner, View }
+import ./drawing
 import ./ends
 import ./frame { Frame, Marks }
-import ./guessing
+import ./guessing { Guess }
 import ./lattice
 import ./place { Place, are_free }
 import ./script { Line }
@@ -174,7 +175,7 @@ fn views_by(
       if spot.size() == band.size { fills_band = true }
       if narrowest is none { narrowest = split.marks }
       var grown = copy spot
-      grown.grow(lines, is_taken)
+      grown.grow(lines, alphabet, is_taken)
       views.push(View { place: grown, lattice: found })
     }
   }
@@ -199,19 +200,45 @@ fn guesses_at(lines: [Line], top: Int, bottom: Int, alphabet: Alphabet) -> List<
   // With fewer rows than half the font's, there's too little to go by.
   if band.size * 2 <= alphabet.font.height { return [] }
 
+  var splits = bare_splits(band, alphabet, max_stray_percent: 20)
+  for split in splitting.candidates(band, alphabet) {
+    if with_likely_captions(split, band, alphabet) is some(trimmed) { splits.push_unique(trimmed) }
+  }
+
   var guesses = List<Banner>()
-  for split in bare_splits(band, alphabet, max_stray_percent: 20) {
+  for split in splits {
     for spot in place.candidates(lines, top, bottom, split, alphabet.font.height) {
       if spot.size() < band.size { break }
       guess = guessing.guess(alphabet, spot.picture) else continue
-
-      // Many a doodle is close to one letter.
-      letters = guess.wording.char_list().count(letter => is_word_letter(letter))
-      if guess.misses > 0 and letters >= 2 { guesses.push(banner.guessed(alphabet, spot, guess)) }
+      if is_inexact_reading(guess) { guesses.push(banner.guessed(alphabet, spot, guess)) }
     }
   }
 
   guesses
+}
+
+// Many a doodle is close to one letter.
+fn is_inexact_reading(guess: Guess) -> Bool {
+  guess.misses > 0 and guess.wording.char_list().count(letter => is_word_letter(letter)) >= 2
+}
+
+// A touch-up looks like the start of a caption. So a rough guess at the wording says how far each
+// row's strokes reach, and only what comes after them is a caption.
+fn with_likely_captions(split: Split, band: [Line], alphabet: Alphabet) -> Split? {
+  for rough in split.rough_captions(band, alphabet) {
+    (spot, guess) = place.candidates(band, 0, band.size, rough, alphabet.font.height)
+        .filter_map(tried => (copy tried, try guessing.guess(alphabet, tried.picture)))
+        .min_by(pair => pair.1.misses)
+      else continue
+    drawn = drawing.draw(alphabet.font, guess.wording) catch _ {
+      panic("a guess has the font's letters")
+    }
+
+    reaches = drawn.rows[spot.first_row..].map(row => Size(spot.indent + row.size))
+    return split.with_captions(band, reaches, alphabet)
+  }
+
+  none
 }
 
 // Of guesses that share lines, the best explains the most strokes. A miss counts double, so that it

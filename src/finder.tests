@@ -134,6 +134,14 @@ test "a touched-up tail is the banner's, but a rule or another banner isn't" {
   expect found_in(tailed_font(), framed("", rule + upper + upper + rule)) == ["1:0 TOT", "4:0 TOT"]
 }
 
+test "a touched-up tail is no caption, even if the letter reads without it" {
+  var rows = rows_of(tailed_font(), "QQT")
+  rows[4] = " #   #x{each("", " v2.1")}"
+  expect found_in(tailed_font(), framed("", rows)) == ["1:0 QQT but for 1"]
+  rows[4] = " #x   v2.1"
+  expect found_in(tailed_font(), framed("", rows)) == ["1:0 QOT but for 1"]
+}
+
 test "look-alikes are ambiguous" {
   expect found_in(outline(), framed("# ", rows_of(outline(), "X10"))) == ["0:2 X10 or X1O"]
 }
@@ -267,7 +275,7 @@ test "a banner that was touched up is inexact" {
   rows[4] += "  v2.1"
   rows[2] = rows[2].replace("`", "'")
   text = "# ------\n" + framed("# ", rows) + "# by Ann\n"
-  expect found_in(classic(), text) == ["1:2 Hello World but for 5"]
+  expect found_in(classic(), text) == ["1:2 Hello World but for 1"]
 }
 
 test "a shell's escapes are read as the strokes that they print" {

@@ -47,10 +47,6 @@ pub fn Frame.encloses(self, line: Line, model: Line) -> Bool {
     and @right_mark(line) == @right_mark(model)
 }
 
-pub fn Frame.is_empty_row(self, line: Line, model: Line) -> Bool {
-  @encloses(line, model) and @is_blank(line)
-}
-
 pub fn Frame.is_blank(self, line: Line) -> Bool { @between(line).all(sign => sign == ' ') }
 
 // Whether a blank column parts the strokes from each mark that `other` doesn't have.

@@ -26,6 +26,7 @@ test "a C comment may open on the first row" { expect frames("/*  _\n * |_|") ==
 
 test "an empty row has both marks" {
   lines = Script("notes", "# | #\n#   #\n#\n#####\n;   #").lines
-  expect lines.map(line => Frame { left: 1, right: 1 }.is_empty_row(line, lines[0]))
+  marks = Frame { left: 1, right: 1 }
+  expect lines.map(line => marks.encloses(line, lines[0]) and marks.is_blank(line))
     == [false, true, false, false, false]
 }

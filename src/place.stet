@@ -1,5 +1,6 @@
 // Where a banner stands in a script.
-import ./ends
+import ./alphabet { Alphabet }
+import ./blanks
 import ./frame { Frame, Marks, Trim, has_strokes }
 import ./picture { Picture }
 import ./script { Line }
@@ -107,37 +108,40 @@ pub spec fn Place.is_around(self, other: Place, is_taken: [Bool]) -> Bool {
     and are_free(is_taken, other.bottom, @bottom)
 }
 
-// Takes in the empty lines above and below that stand for the font's blank rows.
-pub fn Place.grow(edit self, lines: [Line], is_taken: [Bool]) {
+// Takes in the lines above and below that stand for the font's blank rows.
+pub fn Place.grow(edit self, lines: [Line], alphabet: Alphabet, is_taken: [Bool]) {
   require @size() >= 2
   claim @top <= old @top and @bottom >= old @bottom and @picture == old @picture
   claim are_free(is_taken, @top, old @top) and are_free(is_taken, old @bottom, @bottom)
   claim if (old self).is_cut_from(lines) { @is_cut_from(lines) }
 
-  model = lines[if @marks.last is none { @bottom - 1 } else { @top }]
   while @marks.first is none
       and @first_row > 0
       and @top > 0
       and not is_taken[@top - 1]
-      and @marks.middle.is_empty_row(lines[@top - 1], model) {
+      and blanks.usual_row(lines, :above, self, alphabet) is some(trim)
+      and trim.within(@marks.middle).is_blank(lines[@top - 1]) {
     @top -= 1
     @first_row -= 1
+    @trims[@first_row] = trim
   }
 
   while @marks.last is none
       and @first_row + @size() < @picture.rows.size
       and @bottom < lines.size
       and not is_taken[@bottom]
-      and @marks.middle.is_empty_row(lines[@bottom], model) {
+      and blanks.usual_row(lines, :below, self, alphabet) is some(trim)
+      and trim.within(@marks.middle).is_blank(lines[@bottom]) {
+    @trims[@first_row + @size()] = trim
     @bottom += 1
   }
 
-  @add_odd_last(lines, is_taken)
-  @add_odd_first(lines, is_taken)
+  @add_odd_last(lines, alphabet, is_taken)
+  @add_odd_first(lines, alphabet, is_taken)
 }
 
 // Takes in a blank row below, if it differs only outside a shell's quotes.
-fn Place.add_odd_last(edit self, lines: [Line], is_taken: [Bool]) {
+fn Place.add_odd_last(edit self, lines: [Line], alphabet: Alphabet, is_taken: [Bool]) {
   require @size() >= 2
   claim @top == old @top and @bottom >= old @bottom and @picture == old @picture
   claim are_free(is_taken, old @bottom, @bottom)
@@ -146,14 +150,15 @@ fn Place.add_odd_last(edit self, lines: [Line], is_taken: [Bool]) {
   if @marks.last is none
       and @first_row + @size() < @picture.rows.size
       and is_taken.get(@bottom) == false
-      and ends.blank_row(lines, :below, self) is some(last)
-      and last.is_blank(lines[@bottom]) {
+      and blanks.odd_row(lines, :below, self, alphabet) is some((last, trim))
+      and trim.within(last).is_blank(lines[@bottom]) {
+    @trims[@first_row + @size()] = trim
     @bottom += 1
     @marks.last = last
   }
 }
 
-fn Place.add_odd_first(edit self, lines: [Line], is_taken: [Bool]) {
+fn Place.add_odd_first(edit self, lines: [Line], alphabet: Alphabet, is_taken: [Bool]) {
   require @size() >= 2
   claim @top <= old @top and @bottom == old @bottom and @picture == old @picture
   claim are_free(is_taken, @top, old @top)
@@ -162,16 +167,20 @@ fn Place.add_odd_first(edit self, lines: [Line], is_taken: [Bool]) {
   if @marks.first is none
       and @first_row > 0
       and is_taken.get(@top - 1) == false
-      and ends.blank_row(lines, :above, self) is some(first)
-      and first.is_blank(lines[@top - 1]) {
+      and blanks.odd_row(lines, :above, self, alphabet) is some((first, trim))
+      and trim.within(first).is_blank(lines[@top - 1]) {
     @top -= 1
     @first_row -= 1
+    @trims[@first_row] = trim
     @marks.first = first
   }
 }
 
 // Returns the column of the leftmost stroke, as it's counted on the second line.
 pub fn Place.column(self) -> Int { @marks.middle.left + @indent }
+
+// Returns the column after the rightmost stroke, counted from the left mark.
+pub fn Place.right_edge(self) -> Size { @indent + @picture.width() }
 
 // Returns the first line that has a stroke.
 pub fn Place.first_line(self) -> Int {

@@ -16,6 +16,7 @@ const line_pickers: List<Text> = ["tail", "head", "sed", "awk"]
 // `next`. `signs` has what shows in each column, up to the last that isn't blank. `before` has the
 // shell's quotes that are open as it begins, and `string` any other string that seems to be.
 // `echo_end` is the column after a batch file's echo, where a dot shows as a blank.
+// `ends_document` says that it's a here-document's end word.
 pub data Line {
   start: Size,
   end: Size,
@@ -26,6 +27,7 @@ pub data Line {
   signs: List<Char>,
   echo_end: Size? = none,
   quotes: List<Quote> = [],
+  ends_document: Bool = false,
 }
 
 // The columns `start..end` of a line are in the shell's quotes, which may go on past either end.
@@ -135,6 +137,8 @@ pub fn Script.new(name: Str, contents: [u8]) -> Script {
 
     line.signs.truncate(stroke_end(line.signs))
     line.quotes = quotes_of(contents, line, cells)
+    line.ends_document =
+      line.before.quoting() is :literal | :here_document and cells.first()?.quoting == :code
     lines.push(line)
     start = next
   }

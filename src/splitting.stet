@@ -41,20 +41,25 @@ fn frames_to_try(band: [Line], alphabet: Alphabet) -> List<Frame> {
   }
 }
 
-// Whether the line has a word that the font can draw, once its marks are cut off. This rules out
-// most lines quickly.
+// Whether the line has a word that's at least half strokes, once its marks are cut off. This rules
+// out most lines quickly.
 fn may_have_strokes(line: Line, shared: Frame, alphabet: Alphabet) -> Bool {
   (signs, inner_end) = (line.signs[..], line.signs.size - shared.right)
   start = (signs[..shared.left].find_last_where(sign => not alphabet.may_draw(sign)) else -1) + 1
   more = signs[inner_end..].find_where(sign => not alphabet.may_draw(sign)) else shared.right
-  var is_drawn = false, has_foreign = false
+  var size = 0, drawn = 0
   for sign in signs[start..inner_end + more] {
-    if sign == ' ' and is_drawn { return true }
-    has_foreign = sign != ' ' and (has_foreign or not alphabet.may_draw(sign))
-    is_drawn = sign != ' ' and not has_foreign
+    if sign != ' ' {
+      size += 1
+      if alphabet.may_draw(sign) { drawn += 1 }
+    } else if 0 < size <= 2 * drawn {
+      return true
+    } else {
+      (size, drawn) = (0, 0)
+    }
   }
 
-  is_drawn
+  0 < size <= 2 * drawn
 }
 
 // Returns the split with its captions, if each row's strokes reach at least as far as its entry in
@@ -74,6 +79,21 @@ pub fn Split.with_captions(self, band: [Line], reaches: [Size], alphabet: Alphab
 pub fn Split.all_drawn(self, band: [Line], alphabet: Alphabet) -> Split? {
   split = try @with_captions(band, List.filled(band.size, Size(0)), alphabet)
   if split.lettering(band).any(row => alphabet.has_foreign(row)) { none } else { split }
+}
+
+// Returns two tries at the captions of lettering that may have been touched up. In the first, a
+// foreign character is a touch-up if any row's strokes reach past it. In the second, its word also
+// has to begin as strokes could.
+pub fn Split.rough_captions(self, band: [Line], alphabet: Alphabet) -> List<Split> {
+  rows = @lettering(band)
+  edge = rows.map(row => stroke_end(row[..captions.start_in(row, 0, alphabet) else row.size])).max()
+    else panic("the band has a line")
+  starts = rows.map(row => captions.sure_start_in(row, 0, edge, alphabet) else edge)
+  var tries = [List.filled(band.size, edge), starts].filter_map(
+    reaches => @with_captions(band, reaches, alphabet)
+  )
+  tries.dedup()
+  tries
 }
 
 fn Split.is_sound(self, band: [Line]) -> Bool {

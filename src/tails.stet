@@ -1,6 +1,9 @@
 // A banner's dots and tails often share their line with a remark or a closing quote. Its other rows
-// may then read exactly, but wrongly, with O for Ö or Q. This looks for such strokes around them.
+// may then read exactly, but wrongly, with O for Ö or Q. This looks for such strokes around them,
+// and for touched-up ones that were taken for a caption.
 import ./alphabet { Alphabet }
+import ./captions
+import ./enclosure
 import ./ends
 import ./frame { Marks }
 import ./guessing { Guess }
@@ -44,17 +47,17 @@ fn free_rows(core: Place, is_taken: [Bool]) -> (Int, Int) {
 fn guess_with(top: Int, bottom: Int, core: Place, lines: [Line], alphabet: Alphabet) -> Taller? {
   claim if result is some(taller) { taller.place.top == top and taller.place.bottom == bottom }
 
-  if bottom - top == core.size() { return none }
+  if bottom - top == core.size() and not core.has_captions() { return none }
   first_row = core.first_row - (core.top - top)
   reach = core.indent + core.picture.width() + alphabet.max_width
   var rows = List.filled(first_row, List<Char>()), left_out = 0
   for at in top..bottom {
     if core.top <= at < core.bottom {
-      rows.push(core.trim_of(at).lettering(core.frame_of(at).between(lines[at])))
+      rows.push(with_touch_up(lines, at, core, alphabet))
       continue
     }
 
-    body = without_marks(lines[at], core, lines, alphabet)
+    body = without_caption(without_marks(lines[at], core, lines, alphabet), core, lines, alphabet)
     row = likely_strokes(body.first_items(reach), alphabet)
     if ink(row) == 0 and (at == top or at == bottom - 1) { return none }
     left_out += ink(body) - ink(row)
@@ -64,11 +67,41 @@ fn guess_with(top: Int, bottom: Int, core: Place, lines: [Line], alphabet: Alpha
   rows.grow_to(alphabet.font.height, [])
   (marks, indent) = (Marks { middle: core.marks.middle }, picture.indent(rows))
   whole = Place { top, bottom, first_row, marks, trims: core.trims, indent, picture: Picture(rows) }
+  if whole.picture == core.picture { return none }
   guess = try guessing.guess(alphabet, whole.picture)
   merit = whole.picture.stroke_count() - core.picture.stroke_count() - 2 * guess.misses
 
   // If every stroke is right, it's a mark that differs.
   Taller { place: whole, guess: Guess { ..guess, misses: max(guess.misses + left_out, 1) }, merit }
+}
+
+// Returns the lettering on one of the banner's own lines. It includes what could be strokes in the
+// caption's first word, if that's within the lettering's columns.
+fn with_touch_up(lines: [Line], at: Int, core: Place, alphabet: Alphabet) -> List<Char> {
+  body = core.frame_of(at).between(lines[at])
+  row = core.trim_of(at).lettering(body)
+  caption = body[row.size..]
+  word = caption[..caption.find(' ') else caption.size]
+  if row.size >= core.right_edge() { return row }
+  drawn = word.count(sign => alphabet.may_draw(sign))
+  if 2 * drawn >= word.size { row + word } else { row + likely_strokes(word, alphabet) }
+}
+
+// Cuts any caption off a line that may have dots or tails.
+fn without_caption(
+  take row: List<Char>,
+  core: Place,
+  lines: [Line],
+  alphabet: Alphabet,
+) -> List<Char> {
+  first = row.find_where(sign => sign != ' ') else return row
+  start = captions.sure_start_in(row, first + 1, core.right_edge(), alphabet) else return row
+  (model, marks) = (lines[core.bottom - 1], core.frame_of(core.bottom - 1))
+  if not enclosure.ends_text(row[start..], model.signs[..marks.left], [], model.string) {
+    row.truncate(start)
+  }
+
+  row
 }
 
 // Cuts off the columns of the banner's marks, on a line that may have others.

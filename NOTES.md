@@ -20,6 +20,9 @@
   row's color if every row ends with it. Unless the caption sets a color of its own, it also is if a
   row without a caption ends with it, or if some row begins with a color and it's a color code or is
   named RESET, NC or NORMAL. Any other is the caption's. The alternative is to look up its value.
+- **Is one touched-up letter a logo?** An inexact reading needs two letters, so by the ticket's
+  words it is, if the touch-up is foreign and two blank columns follow. Then "X 12" reads as "12",
+  and a search for X misses it. The alternative loses each logo that's close to a letter.
 
 ## Rules that must always hold
 1. A reading that's called exact, drawn again, gives the banner's strokes character for character.
@@ -45,6 +48,13 @@ Finding:
   block of the font's height is a banner of its own, so a phrase that wraps is two.
 - Marks are whatever all its lines begin and end with. The first may have `/*` for the others' ` *`.
   A banner whose rows of strokes are all alike may not be found.
+- What's the same on all the rows of strokes is a mark, and not a logo. A logo may have a straight
+  left side, unless that looks like a comment's mark, or is a word of its own and not a box's side.
+  It has a piece beside some strokes, so a short line under indented lettering isn't one.
+- A line isn't a blank row if its piece of the logo comes within two columns of the lettering.
+- Text is no logo or caption if it opens or ends the quotes, comment or command that its row is in.
+- A caption's first word is a touch-up if it's within the lettering's columns, and another wording
+  explains at least half of it.
 - If every row has a caption, the right mark begins at a quote, an escape, or punctuation after a
   blank. Any other ending that they share is the captions'.
 - The second line, on which columns are counted, is that of the strokes if a banner is inexact.

@@ -5,6 +5,8 @@ import ./captions
 import ./enclosure
 import ./ends { Side }
 import ./frame { Frame, Trim }
+import ./logos
+import ./picture { stroke_end }
 import ./place { Place }
 import ./script { Line }
 
@@ -34,8 +36,19 @@ pub fn odd_row(lines: [Line], side: Side, place: Place, alphabet: Alphabet) -> (
 
 fn trim_in(line: Line, marks: Frame, lines: [Line], place: Place, alphabet: Alphabet) -> Trim? {
   row = marks.between(line)
-  start = row.find_where(sign => sign != ' ') else return Trim {}
-  if captions.start_in(row, place.right_edge(), alphabet) != start { return none }
-  trim = Trim { caption: row.size - start }
-  if enclosure.holds(line, marks, trim, lines[place.first_line()].string) { trim } else { none }
+  var trim = Trim {}
+  if place.has_logo() {
+    trim.logo = stroke_end(row.first_items(place.indent - logos.gap))
+  }
+
+  if captions.start_in(row, place.right_edge(), alphabet) is some(start) {
+    trim.caption = row.size - start
+  }
+
+  if not trim.within(marks).is_blank(line) { return none }
+  if trim == Trim {} or enclosure.holds(line, marks, trim, lines[place.first_line()].string) {
+    trim
+  } else {
+    none
+  }
 }

@@ -14,9 +14,23 @@ pub fn holds(line: Line, marks: Frame, trim: Trim, string: LongString?) -> Bool 
 
   own = quotes.first_where(quote => quote.start <= marks.left <= quote.end)
   mark = line.signs[(own?.start else 0)..marks.left]
-  caption = line.signs[end - trim.caption..end]
-  not ends_text(caption, mark, marks.right_mark(line), string)
+  (logo, caption) = (line.signs[marks.left..][..trim.logo], line.signs[end - trim.caption..end])
+  right = line.signs[end..(own?.end else line.signs.size)]
+  not ends_text(logo, mark, right, string)
+    and not opens_text(logo, mark, right)
+    and not (line.echo_end is some(echo) and marks.left < echo <= marks.left + trim.logo)
+    and not ends_text(caption, mark, right, string)
     and not (own is none and ends_command(caption, mark))
+}
+
+// Whether the signs look like code that opens a string around the row. A logo may well have quotes.
+fn opens_text(signs: [Char], left: [Char], right: [Char]) -> Bool {
+  is_value =
+    signs.last_where(sign => not opens_string(sign) and sign is not ' ' | 'r') is some('=' | '(')
+  (is_value
+      and strings.open_after(left + signs, none) is not none
+      and not left.any(sign => opens_string(sign)))
+    or signs.any(sign => opens_string(sign) and right.has(sign) and not left.has(sign))
 }
 
 // Whether a line with the marks of a banner's outermost one is in the same text as it is.

@@ -115,9 +115,16 @@ fn holding(line: Line, marks: Frame) -> (Quote, Outside)? {
   (quote, Outside { left: line.signs[quote.start..marks.left], right: line.signs[end..quote.end] })
 }
 
-// Returns what a line prints in line with the model's row, if both are in quotes. It's for a line
-// that may be a banner's, whatever else it has.
-pub fn row_like(line: Line, model: Line, marks: Frame, alphabet: Alphabet) -> List<Char>? {
+// Returns what a line shows in line with the model's row. It's for a line that may be a banner's,
+// whatever marks it has.
+pub fn row_like(line: Line, model: Line, marks: Frame, alphabet: Alphabet) -> List<Char> {
+  if printed_like(line, model, marks, alphabet) is some(row) { return row }
+  if marks.encloses(line, model) { return copy marks.between(line) }
+  copy line.signs[min(marks.left, line.signs.size)..]
+}
+
+// The same as it's printed, if both are in quotes.
+fn printed_like(line: Line, model: Line, marks: Frame, alphabet: Alphabet) -> List<Char>? {
   (_, inner) = try holding(model, marks)
   quote = try likeliest(line, alphabet)
   if marks.left > 0 and marks.encloses(line, model) { return colors.shown(marks.between(line)) }
@@ -155,10 +162,13 @@ pub fn blank_row(
   if quote.printing != own.printing or not starts_in_line(line, quote, model, own) { return none }
 
   (mine, theirs) = (outside(line, quote), outside(model, own))
-  is_filled = quote.end - quote.start >= inner.left.size + place.right_edge()
+  found = try inner.frame_in(line, quote)
+  has_ink = not found.is_blank(line)
+  is_filled = has_ink or quote.end - quote.start >= inner.left.size + place.right_edge()
   belongs = match side {
     // A quote on a line of its own stays there, unless the other one shares a row's line.
-    :above if theirs.left.is_empty() => mine.right.is_empty() and place.marks.last is not none
+    :above if theirs.left.is_empty() =>
+      mine.right.is_empty() and (has_ink or place.marks.last is not none)
     :below if theirs.right.is_empty() => mine.left.is_empty() and is_filled
     :above if goes_on(line) =>
       mine.right == theirs.right and (is_filled or own.printing != :unfollowed)
@@ -166,7 +176,7 @@ pub fn blank_row(
     :below => mine.left == theirs.left and (goes_on(model) or adds_to(mine.right, theirs.right))
   }
 
-  if belongs { inner.frame_in(line, quote) } else { none }
+  if belongs { found } else { none }
 }
 
 // Returns the line's frame, if its quotes have these marks just inside them.

@@ -6,6 +6,7 @@ import ./ends
 import ./frame { Frame, Marks }
 import ./guessing { Guess }
 import ./lattice
+import ./logos
 import ./place { Place, are_free }
 import ./script { Line }
 import ./splitting { Split }
@@ -46,7 +47,7 @@ pub fn find(lines: [Line], alphabet: Alphabet) -> List<Banner> {
     invariant every found in guesses { is_guess(found) }
 
     if not is_taken[top..bottom].has(true) {
-      guesses.append(guesses_at(lines, top, bottom, alphabet))
+      guesses.append(guesses_at(lines, top, bottom, alphabet, is_taken))
     }
   })
 
@@ -134,9 +135,20 @@ fn views_of(
   views = views_by(bare, lines, top, bottom, alphabet, is_taken)
   if not views.is_empty() { return views }
 
-  trimmed =
-    splitting.candidates(band, alphabet).filter_map(split => split.all_drawn(band, alphabet))
-  views_by(trimmed, lines, top, bottom, alphabet, is_taken)
+  trimmed = splitting.candidates(lines, top, bottom, alphabet)
+    .filter_map(split => split.all_drawn(band, alphabet))
+  alone =
+    views_by(trimmed.filter(split => not split.has_logo()), lines, top, bottom, alphabet, is_taken)
+  if not alone.is_empty() { return alone }
+
+  // A logo may be parted from the marks in several ways, which all leave the same lettering.
+  for left in Set.of(trimmed.map(split => split.marks.middle.left)) {
+    splits = trimmed.filter(split => split.has_logo() and split.marks.middle.left == left)
+    beside = views_by(splits, lines, top, bottom, alphabet, is_taken)
+    if not beside.is_empty() { return beside }
+  }
+
+  []
 }
 
 fn views_by(
@@ -172,6 +184,7 @@ fn views_by(
       invariant every view in views { is_grown_from(view.place, top, bottom, is_taken) }
 
       found = lattice.search(alphabet, spot.picture) else continue
+      if has_false_logo(spot, lines, alphabet, is_taken) { continue }
       if spot.size() == band.size { fills_band = true }
       if narrowest is none { narrowest = split.marks }
       var grown = copy spot
@@ -192,34 +205,73 @@ fn outranks(view: View, other: View) -> Bool {
 }
 
 // Returns a banner for each way of taking the lines `top..bottom` that's close to some wording.
-fn guesses_at(lines: [Line], top: Int, bottom: Int, alphabet: Alphabet) -> List<Banner> {
+fn guesses_at(
+  lines: [Line],
+  top: Int,
+  bottom: Int,
+  alphabet: Alphabet,
+  is_taken: [Bool],
+) -> List<Banner> {
   claim every found in result { is_guess(found) }
 
   band = lines[top..bottom]
 
-  // With fewer rows than half the font's, there's too little to go by.
-  if band.size * 2 <= alphabet.font.height { return [] }
+  if not may_be_guessed(band, alphabet) { return [] }
 
-  var splits = bare_splits(band, alphabet, max_stray_percent: 20)
-  for split in splitting.candidates(band, alphabet) {
-    if with_likely_captions(split, band, alphabet) is some(trimmed) { splits.push_unique(trimmed) }
-  }
+  trimmed = splitting.candidates(lines, top, bottom, alphabet)
+  var guesses = guesses_by(rough_splits(trimmed, band, alphabet), lines, top, bottom, alphabet)
+  if guesses.is_empty() { return [] }
+
+  // A logo that's a little like a letter isn't read as one.
+  has_logo = trimmed.any(
+    split => split.has_logo() and is_logo(split.logo(band), split.logo(band), band[0], alphabet)
+  )
+  guesses.retain(found => {
+    if found.place.has_logo() {
+      not has_false_logo(found.place, lines, alphabet, is_taken)
+    } else {
+      not has_logo
+    }
+  })
+
+  guesses
+}
+
+fn guesses_by(
+  splits: [Split],
+  lines: [Line],
+  top: Int,
+  bottom: Int,
+  alphabet: Alphabet,
+) -> List<Banner> {
+  claim every found in result { is_guess(found) }
 
   var guesses = List<Banner>()
   for split in splits {
     for spot in place.candidates(lines, top, bottom, split, alphabet.font.height) {
-      if spot.size() < band.size { break }
+      if spot.size() < bottom - top { break }
       guess = guessing.guess(alphabet, spot.picture) else continue
-      if is_inexact_reading(guess) { guesses.push(banner.guessed(alphabet, spot, guess)) }
+
+      // Many a doodle is close to one letter.
+      letters = guess.wording.char_list().count(letter => is_word_letter(letter))
+      if guess.misses > 0 and letters >= 2 { guesses.push(banner.guessed(alphabet, spot, guess)) }
     }
   }
 
   guesses
 }
 
-// Many a doodle is close to one letter.
-fn is_inexact_reading(guess: Guess) -> Bool {
-  guess.misses > 0 and guess.wording.char_list().count(letter => is_word_letter(letter)) >= 2
+// With fewer rows than half the font's, there's too little to go by.
+fn may_be_guessed(band: [Line], alphabet: Alphabet) -> Bool { band.size * 2 > alphabet.font.height }
+
+// Returns the ways to take a band that may have been touched up, given its `trimmed` candidates.
+fn rough_splits(trimmed: [Split], band: [Line], alphabet: Alphabet) -> List<Split> {
+  var splits = bare_splits(band, alphabet, max_stray_percent: 20)
+  for split in trimmed {
+    if with_likely_captions(split, band, alphabet) is some(likely) { splits.push_unique(likely) }
+  }
+
+  splits
 }
 
 // A touch-up looks like the start of a caption. So a rough guess at the wording says how far each
@@ -239,6 +291,47 @@ fn with_likely_captions(split: Split, band: [Line], alphabet: Alphabet) -> Split
   }
 
   none
+}
+
+// Whether the place was cut for a logo, but what it has there isn't one, even with its blank rows.
+fn has_false_logo(spot: Place, lines: [Line], alphabet: Alphabet, is_taken: [Bool]) -> Bool {
+  if not spot.has_logo() { return false }
+  var grown = copy spot
+  grown.grow(lines, alphabet, is_taken)
+  not is_logo(logos.pieces(lines, grown), logos.pieces(lines, spot), lines[spot.top], alphabet)
+}
+
+// Nothing in a logo can be read as a banner, even inexactly. `model` is any of its lines.
+fn is_logo(
+  pieces: [List<Char>],
+  beside_strokes: [List<Char>],
+  model: Line,
+  alphabet: Alphabet,
+) -> Bool {
+  if not logos.are_one_logo(pieces, beside_strokes, alphabet) { return false }
+  lines = pieces.map(signs => Line { ..model, signs, quotes: [] })
+  var is_read = false
+  each_band(lines.size, alphabet.font.height, (top, bottom) => {
+    is_read = is_read or can_be_read(lines[top..bottom], alphabet)
+  })
+
+  not is_read
+}
+
+// Whether the band is a banner without a logo.
+fn can_be_read(band: [Line], alphabet: Alphabet) -> Bool {
+  trimmed = splitting.candidates(band, 0, band.size, alphabet).filter(split => not split.has_logo())
+  drawn = bare_splits(band, alphabet, max_stray_percent: 0)
+    + trimmed.filter_map(split => split.all_drawn(band, alphabet))
+  for split in drawn {
+    for spot in place.candidates(band, 0, band.size, split, alphabet.font.height) {
+      if lattice.search(alphabet, spot.picture)?.has_word_letter() == true { return true }
+    }
+  }
+
+  may_be_guessed(band, alphabet)
+    and not guesses_by(rough_splits(trimmed, band, alphabet), band, 0, band.size, alphabet)
+      .is_empty()
 }
 
 // Of guesses that share lines, the best explains the most strokes. A miss counts double, so that it

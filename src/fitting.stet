@@ -3,6 +3,7 @@ import unicode
 import ./captions { Caption }
 import ./colors
 import ./frame { Frame, Trim, is_quote }
+import ./logos
 import ./picture { Picture, text_of }
 import ./place { Place }
 import ./printing { escape_mark }
@@ -69,6 +70,7 @@ pub spec fn shows_at(
     and every at, line in new_lines {
       keeps_order(line, at, new_lines.size, place)
         and has_marks(line, lines, place)
+        and has_logo(line, logos.on_row(lines, place, first + at))
         and has_caption(line, captions.on_row(lines, place, first + at).signs)
         and frame.has_strokes(line.signs, strokes.rows[first + at], line.frame, line.trim, indent)
     }
@@ -104,6 +106,16 @@ pub spec fn has_marks(line: NewLine, lines: [Line], place: Place) -> Bool {
     and right <= closer.signs.size
     and signs[..left] == opener.signs[..left]
     and signs[signs.size - right..] == closer.signs[closer.signs.size - right..]
+}
+
+// Whether this piece of a logo comes right after the line's left mark, and only a blank or the
+// right mark touches its end.
+pub spec fn has_logo(line: NewLine, piece: [Char]) -> Bool {
+  (start, end) = (line.frame.left, line.signs.size - line.frame.right)
+  line.trim.logo == piece.size
+    and start + piece.size <= end
+    and line.signs[start..start + piece.size] == piece
+    and (piece.size == 0 or start + piece.size == end or line.signs[start + piece.size] == ' ')
 }
 
 // Whether a blank and this caption are all that the line shows between its strokes and its right
@@ -191,14 +203,15 @@ pub fn fit(lines: [Line], place: Place, strokes: Picture, screen: Int) -> List<N
     invariant every done, line in new_lines {
       keeps_order(line, done, rows.size, place)
         and has_marks(line, lines, place)
+        and has_logo(line, logos.on_row(lines, place, first + done))
         and has_caption(line, captions.on_row(lines, place, first + done).signs)
         and frame.has_strokes(line.signs, strokes.rows[first + done], line.frame, line.trim, start)
     }
 
     (model, right_model) = models_of(place, at, rows.size)
     (own, closer) = (place.frame_of(right_model), lines[right_model])
-    caption = moved[first + at]
-    shown_end = max(end_of(row, start), caption.end())
+    (logo, caption) = (logos.on_row(lines, place, first + at), moved[first + at])
+    shown_end = max(max(logo.size, end_of(row, start)), caption.end())
     closes_text = closing is :nothing and own.right > 0
     own_closing = if closes_text {
       closing_of_text(lines, place, is_blank: shown_end == 0)
@@ -206,7 +219,7 @@ pub fn fit(lines: [Line], place: Place, strokes: Picture, screen: Int) -> List<N
       closing
     }
 
-    (inside, trim) = laid_out(row, start, caption, match own_closing {
+    (inside, trim) = laid_out(logo, row, start, caption, match own_closing {
       :nothing => 0
       :border(column, _) => border_on(first + at, lines, place, column)
       :aligned_quote(column, gap) => max(reach, if gap <= 1 { edge + gap } else { column })
@@ -280,7 +293,13 @@ fn rows_to_show(place: Place, strokes: Picture) -> (Int, Int) {
   // A backslash at the end of a comment can swallow the next line, so let that be a blank row.
   marks = place.frame_of(place.bottom - 1)
   ends_comment = marks.left > 0 and marks.right == 0 and place.trims[end - 1].caption == 0
-  if ends_comment and end < strokes.rows.size and strokes.rows[end - 1].last() == '\\' { end += 1 }
+  if ends_comment
+      and not place.has_logo()
+      and end < strokes.rows.size
+      and strokes.rows[end - 1].last() == '\\' {
+    end += 1
+  }
+
   (first, end)
 }
 
@@ -358,7 +377,7 @@ fn start_of(place: Place, closing: Closing, width: Int, overhang: Size, screen: 
     result + width + overhang <= column
   }
 
-  claim if succeeds and place.has_captions() { result == place.indent }
+  claim if succeeds and (place.has_logo() or place.has_captions()) { result == place.indent }
 
   (marks, before, old_width) = (place.marks.middle, place.indent, place.picture.width())
   (edge, end) = match closing {
@@ -367,7 +386,8 @@ fn start_of(place: Place, closing: Closing, width: Int, overhang: Size, screen: 
   }
 
   after = edge - before - old_width
-  if place.has_captions() or before <= 1 or (before - after).abs() > centering_slack {
+  stands_alone = not place.has_logo() and not place.has_captions()
+  if not stands_alone or before <= 1 or (before - after).abs() > centering_slack {
     return Room { start: before, end: end - overhang }.start_near(before, width)
   }
 
@@ -390,24 +410,33 @@ fn Room.start_near(self, wanted: Int, width: Int) -> Size {
 }
 
 // Returns what a new line has between its marks, with blanks up to `end`.
-fn laid_out(row: [Char], start: Size, caption: Caption, end: Int) -> (List<Char>, Trim) {
-  require caption.signs.is_empty() or end_of(row, start) < caption.column
+fn laid_out(
+  logo: [Char],
+  row: [Char],
+  start: Size,
+  caption: Caption,
+  end: Int,
+) -> (List<Char>, Trim) {
+  require logo.is_empty() or logo.size < start
+  require caption.signs.is_empty() or max(logo.size, end_of(row, start)) < caption.column
 
-  if caption.signs.is_empty() { return (padded(row, start, end), Trim {}) }
-  var signs = padded(row, start, caption.column) + caption.signs
+  var signs = copy logo
+  put(edit signs, start, row)
+  put(edit signs, caption.column, caption.signs)
   signs.grow_to(end, ' ')
-  trim = Trim { caption: signs.size - caption.column }
+  trim = Trim {
+    logo: logo.size,
+    caption: if caption.signs.is_empty() { 0 } else { signs.size - caption.column },
+  }
+
   (signs, trim)
 }
 
-// Returns a row with blanks before it up to `start`, and after it up to `end`.
-fn padded(row: [Char], start: Size, end: Int) -> List<Char> {
-  claim frame.has_strokes(result, row, Frame { left: 0, right: 0 }, Trim {}, start)
-  claim result.size == max(end_of(row, start), end)
-
-  var signs = if row.is_empty() { List<Char>() } else { List.filled(start, ' ') + row }
-  signs.grow_to(end, ' ')
-  signs
+// Adds blanks up to the column and then the part, unless that's empty.
+fn put(edit signs: List<Char>, column: Size, part: [Char]) {
+  if part.is_empty() { return }
+  signs.grow_to(column, ' ')
+  signs.extend(part)
 }
 
 fn end_of(row: [Char], start: Size) -> Int {

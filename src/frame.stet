@@ -6,6 +6,7 @@ import ./alphabet { Alphabet }
 import ./picture { cell_at, stroke_end, text_of }
 import ./printing { escape_mark }
 import ./script { Line }
+import ./strings
 import ./word { is_word_letter }
 
 // How many columns at each end of every line are marks. The left ones include their indentation.
@@ -21,16 +22,18 @@ pub fn Marks.of(self, at: Int, count: Int) -> Frame {
   own else @middle
 }
 
-// What a line has between its marks that isn't lettering. `caption` counts the columns from its
-// caption's start to the right mark.
-pub data Trim { caption: Size = 0 }
+// What a line has between its marks that isn't lettering. `logo` counts the columns from the left
+// mark to the end of its piece of a logo, and `caption` those from its caption to the right mark.
+pub data Trim { logo: Size = 0, caption: Size = 0 }
 
 // Returns just the lettering of a row, in its own columns.
-pub fn Trim.lettering(self, row: [Char]) -> List<Char> { copy row[..row.size - @caption] }
+pub fn Trim.lettering(self, row: [Char]) -> List<Char> {
+  List.filled(@logo, ' ') + row[@logo..row.size - @caption]
+}
 
 // Returns the frame around just the lettering.
 pub fn Trim.within(self, marks: Frame) -> Frame {
-  Frame { left: marks.left, right: marks.right + @caption }
+  Frame { left: marks.left + @logo, right: marks.right + @caption }
 }
 
 // How many ways to cut each end are tried, beyond the marks that can't be strokes.
@@ -93,8 +96,8 @@ pub fn candidates(band: [Line], alphabet: Alphabet) -> List<Frame> {
   paired(band, lefts, rights, is_aligned: band.all(line => line.signs.size == model.signs.size))
 }
 
-// The same, for lines that may have captions. One of those may push its border out of line.
-pub fn captioned_candidates(band: [Line], alphabet: Alphabet) -> List<Frame> {
+// The same, for lines that may have a logo or captions. A caption may push its border out of line.
+pub fn trimmed_candidates(band: [Line], alphabet: Alphabet) -> List<Frame> {
   (shared, model) = (widest(band), band[band.size - 1])
   (start, ending) = (model.signs[..shared.left], shared.right_mark(model))
   bare_sizes = band.filter_map(line => {
@@ -109,12 +112,21 @@ pub fn captioned_candidates(band: [Line], alphabet: Alphabet) -> List<Frame> {
     [mark_after_captions(ending)]
   }
 
-  paired(
-    band,
-    cuts(start, alphabet),
-    rights,
-    is_aligned: bare_sizes.all(size => size == bare_sizes[0]),
-  )
+  var lefts = cuts(start, alphabet)
+  lefts.push_unique(mark_before_logo(start))
+  paired(band, lefts, rights, is_aligned: bare_sizes.all(size => size == bare_sizes[0]))
+}
+
+// Returns how much of the lines' shared start is a mark, if the rest is a logo's left side.
+pub fn mark_before_logo(start: [Char]) -> Size {
+  for at, sign in reverse start {
+    ends_word = start.get(at + 1) == ' ' and sign is not ' ' | '|' | '─'..='▟'
+    if ends_word or is_quote(sign) { return at + 1 }
+  }
+
+  if not strings.is_line_comment(start) { return 0 }
+  first = start.find_where(sign => sign != ' ') else panic("a comment has a mark")
+  first + (start[first..].find_where(sign => sign != start[first]) else (start.size - first))
 }
 
 fn last_word(row: [Char]) -> [Char] {
@@ -200,8 +212,9 @@ pub spec fn has_strokes(
   trim: Trim,
   indent: Size,
 ) -> Bool {
-  (column, end) = (marks.left + indent, signs.size - marks.right - trim.caption)
-  (row.size == 0 or column + row.size <= end) and every at in marks.left..end {
+  (start, end) = (marks.left + trim.logo, signs.size - marks.right - trim.caption)
+  column = marks.left + indent
+  (row.size == 0 or start <= column <= end - row.size) and every at in start..end {
     signs[at] == if column <= at < column + row.size { row[at - column] } else { ' ' }
   }
 }

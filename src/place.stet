@@ -26,6 +26,8 @@ pub fn Place.trim_of(self, line: Int) -> Trim { @trims[line - @top + @first_row]
 // Returns the line that has this row of the font, unless the row was deleted.
 pub fn Place.line_of(self, row: Int) -> Int { @top + row - @first_row }
 
+pub fn Place.has_logo(self) -> Bool { @trims.any(trim => trim.logo > 0) }
+
 pub fn Place.has_captions(self) -> Bool { @trims.any(trim => trim.caption > 0) }
 
 // Returns what each of its lines has between its marks.

@@ -19,6 +19,7 @@ pub type Refusal =
   | hazard(Hazard)
   | has_payload  // A script may find the data after its text by its position.
   | reads_itself
+  | breaks_logo
   | unwritable
 
 // What becomes of a banner that may have the word.
@@ -58,7 +59,8 @@ spec fn is_beyond_doubt(
 }
 
 // Whether the edit's lines are the wording's drawing between the old marks, and are no wider than
-// the screen or the old border. In a script that reads itself, they're as many as the old ones.
+// the screen or the old border. Beside a logo, or in a script that reads itself, they're as many as
+// the old ones.
 spec fn is_redrawing(
   change: Edit,
   wording: Str,
@@ -69,7 +71,7 @@ spec fn is_redrawing(
   Edit { place, lines } = change
   drawing.draw(font, wording) returns strokes
     and fitting.shows(lines, strokes, script.lines, place)
-    and (not script.reads_itself or lines.size == place.bottom - place.top)
+    and (not (script.reads_itself or place.has_logo()) or lines.size == place.bottom - place.top)
     and (every line in lines {
       fitting.screen_has(fitting.width_on_screen(line.signs), script.lines, place, width)
     })
@@ -220,7 +222,9 @@ fn redraw(
     fail Refusal.too_wide(e)
   }
 
+  adds_lines = lines.size > settled.place.size()
+  if adds_lines and settled.place.has_logo() { fail Refusal.breaks_logo }
   if hazards.find(script, settled.place, lines) is some(hazard) { fail Refusal.hazard(hazard) }
-  if script.reads_itself and lines.size > settled.place.size() { fail Refusal.reads_itself }
+  if adds_lines and script.reads_itself { fail Refusal.reads_itself }
   Edit { place: settled.place, lines }
 }

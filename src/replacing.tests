@@ -35,7 +35,7 @@ test "one banner that's too wide holds back the whole file" {
 }
 
 test "ambiguous and inexact banners are passed over" {
-  unsure = commented("X 10") + commented("X 12").replace("|_   _|", "|_ . _|")
+  unsure = commented("X 10") + commented("12 X").replace("|_   _|", "|_ . _|")
   expect replaced(unsure, "X", "Y") == ([:unsure, :unsure], none)
   expect replaced(unsure + commented("X"), "X", "Y").1 == unsure + commented("Y")
 }
@@ -49,7 +49,7 @@ test "an ambiguous banner is settled by exactly one wording that draws it" {
 }
 
 test "an assumed wording may have blanks around it, and settles no banner but its own" {
-  others = commented("X 20") + commented("X 12").replace("|_   _|", "|_ . _|")
+  others = commented("X 20") + commented("12 X").replace("|_   _|", "|_ . _|")
   expect replaced(commented("X 10") + others, "X", "Y", [" x 10 ", "X 12"])
     == ([:redrawn("X 10", "Y 10"), :unsure, :unsure], commented("Y 10") + others)
 }

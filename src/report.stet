@@ -47,6 +47,7 @@ fn reason(refusal: Refusal) -> Text {
     :hazard(:no_marks) => "its lines all differ, so a new row has no marks to copy"
     :has_payload => "binary data follows the text, and would move"
     :reads_itself => "the script reads itself, and its lines would move"
+    :breaks_logo => "a new row would break the logo"
     :unwritable => "the file's encoding or quotes can't hold the new strokes"
   }
 }

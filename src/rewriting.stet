@@ -202,31 +202,34 @@ fn line_bytes(script: Script, place: Place, line: NewLine, encoding: Encoding) -
 
   // Spaces in place of tabs that the shell takes off would push the row to the right.
   tabs = stripped_tabs(script, place)
-  if tabs > 0 and not line.signs.is_empty() {
+  if tabs > 0 and line.trim.logo == 0 and not line.signs.is_empty() {
     if line.signs.first_items(tabs * tab_stop).any(sign => sign != ' ') { return none }
     row = shell.written(line.strokes()[tabs * tab_stop..], true, after, quoting, how)
     return concat([try encoding.encode("\t".repeat(tabs) + row), caption, right])
   }
 
-  // The blanks that both lines begin with are kept, in case they're tabs. A tab is kept whole or
-  // not.
+  // Any logo is kept, and then the blanks that both lines have, in case they're tabs. A tab is kept
+  // whole or not.
   tabs_end = end_of_quoted_tabs(script, place)
-  source = if tabs_end is none { line.model } else { place.first_line() }
+  source = if tabs_end is none or place.has_logo() { line.model } else { place.first_line() }
   (indented, marks) = (script.lines[source], place.frame_of(source))
-  (old_row, new_row) = (marks.between(indented), line.strokes())
+  (old_row, new_row) = (
+    marks.between(indented),
+    line.trim.lettering(line.signs[line.frame.left..line.signs.size - line.frame.right]),
+  )
   indent = script.cells(indented)[marks.left..]
-  var kept: Size = 0
+  var kept = line.trim.logo
   while kept < min(old_row.size, new_row.size) and old_row[kept] == ' ' and new_row[kept] == ' ' {
     kept += 1
   }
 
   if tabs_end is some(end) and kept < min(end, new_row.size) { return none }
-  while 0 < kept < indent.size and indent[kept].at == indent[kept - 1].at { kept -= 1 }
+  while line.trim.logo < kept < indent.size and indent[kept].at == indent[kept - 1].at { kept -= 1 }
 
   strokes = shell.written(new_row[kept..], kept == 0, after, quoting, how)
   left = script.contents[model.start..offset(model, script.cells(model), line.frame.left)]
-  blanks = script.contents[offset(indented, indent, 0)..offset(indented, indent, kept)]
-  concat([left, blanks, try encoding.encode(strokes), caption, right])
+  before = script.contents[offset(indented, indent, 0)..offset(indented, indent, kept)]
+  concat([left, before, try encoding.encode(strokes), caption, right])
 }
 
 // Returns the old bytes of the line's caption, and the blanks after it. Returns none if it would go

@@ -4,6 +4,7 @@ import ./captions
 import ./enclosure
 import ./ends
 import ./frame { Frame, Marks, Trim }
+import ./logos
 import ./picture { stroke_end }
 import ./script { Line }
 
@@ -21,13 +22,42 @@ pub fn Split.lettering(self, band: [Line]) -> List<List<Char>> {
   List.filled_by(band.size, at => @trims[at].lettering(@frame_of(at).between(band[at])))
 }
 
-// Returns the ways to take the band that may have more than strokes between the marks. Their
-// captions are still to be found.
-pub fn candidates(band: [Line], alphabet: Alphabet) -> List<Split> {
-  ends
-    .marks_by(band, alphabet, lines => frames_to_try(lines, alphabet))
-    .map(marks => Split(marks, band.size))
-    .filter(split => split.lettering(band).any(row => alphabet.has_foreign(row)))
+pub fn Split.has_logo(self) -> Bool { @trims.any(trim => trim.logo > 0) }
+
+pub fn Split.logo(self, band: [Line]) -> List<List<Char>> {
+  List.filled_by(band.size, at => copy @frame_of(at).between(band[at])[..@trims[at].logo])
+}
+
+// Returns the ways to take the lines `top..bottom` that may have more than strokes between the
+// marks. Their captions are still to be found, and their logos to be judged.
+pub fn candidates(lines: [Line], top: Int, bottom: Int, alphabet: Alphabet) -> List<Split> {
+  band = lines[top..bottom]
+  var splits = List<Split>()
+  for marks in ends.marks_by(band, alphabet, even => frames_to_try(even, alphabet)) {
+    split = Split(marks, band.size)
+    rows = split.lettering(band)
+    if rows.any(row => alphabet.has_foreign(row)) { splits.push(split) }
+    if begins_with_mark(rows, band[1], marks.middle) { continue }
+    for end in logos.possible_ends(rows, lines, top, split.frame_of(0), alphabet) {
+      var beside = copy split
+      for at, row in rows { beside.trims[at].logo = stroke_end(row.first_items(end)) }
+
+      // What's the same on every line is a mark.
+      if not are_alike(beside.logo(band)) { splits.push_unique(beside) }
+    }
+  }
+
+  splits
+}
+
+// Whether the rows all begin with something that can't be a logo's side, such as a comment's mark.
+fn begins_with_mark(rows: [List<Char>], model: Line, marks: Frame) -> Bool {
+  var shared: Size = 0
+  while shared < rows[0].size and rows.all(row => row.get(shared) == rows[0][shared]) {
+    shared += 1
+  }
+
+  frame.mark_before_logo(model.signs[..marks.left + shared]) > marks.left
 }
 
 fn frames_to_try(band: [Line], alphabet: Alphabet) -> List<Frame> {
@@ -35,7 +65,7 @@ fn frames_to_try(band: [Line], alphabet: Alphabet) -> List<Frame> {
   shared = frame.widest(band)
   if may_have_strokes(band[0], shared, alphabet)
       and may_have_strokes(band[band.size - 1], shared, alphabet) {
-    frame.captioned_candidates(band, alphabet)
+    frame.trimmed_candidates(band, alphabet)
   } else {
     []
   }
@@ -68,7 +98,7 @@ pub fn Split.with_captions(self, band: [Line], reaches: [Size], alphabet: Alphab
   var split = copy self
   for at, line in band {
     body = @frame_of(at).between(line)
-    start = captions.start_in(body, reaches[at], alphabet) else continue
+    start = captions.start_in(body, max(reaches[at], @trims[at].logo), alphabet) else continue
     split.trims[at].caption = body.size - start
   }
 

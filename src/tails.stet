@@ -5,7 +5,7 @@ import ./alphabet { Alphabet }
 import ./captions
 import ./enclosure
 import ./ends
-import ./frame { Marks }
+import ./frame { Marks, Trim }
 import ./guessing { Guess }
 import ./picture { Picture }
 import ./place { Place, are_free }
@@ -104,12 +104,11 @@ fn without_caption(
   row
 }
 
-// Cuts off the columns of the banner's marks, on a line that may have others.
+// Cuts off the columns of the banner's marks, on a line that may have others, and blanks those of
+// any logo.
 fn without_marks(line: Line, core: Place, lines: [Line], alphabet: Alphabet) -> List<Char> {
-  (model, marks) = (lines[core.bottom - 1], core.frame_of(core.bottom - 1))
-  if ends.row_like(line, model, marks, alphabet) is some(row) { return row }
-  if marks.encloses(line, model) { return copy marks.between(line) }
-  copy line.signs[min(marks.left, line.signs.size)..]
+  row = ends.row_like(line, lines[core.bottom - 1], core.frame_of(core.bottom - 1), alphabet)
+  if core.has_logo() { Trim { logo: min(core.indent, row.size) }.lettering(row) } else { row }
 }
 
 // Keeps each word as far as the font can draw it, unless that ends between two letters of a remark.

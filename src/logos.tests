@@ -1,0 +1,115 @@
+import ./samples { framed }
+import ./trials { bare, captioned, has_exact, listed, replaced }
+
+const screen: List<Text> = [".------.", "| >_   |", "|      |", "+------+", " [====]", "========"]
+
+// Its left side is the same on all the rows of capitals, and only its foot is foreign or closes its
+// gap.
+const towers: List<Text> = ["|\\   /|", "||   ||", "|)   (|", "||   ||", "|_   _|", "======="]
+
+const penguin: List<Text> = [`  .-"-.`, " |o_o |", " |:_/ |", "/'\\_ _/`\\", `\__)=(__/`, ""]
+
+fn beside(logo: [Text], rows: [Text]) -> List<Text> {
+  List.filled_by(rows.size, at => copy "{logo[at].pad_end(11)}{rows[at]}".trim_end())
+}
+
+test "a logo stays where it is, with or without captions" {
+  (logo, left) =
+    ([screen, towers, penguin][each(0..3)], each("", "# ", "//", " * ", " ".repeat(14)))
+  captions: List<(Int, Int, Str)> = if each(false, true) {
+    [(0, 2, "ATLAS"), (5, 1, "v2")]
+  } else {
+    []
+  }
+
+  var text = framed(left, beside(logo, captioned("ATLAS", captions))), from = "ATLAS"
+  expect listed(text) == ["a:1:{left.size + 12}: exact \"ATLAS\""]
+  for to in ["Vega", "rose", "I", "ATLAS"] {
+    text = replaced(text, from, to)
+    expect text == framed(left, beside(logo, captioned(to, captions)))
+    from = to
+  }
+}
+
+test "so it does in a box, whose room it takes" {
+  side = each("#", "|", "║")
+  [before, after] = ["ATLAS", "Vega"].map(
+    word => framed("{side}  ", beside(screen, bare(word)).map(row => row.pad_end(54)), side)
+  ) else panic("there are two")
+  expect replaced(before, "ATLAS", "Vega") == after
+  expect replaced(before, "ATLAS", "MERCURY") == "it needs 43 columns, and there are 42"
+}
+
+test "its first and last pieces may share their lines with a shell's quotes" {
+  (opening, between, closing) = each(
+    ("echo '", "\n", "'"),
+    ("echo '", "\n", "\n'"),
+    (`printf '%s\n' '`, "' \\\n  '", "' >motd"),
+    ("cat <<-'E'\n\t", "\n\t", "\n\tE"),
+  )
+  [before, after] = ["rose", "Vega"].map(
+    word => "#!/bin/bash\n{opening}{beside(screen, bare(word)).map(row => if opening.has('<') { copy row } else { row.replace("'", `'\''`) }).join(between)}{closing}\n"
+  ) else panic("there are two")
+  expect replaced(before, "rose", "Vega") == after
+  expect replaced(after, "Vega", "rose") == before
+}
+
+test "no line is added beside a logo, and no other line is taken for a piece of it" {
+  (head, left, foot) = each(
+    ("", "# ", ""),
+    ("", "// ", "a++;\n"),
+    ("", "#", "a += 1\n"),
+    ("", "# ", "# ========   Startup\n"),
+    ("", "# ", "# ==========\n"),
+    ("/*\n", "", "*/\n"),
+    ("a = r'''\n", "", "'''\n"),
+    ("cat <<'E'\n", "", "E"),
+  )
+  [before, after] = ["VEGA", "AVA"].map(
+    word => head + framed(left, beside(screen, bare(word))[..5]) + foot
+  ) else panic("there are two")
+  expect replaced(before, "VEGA", "Vega") == "a new row would break the logo"
+  expect replaced(before, "VEGA", "AVA") == after
+}
+
+test "nor is the line that opens the text" {
+  (head, foot) = each(("cat <<'E'\n", "E\n"), ("a = r\"\"\"\n", "\"\"\"\n"))
+  expect replaced(head + framed("", beside(screen, bare("vv"))[1..]) + foot, "vv", "VV")
+    == "a new row would break the logo"
+}
+
+test "a short line under indented lettering is no logo" {
+  [before, after] = [bare("ATLAS")[..5], bare("Vega")[..]].map(
+    rows => framed("#      ", rows) + "# hi\n"
+  ) else panic("there are two")
+  expect replaced(before, "ATLAS", "Vega") == after
+}
+
+test "a logo needs a gap after it and none in it, and a foreign character" {
+  logo: List<Text> = match each(0..3) {
+    0 => screen.map(row => "  {row}")
+    1 => towers[..5] + ["=     ="]
+    else => towers[..5] + ["|_____|"]
+  }
+
+  expect not has_exact(framed("# ", beside(logo, bare("ATLAS"))))
+}
+
+test "nor is code a logo, if it opens a string" {
+  names = List.filled_by(6, row => "row[{row}]=\"")
+  expect not has_exact(framed("", beside(names, bare("ATLAS")), ` ";`), each("a.c", "a.sh"))
+}
+
+test "nor is lettering, whether it's touched up or has text beside it" {
+  left = each("# ", "| ")
+  rows = captioned("AT  II", [(2, 2, "v2")])
+  expect listed(framed(left, rows).replace("/ ___", "/ _x_"))
+    == [`a:1:3: inexact "AT  II", 1 character off`]
+  expect listed(framed(left, rows[..5] + ["Startup"])) == [`a:1:3: exact "AT  II"`]
+}
+
+test "a logo that's close to one letter isn't read as it" {
+  text = framed("# ", beside(bare("o").map(row => row.replace("(_)", "(+)")), bare("ATLAS")))
+  expect listed(text) == [`a:1:14: exact "ATLAS"`]
+  expect listed(text.replace("___)", "_x_)")) == [`a:1:14: inexact "ATLAS", 1 character off`]
+}

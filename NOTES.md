@@ -55,6 +55,9 @@ Finding:
 - Text is no logo or caption if it opens or ends the quotes, comment or command that its row is in.
 - A caption's first word is a touch-up if it's within the lettering's columns, and another wording
   explains at least half of it.
+- A color counts only where the shell, `printf` or `echo` may expand it. It may follow blanks that
+  all the rows begin with, and be on either side of a border. Colors that are the same on all the
+  rows are marks, so a line without any isn't their blank row.
 - If every row has a caption, the right mark begins at a quote, an escape, or punctuation after a
   blank. Any other ending that they share is the captions'.
 - The second line, on which columns are counted, is that of the strokes if a banner is inexact.
@@ -91,6 +94,10 @@ Replacing:
 - A caption whose row has no new strokes stops at the lettering's left edge, and a blank after the
   mark. The others stop with it.
 - Colors and a caption's variables count toward the screen's width as they're written.
+- A variable that's taken for a color keeps its distance from the lettering's right edge, unless
+  the rows end in one column.
+- A caption or a color that would go into another kind of quotes is refused. So is a caption that
+  would change the width of a tab in it, or part a `%s` from its argument.
 - A blank row between colors of its own gets a blank, so that it's still read as a row.
 - The first line's marks stay first and the last line's last, and a row that comes back gets those
   of the lines between. It's refused if the banner is just two commands that differ in more than

@@ -2,40 +2,101 @@
 // lettering's columns.
 import ./alphabet { Alphabet }
 import ./captions
+import ./colors
 import ./enclosure
 import ./ends { Side }
 import ./frame { Frame, Trim }
 import ./logos
+import ./palette { Palette }
 import ./picture { stroke_end }
 import ./place { Place }
 import ./script { Line }
 
 // Returns the line's trim, if it's a blank row with the marks of the others.
 pub fn usual_row(lines: [Line], side: Side, place: Place, alphabet: Alphabet) -> Trim? {
-  (line, model) = (lines[side.beyond(place)], lines[side.outermost(place)])
-  if not place.marks.middle.encloses(
-    line,
-    lines[if place.marks.last is none { place.bottom - 1 } else { place.top }],
-  ) {
+  at = if place.marks.last is none { place.bottom - 1 } else { place.top }
+  (line, model, usual) = (lines[side.beyond(place)], lines[at], place.frame_of(at))
+  if not place.has_colors() and usual.encloses(line, model) and usual.is_blank(line) {
+    return Trim {}
+  }
+
+  (plain, marks) = (palette.plain(line), palette.plain_frame(model, usual))
+  if not marks.encloses(plain, palette.plain(model))
+      or not enclosure.is_shared(line, lines[side.outermost(place)], side) {
     return none
   }
 
-  trim = try trim_in(line, place.marks.middle, lines, place, alphabet)
-  if trim == Trim {} or enclosure.is_shared(line, model, side) { trim } else { none }
+  trim = try trim_in(line, palette.colored_frame(line, plain, marks), lines, place, alphabet)
+  if trim.colored == usual and has_usual_colors(line, usual, lines, place) {
+    Trim { ..trim, colored: none }
+  } else {
+    trim
+  }
 }
 
 // Returns the line's frame and trim, if it's a blank row that differs outside a shell's quotes.
 pub fn odd_row(lines: [Line], side: Side, place: Place, alphabet: Alphabet) -> (Frame, Trim)? {
-  (line, model) = (lines[side.beyond(place)], lines[side.outermost(place)])
-  marks = try ends.blank_row(line, model, place.marks.middle, side, place, own => {
-    trim_in(line, own, lines, place, alphabet) is not none
-  })
+  at = side.outermost(place)
+  (line, model, usual) = (lines[side.beyond(place)], lines[at], place.frame_of(at))
+  if line.quotes.is_empty() { return none }
+  if not place.has_colors()
+      and ends.blank_row(line, [], model, usual, side, place, own => own.is_blank(line))
+        is some(own) {
+    return (own, Trim {})
+  }
 
-  (marks, try trim_in(line, marks, lines, place, alphabet))
+  plain = palette.plain(line)
+  marks = try ends.blank_row(
+    plain,
+    line.colors,
+    palette.plain(model),
+    palette.plain_frame(model, usual),
+    side,
+    place,
+    own => { beside(own.between(plain), place, alphabet) is not none },
+  )
+
+  trim = try trim_in(line, palette.colored_frame(line, plain, marks), lines, place, alphabet)
+  if trim.colored is some(own) and has_usual_colors(line, own, lines, place) {
+    (own, Trim { ..trim, colored: none })
+  } else {
+    (marks, trim)
+  }
 }
 
+// Whether the line has the colors that all the banner's lines have, which makes them marks.
+fn has_usual_colors(line: Line, marks: Frame, lines: [Line], place: Place) -> Bool {
+  not place.has_colors()
+    and palette.in_marks(line, marks)
+      == palette.in_marks(lines[place.top], place.frame_of(place.top))
+}
+
+// `marks` includes the line's colors.
 fn trim_in(line: Line, marks: Frame, lines: [Line], place: Place, alphabet: Alphabet) -> Trim? {
-  row = marks.between(line)
+  found = try beside(marks.between(line), place, alphabet)
+  lacks_marks = line.colors.is_empty()
+    and not place.has_colors()
+    and not has_usual_colors(line, marks, lines, place)
+  if found == Trim {} and (lacks_marks or prints_only_colors(line, marks)) { return none }
+
+  trim = Palette(lines[place.top..place.bottom], place.split()).colored(line, marks, found)
+  if enclosure.holds(line, trim.colored else marks, trim, lines[place.first_line()].string) {
+    trim
+  } else {
+    none
+  }
+}
+
+fn prints_only_colors(line: Line, marks: Frame) -> Bool {
+  mark = colors.shown(line.signs[..marks.left])
+  not line.colors.is_empty()
+    and marks.between(line).is_empty()
+    and not (marks.right == 0 and line.ends_in_blank)
+    and mark.last() is none | some('"' | '\'')
+}
+
+// Returns what the row has on each side of the lettering's columns, if those are blank.
+fn beside(row: [Char], place: Place, alphabet: Alphabet) -> Trim? {
   var trim = Trim {}
   if place.has_logo() {
     trim.logo = stroke_end(row.first_items(place.indent - logos.gap))
@@ -45,10 +106,5 @@ fn trim_in(line: Line, marks: Frame, lines: [Line], place: Place, alphabet: Alph
     trim.caption = row.size - start
   }
 
-  if not trim.within(marks).is_blank(line) { return none }
-  if trim == Trim {} or enclosure.holds(line, marks, trim, lines[place.first_line()].string) {
-    trim
-  } else {
-    none
-  }
+  if stroke_end(trim.lettering(row)) == 0 { trim } else { none }
 }

@@ -5,6 +5,27 @@ import ./printing { escape_mark }
 // The ways to write the escape character, after a backslash.
 const escape_names: List<Text> = ["033", "33", "e", "E", "x1b", "x1B", "u001b", "u001B"]
 
+const reset_names: List<Text> = ["reset", "nc", "normal"]
+
+// A variable or a color code in the columns `start..end`. It's at `column` if colors take no room.
+pub data Color { start: Size, end: Size, column: Size }
+
+pub fn Color.text_in(self, signs: [Char]) -> Text { text_of(signs[@start..@end]) }
+
+pub fn Color.is_code_in(self, signs: [Char]) -> Bool {
+  signs[@start] != '$' or has_at("$(tput ", signs, @start)
+}
+
+// Whether a variable has one of the usual names for turning colors off.
+pub fn is_reset(variable: Str) -> Bool {
+  reset_names.has(variable.trim_chars(ascii_set(`${}`)).lower_ascii())
+}
+
+// Returns the end of the variable or the color code that begins at `at`.
+pub fn end_at(signs: [Char], at: Int) -> Int? {
+  if signs[at] != '$' and signs.get(at + 1) == 'n' { none } else { hidden_end(signs, at) }
+}
+
 // Returns the mark without its variables, its color codes and any \n.
 pub fn shown(mark: [Char]) -> List<Char> {
   var kept = List<Char>(), at = 0

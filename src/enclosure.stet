@@ -1,6 +1,7 @@
 // What stands beside a banner's strokes has to be in the same comment, quotes or command as they
 // are. If it ends those, it's a mark that differs, and moving it could break the script.
 import unicode
+import ./colors
 import ./ends { Side }
 import ./frame { Frame, Trim }
 import ./picture { stroke_end, text_of }
@@ -13,13 +14,13 @@ pub fn holds(line: Line, marks: Frame, trim: Trim, string: LongString?) -> Bool 
   if quotes.any(quote => opens_or_closes(quote, line, marks.left, end)) { return false }
 
   own = quotes.first_where(quote => quote.start <= marks.left <= quote.end)
-  mark = line.signs[(own?.start else 0)..marks.left]
+  mark = colors.shown(line.signs[(own?.start else 0)..marks.left])
   (logo, caption) = (line.signs[marks.left..][..trim.logo], line.signs[end - trim.caption..end])
   right = line.signs[end..(own?.end else line.signs.size)]
-  not ends_text(logo, mark, right, string)
+  not ends_text(logo, line, mark, right, string)
     and not opens_text(logo, mark, right)
     and not (line.echo_end is some(echo) and marks.left < echo <= marks.left + trim.logo)
-    and not ends_text(caption, mark, right, string)
+    and not ends_text(caption, line, mark, right, string)
     and not (own is none and ends_command(caption, mark))
 }
 
@@ -46,10 +47,23 @@ fn opens_or_closes(quote: Quote, line: Line, start: Int, end: Int) -> Bool {
 }
 
 // Whether the signs look as if they close the string or the comment that a row is in.
-pub fn ends_text(signs: [Char], left: [Char], right: [Char], string: LongString?) -> Bool {
+pub fn ends_text(
+  signs: [Char],
+  line: Line,
+  left: [Char],
+  right: [Char],
+  string: LongString?,
+) -> Bool {
   if string is not none and strings.open_after(signs, string) != string { return true }
   if strings.is_line_comment(left) { return false }
-  frame.comment_ends.any(closer => text_of(signs).contains(closer)) or any at, sign in signs {
+  text = text_of(signs)
+  if frame.comment_ends.any(
+    closer => text.trim() == closer or (line.follows_opener and text.contains(closer))
+  ) {
+    return true
+  }
+
+  any at, sign in signs {
     opens_string(sign) and left.has(sign) and not right.has(sign) and not is_in_word(signs, at)
   }
 }

@@ -1,8 +1,9 @@
 // In a shell script, a quoted banner's first and last lines may differ from the others outside the
 // quotes, as when one opens the quotes, or has > for the others' >>.
 import ./alphabet { Alphabet }
-import ./colors
+import ./colors { Color }
 import ./frame { Frame, Marks }
+import ./palette
 import ./picture { stroke_end, text_of }
 import ./place { Place }
 import ./script { Line, Quote }
@@ -92,20 +93,16 @@ fn row_quote(band: [Line], at: Int, is_one_text: Bool, alphabet: Alphabet) -> Qu
 fn Evened.marks_for(self, inner: Frame, band: [Line]) -> Marks? {
   if min(inner.left, inner.right) < @padding { return none }
   (left, right) = (inner.left - @padding, inner.right - @padding)
-  var marks = Marks { middle: widened(@marks.middle, left, right) }
-  marks.first = @marks.first.map(first => widened(first, left, right))
+  var marks = Marks { middle: @marks.middle.widened(left, right) }
+  marks.first = @marks.first.map(first => first.widened(left, right))
   marks.last = @marks.last.map(last => {
     // Blanks between a right mark and the quote that ends the whole text belong to the mark.
     blanks =
       last.between(band[band.size - 1]).size + 2 * @padding - @lines[band.size - 1].signs.size
-    widened(last, left, if right == 0 { 0 } else { right + blanks })
+    last.widened(left, if right == 0 { 0 } else { right + blanks })
   })
 
   marks
-}
-
-fn widened(marks: Frame, left: Size, right: Size) -> Frame {
-  Frame { left: marks.left + left, right: marks.right + right }
 }
 
 // Returns the quotes that hold a line's row, and the marks that it has inside them.
@@ -148,8 +145,10 @@ pub fn Side.beyond(self, place: Place) -> Int {
 // Returns the frame of a line next to a banner, if it's the banner's blank row though it differs
 // outside the quotes. With no strokes to go by, it has to be plain that it's printed with the rest.
 // `model` is the banner's line beside it, and `is_row` says whether a frame leaves a blank row.
+// `cut_colors` are any that were taken out of the line.
 pub fn blank_row(
   line: Line,
+  cut_colors: [Color],
   model: Line,
   marks: Frame,
   side: Side,
@@ -163,12 +162,13 @@ pub fn blank_row(
 
   (mine, theirs) = (outside(line, quote), outside(model, own))
   found = try inner.frame_in(line, quote)
-  has_ink = not found.is_blank(line)
-  is_filled = has_ink or quote.end - quote.start >= inner.left.size + place.right_edge()
+  has_more =
+    not found.is_blank(line) or cut_colors.any(color => quote.start <= color.column <= quote.end)
+  is_filled = has_more or quote.end - quote.start >= inner.left.size + place.right_edge()
   belongs = match side {
     // A quote on a line of its own stays there, unless the other one shares a row's line.
     :above if theirs.left.is_empty() =>
-      mine.right.is_empty() and (has_ink or place.marks.last is not none)
+      mine.right.is_empty() and (has_more or place.marks.last is not none)
     :below if theirs.right.is_empty() => mine.left.is_empty() and is_filled
     :above if goes_on(line) =>
       mine.right == theirs.right and (is_filled or own.printing != :unfollowed)
@@ -184,7 +184,7 @@ fn Outside.frame_in(self, line: Line, quote: Quote) -> Frame? {
   text = line.signs[quote.start..quote.end]
   end = text.size - @right.size
   if end < @left.size or text[..@left.size] != @left or text[end..] != @right { return none }
-  widened(outside(line, quote).frame(), @left.size, @right.size)
+  outside(line, quote).frame().widened(@left.size, @right.size)
 }
 
 // Whether a right mark is the other, and then a comment, another command or the end of a list.
@@ -209,14 +209,18 @@ fn likeliest(line: Line, alphabet: Alphabet) -> Quote? {
 
 // Whether a banner's lines show what marks a row between them would have. A few that all differ
 // don't, as when each sets a variable of its own.
-pub fn shows_middle(band: [Line], marks: Marks) -> Bool {
-  last = marks.last else return true
+pub fn shows_middle(band: [Line], place: Place) -> Bool {
+  if place.marks.first is none or place.marks.last is none { return true }
   match band {
-    _ if marks.first is none => true
     [first, _] => goes_on(first)
-    [_, second, third] => second.signs[..marks.middle.left] == third.signs[..last.left]
+    [_, second, third] => plain_left(second, place.frame_of(place.top + 1))
+      == plain_left(third, place.frame_of(place.top + 2))
     else => true
   }
+}
+
+fn plain_left(line: Line, marks: Frame) -> List<Char> {
+  copy palette.plain(line).signs[..palette.plain_frame(line, marks).left]
 }
 
 // Whether the line's command goes on in the next, in quotes or after a backslash.

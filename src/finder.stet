@@ -7,6 +7,7 @@ import ./frame { Frame, Marks }
 import ./guessing { Guess }
 import ./lattice
 import ./logos
+import ./palette
 import ./place { Place, are_free }
 import ./script { Line }
 import ./splitting { Split }
@@ -24,6 +25,13 @@ pub fn find(lines: [Line], alphabet: Alphabet) -> List<Banner> {
     every at in 0..later { result[at].bottom() <= result[later].top() }
   }
 
+  recut = if lines.all(line => palette.is_plain(line)) {
+    List<Line>()
+  } else {
+    lines.map(line => palette.plain(line))
+  }
+
+  plain = if recut.is_empty() { lines } else { recut[..] }
   var banners = List<Banner>(), is_taken = List.filled(lines.size, false)
   each_band(lines.size, alphabet.font.height, (top, bottom) => {
     invariant is_taken.size == lines.size and are_kept(banners, is_taken)
@@ -32,7 +40,7 @@ pub fn find(lines: [Line], alphabet: Alphabet) -> List<Banner> {
     }
 
     if is_taken[top..bottom].has(true) { return }
-    views = views_of(lines, top, bottom, alphabet, is_taken)
+    views = views_of(lines, plain, top, bottom, alphabet, is_taken)
     found = banner.judge(alphabet.font, views) else return
     proof span_is_free(found, top, bottom, is_taken)
     if tails.around(found.place, lines, alphabet, is_taken) is some(taller) {
@@ -47,7 +55,7 @@ pub fn find(lines: [Line], alphabet: Alphabet) -> List<Banner> {
     invariant every found in guesses { is_guess(found) }
 
     if not is_taken[top..bottom].has(true) {
-      guesses.append(guesses_at(lines, top, bottom, alphabet, is_taken))
+      guesses.append(guesses_at(lines, plain, top, bottom, alphabet, is_taken))
     }
   })
 
@@ -117,9 +125,11 @@ proof fn span_is_free(found: Banner, top: Int, bottom: Int, is_taken: [Bool]) {
   claim are_free(is_taken, found.top(), found.bottom()) and found.is_within(is_taken.size)
 }
 
-// Returns each way to read the lines `top..bottom` exactly.
+// Returns each way to read the lines `top..bottom` exactly. `plain` has the lines without their
+// colors.
 fn views_of(
   lines: [Line],
+  plain: [Line],
   top: Int,
   bottom: Int,
   alphabet: Alphabet,
@@ -135,7 +145,7 @@ fn views_of(
   views = views_by(bare, lines, top, bottom, alphabet, is_taken)
   if not views.is_empty() { return views }
 
-  trimmed = splitting.candidates(lines, top, bottom, alphabet)
+  trimmed = splitting.candidates(lines, plain, top, bottom, alphabet)
     .filter_map(split => split.all_drawn(band, alphabet))
   alone =
     views_by(trimmed.filter(split => not split.has_logo()), lines, top, bottom, alphabet, is_taken)
@@ -207,6 +217,7 @@ fn outranks(view: View, other: View) -> Bool {
 // Returns a banner for each way of taking the lines `top..bottom` that's close to some wording.
 fn guesses_at(
   lines: [Line],
+  plain: [Line],
   top: Int,
   bottom: Int,
   alphabet: Alphabet,
@@ -218,7 +229,7 @@ fn guesses_at(
 
   if not may_be_guessed(band, alphabet) { return [] }
 
-  trimmed = splitting.candidates(lines, top, bottom, alphabet)
+  trimmed = splitting.candidates(lines, plain, top, bottom, alphabet)
   var guesses = guesses_by(rough_splits(trimmed, band, alphabet), lines, top, bottom, alphabet)
   if guesses.is_empty() { return [] }
 
@@ -309,7 +320,7 @@ fn is_logo(
   alphabet: Alphabet,
 ) -> Bool {
   if not logos.are_one_logo(pieces, beside_strokes, alphabet) { return false }
-  lines = pieces.map(signs => Line { ..model, signs, quotes: [] })
+  lines = pieces.map(signs => Line { ..model, signs, quotes: [], colors: [] })
   var is_read = false
   each_band(lines.size, alphabet.font.height, (top, bottom) => {
     is_read = is_read or can_be_read(lines[top..bottom], alphabet)
@@ -320,7 +331,8 @@ fn is_logo(
 
 // Whether the band is a banner without a logo.
 fn can_be_read(band: [Line], alphabet: Alphabet) -> Bool {
-  trimmed = splitting.candidates(band, 0, band.size, alphabet).filter(split => not split.has_logo())
+  trimmed =
+    splitting.candidates(band, band, 0, band.size, alphabet).filter(split => not split.has_logo())
   drawn = bare_splits(band, alphabet, max_stray_percent: 0)
     + trimmed.filter_map(split => split.all_drawn(band, alphabet))
   for split in drawn {

@@ -117,11 +117,7 @@ test "nor in a shell's quotes, wherever they put those lines' strokes" {
       })
 
       for found in find(Script("a.sh", lines.join("")).lines, Alphabet(tailed_font())) {
-        expect match found.reading {
-          :exact(only) => only == wording and before == ""
-          :ambiguous(_, _) => false
-          :inexact(guess) => guess.wording == wording and before != ""
-        }
+        expect found.reading == :exact(wording)
       }
     }
   }
@@ -226,7 +222,7 @@ test "a wording that fits the lines in several ways is shown once, and is still 
   expect found_in(lettering, "ab\nba\n") == ["0:0 a or b"]
 
   lines = Script("notes", "ab\nba\n").lines
-  view = copy views_of(lines, 0, 2, Alphabet(lettering), [false, false])[0]
+  view = copy views_of(lines, lines, 0, 2, Alphabet(lettering), [false, false])[0]
   expect banner.judge(lettering, List.filled(5, view))?.reading == :ambiguous(["a"], false)
 }
 

@@ -6,8 +6,10 @@ import ./frame { Frame, Trim, is_quote }
 import ./logos
 import ./picture { Picture, text_of }
 import ./place { Place }
-import ./printing { escape_mark }
-import ./script { Line }
+import ./printing { Printing, escape_mark }
+import ./recoloring { Recolored }
+import ./script { Line, Script }
+import ./shell { Quoting }
 
 pub type Width = Int where it >= 1
 
@@ -20,10 +22,12 @@ pub data TooWide { needed: Int, available: Int }
 
 // A line of the new banner. It has the left mark of the old line `model` and the right mark of
 // `right_model`, and any caption is that of `caption_model`. `signs` is all that it shows.
+// If it was added among lines whose colors differ, `recolored` has its marks.
 pub data NewLine {
   model: Int,
   right_model: Int,
   caption_model: Int,
+  recolored: Recolored?,
   frame: Frame,
   trim: Trim,
   signs: List<Char>,
@@ -31,6 +35,15 @@ pub data NewLine {
 
 // Returns the frame around just its lettering.
 pub fn NewLine.inner(self) -> Frame { @trim.within(@frame) }
+
+pub fn NewLine.row(self) -> [Char] { @signs[@frame.left..@signs.size - @frame.right] }
+
+pub fn NewLine.is_blank(self) -> Bool { @row().all(sign => sign == ' ') }
+
+// Returns what's in force between its marks.
+pub fn NewLine.in_force(self, script: Script, place: Place) -> (Quoting, Printing) {
+  script.in_force_at(script.lines[@model], place.frame_of(@model).left)
+}
 
 pub fn NewLine.strokes(self) -> [Char] { @signs[@inner().left..@signs.size - @inner().right] }
 
@@ -83,22 +96,31 @@ pub spec fn shows(new_lines: [NewLine], strokes: Picture, lines: [Line], place: 
 }
 
 // Whether the old lines keep their marks, in order, with the last one's still last. No other line
-// begins as an odd first line does, or ends as an odd last one does.
+// begins as an odd first line does, or ends as an odd last one does. Only an added one is
+// recolored.
 pub spec fn keeps_order(line: NewLine, at: Int, count: Int, place: Place) -> Bool {
   (top, last) = (place.top, place.bottom - 1)
-  if top + at < last or at == count - 1 or place.marks.last is none {
-    line.model == min(top + at, last) and line.right_model == line.model
+  if top + at < last or at == count - 1 or (place.marks.last is none and not place.has_colors()) {
+    line.model == min(top + at, last) and line.right_model == line.model and line.recolored is none
   } else {
     line.right_model == last - 1
+      and (line.recolored is none or place.has_colors())
       and line.model
         == if last - 1 == top and place.marks.first is not none { last } else { last - 1 }
   }
 }
 
+// Whether the line has its models' marks, unless it's recolored. An empty one may lose blank marks.
 pub spec fn has_marks(line: NewLine, lines: [Line], place: Place) -> Bool {
   (signs, Frame { left, right }) = (line.signs[..], line.frame)
   opener = lines.get(line.model) else return false
   closer = lines.get(line.right_model) else return false
+  if line.recolored is not none { return true }
+  if signs.size == 0 {
+    return place.frame_of(line.right_model).right == 0
+      and every at, sign in opener.signs { sign == ' ' or at >= place.frame_of(line.model).left }
+  }
+
   left == place.frame_of(line.model).left
     and right == place.frame_of(line.right_model).right
     and left + right <= signs.size
@@ -184,9 +206,10 @@ pub fn fit(lines: [Line], place: Place, strokes: Picture, screen: Int) -> List<N
   (closing, width) = (closing_of(lines, place), strokes.width())
   moved = captions.moved(lines, place, strokes)
   overhang = overhang_of(lines, place, closing, moved, width)
-  start = start_of(place, closing, width, overhang, screen)
   (first, end) = rows_to_show(place, strokes)
   rows = strokes.rows[first..end]
+  for_colors = room_for_colors(place, closing, rows, moved[first..end], width + overhang)
+  start = start_of(place, closing, width, overhang + for_colors, screen)
 
   // Closing quotes that are lined up stay so, even if a row needs a blank before its own.
   edge = start + width + overhang
@@ -210,13 +233,20 @@ pub fn fit(lines: [Line], place: Place, strokes: Picture, screen: Int) -> List<N
 
     (model, right_model) = models_of(place, at, rows.size)
     (own, closer) = (place.frame_of(right_model), lines[right_model])
+    is_added = place.size() - 1 <= at < rows.size - 1
+    recolored = if is_added and place.has_colors() {
+      recoloring.added(lines, place, model, right_model)
+    } else {
+      none
+    }
+
+    (left, right) = mark_signs(lines, place, model, right_model, recolored)
     (logo, caption) = (logos.on_row(lines, place, first + at), moved[first + at])
     shown_end = max(max(logo.size, end_of(row, start)), caption.end())
-    closes_text = closing is :nothing and own.right > 0
-    own_closing = if closes_text {
-      closing_of_text(lines, place, is_blank: shown_end == 0)
+    own_closing = if right.is_empty() {
+      Closing.nothing
     } else {
-      closing
+      closing_on(right_model, lines, place, closing, edge, is_blank: shown_end == 0)
     }
 
     (inside, trim) = laid_out(logo, row, start, caption, match own_closing {
@@ -226,16 +256,75 @@ pub fn fit(lines: [Line], place: Place, strokes: Picture, screen: Int) -> List<N
       :ragged_quote(gap) => max(shown_end + gap, end_of(row, start) + least_gap(closer, own, row))
     })
 
-    marks = Frame { left: place.frame_of(model).left, right: own.right }
-    signs = lines[model].signs[..marks.left] + inside + own.right_mark(closer)
+    (signs, marks) = joined(left, inside, right)
     needed = width_on_screen(signs)
     if needed > screen { fail TooWide { needed, available: screen } }
     caption_model = place.line_of(first + at)
-    new_lines.push(NewLine { model, right_model, caption_model, frame: marks, trim, signs })
+    new_lines.push(NewLine {
+      model,
+      right_model,
+      caption_model,
+      recolored,
+      frame: marks,
+      trim,
+      signs,
+    })
   }
 
   prove shows_at(new_lines, strokes, lines, place, first, start)
   new_lines
+}
+
+fn mark_signs(
+  lines: [Line],
+  place: Place,
+  model: Int,
+  right_model: Int,
+  recolored: Recolored?,
+) -> (List<Char>, List<Char>) {
+  if recolored is some(marks) {
+    return (recoloring.signs_of(marks.left, lines), recoloring.signs_of(marks.right, lines))
+  }
+
+  (
+    copy lines[model].signs[..place.frame_of(model).left],
+    copy place.frame_of(right_model).right_mark(lines[right_model]),
+  )
+}
+
+// Returns what a line shows, and its frame. A mark of blanks doesn't show by itself.
+fn joined(left: [Char], inside: [Char], right: [Char]) -> (List<Char>, Frame) {
+  if inside.is_empty() and right.is_empty() and left.all(sign => sign == ' ') {
+    return ([], Frame { left: 0, right: 0 })
+  }
+
+  (left + inside + right, Frame { left: left.size, right: right.size })
+}
+
+// Returns how much of the screen the rows' own colors take, beside strokes and captions of this
+// width. A short row has room to spare, unless its right mark is lined up.
+fn room_for_colors(
+  place: Place,
+  closing: Closing,
+  rows: [List<Char>],
+  moved: [Caption],
+  width: Int,
+) -> Size {
+  if closing is :border(_, _) { return 0 }
+  var most: Size = 0
+  for at in 0..place.size() {
+    row = if at == place.size() - 1 { rows.size - 1 } else { at }
+    (own, plain) = (place.frame_of(place.top + at), place.marks.of(at, place.size()))
+    used = if closing is :aligned_quote(_, _) {
+      width
+    } else {
+      max(rows[row].size, moved[row].end() - place.indent)
+    }
+
+    most = max(most, own.left + own.right - plain.left - plain.right + used - width)
+  }
+
+  most
 }
 
 // Returns how much room the captions take, beyond the right edge of strokes of this width.
@@ -272,7 +361,9 @@ fn models_of(place: Place, at: Int, count: Int) -> (Int, Int) {
   // Extra lines copy the last line's marks if they can, since the first may open a comment.
   (own, last) = (place.top + at, place.bottom - 1)
   if own < last { return (own, own) }
-  if at == count - 1 or place.marks.last is none { return (last, last) }
+  if at == count - 1 or (place.marks.last is none and not place.has_colors()) {
+    return (last, last)
+  }
 
   // Between two lines that are both odd, one begins as the second does, and ends as the first does.
   (if place.size() == 2 and place.marks.first is not none { last } else { last - 1 }, last - 1)
@@ -294,7 +385,7 @@ fn rows_to_show(place: Place, strokes: Picture) -> (Int, Int) {
   marks = place.frame_of(place.bottom - 1)
   ends_comment = marks.left > 0 and marks.right == 0 and place.trims[end - 1].caption == 0
   if ends_comment
-      and not place.has_logo()
+      and not (place.has_logo() or place.has_colors())
       and end < strokes.rows.size
       and strokes.rows[end - 1].last() == '\\' {
     end += 1
@@ -335,12 +426,33 @@ fn closing_of(lines: [Line], place: Place) -> Closing {
   :border(columns.keys().first() else column, gap)
 }
 
-// Returns where a quote goes that ends the whole banner, after its new last row. A blank one is
-// filled out, which tells it from a line that only closes the quotes.
-fn closing_of_text(lines: [Line], place: Place, is_blank: Bool) -> Closing {
-  old_row = place.frame_of(place.bottom - 1).between(lines[place.bottom - 1])
-  margin = old_row.size - place.indent - place.picture.width()
-  is_filled = margin >= 0 and place.trim_of(place.bottom - 1).caption == 0
+// Returns where the right mark of the old line `at` goes, given where most do. `edge` is the column
+// after the new strokes and their captions.
+fn closing_on(
+  at: Int,
+  lines: [Line],
+  place: Place,
+  usual: Closing,
+  edge: Int,
+  is_blank: Bool,
+) -> Closing {
+  if usual is :border(_, _) | :aligned_quote(_, _) { return usual }
+  (line, marks) = (lines[at], place.frame_of(at))
+  old_row = marks.between(line)
+  margin = old_row.size - place.right_edge()
+  is_filled = margin >= 0 and place.trim_of(at).caption == 0
+
+  // A variable that's taken for a color may well print something, so it keeps its distance.
+  is_colored = place.has_colors() and not line.colors.is_empty()
+  if is_colored and is_filled and margin > 0 and marks.right_mark(line).first() == '$' {
+    return :aligned_quote(edge + margin, margin)
+  }
+
+  // A blank row gets blanks, which tell it from a line that only sets a color or closes the quotes.
+  if usual is :ragged_quote(gap) {
+    return :ragged_quote(if is_colored and is_blank { max(gap, 1) } else { gap })
+  }
+
   if is_filled or is_blank { return :aligned_quote(old_row.size, max(margin, 0)) }
   :ragged_quote(old_row.size - picture.stroke_end(old_row))
 }
@@ -371,10 +483,10 @@ fn before_quote(mark: [Char]) -> [Char] {
 }
 
 // Returns the column where strokes of this width begin. Centered lettering that stands alone keeps
-// its center, and any other its left edge.
-fn start_of(place: Place, closing: Closing, width: Int, overhang: Size, screen: Int) -> Size {
+// its center, and any other its left edge. Captions and colors have `taken` some of the room.
+fn start_of(place: Place, closing: Closing, width: Int, taken: Size, screen: Int) -> Size {
   claim if succeeds and closing is :border(column, gap) and gap >= 0 {
-    result + width + overhang <= column
+    result + width + taken <= column
   }
 
   claim if succeeds and (place.has_logo() or place.has_captions()) { result == place.indent }
@@ -382,16 +494,19 @@ fn start_of(place: Place, closing: Closing, width: Int, overhang: Size, screen: 
   (marks, before, old_width) = (place.marks.middle, place.indent, place.picture.width())
   (edge, end) = match closing {
     :border(column, gap) => (column, column - min(gap, 1))
-    else => (screen - marks.left - marks.right, screen - marks.left - marks.right)
+    else => (
+      screen - place.usual_frame().left - place.usual_frame().right,
+      screen - marks.left - marks.right,
+    )
   }
 
   after = edge - before - old_width
   stands_alone = not place.has_logo() and not place.has_captions()
   if not stands_alone or before <= 1 or (before - after).abs() > centering_slack {
-    return Room { start: before, end: end - overhang }.start_near(before, width)
+    return Room { start: before, end: end - taken }.start_near(before, width)
   }
 
-  Room { start: min(marks.left, 1), end: end - overhang }.start_near(
+  Room { start: min(marks.left, 1), end: end - taken }.start_near(
     before + (old_width - width) / 2,
     width,
   )

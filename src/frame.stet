@@ -22,9 +22,22 @@ pub fn Marks.of(self, at: Int, count: Int) -> Frame {
   own else @middle
 }
 
+pub fn Frame.widened(self, left: Size, right: Size) -> Frame {
+  Frame { left: @left + left, right: @right + right }
+}
+
+pub fn Marks.widened(self, left: Size, right: Size) -> Marks {
+  Marks {
+    middle: @middle.widened(left, right),
+    first: @first.map(own => own.widened(left, right)),
+    last: @last.map(own => own.widened(left, right)),
+  }
+}
+
 // What a line has between its marks that isn't lettering. `logo` counts the columns from the left
 // mark to the end of its piece of a logo, and `caption` those from its caption to the right mark.
-pub data Trim { logo: Size = 0, caption: Size = 0 }
+// If its colors differ from the other lines', `colored` has its marks together with them.
+pub data Trim { logo: Size = 0, caption: Size = 0, colored: Frame? = none }
 
 // Returns just the lettering of a row, in its own columns.
 pub fn Trim.lettering(self, row: [Char]) -> List<Char> {

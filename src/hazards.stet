@@ -46,10 +46,10 @@ pub fn find(script: Script, place: Place, new_lines: [NewLine]) -> Hazard? {
     if quoting == :code or cells.any(cell => cell.quoting != quoting) { return :shell_code }
   }
 
-  if new_lines.size > band.size and not ends.shows_middle(band, place.marks) { return :no_marks }
+  if new_lines.size > band.size and not ends.shows_middle(band, place) { return :no_marks }
   if new_unfollowed(script, place, new_lines) is some(sign) { return :stroke("{sign}") }
   for line in new_lines {
-    if misprinted(script, line) is some(sign) { return :stroke("{sign}") }
+    if misprinted(script, place, line) is some(sign) { return :stroke("{sign}") }
   }
 
   special = special_when_passed_on(script, place)
@@ -68,7 +68,7 @@ fn new_unfollowed(script: Script, place: Place, new_lines: [NewLine]) -> Char? {
   }
 
   new_lines
-    .filter(line => script.in_force_at(script.lines[line.model], line.frame.left).1 == :unfollowed)
+    .filter(line => line.in_force(script, place).1 == :unfollowed)
     .flat_map(
       line => special_to_printf(line.signs, line.inner().left, line.signs.size - line.inner().right)
     )
@@ -121,9 +121,9 @@ fn special_when_passed_on(script: Script, place: Place) -> Special {
 }
 
 // Returns a stroke that a shell script wouldn't print, and that isn't helped by an escape.
-fn misprinted(script: Script, line: NewLine) -> Char? {
+fn misprinted(script: Script, place: Place, line: NewLine) -> Char? {
   marks = line.inner()
-  (quoting, how) = script.in_force_at(script.lines[line.model], marks.left)
+  (quoting, how) = line.in_force(script, place)
   if how == :plain_echo
       and echoes_differ(line.signs, marks)
       and not shell.names_bash(script.contents) {

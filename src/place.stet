@@ -19,12 +19,24 @@ pub data Place {
   picture: Picture,
 }
 
-pub fn Place.frame_of(self, line: Int) -> Frame { @marks.of(line - @top, @bottom - @top) }
+pub fn Place.frame_of(self, line: Int) -> Frame {
+  @trim_of(line).colored else @marks.of(line - @top, @bottom - @top)
+}
+
+// Returns the frame that columns are counted by: the usual marks, with the second line's colors.
+pub fn Place.usual_frame(self) -> Frame { @trim_of(@top + 1).colored else @marks.middle }
+
+pub fn Place.split(self) -> Split {
+  Split { marks: @marks, trims: copy @trims[@first_row..][..@size()] }
+}
 
 pub fn Place.trim_of(self, line: Int) -> Trim { @trims[line - @top + @first_row] }
 
 // Returns the line that has this row of the font, unless the row was deleted.
 pub fn Place.line_of(self, row: Int) -> Int { @top + row - @first_row }
+
+// Whether its lines differ in their colors. Those that they all have are just marks.
+pub fn Place.has_colors(self) -> Bool { @trims.any(trim => trim.colored is not none) }
 
 pub fn Place.has_logo(self) -> Bool { @trims.any(trim => trim.logo > 0) }
 
@@ -122,7 +134,7 @@ pub fn Place.grow(edit self, lines: [Line], alphabet: Alphabet, is_taken: [Bool]
       and @top > 0
       and not is_taken[@top - 1]
       and blanks.usual_row(lines, :above, self, alphabet) is some(trim)
-      and trim.within(@marks.middle).is_blank(lines[@top - 1]) {
+      and trim.within(trim.colored else @marks.middle).is_blank(lines[@top - 1]) {
     @top -= 1
     @first_row -= 1
     @trims[@first_row] = trim
@@ -133,7 +145,7 @@ pub fn Place.grow(edit self, lines: [Line], alphabet: Alphabet, is_taken: [Bool]
       and @bottom < lines.size
       and not is_taken[@bottom]
       and blanks.usual_row(lines, :below, self, alphabet) is some(trim)
-      and trim.within(@marks.middle).is_blank(lines[@bottom]) {
+      and trim.within(trim.colored else @marks.middle).is_blank(lines[@bottom]) {
     @trims[@first_row + @size()] = trim
     @bottom += 1
   }
@@ -153,7 +165,7 @@ fn Place.add_odd_last(edit self, lines: [Line], alphabet: Alphabet, is_taken: [B
       and @first_row + @size() < @picture.rows.size
       and is_taken.get(@bottom) == false
       and blanks.odd_row(lines, :below, self, alphabet) is some((last, trim))
-      and trim.within(last).is_blank(lines[@bottom]) {
+      and trim.within(trim.colored else last).is_blank(lines[@bottom]) {
     @trims[@first_row + @size()] = trim
     @bottom += 1
     @marks.last = last
@@ -170,7 +182,7 @@ fn Place.add_odd_first(edit self, lines: [Line], alphabet: Alphabet, is_taken: [
       and @first_row > 0
       and is_taken.get(@top - 1) == false
       and blanks.odd_row(lines, :above, self, alphabet) is some((first, trim))
-      and trim.within(first).is_blank(lines[@top - 1]) {
+      and trim.within(trim.colored else first).is_blank(lines[@top - 1]) {
     @top -= 1
     @first_row -= 1
     @trims[@first_row] = trim
@@ -179,7 +191,7 @@ fn Place.add_odd_first(edit self, lines: [Line], alphabet: Alphabet, is_taken: [
 }
 
 // Returns the column of the leftmost stroke, as it's counted on the second line.
-pub fn Place.column(self) -> Int { @marks.middle.left + @indent }
+pub fn Place.column(self) -> Int { @usual_frame().left + @indent }
 
 // Returns the column after the rightmost stroke, counted from the left mark.
 pub fn Place.right_edge(self) -> Size { @indent + @picture.width() }

@@ -242,3 +242,15 @@ test "a row doesn't come back if each line sets a variable of its own" {
     == ([:refused("cc", "dd", :hazard(:no_marks))], none)
   expect replaced(text, "cc", "c", [], lettering).1 is not none
 }
+
+test "a row that comes back between two lines gets the first one's colors, in the same quotes" {
+  lettering = samples.font_of(0, [('a', "._/ @/_) @    "), ('b', "__/ @ _) @(/_ ")])
+  [before, after] = ["aa", "bb"].map(wording => {
+    rows = rows_of(lettering, wording).filter(row => not row.is_blank())
+    script_of(rows, `printf '%s\n' "${A}ROW$X" \`, `"${A}ROW" \`, `"${B}ROW$Y"`)
+  }) else panic("there are two")
+
+  expect replaced(before, "aa", "bb", [], lettering).1 == after
+  expect replaced(before.replace(`"${B}`, "'").replace(`$Y"`, "'"), "aa", "bb", [], lettering).1
+    is none
+}

@@ -7,6 +7,7 @@ import ./frame { is_quote }
 import ./picture { stroke_end }
 import ./place { Place }
 import ./printing { conversion_mark }
+import ./recoloring { Part }
 import ./script { Cell, Line, Script, tab_stop }
 import ./shell { Scanner }
 
@@ -175,7 +176,10 @@ fn banner_bytes(script: Script, change: Edit) -> List<u8>? {
 
     written = try line_bytes(script, change.place, line, encoding)
     bytes.append(with_dot(script, change.place, line, written))
-    if ends_document_in_backslash(script, change, at) { bytes.push(' ') }
+    if ends_document_in_backslash(script, change, at)
+        or (ends_in_its_colors(script, change.place, line) and bytes.last() != ' ') {
+      bytes.push(' ')
+    }
   }
 
   // A blank row at the end of the file is no line at all without an ending.
@@ -189,7 +193,7 @@ fn banner_bytes(script: Script, change: Edit) -> List<u8>? {
 
 fn line_bytes(script: Script, place: Place, line: NewLine, encoding: Encoding) -> List<u8>? {
   model = script.lines[line.model]
-  (quoting, how) = script.in_force_at(model, line.frame.left)
+  (quoting, how) = line.in_force(script, place)
 
   // Even a row that stays the same is written again if it may have a backslash that isn't doubled.
   if line.signs == model.signs and not (how.has_escapes() and line.signs.has('\\')) {
@@ -198,11 +202,11 @@ fn line_bytes(script: Script, place: Place, line: NewLine, encoding: Encoding) -
 
   after = line.signs.get(line.signs.size - line.inner().right)
   caption = try caption_bytes(script, place, line)
-  right = right_bytes(script, script.lines[line.right_model], line.frame.right)
+  (left, right) = try mark_bytes(script, place, line)
 
   // Spaces in place of tabs that the shell takes off would push the row to the right.
   tabs = stripped_tabs(script, place)
-  if tabs > 0 and line.trim.logo == 0 and not line.signs.is_empty() {
+  if tabs > 0 and line.trim.logo == 0 and not line.is_blank() {
     if line.signs.first_items(tabs * tab_stop).any(sign => sign != ' ') { return none }
     row = shell.written(line.strokes()[tabs * tab_stop..], true, after, quoting, how)
     return concat([try encoding.encode("\t".repeat(tabs) + row), caption, right])
@@ -213,10 +217,7 @@ fn line_bytes(script: Script, place: Place, line: NewLine, encoding: Encoding) -
   tabs_end = end_of_quoted_tabs(script, place)
   source = if tabs_end is none or place.has_logo() { line.model } else { place.first_line() }
   (indented, marks) = (script.lines[source], place.frame_of(source))
-  (old_row, new_row) = (
-    marks.between(indented),
-    line.trim.lettering(line.signs[line.frame.left..line.signs.size - line.frame.right]),
-  )
+  (old_row, new_row) = (marks.between(indented), line.trim.lettering(line.row()))
   indent = script.cells(indented)[marks.left..]
   var kept = line.trim.logo
   while kept < min(old_row.size, new_row.size) and old_row[kept] == ' ' and new_row[kept] == ' ' {
@@ -227,7 +228,6 @@ fn line_bytes(script: Script, place: Place, line: NewLine, encoding: Encoding) -
   while line.trim.logo < kept < indent.size and indent[kept].at == indent[kept - 1].at { kept -= 1 }
 
   strokes = shell.written(new_row[kept..], kept == 0, after, quoting, how)
-  left = script.contents[model.start..offset(model, script.cells(model), line.frame.left)]
   before = script.contents[offset(indented, indent, 0)..offset(indented, indent, kept)]
   concat([left, before, try encoding.encode(strokes), caption, right])
 }
@@ -242,8 +242,9 @@ fn caption_bytes(script: Script, place: Place, line: NewLine) -> List<u8>? {
   loses_arguments = source.signs[start..end].has(conversion_mark)
     and source.quotes.any(quote => quote.start <= start < quote.end and source.encloses(quote))
     and marks.right_mark(source) != line.signs[line.signs.size - line.frame.right..]
-  in_force = script.in_force_at(script.lines[line.model], place.frame_of(line.model).left)
-  if loses_arguments or script.in_force_at(source, start) != in_force { return none }
+  if loses_arguments or script.in_force_at(source, start) != line.in_force(script, place) {
+    return none
+  }
 
   cells = script.cells(source)
   last = if marks.right == 0 and line.frame.right == 0 {
@@ -253,6 +254,41 @@ fn caption_bytes(script: Script, place: Place, line: NewLine) -> List<u8>? {
   }
 
   concat([script.contents[cells[start].at..last], " ".repeat(line.trim.caption - (end - start))])
+}
+
+// Returns the line's left and right marks. Returns none if a color would go into other quotes.
+fn mark_bytes(script: Script, place: Place, line: NewLine) -> (List<u8>, List<u8>)? {
+  marks = line.recolored
+    else return (
+      part_bytes(script, Part { line: line.model, start: 0, end: line.frame.left }),
+      right_bytes(script, script.lines[line.right_model], line.frame.right),
+    )
+
+  in_force = line.in_force(script, place)
+  for part in marks.left {
+    if part.line != line.model
+        and script.in_force_at(script.lines[part.line], part.start) != in_force {
+      return none
+    }
+  }
+
+  (
+    marks.left.flat_map(part => part_bytes(script, part)),
+    marks.right.flat_map(part => part_bytes(script, part)),
+  )
+}
+
+fn part_bytes(script: Script, part: Part) -> List<u8> {
+  line = script.lines[part.line]
+  cells = script.cells(line)
+  copy script.contents[offset(line, cells, part.start)..offset(line, cells, part.end)]
+}
+
+// Whether a blank row would print nothing but colors of its own, and so not be read as a row.
+fn ends_in_its_colors(script: Script, place: Place, line: NewLine) -> Bool {
+  place.has_colors()
+    and line.frame.left == line.signs.size
+    and not script.lines[line.model].colors.is_empty()
 }
 
 // Returns a right mark of this many columns, with any blanks after it.
@@ -276,10 +312,9 @@ fn ends_document_in_backslash(script: Script, change: Edit, at: Int) -> Bool {
 fn with_dot(script: Script, place: Place, line: NewLine, take bytes: List<u8>) -> List<u8> {
   (model, left) = (script.lines[line.model], line.frame.left)
   if model.echo_end != left { return bytes }
-  is_blank = stroke_end(line.strokes()) == 0 and line.inner() == line.frame
   was_blank = stroke_end(line.frame.between(model)) == 0
   sample = script.lines[if was_blank { place.first_line() } else { line.model }]
-  has_dot = is_blank or script.contents[offset(sample, script.cells(sample), left)] == '.'
+  has_dot = line.is_blank() or script.contents[offset(sample, script.cells(sample), left)] == '.'
 
   at = offset(model, script.cells(model), left) - model.start
   if bytes.get(at) is some(' ' | '.') {

@@ -1,6 +1,6 @@
 // A file's text, laid out in columns.
 import ./batch
-import ./colors { is_in_name }
+import ./colors { Color, is_in_name }
 import ./encoding { Encoding }
 import ./picture { stroke_end }
 import ./printing { Printing }
@@ -9,6 +9,7 @@ import ./strings { LongString }
 
 pub const tab_stop = 8
 const byte_order_mark = "\u{feff}"
+const comment_openers: List<Text> = ["/*", "<!--", "<#", "(* ", "(**", "(*\r", "(*\n"]
 const own_names: List<Text> = ["$0", `${0}`, "BASH_SOURCE"]
 const line_pickers: List<Text> = ["tail", "head", "sed", "awk"]
 
@@ -16,7 +17,8 @@ const line_pickers: List<Text> = ["tail", "head", "sed", "awk"]
 // `next`. `signs` has what shows in each column, up to the last that isn't blank. `before` has the
 // shell's quotes that are open as it begins, and `string` any other string that seems to be.
 // `echo_end` is the column after a batch file's echo, where a dot shows as a blank.
-// `ends_document` says that it's a here-document's end word.
+// `ends_document` says that it's a here-document's end word, and `follows_opener` that something
+// that may open a long comment comes before its end.
 pub data Line {
   start: Size,
   end: Size,
@@ -27,7 +29,10 @@ pub data Line {
   signs: List<Char>,
   echo_end: Size? = none,
   quotes: List<Quote> = [],
+  colors: List<Color> = [],
   ends_document: Bool = false,
+  ends_in_blank: Bool = false,
+  follows_opener: Bool = false,
 }
 
 // The columns `start..end` of a line are in the shell's quotes, which may go on past either end.
@@ -104,6 +109,7 @@ pub fn Script.new(name: Str, contents: [u8]) -> Script {
   var lines = List<Line>(), scanner = Scanner(name, text), string: LongString? = none
   var reads_itself = false
   is_batch = scanner.quoting() == :unknown and batch.is_batch_file(name)
+  first_opener = comment_openers.filter_map(opener => text.find_bytes(opener)).min() else text.size
   var start: Size = if text.starts_with(byte_order_mark) { byte_order_mark.size } else { 0 }
   while start < text.size {
     invariant lines.is_empty() or lines[lines.size - 1].next == start
@@ -119,6 +125,7 @@ pub fn Script.new(name: Str, contents: [u8]) -> Script {
       before: scanner,
       string,
       signs: [],
+      follows_opener: first_opener < end,
     }
 
     cells = cells_of(contents, line, edit scanner)
@@ -137,6 +144,8 @@ pub fn Script.new(name: Str, contents: [u8]) -> Script {
 
     line.signs.truncate(stroke_end(line.signs))
     line.quotes = quotes_of(contents, line, cells)
+    line.colors = colors_of(contents, line, cells)
+    line.ends_in_blank = cells.size > line.signs.size
     line.ends_document =
       line.before.quoting() is :literal | :here_document and cells.first()?.quoting == :code
     lines.push(line)
@@ -144,6 +153,48 @@ pub fn Script.new(name: Str, contents: [u8]) -> Script {
   }
 
   Script { contents, lines, reads_itself, encoding: encoding.of(text) }
+}
+
+// Returns the variables and color codes that a shell's line may print.
+fn colors_of(contents: [u8], line: Line, cells: [Cell]) -> List<Color> {
+  if line.before.quoting() is :unknown | :code and line.quotes.is_empty() { return [] }
+  quotes = line.whole_quotes()
+  is_in_document = line.before.quoting() is :literal | :here_document
+
+  // Text that isn't followed may be printed, unless it looks like a file's name or a side issue.
+  var is_aside = quotes.any(quote => quote.printing != :unfollowed)
+  var found = List<Color>(), hidden = 0
+  for at, cell in cells[..line.signs.size] {
+    if cell.quoting == :code and cell.sign is '>' | '|' { is_aside = true }
+    if at < (found.last()?.end else 0) or not may_begin_color(cell, contents, is_in_document) {
+      continue
+    }
+
+    end = colors.end_at(line.signs, at) else continue
+    is_in_long_text = is_in_document or [0, quotes.size - 1].any(index => {
+      quotes.get(index) is some(quote)
+        and quote.start <= at < quote.end
+        and not line.encloses(quote)
+    })
+
+    if cell.printing != :unfollowed or is_in_long_text or (cell.quoting != :code and not is_aside) {
+      found.push(Color { start: at, end, column: at - hidden })
+      hidden += end - at
+    }
+  }
+
+  found
+}
+
+// Whether the sign means something where it stands, and isn't just printed as it's written.
+fn may_begin_color(cell: Cell, contents: [u8], is_in_document: Bool) -> Bool {
+  match cell.sign {
+    '$' => cell.quoting is :double | :here_document | :code and contents[cell.at] == '$'
+    '\u{1b}' => is_in_document or cell.quoting != :literal
+    '\\' => cell.printing is :plain_echo | :unfollowed
+      or (cell.quoting == :dollar and contents.get(cell.at + 1) != '\\')
+    else => cell.sign == printing.escape_mark
+  }
 }
 
 fn quotes_of(contents: [u8], line: Line, cells: [Cell]) -> List<Quote> {

@@ -5,6 +5,7 @@ import ./enclosure
 import ./ends
 import ./frame { Frame, Marks, Trim }
 import ./logos
+import ./palette { Palette }
 import ./picture { stroke_end }
 import ./script { Line }
 
@@ -16,7 +17,7 @@ pub fn Split.new(marks: Marks, count: Size) -> Split {
   Split { marks, trims: List.filled(count, Trim {}) }
 }
 
-pub fn Split.frame_of(self, at: Int) -> Frame { @marks.of(at, @trims.size) }
+pub fn Split.frame_of(self, at: Int) -> Frame { @trims[at].colored else @marks.of(at, @trims.size) }
 
 pub fn Split.lettering(self, band: [Line]) -> List<List<Char>> {
   List.filled_by(band.size, at => @trims[at].lettering(@frame_of(at).between(band[at])))
@@ -30,15 +31,23 @@ pub fn Split.logo(self, band: [Line]) -> List<List<Char>> {
 
 // Returns the ways to take the lines `top..bottom` that may have more than strokes between the
 // marks. Their captions are still to be found, and their logos to be judged.
-pub fn candidates(lines: [Line], top: Int, bottom: Int, alphabet: Alphabet) -> List<Split> {
-  band = lines[top..bottom]
+// `plain` has the lines without their colors.
+pub fn candidates(
+  lines: [Line],
+  plain: [Line],
+  top: Int,
+  bottom: Int,
+  alphabet: Alphabet,
+) -> List<Split> {
+  (band, plain_band) = (lines[top..bottom], plain[top..bottom])
   var splits = List<Split>()
-  for marks in ends.marks_by(band, alphabet, even => frames_to_try(even, alphabet)) {
-    split = Split(marks, band.size)
+  for marks in ends.marks_by(plain_band, alphabet, even => frames_to_try(even, alphabet)) {
+    has_colors = band.any(line => not line.colors.is_empty())
+    split = if has_colors { with_colors(marks, band, plain_band) } else { Split(marks, band.size) }
     rows = split.lettering(band)
-    if rows.any(row => alphabet.has_foreign(row)) { splits.push(split) }
-    if begins_with_mark(rows, band[1], marks.middle) { continue }
-    for end in logos.possible_ends(rows, lines, top, split.frame_of(0), alphabet) {
+    if has_colors or rows.any(row => alphabet.has_foreign(row)) { splits.push_unique(split) }
+    if begins_with_mark(plain_band, marks) { continue }
+    for end in logos.possible_ends(rows, plain, top, split.marks.of(0, band.size), alphabet) {
       var beside = copy split
       for at, row in rows { beside.trims[at].logo = stroke_end(row.first_items(end)) }
 
@@ -50,14 +59,38 @@ pub fn candidates(lines: [Line], top: Int, bottom: Int, alphabet: Alphabet) -> L
   splits
 }
 
+fn with_colors(marks: Marks, band: [Line], plain_band: [Line]) -> Split {
+  // Colors may come after blanks that all the rows begin with, which then count as marks.
+  blanks = Split(marks, band.size)
+      .lettering(plain_band)
+      .map(row => row.find_where(sign => sign != ' ') else row.size)
+      .min()
+    else panic("the band has a line")
+  var indent: Size = 0
+  for at, line in band {
+    left = marks.of(at, band.size).left
+    for color in line.colors {
+      if color.column - left <= blanks { indent = max(indent, color.column - left) }
+    }
+  }
+
+  var split = Split(marks.widened(indent, 0), band.size)
+  for at, line in band {
+    split.trims[at].colored = palette.colored_frame(line, plain_band[at], split.frame_of(at))
+  }
+
+  split
+}
+
 // Whether the rows all begin with something that can't be a logo's side, such as a comment's mark.
-fn begins_with_mark(rows: [List<Char>], model: Line, marks: Frame) -> Bool {
+fn begins_with_mark(band: [Line], marks: Marks) -> Bool {
+  (rows, left) = (Split(marks, band.size).lettering(band), marks.middle.left)
   var shared: Size = 0
   while shared < rows[0].size and rows.all(row => row.get(shared) == rows[0][shared]) {
     shared += 1
   }
 
-  frame.mark_before_logo(model.signs[..marks.left + shared]) > marks.left
+  frame.mark_before_logo(band[1].signs[..left + shared]) > left
 }
 
 fn frames_to_try(band: [Line], alphabet: Alphabet) -> List<Frame> {
@@ -102,7 +135,26 @@ pub fn Split.with_captions(self, band: [Line], reaches: [Size], alphabet: Alphab
     split.trims[at].caption = body.size - start
   }
 
+  if @trims[0].colored is not none { split.settle_colors(band) }
   if split.is_sound(band) { split } else { none }
+}
+
+// Gives the captions their own variables. If the lines are left with the same colors, those are
+// just marks.
+fn Split.settle_colors(edit self, band: [Line]) {
+  all = Palette(band, self)
+  for at, line in band { @trims[at] = all.colored(line, @frame_of(at), @trims[at]) }
+
+  kinds = List.filled_by(band.size, at => {
+    (own, plain) = (@frame_of(at), @marks.of(at, band.size))
+    (own.left - plain.left, own.right - plain.right, palette.in_marks(band[at], own))
+  })
+
+  (left, right) = (kinds[0].0, kinds[0].1)
+  if right >= 0 and kinds.all(kind => kind == kinds[0]) {
+    @marks = @marks.widened(left, right)
+    for edit trim in @trims { trim.colored = none }
+  }
 }
 
 // Returns the split with its captions, if the font can draw all that's left.

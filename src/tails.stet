@@ -7,6 +7,7 @@ import ./enclosure
 import ./ends
 import ./frame { Marks, Trim }
 import ./guessing { Guess }
+import ./palette
 import ./picture { Picture }
 import ./place { Place, are_free }
 import ./script { Line }
@@ -97,7 +98,7 @@ fn without_caption(
   first = row.find_where(sign => sign != ' ') else return row
   start = captions.sure_start_in(row, first + 1, core.right_edge(), alphabet) else return row
   (model, marks) = (lines[core.bottom - 1], core.frame_of(core.bottom - 1))
-  if not enclosure.ends_text(row[start..], model.signs[..marks.left], [], model.string) {
+  if not enclosure.ends_text(row[start..], model, model.signs[..marks.left], [], model.string) {
     row.truncate(start)
   }
 
@@ -107,7 +108,18 @@ fn without_caption(
 // Cuts off the columns of the banner's marks, on a line that may have others, and blanks those of
 // any logo.
 fn without_marks(line: Line, core: Place, lines: [Line], alphabet: Alphabet) -> List<Char> {
-  row = ends.row_like(line, lines[core.bottom - 1], core.frame_of(core.bottom - 1), alphabet)
+  (model, marks) = (lines[core.bottom - 1], core.frame_of(core.bottom - 1))
+  row = if core.has_colors() {
+    ends.row_like(
+      palette.plain(line),
+      palette.plain(model),
+      palette.plain_frame(model, marks),
+      alphabet,
+    )
+  } else {
+    ends.row_like(line, model, marks, alphabet)
+  }
+
   if core.has_logo() { Trim { logo: min(core.indent, row.size) }.lettering(row) } else { row }
 }
 

@@ -18,8 +18,9 @@
   with another, so it's refused, as it is for plain `echo`. The alternative is a blank after it.
 - **Whose is a variable that ends a caption?** `v$VERSION` and `v2.1$RESET` look alike. It's the
   row's color if every row ends with it. Unless the caption sets a color of its own, it also is if a
-  row without a caption ends with it, or if some row begins with a color and it's a color code or is
-  named RESET, NC or NORMAL. Any other is the caption's. The alternative is to look up its value.
+  row without a caption ends with it, or if it's a color code or is named RESET, NC or NORMAL, and
+  either some row begins with a color or the caption has no other. Any other is the caption's. The
+  alternative is to look up its value.
 - **Is one touched-up letter a logo?** An inexact reading needs two letters, so by the ticket's
   words it is, if the touch-up is foreign and two blank columns follow. Then "X 12" reads as "12",
   and a search for X misses it. The alternative loses each logo that's close to a letter.

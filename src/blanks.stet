@@ -20,7 +20,10 @@ pub fn usual_row(lines: [Line], side: Side, place: Place, alphabet: Alphabet) ->
     return Trim {}
   }
 
-  (plain, marks) = (palette.plain(line), palette.plain_frame(model, usual))
+  // A mark may end in blanks that come before a color.
+  marks = palette.plain_frame(model, usual)
+  var plain = palette.plain(line)
+  plain.signs.grow_to(min(marks.left, line.colors.last()?.column else 0), ' ')
   if not marks.encloses(plain, palette.plain(model))
       or not enclosure.is_shared(line, lines[side.outermost(place)], side) {
     return none
@@ -40,8 +43,15 @@ pub fn odd_row(lines: [Line], side: Side, place: Place, alphabet: Alphabet) -> (
   (line, model, usual) = (lines[side.beyond(place)], lines[at], place.frame_of(at))
   if line.quotes.is_empty() { return none }
   if not place.has_colors()
-      and ends.blank_row(line, [], model, usual, side, place, own => own.is_blank(line))
-        is some(own) {
+      and ends.blank_row(
+        whole(line),
+        [],
+        whole(model),
+        usual,
+        side,
+        place,
+        own => own.is_blank(line),
+      ) is some(own) {
     return (own, Trim {})
   }
 
@@ -64,6 +74,33 @@ pub fn odd_row(lines: [Line], side: Side, place: Place, alphabet: Alphabet) -> (
   }
 }
 
+fn whole(line: Line) -> Line { Line { ..line, quotes: line.whole_quotes() } }
+
+// Returns how many blanks come before the colors that begin a line next to the banner, if all of
+// its rows begin with that many.
+pub fn indent_before_colors(lines: [Line], place: Place) -> Size? {
+  for side in Side.all {
+    line = lines.get(side.beyond(place)) else continue
+    color = line.colors.first() else continue
+    at = side.outermost(place)
+    indent = color.column - palette.plain_frame(lines[at], place.frame_of(at)).left
+    plain = palette.plain(line)
+    ends_row = if color.column < plain.signs.size {
+      plain.quotes.any(quote => quote.end == color.column)
+    } else {
+      not line.ends_in_blank
+    }
+
+    if indent > 0
+        and not ends_row
+        and place.rows_in(lines).all(row => indent <= row.size and stroke_end(row[..indent]) == 0) {
+      return indent
+    }
+  }
+
+  none
+}
+
 // Whether the line has the colors that all the banner's lines have, which makes them marks.
 fn has_usual_colors(line: Line, marks: Frame, lines: [Line], place: Place) -> Bool {
   not place.has_colors()
@@ -79,7 +116,8 @@ fn trim_in(line: Line, marks: Frame, lines: [Line], place: Place, alphabet: Alph
     and not has_usual_colors(line, marks, lines, place)
   if found == Trim {} and (lacks_marks or prints_only_colors(line, marks)) { return none }
 
-  trim = Palette(lines[place.top..place.bottom], place.split()).colored(line, marks, found)
+  is_lit = lines.get(place.top - 1)?.colors.is_empty() == false
+  trim = Palette(lines[place.top..place.bottom], place.split(), is_lit).colored(line, marks, found)
   if enclosure.holds(line, trim.colored else marks, trim, lines[place.first_line()].string) {
     trim
   } else {
@@ -88,11 +126,11 @@ fn trim_in(line: Line, marks: Frame, lines: [Line], place: Place, alphabet: Alph
 }
 
 fn prints_only_colors(line: Line, marks: Frame) -> Bool {
-  mark = colors.shown(line.signs[..marks.left])
+  start = max(marks.left, line.indent)
   not line.colors.is_empty()
-    and marks.between(line).is_empty()
+    and start == line.signs.size - marks.right
     and not (marks.right == 0 and line.ends_in_blank)
-    and mark.last() is none | some('"' | '\'')
+    and colors.shown(line.signs[line.indent..start]).last() is none | some('"' | '\'')
 }
 
 // Returns what the row has on each side of the lettering's columns, if those are blank.

@@ -309,7 +309,8 @@ fn has_false_logo(spot: Place, lines: [Line], alphabet: Alphabet, is_taken: [Boo
   if not spot.has_logo() { return false }
   var grown = copy spot
   grown.grow(lines, alphabet, is_taken)
-  not is_logo(logos.pieces(lines, grown), logos.pieces(lines, spot), lines[spot.top], alphabet)
+  pieces = logos.pieces(lines, grown)
+  not is_logo(pieces, pieces[spot.first_row..][..spot.size()], lines[spot.top], alphabet)
 }
 
 // Nothing in a logo can be read as a banner, even inexactly. `model` is any of its lines.

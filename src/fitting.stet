@@ -246,7 +246,7 @@ pub fn fit(lines: [Line], place: Place, strokes: Picture, screen: Int) -> List<N
     own_closing = if right.is_empty() {
       Closing.nothing
     } else {
-      closing_on(right_model, lines, place, closing, edge, is_blank: shown_end == 0)
+      closing_on(right_model, lines, place, closing, start + width, shown_end)
     }
 
     (inside, trim) = laid_out(logo, row, start, caption, match own_closing {
@@ -427,14 +427,14 @@ fn closing_of(lines: [Line], place: Place) -> Closing {
 }
 
 // Returns where the right mark of the old line `at` goes, given where most do. `edge` is the column
-// after the new strokes and their captions.
+// after the new lettering, and `shown_end` the one after all that the mark's new row shows.
 fn closing_on(
   at: Int,
   lines: [Line],
   place: Place,
   usual: Closing,
   edge: Int,
-  is_blank: Bool,
+  shown_end: Int,
 ) -> Closing {
   if usual is :border(_, _) | :aligned_quote(_, _) { return usual }
   (line, marks) = (lines[at], place.frame_of(at))
@@ -445,10 +445,11 @@ fn closing_on(
   // A variable that's taken for a color may well print something, so it keeps its distance.
   is_colored = place.has_colors() and not line.colors.is_empty()
   if is_colored and is_filled and margin > 0 and marks.right_mark(line).first() == '$' {
-    return :aligned_quote(edge + margin, margin)
+    return :ragged_quote(max(edge + margin - shown_end, 1))
   }
 
   // A blank row gets blanks, which tell it from a line that only sets a color or closes the quotes.
+  is_blank = shown_end == 0
   if usual is :ragged_quote(gap) {
     return :ragged_quote(if is_colored and is_blank { max(gap, 1) } else { gap })
   }

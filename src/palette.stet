@@ -86,9 +86,10 @@ pub fn in_marks(line: Line, marks: Frame) -> (List<Text>, List<Text>) {
 // The colors that end all of a banner's lines, and those that end any without a caption.
 pub type Palette { pub readonly shared: Set<Text>, uncaptioned: Set<Text>, opens_any: Bool }
 
-pub fn Palette.new(band: [Line], split: Split) -> Palette {
+// `is_lit` says that a color may have been set just above the band.
+pub fn Palette.new(band: [Line], split: Split, is_lit: Bool = false) -> Palette {
   shared = Set.of(in_marks(band[0], split.frame_of(0)).1)
-  var palette = Palette { shared, uncaptioned: Set(), opens_any: false }
+  var palette = Palette { shared, uncaptioned: Set(), opens_any: is_lit }
   for at, line in band {
     (first, last) = in_marks(line, split.frame_of(at))
     palette.shared = palette.shared.intersection(Set.of(last))
@@ -104,10 +105,9 @@ pub fn Palette.colored(self, line: Line, marks: Frame, trim: Trim) -> Trim {
   if trim.caption == 0 { return Trim { ..trim, colored: marks } }
   old_end = line.signs.size - marks.right
   start = old_end - trim.caption
-  sets_color = line.colors.any(
-    color => color.start == start
-      or (start < color.start < old_end and color.is_code_in(line.signs))
-  )
+  inside = line.colors.filter(color => start <= color.start < old_end)
+  sets_color = inside.any(color => color.start == start or color.is_code_in(line.signs))
+  may_reset_row = @opens_any or inside.is_empty()
 
   var end = old_end, at = old_end
   for color in closing(line, marks) {
@@ -115,7 +115,7 @@ pub fn Palette.colored(self, line: Line, marks: Frame, trim: Trim) -> Trim {
     at = color.end
     text = color.text_in(line.signs)
     looks_like_color = @uncaptioned.has(text)
-      or (@opens_any and (color.is_code_in(line.signs) or colors.is_reset(text)))
+      or (may_reset_row and (color.is_code_in(line.signs) or colors.is_reset(text)))
     if not @shared.has(text) and (sets_color or not looks_like_color) { end = color.end }
   }
 

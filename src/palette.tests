@@ -115,3 +115,11 @@ test "a stroke may not run on from a row's own color" {
   expect replaced(painted(bare("ATLAS"), named("A B C D E", "$?ROW")), "ATLAS", "Vega")
     == "its _ could be taken for code there"
 }
+
+test "the tabs that a shell takes off don't make a color's line a row" {
+  [before, after] = [bare("ATLAS")[..5], bare("Vega")[..]].map(rows => {
+    "#!/bin/bash\ncat <<-E\n\t{double_quoted(rows).join("\n\t")}\n\t$NC\n\tE\n"
+  }) else panic("there are two")
+
+  expect shown(replaced(before, "ATLAS", "Vega")) == shown(after)
+}

@@ -129,6 +129,34 @@ pub fn Place.grow(edit self, lines: [Line], alphabet: Alphabet, is_taken: [Bool]
   claim are_free(is_taken, @top, old @top) and are_free(is_taken, old @bottom, @bottom)
   claim if (old self).is_cut_from(lines) { @is_cut_from(lines) }
 
+  if blanks.indent_before_colors(lines, self) is some(size) {
+    var other = @with_marked_indent(size)
+    other.add_usual_rows(lines, alphabet, is_taken)
+    if other.size() > @size() and other.has_colors() { self = other }
+  }
+
+  @add_usual_rows(lines, alphabet, is_taken)
+  @add_odd_last(lines, alphabet, is_taken)
+  @add_odd_first(lines, alphabet, is_taken)
+}
+
+// Returns the same place, with this many of its blank columns taken for marks.
+fn Place.with_marked_indent(self, size: Size) -> Place {
+  trims = @trims.map(trim => Trim {
+    logo: if trim.logo == 0 { 0 } else { trim.logo - size },
+    caption: trim.caption,
+    colored: trim.colored.map(own => own.widened(size, 0)),
+  })
+
+  Place { ..self, marks: @marks.widened(size, 0), trims, indent: @indent - size }
+}
+
+fn Place.add_usual_rows(edit self, lines: [Line], alphabet: Alphabet, is_taken: [Bool]) {
+  require @size() >= 2
+  claim @top <= old @top and @bottom >= old @bottom and @picture == old @picture
+  claim are_free(is_taken, @top, old @top) and are_free(is_taken, old @bottom, @bottom)
+  claim if (old self).is_cut_from(lines) { @is_cut_from(lines) }
+
   while @marks.first is none
       and @first_row > 0
       and @top > 0
@@ -149,9 +177,6 @@ pub fn Place.grow(edit self, lines: [Line], alphabet: Alphabet, is_taken: [Bool]
     @trims[@first_row + @size()] = trim
     @bottom += 1
   }
-
-  @add_odd_last(lines, alphabet, is_taken)
-  @add_odd_first(lines, alphabet, is_taken)
 }
 
 // Takes in a blank row below, if it differs only outside a shell's quotes.

@@ -18,7 +18,8 @@ const line_pickers: List<Text> = ["tail", "head", "sed", "awk"]
 // shell's quotes that are open as it begins, and `string` any other string that seems to be.
 // `echo_end` is the column after a batch file's echo, where a dot shows as a blank.
 // `ends_document` says that it's a here-document's end word, and `follows_opener` that something
-// that may open a long comment comes before its end.
+// that may open a long comment comes before its end. `indent` counts the columns of tabs that the
+// shell takes off.
 pub data Line {
   start: Size,
   end: Size,
@@ -30,6 +31,7 @@ pub data Line {
   echo_end: Size? = none,
   quotes: List<Quote> = [],
   colors: List<Color> = [],
+  indent: Size = 0,
   ends_document: Bool = false,
   ends_in_blank: Bool = false,
   follows_opener: Bool = false,
@@ -145,6 +147,7 @@ pub fn Script.new(name: Str, contents: [u8]) -> Script {
     line.signs.truncate(stroke_end(line.signs))
     line.quotes = quotes_of(contents, line, cells)
     line.colors = colors_of(contents, line, cells)
+    if line.before.strips_tabs() { line.indent = text[start..end].skip(0, "\t") * tab_stop }
     line.ends_in_blank = cells.size > line.signs.size
     line.ends_document =
       line.before.quoting() is :literal | :here_document and cells.first()?.quoting == :code

@@ -1,7 +1,5 @@
 import ./samples { framed }
-import ./trials { bare, captioned, has_exact, listed, replaced }
-
-const screen: List<Text> = [".------.", "| >_   |", "|      |", "+------+", " [====]", "========"]
+import ./trials { bare, beside, captioned, has_exact, listed, replaced, screen_logo }
 
 // Its left side is the same on all the rows of capitals, and only its foot is foreign or closes its
 // gap.
@@ -9,13 +7,9 @@ const towers: List<Text> = ["|\\   /|", "||   ||", "|)   (|", "||   ||", "|_   _
 
 const penguin: List<Text> = [`  .-"-.`, " |o_o |", " |:_/ |", "/'\\_ _/`\\", `\__)=(__/`, ""]
 
-fn beside(logo: [Text], rows: [Text]) -> List<Text> {
-  List.filled_by(rows.size, at => copy "{logo[at].pad_end(11)}{rows[at]}".trim_end())
-}
-
 test "a logo stays where it is, with or without captions" {
   (logo, left) =
-    ([screen, towers, penguin][each(0..3)], each("", "# ", "//", " * ", " ".repeat(14)))
+    ([screen_logo, towers, penguin][each(0..3)], each("", "# ", "//", " * ", " ".repeat(14)))
   captions: List<(Int, Int, Str)> = if each(false, true) {
     [(0, 2, "ATLAS"), (5, 1, "v2")]
   } else {
@@ -34,7 +28,7 @@ test "a logo stays where it is, with or without captions" {
 test "so it does in a box, whose room it takes" {
   side = each("#", "|", "║")
   [before, after] = ["ATLAS", "Vega"].map(
-    word => framed("{side}  ", beside(screen, bare(word)).map(row => row.pad_end(54)), side)
+    word => framed("{side}  ", beside(screen_logo, bare(word)).map(row => row.pad_end(54)), side)
   ) else panic("there are two")
   expect replaced(before, "ATLAS", "Vega") == after
   expect replaced(before, "ATLAS", "MERCURY") == "it needs 43 columns, and there are 42"
@@ -48,7 +42,7 @@ test "its first and last pieces may share their lines with a shell's quotes" {
     ("cat <<-'E'\n\t", "\n\t", "\n\tE"),
   )
   [before, after] = ["rose", "Vega"].map(
-    word => "#!/bin/bash\n{opening}{beside(screen, bare(word)).map(row => if opening.has('<') { copy row } else { row.replace("'", `'\''`) }).join(between)}{closing}\n"
+    word => "#!/bin/bash\n{opening}{beside(screen_logo, bare(word)).map(row => if opening.has('<') { copy row } else { row.replace("'", `'\''`) }).join(between)}{closing}\n"
   ) else panic("there are two")
   expect replaced(before, "rose", "Vega") == after
   expect replaced(after, "Vega", "rose") == before
@@ -66,7 +60,7 @@ test "no line is added beside a logo, and no other line is taken for a piece of 
     ("cat <<'E'\n", "", "E"),
   )
   [before, after] = ["VEGA", "AVA"].map(
-    word => head + framed(left, beside(screen, bare(word))[..5]) + foot
+    word => head + framed(left, beside(screen_logo, bare(word))[..5]) + foot
   ) else panic("there are two")
   expect replaced(before, "VEGA", "Vega") == "a new row would break the logo"
   expect replaced(before, "VEGA", "AVA") == after
@@ -74,7 +68,7 @@ test "no line is added beside a logo, and no other line is taken for a piece of 
 
 test "nor is the line that opens the text" {
   (head, foot) = each(("cat <<'E'\n", "E\n"), ("a = r\"\"\"\n", "\"\"\"\n"))
-  expect replaced(head + framed("", beside(screen, bare("vv"))[1..]) + foot, "vv", "VV")
+  expect replaced(head + framed("", beside(screen_logo, bare("vv"))[1..]) + foot, "vv", "VV")
     == "a new row would break the logo"
 }
 
@@ -87,7 +81,7 @@ test "a short line under indented lettering is no logo" {
 
 test "a logo needs a gap after it and none in it, and a foreign character" {
   logo: List<Text> = match each(0..3) {
-    0 => screen.map(row => "  {row}")
+    0 => screen_logo.map(row => "  {row}")
     1 => towers[..5] + ["=     ="]
     else => towers[..5] + ["|_____|"]
   }

@@ -20,6 +20,14 @@ pub fn captioned(wording: Str, captions: [(Int, Int, Str)]) -> List<Text> {
   rows
 }
 
+pub const screen_logo: List<Text> = [
+  ".------.", "| >_   |", "|      |", "+------+", " [====]", "========",
+]
+
+pub fn beside(logo: [Text], rows: [Text]) -> List<Text> {
+  List.filled_by(rows.size, at => copy "{logo[at].pad_end(11)}{rows[at]}".trim_end())
+}
+
 // Returns what `list` prints for a file with this text.
 pub fn listed(text: Str, name: Str = "a") -> List<Text> {
   finder.find(Script(name, text).lines, Alphabet(models()))

@@ -1,12 +1,14 @@
 // What the searches need to know about a font, worked out once.
 import ./font { Font, Glyph }
 import ./merging { is_visible }
+import ./word { is_word_letter }
 
 pub type Alphabet {
   pub readonly font: Font,
   pub readonly glyphs: List<Glyph>,  // the letters that a reading may have
   pub readonly max_width: Size,
-  pub readonly max_lead: Size,  // the most blank columns that any of them begins with
+  pub readonly max_lead: Size,      // the most blank columns that any of them begins with
+  pub readonly least_strokes: Int,  // the fewest that a letter or a digit has
   strokes: Set<Char>,
   draws_ascii: List<Bool>,  // for each ASCII code, which is quicker than the set
 }
@@ -37,6 +39,7 @@ pub fn Alphabet.new(take font: Font) -> Alphabet {
   }
 
   var strokes = copy own
+  strokes.add(' ')
   for left in own {
     for right in own {
       if font.layout.merge(left, right) is some(merged) { strokes.add(merged) }
@@ -45,8 +48,13 @@ pub fn Alphabet.new(take font: Font) -> Alphabet {
 
   max_width = glyphs.map(glyph => glyph.width).max() else 0
   max_lead = glyphs.filter_map(glyph => lead_of(glyph)).max() else 0
+  least_strokes = glyphs
+      .filter(glyph => is_word_letter(glyph.letter))
+      .map(glyph => glyph.rows.sum(row => row.cells.count(cell => is_visible(cell))))
+      .min()
+    else 0
   draws_ascii = List.filled_by(128, code => strokes.has(Char(u8(code))))
-  Alphabet { font, glyphs, max_width, max_lead, strokes, draws_ascii }
+  Alphabet { font, glyphs, max_width, max_lead, least_strokes, strokes, draws_ascii }
 }
 
 fn lead_of(glyph: Glyph) -> Size? {
@@ -57,7 +65,7 @@ fn lead_of(glyph: Glyph) -> Size? {
 
 // Whether a banner in this font can have this character in it.
 pub fn Alphabet.may_draw(self, cell: Char) -> Bool {
-  cell == ' ' or (copy @draws_ascii.get(Int(cell)) else @strokes.has(cell))
+  copy @draws_ascii.get(Int(cell)) else @strokes.has(cell)
 }
 
 pub fn Alphabet.has_foreign(self, signs: [Char]) -> Bool { signs.any(sign => not @may_draw(sign)) }

@@ -4,10 +4,11 @@ import ./banner { Banner, View }
 import ./drawing
 import ./ends
 import ./frame { Frame, Marks }
-import ./guessing { Guess }
+import ./guessing { Guesser }
 import ./lattice
 import ./logos
 import ./palette
+import ./picture { Picture }
 import ./place { Place, are_free }
 import ./script { Line }
 import ./splitting { Split }
@@ -32,6 +33,7 @@ pub fn find(lines: [Line], alphabet: Alphabet) -> List<Banner> {
   }
 
   plain = if recut.is_empty() { lines } else { recut[..] }
+  has_strokes = lines.map(line => line.signs.any(sign => sign != ' ' and alphabet.may_draw(sign)))
   var banners = List<Banner>(), is_taken = List.filled(lines.size, false)
   each_band(lines.size, alphabet.font.height, (top, bottom) => {
     invariant is_taken.size == lines.size and are_kept(banners, is_taken)
@@ -39,6 +41,7 @@ pub fn find(lines: [Line], alphabet: Alphabet) -> List<Banner> {
       other.is_read_truly(alphabet.font) and other.is_cut_from(lines)
     }
 
+    if not has_strokes[top] or not has_strokes[bottom - 1] { return }
     if is_taken[top..bottom].has(true) { return }
     views = views_of(lines, plain, top, bottom, alphabet, is_taken)
     found = banner.judge(alphabet.font, views) else return
@@ -230,7 +233,7 @@ fn guesses_at(
   if not may_be_guessed(band, alphabet) { return [] }
 
   trimmed = splitting.candidates(lines, plain, top, bottom, alphabet)
-  var guesses = guesses_by(rough_splits(trimmed, band, alphabet), lines, top, bottom, alphabet)
+  var guesses = guesses_by(trimmed, lines, top, bottom, alphabet)
   if guesses.is_empty() { return [] }
 
   // A logo that's a little like a letter isn't read as one.
@@ -248,8 +251,9 @@ fn guesses_at(
   guesses
 }
 
+// Guesses at the lines as they are, and by each of the `trimmed` candidates.
 fn guesses_by(
-  splits: [Split],
+  trimmed: [Split],
   lines: [Line],
   top: Int,
   bottom: Int,
@@ -257,11 +261,18 @@ fn guesses_by(
 ) -> List<Banner> {
   claim every found in result { is_guess(found) }
 
+  band = lines[top..bottom]
+  var splits = bare_splits(band, alphabet, max_stray_percent: 20), guesser = Guesser()
+  for split in trimmed {
+    likely = with_likely_captions(split, band, alphabet, edit guesser) else continue
+    splits.push_unique(likely)
+  }
+
   var guesses = List<Banner>()
   for split in splits {
     for spot in place.candidates(lines, top, bottom, split, alphabet.font.height) {
       if spot.size() < bottom - top { break }
-      guess = guessing.guess(alphabet, spot.picture) else continue
+      guess = guesser.guess(alphabet, spot.picture) else continue
 
       // Many a doodle is close to one letter.
       letters = guess.wording.char_list().count(letter => is_word_letter(letter))
@@ -275,22 +286,21 @@ fn guesses_by(
 // With fewer rows than half the font's, there's too little to go by.
 fn may_be_guessed(band: [Line], alphabet: Alphabet) -> Bool { band.size * 2 > alphabet.font.height }
 
-// Returns the ways to take a band that may have been touched up, given its `trimmed` candidates.
-fn rough_splits(trimmed: [Split], band: [Line], alphabet: Alphabet) -> List<Split> {
-  var splits = bare_splits(band, alphabet, max_stray_percent: 20)
-  for split in trimmed {
-    if with_likely_captions(split, band, alphabet) is some(likely) { splits.push_unique(likely) }
-  }
-
-  splits
-}
-
 // A touch-up looks like the start of a caption. So a rough guess at the wording says how far each
 // row's strokes reach, and only what comes after them is a caption.
-fn with_likely_captions(split: Split, band: [Line], alphabet: Alphabet) -> Split? {
+fn with_likely_captions(
+  split: Split,
+  band: [Line],
+  alphabet: Alphabet,
+  edit guesser: Guesser,
+) -> Split? {
   for rough in split.rough_captions(band, alphabet) {
+    if not guessing.may_be_lettering(Picture(rough.lettering(band)).stroke_count(), alphabet) {
+      continue
+    }
+
     (spot, guess) = place.candidates(band, 0, band.size, rough, alphabet.font.height)
-        .filter_map(tried => (copy tried, try guessing.guess(alphabet, tried.picture)))
+        .filter_map(tried => (copy tried, try guesser.guess(alphabet, tried.picture)))
         .min_by(pair => pair.1.misses)
       else continue
     drawn = drawing.draw(alphabet.font, guess.wording) catch _ {
@@ -343,8 +353,7 @@ fn can_be_read(band: [Line], alphabet: Alphabet) -> Bool {
   }
 
   may_be_guessed(band, alphabet)
-    and not guesses_by(rough_splits(trimmed, band, alphabet), band, 0, band.size, alphabet)
-      .is_empty()
+    and not guesses_by(trimmed, band, 0, band.size, alphabet).is_empty()
 }
 
 // Of guesses that share lines, the best explains the most strokes. A miss counts double, so that it
@@ -374,7 +383,13 @@ fn looks_drawn(band: [Line], alphabet: Alphabet, max_stray_percent: Int) -> Bool
     return band.all(line => shared.between(line).all(sign => alphabet.may_draw(sign)))
   }
 
-  strays = band.sum(line => shared.between(line).count(sign => not alphabet.may_draw(sign)))
+  columns = band.sum(line => shared.between(line).size)
+  var strays = 0
+  for line in band {
+    strays += shared.between(line).count(sign => not alphabet.may_draw(sign))
+    if strays * 100 > max_stray_percent * columns { return false }
+  }
+
   strays * 100
     <= max_stray_percent * band.sum(line => shared.between(line).count(sign => sign != ' '))
 }

@@ -41,7 +41,9 @@ pub data Trim { logo: Size = 0, caption: Size = 0, colored: Frame? = none }
 
 // Returns just the lettering of a row, in its own columns.
 pub fn Trim.lettering(self, row: [Char]) -> List<Char> {
-  List.filled(@logo, ' ') + row[@logo..row.size - @caption]
+  var signs = copy row[..row.size - @caption]
+  for at in 0..@logo { signs[at] = ' ' }
+  signs
 }
 
 // Returns the frame around just the lettering.
@@ -79,9 +81,17 @@ pub fn widest(band: [Line]) -> Frame {
   require band.size > 0
 
   model = band[band.size - 1].signs
-  shortest = band.map(line => line.signs.size).min() else panic("the band has a line")
+  var shortest = model.size
+  for line in band { shortest = min(shortest, line.signs.size) }
   var left: Size = 0, right: Size = 0
-  while left < shortest and shares_column(band, left) { left += 1 }
+  var end = shortest
+  for line in band[1..] {
+    var same: Size = 0
+    while same < end and line.signs[same] == model[same] { same += 1 }
+    end = same
+  }
+
+  while left < end and begins_like(band[0].signs, model, left) { left += 1 }
   while left + right < shortest
       and band.all(
         line => line.signs[line.signs.size - right - 1] == model[model.size - right - 1]
@@ -92,13 +102,10 @@ pub fn widest(band: [Line]) -> Frame {
   Frame { left, right }
 }
 
-fn shares_column(band: [Line], column: Size) -> Bool {
-  sign = band[band.size - 1].signs[column]
-
-  // In C, a comment's first line has "/*" where the others have " *".
-  opens_comment = sign == ' ' and band[0].signs[column..].first_items(2) == ['/', '*']
-  (opens_comment or band[0].signs[column] == sign)
-    and band[1..].all(line => line.signs[column] == sign)
+// In C, a comment's first line has "/*" where the others have " *".
+fn begins_like(first: [Char], model: [Char], column: Size) -> Bool {
+  first[column] == model[column]
+    or (model[column] == ' ' and first[column..].first_items(2) == ['/', '*'])
 }
 
 // Returns the frames that these lines might have, the narrowest first.

@@ -20,17 +20,24 @@ const beam_size = 4
 // How many columns at the picture's edge, or at a trial's end, may still turn out otherwise.
 const slack = 2
 
+// Whether so many strokes could be close to a wording that has a letter or a digit.
+pub fn may_be_lettering(strokes: Int, alphabet: Alphabet) -> Bool {
+  strokes + strokes / strokes_per_miss >= alphabet.least_strokes
+}
+
 // Returns a wording whose drawing is close to the picture, if one turns up. It may not be the
 // closest.
 pub fn guess(alphabet: Alphabet, target: Picture) -> Guess? {
   require target.rows.size == alphabet.font.height
 
-  strokes_before = running_stroke_counts(target)
-  strokes = target.stroke_count()
+  (strokes, width) = (target.stroke_count(), target.width())
   budget = strokes / strokes_per_miss
-  (first, horizon) = (-alphabet.max_lead - slack, target.width() + alphabet.max_width)
+  if target.rows.sum(row => row.count(sign => not alphabet.may_draw(sign))) > budget { return none }
+
+  strokes_before = running_stroke_counts(target)
+  (first, horizon) = (-alphabet.max_lead - slack, width + alphabet.max_width)
   var beams = Map<Int, List<Trial>>(), best: Guess? = none
-  for column in first..=min(slack, target.width()) {
+  for column in first..=min(slack, width) {
     misses = strokes_before[max(column, 0)]
     beams[column] = [
       Trial { pen: Pen(column, target.rows.size), wording: "", misses, estimate: misses },
@@ -45,7 +52,7 @@ pub fn guess(alphabet: Alphabet, target: Picture) -> Guess? {
 
         // Misses may come early, but not so thickly that every block of text is searched to its
         // end.
-        reach = (column + glyph.width).clamp(0, target.width())
+        reach = (column + glyph.width).clamp(0, width)
         allowed = min(budget, slack + strokes_before[reach] / 3)
         (next, more) =
           trial.pen.trace(glyph, alphabet.font.layout, target, allowed - trial.misses) else continue
@@ -69,6 +76,15 @@ pub fn guess(alphabet: Alphabet, target: Picture) -> Guess? {
   }
 
   best
+}
+
+// Remembers its guesses, since several ways to take a band may leave the same picture.
+pub type Guesser { known: Map<List<List<Char>>, Guess?> }
+
+pub fn Guesser.new() -> Guesser { Guesser { known: Map() } }
+
+pub fn Guesser.guess(edit self, alphabet: Alphabet, target: Picture) -> Guess? {
+  copy @known.get_or_insert_by(target.rows, () => guess(alphabet, target))
 }
 
 // Returns the number of strokes before each column, up to and including the picture's width.

@@ -94,6 +94,7 @@ fn begins_with_mark(band: [Line], marks: Marks) -> Bool {
 }
 
 fn frames_to_try(band: [Line], alphabet: Alphabet) -> List<Frame> {
+  if band[0].signs.is_empty() or band[band.size - 1].signs.is_empty() { return [] }
   if band.all(line => line.signs == band[0].signs) { return [] }
   shared = frame.widest(band)
   if may_have_strokes(band[0], shared, alphabet)

@@ -48,3 +48,19 @@ for word in ATLAS VEGA; do
 done
 "$PROGRAM" replace --font "$font" ATLAS VEGA ATLAS.sh > out
 cmp ATLAS.sh VEGA.sh
+
+# Banners with logos, captions and colors, and one whose lines have a great many of the last two.
+dressed() {
+  "$PROGRAM" draw --font "$font" "$1" | awk -v count="$2" 'NF {
+    printf "echo \""
+    for (n = 0; n < count; n++) printf "${C%d}", NR
+    printf "%d  %s", NR, $0
+    for (n = 0; n < count; n++) printf "%s", NR == 3 ? "  v$V" : "${OFF}"
+    print "\""
+  }'
+}
+for word in ATLAS TESS; do
+  { dressed $word 1 | repeated 5000; dressed $word 20000; } > $word.sh
+done
+"$PROGRAM" replace --font "$font" ATLAS TESS ATLAS.sh > out
+cmp ATLAS.sh TESS.sh

@@ -20,6 +20,12 @@ pub fn start_in(row: [Char], from: Size, alphabet: Alphabet) -> Size? {
 
   var word: Size? = none
   for at in max(from - 1, 0)..row.size {
+    invariant if word is some(start) {
+      from <= start <= at
+        and row.get(start - 1) == ' '
+        and every earlier in start..at { row[earlier] != ' ' }
+    }
+
     if row[at] == ' ' {
       word = at + 1
     } else if word is not none and not alphabet.may_draw(row[at]) {

@@ -83,9 +83,7 @@ pub spec fn shows_at(
     and every at, line in new_lines {
       keeps_order(line, at, new_lines.size, place)
         and has_marks(line, lines, place)
-        and has_logo(line, logos.on_row(lines, place, first + at))
-        and has_caption(line, captions.on_row(lines, place, first + at).signs)
-        and frame.has_strokes(line.signs, strokes.rows[first + at], line.frame, line.trim, indent)
+        and has_row(line, first + at, strokes, lines, place, indent)
     }
 }
 
@@ -130,25 +128,53 @@ pub spec fn has_marks(line: NewLine, lines: [Line], place: Place) -> Bool {
     and signs[signs.size - right..] == closer.signs[closer.signs.size - right..]
 }
 
-// Whether this piece of a logo comes right after the line's left mark, and only a blank or the
-// right mark touches its end.
-pub spec fn has_logo(line: NewLine, piece: [Char]) -> Bool {
-  (start, end) = (line.frame.left, line.signs.size - line.frame.right)
-  line.trim.logo == piece.size
-    and start + piece.size <= end
-    and line.signs[start..start + piece.size] == piece
-    and (piece.size == 0 or start + piece.size == end or line.signs[start + piece.size] == ' ')
+// Whether a line has just this piece of a logo, row of strokes and caption between its marks.
+pub spec fn is_laid_out(
+  signs: [Char],
+  marks: Frame,
+  trim: Trim,
+  piece: [Char],
+  row: [Char],
+  indent: Size,
+  caption: [Char],
+) -> Bool {
+  has_logo(signs, marks, trim, piece)
+    and frame.has_strokes(signs, row, marks, trim, indent)
+    and has_caption(signs, marks, trim, caption)
 }
 
-// Whether a blank and this caption are all that the line shows between its strokes and its right
-// mark.
-pub spec fn has_caption(line: NewLine, caption: [Char]) -> Bool {
-  if caption.size == 0 { return line.trim.caption == 0 }
-  end = line.signs.size - line.frame.right
-  start = end - line.trim.caption
-  line.frame.left < start
-    and caption.size <= line.trim.caption
-    and every at in start - 1..end { line.signs[at] == picture.sign_at(caption, at - start) }
+// Whether the piece comes right after the left mark, and only a blank or the right mark touches its
+// end.
+pub spec fn has_logo(signs: [Char], marks: Frame, trim: Trim, piece: [Char]) -> Bool {
+  if piece.size == 0 { return trim.logo == 0 }
+  (start, end) = (marks.left, signs.size - marks.right)
+  trim.logo == piece.size and start + piece.size <= end and every at in start..end {
+    at > start + piece.size or signs[at] == picture.sign_at(piece, at - start)
+  }
+}
+
+// Whether a blank and the caption are all that shows between the strokes and the right mark.
+pub spec fn has_caption(signs: [Char], marks: Frame, trim: Trim, caption: [Char]) -> Bool {
+  if caption.size == 0 { return trim.caption == 0 }
+  end = signs.size - marks.right
+  start = end - trim.caption
+  marks.left < start
+    and caption.size <= trim.caption
+    and every at in start - 1..end { signs[at] == picture.sign_at(caption, at - start) }
+}
+
+// Whether the line has this row of the font: its new strokes, and its old logo and caption.
+pub spec fn has_row(
+  line: NewLine,
+  row: Int,
+  strokes: Picture,
+  lines: [Line],
+  place: Place,
+  indent: Size,
+) -> Bool {
+  own = strokes.rows.get(row) else return false
+  (piece, caption) = (logos.on_row(lines, place, row), captions.on_row(lines, place, row))
+  is_laid_out(line.signs, line.frame, line.trim, piece, own, indent, caption.signs)
 }
 
 // How many columns a line has between its marks.
@@ -226,9 +252,7 @@ pub fn fit(lines: [Line], place: Place, strokes: Picture, screen: Int) -> List<N
     invariant every done, line in new_lines {
       keeps_order(line, done, rows.size, place)
         and has_marks(line, lines, place)
-        and has_logo(line, logos.on_row(lines, place, first + done))
-        and has_caption(line, captions.on_row(lines, place, first + done).signs)
-        and frame.has_strokes(line.signs, strokes.rows[first + done], line.frame, line.trim, start)
+        and has_row(line, first + done, strokes, lines, place, start)
     }
 
     (model, right_model) = models_of(place, at, rows.size)
@@ -243,7 +267,7 @@ pub fn fit(lines: [Line], place: Place, strokes: Picture, screen: Int) -> List<N
     (left, right) = mark_signs(lines, place, model, right_model, recolored)
     (logo, caption) = (logos.on_row(lines, place, first + at), moved[first + at])
     shown_end = max(max(logo.size, end_of(row, start)), caption.end())
-    own_closing = if right.is_empty() {
+    own_closing = if right.is_empty() and closing is not :border(_, _) {
       Closing.nothing
     } else {
       closing_on(right_model, lines, place, closing, start + width, shown_end)
@@ -294,6 +318,17 @@ fn mark_signs(
 
 // Returns what a line shows, and its frame. A mark of blanks doesn't show by itself.
 fn joined(left: [Char], inside: [Char], right: [Char]) -> (List<Char>, Frame) {
+  claim room_in(result.0, result.1) == inside.size
+  claim if result.0.size == 0 {
+    result.1 == Frame { left: 0, right: 0 }
+      and right.size == 0
+      and every sign in left { sign == ' ' }
+  } else {
+    result.0 == left + inside + right
+      and result.1.left == left.size
+      and result.1.right == right.size
+  }
+
   if inside.is_empty() and right.is_empty() and left.all(sign => sign == ' ') {
     return ([], Frame { left: 0, right: 0 })
   }
@@ -335,6 +370,13 @@ fn overhang_of(
   moved: [Caption],
   width: Int,
 ) -> Size {
+  claim if closing is :border(column, _) {
+    every row, caption in moved {
+      caption.column + caption.signs.size
+        <= place.indent + width + result + border_on(row, lines, place, column) - column
+    }
+  }
+
   var most: Size = 0
   for row, caption in moved {
     spare = if closing is :border(column, _) {
@@ -535,6 +577,23 @@ fn laid_out(
 ) -> (List<Char>, Trim) {
   require logo.is_empty() or logo.size < start
   require caption.signs.is_empty() or max(logo.size, end_of(row, start)) < caption.column
+  claim result.0.size == max(
+    end,
+    if caption.signs.size > 0 {
+      caption.column + caption.signs.size
+    } else {
+      max(logo.size, end_of(row, start))
+    },
+  )
+  claim is_laid_out(
+    result.0,
+    Frame { left: 0, right: 0 },
+    result.1,
+    logo,
+    row,
+    start,
+    caption.signs,
+  )
 
   var signs = copy logo
   put(edit signs, start, row)

@@ -41,6 +41,11 @@ pub data Trim { logo: Size = 0, caption: Size = 0, colored: Frame? = none }
 
 // Returns just the lettering of a row, in its own columns.
 pub fn Trim.lettering(self, row: [Char]) -> List<Char> {
+  claim result.size == row.size - @caption and @logo <= result.size
+  claim every at, sign in result {
+    sign == if at < @logo { ' ' } else { row[at] }
+  }
+
   var signs = copy row[..row.size - @caption]
   for at in 0..@logo { signs[at] = ' ' }
   signs

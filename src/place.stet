@@ -93,13 +93,15 @@ pub fn candidates(lines: [Line], top: Int, bottom: Int, split: Split, height: Si
     padded.grow_to(height, [])
     var trims = List.filled(first_row, Trim {}) + split.trims[first..last + 1]
     trims.grow_to(height, Trim {})
+    indent = picture.indent(padded)
+    if trims.any(trim => trim.logo > indent) { panic("a logo stands left of all the lettering") }
     Place {
       top: top + first,
       bottom: top + last + 1,
       first_row,
       marks: kept,
       trims,
-      indent: picture.indent(padded),
+      indent,
       picture: Picture(padded),
     }
   })

@@ -70,6 +70,14 @@ test "captions that all end alike have no mark in them" {
     == head + framed(left, rows.map(row => row.pad_end(rows[0].size)), right)
 }
 
+test "the same words on every row are captions, unless they can be a border" {
+  captions = List.filled_by(5, row => (row, 2, "(c) Ann"))
+  rows = captioned("ATLAS", captions)[..5]
+  expect replaced(framed("", rows), "ATLAS", "Vega") == framed("", captioned("Vega", captions))
+  expect replaced(framed("# ", rows), "ATLAS", "Vega")
+    == framed("# ", bare("Vega").map(row => row.pad_end(35)), "(c) Ann")
+}
+
 test "a caption keeps its variables, commands and escapes" {
   caption = each("on $HOST", `\$5 \"off\"`, `$(date "+%d") UTC`, "`uname -r`")
   (head, left, right, foot) = each(("", `echo "`, `"`, ""), ("cat <<-E\n", "\t", "", "\tE\n"))

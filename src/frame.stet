@@ -129,17 +129,19 @@ pub fn trimmed_candidates(band: [Line], alphabet: Alphabet) -> List<Frame> {
     if alphabet.has_foreign(last_word(shared.between(line))) { none } else { line.signs.size }
   })
 
-  rights: List<Size> = if not bare_sizes.is_empty() {
-    cuts(ending.reversed(), alphabet)
-  } else if stroke_end(start) == 0 {
-    [0]
-  } else {
-    [mark_after_captions(ending)]
-  }
-
   var lefts = cuts(start, alphabet)
   lefts.push_unique(mark_before_logo(start))
-  paired(band, lefts, rights, is_aligned: bare_sizes.all(size => size == bare_sizes[0]))
+  if bare_sizes.first() is some(usual) {
+    is_aligned = bare_sizes.all(size => size == usual)
+    frames = paired(band, lefts, cuts(ending.reversed(), alphabet), is_aligned)
+
+    // Words that end every line are captions if they can't be a mark.
+    has_words = is_word_letter(ending.first_where(sign => sign is not ' ' | '(') else ' ')
+    if not frames.is_empty() or not has_words { return frames }
+  }
+
+  right = if stroke_end(start) == 0 { 0 } else { mark_after_captions(ending) }
+  paired(band, lefts, [right], is_aligned: true)
 }
 
 // Returns how much of the lines' shared start is a mark, if the rest is a logo's left side.

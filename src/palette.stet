@@ -100,9 +100,21 @@ pub fn Palette.new(band: [Line], split: Split, is_lit: Bool = false) -> Palette 
   palette
 }
 
+// An empty row's colors all seem to begin it. Returns a frame where it ends in those that end
+// others.
+fn Palette.parted(self, line: Line, take marks: Frame) -> Frame {
+  if not marks.between(line).is_empty() { return marks }
+  for color in reverse opening(line, marks) {
+    if color.end != marks.left or not @uncaptioned.has(color.text_in(line.signs)) { break }
+    marks = Frame { left: color.start, right: line.signs.size - color.start }
+  }
+
+  marks
+}
+
 // Returns the trim with the line's colors, once its caption has taken back its own variables.
 pub fn Palette.colored(self, line: Line, marks: Frame, trim: Trim) -> Trim {
-  if trim.caption == 0 { return Trim { ..trim, colored: marks } }
+  if trim.caption == 0 { return Trim { ..trim, colored: @parted(line, marks) } }
   old_end = line.signs.size - marks.right
   start = old_end - trim.caption
   inside = line.colors.filter(color => start <= color.start < old_end)

@@ -52,6 +52,12 @@ test "so is a line of blanks and colors, but not one of just colors" {
     == shown(painted(bare("Vega"), named("A B C D D E", `${?}ROW`)) + ending)
 }
 
+test "new strokes go between a blank row's colors, even if those stand side by side" {
+  colors = named("A B C D E F", each(`${?}#ROW$NC`, `#${?}ROW$NC`))
+  expect shown(replaced(painted(bare("rose"), colors), "rose", "Vega"))
+    == shown(painted(bare("Vega"), colors))
+}
+
 test "colors that all the lines have are marks, so a line without them is no row" {
   captions: List<(Int, Int, Str)> = if each(false, true) { [(4, 2, "v$V")] } else { [] }
   [before, after] = [("ATLAS", 5), ("Vega", 6)].map(((word, count)) => {

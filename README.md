@@ -52,10 +52,51 @@ word unreplaced, and 2 for a bad option, font or file. NOTES.md has the finer ru
 
 **An empty search doesn't show that a name is gone.** These banners are missed without a word, or
 are inexact at best:
-- Those beside a logo or a paragraph.
+- Those beside something that isn't a caption or a logo by the rules below.
 - Those with C's or a batch file's escapes, such as `\\` or `^|`.
 - Those whose rows are all alike.
-- Those whose lines have different marks, apart from the first and last lines described below.
+- Those whose lines have different marks, apart from the colors and the first and last lines
+  described below.
+
+## Captions, logos and colored rows
+
+A character is foreign if the font never draws it. Between a banner's marks, these aren't strokes,
+and their words are neither searched nor replaced:
+
+| | is | In a replacement |
+|-|-|-|
+| A caption | the rest of a row after its last stroke and a blank, if its first word has a foreign character | it stays on its row of the font, and moves as far as the lettering's right edge, or further if any caption would touch a stroke |
+| A logo | what stands left of the first two adjacent columns that are blank on every row, if it has a foreign character and can't be read as a banner | it stays, and strokes that need a new line are refused |
+| A row's colors | the variables and color codes that begin or end what a shell script prints on the row | they go with their line's marks |
+
+Lettering with a logo or a caption keeps its left edge, and their columns come off its room. Colors
+and variables count toward the screen's width as they're written. An added line begins with the
+colors of the one above it, and ends with those that all the lines end with.
+
+A line with only blanks in the lettering's columns is a blank row, even with a caption, a piece of
+the logo or colors. One that prints nothing but a color isn't, unless all the rows have just the
+same colors, which makes them marks.
+
+Where that stops, a banner is missed or inexact, unless this says otherwise:
+- A logo on the right, unless each of its rows passes for a caption. Then it moves as captions do.
+- A logo that has two blank columns in it, no foreign character, or just one blank column after it.
+- A caption whose first word could be strokes, as `|` in `| Recovery` could, or that touches them.
+- A caption in other quotes than its row's strokes, as in `'… v'"$VERSION"`, and a `%s` whose
+  argument is on a line in the middle.
+- A color inside a row: after the logo's gap, among the strokes, or right after them and before a
+  caption.
+- A color that has quotes of its own on only some lines, as in `"$RED"'…'`.
+- Colors that differ in a comment or in any other kind of file, and variables in single quotes.
+
+And these are read, but maybe not as they were meant:
+- **A variable that's taken for a color.** Its value isn't looked up, so `$VERSION` alone after a
+  row's strokes is a color. It stays with its line's marks, which may put it on another row, and
+  `echo "  $NOTE"` next to a banner may be its blank row. `Recovery $VERSION` is a caption.
+  NOTES.md says whose a variable is if it ends a caption.
+- A first letter with a foreign touch-up is a logo if two blank columns follow it.
+- What's the same on every row of strokes is a mark where it can be, and not a logo or a caption. So
+  it stays where it is, and an added line gets it too.
+- A tab before a caption becomes spaces. One inside it is refused if its width would change.
 
 ## Banners that a shell script prints
 
@@ -76,8 +117,8 @@ may follow `echo '`, the last may end at the closing quote, and the first line m
 the others' `>> motd`. Their marks stay first and last when a deleted row comes back.
 
 That stops at:
-- A difference inside the quotes, such as a color that only the first row begins with, or in a line
-  in the middle, as when each row has a variable of its own.
+- A difference inside the quotes, or in a line in the middle, as when each row is put in a variable
+  of its own. Captions, logos and colors may differ anywhere.
 - A first row that's printed after other text, as in `echo Hi '…`, and a line with strokes in its
   other quotes. Text that an earlier command or argument leaves on the row isn't noticed.
 - Other files, and a script that's written out by a here-document.
@@ -131,7 +172,7 @@ Proved, for every font and file:
   room, or a small letter that's read as its capital. It covers the ways of telling marks from
   strokes that the program settles on. Choosing those is only tested.
 - The strokes that are read as exact or ambiguous are all that the banner's lines show between their
-  marks, and no two banners share a line.
+  marks, apart from what's taken for captions, a logo and colors. No two banners share a line.
 - A banner is replaced only if it's exact, or if it's ambiguous and its wording was given with
   `--assume`, draws it, and is the only one given that does. A file with only skipped banners isn't
   saved.
@@ -141,9 +182,12 @@ Proved, for every font and file:
   as replaced. So a skipped banner keeps its bytes, even when another in its file is replaced.
 - A new banner's lines are laid out as the drawing of the wording that's reported, between the old
   marks, with the first line's first and the last line's last. A border keeps its distance from the
-  left mark, if it doesn't begin with a quote or a backslash and isn't taken for just colors. That
-  the saved bytes show those lines is checked, as below.
-- No banner gains a line in a script that's taken to read itself.
+  left mark, if it's lined up, doesn't begin with a quote or a backslash and isn't taken for just
+  colors. That the saved bytes show those lines is checked, as below. The marks of a line that's
+  added among differing colors are only tested.
+- What's taken for a logo or a caption shows the same characters, on the same row of the font, with
+  a blank between it and that row's new strokes. A logo keeps its distance from the left mark.
+- No banner gains a line beside what's taken for a logo, or in a script that's taken to read itself.
 - If a new banner is refused, as for its width, nothing is saved to its file.
 - Only `replace` writes files, and never in a dry run. A file gets only what was worked out from its
   own text, with the new word, `--width` and `--assume` that were given.
@@ -174,6 +218,8 @@ Only tested:
 - How many columns a line takes on the screen, and that a border of quotes, or one after a color
   code, keeps its column.
 - Which right marks are just colors, which scripts read themselves, and which banners are followed.
+- Which text is a caption, a logo or a color, and which lines are blank rows. How far captions move,
+  and that they and logos keep their very bytes.
 - That a first or last line's row is found where it's printed.
 - That a batch file prints its blank rows. The tests use a model of `echo`, and not DOS itself.
 - That the marks on a replaced banner's own lines keep their bytes, and the lines their endings.

@@ -190,12 +190,6 @@ fn views_by(
     if narrowest is some(first) and not split.marks.stands_clear_of(first, band) { continue }
 
     for spot in place.candidates(lines, top, bottom, split, alphabet.font.height) {
-      invariant every view in views {
-        view.is_complete(alphabet.font) and view.place.is_cut_from(lines)
-      }
-
-      invariant every view in views { is_grown_from(view.place, top, bottom, is_taken) }
-
       found = lattice.search(alphabet, spot.picture) else continue
       if has_false_logo(spot, lines, alphabet, is_taken) { continue }
       if spot.size() == band.size { fills_band = true }

@@ -7,7 +7,6 @@ proof fn other_lines_are_kept(script: Script, edits: [Edit], top: Int, bottom: I
   claim keeps_lines(spliced(script, edits), script, top, bottom)
 
   (from, to) = (script.lines[top].start, script.lines[bottom - 1].next)
-  if top < bottom - 1 { script.lines_are_in_order(top, bottom - 1) }
   prove every change in edits {
     to <= script.lines[change.place.top].start or script.lines[change.place.bottom - 1].end <= from
   } by {

@@ -95,7 +95,7 @@ And these are read, but maybe not as they were meant:
   NOTES.md says whose a variable is if it ends a caption.
 - A first letter with a foreign touch-up is a logo if two blank columns follow it.
 - What's the same on every row of strokes is a mark where it can be, and not a logo or a caption. So
-  it stays where it is, and an added line gets it too.
+  it's placed as a border or a closing quote is, and an added line gets it too.
 - A tab before a caption becomes spaces. One inside it is refused if its width would change.
 
 ## Banners that a shell script prints

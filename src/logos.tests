@@ -41,9 +41,12 @@ test "its first and last pieces may share their lines with a shell's quotes" {
     (`printf '%s\n' '`, "' \\\n  '", "' >motd"),
     ("cat <<-'E'\n\t", "\n\t", "\n\tE"),
   )
-  [before, after] = ["rose", "Vega"].map(
-    word => "#!/bin/bash\n{opening}{beside(screen_logo, bare(word)).map(row => if opening.has('<') { copy row } else { row.replace("'", `'\''`) }).join(between)}{closing}\n"
-  ) else panic("there are two")
+  [before, after] = ["rose", "Vega"].map(word => {
+    quote = if opening.has('<') { "'" } else { `'\''` }
+    rows = beside(screen_logo, bare(word)).map(row => row.replace("'", quote))
+    "#!/bin/bash\n{opening}{rows.join(between)}{closing}\n"
+  }) else panic("there are two")
+
   expect replaced(before, "rose", "Vega") == after
   expect replaced(after, "Vega", "rose") == before
 }

@@ -26,7 +26,8 @@ test "the first and last lines' colors stay first and last, and captions on thei
     each((`echo "`, `"`), (`B="`, `"; echo "$B"`), ("cat <<E\n", "\nE"), ("cat <<-E\n\t", "\nE"))
   [before, after] = [("ro", 1, 5), ("Ig", 0, 6)].map(((word, first, end)) => {
     rows = double_quoted(captioned(word, [(1, 2, "v$V"), (4, 2, "on $HOST")])[first..end])
-    "#!/bin/bash\n{opening}$\{GREEN}{rows.join(if opening.has('\t') { "\n\t" } else { "\n" })}$RESET{closing}\n"
+    between = if opening.has('\t') { "\n\t" } else { "\n" }
+    "#!/bin/bash\n{opening}$\{GREEN}{rows.join(between)}$RESET{closing}\n"
   }) else panic("there are two")
 
   expect shown(replaced(before, "ro", "Ig")) == shown(after)

@@ -16,21 +16,19 @@
   later `printf "$B"` can misprint it. The alternative is to refuse escapes in any `$(…)` or pipe.
 - **Is a backslash right before a variable an escape?** In `say "…${RESET}"` the variable may begin
   with another, so it's refused, as it is for plain `echo`. The alternative is a blank after it.
-- **Whose is a variable that ends a caption?** `v$VERSION` and `v2.1$RESET` look alike. It's the
-  row's color if every row ends with it. Unless the caption sets a color of its own, it also is if a
-  row without a caption ends with it, or if it's a color code or is named RESET, NC or NORMAL, and
-  either some row begins with a color or the caption has no other. Any other is the caption's. The
-  alternative is to look up its value.
-- **Is one touched-up letter a logo?** An inexact reading needs two letters, so by the ticket's
-  words it is, if the touch-up is foreign and two blank columns follow. Then "X 12" reads as "12",
-  and a search for X misses it. The alternative loses each logo that's close to a letter.
+- **Is `$ATLAS` in a caption the word ATLAS?** Not where it may be expanded: another name would make
+  the script print something else, against rule 5. So `--captions` passes over a caption's
+  variables, commands and escapes without a word. The alternative is to refuse the banner.
+- **May a new word begin a caption if the font could draw it as strokes?** It's written as typed,
+  though `V tools` is then no caption in a font that has V for a stroke, and the banner no longer
+  reads exactly. The alternative is to refuse it.
 
 ## Rules that must always hold
 1. A reading that's called exact, drawn again, gives the banner's strokes character for character.
 2. A banner that can be read in two ways is flagged, and isn't replaced unless I say how it reads.
 3. If a new banner doesn't fit between its marks and on the screen, its file isn't touched.
-4. A replacement changes the banner's strokes and nothing else: the comment marks and the rest of
-   the file stay as they were.
+4. A replacement changes the banner's strokes, with `--captions` the word in its captions, and
+   nothing else: the comment marks and the rest of the file stay as they were.
 5. New strokes never end the comment or the quotes that they're in, so my script still runs as it
    did. When a banner that my shell script prints is replaced, the script prints the new banner
    stroke for stroke, and all else as it did. The limit: that's sure only for a banner that's
@@ -39,7 +37,8 @@
    README.md lists the ways that are left out.
 6. Listing and dry runs write nothing, and a crash leaves a file all old or all new.
 7. A list of wordings that doesn't end in "or others" has every wording that draws the banner.
-8. Captions and logos keep their bytes, and new strokes never overwrite or touch them.
+8. Logos keep their bytes, and so do captions without `--captions`. With it, nothing in a caption's
+   text changes but the word. New strokes never overwrite or touch either.
 9. A banner is exact only if its wording draws everything between its marks, apart from its
    captions, logo and colors.
 
@@ -59,6 +58,12 @@ Finding:
 - A color counts only where the shell, `printf` or `echo` may expand it. It may follow blanks that
   all the rows begin with, and be on either side of a border. Colors that are the same on all the
   rows are marks, so a line without any isn't their blank row.
+- A variable that ends a caption is the row's color if every row ends with it. Unless the caption
+  sets a color of its own, it also is if a row without a caption ends with it, or if it's a color
+  code or is named RESET, NC or NORMAL, and either some row begins with a color or the caption has
+  no other. Any other is the caption's.
+- One letter with a foreign touch-up is a logo if two blank columns follow it, since an inexact
+  reading needs two letters. Then "X 12" reads as "12", and a search for X misses it.
 - If every row has a caption, the right mark begins at a quote, an escape, or punctuation after a
   blank. Any other ending that they share is the captions'.
 - The second line, on which columns are counted, is that of the strokes if a banner is inexact.
@@ -140,3 +145,16 @@ Replacing:
   word `tail`, `head`, `sed` or `awk`, a replacement that would add lines is refused.
 - A file that changes during the run is reported and left alone. Saving parts a file from its hard
   links.
+
+Replacing with `--captions`:
+- Only a banner that's redrawn has its captions changed. Whole words match, in the case that was
+  typed, whatever the font, and the new word is written as it was typed.
+- A caption begins where it would without the option, and its later text follows on from the new
+  word. The room is worked out from the new captions.
+- `replaced` and `would replace` end in `, and in 2 captions` or `, and in 1 caption` if any change.
+  A caption counts once, however often it has the word, and not if the new word is the old one.
+- Color codes and plain variables are taken to print nothing, so `${BOLD}ATLAS` has the word, and
+  `ATLAS${OFF}2` doesn't. Any other escape, conversion or command ends a word. A word with one of
+  these or a tab inside it isn't replaced.
+- The new word is escaped and encoded as strokes are. The banner is refused if the word could still
+  be taken for code, by itself or with what's next to it, or if a line would end in its blanks.

@@ -108,13 +108,14 @@ pub spec fn keeps_order(line: NewLine, at: Int, count: Int, place: Place) -> Boo
   }
 }
 
-// Whether the line has its models' marks, unless it's recolored. An empty one may lose blank marks.
+// Whether the line has its models' marks. Only among rows with colors of their own may it be
+// recolored, or be empty and lose a mark of blanks.
 pub spec fn has_marks(line: NewLine, lines: [Line], place: Place) -> Bool {
   (signs, Frame { left, right }) = (line.signs[..], line.frame)
   opener = lines.get(line.model) else return false
   closer = lines.get(line.right_model) else return false
-  if line.recolored is not none { return true }
-  if signs.size == 0 {
+  if place.has_colors() and line.recolored is not none { return true }
+  if place.has_colors() and signs.size == 0 {
     return place.frame_of(line.right_model).right == 0
       and every at, sign in opener.signs { sign == ' ' or at >= place.frame_of(line.model).left }
   }
@@ -280,7 +281,7 @@ pub fn fit(lines: [Line], place: Place, strokes: Picture, screen: Int) -> List<N
       :ragged_quote(gap) => max(shown_end + gap, end_of(row, start) + least_gap(closer, own, row))
     })
 
-    (signs, marks) = joined(left, inside, right)
+    (signs, marks) = joined(left, inside, right, place.has_colors())
     needed = width_on_screen(signs)
     if needed > screen { fail TooWide { needed, available: screen } }
     caption_model = place.line_of(first + at)
@@ -316,10 +317,11 @@ fn mark_signs(
   )
 }
 
-// Returns what a line shows, and its frame. A mark of blanks doesn't show by itself.
-fn joined(left: [Char], inside: [Char], right: [Char]) -> (List<Char>, Frame) {
+// Returns what a line shows, and its frame. Blanks that come before the rows' colors are a mark,
+// which doesn't show by itself.
+fn joined(left: [Char], inside: [Char], right: [Char], has_colors: Bool) -> (List<Char>, Frame) {
   claim room_in(result.0, result.1) == inside.size
-  claim if result.0.size == 0 {
+  claim if has_colors and result.0.size == 0 {
     result.1 == Frame { left: 0, right: 0 }
       and right.size == 0
       and every sign in left { sign == ' ' }
@@ -329,7 +331,7 @@ fn joined(left: [Char], inside: [Char], right: [Char]) -> (List<Char>, Frame) {
       and result.1.right == right.size
   }
 
-  if inside.is_empty() and right.is_empty() and left.all(sign => sign == ' ') {
+  if has_colors and inside.is_empty() and right.is_empty() and left.all(sign => sign == ' ') {
     return ([], Frame { left: 0, right: 0 })
   }
 

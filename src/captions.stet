@@ -10,6 +10,9 @@ pub data Caption { signs: List<Char> = [], column: Size = 0 }
 
 pub fn Caption.end(self) -> Int { @column + @signs.size }
 
+// `word` takes the place of the signs `start..end`, in the caption on this row of the font.
+pub data Swap { row: Int, start: Size, end: Size, word: List<Char> }
+
 // Returns where the row's caption begins, if its strokes reach at least as far as `from`.
 pub fn start_in(row: [Char], from: Size, alphabet: Alphabet) -> Size? {
   claim if result is some(start) {
@@ -55,10 +58,26 @@ pub fn on_row(lines: [Line], place: Place, row: Int) -> Caption {
   Caption { signs: copy body[body.size - size..stroke_end(body)], column: body.size - size }
 }
 
-// Returns the caption of each of the font's rows, where it goes beside the new strokes.
-pub fn moved(lines: [Line], place: Place, strokes: Picture) -> List<Caption> {
+// Returns the new text of the caption on this row. Its swaps have to be in order.
+pub fn swapped(signs: [Char], row: Int, swaps: [Swap]) -> List<Char> {
+  var text = List<Char>(), at: Size = 0
+  for swap in swaps {
+    if swap.row != row { continue }
+    text.extend(signs[at..swap.start])
+    text.extend(swap.word)
+    at = swap.end
+  }
+
+  text + signs[at..]
+}
+
+// Returns the new caption of each of the font's rows, where it goes beside the new strokes. The
+// swaps have no say in where it begins.
+pub fn moved(lines: [Line], place: Place, strokes: Picture, swaps: [Swap]) -> List<Caption> {
   claim result.size == strokes.rows.size
-  claim every row, caption in result { caption.signs == on_row(lines, place, row).signs }
+  claim every row, caption in result {
+    caption.signs == swapped(on_row(lines, place, row).signs, row, swaps)
+  }
 
   captions = List.filled_by(strokes.rows.size, row => on_row(lines, place, row))
   var shift: Int = strokes.width() - place.picture.width()
@@ -68,8 +87,8 @@ pub fn moved(lines: [Line], place: Place, strokes: Picture) -> List<Caption> {
     shift = max(shift, least - captions[at].column)
   }
 
-  captions.map(caption => Caption {
-    signs: caption.signs,
-    column: if caption.signs.is_empty() { 0 } else { caption.column + shift },
+  List.filled_by(captions.size, row => Caption {
+    signs: swapped(captions[row].signs, row, swaps),
+    column: if captions[row].signs.is_empty() { 0 } else { captions[row].column + shift },
   })
 }

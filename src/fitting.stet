@@ -1,6 +1,6 @@
 // Puts new strokes where a banner stood, between its marks and within the screen's width.
 import unicode
-import ./captions { Caption }
+import ./captions { Caption, Swap }
 import ./colors
 import ./frame { Frame, Trim, is_quote }
 import ./logos
@@ -71,6 +71,7 @@ pub spec fn screen_has(columns: Int, lines: [Line], place: Place, given: Width?)
 pub spec fn shows_at(
   new_lines: [NewLine],
   strokes: Picture,
+  swaps: [Swap],
   lines: [Line],
   place: Place,
   first: Int,
@@ -83,13 +84,21 @@ pub spec fn shows_at(
     and every at, line in new_lines {
       keeps_order(line, at, new_lines.size, place)
         and has_marks(line, lines, place)
-        and has_row(line, first + at, strokes, lines, place, indent)
+        and has_row(line, first + at, strokes, swaps, lines, place, indent)
     }
 }
 
-pub spec fn shows(new_lines: [NewLine], strokes: Picture, lines: [Line], place: Place) -> Bool {
+pub spec fn shows(
+  new_lines: [NewLine],
+  strokes: Picture,
+  swaps: [Swap],
+  lines: [Line],
+  place: Place,
+) -> Bool {
   any first: Int {
-    any indent: Size { shows_at(new_lines, strokes, lines, place, first, indent) }
+    any indent: Size {
+      shows_at(new_lines, strokes, swaps, lines, place, first, indent)
+    }
   }
 }
 
@@ -164,18 +173,28 @@ pub spec fn has_caption(signs: [Char], marks: Frame, trim: Trim, caption: [Char]
     and every at in start - 1..end { signs[at] == picture.sign_at(caption, at - start) }
 }
 
-// Whether the line has this row of the font: its new strokes, and its old logo and caption.
+// Whether the line has this row of the font: its new strokes, its old logo, and its old caption
+// with just these swaps.
 pub spec fn has_row(
   line: NewLine,
   row: Int,
   strokes: Picture,
+  swaps: [Swap],
   lines: [Line],
   place: Place,
   indent: Size,
 ) -> Bool {
   own = strokes.rows.get(row) else return false
-  (piece, caption) = (logos.on_row(lines, place, row), captions.on_row(lines, place, row))
-  is_laid_out(line.signs, line.frame, line.trim, piece, own, indent, caption.signs)
+  caption = captions.swapped(captions.on_row(lines, place, row).signs, row, swaps)
+  is_laid_out(
+    line.signs,
+    line.frame,
+    line.trim,
+    logos.on_row(lines, place, row),
+    own,
+    indent,
+    caption,
+  )
 }
 
 // How many columns a line has between its marks.
@@ -220,18 +239,24 @@ pub fn width_on_screen(signs: [Char]) -> Int { unicode.display_width(text_of(sig
 
 // Returns the lines that take the place of the banner's. There are more of them if the new strokes
 // need rows that had been deleted.
-pub fn fit(lines: [Line], place: Place, strokes: Picture, screen: Int) -> List<NewLine> {
+pub fn fit(
+  lines: [Line],
+  place: Place,
+  strokes: Picture,
+  screen: Int,
+  swaps: [Swap] = [],
+) -> List<NewLine> {
   claim if succeeds {
     every line in result { width_on_screen(line.signs) <= screen }
   }
 
-  claim if succeeds { shows(result, strokes, lines, place) }
+  claim if succeeds { shows(result, strokes, swaps, lines, place) }
 
   // A border is never pushed out to make room.
   claim if succeeds and has_border(lines, place) { keeps_border(result, lines, place) }
 
   (closing, width) = (closing_of(lines, place), strokes.width())
-  moved = captions.moved(lines, place, strokes)
+  moved = captions.moved(lines, place, strokes, swaps)
   overhang = overhang_of(lines, place, closing, moved, width)
   (first, end) = rows_to_show(place, strokes)
   rows = strokes.rows[first..end]
@@ -253,7 +278,7 @@ pub fn fit(lines: [Line], place: Place, strokes: Picture, screen: Int) -> List<N
     invariant every done, line in new_lines {
       keeps_order(line, done, rows.size, place)
         and has_marks(line, lines, place)
-        and has_row(line, first + done, strokes, lines, place, start)
+        and has_row(line, first + done, strokes, swaps, lines, place, start)
     }
 
     (model, right_model) = models_of(place, at, rows.size)
@@ -296,7 +321,7 @@ pub fn fit(lines: [Line], place: Place, strokes: Picture, screen: Int) -> List<N
     })
   }
 
-  prove shows_at(new_lines, strokes, lines, place, first, start)
+  prove shows_at(new_lines, strokes, swaps, lines, place, first, start)
   new_lines
 }
 

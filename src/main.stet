@@ -33,6 +33,7 @@ data Listing {
 data Replacing {
   width: Width?,         // the screen's width (80, or the old banner's if that's more)
   assume: List<Phrase>,  // take this as the wording of an ambiguous banner that it draws
+  captions: Bool,        // replace the word in each redrawn banner's captions too
   dry_run: Bool,         // say what would happen, and write nothing
 }
 
@@ -113,6 +114,7 @@ fn run(options: Options) -> Outcome {
         new_word,
         assumed: choices.assume.map(text => Text(text)),
         width: choices.width,
+        caption_word: if choices.captions { Word.as_typed(old_word) } else { none },
       }
 
       replace_all(paths, reading_alphabet(lettering), request, choices.dry_run)

@@ -508,6 +508,130 @@ test "lettering that's in doubt by itself is so beside a logo or a caption" with
   })
 }
 
+fn tagged(wording: Str, word: Str) -> Text {
+  captions = ["{word} Recovery", "For {word} and {word}-2", "Not ATLAS2 or Atlas"]
+  in_comment(captioned(wording, List.filled_by(3, at => (at + 1, 2, captions[at][..]))))
+    + "# Starts the ATLAS recovery tools.\n"
+}
+
+test "--captions replaces the word beside the lettering too" with scenarios {
+  with_tool(() => {
+    names = ["tag.sh", "box.sh", "side.sh", "motd"]
+    [before, after] = ["ATLAS", "VEGA"].map(word => {
+      rule = "#".repeat(56) + "\n"
+      box = captioned(word, [(4, 2, "{word} tools")]).map(row => row.pad_end(53))
+      welcome = trials.double_quoted(captioned(word, [(2, 2, "Welcome to {word}")]))
+      logo: List<Text> = [
+        ".-------.", "| ATLAS |", "|       |", "+-------+", " [=====]", "=========",
+      ]
+      [
+        tagged(word, word),
+        "#!/bin/sh\n{rule}{framed("# ", box, "#")}{rule}",
+        "#!/bin/bash\n" + framed(`echo "`, welcome, `"`),
+        framed("", beside(logo, captioned(word, [(1, 2, "Welcome!")]))),
+      ]
+    }) else panic("there are two")
+
+    write_file("font.flf", models_file())
+    for at, name in names { write_file(name, before[at]) }
+    for (words, message) in [
+      ("ATLAS VEGA", `replaced "ATLAS" with "VEGA"`),
+      ("--dry-run VEGA LYRA", `would replace "VEGA" with "LYRA"`),
+    ] {
+      result = run_command("replace --font font.flf --captions {words} {names.join(" ")}")
+      expect result.exit_code == 0
+      expect result.stdout.lines() == [
+        "tag.sh:2:3: {message}, and in 2 captions",
+        "box.sh:3:3: {message}, and in 1 caption",
+        "side.sh:2:7: {message}, and in 1 caption",
+        "motd:1:12: {message}",
+      ]
+      for at in [0, 1, 3] { expect read_file(names[at]) == after[at] }
+      expect read_file("side.sh").map(text => shown(text)) == shown(after[2])
+    }
+  })
+}
+
+test "captions change only on request, and only those that change are counted" with scenarios {
+  with_tool(() => {
+    write_file("font.flf", models_file())
+    write_file("tag.sh", tagged("ATLAS", "ATLAS"))
+    for (option, from, to) in [
+      ("--captions", "ATLAS", "ATLAS"),
+      ("", "ATLAS", "VEGA"),
+      ("--captions", "VEGA", "LYRA"),
+    ] {
+      expect run_command("replace --font font.flf {option} {from} {to} tag.sh")
+        == CommandResult { stdout: "tag.sh:2:3: replaced \"{from}\" with \"{to}\"\n" }
+      expect read_file("tag.sh") == tagged(to, "ATLAS")
+    }
+  })
+}
+
+test "a banner that isn't redrawn keeps its captions" with scenarios {
+  with_tool(() => {
+    [thirty, new_thirty, rescue] = [
+      ("ATLAS 30", "ATLAS"),
+      ("VEGA 30", "VEGA"),
+      ("RESCUE", "ATLAS"),
+    ].map(((wording, word)) => {
+      var rows = rows_of(outline(), wording)
+      rows[4] += "  {word} tools"
+      in_comment(rows)
+    }) else panic("there are three")
+
+    write_file("thirty.sh", thirty)
+    write_file("rescue.sh", rescue)
+    command = "replace --font outline.flf --captions ATLAS VEGA thirty.sh rescue.sh"
+    expect run_command(command) == CommandResult {
+      exit_code: 1,
+      stdout: "thirty.sh:2:3: skipped ambiguous \"ATLAS 30\" or \"ATLAS 3O\"\n",
+    }
+
+    expect read_file("thirty.sh") == thirty
+
+    expect run_command("{command} --assume \"ATLAS 30\"") == CommandResult {
+      stdout: "thirty.sh:2:3: replaced \"ATLAS 30\" with \"VEGA 30\", and in 1 caption\n",
+    }
+
+    expect read_file("thirty.sh") == new_thirty and read_file("rescue.sh") == rescue
+  })
+}
+
+test "a banner that's refused or held back doesn't count its captions" with scenarios {
+  with_tool(() => {
+    text = tagged("ATLAS", "ATLAS") + framed("# ", captioned("ATLAS", [(2, 32, "ATLAS")]))
+    write_file("font.flf", models_file())
+    write_file("two.sh", text)
+    expect run_command("replace --font font.flf --captions ATLAS MERCURY two.sh").stdout.lines()
+      == [
+        `two.sh:2:3: didn't replace "ATLAS" with "MERCURY": another banner in the file was refused`,
+        `two.sh:9:3: can't replace "ATLAS" with "MERCURY": it needs 43 columns, and there are 39`,
+      ]
+    expect read_file("two.sh") == text
+  })
+}
+
+test "case matters in a caption, even in a font of capitals" with scenarios {
+  with_tool(() => {
+    [before, after] = ["Atlas", "Vega"].map(word => {
+      var rows = rows_of(outline(), word)
+      rows[1] += "  {word} Recovery"
+      rows[2] += "  ATLAS tools"
+      rows[3] += "  Made for {word}"
+      in_comment(rows)
+    }) else panic("there are two")
+
+    write_file("caps.sh", before)
+    expect run_command("replace --font outline.flf --captions Atlas Vega caps.sh")
+      == CommandResult {
+        stdout: "caps.sh:2:3: replaced \"ATLAS\" with \"Vega\", and in 2 captions\n",
+      }
+
+    expect read_file("caps.sh") == after
+  })
+}
+
 test "whatever fails, the file is the old one or the new one" with scenarios {
   with_tool(() => {
     write_file("boot", commented("X"))

@@ -1,18 +1,27 @@
 // Works out what replacing a word does to one file. Nothing here touches the disk.
 import ./alphabet { Alphabet }
 import ./banner { Banner, Settled }
+import ./captions { Swap }
 import ./drawing { MissingLetter }
 import ./finder
 import ./font { Font }
 import ./fitting { TooWide, Width }
 import ./hazards { Hazard }
 import ./place { Place }
+import ./rewording
 import ./rewriting { Edit }
 import ./script { Script }
 import ./word { Word }
 
-// `assumed` has the wordings by which the user has settled ambiguous banners.
-pub data Request { old_word: Word, new_word: Text, assumed: List<Text>, width: Width? }
+// `assumed` has the wordings by which the user has settled ambiguous banners. `caption_word` is the
+// old word as it was typed, if it's to be replaced in captions too.
+pub data Request {
+  old_word: Word,
+  new_word: Text,
+  assumed: List<Text>,
+  width: Width?,
+  caption_word: Word? = none,
+}
 
 pub type Refusal =
   | too_wide(TooWide)
@@ -26,7 +35,12 @@ pub type Refusal =
 pub type Verdict = redrawn(from: Text, to: Text) | refused(from: Text, to: Text, Refusal) | unsure
 
 // `change` is the edit that redraws the banner, which ties the verdict to the plan's contents.
-pub data Entry { banner: Banner, verdict: Verdict, change: ProofOnly<Edit?> = proof_only(none) }
+pub data Entry {
+  banner: Banner,
+  verdict: Verdict,
+  changed_captions: Size = 0,
+  change: ProofOnly<Edit?> = proof_only(none),
+}
 
 // `contents` is what to save, or none if the file is to be left alone.
 pub data Plan { entries: List<Entry>, contents: List<u8>? }
@@ -68,9 +82,9 @@ spec fn is_redrawing(
   font: Font,
   width: Width?,
 ) -> Bool {
-  Edit { place, lines } = change
+  Edit { place, lines, swaps } = change
   drawing.draw(font, wording) returns strokes
-    and fitting.shows(lines, strokes, script.lines, place)
+    and fitting.shows(lines, strokes, swaps, script.lines, place)
     and (not (script.reads_itself or place.has_logo()) or lines.size == place.bottom - place.top)
     and (every line in lines {
       fitting.screen_has(fitting.width_on_screen(line.signs), script.lines, place, width)
@@ -175,13 +189,19 @@ pub fn plan(name: Str, script: Script, alphabet: Alphabet, request: Request) -> 
 
     if not request.old_word.is_in(settled.wording) { continue }
     wording = request.old_word.replace_in(settled.wording, request.new_word)
-    change = redraw(script, alphabet, settled, wording, request.width) catch Refusal(refusal) {
+    change = redraw(script, alphabet, settled, wording, request) catch Refusal(refusal) {
       entries.push(Entry { banner: found, verdict: :refused(settled.wording, wording, refusal) })
       continue
     }
 
     verdict = Verdict.redrawn(settled.wording, wording)
-    entries.push(Entry { banner: found, verdict, change: proof_only(change) })
+    entries.push(Entry {
+      banner: found,
+      verdict,
+      changed_captions: change.changed_captions(),
+      change: proof_only(change),
+    })
+
     edits.push(change)
   }
 
@@ -205,20 +225,27 @@ fn redraw(
   alphabet: Alphabet,
   settled: Settled,
   wording: Str,
-  width: Width?,
+  request: Request,
 ) -> Edit {
-  claim if succeeds and width is some(screen) {
+  claim if succeeds and request.width is some(screen) {
     every line in result.lines { fitting.width_on_screen(line.signs) <= screen }
   }
 
   claim if succeeds {
-    result.place == settled.place and is_redrawing(result, wording, script, alphabet.font, width)
+    result.place == settled.place
+      and is_redrawing(result, wording, script, alphabet.font, request.width)
   }
 
   if script.contents.has(0) { fail Refusal.has_payload }
   strokes = drawing.draw(alphabet.font, wording)
-  screen = fitting.screen_width(script.lines, settled.place, width)
-  lines = fitting.fit(script.lines, settled.place, strokes, screen) catch e {
+  screen = fitting.screen_width(script.lines, settled.place, request.width)
+  swaps = if request.caption_word is some(word) {
+    rewording.swaps(script, settled.place, word, request.new_word.char_list())
+  } else {
+    List<Swap>()
+  }
+
+  lines = fitting.fit(script.lines, settled.place, strokes, screen, swaps) catch e {
     fail Refusal.too_wide(e)
   }
 
@@ -226,5 +253,5 @@ fn redraw(
   if adds_lines and settled.place.has_logo() { fail Refusal.breaks_logo }
   if hazards.find(script, settled.place, lines) is some(hazard) { fail Refusal.hazard(hazard) }
   if adds_lines and script.reads_itself { fail Refusal.reads_itself }
-  Edit { place: settled.place, lines }
+  Edit { place: settled.place, lines, swaps }
 }

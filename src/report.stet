@@ -29,14 +29,18 @@ pub fn describe_entry(entry: Entry, fate: Fate) -> Text {
     :unsure => "skipped {describe(entry.banner.reading)}"
     :refused(from, to, refusal) => "can't replace {change(from, to)}: {reason(refusal)}"
     :redrawn(from, to) => match fate {
-      :saved => "replaced {change(from, to)}"
-      :previewed => "would replace {change(from, to)}"
+      :saved => "replaced {change(from, to)}{in_captions(entry.changed_captions)}"
+      :previewed => "would replace {change(from, to)}{in_captions(entry.changed_captions)}"
       :held_back => "didn't replace {change(from, to)}: another banner in the file was refused"
     }
   }
 }
 
 fn change(from: Str, to: Str) -> Text { "{quoted(from)} with {quoted(to)}" }
+
+fn in_captions(count: Size) -> Text {
+  if count == 0 { "" } else { ", and in {count.with_noun("caption", "captions")}" }
+}
 
 fn reason(refusal: Refusal) -> Text {
   match refusal {

@@ -1,6 +1,7 @@
 // Writes new banners into a script's bytes, keeping the old bytes wherever it can.
 part proofs/rewriting
 
+import ./captions { Swap }
 import ./encoding { Encoding }
 import ./fitting { NewLine }
 import ./frame { is_quote }
@@ -11,8 +12,10 @@ import ./recoloring { Part }
 import ./script { Cell, Line, Script, tab_stop }
 import ./shell { Scanner }
 
-// The lines that take the place of a banner's.
-pub data Edit { place: Place, lines: List<NewLine> }
+// The lines that take the place of a banner's, and the words that they change in its captions.
+pub data Edit { place: Place, lines: List<NewLine>, swaps: List<Swap> = [] }
+
+pub fn Edit.changed_captions(self) -> Size { Set.of(@swaps.map(swap => swap.row)).size }
 
 // What a line shows, and the quotes that are open as it begins.
 data Look { signs: List<Char>, before: Scanner }
@@ -174,7 +177,7 @@ fn banner_bytes(script: Script, change: Edit) -> List<u8>? {
       bytes.extend(script.contents[above.end..above.next])
     }
 
-    written = try line_bytes(script, change.place, line, encoding)
+    written = try line_bytes(script, change, line, encoding)
     bytes.append(with_dot(script, change.place, line, written))
     if ends_document_in_backslash(script, change, at)
         or (ends_in_its_colors(script, change.place, line) and bytes.last() != ' ') {
@@ -191,8 +194,8 @@ fn banner_bytes(script: Script, change: Edit) -> List<u8>? {
   bytes
 }
 
-fn line_bytes(script: Script, place: Place, line: NewLine, encoding: Encoding) -> List<u8>? {
-  model = script.lines[line.model]
+fn line_bytes(script: Script, change: Edit, line: NewLine, encoding: Encoding) -> List<u8>? {
+  (place, model) = (change.place, script.lines[line.model])
   (quoting, how) = line.in_force(script, place)
 
   // Even a row that stays the same is written again if it may have a backslash that isn't doubled.
@@ -201,7 +204,7 @@ fn line_bytes(script: Script, place: Place, line: NewLine, encoding: Encoding) -
   }
 
   after = line.signs.get(line.signs.size - line.inner().right)
-  caption = try caption_bytes(script, place, line)
+  caption = try caption_bytes(script, change, line, encoding)
   (left, right) = try mark_bytes(script, place, line)
 
   // Spaces in place of tabs that the shell takes off would push the row to the right.
@@ -232,19 +235,19 @@ fn line_bytes(script: Script, place: Place, line: NewLine, encoding: Encoding) -
   concat([left, before, try encoding.encode(strokes), caption, right])
 }
 
-// Returns the old bytes of the line's caption, and the blanks after it. Returns none if it would go
-// into other quotes, or away from the arguments of its conversions.
-fn caption_bytes(script: Script, place: Place, line: NewLine) -> List<u8>? {
+// Returns the old bytes of the line's caption with any new words, and the blanks after it. Returns
+// none if it would go into other quotes, or away from the arguments of its conversions.
+fn caption_bytes(script: Script, change: Edit, line: NewLine, encoding: Encoding) -> List<u8>? {
   if line.trim.caption == 0 { return List<u8>() }
+  place = change.place
   (source, marks) = (script.lines[line.caption_model], place.frame_of(line.caption_model))
   start = source.signs.size - place.trim_of(line.caption_model).within(marks).right
   end = stroke_end(source.signs[..source.signs.size - marks.right])
   loses_arguments = source.signs[start..end].has(conversion_mark)
     and source.quotes.any(quote => quote.start <= start < quote.end and source.encloses(quote))
     and marks.right_mark(source) != line.signs[line.signs.size - line.frame.right..]
-  if loses_arguments or script.in_force_at(source, start) != line.in_force(script, place) {
-    return none
-  }
+  (quoting, how) = line.in_force(script, place)
+  if loses_arguments or script.in_force_at(source, start) != (quoting, how) { return none }
 
   cells = script.cells(source)
   last = if marks.right == 0 and line.frame.right == 0 {
@@ -253,7 +256,16 @@ fn caption_bytes(script: Script, place: Place, line: NewLine) -> List<u8>? {
     offset(source, cells, end)
   }
 
-  concat([script.contents[cells[start].at..last], " ".repeat(line.trim.caption - (end - start))])
+  var bytes = List<u8>(), at = cells[start].at, blanks = line.trim.caption - (end - start)
+  for swap in change.swaps {
+    if place.line_of(swap.row) != line.caption_model { continue }
+    bytes.extend(script.contents[at..cells[start + swap.start].at])
+    bytes.append(try encoding.encode(shell.written(swap.word, false, none, quoting, how)))
+    at = offset(source, cells, start + swap.end)
+    blanks -= swap.word.size - (swap.end - swap.start)
+  }
+
+  concat([bytes, script.contents[at..last], " ".repeat(blanks)])
 }
 
 // Returns the line's left and right marks. Returns none if a color would go into other quotes.

@@ -1,6 +1,7 @@
 // Lists and replaces banners in the font of model names, for the tests.
 import ./alphabet { Alphabet }
 import ./finder
+import ./font { Font }
 import ./replacing { Request }
 import ./report
 import ./samples { models, rows_of }
@@ -41,7 +42,28 @@ pub fn has_exact(text: Str, name: Str = "a") -> Bool {
 // Returns the text to save, or else the end of what's reported.
 pub fn replaced(text: Str, from: Str, to: Str, name: Str = "a") -> Text {
   request = Request { old_word: Word(models(), from), new_word: to, assumed: [], width: none }
-  plan = replacing.plan(name, Script(name, text), Alphabet(models()), request) catch _ {
+  outcome(name, text, models(), request)
+}
+
+// The same with --captions.
+pub fn reworded(
+  text: [u8],
+  from: Str,
+  to: Str,
+  name: Str = "a",
+  lettering: Font = models(),
+) -> Text {
+  outcome(name, text, lettering, Request {
+    old_word: Word(lettering, from),
+    new_word: to,
+    assumed: [],
+    width: none,
+    caption_word: Word.as_typed(from),
+  })
+}
+
+fn outcome(name: Str, text: [u8], lettering: Font, request: Request) -> Text {
+  plan = replacing.plan(name, Script(name, text), Alphabet(lettering), request) catch _ {
     panic("no letter is missing")
   }
 

@@ -4,13 +4,19 @@ import ./font { Font }
 
 pub type Letters = List<Char> where it.size > 0
 
-// A word or a phrase, spelled as a reading in some font would spell it.
+// A word or a phrase, spelled as a reading in some font would spell it, or as it was typed.
 pub type Word { pub readonly letters: Letters }
 
 pub fn Word.new(font: Font, text: Str) -> Word {
   require not text.is_empty()
 
   Word { letters: font.spell(text).char_list() }
+}
+
+pub fn Word.as_typed(text: Str) -> Word {
+  require not text.is_empty()
+
+  Word { letters: text.char_list() }
 }
 
 pub fn is_word_letter(letter: Char) -> Bool {
@@ -25,7 +31,7 @@ pub fn Word.may_precede(self, after: Char) -> Bool {
   not (is_word_letter(after) and is_word_letter(@letters[@letters.size - 1]))
 }
 
-fn Word.is_at(self, wording: [Char], at: Int) -> Bool {
+pub fn Word.is_at(self, wording: [Char], at: Int) -> Bool {
   end = at + @letters.size
   end <= wording.size
     and wording[at..end] == @letters

@@ -1,0 +1,66 @@
+import ./font
+import ./samples { framed, models_file, rows_of }
+import ./trials { captioned, reworded }
+
+type Piece = word | small | digit | space | dash | accent
+type Pieces = List<Piece> where it.size <= 5
+
+test "a caption changes just where the word is a whole run of letters and digits" (pieces: Pieces) {
+  caption = "({pieces.map(piece => ["ATLAS", "Atlas", "2", " ", "-", "é"][Int(piece)]).join("")})"
+  runs = caption.char_list()
+    .chunks_by(sign => sign is ' ' | '-' | '(' | ')')
+    .map(run => run.map(sign => "{sign}").join(""))
+  changed = runs.map(run => if run == "ATLAS" { "I ATLAS" } else { copy run }).join("")
+  expect reworded(framed("", captioned("ATLAS", [(2, 1, "v{caption}")])), "ATLAS", "I ATLAS")
+    == framed("", captioned("I ATLAS", [(2, 1, "v{changed}")]))
+}
+
+test "captions begin where they would without the option, and closing marks follow them" {
+  (left, right) = each(("", ""), ("\t// ", ""), ("/* ", " */"), ("echo '", "' >>motd"))
+  head = if left.is_empty() or left.has('/') { "" } else { "#!/bin/bash\n" }
+  new_word = each("MERCURY", "I", "Vega")
+  [before, after] = ["ATLAS", new_word].map(word => {
+    rows = captioned(word, [(0, 4, word), (2, 2, "x {word},{word}"), (5, 1, "{word} 2")])
+    head + framed(left, rows, right)
+  }) else panic("there are two")
+
+  expect reworded(before, "ATLAS", new_word) == after
+}
+
+fn lined_up(left: Str, word: Str, room: Int, right: Str) -> Text {
+  rows = captioned(word, [(3, 2, "{word} tools")]).map(row => row.pad_end(room))
+  "#!/bin/bash\n{framed(left, rows, right)}"
+}
+
+test "a border stays, and the new caption has to fit inside it" {
+  expect reworded(lined_up("# ", "ATLAS", 58, " #"), "ATLAS", "MERCURY")
+    == lined_up("# ", "MERCURY", 58, " #")
+  expect reworded(lined_up("# ", "ATLAS", 57, " #"), "ATLAS", "MERCURY")
+    == "it needs 43 columns, and there are 42"
+}
+
+test "closing quotes that are lined up stay so" {
+  (short, long) = (lined_up("echo '", "ATLAS", 46, "'"), lined_up("echo '", "MERCURY", 58, "'"))
+  expect reworded(short, "ATLAS", "MERCURY") == long and reworded(long, "MERCURY", "ATLAS") == short
+}
+
+test "a caption keeps its tabs and its last blanks, and a tab keeps its width" {
+  [before, after] = [("ATLAS", 0), ("Vega", 1)].map(
+    ((word, gap)) => framed("# ", captioned(word, [(4, gap, "a\t{word}!")])).replace("!", " \t")
+  ) else panic("there are two")
+  expect reworded(before, "ATLAS", "Vega") == after
+  expect reworded(framed("# ", captioned("ATLAS", [(4, 0, "ATLAS\tb")])), "ATLAS", "Vega")
+    == "the file's encoding or quotes can't hold the new strokes"
+}
+
+test "the new word has the banner's encoding" {
+  shape = ` _ @|.|@| |@| |@|_|@   `
+  lettering = font.parse(models_file([('Ä', shape)])) catch _ { panic("it's well formed") }
+  [before, after] = ["ATLAS", "ÄRA"].map(word => {
+    var rows = rows_of(lettering, word)
+    rows[2] += "  © {word} ©"
+    framed("# ", rows).chars.map(sign => u8(Int(sign)))
+  }) else panic("there are two")
+
+  expect reworded(before, "ATLAS", "ÄRA", lettering: lettering) == after.utf8_lossy()
+}

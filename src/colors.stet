@@ -49,15 +49,20 @@ fn hidden_end(mark: [Char], at: Int) -> Int? {
     ['$', '(', ..] => closed_by(")", mark, skip(mark, at + 2, ""))
     ['$', '0'..='9', ..] => at + 2
     ['$', sign, ..] if is_in_name(sign) => skip(mark, at + 1, "")
-    ['\u{1b}', ..] => color_end(mark, at + 1)
-    [sign, ..] if sign == '\\' or sign == escape_mark => {
-      if mark.get(at + 1) == 'n' { return at + 2 }
-      name = try escape_names.first_where(name => has_at(name, mark, at + 1))
-      color_end(mark, at + 1 + name.size)
-    }
-    else => none
+    [sign, 'n', ..] if is_backslash(sign) => at + 2
+    else => color_end(mark, try after_escape_sign(mark, at))
   }
 }
+
+// Returns the end of the escape character that begins at `at`, however it's written.
+pub fn after_escape_sign(mark: [Char], at: Int) -> Int? {
+  if mark[at] == '\u{1b}' { return at + 1 }
+  if not is_backslash(mark[at]) { return none }
+  name = try escape_names.first_where(name => has_at(name, mark, at + 1))
+  at + 1 + name.size
+}
+
+fn is_backslash(sign: Char) -> Bool { sign == '\\' or sign == escape_mark }
 
 // `at` is just after an escape character.
 fn color_end(mark: [Char], at: Int) -> Int? {

@@ -2,22 +2,26 @@
 import ./captions { Swap }
 import ./place { Place }
 import ./script { Script }
+import ./syntax { Syntax }
 import ./word { Word }
 
-// Returns a swap for each whole word, from left to right on each row.
+// Returns a swap for each whole word that's printed, from left to right on each row.
 pub fn swaps(script: Script, place: Place, old_word: Word, new_word: [Char]) -> List<Swap> {
   var found = List<Swap>()
   if new_word == old_word.letters { return found }
-  for row in 0..place.trims.size {
-    signs = captions.on_row(script.lines, place, row).signs
-    var at = 0
-    while at < signs.size {
-      if old_word.is_at(signs, at) {
-        found.push(Swap { row, start: at, end: at + old_word.letters.size, word: new_word })
-        at += old_word.letters.size
-      } else {
-        at += 1
-      }
+  for row, trim in place.trims {
+    if trim.caption == 0 { continue }
+    written = captions.on_row(script.lines, place, row).signs
+    printed = Syntax(script, place, row).printed()
+    var end: Size = 0
+    for at, start in printed.columns {
+      if start < end or not old_word.is_at(printed.signs, at) { continue }
+
+      // A color inside the word would have no place in the new one.
+      last = printed.columns[at + old_word.letters.size - 1]
+      if written[start..last + 1] != old_word.letters { continue }
+      end = last + 1
+      found.push(Swap { row, start, end, word: new_word })
     }
   }
 

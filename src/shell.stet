@@ -306,6 +306,17 @@ fn Scanner.follow_syntax(edit self, line: [Char], at: Int) {
   }
 }
 
+// Returns the size of the $(…), ${…} or `…` that the text begins with, or else all of its size.
+pub fn expansion_size(text: [Char]) -> Size {
+  var scanner = Scanner { is_shell: true, open: [:quote(:double)] }, quoting = Quoting.double
+  for at in 0..text.size {
+    quoting = scanner.after(text, at, quoting)
+    if at > 0 and scanner.open.size == 1 { return at + 1 }
+  }
+
+  text.size
+}
+
 // Whether the word is at `at`, where a command may begin.
 fn is_keyword(word: Str, line: [Char], at: Int) -> Bool {
   if text_of(line[at..].first_items(word.size)) != word { return false }

@@ -1,0 +1,111 @@
+// Tells a caption's text from the code in it: its variables, commands, escapes and conversions.
+import unicode
+import ./captions
+import ./colors
+import ./place { Place }
+import ./printing { Printing, conversion_mark, escape_mark }
+import ./script { Script }
+import ./shell { Quoting }
+
+// These stand for a sign that means nothing where it is, and for code that may print anything.
+const inert: Char = '\u{fdd2}'
+const unknown: Char = '\u{fdd3}'
+
+// A caption's `signs`, and the same as `code`, where only those that mean something look special.
+// `escapes` is a way that it may be printed, whose escapes its line doesn't mark.
+pub type Syntax {
+  signs: List<Char>,
+  code: List<Char> = [],
+  tabs: List<Bool> = [],
+  quoting: Quoting,
+  escapes: Printing,
+}
+
+// What a caption prints, and where each of those signs is written in it.
+pub data Printed { signs: List<Char> = [], columns: List<Size> = [] }
+
+// The banner has to have a caption on this row of the font.
+pub fn Syntax.new(script: Script, place: Place, row: Int) -> Syntax {
+  (line, caption) = (script.lines[place.line_of(row)], captions.on_row(script.lines, place, row))
+  start = place.frame_of(place.line_of(row)).left + caption.column
+  (quoting, how) = script.in_force_at(line, start)
+  is_in_doubt = how == :unfollowed or (how == :plain_echo and not shell.names_bash(script.contents))
+  escapes = if is_in_doubt { how } else { Printing.verbatim }
+
+  var syntax = Syntax { signs: caption.signs, quoting, escapes }
+  cells = script.cells(line)[start..]
+  for at, cell in cells[..caption.signs.size] {
+    size = (cells.get(at + 1)?.at else line.end) - cell.at
+    syntax.code.push(syntax.meaning(at, is_escaped: size > 1))
+    syntax.tabs.push(script.contents[cell.at] == '\t')
+  }
+
+  syntax
+}
+
+fn Syntax.meaning(self, at: Size, is_escaped: Bool) -> Char {
+  is_live = @quoting is :double | :here_document and not is_escaped
+  match @signs[at] {
+    '\\' | '"' if @code.last() == escape_mark or @code.last() == '\\' => inert
+    '\\' if @escapes.begins_escape(@signs[at..]) => escape_mark
+    '\\' if @quoting == :dollar and not is_escaped and is_escape(@signs[at..]) => escape_mark
+    '\\' | '$' | '`' | '"' | '\'' if not is_live => inert
+    else => @signs[at]
+  }
+}
+
+fn is_escape(text: [Char]) -> Bool { Printing.unfollowed.begins_escape(text) }
+
+// Colors and plain variables are taken to print nothing. Other code and tabs part words.
+pub fn Syntax.printed(self) -> Printed {
+  var printed = Printed {}, at: Size = 0
+  while at < @code.size {
+    if @code[at] is '$' | '\u{1b}' | '\u{fdd0}' and colors.end_at(@code, at) is some(end) {
+      at = end
+      continue
+    }
+
+    size = code_size(@code[at..])
+    printed.signs.push(if size is none and not @tabs[at] { @signs[at] } else { unknown })
+    printed.columns.push(at)
+    at += size else 1
+  }
+
+  printed
+}
+
+// Returns the size of the code that the text begins with. What isn't closed takes all the rest.
+fn code_size(text: [Char]) -> Size? {
+  match text {
+    ['$', '(' | '{', ..] | ['`', ..] => shell.expansion_size(text)
+    ['$', '[', ..] => through(text, sign => sign == ']')
+    ['$', '-' | '#' | '?' | '*' | '@' | '!', ..] => 2
+    [sign, _, ..] if sign == escape_mark or sign == '\u{1b}' => escape_size(text)
+    [sign, ..] if sign == conversion_mark => through(text, next => unicode.is_letter(next))
+    else => none
+  }
+}
+
+fn escape_size(text: [Char]) -> Size {
+  // A terminal's command, such as one that moves the cursor, ends at a letter.
+  if colors.after_escape_sign(text, 0) is some(end) and text.get(end) == '[' {
+    return end + through(text[end..], sign => unicode.is_letter(sign))
+  }
+
+  (radix, most) = match text[1] {
+    '0' => (8, 3)
+    '1'..='7' => (8, 2)
+    'x' => (16, 2)
+    'u' => (16, 4)
+    'U' => (16, 8)
+    else => return 2
+  }
+
+  digits = text[2..].first_items(most)
+  2 + (digits.find_where(sign => sign.to_digit(radix) is none) else digits.size)
+}
+
+// Returns the size of the text up to and with the first sign that closes it, after its own first.
+fn through(text: [Char], closes: fn(Char) -> Bool) -> Size {
+  if text[1..].find_where(closes) is some(at) { at + 2 } else { text.size }
+}

@@ -21,7 +21,7 @@ pub type Hazard =
 
 // The characters that may mean something where a banner stands. With `has_escapes`, what one
 // means may depend on what follows it.
-data Special { signs: Text = "", has_escapes: Bool = false }
+pub data Special { signs: Text = "", has_escapes: Bool = false }
 
 // A special character or an escape. `escapes_end` is for a backslash that's the last of its row.
 data Use { strokes: Text, escapes_end: Bool }
@@ -165,19 +165,34 @@ fn echoes_differ(signs: [Char], marks: Frame) -> Bool {
   any at in 0..text.size { Printing.plain_echo.begins_escape(text[at..]) }
 }
 
-fn risky_strokes(lines: [Line], place: Place, new_lines: [NewLine]) -> Text? {
-  (last, string) = (lines[place.bottom - 1], lines[place.top].string)
-  Frame { left, right } = place.marks.middle
-  mark = last.signs[..left]
+// Returns what may be special where a banner stands, apart from what a shell script's own quotes
+// are followed for.
+pub fn special_at(script: Script, place: Place) -> Special {
+  if script.lines[place.top].before.quoting() != :unknown {
+    return special_when_passed_on(script, place)
+  }
+
+  special_in_other_file(script.lines, place) else Special {}
+}
+
+// Returns none in a comment that ends with its line.
+fn special_in_other_file(lines: [Line], place: Place) -> Special? {
+  (Frame { left, right }, string) = (place.marks.middle, lines[place.top].string)
+  mark = lines[place.bottom - 1].signs[..left]
   is_basic = text_of(mark).trim() == "'" and right == 0
-  if string is none and (is_basic or strings.is_line_comment(mark)) {
+  if string is none and (is_basic or strings.is_line_comment(mark)) { return none }
+  opening = if left > 0 { mark } else { opening_above(lines[..place.top]) }
+  special_in(string).plus(special_after(opening))
+}
+
+fn risky_strokes(lines: [Line], place: Place, new_lines: [NewLine]) -> Text? {
+  (last, right) = (lines[place.bottom - 1], place.marks.middle.right)
+  special = special_in_other_file(lines, place) else {
     // In C or a makefile, this would join the next line to the comment.
     joins = new_lines.last()?.signs.last() == '\\' and last.signs.last() != '\\'
     return if joins { "\\" } else { none }
   }
 
-  opening = if left > 0 { mark } else { opening_above(lines[..place.top]) }
-  special = special_in(string).plus(special_after(opening))
   if new_special(lines, place, new_lines, special) is some(strokes) { return strokes }
 
   old_strokes = place.lettering_in(lines).map(row => text_of(row)).join("\n")
@@ -225,7 +240,7 @@ fn Special.uses_in(self, row: [Char]) -> List<Use> {
   uses
 }
 
-fn combines(sign: Char, next: Char) -> Bool {
+pub fn combines(sign: Char, next: Char) -> Bool {
   match sign {
     '\\' => opens_string(next) or next is '\\' | '$' or (is_in_name(next) and next != '_')
     '$' => next == '$' or is_in_name(next) or special_after_dollar.chars.has(next)

@@ -2,23 +2,28 @@
 import unicode
 import ./captions
 import ./colors
+import ./hazards { Special }
 import ./place { Place }
 import ./printing { Printing, conversion_mark, escape_mark }
-import ./script { Script }
+import ./script { Script, inner_start }
 import ./shell { Quoting }
+import ./strings { opens_string }
 
 // These stand for a sign that means nothing where it is, and for code that may print anything.
 const inert: Char = '\u{fdd2}'
 const unknown: Char = '\u{fdd3}'
 
 // A caption's `signs`, and the same as `code`, where only those that mean something look special.
-// `escapes` is a way that it may be printed, whose escapes its line doesn't mark.
+// `escapes` is a way that it may be printed, whose escapes its line doesn't mark. `special` is for
+// a string or a command of some other language, and `quotes` has those that its mark opens it with.
 pub type Syntax {
   signs: List<Char>,
   code: List<Char> = [],
   tabs: List<Bool> = [],
   quoting: Quoting,
   escapes: Printing,
+  special: Special,
+  quotes: List<Char>,
 }
 
 // What a caption prints, and where each of those signs is written in it.
@@ -27,15 +32,23 @@ pub data Printed { signs: List<Char> = [], columns: List<Size> = [] }
 // The banner has to have a caption on this row of the font.
 pub fn Syntax.new(script: Script, place: Place, row: Int) -> Syntax {
   (line, caption) = (script.lines[place.line_of(row)], captions.on_row(script.lines, place, row))
-  start = place.frame_of(place.line_of(row)).left + caption.column
+  left = place.frame_of(place.line_of(row)).left
+  start = left + caption.column
   (quoting, how) = script.in_force_at(line, start)
   is_in_doubt = how == :unfollowed or (how == :plain_echo and not shell.names_bash(script.contents))
   escapes = if is_in_doubt { how } else { Printing.verbatim }
 
-  var syntax = Syntax { signs: caption.signs, quoting, escapes }
-  cells = script.cells(line)[start..]
-  for at, cell in cells[..caption.signs.size] {
-    size = (cells.get(at + 1)?.at else line.end) - cell.at
+  cells = script.cells(line)
+  var syntax = Syntax {
+    signs: caption.signs,
+    quoting,
+    escapes,
+    special: hazards.special_at(script, place),
+    quotes: line.signs[inner_start(line, cells[..left])..left].filter(sign => opens_string(sign)),
+  }
+
+  for at, cell in cells[start..][..caption.signs.size] {
+    size = (cells.get(start + at + 1)?.at else line.end) - cell.at
     syntax.code.push(syntax.meaning(at, is_escaped: size > 1))
     syntax.tabs.push(script.contents[cell.at] == '\t')
   }
@@ -44,9 +57,14 @@ pub fn Syntax.new(script: Script, place: Place, row: Int) -> Syntax {
 }
 
 fn Syntax.meaning(self, at: Size, is_escaped: Bool) -> Char {
-  is_live = @quoting is :double | :here_document and not is_escaped
+  is_live = (@quoting is :double | :here_document and not is_escaped)
+    or @special.signs.chars.has(@signs[at])
   match @signs[at] {
     '\\' | '"' if @code.last() == escape_mark or @code.last() == '\\' => inert
+    '\\'
+      if @special.has_escapes
+        and @signs.get(at + 1) is some(next)
+        and hazards.combines('\\', next) => escape_mark
     '\\' if @escapes.begins_escape(@signs[at..]) => escape_mark
     '\\' if @quoting == :dollar and not is_escaped and is_escape(@signs[at..]) => escape_mark
     '\\' | '$' | '`' | '"' | '\'' if not is_live => inert
@@ -60,12 +78,14 @@ fn is_escape(text: [Char]) -> Bool { Printing.unfollowed.begins_escape(text) }
 pub fn Syntax.printed(self) -> Printed {
   var printed = Printed {}, at: Size = 0
   while at < @code.size {
-    if @code[at] is '$' | '\u{1b}' | '\u{fdd0}' and colors.end_at(@code, at) is some(end) {
+    guessed = @guessed_size(@code[at..])
+    may_be_color = guessed is none and @code[at] is '$' | '\u{1b}' | '\u{fdd0}'
+    if may_be_color and colors.end_at(@code, at) is some(end) {
       at = end
       continue
     }
 
-    size = code_size(@code[at..])
+    size = guessed else code_size(@code[at..])
     printed.signs.push(if size is none and not @tabs[at] { @signs[at] } else { unknown })
     printed.columns.push(at)
     at += size else 1
@@ -86,6 +106,24 @@ fn code_size(text: [Char]) -> Size? {
   }
 }
 
+// The same as `code_size`, for what other languages may have in a string, or put between two.
+fn Syntax.guessed_size(self, text: [Char]) -> Size? {
+  if @special.signs.is_empty() { return none }
+  match text {
+    [quote, ..] if @quotes.has(quote) => through(text, sign => sign == quote)
+    ['{', ..] => through(text, sign => sign == '}')
+    ['%' | '\\', '(', ..] => through(text, sign => sign == ')')
+    ['$' | '%' | '!', next, ..] if colors.is_in_name(next) => {
+      end = 1 + (text[1..].find_where(sign => not is_in_variable(sign)) else (text.size - 1))
+      if text[0] != '$' and text.get(end) == text[0] { end + 1 } else { end }
+    }
+    else => none
+  }
+}
+
+// A variable may have parts, as in $env:HOME, $a->b[c] or %PATH:a=b%.
+fn is_in_variable(sign: Char) -> Bool { colors.is_in_name(sign) or ":=->[]".chars.has(sign) }
+
 fn escape_size(text: [Char]) -> Size {
   // A terminal's command, such as one that moves the cursor, ends at a letter.
   if colors.after_escape_sign(text, 0) is some(end) and text.get(end) == '[' {
@@ -98,6 +136,7 @@ fn escape_size(text: [Char]) -> Size {
     'x' => (16, 2)
     'u' => (16, 4)
     'U' => (16, 8)
+    '$' => return 1  // An outer shell may expand it before the backslash counts.
     else => return 2
   }
 

@@ -5,7 +5,9 @@ import ./trials { captioned, reworded }
 fn file(form: Str, wording: Str, caption: Str) -> Text {
   line = form.lines().first_where(line => line.contains("ROW")) else panic("it has a row")
   (left, some(right)) = line.cut_text("ROW") else panic("it has a row")
-  form.replace("{line}\n", framed(left, captioned(wording, [(3, 1, "x {caption}")]), right))
+  form
+    .replace("{line}\n", framed(left, captioned(wording, [(3, 1, "x {caption}")]), right))
+    .replace("@echo\n", "@echo.\n")
 }
 
 // In the caption, # stands for the word where it's replaced. No stroke here needs an escape.
@@ -61,4 +63,24 @@ test "bash's own echo has no escapes" { expect_reworded(bash("echo 'ROW'"), `\# 
 test "a tab isn't a phrase's blank, however wide it is" {
   text = framed("", captioned("I I", [(3, each(1..9), "x I\tI")]))
   expect reworded(text, "I I", "I I ") == text
+}
+
+test "what looks like code in another language's string or command is left as it is" {
+  (name, form, caption) = each(
+    ("a.py", "print(f\"ROW\")\n", `# {TITLE} %(TITLE)s \t# \033[1m# \"#\" 5%d" + TITLE + " '#'`),
+    ("a.py", "print(\"\"\"\nROW\n\"\"\")\n", `"#" \\# \TITLE 100% #!`),
+    ("a.bat", "@echo ROW\n", `%TITLE% !TITLE! %A%#%B% C:\# Ann's #`),
+    ("a.ps1", "Write-Host \"ROW\"\n", "$env:TITLE #"),
+    ("Makefile", "\t@echo 'ROW'\n", "$(TITLE) $$TITLE #"),
+  )
+  expect_reworded(form, caption, name)
+}
+
+test "so is code in text that a shell script passes on" {
+  expect_reworded(bash("bash <<'E'\necho \"ROW\"\nE"), "$TITLE # $(a TITLE) #")
+  expect_reworded(bash("bash <<E\necho \"ROW\"\nE"), `\$TITLE # \$(a TITLE) # \\$TITLE`)
+}
+
+test "another language's comments are text" {
+  expect_reworded(each("// ROW\n", "/*\n * ROW\n */\n", "REM ROW\n"), "$# %#% \{#} \\#")
 }

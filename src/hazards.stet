@@ -137,7 +137,7 @@ fn misprinted(script: Script, place: Place, line: NewLine) -> Char? {
 }
 
 // Whether a stroke would become part of the variable or the numeric escape that a mark ends in.
-fn runs_on(mark: [Char], stroke: Char, quoting: Quoting, how: Printing) -> Bool {
+pub fn runs_on(mark: [Char], stroke: Char, quoting: Quoting, how: Printing) -> Bool {
   at = mark.find_last_where(sign => not is_in_name(sign)) else return false
   if mark[at] == '$' and quoting is :double | :here_document {
     return is_in_name(stroke) or (at + 1 == mark.size and special_after_dollar.chars.has(stroke))
@@ -183,6 +183,15 @@ fn special_in_other_file(lines: [Line], place: Place) -> Special? {
   if string is none and (is_basic or strings.is_line_comment(mark)) { return none }
   opening = if left > 0 { mark } else { opening_above(lines[..place.top]) }
   special_in(string).plus(special_after(opening))
+}
+
+// Returns the end of a comment or a long string that new text has more often than the old had.
+pub fn new_closer(lines: [Line], place: Place, old_text: Str, new_text: Str) -> Text? {
+  if lines[place.top].before.quoting() != :unknown or special_in_other_file(lines, place) is none {
+    return none
+  }
+
+  copy closers.first_where(closer => new_text.count(closer) > old_text.count(closer))
 }
 
 fn risky_strokes(lines: [Line], place: Place, new_lines: [NewLine]) -> Text? {

@@ -251,7 +251,9 @@ fn redraw(
 
   adds_lines = lines.size > settled.place.size()
   if adds_lines and settled.place.has_logo() { fail Refusal.breaks_logo }
-  if hazards.find(script, settled.place, lines) is some(hazard) { fail Refusal.hazard(hazard) }
+  risk =
+    hazards.find(script, settled.place, lines) else rewording.hazard(script, settled.place, swaps)
+  if risk is some(hazard) { fail Refusal.hazard(hazard) }
   if adds_lines and script.reads_itself { fail Refusal.reads_itself }
   Edit { place: settled.place, lines, swaps }
 }

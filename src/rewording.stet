@@ -1,5 +1,7 @@
-// Finds where a word is to be replaced in a banner's captions.
+// Finds where a word is to be replaced in a banner's captions, and whether that's safe.
 import ./captions { Swap }
+import ./hazards { Hazard }
+import ./picture { text_of }
 import ./place { Place }
 import ./script { Script }
 import ./syntax { Syntax }
@@ -26,4 +28,25 @@ pub fn swaps(script: Script, place: Place, old_word: Word, new_word: [Char]) -> 
   }
 
   found
+}
+
+// Returns what could be taken for code, once the captions have their new words.
+pub fn hazard(script: Script, place: Place, all_swaps: [Swap]) -> Hazard? {
+  for own in all_swaps.chunks_by(swap => swap.row) {
+    row = own[0].row
+    syntax = Syntax(script, place, row)
+    for swap in own {
+      if syntax.risk_in(swap) is some(sign) { return :stroke("{sign}") }
+    }
+
+    at = place.line_of(row)
+    start = place.frame_of(at).left + captions.on_row(script.lines, place, row).column
+    rest = script.lines[at].signs[start..]
+    new_rest = captions.swapped(rest, row, own)
+    if hazards.new_closer(script.lines, place, text_of(rest), text_of(new_rest)) is some(closer) {
+      return :stroke(closer)
+    }
+  }
+
+  none
 }

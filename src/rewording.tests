@@ -1,5 +1,5 @@
 import ./font
-import ./samples { framed, models_file, rows_of }
+import ./samples { font_of, framed, models_file, rows_of }
 import ./trials { captioned, reworded }
 
 type Piece = word | small | digit | space | dash | accent
@@ -63,4 +63,74 @@ test "the new word has the banner's encoding" {
   }) else panic("there are two")
 
   expect reworded(before, "ATLAS", "ÄRA", lettering: lettering) == after.utf8_lossy()
+}
+
+table Spot | head: Str       | left: Str  | right: Str {
+  comment  | "#!/bin/sh\n"   | "# "       | ""
+  single   | "#!/bin/bash\n" | "echo '"   | "'"
+  double   | "#!/bin/bash\n" | `echo "`   | `"`
+  dollar   | "#!/bin/bash\n" | "echo $'"  | "'"
+  format   | "#!/bin/sh\n"   | "printf '" | `\n'`
+  dash     | "#!/bin/sh\n"   | "echo '"   | "'"
+  passed   | "#!/bin/sh\n"   | "say '"    | "'"
+  python   | ""              | `print("`  | `")`
+  block    | "/*\n"          | " * "      | ""
+}
+
+// Returns what the caption becomes, or else why it's refused. The font's strokes need no escapes.
+fn Spot.reworded(self, caption: Str, from: Str, to: Str) -> Text {
+  letters = Set.of((from + to).char_list()).keys()
+  shapes = ["+-=@=-+", "+==@=++", "++=@==+", "+-+@=-=", "=-+@+-=", "=++@+=="]
+  lettering = font_of(0, List.filled_by(letters.size, at => (letters[at], shapes[at])))
+  var rows = rows_of(lettering, from)
+  rows[0] += " x {caption}"
+  text = reworded(@head + framed(@left, rows, @right), from, to, lettering: lettering)
+  rest = text.cut_text(" x ").1 else return text
+  copy rest.cut('\n').0.trim_suffix(@right)
+}
+
+test "the new word is escaped for its quotes and for what prints it" {
+  (spot, written) = each(
+    (Spot.comment, `'"$%\`),
+    (Spot.single, `'\''"$%\`),
+    (Spot.double, `'\"\$%\\`),
+    (Spot.dollar, `\'"$%\\`),
+    (Spot.format, `'\''"$%%\\`),
+  )
+  expect spot.reworded("A.", "A", `'"$%\`) == "{written}."
+}
+
+test "the old word is matched as it's printed" {
+  expect Spot.single.reworded(`A'\''s`, "A's", "B") == "B"
+  expect Spot.format.reworded("A%%", "A%", "B") == "B"
+}
+
+test "a new word is refused if it could be code, alone or with what's next to it" {
+  (spot, caption, from, to, risk) = each(
+    (Spot.dash, "A", "A", `B\`, `\`),
+    (Spot.passed, "A", "A", "B%", "%"),
+    (Spot.python, "A", "A", `B"`, `"`),
+    (Spot.block, "A", "A", "B*/", "*/"),
+    (Spot.block, "A/2", "A", "B*", "*/"),
+    (each(Spot.dash, Spot.passed, Spot.dollar), `C:\A`, "A", "v", "v"),
+    (Spot.double, `C:\A`, "A", "$B", "$"),
+    (Spot.double, "$V.A", ".A", "B", "B"),
+    (Spot.format, `\7A`, "A", "1", "1"),
+  )
+  expect spot.reworded(caption, from, to) == "its {risk} could be taken for code there"
+}
+
+test "so is one that wouldn't read back" {
+  (spot, caption, to) = each((Spot.format, `C:\A`, "v"), (Spot.comment, "A", "B "))
+  expect spot.reworded(caption, "A", to)
+    == "the file's encoding or quotes can't hold the new strokes"
+}
+
+test "but not if what comes before it is complete" {
+  (spot, before) = each(
+    (Spot.single, `C:\`),
+    (each(Spot.dash, Spot.passed, Spot.dollar, Spot.format, Spot.python), `C:\\`),
+    (Spot.double, each(`\$`, "$1", `${V}`)),
+  )
+  expect spot.reworded("{before}A", "A", "v") == "{before}v"
 }

@@ -1,6 +1,6 @@
 // Tells a caption's text from the code in it: its variables, commands, escapes and conversions.
 import unicode
-import ./captions
+import ./captions { Swap }
 import ./colors
 import ./hazards { Special }
 import ./place { Place }
@@ -62,17 +62,46 @@ fn Syntax.meaning(self, at: Size, is_escaped: Bool) -> Char {
   match @signs[at] {
     '\\' | '"' if @code.last() == escape_mark or @code.last() == '\\' => inert
     '\\'
-      if @special.has_escapes
-        and @signs.get(at + 1) is some(next)
-        and hazards.combines('\\', next) => escape_mark
-    '\\' if @escapes.begins_escape(@signs[at..]) => escape_mark
-    '\\' if @quoting == :dollar and not is_escaped and is_escape(@signs[at..]) => escape_mark
+      if is_live
+        or @escapes != :verbatim
+        or (@quoting == :dollar and not is_escaped) => if @is_escape(@signs.get(at + 1) else ' ') {
+          escape_mark
+        } else {
+          '\\'
+        }
     '\\' | '$' | '`' | '"' | '\'' if not is_live => inert
     else => @signs[at]
   }
 }
 
-fn is_escape(text: [Char]) -> Bool { Printing.unfollowed.begins_escape(text) }
+// Whether a backslash begins an escape with this sign.
+fn Syntax.is_escape(self, next: Char) -> Bool {
+  @escapes.begins_escape(['\\', next])
+    or (@quoting == :dollar and Printing.unfollowed.begins_escape(['\\', next]))
+    or (@special.has_escapes and hazards.combines('\\', next))
+}
+
+// Returns a sign of the new word that could be taken for code, however it's escaped.
+pub fn Syntax.risk_in(self, swap: Swap) -> Char? {
+  for sign in swap.word {
+    if @special.signs.chars.has(sign)
+        or (sign == '\\' and @escapes != :verbatim)
+        or (sign == '%' and @escapes == :unfollowed) {
+      return sign
+    }
+  }
+
+  // A bare backslash may take the word's first sign, or the backslash that it's written with.
+  (before, first) = (@code[..swap.start], swap.word[0])
+  if before.last() == '\\' and (@is_escape(first) or opens_string(first) or first is '\\' | '$') {
+    return first
+  }
+
+  // If the old word seems to run on too, as in $1ATLAS, what comes before it is complete.
+  runs_on = hazards.runs_on(before, first, :double, :verbatim)
+    and not hazards.runs_on(before, @signs[swap.start], :double, :verbatim)
+  if runs_on { first } else { none }
+}
 
 // Colors and plain variables are taken to print nothing. Other code and tabs part words.
 pub fn Syntax.printed(self) -> Printed {

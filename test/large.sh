@@ -64,3 +64,17 @@ for word in ATLAS TESS; do
 done
 "$PROGRAM" replace --font "$font" ATLAS TESS ATLAS.sh > out
 cmp ATLAS.sh TESS.sh
+
+# Captions that have the word, and one that has a great many of it among commands and colors.
+captioned() {
+  "$PROGRAM" draw --font "$font" "$1" | awk -v word="$1" -v count="$2" 'NF {
+    printf "echo \"%s", $0
+    for (n = 0; n < count && NR == 3; n++) printf "  %s $(a ATLAS) ${B}%s $ATLAS.", word, word
+    print "\""
+  }'
+}
+for word in ATLAS TESS; do
+  { captioned $word 1 | repeated 500; captioned $word 20000; } > $word.sh
+done
+"$PROGRAM" replace --font "$font" --captions ATLAS TESS ATLAS.sh > out
+cmp ATLAS.sh TESS.sh

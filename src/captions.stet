@@ -11,7 +11,7 @@ pub data Caption { signs: List<Char> = [], column: Size = 0 }
 pub fn Caption.end(self) -> Int { @column + @signs.size }
 
 // `word` takes the place of the signs `start..end`, in the caption on this row of the font.
-pub data Swap { row: Int, start: Size, end: Size, word: List<Char> }
+pub data Swap { row: Int, start: Size, end: Size, word: List<Char> } where start < end
 
 // Returns where the row's caption begins, if its strokes reach at least as far as `from`.
 pub fn start_in(row: [Char], from: Size, alphabet: Alphabet) -> Size? {
@@ -58,10 +58,31 @@ pub fn on_row(lines: [Line], place: Place, row: Int) -> Caption {
   Caption { signs: copy body[body.size - size..stroke_end(body)], column: body.size - size }
 }
 
+// The signs before `end` in the caption on this row, with each of its swaps made and no other
+// change.
+pub spec fn with_swaps(signs: [Char], end: Int, row: Int, swaps: [Swap]) -> [Char] {
+  last = swaps.last() else return signs_between(signs, 0, end)
+  earlier = swaps[..swaps.size - 1]
+  if last.row != row { return with_swaps(signs, end, row, earlier) }
+  with_swaps(signs, last.start, row, earlier) + last.word + signs_between(signs, last.end, end)
+}
+
+spec fn signs_between(signs: [Char], from: Int, to: Int) -> [Char] {
+  if 0 <= from <= to <= signs.size { signs[from..to] } else { [] }
+}
+
 // Returns the new text of the caption on this row. Its swaps have to be in order.
 pub fn swapped(signs: [Char], row: Int, swaps: [Swap]) -> List<Char> {
+  claim result == with_swaps(signs, signs.size, row, swaps)
+  claim if swaps.is_empty() or signs.is_empty() { result == signs }
+
   var text = List<Char>(), at: Size = 0
-  for swap in swaps {
+  for done, swap in swaps {
+    invariant at > 0 or text.is_empty()
+    invariant every end in at..=signs.size {
+      with_swaps(signs, end, row, swaps[..done]) == text + signs[at..end]
+    }
+
     if swap.row != row { continue }
     text.extend(signs[at..swap.start])
     text.extend(swap.word)

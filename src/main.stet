@@ -101,6 +101,16 @@ fn run(options: Options) -> Outcome {
       and every at, text in choices.assume { request.assumed[at] == text }
   }
 
+  // Captions are only changed on request, and by the word as it was typed.
+  claim before replacing.plan(_, _, _, request) {
+    options.command is :replace(old_word, _, _, choices)
+      and if request.caption_word is some(word) {
+        choices.captions and word.letters == old_word.char_list()
+      } else {
+        not choices.captions
+      }
+  }
+
   lettering = load_font(options)
   match options.command {
     :list(paths, listing) => {

@@ -94,6 +94,18 @@ spec fn is_redrawing(
     }
 }
 
+// Whether the edit changes nothing in its captions but the word, and that only on request.
+spec fn keeps_captions(change: Edit, script: Script, request: Request) -> Bool {
+  word = request.caption_word else return change.swaps.is_empty()
+  rewording.swap_only(
+    change.swaps,
+    word.letters,
+    request.new_word.char_list(),
+    script.lines,
+    change.place,
+  )
+}
+
 // Whether the entry has an edit just if it says that it's redrawn, and the edit does what it says.
 spec fn Entry.is_true(self, script: Script, font: Font, request: Request) -> Bool {
   :redrawn(from, to) = @verdict else return @change is none
@@ -102,6 +114,7 @@ spec fn Entry.is_true(self, script: Script, font: Font, request: Request) -> Boo
     and is_beyond_doubt(@banner, change.place, from, font, request.assumed)
     and to == request.old_word.replace_in(from, request.new_word)
     and is_redrawing(change, to, script, font, request.width)
+    and keeps_captions(change, script, request)
 }
 
 spec fn is_accounted_for(found: Banner, entries: [Entry], request: Request) -> Bool {
@@ -235,6 +248,8 @@ fn redraw(
     result.place == settled.place
       and is_redrawing(result, wording, script, alphabet.font, request.width)
   }
+
+  claim if succeeds { keeps_captions(result, script, request) }
 
   if script.contents.has(0) { fail Refusal.has_payload }
   strokes = drawing.draw(alphabet.font, wording)

@@ -3,12 +3,30 @@ import ./captions { Swap }
 import ./hazards { Hazard }
 import ./picture { text_of }
 import ./place { Place }
-import ./script { Script }
+import ./script { Line, Script }
 import ./syntax { Syntax }
 import ./word { Word }
 
+// Whether each swap takes just the old word out of a caption, and puts just the new one in.
+pub spec fn swap_only(
+  all_swaps: [Swap],
+  old_word: [Char],
+  new_word: [Char],
+  lines: [Line],
+  place: Place,
+) -> Bool {
+  every swap in all_swaps {
+    signs = captions.on_row(lines, place, swap.row).signs
+    swap.start <= swap.end <= signs.size
+      and signs[swap.start..swap.end] == old_word
+      and swap.word == new_word
+  }
+}
+
 // Returns a swap for each whole word that's printed, from left to right on each row.
 pub fn swaps(script: Script, place: Place, old_word: Word, new_word: [Char]) -> List<Swap> {
+  claim swap_only(result, old_word.letters, new_word, script.lines, place)
+
   var found = List<Swap>()
   if new_word == old_word.letters { return found }
   for row, trim in place.trims {

@@ -155,6 +155,7 @@ Replacing with `--captions`:
   A caption counts once, however often it has the word, and not if the new word is the old one.
 - Color codes and plain variables are taken to print nothing, so `${BOLD}ATLAS` has the word, and
   `ATLAS${OFF}2` doesn't. Any other escape, conversion or command ends a word. A word with one of
-  these or a tab inside it isn't replaced.
+  these or a tab inside it isn't replaced. In another language's string or command, a variable ends
+  a word too.
 - The new word is escaped and encoded as strokes are. The banner is refused if the word could still
   be taken for code, by itself or with what's next to it, or if a line would end in its blanks.

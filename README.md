@@ -41,6 +41,7 @@ banner shows only the first of its look-alikes, but is found by a word in any of
 | Option | Meaning |
 |-|-|
 | `list --word WORD` | Lists only the banners that have the word in any of their readings, shown or not. |
+| `replace --captions` | Also replaces the word in the captions of each banner that's redrawn. |
 | `replace --dry-run` | Says what would happen, and writes nothing. |
 | `replace --width COLUMNS` | The screen's width, marks included. It's 80, or the old banner's if that's more. |
 | `--merge RULES` | For banners that weren't drawn by the font's own rules: `apart`, `touching`, `overlapping`, or some of `equal,underscore,hierarchy,pair,cross,hard_blanks`. |
@@ -61,7 +62,7 @@ are inexact at best:
 ## Captions, logos and colored rows
 
 A character is foreign if the font never draws it. Between a banner's marks, these aren't strokes,
-and their words are neither searched nor replaced:
+and their words aren't searched. Only a caption's are replaced, and only with `--captions`:
 
 | | is | In a replacement |
 |-|-|-|
@@ -97,6 +98,32 @@ And these are read, but maybe not as they were meant:
 - What's the same on every row of strokes is a mark where it can be, and not a logo or a caption. So
   it's placed as a border or a closing quote is, and an added line gets it too.
 - A tab before a caption becomes spaces. One inside it is refused if its width would change.
+
+### Replacing the word in captions
+
+    $ unbanner replace --font font.flf --captions ATLAS VEGA tag.sh
+    tag.sh:2:3: replaced "ATLAS" with "VEGA", and in 2 captions
+
+Only whole words match, and case always matters: both words are taken as you typed them. A caption
+begins where it would without the option, and its later text follows on from the new word. A banner
+that's skipped, or whose lettering lacks the word, keeps its captions.
+
+Code in a caption isn't its text, so the script prints all else as it did. **The old word stays,
+without a warning:**
+- In a variable, a command, an escape or a conversion that a shell script may expand, such as
+  `$ATLAS`, `${NAME:-ATLAS}` or `$(cat /etc/ATLAS)`. In a comment or in plain text those are words.
+- In what looks like code in another language's string or command, or in one that a shell script
+  passes on: the same, and `%ATLAS%`, `!ATLAS!`, `{ATLAS}` or `" + ATLAS + "`.
+- Where a color or a tab parts it, or only a color parts it from a letter or a digit.
+- In text that's the same on every row, if that's taken for a mark.
+
+Where that stops:
+- Other code isn't known, such as Perl's `@ATLAS` or a placeholder in a plain text's template, and
+  is replaced as any word is.
+- The new word is escaped as strokes are. The banner is refused if the word could still be taken for
+  code, or if a tab after it would change its width.
+- A border after the caption moves if one of the two words has wide characters, such as Chinese.
+- If the caption's first word becomes one that could be strokes, the banner no longer reads exactly.
 
 ## Banners that a shell script prints
 
@@ -184,13 +211,16 @@ Proved, for every font and file:
   marks, with the first line's first and the last line's last. A border keeps its distance from the
   left mark, if it's lined up, doesn't begin with a quote or a backslash and isn't taken for just
   colors. That the saved bytes show those lines is checked, as below. The marks of a line that's
-  added among differing colors are only tested.
+  added among differing colors are only tested, and only among such colors may an empty line lose a
+  mark that's just blanks.
 - What's taken for a logo or a caption shows the same characters, on the same row of the font, with
   a blank between it and that row's new strokes. A logo keeps its distance from the left mark.
+  The one exception is that with `--captions`, a caption may show the new word where it had the old,
+  both as they were typed. Choosing those places is only tested.
 - No banner gains a line beside what's taken for a logo, or in a script that's taken to read itself.
 - If a new banner is refused, as for its width, nothing is saved to its file.
 - Only `replace` writes files, and never in a dry run. A file gets only what was worked out from its
-  own text, with the new word, `--width` and `--assume` that were given.
+  own text, with the new word, `--width`, `--assume` and `--captions` that were given.
 
 Checked on every call, with a proof that nothing is called exact or saved without the check:
 - An exact reading is drawn again, and has to match the banner's strokes.
@@ -219,7 +249,9 @@ Only tested:
   code, keeps its column.
 - Which right marks are just colors, which scripts read themselves, and which banners are followed.
 - Which text is a caption, a logo or a color, and which lines are blank rows. How far captions move,
-  and that they and logos keep their very bytes.
+  and that they and logos keep their very bytes, apart from a word that's replaced.
+- That `--captions` replaces each whole word in a caption's text and none in its code, that the new
+  word doesn't become code, and how many captions are reported.
 - That a first or last line's row is found where it's printed.
 - That a batch file prints its blank rows. The tests use a model of `echo`, and not DOS itself.
 - That the marks on a replaced banner's own lines keep their bytes, and the lines their endings.

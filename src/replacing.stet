@@ -182,7 +182,6 @@ pub fn plan(name: Str, script: Script, alphabet: Alphabet, request: Request) -> 
 
     invariant edits == edits_of(entries) and rewriting.are_in_order(edits, script.lines.size)
     invariant every earlier in banners[..at] { is_accounted_for(earlier, entries, request) }
-    invariant every change in edits { change.place.bottom <= passed }
     invariant every entry in entries { entry.is_true(script, alphabet.font, request) }
     invariant every entry in entries {
       entry.banner.is_within(script.lines.size) and entry.banner.bottom() <= passed

@@ -49,26 +49,25 @@ pub fn Syntax.new(script: Script, place: Place, row: Int) -> Syntax {
 
   for at, cell in cells[start..][..caption.signs.size] {
     size = (cells.get(start + at + 1)?.at else line.end) - cell.at
-    syntax.code.push(syntax.meaning(at, is_escaped: size > 1))
+
+    // A color code counts after any plain echo, as it does at a row's ends.
+    is_color =
+      how == :plain_echo and cell.sign == '\\' and colors.end_at(caption.signs, at) is not none
+    syntax.code.push(syntax.meaning(at, is_escaped: size > 1, is_color))
     syntax.tabs.push(script.contents[cell.at] == '\t')
   }
 
   syntax
 }
 
-fn Syntax.meaning(self, at: Size, is_escaped: Bool) -> Char {
+fn Syntax.meaning(self, at: Size, is_escaped: Bool, is_color: Bool) -> Char {
   is_live = (@quoting is :double | :here_document and not is_escaped)
     or @special.signs.chars.has(@signs[at])
+  may_escape = is_live or @escapes != :verbatim or (@quoting == :dollar and not is_escaped)
   match @signs[at] {
     '\\' | '"' if @code.last() == escape_mark or @code.last() == '\\' => inert
-    '\\'
-      if is_live
-        or @escapes != :verbatim
-        or (@quoting == :dollar and not is_escaped) => if @is_escape(@signs.get(at + 1) else ' ') {
-          escape_mark
-        } else {
-          '\\'
-        }
+    '\\' if is_color => escape_mark
+    '\\' if may_escape => if @is_escape(@signs.get(at + 1) else ' ') { escape_mark } else { '\\' }
     '\\' | '$' | '`' | '"' | '\'' if not is_live => inert
     else => @signs[at]
   }

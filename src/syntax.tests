@@ -58,7 +58,9 @@ test "an escape or a conversion ends a word, and isn't one" {
   expect_reworded(bash(`printf 'ROW\n'`), "%s# %-5s# %%# %TITLE")
 }
 
-test "bash's own echo has no escapes" { expect_reworded(bash("echo 'ROW'"), `\# \tTITLE`) }
+test "bash's own echo has no escapes, but its color codes are taken for colors" {
+  expect_reworded(bash("echo 'ROW'"), `\# \tTITLE \e[1m#`)
+}
 
 test "a tab isn't a phrase's blank, however wide it is" {
   text = framed("", captioned("I I", [(3, each(1..9), "x I\tI")]))

@@ -67,7 +67,7 @@ def random_colors(count):
     return [(start, ["${RESET}"] * random.randrange(2) + ending) for start in starts]
 
 
-def try_way(way, has_logo, has_captions, has_colors):
+def try_way(option, way, has_logo, has_captions, has_colors):
     strokes = "_|/" if "B=" in way[0] else random.choice(["_|/", "_|\\'`()"])
     old_width, new_width = random.randint(8, 12), random.randint(6, 16)
     old_rows, new_rows = [range(random.randrange(2), random.randint(5, 6)) for _ in "AB"]
@@ -84,7 +84,10 @@ def try_way(way, has_logo, has_captions, has_colors):
         captions[row] = (column, random.choice(CAPTIONS))
 
     shift = max([new_width - old_width] + [len(new[at]) + 1 - captions[at][0] for at in captions])
-    moved = {row: (column + shift, text) for row, (column, text) in captions.items()}
+    texts = {row: re.sub(r"\bA\b", "B" if option else "A", captions[row][1]) for row in captions}
+    moved = {row: (column + shift, texts[row]) for row, (column, _) in captions.items()}
+    count = sum(texts[row] != captions[row][1] for row in captions)
+    ending = f", and in {count} caption{'s' * (count > 1)}" if count else ""
     all_rows = range(min(rows.start, new_rows.start), max(rows.stop, new_rows.stop))
     shared = [color for color in colors[-2][1] if all(color in end for _, end in colors)]
     added = [(colors[-2][0], shared)] * (len(all_rows) - len(rows))
@@ -99,17 +102,18 @@ def try_way(way, has_logo, has_captions, has_colors):
 
     write(way, old, rows, logo, captions, colors)
     before = Path("a.sh").read_text()
-    done = unbanner("replace", "A", "B", "--width", "120")
+    done = unbanner("replace", "A", "B", "--width", "120", *option)
     after = Path("a.sh").read_text()
     if logo and added:
         assert done.stdout.endswith("would break the logo\n") and after == before, before
     else:
-        assert done.stdout.endswith(' replaced "A" with "B"\n'), f"{done}\n{before}"
+        assert done.stdout.endswith(f' replaced "A" with "B"{ending}\n'), f"{done}\n{before}"
         assert output() == expected, f"\n{before}{after}{expected}"
         assert unbanner("list").stdout.endswith(' exact "B"\n'), after
 
 
 if __name__ == "__main__":
     random.seed(0)
-    for case in list(itertools.product(WAYS, *[[False, True]] * 3)) * 6:
-        try_way(*case)
+    for option in [[]] * 6 + [["--captions"]] * 3:
+        for case in itertools.product(WAYS, *[[False, True]] * 3):
+            try_way(option, *case)

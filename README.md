@@ -193,13 +193,16 @@ and aren't escaped.
 
 ## How sure it is
 
+The rules below go by what the program takes for a banner's lines, marks, border, captions, logo and
+colors, and for a script that reads itself. That it takes those rightly is only tested, and
+REVIEWS.md has cases where it doesn't.
+
 Proved, for every font and file:
 - No second wording draws an exact banner, and a list without "or others" leaves none out. That
   covers wordings of any length, apart from those with a space at an end, a space that takes no
-  room, or a small letter that's read as its capital. It covers the ways of telling marks from
-  strokes that the program settles on. Choosing those is only tested.
-- The strokes that are read as exact or ambiguous are all that the banner's lines show between their
-  marks, apart from what's taken for captions, a logo and colors. No two banners share a line.
+  room, or a small letter that's read as its capital.
+- An exact or ambiguous reading leaves out nothing between the banner's marks but its captions, logo
+  and colors. No two banners share a line.
 - A banner is replaced only if it's exact, or if it's ambiguous and its wording was given with
   `--assume`, draws it, and is the only one given that does. A file with only skipped banners isn't
   saved.
@@ -207,17 +210,20 @@ Proved, for every font and file:
   `--assume` is given.
 - A saved file is the old one, byte for byte, apart from the lines of the banners that are reported
   as replaced. So a skipped banner keeps its bytes, even when another in its file is replaced.
-- A new banner's lines are laid out as the drawing of the wording that's reported, between the old
-  marks, with the first line's first and the last line's last. A border keeps its distance from the
-  left mark, if it's lined up, doesn't begin with a quote or a backslash and isn't taken for just
-  colors. That the saved bytes show those lines is checked, as below. The marks of a line that's
-  added among differing colors are only tested, and only among such colors may an empty line lose a
-  mark that's just blanks.
-- What's taken for a logo or a caption shows the same characters, on the same row of the font, with
-  a blank between it and that row's new strokes. A logo keeps its distance from the left mark.
-  The one exception is that with `--captions`, a caption may show the new word where it had the old,
-  both as they were typed. Choosing those places is only tested.
-- No banner gains a line beside what's taken for a logo, or in a script that's taken to read itself.
+- A new banner is laid out as the drawing of the wording that's reported. That the saved file shows
+  it so is checked, as below.
+- Its lines keep the old marks, with the first line's first and the last line's last. If the rows
+  have colors of their own, an added line's marks are only tested, and an empty line may lose a mark
+  that's just blanks.
+- A border that's lined up in the file keeps its distance from the left mark. One that begins with a
+  quote or a backslash is only tested.
+- Each new line has the caption and the piece of a logo that its row of the font had, with a blank
+  between them and its strokes. The logo keeps its distance from the left mark. If some of a
+  banner's rows had been deleted, it's only tested that its other blank rows stay, along with their
+  captions and logo.
+- A caption's text changes only with `--captions`, and then only from the old word to the new one,
+  both as they were typed.
+- No banner gains a line beside a logo, or in a script that reads itself.
 - If a new banner is refused, as for its width, nothing is saved to its file.
 - Only `replace` writes files, and never in a dry run. A file gets only what was worked out from its
   own text, with the new word, `--width`, `--assume` and `--captions` that were given.
@@ -225,10 +231,12 @@ Proved, for every font and file:
 Checked on every call, with a proof that nothing is called exact or saved without the check:
 - An exact reading is drawn again, and has to match the banner's strokes.
 - Each line of a new banner is within `--width`, or without it, within 80 columns or the old
-  banner's width.
+  banner's width. That's the line in the file. What it prints can be wider, as when `printf`'s
+  format or a variable indents it.
 - New contents are read back before they're saved. The new banners have to show as they were laid
-  out, and every other line as it did. Each has to begin in the same shell quotes and at the same
-  point in its command.
+  out, and every other line as it did. In a shell script, each line also has to begin in the same
+  quotes and at the same point in its command. That isn't checked in other files, or for a script
+  inside a script.
 
 The proofs take for granted what a font file means, which strokes merge, what a line shows once its
 tabs, encoding and escapes are worked out, and that a file's bytes are read and written as they're
@@ -245,8 +253,8 @@ Only tested:
 - That readings and verdicts are printed as they were worked out.
 - That only whole words are found and replaced, in any of a banner's wordings, and how the case and
   blanks of an assumed wording are evened out.
-- How many columns a line takes on the screen, and that a border of quotes, or one after a color
-  code, keeps its column.
+- How many columns a line takes on the screen, that new lettering keeps the old one's left edge or
+  center, and that a border of quotes, or one after a color code, keeps its column.
 - Which right marks are just colors, which scripts read themselves, and which banners are followed.
 - Which text is a caption, a logo or a color, and which lines are blank rows. How far captions move,
   and that they and logos keep their very bytes, apart from a word that's replaced.

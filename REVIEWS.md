@@ -5,8 +5,8 @@
 Tried with the built program:
 - About 80 files by hand: captions with code, colors and wide characters, boxes at their limit,
   stacked banners, and one script inside another.
-- 2,560 replacements in 40 kinds of comment and string, run before and after in bash, dash, make,
-  Python, Perl or Node.
+- About 2,000 replacements in 40 kinds of comment and string, judged by running the file in bash,
+  dash, make, Python, Perl or Node.
 - 24,000 randomly damaged files, with six new words each. None panicked.
 - Links, files that are named twice or cut short, odd names, pipes, and files of up to 27 MB.
 

@@ -98,3 +98,111 @@ README.md or NOTES.md allows each of these, or is silent. I saw each happen, wit
 - The claims allow any indent, so keeping the left edge or the center isn't proved of a saved file.
 - The width that's checked is that of the file's lines, and not of what they print (bug 4).
 - The read-back follows only a shell script's own quotes (bugs 1 to 3).
+
+## 2027-01-08, a second review, of 6b8f2ce
+
+The code hasn't changed, so the bugs above stand. I tried what that review didn't:
+- About 70 files by hand: rows that end in blanks, lines next to a logo, and other languages, judged
+  by sh, make, Python, Perl, gcc, rustc, Tcl, `patch` and an XML parser.
+- Several thousand banners built from known wordings, in 12 fonts and 24 kinds of marks, stacked or
+  between rules, and with each kind of `--merge`. Only those whose marks are also the font's strokes
+  were misread (bug 5).
+- 215 MB of real C, Go and Perl, in 35 s. It found Expat's two banners, and nothing false.
+- 150 pairs of runs at once, 100 runs killed about when they save, and a save that hits a limit on
+  file size. Nothing was lost, torn or left behind. A saved file keeps its owner and its extended
+  attributes.
+
+A word stands for its rows, as above. "Padded" rows are filled with blanks to the widest
+one's width, and "five rows" leaves out the blank sixth. In bugs 1 to 5 the program says `replaced`,
+and exits with 0.
+
+### Bugs, worst first
+
+**1. A line next to a logo gets strokes, even if it's `#!/bin/sh` or an end word.** Take a.sh:
+
+    #!/bin/sh
+    # *          _ __   _____   ____ _
+    # ***       | '_ \ / _ \ \ / / _` |
+    # *******   | | | | (_) \ V / (_| |
+    # ***       |_| |_|\___/ \_/ \__,_|
+    echo hi
+
+`replace nova Nova` should be refused, since it needs a new line beside a logo, and the rest of the
+file has to stay as it was (rules 4 and 5). The first line becomes `#!/bin/sh    _   _`, and
+`./a.sh` fails with `cannot open _   _`.
+
+Or put ATLAS's five rows beside a logo of `*`, `**`, `***`, `**` and `*`, between Perl's
+`print <<'EOF';` and `EOF`. `replace ATLAS Vega` makes the end word `EOF               |___/`, and
+Perl can't find it. The same happens after `cat <<'EOF'` in a script that a shell script writes out,
+which then prints its later commands and doesn't run them.
+
+**2. Replacing a padded banner joins its rows, and can swallow the code after it.** a.py has
+`print("""`, then ATLAS padded, and then `""")`. It prints ATLAS rightly, since the backslash that
+ends the third row has a blank after it. `replace ATLAS VEGA` should leave it printing VEGA, or be
+refused: NOTES.md rules out "an escape that the old banner didn't have". Four new rows end in a bare
+backslash, and Python prints them as one line:
+
+    \ \   / / ____/ ___|  /  \ \ / /|  _|| |  _  / _   \ V / | |__| |_| |/ ___    \_/  |_____\____…
+
+Or take a file named `setup`, with no `#!`, that has `cat >motd <<EOF`, ATLAS's five rows padded,
+`EOF` and `echo done`. After the same replacement, `sh setup` writes `EOF` and `echo done` into motd,
+and doesn't run the command. A script inside a script loses its end word in the same way. Unlike
+bug 1 of the first review, this is with plain `<<EOF`.
+
+**3. New strokes end or continue the text that they're in, in more kinds of file.** Each of these
+worked before, so by rule 5 it should still work, or the replacement should be refused.
+
+| The file | Replace with | Afterward |
+|-|-|-|
+| Makefile: `define BANNER`, TITLE's five rows, `endef` | VEGA | make says `missing 'endef'` |
+| Makefile: VEGA's five rows, each after `# ` and bug 1's second logo, with a blank at its end, and then `X=hi` | ULTRA | the comment swallows the line, and X is empty |
+| `setup`, with no `#!`: `cat > motd <<eof`, TITLE, `eof` | Vega | sh runs the backticks, and stops with a syntax error |
+| a.pl: `print q(`, TITLE, `);` | ATLAS | the S's `)` ends the string, and it doesn't compile |
+| a.tcl: `puts {`, TITLE, `}` | VEGA | four rows print as one |
+| a.xml: `<motd>`, ATLAS, `</motd>` | MERCURY | the R's `<` makes it ill-formed |
+| a.rs: `fn main(){}`, and TITLE with `//` right before each row | ATLAS | a row begins `///`, and rustc says `expected item after doc comment` |
+
+**4. Plain text gets a shell's escapes.** Take a file named README:
+
+    Use a 3.5" disk.
+
+    (ATLAS)
+
+    Make it with cat <<EOF.
+
+`replace ATLAS VEGA` should write VEGA as `draw` gives it. Four of its rows end in `\\`, which every
+reader sees, and `list` calls that exact. With Astro in ATLAS's place, `list` finds nothing. Without
+the last line it finds Astro. NOTES.md does say that `cat <<` marks a shell script, but no owner
+would want this banner.
+
+**5. A comment's mark is read as a letter, and that's called exact.** The font has eight rows, layout
+-1 and `#` for its strokes. Its capitals fill the top seven rows, its `|` is one column of all eight,
+and each letter ends in a column of hard blanks. a.py has ATLAS's seven rows, each after `# `, and
+then `# Restores the ATLAS disk.` By NOTES.md, a column that could be a mark or a letter makes the
+banner ambiguous, so it isn't replaced (rule 2). `list` says `exact "|ATLAS"`, and `replace ATLAS
+MERCURY` pushes the remark 12 columns to the right. With `--captions` it rewords the remark too.
+
+**6. Some letters are lost from a font in DOS's code page.** The font is bug 5's in code page 437,
+with `█` for strokes and `░` for the blanks in its letters, so that a row of M is `█░█░█░`. The file
+has MERCURY, untouched, in the same code page. It should be exact, as it is when both are in UTF-8,
+and as ATLAS is in this code page. `list` says `inexact "HERCURY"`, and `replace MERCURY VEGA` says
+`no banner has that word`. Replacing VEGA with MERCURY is refused for its encoding.
+
+### For the owner to decide
+
+README.md or NOTES.md allows each of these, or is silent. I saw each happen.
+- **A patch loses its last line.** It adds a file with ATLAS's five rows after `# `, and `echo hi`.
+  VEGA adds a line to the hunk, and `patch` then drops `echo hi` and exits with 0.
+- **One row that's a column out of line hides a banner.** With a blank put before any of ATLAS's
+  rows 2 to 5, it isn't even inexact.
+- **So does `\\` in a banner that's pasted into a here-document.** Astro isn't found between
+  `: <<COMMENT` and `COMMENT`, where it's only a comment and is never printed.
+- **A short message under a logo is pulled into the banner.** Under ATLAS's five rows, `echo 'OK'`
+  becomes `echo 'OK                |___/'` with Vega.
+- **UTF-16 without a byte order mark** isn't reported, though NOTES.md says that a UTF-16 file is.
+  `list` just finds nothing.
+- **DOS's files meet small obstacles.** A Ctrl-Z at the end makes a font "end too soon", and a
+  banner that it touches inexact. In a plain text, a box of code page 437's `║` makes VEGA's
+  backslash "code".
+- **C's `//` rows may end in a backslash,** for which `gcc -Wall -Werror` stops with `multi-line
+  comment`.

@@ -632,6 +632,38 @@ test "case matters in a caption, even in a font of capitals" with scenarios {
   })
 }
 
+// Writes the font of model names and these files, and runs `replace` on them.
+fn replace_models(arguments: Str, texts: [(Text, Text)]) -> CommandResult {
+  write_file("font.flf", models_file())
+  for (name, text) in texts { write_file(name, text) }
+  run_command("replace --font font.flf {arguments} {texts.map(file => copy file.0).join(" ")}")
+}
+
+fn joining_files(rows: [Text]) -> List<(Text, Text)> {
+  recipe = rows.map(row => if row.is_empty() { "\t@#\n" } else { "\t@# {row}\n" }).join("")
+  [
+    ("a.py", "print(\"\"\"\n{rows.join("\n")}\n\"\"\")\n"),
+    ("setup", "cat >motd <<EOF\n{rows[..5].join("\n")}\nEOF\necho done\n"),
+    ("Makefile", "all:\n{recipe}\t@echo hi\n"),
+  ]
+}
+
+test "a row's last backslash gets a blank where it would join the next line" with scenarios {
+  with_tool(() => {
+    padded = rows_of(models(), "ATLAS")
+    result = replace_models("ATLAS VEGA", joining_files(padded))
+    places = ["a.py:2:1", "setup:2:1", "Makefile:2:12"]
+    expect result == CommandResult {
+      stdout: places.map(at => "{at}: replaced \"ATLAS\" with \"VEGA\"\n").join(""),
+    }
+
+    rows = bare("VEGA")[..5].map(row => if row.ends_with(`\`) { "{row} " } else { copy row })
+    for (name, text) in joining_files(rows + padded[5..]) { expect read_file(name) == text }
+    expect run_command("list --font font.flf a.py setup Makefile")
+      == CommandResult { stdout: places.map(at => "{at}: exact \"VEGA\"\n").join("") }
+  })
+}
+
 test "whatever fails, the file is the old one or the new one" with scenarios {
   with_tool(() => {
     write_file("boot", commented("X"))

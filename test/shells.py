@@ -1,4 +1,4 @@
-"""What passing.py and ends.py share."""
+"""What the scripts here share."""
 import os
 import re
 import subprocess
@@ -22,8 +22,16 @@ def run(*command):
     )
 
 
-def unbanner(*arguments):
-    return run(os.environ["PROGRAM"], *arguments, "-f", "font.flf", "a.sh")
+def unbanner(*arguments, name="a.sh"):
+    return run(os.environ["PROGRAM"], *arguments, "-f", "font.flf", name)
+
+
+def with_rows(way, rows):
+    """Returns a file's text, where the way's line with ROW is repeated for each row."""
+    lines = []
+    for line in way.split("\n"):
+        lines += [line.replace("ROW", row) for row in rows] if "ROW" in line else [line]
+    return "\n".join(lines) + "\n"
 
 
 def printed(shell="bash"):

@@ -138,6 +138,9 @@ Replacing:
   or a command a special character or an escape that the old banner didn't have. The same goes for
   backticks, and for a string in text that a shell script passes on. Whether a line is in a long
   string is guessed from the quotes above it.
+- The blank after a line's last backslash also follows one that ends a logo's piece or a caption's
+  new word, if that comes to end the line. A logo's gets it in a shell's own quotes too. A right mark
+  never does. Such a blank counts in the old banner's longest line.
 - In a .bat or .cmd file, whatever the case of its name, an `echo` row without strokes is written as
   `echo.`. A dot right after `echo` is read as a blank, and rows that had one keep it.
 - A file with binary data after its text is never changed, since it may find that data by position.

@@ -180,6 +180,21 @@ words alone, so it includes `awk '{ print $0 }'`. It doesn't notice a name that'
 on another line, or any other command. A script that counts bytes, as with `tail -c`, can break
 even if no line is added.
 
+## Banners in other languages
+
+### Rows that end in a backslash
+
+A new row that would end its line in a backslash gets a blank after it, which counts toward the
+width. That's done in a string or a here-document, in a file that isn't a shell script or in text
+that one passes on, and anywhere in a Makefile, makefile, GNUmakefile, .mk or .tcl file. Strokes
+that could be taken for code are refused all the same.
+
+That stops at:
+- Other names, such as Makefile.am, and a makefile that a shell script writes out.
+- Strings that don't begin with a quote or `<<`, such as Perl's `q(…)`.
+- C's `//` comments, where a blank wouldn't help. Any row but the last may end in a backslash, which
+  `gcc -Wall` warns of.
+
 ## Colors and batch files
 
 A right mark that has only variables and color codes, such as `${RESET}"`, moves to make room. One

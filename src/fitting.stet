@@ -3,6 +3,7 @@ import unicode
 import ./captions { Caption, Swap }
 import ./colors
 import ./frame { Frame, Trim, is_quote }
+import ./joining
 import ./logos
 import ./picture { Picture, text_of }
 import ./place { Place }
@@ -22,7 +23,8 @@ pub data TooWide { needed: Int, available: Int }
 
 // A line of the new banner. It has the left mark of the old line `model` and the right mark of
 // `right_model`, and any caption is that of `caption_model`. `signs` is all that it shows.
-// If it was added among lines whose colors differ, `recolored` has its marks.
+// If it was added among lines whose colors differ, `recolored` has its marks. `needs_blank` says
+// that a blank has to follow its last backslash.
 pub data NewLine {
   model: Int,
   right_model: Int,
@@ -31,7 +33,11 @@ pub data NewLine {
   frame: Frame,
   trim: Trim,
   signs: List<Char>,
+  needs_blank: Bool,
 }
+
+// Returns how many columns it takes in its file.
+pub fn NewLine.width(self) -> Int { width_on_screen(@signs) + Int(@needs_blank) }
 
 // Returns the frame around just its lettering.
 pub fn NewLine.inner(self) -> Frame { @trim.within(@frame) }
@@ -62,7 +68,7 @@ data Room { start: Size, end: Int }
 pub spec fn screen_has(columns: Int, lines: [Line], place: Place, given: Width?) -> Bool {
   if given is some(screen) { return columns <= screen }
   columns <= 80 or any at, line in lines {
-    place.top <= at < place.bottom and columns <= width_on_screen(line.signs)
+    place.top <= at < place.bottom and columns <= old_width(line, lines, place)
   }
 }
 
@@ -230,10 +236,16 @@ pub fn screen_width(lines: [Line], place: Place, given: Width?) -> Int {
     (columns <= result) == screen_has(columns, lines, place, given)
   }
 
-  given else max(usual_screen_width, widest(lines[place.top..place.bottom]))
+  given else max(usual_screen_width, widest(lines, place))
 }
 
-fn widest(band: [Line]) -> Int { band.map(line => width_on_screen(line.signs)).max() else 0 }
+fn widest(lines: [Line], place: Place) -> Int {
+  lines[place.top..place.bottom].map(line => old_width(line, lines, place)).max() else 0
+}
+
+fn old_width(line: Line, lines: [Line], place: Place) -> Int {
+  width_on_screen(line.signs) + Int(joining.has_blank(line, lines, place))
+}
 
 pub fn width_on_screen(signs: [Char]) -> Int { unicode.display_width(text_of(signs)) }
 
@@ -247,7 +259,7 @@ pub fn fit(
   swaps: [Swap] = [],
 ) -> List<NewLine> {
   claim if succeeds {
-    every line in result { width_on_screen(line.signs) <= screen }
+    every line in result { line.width() <= screen }
   }
 
   claim if succeeds { shows(result, strokes, swaps, lines, place) }
@@ -307,10 +319,9 @@ pub fn fit(
     })
 
     (signs, marks) = joined(left, inside, right, place.has_colors())
-    needed = width_on_screen(signs)
-    if needed > screen { fail TooWide { needed, available: screen } }
+    needs_blank = joining.needs_blank(signs, marks, trim, first + at, lines, place)
     caption_model = place.line_of(first + at)
-    new_lines.push(NewLine {
+    line = NewLine {
       model,
       right_model,
       caption_model,
@@ -318,7 +329,12 @@ pub fn fit(
       frame: marks,
       trim,
       signs,
-    })
+      needs_blank,
+    }
+
+    needed = line.width()
+    if needed > screen { fail TooWide { needed, available: screen } }
+    new_lines.push(line)
   }
 
   prove shows_at(new_lines, strokes, swaps, lines, place, first, start)

@@ -181,7 +181,7 @@ fn special_in_other_file(lines: [Line], place: Place) -> Special? {
   mark = lines[place.bottom - 1].signs[..left]
   is_basic = text_of(mark).trim() == "'" and right == 0
   if string is none and (is_basic or strings.is_line_comment(mark)) { return none }
-  opening = if left > 0 { mark } else { opening_above(lines[..place.top]) }
+  opening = if left > 0 { mark } else { strings.opening_above(lines[..place.top]) }
   special_in(string).plus(special_after(opening))
 }
 
@@ -260,12 +260,6 @@ pub fn combines(sign: Char, next: Char) -> Bool {
 
 fn Special.plus(self, other: Special) -> Special {
   Special { signs: @signs + other.signs, has_escapes: @has_escapes or other.has_escapes }
-}
-
-// Returns the last line before a bare banner, if it ends in a quote that may open a long string.
-fn opening_above(lines: [Line]) -> [Char] {
-  line = lines.last_where(other => not other.signs.is_empty()) else return []
-  if opens_string(line.signs[line.signs.size - 1]) { line.signs } else { [] }
 }
 
 fn special_in(string: LongString?) -> Special {

@@ -66,7 +66,8 @@ test "no line is added beside a logo, and no other line is taken for a piece of 
     word => head + framed(left, beside(screen_logo, bare(word))[..5]) + foot
   ) else panic("there are two")
   expect replaced(before, "VEGA", "Vega") == "a new row would break the logo"
-  expect replaced(before, "VEGA", "AVA") == after
+  expect replaced(before, "VEGA", "AVA")
+    == if head.has('=') { after.replace("\\\n", "\\ \n") } else { after }
 }
 
 test "nor is the line that opens the text" {

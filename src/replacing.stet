@@ -86,9 +86,7 @@ spec fn is_redrawing(
   drawing.draw(font, wording) returns strokes
     and fitting.shows(lines, strokes, swaps, script.lines, place)
     and (not (script.reads_itself or place.has_logo()) or lines.size == place.bottom - place.top)
-    and (every line in lines {
-      fitting.screen_has(fitting.width_on_screen(line.signs), script.lines, place, width)
-    })
+    and (every line in lines { fitting.screen_has(line.width(), script.lines, place, width) })
     and if fitting.has_border(script.lines, place) {
       fitting.keeps_border(lines, script.lines, place)
     }
@@ -240,7 +238,7 @@ fn redraw(
   request: Request,
 ) -> Edit {
   claim if succeeds and request.width is some(screen) {
-    every line in result.lines { fitting.width_on_screen(line.signs) <= screen }
+    every line in result.lines { line.width() <= screen }
   }
 
   claim if succeeds {

@@ -180,6 +180,7 @@ fn banner_bytes(script: Script, change: Edit) -> List<u8>? {
     written = try line_bytes(script, change, line, encoding)
     bytes.append(with_dot(script, change.place, line, written))
     if ends_document_in_backslash(script, change, at)
+        or (line.needs_blank and bytes.last() == '\\')
         or (ends_in_its_colors(script, change.place, line) and bytes.last() != ' ') {
       bytes.push(' ')
     }

@@ -2,6 +2,7 @@
 import ./batch
 import ./colors { Color, is_in_name }
 import ./encoding { Encoding }
+import ./joining
 import ./picture { stroke_end }
 import ./printing { Printing }
 import ./shell { Quoting, Scanner, Token }
@@ -19,7 +20,7 @@ const line_pickers: List<Text> = ["tail", "head", "sed", "awk"]
 // `echo_end` is the column after a batch file's echo, where a dot shows as a blank.
 // `ends_document` says that it's a here-document's end word, and `follows_opener` that something
 // that may open a long comment comes before its end. `indent` counts the columns of tabs that the
-// shell takes off.
+// shell takes off. `is_make_or_tcl` is the same for all of a file's lines.
 pub data Line {
   start: Size,
   end: Size,
@@ -35,6 +36,7 @@ pub data Line {
   ends_document: Bool = false,
   ends_in_blank: Bool = false,
   follows_opener: Bool = false,
+  is_make_or_tcl: Bool = false,
 }
 
 // The columns `start..end` of a line are in the shell's quotes, which may go on past either end.
@@ -111,6 +113,7 @@ pub fn Script.new(name: Str, contents: [u8]) -> Script {
   var lines = List<Line>(), scanner = Scanner(name, text), string: LongString? = none
   var reads_itself = false
   is_batch = scanner.quoting() == :unknown and batch.is_batch_file(name)
+  is_make_or_tcl = joining.is_make_or_tcl(name)
   first_opener = comment_openers.filter_map(opener => text.find_bytes(opener)).min() else text.size
   var start: Size = if text.starts_with(byte_order_mark) { byte_order_mark.size } else { 0 }
   while start < text.size {
@@ -128,6 +131,7 @@ pub fn Script.new(name: Str, contents: [u8]) -> Script {
       string,
       signs: [],
       follows_opener: first_opener < end,
+      is_make_or_tcl,
     }
 
     cells = cells_of(contents, line, edit scanner)

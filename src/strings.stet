@@ -3,6 +3,7 @@
 import unicode
 import ./frame { is_quote }
 import ./picture { text_of }
+import ./script { Line }
 
 // A string that goes on past the end of a line.
 pub type LongString =
@@ -46,6 +47,12 @@ pub fn open_after(line: [Char], open: LongString?) -> LongString? {
       if is_remark(line) { none } else { opened }
     }
   }
+}
+
+// Returns the last line before a bare banner, if it ends in a quote that may open a long string.
+pub fn opening_above(lines: [Line]) -> [Char] {
+  line = lines.last_where(other => not other.signs.is_empty()) else return []
+  if opens_string(line.signs[line.signs.size - 1]) { line.signs } else { [] }
 }
 
 // Whether the line looks like a comment, or a part of one, where quotes needn't come in pairs.

@@ -1,6 +1,7 @@
 // Lists and replaces banners in the font of model names, for the tests.
 import ./alphabet { Alphabet }
 import ./finder
+import ./fitting { Width }
 import ./font { Font }
 import ./replacing { Request }
 import ./report
@@ -40,8 +41,8 @@ pub fn has_exact(text: Str, name: Str = "a") -> Bool {
 }
 
 // Returns the text to save, or else the end of what's reported.
-pub fn replaced(text: Str, from: Str, to: Str, name: Str = "a") -> Text {
-  request = Request { old_word: Word(models(), from), new_word: to, assumed: [], width: none }
+pub fn replaced(text: Str, from: Str, to: Str, name: Str = "a", width: Width? = none) -> Text {
+  request = Request { old_word: Word(models(), from), new_word: to, assumed: [], width }
   outcome(name, text, models(), request)
 }
 

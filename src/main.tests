@@ -664,6 +664,30 @@ test "a row's last backslash gets a blank where it would join the next line" wit
   })
 }
 
+test "a here-document takes no new code, however it's opened" with scenarios {
+  with_tool(() => {
+    title = framed("", bare("TITLE"))
+    texts: List<(Text, Text)> = [
+      ("functions", "tee motd << EOF\n{title}EOF\necho done\n"),
+      ("setup", "cat > motd <<eof\n{title}eof\n"),
+      ("a.pl", "print <<\"EOF\";\n{title}EOF\n"),
+      ("outer.sh", "#!/bin/sh\ncat > b.sh <<'X'\ncat <<- EOF\n{title}EOF\necho done\nX\n"),
+      ("notes.txt", "To shift, write 1 << bits\n{title}That is all.\n"),
+    ]
+    result = replace_models("TITLE Vega", texts)
+    refusal = `can't replace "TITLE" with "Vega": its \ could be taken for code there`
+    expect result.stdout.lines() == [
+      "functions:2:1: {refusal}",
+      "setup:2:1: {refusal}",
+      "a.pl:2:1: {refusal}",
+      "outer.sh:4:1: {refusal}",
+      `notes.txt:2:1: replaced "TITLE" with "Vega"`,
+    ]
+    expect result.exit_code == 1
+    for (name, text) in texts[..4] { expect read_file(name) == text }
+  })
+}
+
 test "whatever fails, the file is the old one or the new one" with scenarios {
   with_tool(() => {
     write_file("boot", commented("X"))

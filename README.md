@@ -182,6 +182,20 @@ even if no line is added.
 
 ## Banners in other languages
 
+### Here-documents
+
+In a file that isn't a shell script, and in text that one passes on, strokes aren't escaped. So a
+here-document there takes no backslash, backtick or `$` that its old banner didn't have in the same
+way, and `--captions` leaves its code alone. That goes for any word after `<<`, `<<-` or `<<~`, in
+any case, quoted or not and after any blanks, so long as a later line is that word. A shift such as
+`1 << bits` counts too if a later line is just `bits`.
+
+That stops at:
+- An end word with more on its line, such as PHP's `eot;`, unless it was opened as `<<EOF` is.
+- A line that's the word between blanks or quotes. It's taken for the end, even where it isn't one.
+- A `<<` in a comment, or in quotes that close on its line, as in `echo 'cat <<EOF' >>b.sh`.
+- A word that's empty, or has only brackets, commas and semicolons.
+
 ### Rows that end in a backslash
 
 A new row that would end its line in a backslash gets a blank after it, which counts toward the
@@ -250,8 +264,8 @@ Checked on every call, with a proof that nothing is called exact or saved withou
   format or a variable indents it.
 - New contents are read back before they're saved. The new banners have to show as they were laid
   out, and every other line as it did. In a shell script, each line also has to begin in the same
-  quotes and at the same point in its command. That isn't checked in other files, or for a script
-  inside a script.
+  quotes and at the same point in its command. In other files, and for a script inside a script,
+  it's only checked that the same lines are in here-documents.
 
 The proofs take for granted what a font file means, which strokes merge, what a line shows once its
 tabs, encoding and escapes are worked out, and that a file's bytes are read and written as they're

@@ -37,6 +37,7 @@ fn opens_text(signs: [Char], left: [Char], right: [Char]) -> Bool {
 // Whether a line with the marks of a banner's outermost one is in the same text as it is.
 pub fn is_shared(line: Line, outermost: Line, side: Side) -> Bool {
   not line.ends_document
+    and line.is_in_document == outermost.is_in_document
     and line.before.quoting() == outermost.before.quoting()
     and (side == :below or line.string == outermost.string)
 }

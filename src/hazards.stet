@@ -11,7 +11,7 @@ import ./place { Place }
 import ./printing { Printing, escape_mark }
 import ./script { Line, Script, inner_start }
 import ./shell { Quoting }
-import ./strings { LongString, opens_string }
+import ./strings { opens_string }
 
 pub type Hazard =
   | stroke(Text)  // These strokes would mean something there.
@@ -109,7 +109,7 @@ fn special_when_passed_on(script: Script, place: Place) -> Special {
 
   mark = line.signs[inner_start(line, cells)..left]
   is_open = "\"'`".chars.any(quote => mark.count(sign => sign == quote) % 2 == 1)
-  special_in(line.string).plus(
+  special_in(line).plus(
     if is_open {
       special_after(mark)
     } else if quoting == :backticks {
@@ -177,12 +177,12 @@ pub fn special_at(script: Script, place: Place) -> Special {
 
 // Returns none in a comment that ends with its line.
 fn special_in_other_file(lines: [Line], place: Place) -> Special? {
-  (Frame { left, right }, string) = (place.marks.middle, lines[place.top].string)
+  (Frame { left, right }, in_string) = (place.marks.middle, special_in(lines[place.top]))
   mark = lines[place.bottom - 1].signs[..left]
   is_basic = text_of(mark).trim() == "'" and right == 0
-  if string is none and (is_basic or strings.is_line_comment(mark)) { return none }
+  if in_string.signs.is_empty() and (is_basic or strings.is_line_comment(mark)) { return none }
   opening = if left > 0 { mark } else { strings.opening_above(lines[..place.top]) }
-  special_in(string).plus(special_after(opening))
+  in_string.plus(special_after(opening))
 }
 
 // Returns the end of a comment or a long string that new text has more often than the old had.
@@ -262,14 +262,15 @@ fn Special.plus(self, other: Special) -> Special {
   Special { signs: @signs + other.signs, has_escapes: @has_escapes or other.has_escapes }
 }
 
-fn special_in(string: LongString?) -> Special {
-  match string {
+// Returns what's special in any long string or here-document that the line begins in.
+fn special_in(line: Line) -> Special {
+  match line.string {
     some(:quoted(quote, _, is_raw)) => Special {
       signs: "{quote}{special_in_quotes}",
-      has_escapes: not is_raw,
+      has_escapes: not is_raw or line.is_in_document,
     }
-    some(:document(_)) => Special { signs: special_in_quotes, has_escapes: true }
-    none => Special {}
+    none if not line.is_in_document => Special {}
+    else => Special { signs: special_in_quotes, has_escapes: true }
   }
 }
 

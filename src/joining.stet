@@ -14,7 +14,7 @@ pub fn is_make_or_tcl(name: Str) -> Bool {
 // Whether a backslash would join lines where a banner stands, apart from in a shell's own quotes.
 fn applies_at(lines: [Line], place: Place) -> Bool {
   top = lines[place.top]
-  if top.is_make_or_tcl or top.string is not none { return true }
+  if top.is_make_or_tcl or top.string is not none or top.is_in_document { return true }
   if top.before.quoting() != :unknown or place.marks.middle.left > 0 { return false }
   opening = strings.opening_above(lines[..place.top])
   opening.count(sign => sign == opening.last()) % 2 == 1

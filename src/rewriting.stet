@@ -17,8 +17,12 @@ pub data Edit { place: Place, lines: List<NewLine>, swaps: List<Swap> = [] }
 
 pub fn Edit.changed_captions(self) -> Size { Set.of(@swaps.map(swap => swap.row)).size }
 
-// What a line shows, and the quotes that are open as it begins.
-data Look { signs: List<Char>, before: Scanner }
+// What a line shows, and the quotes and here-documents that are open as it begins.
+data Look { signs: List<Char>, before: Scanner, is_in_document: Bool }
+
+fn Look.new(signs: [Char], model: Line) -> Look {
+  Look { signs, before: model.before, is_in_document: model.is_in_document }
+}
 
 // The script's bytes, with new ones in place of each edit's lines. The last one keeps its ending.
 pub spec fn spliced(script: Script, edits: [Edit]) -> [u8] {
@@ -146,7 +150,7 @@ pub fn reads_back(name: Str, contents: [u8], script: Script, edits: [Edit]) -> B
       invariant expected.size == above.size + row and expected[..above.size] == above
       invariant looks_like(expected, above.size, change.lines[..row])
 
-      expected.push(Look { signs: line.signs, before: script.lines[line.model].before })
+      expected.push(Look(line.signs, script.lines[line.model]))
     }
 
     at = change.place.bottom
@@ -161,9 +165,7 @@ spec fn looks_like(looks: [Look], top: Int, new_lines: [NewLine]) -> Bool {
     and every at, line in new_lines { looks[top + at].signs == line.signs }
 }
 
-fn looks_of(lines: [Line]) -> List<Look> {
-  lines.map(line => Look { signs: line.signs, before: line.before })
-}
+fn looks_of(lines: [Line]) -> List<Look> { lines.map(line => Look(line.signs, line)) }
 
 // Returns the bytes that go from the start of a banner's first line to the end of its last.
 fn banner_bytes(script: Script, change: Edit) -> List<u8>? {

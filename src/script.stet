@@ -1,6 +1,7 @@
 // A file's text, laid out in columns.
 import ./batch
 import ./colors { Color, is_in_name }
+import ./documents { Documents }
 import ./encoding { Encoding }
 import ./joining
 import ./picture { stroke_end }
@@ -17,6 +18,7 @@ const line_pickers: List<Text> = ["tail", "head", "sed", "awk"]
 // `start..end` are its bytes in the file, without the line ending, and the next line begins at
 // `next`. `signs` has what shows in each column, up to the last that isn't blank. `before` has the
 // shell's quotes that are open as it begins, and `string` any other string that seems to be.
+// `is_in_document` says that it's in a here-document that isn't the shell's own.
 // `echo_end` is the column after a batch file's echo, where a dot shows as a blank.
 // `ends_document` says that it's a here-document's end word, and `follows_opener` that something
 // that may open a long comment comes before its end. `indent` counts the columns of tabs that the
@@ -28,6 +30,7 @@ pub data Line {
   encoding: Encoding,
   before: Scanner,
   string: LongString?,
+  is_in_document: Bool,
   signs: List<Char>,
   echo_end: Size? = none,
   quotes: List<Quote> = [],
@@ -111,7 +114,7 @@ pub fn Script.new(name: Str, contents: [u8]) -> Script {
 
   text = contents[..contents.find_or_end(0)]
   var lines = List<Line>(), scanner = Scanner(name, text), string: LongString? = none
-  var reads_itself = false
+  var documents = Documents(text), reads_itself = false
   is_batch = scanner.quoting() == :unknown and batch.is_batch_file(name)
   is_make_or_tcl = joining.is_make_or_tcl(name)
   first_opener = comment_openers.filter_map(opener => text.find_bytes(opener)).min() else text.size
@@ -129,6 +132,7 @@ pub fn Script.new(name: Str, contents: [u8]) -> Script {
       encoding: encoding.of(text[start..end]),
       before: scanner,
       string,
+      is_in_document: documents.include(start),
       signs: [],
       follows_opener: first_opener < end,
       is_make_or_tcl,
@@ -147,6 +151,7 @@ pub fn Script.new(name: Str, contents: [u8]) -> Script {
     ends_in_code = scanner.quoting() == :code or cells.last()?.quoting == :code
     inner = if ends_in_code { cells.size } else { inner_start(line, cells) }
     string = strings.open_after(line.signs[inner..], if inner == 0 { string } else { none })
+    if ends_in_code { documents.close() } else { documents.scan(line, inner) }
 
     line.signs.truncate(stroke_end(line.signs))
     line.quotes = quotes_of(contents, line, cells)

@@ -342,24 +342,29 @@ fn here_document(text: [Char]) -> HereDocument? {
   start = try rest.find_where(sign => sign is not ' ' | '\t')
   if ends_word(rest[start]) { return none }
 
-  var document = HereDocument { end_word: [], may_indent, quoting: :here_document }
-  var quote: Char? = none
-  for sign in rest[start..] {
+  (end_word, is_quoted) = unquoted_word(rest[start..])
+  HereDocument { end_word, may_indent, quoting: if is_quoted { :literal } else { :here_document } }
+}
+
+// Returns the word that the text begins with, without its quotes, and whether it had any.
+pub fn unquoted_word(text: [Char]) -> (List<Char>, Bool) {
+  var word = List<Char>(), is_quoted = false, quote: Char? = none
+  for sign in text {
     if quote is none and ends_word(sign) { break }
     if quote is none and sign is '\'' | '"' | '\\' {
       quote = sign
-      document.quoting = :literal
+      is_quoted = true
     } else if quote == '\\' {
-      document.end_word.push(sign)
+      word.push(sign)
       quote = none
     } else if quote == sign {
       quote = none
     } else {
-      document.end_word.push(sign)
+      word.push(sign)
     }
   }
 
-  document
+  (word, is_quoted)
 }
 
 // The characters that lose their meaning after a backslash.

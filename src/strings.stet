@@ -5,7 +5,8 @@ import ./frame { is_quote }
 import ./picture { text_of }
 import ./script { Line }
 
-// A string that goes on past the end of a line.
+// A string that goes on past the end of a line. A `document` is one that's plain from its opening
+// alone, however it ends. Any other here-document is known by its end word, in documents.stet.
 pub type LongString =
   | quoted(quote: Char, count: Size, is_raw: Bool)
   | document(end_word: List<Char>)
@@ -85,6 +86,26 @@ fn opened_from(line: [Char], start: Int) -> LongString? {
   none
 }
 
+// Returns the column after each << that's outside a line's comment and its short strings.
+pub fn after_each_opener(line: [Char]) -> List<Int> {
+  var found = List<Int>(), at = 0
+  if not line.has('<') { return found }
+  while at < line.size {
+    match line[at..] {
+      [' ', '#', ' ', ..] | [' ', '/', '/', ..] => break
+      ['\\', ..] => at += 2
+      [quote, ..] if is_quote(quote) => at = end_of_string(line, at + 1, quote, 1) else (at + 1)
+      ['<', '<', ..] => {
+        found.push(at + 2)
+        at += 1
+      }
+      else => at += 1
+    }
+  }
+
+  if found.is_empty() or is_remark(line) { [] } else { found }
+}
+
 // Returns the column after the closing quotes.
 fn end_of_string(line: [Char], start: Int, quote: Char, count: Size) -> Int? {
   var at = start
@@ -106,7 +127,7 @@ fn may_begin_value(before: [Char], quote: Char) -> Bool {
   }
 }
 
-// Returns the word after the << at `at`, if it's in capitals. A quoted one leaves the text alone.
+// Returns the word after the << at `at`, if it's in capitals and isn't quoted.
 fn end_word_at(line: [Char], at: Int) -> List<Char>? {
   if line.get(at - 1) is some('0'..='9' | 'A'..='Z' | ')') { return none }  // It's a shift.
   start = if line.get(at + 2) is some('-' | '~' | ' ') { at + 3 } else { at + 2 }

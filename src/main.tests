@@ -688,6 +688,42 @@ test "a here-document takes no new code, however it's opened" with scenarios {
   })
 }
 
+// Puts this many stars before each row, in a margin of this width.
+fn starred(counts: [Size], margin: Size, rows: [Text]) -> List<Text> {
+  List.filled_by(counts.size, at => "*".repeat(counts[at]).pad_end(margin) + rows[at])
+}
+
+test "a line next to a logo gets strokes only if it looks like the logo" with scenarios {
+  with_tool(() => {
+    [rows, new_rows] = ["ATLAS", "Vega"].map(word => starred([1, 2, 3, 2, 1], 6, bare(word)))
+      else panic("there are two")
+    texts: List<(Text, Text)> = [
+      ("end.pl", "print <<'EOF';\n{framed("", rows)}EOF\n"),
+      ("half.sh", "#!/bin/bash\n" + framed("echo '", rows + ["OK**"], "'")),
+      ("most.sh", "#!/bin/bash\n" + framed("echo '", rows + ["**+*"], "'")),
+    ]
+    result = replace_models("ATLAS Vega", texts)
+    reason = "a new row would break the logo"
+    expect result.stdout.lines() == [
+      "end.pl:2:7: can't replace \"ATLAS\" with \"Vega\": {reason}",
+      "half.sh:2:13: can't replace \"ATLAS\" with \"Vega\": {reason}",
+      `most.sh:2:13: replaced "ATLAS" with "Vega"`,
+    ]
+    expect result.exit_code == 1
+    for (name, text) in texts[..2] { expect read_file(name) == text }
+    expect read_file("most.sh")
+      == "#!/bin/bash\n" + framed("echo '", new_rows + ["**+*  {bare("Vega")[5]}"], "'")
+
+    script = in_comment(starred([1, 3, 7, 3], 10, bare("nova")[1..])) + "echo hi\n"
+    expect replace_models("nova Nova", [("a.sh", script)]) == CommandResult {
+      exit_code: 1,
+      stdout: "a.sh:2:13: can't replace \"nova\" with \"Nova\": {reason}\n",
+    }
+
+    expect read_file("a.sh") == script
+  })
+}
+
 test "whatever fails, the file is the old one or the new one" with scenarios {
   with_tool(() => {
     write_file("boot", commented("X"))

@@ -57,6 +57,7 @@ pub fn models_file(more: [(Char, Str)] = []) -> Text {
     ('I', ` ___ @|_ _|@ | | @ | | @|___|@     `),
     ('L', ` _     @| |    @| |    @| |___ @|_____|@       `),
     ('M', ` __  __ @|  \/  |@| |\/| |@| |  | |@|_|  |_|@        `),
+    ('N', ` _   _ @| \ | |@|  \| |@| |\  |@|_| \_|@       `),
     ('R', ` ____  @|  _ \ @| |_) |@|  _ < @|_| \_\@       `),
     ('S', ` ____  @/ ___| @\___ \ @ ___) |@|____/ @       `),
     ('T', ` _____ @|_   _|@  | |  @  | |  @  |_|  @       `),
@@ -66,6 +67,7 @@ pub fn models_file(more: [(Char, Str)] = []) -> Text {
     ('a', "       @  __ _ @ / _` |@| (_| |@ \\__,_|@       "),
     ('e', `      @  ___ @ / _ \@|  __/@ \___|@      `),
     ('g', "       @  __ _ @ / _` |@| (_| |@ \\__, |@ |___/ "),
+    ('n', `       @ _ __  @| '_ \ @| | | |@|_| |_|@       `),
     ('o', `       @  ___  @ / _ \ @| (_) |@ \___/ @       `),
     ('r', `      @ _ __ @| '__|@| |   @|_|   @      `),
     ('s', `     @ ___ @/ __|@\__ \@|___/@     `),

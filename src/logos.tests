@@ -76,6 +76,34 @@ test "nor is the line that opens the text" {
     == "a new row would break the logo"
 }
 
+type Sign = star | plus | letter | stroke | blank
+type Neighbor = List<Sign> where it.size <= 7
+
+test "a neighboring line takes strokes just if it's mostly made as the logo is" (
+  signs: Neighbor,
+  is_above: Bool,
+) {
+  neighbor = signs.map(sign => ["*", "+", "x", "|", " "][Int(sign)]).join("")
+  own: List<Text> = ["*", "***", "++****+", "+**"]
+  logo: List<Text> = if is_above { [neighbor] + own + [""] } else { [Text("")] + own + [neighbor] }
+  taller = if is_above { "Vera" } else { "gear" }
+  [before, level, after] = ["nova", "rose", taller].map(
+    word => framed("# ", beside(logo, bare(word)))
+  ) else panic("there are three")
+
+  alike = signs.count(sign => sign is :star | :plus)
+  unlike = signs.count(sign => sign is :letter | :stroke)
+  expect replaced(before, "nova", "rose") == level
+  expect replaced(before, "nova", taller)
+    == if unlike == 0 or alike > unlike { after } else { "a new row would break the logo" }
+}
+
+test "a #! line takes none, whatever the logo is made of" {
+  logo: List<Text> = ["", "bin", "!/bin/s", "/sh", "sh"]
+  text = "#!/bin/sh\n" + framed("# ", beside(logo, bare("nova")[..5])[1..])
+  expect replaced(text, "nova", "Nova") == "a new row would break the logo"
+}
+
 test "a short line under indented lettering is no logo" {
   [before, after] = [bare("ATLAS")[..5], bare("Vega")[..]].map(
     rows => framed("#      ", rows) + "# hi\n"

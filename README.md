@@ -89,6 +89,11 @@ Where that stops, a banner is missed or inexact, unless this says otherwise:
 - A color that has quotes of its own on only some lines, as in `"$RED"'…'`.
 - Colors that differ in a comment or in any other kind of file, and variables in single quotes.
 
+A line that has a piece of the logo, and had no strokes, gets some only if more than half of that
+piece's characters, blanks aside, are also in the logo beside the old strokes. A `#!` line never
+does. Otherwise the banner is refused. That goes by the characters alone, so a logo's own foot is
+refused if it's unlike the rest, and a short remark that's made of the logo's characters isn't.
+
 And these are read, but maybe not as they were meant:
 - **A variable that's taken for a color.** Its value isn't looked up, so `$VERSION` alone after a
   row's strokes is a color. It stays with its line's marks, which may put it on another row, and

@@ -2,7 +2,7 @@
 import ./alphabet { Alphabet }
 import ./ends
 import ./frame { Frame }
-import ./picture { cell_at, stroke_end }
+import ./picture { Picture, cell_at, stroke_end }
 import ./place { Place }
 import ./script { Line }
 
@@ -72,4 +72,23 @@ pub fn on_row(lines: [Line], place: Place, row: Int) -> List<Char> {
 
 pub fn pieces(lines: [Line], place: Place) -> List<List<Char>> {
   List.filled_by(place.trims.size, row => on_row(lines, place, row))
+}
+
+// Whether the new strokes need a line that may not be the logo's. Any short text next to a logo
+// passes for a piece of it, so most of its signs have to be in the pieces beside the old strokes.
+pub fn reaches_other_line(strokes: Picture, lines: [Line], place: Place) -> Bool {
+  (all_pieces, old_rows) = (pieces(lines, place), place.picture.rows[..])
+  var own = Set<Char>()
+  for row, piece in all_pieces {
+    if not old_rows[row].is_empty() { own.extend(piece) }
+  }
+
+  for row, piece in all_pieces {
+    if piece.is_empty() or strokes.rows[row].is_empty() or not old_rows[row].is_empty() { continue }
+    signs = piece.filter(sign => sign != ' ')
+    names_interpreter = place.line_of(row) == 0 and lines[0].signs is ['#', '!', ..]
+    if names_interpreter or 2 * signs.count(sign => own.has(sign)) <= signs.size { return true }
+  }
+
+  false
 }

@@ -19,8 +19,12 @@ test "a logo stays where it is, with or without captions" {
   var text = framed(left, beside(logo, captioned("ATLAS", captions))), from = "ATLAS"
   expect listed(text) == ["a:1:{left.size + 12}: exact \"ATLAS\""]
   for to in ["Vega", "rose", "I", "ATLAS"] {
-    text = replaced(text, from, to)
-    expect text == framed(left, beside(logo, captioned(to, captions)))
+    // The towers' foot is unlike the rest of them, and so are their top and the penguin's.
+    is_unlike = (to == "Vega" and logo == towers) or (to == "I" and logo != screen_logo)
+    after = framed(left, beside(logo, captioned(to, captions)))
+    expect replaced(text, from, to)
+      == if is_unlike { "a new row would break the logo" } else { after }
+    text = after
     from = to
   }
 }

@@ -7,6 +7,7 @@ import ./finder
 import ./font { Font }
 import ./fitting { TooWide, Width }
 import ./hazards { Hazard }
+import ./logos
 import ./place { Place }
 import ./rewording
 import ./rewriting { Edit }
@@ -263,6 +264,7 @@ fn redraw(
 
   adds_lines = lines.size > settled.place.size()
   if adds_lines and settled.place.has_logo() { fail Refusal.breaks_logo }
+  if logos.reaches_other_line(strokes, script.lines, settled.place) { fail Refusal.breaks_logo }
   risk =
     hazards.find(script, settled.place, lines) else rewording.hazard(script, settled.place, swaps)
   if risk is some(hazard) { fail Refusal.hazard(hazard) }

@@ -67,6 +67,11 @@ def random_colors(count):
     return [(start, ["${RESET}"] * random.randrange(2) + ending) for start in starts]
 
 
+def is_unlike(logo, row, old_rows):
+    known = "".join(logo[at] for at in old_rows)
+    return sum(sign in known for sign in logo[row]) <= len(logo[row]) / 2
+
+
 def try_way(option, way, has_logo, has_captions, has_colors):
     strokes = "_|/" if "B=" in way[0] else random.choice(["_|/", "_|\\'`()"])
     old_width, new_width = random.randint(8, 12), random.randint(6, 16)
@@ -104,7 +109,7 @@ def try_way(option, way, has_logo, has_captions, has_colors):
     before = Path("a.sh").read_text()
     done = unbanner("replace", "A", "B", "--width", "120", *option)
     after = Path("a.sh").read_text()
-    if logo and added:
+    if logo and (added or any(is_unlike(logo, at, old_rows) for at in new_rows)):
         assert done.stdout.endswith("would break the logo\n") and after == before, before
     else:
         assert done.stdout.endswith(f' replaced "A" with "B"{ending}\n'), f"{done}\n{before}"

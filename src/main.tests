@@ -724,6 +724,25 @@ test "a line next to a logo gets strokes only if it looks like the logo" with sc
   })
 }
 
+test "a message under a banner isn't its blank row" with scenarios {
+  with_tool(() => {
+    [note, new_note] = [bare("ATLAS")[..5], bare("Vega")[..]].map(rows => {
+      echoes = framed(`echo "`, trials.double_quoted(rows) + ["  $NOTE"], `"`)
+      "#!/bin/bash\nNOTE=\"Press F1\"\n{echoes}"
+    }) else panic("there are two")
+
+    reader = note + "tail -n +11 \"$0\"\nexit\npayload\n"
+    result = replace_models("ATLAS Vega", [("note.sh", note), ("self.sh", reader)])
+    reason = "the script reads itself, and its lines would move"
+    expect result.stdout.lines() == [
+      `note.sh:3:7: replaced "ATLAS" with "Vega"`,
+      "self.sh:3:7: can't replace \"ATLAS\" with \"Vega\": {reason}",
+    ]
+    expect result.exit_code == 1 and read_file("self.sh") == reader
+    expect read_file("note.sh").map(text => shown(text)) == shown(new_note)
+  })
+}
+
 test "whatever fails, the file is the old one or the new one" with scenarios {
   with_tool(() => {
     write_file("boot", commented("X"))

@@ -52,6 +52,9 @@ Finding:
   left side, unless that looks like a comment's mark, or is a word of its own and not a box's side.
   It has a piece beside some strokes, so a short line under indented lettering isn't one.
 - A line isn't a blank row if its piece of the logo comes within two columns of the lettering.
+- Blanks and then a variable are no blank row even with marks, colors or more blanks around them.
+  But if the rows have colors of their own, a blank row may begin with any variable, so long as a
+  mark is printed before it or blanks follow it.
 - Text is no logo or caption if it opens or ends the quotes, comment or command that its row is in.
 - A caption's first word is a touch-up if it's within the lettering's columns, and another wording
   explains at least half of it.

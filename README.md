@@ -76,7 +76,8 @@ colors of the one above it, and ends with those that all the lines end with.
 
 A line with only blanks in the lettering's columns is a blank row, even with a caption, a piece of
 the logo or colors. One that prints nothing but a color isn't, unless all the rows have just the
-same colors, which makes them marks.
+same colors, which makes them marks. Nor is one that prints only blanks and then a variable, such as
+`echo "  $NOTE"`, unless a row of strokes has that variable, or it's named RESET, NC or NORMAL.
 
 Where that stops, a banner is missed or inexact, unless this says otherwise:
 - A logo on the right, unless each of its rows passes for a caption. Then it moves as captions do.
@@ -96,9 +97,10 @@ refused if it's unlike the rest, and a short remark that's made of the logo's ch
 
 And these are read, but maybe not as they were meant:
 - **A variable that's taken for a color.** Its value isn't looked up, so `$VERSION` alone after a
-  row's strokes is a color. It stays with its line's marks, which may put it on another row, and
-  `echo "  $NOTE"` next to a banner may be its blank row. `Recovery $VERSION` is a caption.
-  NOTES.md says whose a variable is if it ends a caption.
+  row's strokes is a color. It stays with its line's marks, which may put it on another row.
+  `Recovery $VERSION` is a caption. NOTES.md says whose a variable is if it ends a caption.
+- A message in a variable can still pass for a blank row, and get strokes, if it follows a piece of
+  the logo, or stands where a row's color would and has blanks after it, as in `echo "$NOTE  "`.
 - A first letter with a foreign touch-up is a logo if two blank columns follow it.
 - What's the same on every row of strokes is a mark where it can be, and not a logo or a caption. So
   it's placed as a border or a closing quote is, and an added line gets it too.

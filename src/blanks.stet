@@ -5,10 +5,10 @@ import ./captions
 import ./colors
 import ./enclosure
 import ./ends { Side }
-import ./frame { Frame, Trim }
+import ./frame { Frame, Trim, is_quote }
 import ./logos
 import ./palette { Palette }
-import ./picture { stroke_end }
+import ./picture { stroke_end, text_of }
 import ./place { Place }
 import ./script { Line }
 
@@ -52,7 +52,7 @@ pub fn odd_row(lines: [Line], side: Side, place: Place, alphabet: Alphabet) -> (
         place,
         own => own.is_blank(line),
       ) is some(own) {
-    return (own, Trim {})
+    return if is_message(line, own, lines, place) { none } else { (own, Trim {}) }
   }
 
   plain = palette.plain(line)
@@ -114,7 +114,12 @@ fn trim_in(line: Line, marks: Frame, lines: [Line], place: Place, alphabet: Alph
   lacks_marks = line.colors.is_empty()
     and not place.has_colors()
     and not has_usual_colors(line, marks, lines, place)
-  if found == Trim {} and (lacks_marks or prints_only_colors(line, marks)) { return none }
+  if found == Trim {}
+      and (lacks_marks
+        or prints_only_colors(line, marks)
+        or is_message(line, marks, lines, place)) {
+    return none
+  }
 
   is_lit = lines.get(place.top - 1)?.colors.is_empty() == false
   trim = Palette(lines[place.top..place.bottom], place.split(), is_lit).colored(line, marks, found)
@@ -131,6 +136,51 @@ fn prints_only_colors(line: Line, marks: Frame) -> Bool {
     and start == line.signs.size - marks.right
     and not (marks.right == 0 and line.ends_in_blank)
     and colors.shown(line.signs[line.indent..start]).last() is none | some('"' | '\'')
+}
+
+// Whether a line that shows nothing between its marks prints an indented variable, which may well
+// hold text.
+fn is_message(line: Line, marks: Frame, lines: [Line], place: Place) -> Bool {
+  if line.colors.is_empty() { return false }
+  quote = copy line.whole_quotes().first_where(own => own.start <= marks.left <= own.end)
+  (start, has_tab) = (quote?.start else line.indent, (quote?.tabs else 0) > 0)
+  var known = variables_beside_strokes(lines, place)
+  has_blanks = not marks.between(line).is_empty() or (marks.right == 0 and line.ends_in_blank)
+
+  var at = start, is_indented = has_tab, follows_mark = false
+  for color in line.colors.filter(other => other.start >= start) {
+    // Past the closing quote, only the rest of its word is printed on the row.
+    if quote is some(own) and color.start > own.end {
+      outside = text_of(line.signs[max(at, own.end)..color.start])
+      if not outside.trim().chars.all(sign => is_quote(sign)) { return false }
+    }
+
+    if at < color.start { is_indented = true }
+    if at < marks.left and stroke_end(line.signs[at..min(color.start, marks.left)]) > 0 {
+      follows_mark = true
+    }
+
+    at = color.end
+    name = color.variable_in(line.signs) else continue
+
+    // Where each row has colors of its own, a blank one may begin with another.
+    is_color = place.has_colors() and color.end <= marks.left and (has_blanks or follows_mark)
+    if is_indented and not (is_color or known.has(name) or colors.is_reset(name)) { return true }
+    known.add(name)
+  }
+
+  false
+}
+
+fn variables_beside_strokes(lines: [Line], place: Place) -> Set<Text> {
+  var names = Set<Text>()
+  for row, strokes in place.picture.rows {
+    if strokes.is_empty() { continue }
+    line = lines[place.line_of(row)]
+    names.extend(line.colors.filter_map(color => color.variable_in(line.signs)))
+  }
+
+  names
 }
 
 // Returns what the row has on each side of the lettering's columns, if those are blank.

@@ -16,10 +16,15 @@ pub fn Color.is_code_in(self, signs: [Char]) -> Bool {
   signs[@start] != '$' or has_at("$(tput ", signs, @start)
 }
 
-// Whether a variable has one of the usual names for turning colors off.
-pub fn is_reset(variable: Str) -> Bool {
-  reset_names.has(variable.trim_chars(ascii_set(`${}`)).lower_ascii())
+// Returns its name, unless it's a color code.
+pub fn Color.variable_in(self, signs: [Char]) -> Text? {
+  if @is_code_in(signs) { none } else { copy name_of(@text_in(signs)) }
 }
+
+// Whether a variable has one of the usual names for turning colors off.
+pub fn is_reset(variable: Str) -> Bool { reset_names.has(name_of(variable).lower_ascii()) }
+
+fn name_of(variable: Str) -> Str { variable.trim_chars(ascii_set(`${}`)) }
 
 // Returns the end of the variable or the color code that begins at `at`.
 pub fn end_at(signs: [Char], at: Int) -> Int? {

@@ -53,6 +53,20 @@ test "so is a line of blanks and colors, but not one of just colors" {
     == shown(painted(bare("Vega"), named("A B C D D E", `${?}ROW`)) + ending)
 }
 
+test "blanks and then a variable are a row if the variable is known for a color" {
+  colors = named("A B C D E", `${?}ROW`)
+  last = each("$B", `${E}`, "$RESET", `${NC}`, "$normal", `\033[0m`, "$(tput sgr0)")
+  after = replaced(painted(bare("ATLAS"), colors + ["ROW  {last}"]), "ATLAS", "Vega")
+  expect after.lines()[6..] == ["echo \"{bare("Vega")[5]}{last}\""]
+}
+
+test "an indented blank row may have a color of its own, as the others do" {
+  [before, after] = ["ATLAS", "Vega"].map(
+    word => painted(bare(word).map(row => row.pad_end(40)), named("A B C D E F", `  ${?}ROW${?}`))
+  ) else panic("there are two")
+  expect shown(replaced(before, "ATLAS", "Vega")) == shown(after)
+}
+
 test "new strokes go between a blank row's colors, even if those stand side by side" {
   colors = named("A B C D E F", each(`${?}#ROW$NC`, `#${?}ROW$NC`))
   expect shown(replaced(painted(bare("rose"), colors), "rose", "Vega"))

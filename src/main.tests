@@ -743,6 +743,32 @@ test "a message under a banner isn't its blank row" with scenarios {
   })
 }
 
+test "a YAML block keeps its indent" with scenarios {
+  with_tool(() => {
+    [before, after] = ["VEGA", "ATLAS"].map(word => {
+      rows = copy bare(word)[..5]
+      texts: List<(Text, Text)> = [
+        ("a.yml", "motd: |\n{framed("  ", rows)}x: 1\n"),
+        ("cloud.yaml", "write_files:\n  - content: |-\n\n{framed("      ", rows)}    path: motd\n"),
+        ("lower.yml", "motd: |\n  Welcome to\n\n{framed("  ", rows)}x: 1\n"),
+        ("comment.yml", "{framed("# ", rows)}x: 1\n"),
+      ]
+      texts
+    }) else panic("there are two")
+
+    result = replace_models("VEGA ATLAS", before)
+    refusal = `can't replace "VEGA" with "ATLAS": the block's indent would change`
+    expect result.stdout.lines() == [
+      "a.yml:2:3: {refusal}",
+      "cloud.yaml:4:7: {refusal}",
+      `lower.yml:4:3: replaced "VEGA" with "ATLAS"`,
+      `comment.yml:1:3: replaced "VEGA" with "ATLAS"`,
+    ]
+    expect result.exit_code == 1
+    for (name, text) in before[..2] + after[2..] { expect read_file(name) == text }
+  })
+}
+
 test "whatever fails, the file is the old one or the new one" with scenarios {
   with_tool(() => {
     write_file("boot", commented("X"))

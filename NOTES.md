@@ -144,6 +144,8 @@ Replacing:
 - The blank after a line's last backslash also follows one that ends a logo's piece or a caption's
   new word, if that comes to end the line. A logo's gets it in a shell's own quotes too. A right mark
   never does. Such a blank counts in the old banner's longest line.
+- A YAML block that `>` opens keeps its indent as one with `|` does. A centered banner that would
+  begin left of the indent is refused wherever it is in the block, since it would end it (rule 5).
 - In a .bat or .cmd file, whatever the case of its name, an `echo` row without strokes is written as
   `echo.`. A dot right after `echo` is read as a blank, and rows that had one keep it.
 - A file with binary data after its text is never changed, since it may find that data by position.

@@ -216,6 +216,14 @@ That stops at:
 - C's `//` comments, where a blank wouldn't help. Any row but the last may end in a backslash, which
   `gcc -Wall` warns of.
 
+### YAML
+
+In a .yml or .yaml file, a block that `|`, `|-` or `|+` opens takes its indent from its first text.
+A replacement that would change that indent is refused. To allow it, give the indent, as in `|2`.
+
+That stops at other names, such as user-data or a.yml.j2, at YAML that a script writes out or a
+block holds, and at text that isn't in a block.
+
 ## Colors and batch files
 
 A right mark that has only variables and color codes, such as `${RESET}"`, moves to make room. One

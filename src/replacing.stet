@@ -1,6 +1,7 @@
 // Works out what replacing a word does to one file. Nothing here touches the disk.
 import ./alphabet { Alphabet }
 import ./banner { Banner, Settled }
+import ./blocks
 import ./captions { Swap }
 import ./drawing { MissingLetter }
 import ./finder
@@ -30,6 +31,7 @@ pub type Refusal =
   | has_payload  // A script may find the data after its text by its position.
   | reads_itself
   | breaks_logo
+  | changes_indent
   | unwritable
 
 // What becomes of a banner that may have the word.
@@ -269,5 +271,7 @@ fn redraw(
     hazards.find(script, settled.place, lines) else rewording.hazard(script, settled.place, swaps)
   if risk is some(hazard) { fail Refusal.hazard(hazard) }
   if adds_lines and script.reads_itself { fail Refusal.reads_itself }
-  Edit { place: settled.place, lines, swaps }
+  change = Edit { place: settled.place, lines, swaps }
+  if blocks.changes_indent(script, change) { fail Refusal.changes_indent }
+  change
 }

@@ -52,6 +52,7 @@ fn reason(refusal: Refusal) -> Text {
     :has_payload => "binary data follows the text, and would move"
     :reads_itself => "the script reads itself, and its lines would move"
     :breaks_logo => "a new row would break the logo"
+    :changes_indent => "the block's indent would change"
     :unwritable => "the file's encoding or quotes can't hold the new strokes"
   }
 }

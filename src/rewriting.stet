@@ -168,7 +168,7 @@ spec fn looks_like(looks: [Look], top: Int, new_lines: [NewLine]) -> Bool {
 fn looks_of(lines: [Line]) -> List<Look> { lines.map(line => Look(line.signs, line)) }
 
 // Returns the bytes that go from the start of a banner's first line to the end of its last.
-fn banner_bytes(script: Script, change: Edit) -> List<u8>? {
+pub fn banner_bytes(script: Script, change: Edit) -> List<u8>? {
   band = script.lines[change.place.top..change.place.bottom]
   encoding = script.encoding_of(band)
   var bytes = List<u8>()

@@ -1,5 +1,6 @@
 // A file's text, laid out in columns.
 import ./batch
+import ./blocks { Block }
 import ./colors { Color, is_in_name }
 import ./documents { Documents }
 import ./encoding { Encoding }
@@ -78,11 +79,12 @@ pub fn Line.whole_quotes(self) -> List<Quote> {
 pub data Cell { sign: Char, at: Size, quoting: Quoting, printing: Printing, follows_text: Bool }
 
 // `reads_itself` says that it's a shell script that may find some of its own lines by their
-// numbers.
+// numbers. Only a YAML file has `blocks`.
 pub type Script {
   pub readonly contents: [u8],
   pub readonly lines: List<Line>,
   pub readonly reads_itself: Bool,
+  pub readonly blocks: List<Block>,
   encoding: Encoding,
 }
   claim every line in @lines { line.is_cut_from(@contents) }
@@ -164,7 +166,13 @@ pub fn Script.new(name: Str, contents: [u8]) -> Script {
     start = next
   }
 
-  Script { contents, lines, reads_itself, encoding: encoding.of(text) }
+  Script {
+    contents,
+    lines,
+    reads_itself,
+    blocks: blocks.find(name, contents, lines),
+    encoding: encoding.of(text),
+  }
 }
 
 // Returns the variables and color codes that a shell's line may print.

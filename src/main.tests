@@ -769,6 +769,42 @@ test "a YAML block keeps its indent" with scenarios {
   })
 }
 
+fn indented_by_printf(indent: Size, wording: Str) -> Text {
+  arguments = bare(wording).map(row => " \\\n  '{row}'").join("")
+  "#!/bin/sh\nprintf '{" ".repeat(indent)}%s\\n'{arguments}\n"
+}
+
+test "a banner has to fit as its format prints it" with scenarios {
+  with_tool(() => {
+    [before, after] = ["ATLAS", "MERCURY"].map(word => {
+      formatted = ["| %-43s |", "| %-34s |", "%-34s"].map(
+        format => "#!/bin/sh\n" + framed("printf '{format}\\n' '", bare(word), "'")
+      )
+      texts: List<(Text, Text)> = [
+        ("near.sh", indented_by_printf(37, word)),
+        ("far.sh", indented_by_printf(38, word)),
+        ("roomy.sh", formatted[0]),
+        ("box.sh", formatted[1]),
+        ("open.sh", formatted[2]),
+      ]
+      texts
+    }) else panic("there are two")
+
+    result = replace_models("--width 80 ATLAS MERCURY", before)
+    expect result.stdout.lines() == [
+      `near.sh:3:4: replaced "ATLAS" with "MERCURY"`,
+      `far.sh:3:4: can't replace "ATLAS" with "MERCURY": it needs 43 columns, and there are 42`,
+      `roomy.sh:2:23: replaced "ATLAS" with "MERCURY"`,
+      `box.sh:2:23: can't replace "ATLAS" with "MERCURY": it needs 43 columns, and there are 34`,
+      `open.sh:2:19: replaced "ATLAS" with "MERCURY"`,
+    ]
+    expect result.exit_code == 1
+    for at, (name, text) in before {
+      expect read_file(name) == if at % 2 == 0 { after[at].1 } else { text }
+    }
+  })
+}
+
 test "whatever fails, the file is the old one or the new one" with scenarios {
   with_tool(() => {
     write_file("boot", commented("X"))

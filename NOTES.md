@@ -11,7 +11,7 @@
 - **How wide is the screen?** A file doesn't say. It's 80 columns, or as wide as the old banner's
   longest line if that's more, unless `--width` gives it. Marks count as they're written,
   even `echo "`, so a printed banner may be refused though it would fit, and isn't kept centered on
-  the screen. The alternative is to measure only what's printed.
+  the screen. What `printf` prints has to fit too. The alternative is to measure only what's printed.
 - **Is `B=$(echo '…')` followed?** It's given straight to `echo`, so it's taken to be, though a
   later `printf "$B"` can misprint it. The alternative is to refuse escapes in any `$(…)` or pipe.
 - **Is a backslash right before a variable an escape?** In `say "…${RESET}"` the variable may begin
@@ -103,6 +103,9 @@ Replacing:
 - A caption whose row has no new strokes stops at the lettering's left edge, and a blank after the
   mark. The others stop with it.
 - Colors and a caption's variables count toward the screen's width as they're written.
+- In what `printf` prints around a row, colors and variables take no room, and blanks count even at
+  the line's end. A side is anything else that follows on that line, from the format or an argument.
+  A precision, as in `%.20s`, limits the room even without one.
 - A variable that's taken for a color keeps its distance from the lettering's right edge, unless
   the rows end in one column.
 - A caption or a color that would go into another kind of quotes is refused. So is a caption that

@@ -144,6 +144,22 @@ Shells disagree about plain `echo`: dash prints two backslashes as one, and bash
 unless the `#!` line names bash, new strokes that the two would print differently are refused. Use
 `printf '%s\n'` for such a banner.
 
+### How wide `printf` prints a row
+
+Where rows are arguments of `printf`, or are in its format, the printed line has to fit the screen,
+as well as the script's line. Without `--width`, the old printed line counts among the old banner's
+lines. A conversion's width limits the room if a side is printed after it, as in `| %-34s |`. A
+refusal gives the least room.
+
+That stops at:
+- Variables and commands, whose values aren't looked up. So an indent in `${PAD}`, a width in
+  `%-${W}s` and a side in `$BAR` aren't seen.
+- What another command prints on the same line or does to it, as in `| sed 's/^/    /'`, and tabs
+  that `echo` prints.
+- A width or a precision for an argument of several lines.
+- Bytes. `printf` pads by them, but a character counts as one here, so a box around strokes that
+  aren't ASCII can still be crooked.
+
 ### First and last lines
 
 A quoted banner's first and last lines may differ from the others outside the quotes. The first row
@@ -175,7 +191,7 @@ That doesn't cover these, so run the script after a replacement:
   or pattern that isn't just one of `printf`'s arguments.
 - A command that the shell reads twice: in backticks, in a here-document, or for `eval`, `sh -c` or
   `ssh`. There, new strokes are also refused if they look special to the inner quotes.
-- A conversion that cuts or alters its text, such as `%.20s` or `%q`.
+- A conversion that alters its text, such as `%q`.
 - Other commands' own escapes, as in `read`, `awk` or `sed`, and bash's `xpg_echo` option.
 - `printf` and `echo` in a file that isn't a shell script, such as a makefile.
 
@@ -275,8 +291,9 @@ Proved, for every font and file:
 Checked on every call, with a proof that nothing is called exact or saved without the check:
 - An exact reading is drawn again, and has to match the banner's strokes.
 - Each line of a new banner is within `--width`, or without it, within 80 columns or the old
-  banner's width. That's the line in the file. What it prints can be wider, as when `printf`'s
-  format or a variable indents it.
+  banner's width. That goes for the line in the file, with any blank that keeps it from joining the
+  next, and for what `printf` is worked out to print of it. Nor does a row overflow its conversion's
+  room further than the old one did.
 - New contents are read back before they're saved. The new banners have to show as they were laid
   out, and every other line as it did. In a shell script, each line also has to begin in the same
   quotes and at the same point in its command. In other files, and for a script inside a script,

@@ -37,6 +37,19 @@ pub fn Command.printing(self) -> Printing {
   }
 }
 
+// What the latest sign is to printf. A `gap` is between its words, or in a redirection.
+pub type Role = other | gap | format | argument
+
+pub fn Command.role(self) -> Role {
+  is_in_word = @word is not none and not @is_target
+  match @stage {
+    :name | :echo_option(_) | :echo_text(_) => :other
+    :printf_format if is_in_word => :format
+    :printf_argument(_) if is_in_word => :argument
+    :printf_format | :printf_variable | :printf_argument(_) => :gap
+  }
+}
+
 // Whether the command prints something before the current word, on the same row.
 pub fn Command.follows_text(self) -> Bool { @is_indented or @stage is :echo_text(_) }
 

@@ -2,6 +2,7 @@
 import unicode
 import ./captions { Caption, Swap }
 import ./colors
+import ./fields
 import ./frame { Frame, Trim, is_quote }
 import ./joining
 import ./logos
@@ -39,6 +40,15 @@ pub data NewLine {
 // Returns how many columns it takes in its file.
 pub fn NewLine.width(self) -> Int { width_on_screen(@signs) + Int(@needs_blank) }
 
+// Returns how many columns it takes once printf has printed it, or 0 if it isn't printf's.
+pub fn NewLine.printed_width(self, lines: [Line], place: Place) -> Int {
+  fields.printed_width(lines[@model], place.frame_of(@model), @row())
+}
+
+pub fn NewLine.overflows(self, lines: [Line], place: Place) -> Bool {
+  fields.overflows(lines[@model], place.frame_of(@model), @row())
+}
+
 // Returns the frame around just its lettering.
 pub fn NewLine.inner(self) -> Frame { @trim.within(@frame) }
 
@@ -67,9 +77,7 @@ data Room { start: Size, end: Int }
 // Whether the screen has this many columns, for a new banner at this place.
 pub spec fn screen_has(columns: Int, lines: [Line], place: Place, given: Width?) -> Bool {
   if given is some(screen) { return columns <= screen }
-  columns <= 80 or any at, line in lines {
-    place.top <= at < place.bottom and columns <= old_width(line, lines, place)
-  }
+  columns <= 80 or any at in place.top..place.bottom { columns <= old_width(at, lines, place) }
 }
 
 // Whether the new lines show all of these strokes and no others, between the old lines' marks. The
@@ -236,15 +244,17 @@ pub fn screen_width(lines: [Line], place: Place, given: Width?) -> Int {
     (columns <= result) == screen_has(columns, lines, place, given)
   }
 
-  given else max(usual_screen_width, widest(lines, place))
+  if given is some(screen) { return screen }
+  var widest = usual_screen_width
+  for at in place.top..place.bottom { widest = max(widest, old_width(at, lines, place)) }
+  widest
 }
 
-fn widest(lines: [Line], place: Place) -> Int {
-  lines[place.top..place.bottom].map(line => old_width(line, lines, place)).max() else 0
-}
-
-fn old_width(line: Line, lines: [Line], place: Place) -> Int {
-  width_on_screen(line.signs) + Int(joining.has_blank(line, lines, place))
+// Returns how wide one of a banner's lines is, in its file or as printf prints it.
+fn old_width(at: Int, lines: [Line], place: Place) -> Int {
+  (line, marks) = (lines[at], place.frame_of(at))
+  written = width_on_screen(line.signs) + Int(joining.has_blank(line, lines, place))
+  max(written, fields.printed_width(line, marks, marks.between(line)))
 }
 
 pub fn width_on_screen(signs: [Char]) -> Int { unicode.display_width(text_of(signs)) }
@@ -262,6 +272,12 @@ pub fn fit(
     every line in result { line.width() <= screen }
   }
 
+  claim if succeeds {
+    every line in result {
+      line.printed_width(lines, place) <= screen and not line.overflows(lines, place)
+    }
+  }
+
   claim if succeeds { shows(result, strokes, swaps, lines, place) }
 
   // A border is never pushed out to make room.
@@ -273,10 +289,12 @@ pub fn fit(
   (first, end) = rows_to_show(place, strokes)
   rows = strokes.rows[first..end]
   for_colors = room_for_colors(place, closing, rows, moved[first..end], width + overhang)
-  start = start_of(place, closing, width, overhang + for_colors, screen)
+  limit = printed_limit(lines, place, closing, rows, moved[first..end], width, overhang, screen)
+  start = start_of(place, closing, width, overhang + for_colors, screen, limit)
 
   // Closing quotes that are lined up stay so, even if a row needs a blank before its own.
   edge = start + width + overhang
+  is_full = start + width == limit  // There's no room for a blank before a closing quote.
   var reach = edge
   for at, row in rows {
     (_, closer) = models_of(place, at, rows.size)
@@ -314,6 +332,7 @@ pub fn fit(
     (inside, trim) = laid_out(logo, row, start, caption, match own_closing {
       :nothing => 0
       :border(column, _) => border_on(first + at, lines, place, column)
+      :aligned_quote(_, 1) if is_full => reach
       :aligned_quote(column, gap) => max(reach, if gap <= 1 { edge + gap } else { column })
       :ragged_quote(gap) => max(shown_end + gap, end_of(row, start) + least_gap(closer, own, row))
     })
@@ -338,7 +357,56 @@ pub fn fit(
   }
 
   prove shows_at(new_lines, strokes, swaps, lines, place, first, start)
+  check_printing(new_lines, lines, place, screen)
   new_lines
+}
+
+// Even if the strokes have room, a border or a row's padding may not.
+fn check_printing(new_lines: [NewLine], lines: [Line], place: Place, screen: Int) {
+  claim if succeeds {
+    every line in new_lines {
+      line.printed_width(lines, place) <= screen and not line.overflows(lines, place)
+    }
+  }
+
+  for line in new_lines {
+    needed = line.printed_width(lines, place)
+    if needed > screen { fail TooWide { needed, available: screen } }
+    if line.overflows(lines, place) {
+      available = fields.room(lines[line.model], place.frame_of(line.model), screen)
+        else panic("only printf's rows overflow")
+      fail TooWide { needed: width_on_screen(line.row()), available: max(available, 0) }
+    }
+  }
+}
+
+// Returns the column that strokes of this width have to end by, if printf prints them. A short row
+// has room to spare, unless its closing quote is lined up.
+fn printed_limit(
+  lines: [Line],
+  place: Place,
+  closing: Closing,
+  rows: [List<Char>],
+  moved: [Caption],
+  width: Int,
+  overhang: Size,
+  screen: Int,
+) -> Int? {
+  var limits = List<Int>()
+  for at, row in rows {
+    (model, _) = models_of(place, at, rows.size)
+    room = fields.room(lines[model], place.frame_of(model), screen) else continue
+    shown = max(row.size, moved[at].end() - place.indent)
+    match closing {
+      :border(_, _) => {}
+      :aligned_quote(_, _) => limits.push(room - overhang)
+      _ if shown == 0 => {}
+      :ragged_quote(gap) => limits.push(room + width - shown - gap)
+      :nothing => limits.push(room + width - shown)
+    }
+  }
+
+  limits.min()
 }
 
 fn mark_signs(
@@ -569,8 +637,16 @@ fn before_quote(mark: [Char]) -> [Char] {
 }
 
 // Returns the column where strokes of this width begin. Centered lettering that stands alone keeps
-// its center, and any other its left edge. Captions and colors have `taken` some of the room.
-fn start_of(place: Place, closing: Closing, width: Int, taken: Size, screen: Int) -> Size {
+// its center, and any other its left edge. Captions and colors have `taken` some of the room, and
+// printf may set a `limit` of its own.
+fn start_of(
+  place: Place,
+  closing: Closing,
+  width: Int,
+  taken: Size,
+  screen: Int,
+  limit: Int?,
+) -> Size {
   claim if succeeds and closing is :border(column, gap) and gap >= 0 {
     result + width + taken <= column
   }
@@ -586,13 +662,14 @@ fn start_of(place: Place, closing: Closing, width: Int, taken: Size, screen: Int
     )
   }
 
+  least_end = min(end - taken, limit else end)
   after = edge - before - old_width
   stands_alone = not place.has_logo() and not place.has_captions()
   if not stands_alone or before <= 1 or (before - after).abs() > centering_slack {
-    return Room { start: before, end: end - taken }.start_near(before, width)
+    return Room { start: before, end: least_end }.start_near(before, width)
   }
 
-  Room { start: min(marks.left, 1), end: end - taken }.start_near(
+  Room { start: min(marks.left, 1), end: least_end }.start_near(
     before + (old_width - width) / 2,
     width,
   )

@@ -76,8 +76,8 @@ spec fn is_beyond_doubt(
 }
 
 // Whether the edit's lines are the wording's drawing between the old marks, and are no wider than
-// the screen or the old border. Beside a logo, or in a script that reads itself, they're as many as
-// the old ones.
+// the screen or the old border, in the file or as printf prints them. Beside a logo, or in a script
+// that reads itself, they're as many as the old ones.
 spec fn is_redrawing(
   change: Edit,
   wording: Str,
@@ -89,7 +89,11 @@ spec fn is_redrawing(
   drawing.draw(font, wording) returns strokes
     and fitting.shows(lines, strokes, swaps, script.lines, place)
     and (not (script.reads_itself or place.has_logo()) or lines.size == place.bottom - place.top)
-    and (every line in lines { fitting.screen_has(line.width(), script.lines, place, width) })
+    and (every line in lines {
+      fitting.screen_has(line.width(), script.lines, place, width)
+        and fitting.screen_has(line.printed_width(script.lines, place), script.lines, place, width)
+        and not line.overflows(script.lines, place)
+    })
     and if fitting.has_border(script.lines, place) {
       fitting.keeps_border(lines, script.lines, place)
     }

@@ -2,8 +2,11 @@
 import ./batch
 import ./blocks { Block }
 import ./colors { Color, is_in_name }
+import ./command { Role }
 import ./documents { Documents }
 import ./encoding { Encoding }
+import ./fields { Field }
+import ./formats { Formats }
 import ./joining
 import ./picture { stroke_end }
 import ./printing { Printing }
@@ -36,6 +39,7 @@ pub data Line {
   echo_end: Size? = none,
   quotes: List<Quote> = [],
   colors: List<Color> = [],
+  fields: List<Field> = [],
   indent: Size = 0,
   ends_document: Bool = false,
   ends_in_blank: Bool = false,
@@ -76,7 +80,15 @@ pub fn Line.whole_quotes(self) -> List<Quote> {
 
 // One column of a line, where its bytes begin in the file, and what's in force after it. A tab
 // fills several cells, and an escape one.
-pub data Cell { sign: Char, at: Size, quoting: Quoting, printing: Printing, follows_text: Bool }
+pub data Cell {
+  sign: Char,
+  at: Size,
+  quoting: Quoting,
+  printing: Printing,
+  follows_text: Bool,
+  role: Role,
+  depth: Size,
+}
 
 // `reads_itself` says that it's a shell script that may find some of its own lines by their
 // numbers. Only a YAML file has `blocks`.
@@ -116,7 +128,7 @@ pub fn Script.new(name: Str, contents: [u8]) -> Script {
 
   text = contents[..contents.find_or_end(0)]
   var lines = List<Line>(), scanner = Scanner(name, text), string: LongString? = none
-  var documents = Documents(text), reads_itself = false
+  var documents = Documents(text), formats = Formats(), reads_itself = false
   is_batch = scanner.quoting() == :unknown and batch.is_batch_file(name)
   is_make_or_tcl = joining.is_make_or_tcl(name)
   first_opener = comment_openers.filter_map(opener => text.find_bytes(opener)).min() else text.size
@@ -162,9 +174,12 @@ pub fn Script.new(name: Str, contents: [u8]) -> Script {
     line.ends_in_blank = cells.size > line.signs.size
     line.ends_document =
       line.before.quoting() is :literal | :here_document and cells.first()?.quoting == :code
+    formats.scan(lines.size, line, cells, contents)
     lines.push(line)
     start = next
   }
+
+  for (at, field) in formats.finish() { lines[at].fields.push(field) }
 
   Script {
     contents,
@@ -310,8 +325,8 @@ fn cells_of(contents: [u8], line: Line, edit scanner: Scanner) -> List<Cell> {
   }
 
   for index, token in tokens {
-    Token { sign, quoting, printing, follows_text, .. } = token
-    cell = Cell { sign, at, quoting, printing, follows_text }
+    Token { sign, quoting, printing, follows_text, role, depth, .. } = token
+    cell = Cell { sign, at, quoting, printing, follows_text, role, depth }
     if sign == '\t' {
       cells.grow_by(tab_stop - (cells.size - origin) % tab_stop, Cell { ..cell, sign: ' ' })
     } else {

@@ -1,7 +1,7 @@
 // Follows a shell script's quotes and commands, so that an escape is read as the one stroke that it
 // prints, and new strokes can be escaped to suit the place where they go.
 import ./batch { is_batch_file }
-import ./command { Command }
+import ./command { Command, Role }
 import ./picture { text_of }
 import ./printing { Printing, escape_mark }
 
@@ -18,13 +18,16 @@ pub type Quoting =
 pub fn Quoting.is_quoted(self) -> Bool { self is :single | :double | :dollar }
 
 // `size` characters that show as `sign`. `quoting` and `printing` are in force after them.
-// `follows_text` says that their word isn't the first that's printed on its row.
+// `follows_text` says that their word isn't the first that's printed on its row. `depth` counts
+// the commands that theirs is inside.
 pub data Token {
   sign: Char,
   size: Size,
   quoting: Quoting,
   printing: Printing = :verbatim,
   follows_text: Bool = false,
+  role: Role = :other,
+  depth: Size = 0,
 }
 
 data HereDocument {
@@ -136,7 +139,14 @@ pub fn Scanner.scan(edit self, line: [Char]) -> List<Token> {
       else Token { sign: line[at], size: 1, quoting: @after(line, at, quoting) }
     @follow_command(line, at, token, quoting, outer)
     how = in_document else @printing_in(token.quoting)
-    tokens.push(Token { ..token, printing: how, follows_text: @command.follows_text() })
+    tokens.push(Token {
+      ..token,
+      printing: how,
+      follows_text: @command.follows_text(),
+      role: @command.role(),
+      depth: @suspended.size,
+    })
+
     at += token.size
     quoting = token.quoting
   }

@@ -152,7 +152,8 @@ fn Syntax.guessed_size(self, text: [Char]) -> Size? {
 // A variable may have parts, as in $env:HOME, $a->b[c] or %PATH:a=b%.
 fn is_in_variable(sign: Char) -> Bool { colors.is_in_name(sign) or ":=->[]".chars.has(sign) }
 
-fn escape_size(text: [Char]) -> Size {
+// Returns the size of the escape that the text begins with. It has to have a second sign.
+pub fn escape_size(text: [Char]) -> Size {
   // A terminal's command, such as one that moves the cursor, ends at a letter.
   if colors.after_escape_sign(text, 0) is some(end) and text.get(end) == '[' {
     return end + through(text[end..], sign => unicode.is_letter(sign))

@@ -78,3 +78,17 @@ for word in ATLAS TESS; do
 done
 "$PROGRAM" replace --font "$font" --captions ATLAS TESS ATLAS.sh > out
 cmp ATLAS.sh TESS.sh
+
+# One printf that prints many banners, many YAML blocks, and many here-documents among shifts.
+for word in ATLAS TESS; do
+  rows=$("$PROGRAM" draw --font "$font" $word)
+  {
+    printf '%s\n' "printf '# %-50s #\\n' \\"
+    echo "$rows" | sed "s/.*/'&' \\\\/" | repeated 2000
+    echo last
+  } > $word.sh
+  { echo '- |'; echo "$rows" | sed 's/^/  # /'; } | repeated 2000 > $word.yml
+  printf '%s\n' 'a << b << eof' "$rows" eof | repeated 2000 > $word.txt
+done
+"$PROGRAM" replace --font "$font" ATLAS TESS ATLAS.sh ATLAS.yml ATLAS.txt > out
+for kind in sh yml txt; do cmp ATLAS.$kind TESS.$kind; done

@@ -16,25 +16,20 @@
   later `printf "$B"` can misprint it. The alternative is to refuse escapes in any `$(…)` or pipe.
 - **Is a backslash right before a variable an escape?** In `say "…${RESET}"` the variable may begin
   with another, so it's refused, as it is for plain `echo`. The alternative is a blank after it.
-- **Is `$ATLAS` in a caption the word ATLAS?** Not where it may be expanded: another name would make
-  the script print something else, against rule 5. So `--captions` passes over a caption's
-  variables, commands and escapes without a word. The alternative is to refuse the banner.
-- **May a new word begin a caption if the font could draw it as strokes?** It's written as typed,
-  though `V tools` is then no caption in a font that has V for a stroke, and the banner no longer
-  reads exactly. The alternative is to refuse it.
 
 ## Rules that must always hold
 1. A reading that's called exact, drawn again, gives the banner's strokes character for character.
 2. A banner that can be read in two ways is flagged, and isn't replaced unless I say how it reads.
-3. If a new banner doesn't fit between its marks and on the screen, its file isn't touched.
+3. If a new banner doesn't fit between its marks and on the screen, in the script or as its format
+   prints it, its file isn't touched.
 4. A replacement changes the banner's strokes, with `--captions` the word in its captions, and
    nothing else: the comment marks and the rest of the file stay as they were.
-5. New strokes never end the comment or the quotes that they're in, so my script still runs as it
-   did. When a banner that my shell script prints is replaced, the script prints the new banner
-   stroke for stroke, and all else as it did. The limit: that's sure only for a banner that's
-   followed, and whose output isn't printed again. For any other, only what `printf` or `echo`
-   could misprint is refused. A script that reads itself is noticed only by the rule below.
-   README.md lists the ways that are left out.
+5. New strokes never end or continue the comment, string or block that they're in, so my script
+   still runs as it did. When a banner that my shell script prints is replaced, the script prints
+   the new banner stroke for stroke, and all else as it did. The limit: that's sure only for a
+   banner that's followed, and whose output isn't printed again. For any other, only what `printf`
+   or `echo` could misprint is refused. A script that reads itself is noticed only by the rule
+   below. README.md lists the ways and the kinds of file that are left out.
 6. Listing and dry runs write nothing, and a crash leaves a file all old or all new.
 7. A list of wordings that doesn't end in "or others" has every wording that draws the banner.
 8. Logos keep their bytes, and so do captions without `--captions`. With it, nothing in a caption's

@@ -130,7 +130,8 @@ Where that stops:
 - The new word is escaped as strokes are. The banner is refused if the word could still be taken for
   code, or if a tab after it would change its width.
 - A border after the caption moves if one of the two words has wide characters, such as Chinese.
-- If the caption's first word becomes one that could be strokes, the banner no longer reads exactly.
+- The banner is refused if a caption's first word would have no foreign character, as in `V tools`,
+  since it could then be taken for strokes.
 
 ## Banners that a shell script prints
 

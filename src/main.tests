@@ -805,6 +805,20 @@ test "a banner has to fit as its format prints it" with scenarios {
   })
 }
 
+test "a caption may not come to begin as strokes could" with scenarios {
+  with_tool(() => {
+    first = in_comment(captioned("ATLAS", [(2, 2, "ATLAS tools")]))
+    later = in_comment(captioned("ATLAS", [(2, 2, "For ATLAS")]))
+    result = replace_models("--captions ATLAS V", [("first.sh", first), ("later.sh", later)])
+    expect result.stdout.lines() == [
+      `first.sh:2:3: can't replace "ATLAS" with "V": its caption could be taken for strokes`,
+      `later.sh:2:3: replaced "ATLAS" with "V", and in 1 caption`,
+    ]
+    expect result.exit_code == 1 and read_file("first.sh") == first
+    expect read_file("later.sh") == in_comment(captioned("V", [(2, 2, "For V")]))
+  })
+}
+
 test "whatever fails, the file is the old one or the new one" with scenarios {
   with_tool(() => {
     write_file("boot", commented("X"))

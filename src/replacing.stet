@@ -32,6 +32,7 @@ pub type Refusal =
   | reads_itself
   | breaks_logo
   | changes_indent
+  | hides_caption
   | unwritable
 
 // What becomes of a banner that may have the word.
@@ -275,6 +276,10 @@ fn redraw(
     hazards.find(script, settled.place, lines) else rewording.hazard(script, settled.place, swaps)
   if risk is some(hazard) { fail Refusal.hazard(hazard) }
   if adds_lines and script.reads_itself { fail Refusal.reads_itself }
+  if rewording.passes_for_strokes(script.lines, settled.place, swaps, alphabet) {
+    fail Refusal.hides_caption
+  }
+
   change = Edit { place: settled.place, lines, swaps }
   if blocks.changes_indent(script, change) { fail Refusal.changes_indent }
   change

@@ -53,6 +53,7 @@ fn reason(refusal: Refusal) -> Text {
     :reads_itself => "the script reads itself, and its lines would move"
     :breaks_logo => "a new row would break the logo"
     :changes_indent => "the block's indent would change"
+    :hides_caption => "its caption could be taken for strokes"
     :unwritable => "the file's encoding or quotes can't hold the new strokes"
   }
 }

@@ -1,4 +1,5 @@
 // Finds where a word is to be replaced in a banner's captions, and whether that's safe.
+import ./alphabet { Alphabet }
 import ./captions { Swap }
 import ./hazards { Hazard }
 import ./picture { text_of }
@@ -67,4 +68,28 @@ pub fn hazard(script: Script, place: Place, all_swaps: [Swap]) -> Hazard? {
   }
 
   none
+}
+
+// Whether the new words would leave a caption's first word with no foreign character.
+pub fn passes_for_strokes(
+  lines: [Line],
+  place: Place,
+  all_swaps: [Swap],
+  alphabet: Alphabet,
+) -> Bool {
+  all_swaps.chunks_by(swap => swap.row).any(own => {
+    (row, at) = (own[0].row, place.line_of(own[0].row))
+    caption = captions.on_row(lines, place, row)
+
+    // Variables that end a row are set aside before its caption is looked for.
+    start = place.frame_of(at).left + caption.column
+    var size = caption.signs.size
+    for color in reverse lines[at].colors {
+      if color.end == start + size { size = color.start - start }
+    }
+
+    signs = captions.swapped(caption.signs, row, own)
+    text = text_of(signs[..max(signs.size - (caption.signs.size - size), 0)])
+    not alphabet.has_foreign(text.trim_start().cut(' ').0.char_list())
+  })
 }

@@ -1,6 +1,6 @@
 import ./font
 import ./samples { font_of, framed, models_file, rows_of }
-import ./trials { captioned, reworded }
+import ./trials { captioned, listed, reworded }
 
 type Piece = word | small | digit | space | dash | accent
 type Pieces = List<Piece> where it.size <= 5
@@ -13,6 +13,19 @@ test "a caption changes just where the word is a whole run of letters and digits
   changed = runs.map(run => if run == "ATLAS" { "I ATLAS" } else { copy run }).join("")
   expect reworded(framed("", captioned("ATLAS", [(2, 1, "v{caption}")])), "ATLAS", "I ATLAS")
     == framed("", captioned("I ATLAS", [(2, 1, "v{changed}")]))
+}
+
+test "a new word is refused just if its caption would no longer be read as one" {
+  caption =
+    each("", "(", "[", `${B}`, "x ") + "TITLE" + each("", ")", "-2", "$X", "$X.", " a", "_TITLE")
+  (left, right) = each(("# ", ""), (`echo "`, `"`))
+  [before, after] = ["TITLE", "V"].map(word => {
+    "#!/bin/bash\n" + framed(left, captioned(word, [(2, 2, caption.replace("TITLE", word))]), right)
+  }) else panic("there are two")
+
+  is_read = listed(after) == ["a:2:{left.size + 1}: exact \"V\""]
+  expect reworded(before, "TITLE", "V")
+    == if is_read { after } else { "its caption could be taken for strokes" }
 }
 
 test "captions begin where they would without the option, and closing marks follow them" {

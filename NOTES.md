@@ -11,7 +11,8 @@
 - **How wide is the screen?** A file doesn't say. It's 80 columns, or as wide as the old banner's
   longest line if that's more, unless `--width` gives it. Marks count as they're written,
   even `echo "`, so a printed banner may be refused though it would fit, and isn't kept centered on
-  the screen. What `printf` prints has to fit too. The alternative is to measure only what's printed.
+  the screen. What `printf` prints has to fit too. The alternative is to measure only what's
+  printed.
 - **Is `B=$(echo '…')` followed?** It's given straight to `echo`, so it's taken to be, though a
   later `printf "$B"` can misprint it. The alternative is to refuse escapes in any `$(…)` or pipe.
 - **Is a backslash right before a variable an escape?** In `say "…${RESET}"` the variable may begin
@@ -86,7 +87,8 @@ Finding:
 - Another language's escapes, such as C's `\\` or a batch file's `^|`, aren't read as strokes, and
   lines that end only in a carriage return aren't told apart.
 - Folders are searched to the bottom, apart from links and .git. A file's text ends at its first
-  zero byte. A line that isn't UTF-8 is Latin-1, and a UTF-16 file is reported.
+  zero byte. A line that isn't UTF-8 is Latin-1, and a file with UTF-16's byte order mark is
+  reported.
 - Fonts that are zipped, run from right to left or are one line high aren't supported. Nor is
   merging between one line of lettering and the next.
 
@@ -140,8 +142,8 @@ Replacing:
   backticks, and for a string in text that a shell script passes on. Whether a line is in a long
   string is guessed from the quotes above it.
 - The blank after a line's last backslash also follows one that ends a logo's piece or a caption's
-  new word, if that comes to end the line. A logo's gets it in a shell's own quotes too. A right mark
-  never does. Such a blank counts in the old banner's longest line.
+  new word, if that comes to end the line. A logo's gets it in a shell's own quotes too. A right
+  mark never does. Such a blank counts in the old banner's longest line.
 - A YAML block that `>` opens keeps its indent as one with `|` does. A centered banner that would
   begin left of the indent is refused wherever it is in the block, since it would end it (rule 5).
 - In a .bat or .cmd file, whatever the case of its name, an `echo` row without strokes is written as

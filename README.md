@@ -58,6 +58,12 @@ are inexact at best:
 - Those whose rows are all alike.
 - Those whose lines have different marks, apart from the colors and the first and last lines
   described below.
+- Those with a row that's a column out of line.
+- Those whose rows aren't padded to one width, and end in a mark that isn't a quote or a comment's
+  end: a color code in plain text, `\n\` in one long format, or a batch file's `>> motd.txt`.
+- Those with `\\` in a here-document where a shell would read it as one, even if it's never printed.
+- Those in UTF-16 without a byte order mark, and those that DOS's Ctrl-Z touches.
+- Those in a font in DOS's code page, if a letter has a row that's also valid UTF-8, as `█░█░` is.
 
 ## Captions, logos and colored rows
 
@@ -103,7 +109,8 @@ And these are read, but maybe not as they were meant:
   the logo, or stands where a row's color would and has blanks after it, as in `echo "$NOTE  "`.
 - A first letter with a foreign touch-up is a logo if two blank columns follow it.
 - What's the same on every row of strokes is a mark where it can be, and not a logo or a caption. So
-  it's placed as a border or a closing quote is, and an added line gets it too.
+  it's placed as a border or a closing quote is, and an added line gets it too. Captions that all
+  end alike, as in `Boot (ATLAS)`, can be pulled apart from that ending.
 - A tab before a caption becomes spaces. One inside it is refused if its width would change.
 
 ### Replacing the word in captions
@@ -127,6 +134,8 @@ without a warning:**
 Where that stops:
 - Other code isn't known, such as Perl's `@ATLAS` or a placeholder in a plain text's template, and
   is replaced as any word is.
+- A name is text too, so `/opt/ATLAS/README` and a comment's `$ATLAS_HOME` get the new word.
+- In a box with `'` for both sides, the old word stays if it follows an apostrophe.
 - The new word is escaped as strokes are. The banner is refused if the word could still be taken for
   code, or if a tab after it would change its width.
 - A border after the caption moves if one of the two words has wide characters, such as Chinese.
@@ -241,6 +250,19 @@ A replacement that would change that indent is refused. To allow it, give the in
 That stops at other names, such as user-data or a.yml.j2, at YAML that a script writes out or a
 block holds, and at text that isn't in a block.
 
+### Files that a replacement can still break
+
+Each of these is reported as replaced, so check the file afterward:
+- A string that isn't opened by a quote or `<<`. A `)` ends Perl's `q(…)`, and a brace Tcl's `{…}`.
+- XML, where a `<` or a `&` makes the text ill-formed.
+- A comment whose mark touches the strokes, as when a row makes Rust's `//` into `///`.
+- /etc/issue, where `agetty` takes backslashes for its own escapes.
+- A patch, whose hunk loses its last line if the banner gains a row.
+- Plain text that mentions `cat <<` and has no dot in its name, such as README. It's taken for a
+  shell script, so its banner can be missed, or get doubled backslashes.
+- A comment whose mark is also the font's stroke, as `#` may be. If the marks go on through the
+  font's blank rows beside a remark, they can be read as an exact `|`, and the remark as a caption.
+
 ## Colors and batch files
 
 A right mark that has only variables and color codes, such as `${RESET}"`, moves to make room. One
@@ -252,11 +274,19 @@ In a .bat or .cmd file, an `echo` row without strokes is written as `echo.`, whi
 blank row. Nothing else of a batch file is followed: new strokes are refused if they look special,
 and aren't escaped.
 
+## Other limits
+
+- Only .git is left out of a folder, so `replace` changes the copies in .svn too.
+- Saving a file clears its setuid and setgid bits.
+- Text that's mostly bars and underscores is slow to search: about a minute for 50,000 lines.
+- A font that ends in DOS's Ctrl-Z is rejected. In plain text, a box of that code page's `║` is
+  taken for a command, so a new backslash in it is refused.
+
 ## How sure it is
 
 The rules below go by what the program takes for a banner's lines, marks, border, captions, logo and
-colors, and for a script that reads itself. That it takes those rightly is only tested, and
-REVIEWS.md has cases where it doesn't.
+colors, and for a script that reads itself. That it takes those rightly is only tested, and the
+limits above have cases where it doesn't.
 
 Proved, for every font and file:
 - No second wording draws an exact banner, and a list without "or others" leaves none out. That
@@ -326,5 +356,11 @@ Only tested:
 - That a batch file prints its blank rows. The tests use a model of `echo`, and not DOS itself.
 - That the marks on a replaced banner's own lines keep their bytes, and the lines their endings.
 - That new strokes don't become code, and that a script prints its new banner stroke for stroke and
-  all else as it did. Bash, dash and Python run the results, so the tests need them.
+  all else as it did. Bash, dash and Python run the results, so the tests need them. Perl, make and
+  Tcl do too, if they're installed.
+- Which lines are in here-documents, and that a last backslash gets its blank.
+- That a line next to a logo, or a message next to a banner, doesn't get strokes.
+- That a YAML block keeps its indent. PyYAML loads the results, if it's installed.
+- How wide `printf` prints a row, and the room that's reported. Bash is the judge.
+- That a caption is still read as one once it has the new word.
 - That a crash leaves a file all old or all new, and that two runs don't undo each other.

@@ -1,5 +1,10 @@
 # Reviews
 
+Each describes the program as it was then. Since both, these have been fixed: the first review's
+bugs 1 to 4, the second's bugs 1 and 2, the makefiles, `<<eof` and Tcl of its bug 3, the two
+messages that were pulled into a banner, and the caption that hid one. README.md gives the rest as
+limits.
+
 ## 2027-01-08, of 1f62ff1
 
 Tried with the built program:

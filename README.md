@@ -260,8 +260,8 @@ Each of these is reported as replaced, so check the file afterward:
 - A patch, whose hunk loses its last line if the banner gains a row.
 - Plain text that mentions `cat <<` and has no dot in its name, such as README. It's taken for a
   shell script, so its banner can be missed, or get doubled backslashes.
-- A comment whose mark is also the font's stroke, as `#` may be. If the marks go on through the
-  font's blank rows beside a remark, they can be read as an exact `|`, and the remark as a caption.
+- A comment whose mark is also the font's stroke, as `#` may be. Its column can be read as an exact
+  `|`, and a remark under the banner is then moved as a caption.
 
 ## Colors and batch files
 

@@ -38,7 +38,11 @@ pub data NewLine {
 }
 
 // Returns how many columns it takes in its file.
-pub fn NewLine.width(self) -> Int { width_on_screen(@signs) + Int(@needs_blank) }
+pub fn NewLine.width(self) -> Int {
+  claim result >= width_on_screen(@signs) and (result > width_on_screen(@signs)) == @needs_blank
+
+  width_on_screen(@signs) + Int(@needs_blank)
+}
 
 // Returns how many columns it takes once printf has printed it, or 0 if it isn't printf's.
 pub fn NewLine.printed_width(self, lines: [Line], place: Place) -> Int {
@@ -252,6 +256,11 @@ pub fn screen_width(lines: [Line], place: Place, given: Width?) -> Int {
 
 // Returns how wide one of a banner's lines is, in its file or as printf prints it.
 fn old_width(at: Int, lines: [Line], place: Place) -> Int {
+  // The screen is never taken to be wider than the line is, in one of those ways.
+  claim result <= width_on_screen(lines[at].signs) + Int(lines[at].ends_in_blank)
+    or result
+      == fields.printed_width(lines[at], place.frame_of(at), place.frame_of(at).between(lines[at]))
+
   (line, marks) = (lines[at], place.frame_of(at))
   written = width_on_screen(line.signs) + Int(joining.has_blank(line, lines, place))
   max(written, fields.printed_width(line, marks, marks.between(line)))

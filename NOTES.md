@@ -1,23 +1,5 @@
 # Notes
 
-## Open questions
-- **Which fonts?** The spec doesn't name a format. The program takes FIGlet fonts (.flf), which
-  carry their own rules for merging strokes, and draws as FIGlet does.
-- **Is a font that has only capitals ambiguous everywhere?** Taken strictly it is, and nothing in it
-  could be replaced. So a small letter that's drawn just like its capital is read as the capital.
-  Any other look-alikes, such as O and 0, are ambiguous, and only those count for rule 7.
-- **Which word is the command?** A script may put `sudo`, `chroot /mnt` or a function of its own
-  before `printf` or `echo`. So the first word of a command that names either is taken to run it.
-- **How wide is the screen?** A file doesn't say. It's 80 columns, or as wide as the old banner's
-  longest line if that's more, unless `--width` gives it. Marks count as they're written,
-  even `echo "`, so a printed banner may be refused though it would fit, and isn't kept centered on
-  the screen. What `printf` prints has to fit too. The alternative is to measure only what's
-  printed.
-- **Is `B=$(echo '…')` followed?** It's given straight to `echo`, so it's taken to be, though a
-  later `printf "$B"` can misprint it. The alternative is to refuse escapes in any `$(…)` or pipe.
-- **Is a backslash right before a variable an escape?** In `say "…${RESET}"` the variable may begin
-  with another, so it's refused, as it is for plain `echo`. The alternative is a blank after it.
-
 ## Rules that must always hold
 1. A reading that's called exact, drawn again, gives the banner's strokes character for character.
 2. A banner that can be read in two ways is flagged, and isn't replaced unless I say how it reads.
@@ -40,6 +22,10 @@
 
 ## Other rules
 Finding:
+- A small letter that's drawn just like its capital is read as the capital. Any other look-alikes,
+  such as O and 0, are ambiguous, and only those count for rule 7.
+- The first word of a command that names `printf` or `echo` is taken to run it, whatever comes
+  before it, such as `sudo`, `chroot /mnt` or a function of the script's own.
 - A banner has strokes on two lines or more, and a letter or a digit in one of its wordings. Each
   block of the font's height is a banner of its own, so a phrase that wraps is two.
 - Marks are whatever all its lines begin and end with. The first may have `/*` for the others' ` *`.
@@ -99,7 +85,9 @@ Replacing:
   a `*/` that follows each row. Deleted rows come back if they're needed, but never beside a logo.
 - A caption whose row has no new strokes stops at the lettering's left edge, and a blank after the
   mark. The others stop with it.
-- Colors and a caption's variables count toward the screen's width as they're written.
+- Marks, colors and a caption's variables count toward the screen's width as they're written, even
+  `echo "`. So a printed banner may be refused though it would fit, and isn't kept centered on the
+  screen.
 - In what `printf` prints around a row, colors and variables take no room, and blanks count even at
   the line's end. A side is anything else that follows on that line, from the format or an argument.
   A precision, as in `%.20s`, limits the room even without one.
@@ -127,8 +115,9 @@ Replacing:
   here-document that `cat` writes straight to the screen or a file. In any other that isn't in a
   comment, a `%` is refused unless the old banner had one, and so is a backslash that begins an
   escape in some shell, unless it had that escape. One right before a variable counts as such.
-- There, a backslash that would end the quoted text or a here-document's banner gets a blank after
-  it. Closing quotes that were lined up stay so.
+- `B=$(echo '…')` is followed, though a later `printf "$B"` can misprint it.
+- In one that isn't followed, a backslash that would end the quoted text or a here-document's banner
+  gets a blank after it. Closing quotes that were lined up stay so.
 - A stroke is refused if it could run on from a mark that ends in a name or digits, such as `$RED`
   or `\33`, and so is a row that looks like an option of `echo`.
 - In quotes or a `<<-` here-document, every new row gets the banner's tabs, and one that would begin
@@ -141,6 +130,10 @@ Replacing:
   or a command a special character or an escape that the old banner didn't have. The same goes for
   backticks, and for a string in text that a shell script passes on. Whether a line is in a long
   string is guessed from the quotes above it.
+- If a comment's last row would end in a backslash, the font's blank row under it comes back. That
+  goes for any banner, in any file, whose last line has a left mark and no right one. It isn't done
+  if that row has a caption, if the banner has a logo or colors of its own, or if the font has no
+  lower row.
 - The blank after a line's last backslash also follows one that ends a logo's piece or a caption's
   new word, if that comes to end the line. A logo's gets it in a shell's own quotes too. A right
   mark never does. Such a blank counts in the old banner's longest line.

@@ -27,6 +27,22 @@ test "draw follows the font's rules, or those that are given" with scenarios {
   })
 }
 
+test "draw prints a wording of several words" with scenarios {
+  with_tool(() => {
+    write_file("font.flf", models_file())
+    rows: List<Text> = [
+      `__     __                 ___ ___`,
+      `\ \   / /__  __ _  __ _  |_ _|_ _|`,
+      " \\ \\ / / _ \\/ _` |/ _` |  | | | |",
+      `  \ V /  __/ (_| | (_| |  | | | |`,
+      `   \_/ \___|\__, |\__,_| |___|___|`,
+      `            |___/`,
+    ]
+    expect run_command(`draw --font font.flf "Vega II"`)
+      == CommandResult { stdout: framed("", rows) }
+  })
+}
+
 test "a bad font, rule or letter is reported" with scenarios {
   with_tool(() => {
     expect run_command("draw -f x.flf A") == trouble("x.flf: no such file or folder")
@@ -127,6 +143,17 @@ test "--word looks at every reading, even those that aren't shown" with scenario
   })
 }
 
+test "--word finds a whole word in a folder's banners, and not in its text" with scenarios {
+  with_tool(() => {
+    write_file("font.flf", models_file())
+    write_file("etc/rc.d/boot", framed("# ", bare("ATLASES") + bare("ATLAS II") + bare("VEGA")))
+    write_file("etc/.git/boot", framed("# ", bare("ATLAS")))
+    write_file("etc/notes", "ATLAS is only text here.\n")
+    expect run_command("list --font font.flf --word ATLAS etc")
+      == CommandResult { stdout: "etc/rc.d/boot:7:3: exact \"ATLAS II\"\n" }
+  })
+}
+
 test "replace redraws the banner, and a dry run only says so" with scenarios {
   with_tool(() => {
     write_file("boot", "x\n" + commented("ATLAS 12"))
@@ -139,6 +166,21 @@ test "replace redraws the banner, and a dry run only says so" with scenarios {
     expect run_command("replace -f outline.flf ATLAS VEGA boot")
       == CommandResult { exit_code: 1, stderr: "unbanner: no banner has that word\n" }
     expect run_command("replace -f outline.flf VEGA A=B boot") == trouble("the font has no \"=\"")
+  })
+}
+
+test "--merge is used to read a banner and to draw the new one" with scenarios {
+  with_tool(() => {
+    var touching = models()
+    touching.layout = :touching
+    text = in_comment(rows_of(touching, "ATLAS"))
+    expect replace_models("--merge touching ATLAS VEGA", [("a.sh", text)])
+      == CommandResult { stdout: "a.sh:2:3: replaced \"ATLAS\" with \"VEGA\"\n" }
+    expect read_file("a.sh") == in_comment(rows_of(touching, "VEGA"))
+    expect run_command("list --font font.flf --merge touching gone.sh a.sh") == CommandResult {
+      ..trouble("gone.sh: no such file or folder"),
+      stdout: "a.sh:2:3: exact \"VEGA\"\n",
+    }
   })
 }
 
@@ -155,6 +197,22 @@ test "a banner that's too wide leaves its file untouched, but not the others" wi
     ]
     expect read_file("long") == commented("X") + commented("X 12")
     expect read_file("short") == commented("ZZZ")
+  })
+}
+
+test "so does one that's too wide for the usual screen" with scenarios {
+  with_tool(() => {
+    one = framed("# ", bare("ATLAS"))
+    two = one + framed("# ", bare("ATLAS RESCUE"))
+    result = replace_models("ATLAS MERCURY", [("two.sh", two), ("one.sh", one)])
+    expect result.stdout.lines() == [
+      `two.sh:1:3: didn't replace "ATLAS" with "MERCURY": another banner in the file was refused`,
+      `two.sh:7:3: can't replace "ATLAS RESCUE" with "MERCURY RESCUE": `
+        + "it needs 81 columns, and there are 78",
+      `one.sh:1:3: replaced "ATLAS" with "MERCURY"`,
+    ]
+    expect result.exit_code == 1 and read_file("two.sh") == two
+    expect read_file("one.sh") == framed("# ", bare("MERCURY"))
   })
 }
 
@@ -177,12 +235,37 @@ test "a file that's named twice is replaced once" with scenarios {
   })
 }
 
+test "a file that's named twice is reported once" with scenarios {
+  with_tool(() => {
+    expect replace_models(`ATLAS "ATLAS II" etc`, [("etc/boot", framed("# ", bare("ATLAS")))])
+      == CommandResult { stdout: "etc/boot:1:3: replaced \"ATLAS\" with \"ATLAS II\"\n" }
+    expect read_file("etc/boot") == framed("# ", bare("ATLAS II"))
+  })
+}
+
 test "a script with an archive after it is listed, but not changed" with scenarios {
   with_tool(() => {
     write_file("rescue", commented("X") + "\u{0}data")
     expect run_command("list -f outline.flf rescue").stdout == "rescue:1:3: exact \"X\"\n"
     expect run_command("replace -f outline.flf X Y rescue").stdout.contains("binary data follows")
     expect read_file("rescue") == commented("X") + "\u{0}data"
+  })
+}
+
+test "a banner in a shell's code, or before binary data, is refused" with scenarios {
+  with_tool(() => {
+    texts: List<(Text, Text)> = [
+      ("bare.sh", "#!/bin/sh\nexit\n" + framed("", bare("TITLE"))),
+      ("data.sh", in_comment(bare("TITLE")) + "exit\n\u{0}data"),
+    ]
+    result = replace_models("TITLE VEGA", texts)
+    expect result.stdout.lines() == [
+      `bare.sh:3:1: can't replace "TITLE" with "VEGA": the shell takes these lines for code`,
+      `data.sh:2:3: can't replace "TITLE" with "VEGA": `
+        + "binary data follows the text, and would move",
+    ]
+    expect result.exit_code == 1
+    for (name, text) in texts { expect read_file(name) == text }
   })
 }
 
@@ -661,6 +744,27 @@ test "a row's last backslash gets a blank where it would join the next line" wit
     for (name, text) in joining_files(rows + padded[5..]) { expect read_file(name) == text }
     expect run_command("list --font font.flf a.py setup Makefile")
       == CommandResult { stdout: places.map(at => "{at}: exact \"VEGA\"\n").join("") }
+  })
+}
+
+test "a here-document that's opened in capitals needs no line of just its word" with scenarios {
+  with_tool(() => {
+    title = framed("", bare("TITLE"))
+    texts: List<(Text, Text)> = [
+      ("upper.php", "<?php\necho <<<EOT\n{title}EOT;\n"),
+      ("lower.php", "<?php\necho <<<eot\n{title}eot;\n"),
+      ("open.txt", "tee motd <<EOF\n{title}"),
+    ]
+    result = replace_models("TITLE Vega", texts)
+    refusal = `can't replace "TITLE" with "Vega": its \ could be taken for code there`
+    expect result.stdout.lines() == [
+      "upper.php:3:1: {refusal}",
+      `lower.php:3:1: replaced "TITLE" with "Vega"`,
+      "open.txt:2:1: {refusal}",
+    ]
+    expect result.exit_code == 1
+    for at in [0, 2] { expect read_file(texts[at].0) == texts[at].1 }
+    expect read_file("lower.php") == "<?php\necho <<<eot\n{framed("", bare("Vega"))}eot;\n"
   })
 }
 

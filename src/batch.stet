@@ -2,10 +2,6 @@
 import ./picture { text_of }
 import ./strings
 
-pub fn is_batch_file(name: Str) -> Bool {
-  [".bat", ".cmd"].any(ending => name.lower_ascii().ends_with(ending))
-}
-
 // Returns the column after a line's echo. A dot there isn't printed, any more than a blank is.
 pub fn echo_end(line: [Char]) -> Size? {
   for end in 4..line.size + 1 {

@@ -13,10 +13,9 @@ data Header { parent: Int, step: Int? }
 
 const header_options = ascii_set("+-123456789")
 
-// Returns a file's blocks, in order.
-pub fn find(name: Str, contents: [u8], lines: [Line]) -> List<Block> {
+// Returns a YAML file's blocks, in order.
+pub fn find(contents: [u8], lines: [Line]) -> List<Block> {
   var found = List<Block>(), header: Header? = none, is_open = false
-  if not [".yml", ".yaml"].any(ending => name.lower_ascii().ends_with(ending)) { return found }
   for at, line in lines {
     text = contents[line.start..line.end]
     indent = indent_of(text) else continue

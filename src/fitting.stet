@@ -79,9 +79,9 @@ type Closing =
 data Room { start: Size, end: Int }
 
 // Whether the screen has this many columns, for a new banner at this place.
-pub spec fn screen_has(columns: Int, lines: [Line], place: Place, given: Width?) -> Bool {
+pub spec fn screen_has(columns: Int, script: Script, place: Place, given: Width?) -> Bool {
   if given is some(screen) { return columns <= screen }
-  columns <= 80 or any at in place.top..place.bottom { columns <= old_width(at, lines, place) }
+  columns <= 80 or any at in place.top..place.bottom { columns <= old_width(at, script, place) }
 }
 
 // Whether the new lines show all of these strokes and no others, between the old lines' marks. The
@@ -243,26 +243,28 @@ pub spec fn keeps_border(new_lines: [NewLine], lines: [Line], place: Place) -> B
 
 // A file doesn't say how wide its screen is, but it's no narrower than a banner that was made for
 // it.
-pub fn screen_width(lines: [Line], place: Place, given: Width?) -> Int {
+pub fn screen_width(script: Script, place: Place, given: Width?) -> Int {
   claim every columns: Int {
-    (columns <= result) == screen_has(columns, lines, place, given)
+    (columns <= result) == screen_has(columns, script, place, given)
   }
 
   if given is some(screen) { return screen }
   var widest = usual_screen_width
-  for at in place.top..place.bottom { widest = max(widest, old_width(at, lines, place)) }
+  for at in place.top..place.bottom { widest = max(widest, old_width(at, script, place)) }
   widest
 }
 
 // Returns how wide one of a banner's lines is, in its file or as printf prints it.
-fn old_width(at: Int, lines: [Line], place: Place) -> Int {
+fn old_width(at: Int, script: Script, place: Place) -> Int {
   // The screen is never taken to be wider than the line is, in one of those ways.
-  claim result <= width_on_screen(lines[at].signs) + Int(lines[at].ends_in_blank)
-    or result
-      == fields.printed_width(lines[at], place.frame_of(at), place.frame_of(at).between(lines[at]))
+  claim {
+    (own, own_marks) = (script.lines[at], place.frame_of(at))
+    result <= width_on_screen(own.signs) + Int(own.ends_in_blank)
+      or result == fields.printed_width(own, own_marks, own_marks.between(own))
+  }
 
-  (line, marks) = (lines[at], place.frame_of(at))
-  written = width_on_screen(line.signs) + Int(joining.has_blank(line, lines, place))
+  (line, marks) = (script.lines[at], place.frame_of(at))
+  written = width_on_screen(line.signs) + Int(joining.has_blank(line, script, place))
   max(written, fields.printed_width(line, marks, marks.between(line)))
 }
 
@@ -271,7 +273,7 @@ pub fn width_on_screen(signs: [Char]) -> Int { unicode.display_width(text_of(sig
 // Returns the lines that take the place of the banner's. There are more of them if the new strokes
 // need rows that had been deleted.
 pub fn fit(
-  lines: [Line],
+  script: Script,
   place: Place,
   strokes: Picture,
   screen: Int,
@@ -283,15 +285,18 @@ pub fn fit(
 
   claim if succeeds {
     every line in result {
-      line.printed_width(lines, place) <= screen and not line.overflows(lines, place)
+      line.printed_width(script.lines, place) <= screen and not line.overflows(script.lines, place)
     }
   }
 
-  claim if succeeds { shows(result, strokes, swaps, lines, place) }
+  claim if succeeds { shows(result, strokes, swaps, script.lines, place) }
 
   // A border is never pushed out to make room.
-  claim if succeeds and has_border(lines, place) { keeps_border(result, lines, place) }
+  claim if succeeds and has_border(script.lines, place) {
+    keeps_border(result, script.lines, place)
+  }
 
+  lines = script.lines[..]
   (closing, width) = (closing_of(lines, place), strokes.width())
   moved = captions.moved(lines, place, strokes, swaps)
   overhang = overhang_of(lines, place, closing, moved, width)
@@ -347,7 +352,7 @@ pub fn fit(
     })
 
     (signs, marks) = joined(left, inside, right, place.has_colors())
-    needs_blank = joining.needs_blank(signs, marks, trim, first + at, lines, place)
+    needs_blank = joining.needs_blank(signs, marks, trim, first + at, script, place)
     caption_model = place.line_of(first + at)
     line = NewLine {
       model,

@@ -7,10 +7,10 @@ import ./script { Script }
 
 // Returns what the banner in `text` becomes.
 fn refitted(text: Str, wording: Str, width: Width? = none, lettering: Font = classic()) -> Text {
-  lines = Script("notes", text).lines
-  spot = copy finder.find(lines, Alphabet(lettering))[0].place
+  script = Script("notes", text)
+  spot = copy finder.find(script.lines, Alphabet(lettering))[0].place
   strokes = draw(lettering, wording) catch _ { panic("the font has these letters") }
-  fit(lines, spot, strokes, screen_width(lines, spot, width))
+  fit(script, spot, strokes, screen_width(script, spot, width))
     .map(line => text_of(line.signs) + "\n")
     .join("")
 }

@@ -32,11 +32,11 @@ const special_in_code = "\\`$\"'|&<>^%;"
 const special_after_dollar = `({[-#?*@!`
 
 pub fn find(script: Script, place: Place, new_lines: [NewLine]) -> Hazard? {
-  band = script.lines[place.top..place.bottom]
-  if band[0].before.quoting() == :unknown {
+  if not script.kind.is_shell {
     return risky_strokes(script.lines, place, new_lines).map(strokes => :stroke(strokes))
   }
 
+  band = script.lines[place.top..place.bottom]
   for at, line in band {
     if line.before.has_given_up { return :too_tangled }
     marks = place.frame_of(place.top + at)
@@ -168,9 +168,7 @@ fn echoes_differ(signs: [Char], marks: Frame) -> Bool {
 // Returns what may be special where a banner stands, apart from what a shell script's own quotes
 // are followed for.
 pub fn special_at(script: Script, place: Place) -> Special {
-  if script.lines[place.top].before.quoting() != :unknown {
-    return special_when_passed_on(script, place)
-  }
+  if script.kind.is_shell { return special_when_passed_on(script, place) }
 
   special_in_other_file(script.lines, place) else Special {}
 }
@@ -186,10 +184,8 @@ fn special_in_other_file(lines: [Line], place: Place) -> Special? {
 }
 
 // Returns the end of a comment or a long string that new text has more often than the old had.
-pub fn new_closer(lines: [Line], place: Place, old_text: Str, new_text: Str) -> Text? {
-  if lines[place.top].before.quoting() != :unknown or special_in_other_file(lines, place) is none {
-    return none
-  }
+pub fn new_closer(script: Script, place: Place, old_text: Str, new_text: Str) -> Text? {
+  if script.kind.is_shell or special_in_other_file(script.lines, place) is none { return none }
 
   copy closers.first_where(closer => new_text.count(closer) > old_text.count(closer))
 }

@@ -9,7 +9,7 @@ fn hazard_in(name: Str, text: Str, wording: Str, lettering: Font = classic()) ->
   script = Script(name, text)
   spot = copy finder.find(script.lines, Alphabet(lettering))[0].place
   strokes = draw(lettering, wording) catch _ { panic("the font has these letters") }
-  find(script, spot, fitting.fit(script.lines, spot, strokes, 80) catch _ { panic("it fits") })
+  find(script, spot, fitting.fit(script, spot, strokes, 80) catch _ { panic("it fits") })
 }
 
 // "Hell" has | _ / and \. An r adds an apostrophe, a d a backtick, and an e ends in a backslash.

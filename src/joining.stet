@@ -2,21 +2,15 @@
 // after it keeps the lines apart.
 import ./frame { Frame, Trim }
 import ./place { Place }
-import ./script { Line }
+import ./script { Line, Script }
 import ./strings
 
-// Whether any line of this file can be continued, even in a comment.
-pub fn is_make_or_tcl(name: Str) -> Bool {
-  file = name.cut_last('/').1 else name
-  file is "Makefile" | "makefile" | "GNUmakefile" or file.ends_with(".mk") or file.ends_with(".tcl")
-}
-
 // Whether a backslash would join lines where a banner stands, apart from in a shell's own quotes.
-fn applies_at(lines: [Line], place: Place) -> Bool {
-  top = lines[place.top]
-  if top.is_make_or_tcl or top.string is not none or top.is_in_document { return true }
-  if top.before.quoting() != :unknown or place.marks.middle.left > 0 { return false }
-  opening = strings.opening_above(lines[..place.top])
+fn applies_at(script: Script, place: Place) -> Bool {
+  top = script.lines[place.top]
+  if script.kind.is_make_or_tcl or top.string is not none or top.is_in_document { return true }
+  if script.kind.is_shell or place.marks.middle.left > 0 { return false }
+  opening = strings.opening_above(script.lines[..place.top])
   opening.count(sign => sign == opening.last()) % 2 == 1
 }
 
@@ -26,23 +20,26 @@ pub fn needs_blank(
   marks: Frame,
   trim: Trim,
   row: Int,
-  lines: [Line],
+  script: Script,
   place: Place,
 ) -> Bool {
   if signs.last() != '\\' or marks.right > 0 { return false }
 
   // A caption or a logo that ended its line before still ends it as it did.
-  old_signs = lines.get(place.line_of(row))?.signs else []
-  if trim.caption > 0 { return old_signs.last() != '\\' and applies_at(lines, place) }
-  if signs.size > marks.left + trim.logo { return applies_at(lines, place) }
+  old_signs = script.lines.get(place.line_of(row))?.signs else []
+  if trim.caption > 0 {
+    return old_signs.last() != '\\' and applies_at(script, place)
+  }
+
+  if signs.size > marks.left + trim.logo { return applies_at(script, place) }
 
   // A logo keeps its bytes, so its backslash isn't escaped for a shell either.
   signs != old_signs
-    and (applies_at(lines, place)
-      or lines[place.top + 1].before.quoting() is :double | :here_document)
+    and (applies_at(script, place)
+      or script.lines[place.top + 1].before.quoting() is :double | :here_document)
 }
 
 // Whether one of a banner's old lines has such a blank.
-pub fn has_blank(line: Line, lines: [Line], place: Place) -> Bool {
-  line.ends_in_blank and line.signs.last() == '\\' and applies_at(lines, place)
+pub fn has_blank(line: Line, script: Script, place: Place) -> Bool {
+  line.ends_in_blank and line.signs.last() == '\\' and applies_at(script, place)
 }

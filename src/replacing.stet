@@ -91,8 +91,8 @@ spec fn is_redrawing(
     and fitting.shows(lines, strokes, swaps, script.lines, place)
     and (not (script.reads_itself or place.has_logo()) or lines.size == place.bottom - place.top)
     and (every line in lines {
-      fitting.screen_has(line.width(), script.lines, place, width)
-        and fitting.screen_has(line.printed_width(script.lines, place), script.lines, place, width)
+      fitting.screen_has(line.width(), script, place, width)
+        and fitting.screen_has(line.printed_width(script.lines, place), script, place, width)
         and not line.overflows(script.lines, place)
     })
     and if fitting.has_border(script.lines, place) {
@@ -258,14 +258,14 @@ fn redraw(
 
   if script.contents.has(0) { fail Refusal.has_payload }
   strokes = drawing.draw(alphabet.font, wording)
-  screen = fitting.screen_width(script.lines, settled.place, request.width)
+  screen = fitting.screen_width(script, settled.place, request.width)
   swaps = if request.caption_word is some(word) {
     rewording.swaps(script, settled.place, word, request.new_word.char_list())
   } else {
     List<Swap>()
   }
 
-  lines = fitting.fit(script.lines, settled.place, strokes, screen, swaps) catch e {
+  lines = fitting.fit(script, settled.place, strokes, screen, swaps) catch e {
     fail Refusal.too_wide(e)
   }
 

@@ -62,7 +62,7 @@ pub fn hazard(script: Script, place: Place, all_swaps: [Swap]) -> Hazard? {
     start = place.frame_of(at).left + captions.on_row(script.lines, place, row).column
     rest = script.lines[at].signs[start..]
     new_rest = captions.swapped(rest, row, own)
-    if hazards.new_closer(script.lines, place, text_of(rest), text_of(new_rest)) is some(closer) {
+    if hazards.new_closer(script, place, text_of(rest), text_of(new_rest)) is some(closer) {
       return :stroke(closer)
     }
   }

@@ -8,7 +8,7 @@ import ./samples { classic, font_of, framed, rows_of }
 fn edits_for(script: Script, wording: Str, lettering: Font) -> List<Edit> {
   strokes = draw(lettering, wording) catch _ { panic("the font has these letters") }
   finder.find(script.lines, Alphabet(lettering)).map(found => {
-    lines = fitting.fit(script.lines, found.place, strokes, 80) catch _ { panic("it fits") }
+    lines = fitting.fit(script, found.place, strokes, 80) catch _ { panic("it fits") }
     Edit { place: found.place, lines }
   })
 }

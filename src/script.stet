@@ -7,7 +7,7 @@ import ./documents { Documents }
 import ./encoding { Encoding }
 import ./fields { Field }
 import ./formats { Formats }
-import ./joining
+import ./kind { Kind }
 import ./picture { stroke_end }
 import ./printing { Printing }
 import ./shell { Quoting, Scanner, Token }
@@ -26,7 +26,7 @@ const line_pickers: List<Text> = ["tail", "head", "sed", "awk"]
 // `echo_end` is the column after a batch file's echo, where a dot shows as a blank.
 // `ends_document` says that it's a here-document's end word, and `follows_opener` that something
 // that may open a long comment comes before its end. `indent` counts the columns of tabs that the
-// shell takes off. `is_make_or_tcl` is the same for all of a file's lines.
+// shell takes off.
 pub data Line {
   start: Size,
   end: Size,
@@ -44,7 +44,6 @@ pub data Line {
   ends_document: Bool = false,
   ends_in_blank: Bool = false,
   follows_opener: Bool = false,
-  is_make_or_tcl: Bool = false,
 }
 
 // The columns `start..end` of a line are in the shell's quotes, which may go on past either end.
@@ -94,6 +93,7 @@ pub data Cell {
 // numbers. Only a YAML file has `blocks`.
 pub type Script {
   pub readonly contents: [u8],
+  pub readonly kind: Kind,
   pub readonly lines: List<Line>,
   pub readonly reads_itself: Bool,
   pub readonly blocks: List<Block>,
@@ -127,10 +127,9 @@ pub fn Script.new(name: Str, contents: [u8]) -> Script {
   claim result.contents == contents
 
   text = contents[..contents.find_or_end(0)]
-  var lines = List<Line>(), scanner = Scanner(name, text), string: LongString? = none
+  kind = Kind(name, text)
+  var lines = List<Line>(), scanner = Scanner(kind.is_shell), string: LongString? = none
   var documents = Documents(text), formats = Formats(), reads_itself = false
-  is_batch = scanner.quoting() == :unknown and batch.is_batch_file(name)
-  is_make_or_tcl = joining.is_make_or_tcl(name)
   first_opener = comment_openers.filter_map(opener => text.find_bytes(opener)).min() else text.size
   var start: Size = if text.starts_with(byte_order_mark) { byte_order_mark.size } else { 0 }
   while start < text.size {
@@ -149,17 +148,16 @@ pub fn Script.new(name: Str, contents: [u8]) -> Script {
       is_in_document: documents.include(start),
       signs: [],
       follows_opener: first_opener < end,
-      is_make_or_tcl,
     }
 
     cells = cells_of(contents, line, edit scanner)
     line.signs = cells.map(cell => cell.sign)
-    if is_batch and batch.echo_end(line.signs) is some(column) {
+    if kind.is_batch and batch.echo_end(line.signs) is some(column) {
       line.echo_end = column
       if column < line.signs.size { line.signs[column] = ' ' }
     }
 
-    if picks_own_lines(text[start..end], line, cells) { reads_itself = true }
+    if kind.is_shell and picks_own_lines(text[start..end], line, cells) { reads_itself = true }
 
     // In a shell script, another string can only be inside one of the shell's own.
     ends_in_code = scanner.quoting() == :code or cells.last()?.quoting == :code
@@ -169,7 +167,7 @@ pub fn Script.new(name: Str, contents: [u8]) -> Script {
 
     line.signs.truncate(stroke_end(line.signs))
     line.quotes = quotes_of(contents, line, cells)
-    line.colors = colors_of(contents, line, cells)
+    if kind.is_shell { line.colors = colors_of(contents, line, cells) }
     if line.before.strips_tabs() { line.indent = text[start..end].skip(0, "\t") * tab_stop }
     line.ends_in_blank = cells.size > line.signs.size
     line.ends_document =
@@ -183,16 +181,17 @@ pub fn Script.new(name: Str, contents: [u8]) -> Script {
 
   Script {
     contents,
+    kind,
     lines,
     reads_itself,
-    blocks: blocks.find(name, contents, lines),
+    blocks: if kind.is_yaml { blocks.find(contents, lines) } else { [] },
     encoding: encoding.of(text),
   }
 }
 
 // Returns the variables and color codes that a shell's line may print.
 fn colors_of(contents: [u8], line: Line, cells: [Cell]) -> List<Color> {
-  if line.before.quoting() is :unknown | :code and line.quotes.is_empty() { return [] }
+  if line.before.quoting() == :code and line.quotes.is_empty() { return [] }
   quotes = line.whole_quotes()
   is_in_document = line.before.quoting() is :literal | :here_document
 
@@ -267,9 +266,7 @@ pub fn Line.ends_unfollowed_at(self, column: Int) -> Bool {
 
 // Whether a shell's line, outside its comment, names the script and a command that picks lines.
 fn picks_own_lines(bytes: [u8], line: Line, cells: [Cell]) -> Bool {
-  quoting = line.before.quoting()
-  if quoting == :unknown { return false }
-  comment = if quoting == :literal {
+  comment = if line.before.quoting() == :literal {
     none
   } else {
     cells.first_where(cell => cell.quoting == :literal)

@@ -1,12 +1,11 @@
 // Follows a shell script's quotes and commands, so that an escape is read as the one stroke that it
 // prints, and new strokes can be escaped to suit the place where they go.
-import ./batch { is_batch_file }
 import ./command { Command, Role }
 import ./picture { text_of }
 import ./printing { Printing, escape_mark }
 
 pub type Quoting =
-  | unknown  // The file isn't a shell script.
+  | unknown  // No quotes are followed in a file that isn't a shell script.
   | code
   | literal  // a comment, or a here-document whose end word is quoted
   | single   // '…'
@@ -64,31 +63,7 @@ pub type Scanner {
 const max_nesting = 48
 const max_remembered = 4096
 
-pub fn Scanner.new(name: Str, text: [u8]) -> Scanner { Scanner { is_shell: is_shell(name, text) } }
-
-const shells: List<Text> = ["sh", "ash", "bash", "dash", "ksh", "mksh", "zsh", "openrc-run"]
-
-// Files of other languages that may look like shell scripts end in these, as rc.lua does.
-const other_endings: List<Text> = [
-  "cshrc", "akefile", ".c", ".cpp", ".csh", ".go", ".h", ".js", ".lua", ".php", ".pl", ".ps1",
-  ".py", ".rb", ".rs", ".tcl", ".vim", ".xml",
-]
-
-fn is_shell(name: Str, text: [u8]) -> Bool {
-  if text.cut('\n').0.strip_prefix("#!") is some(command) {
-    return command.utf8_lossy()
-      .split_in(ascii_set(" \t\r/"))
-      .any(word => shells.any(shell => shell == word))
-  }
-
-  file = name.cut_last('/').1 else name
-  if is_batch_file(file) or other_endings.any(ending => file.ends_with(ending)) { return false }
-  shells.any(shell => file.ends_with(".{shell}") or file.ends_with("{shell}rc"))
-    or file == "rc"
-    or file.starts_with("rc.")
-    or file.ends_with("profile")
-    or (not file.has('.') and text.contains("cat <<"))
-}
+pub fn Scanner.new(is_shell: Bool) -> Scanner { Scanner { is_shell } }
 
 // Whether the #! line names bash, and not just a folder of that name.
 pub fn names_bash(text: [u8]) -> Bool {

@@ -1,22 +1,8 @@
 // Returns what's in force at the end of a script's last line.
 fn final_quoting(text: Str) -> Quoting? {
-  var scanner = Scanner("x.sh", ""), last: Quoting? = none
+  var scanner = Scanner(is_shell: true), last: Quoting? = none
   for line in text.lines() { last = scanner.scan(line.char_list()).last()?.quoting }
   last
-}
-
-test "knows a shell script by its first line, or else its name" {
-  expect is_shell("x", each("#!/bin/sh\n", "#!/usr/bin/env bash\r\n", "cat <<EOF\n"))
-  expect is_shell(each("a/b.sh", "etc/rc.local", ".bashrc", "etc/profile"), "")
-  expect not is_shell("x.sh", "#!/usr/bin/python3\n")
-  expect not is_shell(each("motd", "a.sh/b.bat"), "echo hi\n")
-  expect not is_shell("guide.md", "cat <<EOF\n")
-}
-
-test "another language's file isn't a shell script, even if it's named like one" {
-  expect not is_shell(each("rc.py", "etc/rc.lua", "rc.main.c", ".cshrc", ".tcshrc", "Makefile"), "")
-  expect not is_shell(each("Makefile", "GNUmakefile", ".cshrc"), "cat <<EOF\n")
-  expect is_shell(each("rc.sysinit", "rc.S", ".shrc", "bash.bashrc"), "")
 }
 
 test "knows bash only by the first line" {
@@ -50,7 +36,7 @@ test "keeps its place after quotes inside quotes" {
 }
 
 test "both ways to write an apostrophe in single quotes are one stroke" {
-  var scanner = Scanner("x.sh", "")
+  var scanner = Scanner(is_shell: true)
   tokens = scanner.scan(each(`'a'\''b`, `'a'"'"'b`).char_list())
   expect tokens.map(token => token.sign) == "'a'b".char_list()
   expect tokens.all(token => token.quoting == :single)
@@ -70,7 +56,7 @@ test "follows here-documents" {
 
 // Returns how text would be printed at the end of a script.
 fn final_printing(text: Str) -> Printing {
-  var scanner = Scanner("x.sh", "")
+  var scanner = Scanner(is_shell: true)
   for line in text.lines() { _ = scanner.scan(line.char_list()) }
   scanner.printing()
 }
@@ -160,7 +146,7 @@ table Stroke | sign: Char {
 }
 
 test "escaped strokes are read back, and leave the quotes as they were" (strokes: List<Stroke>) {
-  var scanner = Scanner("x.sh", "")
+  var scanner = Scanner(is_shell: true)
   opening = each("", "printf ", "echo -e ", "echo ") + each("'", "\"", "$'", "<<E", "<<'E'")
   _ = scanner.scan(opening.char_list())
   before = copy scanner
@@ -171,7 +157,7 @@ test "escaped strokes are read back, and leave the quotes as they were" (strokes
 }
 
 fn scanner_after(text: Str) -> Scanner {
-  var scanner = Scanner("x.sh", "")
+  var scanner = Scanner(is_shell: true)
   for line in text.lines() { _ = scanner.scan(line.char_list()) }
   scanner
 }

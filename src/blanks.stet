@@ -123,7 +123,7 @@ fn trim_in(line: Line, marks: Frame, lines: [Line], place: Place, alphabet: Alph
 
   is_lit = lines.get(place.top - 1)?.colors.is_empty() == false
   trim = Palette(lines[place.top..place.bottom], place.split(), is_lit).colored(line, marks, found)
-  if enclosure.holds(line, trim.colored else marks, trim, lines[place.first_line()].string) {
+  if enclosure.holds(line, trim.colored else marks, trim, lines[place.first_line()].passage) {
     trim
   } else {
     none

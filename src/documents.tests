@@ -2,9 +2,9 @@ import ./samples { font_of, framed }
 import ./script { Script }
 import ./trials { captioned, replaced, reworded }
 
-// Returns a 1 for each line that's in a here-document, and a 0 for any other.
+// Returns a 1 for each line that comes before a here-document's end line, and a 0 for any other.
 fn marked(text: Str, name: Str = "a") -> Text {
-  Script(name, text).lines.map(line => "{Int(line.is_in_document)}").join("")
+  Script(name, text).lines.map(line => "{Int(line.passage.sure_part().is_document())}").join("")
 }
 
 test "a here-document goes on to the first later line that's its word" {

@@ -4,12 +4,13 @@ import unicode
 import ./colors
 import ./ends { Side }
 import ./frame { Frame, Trim }
+import ./passage { Passage }
 import ./picture { stroke_end, text_of }
 import ./script { Line, Quote }
-import ./strings { LongString, opens_string }
+import ./strings { opens_string }
 
-// Whether all of the row is in what its marks open. `string` is the one that the banner is in.
-pub fn holds(line: Line, marks: Frame, trim: Trim, string: LongString?) -> Bool {
+// Whether all of the row is in what its marks open. `around` is the passage that the banner is in.
+pub fn holds(line: Line, marks: Frame, trim: Trim, around: Passage) -> Bool {
   (quotes, end) = (line.whole_quotes(), line.signs.size - marks.right)
   if quotes.any(quote => opens_or_closes(quote, line, marks.left, end)) { return false }
 
@@ -17,10 +18,10 @@ pub fn holds(line: Line, marks: Frame, trim: Trim, string: LongString?) -> Bool 
   mark = colors.shown(line.signs[(own?.start else 0)..marks.left])
   (logo, caption) = (line.signs[marks.left..][..trim.logo], line.signs[end - trim.caption..end])
   right = line.signs[end..(own?.end else line.signs.size)]
-  not ends_text(logo, line, mark, right, string)
+  not ends_text(logo, line, mark, right, around)
     and not opens_text(logo, mark, right)
     and not (line.echo_end is some(echo) and marks.left < echo <= marks.left + trim.logo)
-    and not ends_text(caption, line, mark, right, string)
+    and not ends_text(caption, line, mark, right, around)
     and not (own is none and ends_command(caption, mark))
 }
 
@@ -28,18 +29,16 @@ pub fn holds(line: Line, marks: Frame, trim: Trim, string: LongString?) -> Bool 
 fn opens_text(signs: [Char], left: [Char], right: [Char]) -> Bool {
   is_value =
     signs.last_where(sign => not opens_string(sign) and sign is not ' ' | 'r') is some('=' | '(')
-  (is_value
-      and strings.open_after(left + signs, none) is not none
-      and not left.any(sign => opens_string(sign)))
+  (is_value and passage.is_opened_by(left + signs) and not left.any(sign => opens_string(sign)))
     or signs.any(sign => opens_string(sign) and right.has(sign) and not left.has(sign))
 }
 
 // Whether a line with the marks of a banner's outermost one is in the same text as it is.
 pub fn is_shared(line: Line, outermost: Line, side: Side) -> Bool {
+  (own, other) = (line.passage, outermost.passage)
   not line.ends_document
-    and line.is_in_document == outermost.is_in_document
     and line.before.quoting() == outermost.before.quoting()
-    and (side == :below or line.string == outermost.string)
+    and if side == :below { own.sure_part() == other.sure_part() } else { own == other }
 }
 
 fn opens_or_closes(quote: Quote, line: Line, start: Int, end: Int) -> Bool {
@@ -48,14 +47,8 @@ fn opens_or_closes(quote: Quote, line: Line, start: Int, end: Int) -> Bool {
 }
 
 // Whether the signs look as if they close the string or the comment that a row is in.
-pub fn ends_text(
-  signs: [Char],
-  line: Line,
-  left: [Char],
-  right: [Char],
-  string: LongString?,
-) -> Bool {
-  if string is not none and strings.open_after(signs, string) != string { return true }
+pub fn ends_text(signs: [Char], line: Line, left: [Char], right: [Char], around: Passage) -> Bool {
+  if around.is_ended_by(signs) { return true }
   if strings.is_line_comment(left) { return false }
   text = text_of(signs)
   if frame.comment_ends.any(

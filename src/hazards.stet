@@ -260,14 +260,17 @@ fn Special.plus(self, other: Special) -> Special {
 
 // Returns what's special in any long string or here-document that the line begins in.
 fn special_in(line: Line) -> Special {
-  match line.string {
-    some(:quoted(quote, _, is_raw)) => Special {
-      signs: "{quote}{special_in_quotes}",
-      has_escapes: not is_raw or line.is_in_document,
-    }
-    none if not line.is_in_document => Special {}
-    else => Special { signs: special_in_quotes, has_escapes: true }
+  in_document = if line.passage.is_document() {
+    Special { signs: special_in_quotes, has_escapes: true }
+  } else {
+    Special {}
   }
+
+  string = line.passage.string else return in_document
+  in_document.plus(Special {
+    signs: "{string.quote}{special_in_quotes}",
+    has_escapes: not string.is_raw,
+  })
 }
 
 fn special_after(mark: [Char]) -> Special {

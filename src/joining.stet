@@ -8,7 +8,7 @@ import ./strings
 // Whether a backslash would join lines where a banner stands, apart from in a shell's own quotes.
 fn applies_at(script: Script, place: Place) -> Bool {
   top = script.lines[place.top]
-  if script.kind.is_make_or_tcl or top.string is not none or top.is_in_document { return true }
+  if script.kind.is_make_or_tcl or top.passage.is_open() { return true }
   if script.kind.is_shell or place.marks.middle.left > 0 { return false }
   opening = strings.opening_above(script.lines[..place.top])
   opening.count(sign => sign == opening.last()) % 2 == 1

@@ -5,6 +5,7 @@ import ./captions { Swap }
 import ./encoding { Encoding }
 import ./fitting { NewLine }
 import ./frame { is_quote }
+import ./passage { Passage }
 import ./picture { stroke_end }
 import ./place { Place }
 import ./printing { conversion_mark }
@@ -18,10 +19,10 @@ pub data Edit { place: Place, lines: List<NewLine>, swaps: List<Swap> = [] }
 pub fn Edit.changed_captions(self) -> Size { Set.of(@swaps.map(swap => swap.row)).size }
 
 // What a line shows, and the quotes and here-documents that are open as it begins.
-data Look { signs: List<Char>, before: Scanner, is_in_document: Bool }
+data Look { signs: List<Char>, before: Scanner, passage: Passage }
 
 fn Look.new(signs: [Char], model: Line) -> Look {
-  Look { signs, before: model.before, is_in_document: model.is_in_document }
+  Look { signs, before: model.before, passage: model.passage.sure_part() }
 }
 
 // The script's bytes, with new ones in place of each edit's lines. The last one keeps its ending.
@@ -315,12 +316,12 @@ fn right_bytes(script: Script, line: Line, size: Size) -> List<u8> {
 // Whether a backslash may be the last of a here-document that isn't followed, once a $(…) has taken
 // off the line feeds after it.
 fn ends_document_in_backslash(script: Script, change: Edit, at: Int) -> Bool {
-  before = script.lines[change.lines[at].model].before
+  model = script.lines[change.lines[at].model]
   change.lines[at].signs.last() == '\\'
     and change.lines[at].inner().right == 0
     and change.lines[at + 1..].all(line => line.signs.is_empty())
-    and before.quoting() is :literal | :here_document
-    and before.printing() == :unfollowed
+    and model.is_in_shell_document()
+    and model.before.printing() == :unfollowed
 }
 
 // Puts a dot after a batch file's echo if its row is blank, or if the old strokes had one too.

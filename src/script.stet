@@ -3,15 +3,14 @@ import ./batch
 import ./blocks { Block }
 import ./colors { Color, is_in_name }
 import ./command { Role }
-import ./documents { Documents }
 import ./encoding { Encoding }
 import ./fields { Field }
 import ./formats { Formats }
 import ./kind { Kind }
+import ./passage { Passage, Passages }
 import ./picture { stroke_end }
 import ./printing { Printing }
 import ./shell { Quoting, Scanner, Token }
-import ./strings { LongString }
 
 pub const tab_stop = 8
 const byte_order_mark = "\u{feff}"
@@ -21,8 +20,8 @@ const line_pickers: List<Text> = ["tail", "head", "sed", "awk"]
 
 // `start..end` are its bytes in the file, without the line ending, and the next line begins at
 // `next`. `signs` has what shows in each column, up to the last that isn't blank. `before` has the
-// shell's quotes that are open as it begins, and `string` any other string that seems to be.
-// `is_in_document` says that it's in a here-document that isn't the shell's own.
+// shell's quotes that are open as it begins, and `passage` any string or here-document that seems
+// to be and isn't the shell's own.
 // `echo_end` is the column after a batch file's echo, where a dot shows as a blank.
 // `ends_document` says that it's a here-document's end word, and `follows_opener` that something
 // that may open a long comment comes before its end. `indent` counts the columns of tabs that the
@@ -33,8 +32,7 @@ pub data Line {
   next: Size,
   encoding: Encoding,
   before: Scanner,
-  string: LongString?,
-  is_in_document: Bool,
+  passage: Passage,
   signs: List<Char>,
   echo_end: Size? = none,
   quotes: List<Quote> = [],
@@ -56,6 +54,9 @@ pub data Quote {
   follows_text: Bool = false,
   tabs: Size = 0,
 }
+
+// Whether it begins in one of the shell's own here-documents.
+pub fn Line.is_in_shell_document(self) -> Bool { @before.quoting() is :literal | :here_document }
 
 // Whether the quotes open and close on this line.
 pub fn Line.encloses(self, quote: Quote) -> Bool { quote.start > 0 and quote.end < @signs.size }
@@ -128,8 +129,8 @@ pub fn Script.new(name: Str, contents: [u8]) -> Script {
 
   text = contents[..contents.find_or_end(0)]
   kind = Kind(name, text)
-  var lines = List<Line>(), scanner = Scanner(kind.is_shell), string: LongString? = none
-  var documents = Documents(text), formats = Formats(), reads_itself = false
+  var lines = List<Line>(), scanner = Scanner(kind.is_shell)
+  var passages = Passages(text), formats = Formats(), reads_itself = false
   first_opener = comment_openers.filter_map(opener => text.find_bytes(opener)).min() else text.size
   var start: Size = if text.starts_with(byte_order_mark) { byte_order_mark.size } else { 0 }
   while start < text.size {
@@ -144,8 +145,7 @@ pub fn Script.new(name: Str, contents: [u8]) -> Script {
       next,
       encoding: encoding.of(text[start..end]),
       before: scanner,
-      string,
-      is_in_document: documents.include(start),
+      passage: passages.next,
       signs: [],
       follows_opener: first_opener < end,
     }
@@ -158,20 +158,14 @@ pub fn Script.new(name: Str, contents: [u8]) -> Script {
     }
 
     if kind.is_shell and picks_own_lines(text[start..end], line, cells) { reads_itself = true }
-
-    // In a shell script, another string can only be inside one of the shell's own.
-    ends_in_code = scanner.quoting() == :code or cells.last()?.quoting == :code
-    inner = if ends_in_code { cells.size } else { inner_start(line, cells) }
-    string = strings.open_after(line.signs[inner..], if inner == 0 { string } else { none })
-    if ends_in_code { documents.close() } else { documents.scan(line, inner) }
+    passages.scan(line, cells, scanner.quoting())
 
     line.signs.truncate(stroke_end(line.signs))
     line.quotes = quotes_of(contents, line, cells)
     if kind.is_shell { line.colors = colors_of(contents, line, cells) }
     if line.before.strips_tabs() { line.indent = text[start..end].skip(0, "\t") * tab_stop }
     line.ends_in_blank = cells.size > line.signs.size
-    line.ends_document =
-      line.before.quoting() is :literal | :here_document and cells.first()?.quoting == :code
+    line.ends_document = line.is_in_shell_document() and cells.first()?.quoting == :code
     formats.scan(lines.size, line, cells, contents)
     lines.push(line)
     start = next
@@ -193,19 +187,16 @@ pub fn Script.new(name: Str, contents: [u8]) -> Script {
 fn colors_of(contents: [u8], line: Line, cells: [Cell]) -> List<Color> {
   if line.before.quoting() == :code and line.quotes.is_empty() { return [] }
   quotes = line.whole_quotes()
-  is_in_document = line.before.quoting() is :literal | :here_document
 
   // Text that isn't followed may be printed, unless it looks like a file's name or a side issue.
   var is_aside = quotes.any(quote => quote.printing != :unfollowed)
   var found = List<Color>(), hidden = 0
   for at, cell in cells[..line.signs.size] {
     if cell.quoting == :code and cell.sign is '>' | '|' { is_aside = true }
-    if at < (found.last()?.end else 0) or not may_begin_color(cell, contents, is_in_document) {
-      continue
-    }
+    if at < (found.last()?.end else 0) or not may_begin_color(cell, line, contents) { continue }
 
     end = colors.end_at(line.signs, at) else continue
-    is_in_long_text = is_in_document or [0, quotes.size - 1].any(index => {
+    is_in_long_text = line.is_in_shell_document() or [0, quotes.size - 1].any(index => {
       quotes.get(index) is some(quote)
         and quote.start <= at < quote.end
         and not line.encloses(quote)
@@ -221,10 +212,10 @@ fn colors_of(contents: [u8], line: Line, cells: [Cell]) -> List<Color> {
 }
 
 // Whether the sign means something where it stands, and isn't just printed as it's written.
-fn may_begin_color(cell: Cell, contents: [u8], is_in_document: Bool) -> Bool {
+fn may_begin_color(cell: Cell, line: Line, contents: [u8]) -> Bool {
   match cell.sign {
     '$' => cell.quoting is :double | :here_document | :code and contents[cell.at] == '$'
-    '\u{1b}' => is_in_document or cell.quoting != :literal
+    '\u{1b}' => line.is_in_shell_document() or cell.quoting != :literal
     '\\' => cell.printing is :plain_echo | :unfollowed
       or (cell.quoting == :dollar and contents.get(cell.at + 1) != '\\')
     else => cell.sign == printing.escape_mark

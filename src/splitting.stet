@@ -189,7 +189,7 @@ fn Split.is_sound(self, band: [Line]) -> Bool {
   edge = rows.map(row => stroke_end(row)).max() else panic("the band has a line")
   every at, trim in @trims {
     (trim.caption == 0 or stroke_end(rows[at]) > 0 or rows[at].size >= edge)
-      and enclosure.holds(band[at], @frame_of(at), trim, band[0].string)
+      and enclosure.holds(band[at], @frame_of(at), trim, band[0].passage)
   }
 }
 

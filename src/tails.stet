@@ -98,7 +98,7 @@ fn without_caption(
   first = row.find_where(sign => sign != ' ') else return row
   start = captions.sure_start_in(row, first + 1, core.right_edge(), alphabet) else return row
   (model, marks) = (lines[core.bottom - 1], core.frame_of(core.bottom - 1))
-  if not enclosure.ends_text(row[start..], model, model.signs[..marks.left], [], model.string) {
+  if not enclosure.ends_text(row[start..], model, model.signs[..marks.left], [], model.passage) {
     row.truncate(start)
   }
 

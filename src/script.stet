@@ -129,9 +129,7 @@ pub fn Script.new(name: Str, contents: [u8]) -> Script {
 
   text = contents[..contents.find_or_end(0)]
   kind = Kind(name, text)
-  var lines = List<Line>(), scanner = Scanner(kind.is_shell)
-  var passages = Passages(text), formats = Formats(), reads_itself = false
-  first_opener = comment_openers.filter_map(opener => text.find_bytes(opener)).min() else text.size
+  var lines = List<Line>(), reader = Reader(text, kind)
   var start: Size = if text.starts_with(byte_order_mark) { byte_order_mark.size } else { 0 }
   while start < text.size {
     invariant lines.is_empty() or lines[lines.size - 1].next == start
@@ -139,48 +137,75 @@ pub fn Script.new(name: Str, contents: [u8]) -> Script {
     feed = start + text[start..].find_or_end('\n')
     end = if feed > start and text[feed - 1] == '\r' { feed - 1 } else { feed }
     next = min(feed + 1, text.size)
-    var line = Line {
-      start,
-      end,
-      next,
-      encoding: encoding.of(text[start..end]),
-      before: scanner,
-      passage: passages.next,
-      signs: [],
-      follows_opener: first_opener < end,
-    }
-
-    cells = cells_of(contents, line, edit scanner)
-    line.signs = cells.map(cell => cell.sign)
-    if kind.is_batch and batch.echo_end(line.signs) is some(column) {
-      line.echo_end = column
-      if column < line.signs.size { line.signs[column] = ' ' }
-    }
-
-    if kind.is_shell and picks_own_lines(text[start..end], line, cells) { reads_itself = true }
-    passages.scan(line, cells, scanner.quoting())
-
-    line.signs.truncate(stroke_end(line.signs))
-    line.quotes = quotes_of(contents, line, cells)
-    if kind.is_shell { line.colors = colors_of(contents, line, cells) }
-    if line.before.strips_tabs() { line.indent = text[start..end].skip(0, "\t") * tab_stop }
-    line.ends_in_blank = cells.size > line.signs.size
-    line.ends_document = line.is_in_shell_document() and cells.first()?.quoting == :code
-    formats.scan(lines.size, line, cells, contents)
-    lines.push(line)
+    lines.push(reader.read(lines.size, start, end, next))
     start = next
   }
 
+  Reader { formats, reads_itself, .. } = take reader
   for (at, field) in formats.finish() { lines[at].fields.push(field) }
+  yaml_blocks = if kind.is_yaml { blocks.find(contents, lines) } else { List<Block>() }
+  Script { contents, kind, lines, reads_itself, blocks: yaml_blocks, encoding: encoding.of(text) }
+}
 
-  Script {
-    contents,
-    kind,
-    lines,
-    reads_itself,
-    blocks: if kind.is_yaml { blocks.find(contents, lines) } else { [] },
-    encoding: encoding.of(text),
+// What's carried from each line of a text to the next. `first_opener` is where a long comment may
+// first open.
+type Reader {
+  text: [u8],
+  kind: Kind,
+  first_opener: Size,
+  scanner: Scanner,
+  passages: Passages,
+  formats: Formats = Formats(),
+  reads_itself: Bool = false,
+}
+
+fn Reader.new(text: [u8], kind: Kind) -> Reader {
+  first_opener = comment_openers.filter_map(opener => text.find_bytes(opener)).min() else text.size
+  Reader { text, kind, first_opener, scanner: Scanner(kind.is_shell), passages: Passages(text) }
+}
+
+// Takes the next line, which has this number and these bytes.
+fn Reader.read(edit self, number: Size, start: Size, end: Size, next: Size) -> Line {
+  claim result.start == start and result.end == end and result.next == next
+
+  var line = Line {
+    start,
+    end,
+    next,
+    encoding: encoding.of(@text[start..end]),
+    before: @scanner,
+    passage: @passages.next,
+    signs: [],
+    follows_opener: @first_opener < end,
   }
+
+  cells = cells_of(@text, line, edit @scanner)
+  line.signs = cells.map(cell => cell.sign)
+  if @kind.is_batch { line.find_echo() }
+  @passages.scan(line, cells, @scanner.quoting())
+  line.signs.truncate(stroke_end(line.signs))
+  line.ends_in_blank = cells.size > line.signs.size
+  if @kind.is_shell {
+    line.find_shell_parts(@text, cells)
+    @formats.scan(number, line, cells, @text)
+    if picks_own_lines(@text[start..end], line, cells) { @reads_itself = true }
+  }
+
+  line
+}
+
+fn Line.find_echo(edit self) {
+  column = batch.echo_end(@signs) else return
+  @echo_end = column
+  if column < @signs.size { @signs[column] = ' ' }
+}
+
+// Fills in what only a shell script's line has.
+fn Line.find_shell_parts(edit self, contents: [u8], cells: [Cell]) {
+  @quotes = quotes_of(contents, self, cells)
+  @colors = colors_of(contents, self, cells)
+  if @before.strips_tabs() { @indent = contents[@start..@end].skip(0, "\t") * tab_stop }
+  @ends_document = @is_in_shell_document() and cells.first()?.quoting == :code
 }
 
 // Returns the variables and color codes that a shell's line may print.

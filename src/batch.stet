@@ -1,5 +1,7 @@
 // In a batch file, an echo with no text prints "ECHO is off", so a blank row is written as `echo.`.
+import ./frame { Frame }
 import ./picture { text_of }
+import ./script { Line }
 import ./strings
 
 // Returns the column after a line's echo. A dot there isn't printed, any more than a blank is.
@@ -13,6 +15,11 @@ pub fn echo_end(line: [Char]) -> Size? {
   }
 
   none
+}
+
+// Whether a row needs a column for the dot, between the marks of this line.
+pub fn needs_dot(row: [Char], model: Line, marks: Frame) -> Bool {
+  row.is_empty() and model.echo_end == marks.left
 }
 
 expect echo_end(each("@echo", "@Echo.", "(ECHO a").char_list()) == 5

@@ -1,10 +1,11 @@
 // Puts new strokes where a banner stood, between its marks and within the screen's width.
 import unicode
+import ./backslashes
+import ./batch
 import ./captions { Caption, Swap }
 import ./colors
 import ./fields
 import ./frame { Frame, Trim, is_quote }
-import ./joining
 import ./logos
 import ./picture { Picture, text_of }
 import ./place { Place }
@@ -264,7 +265,7 @@ fn old_width(at: Int, script: Script, place: Place) -> Int {
   }
 
   (line, marks) = (script.lines[at], place.frame_of(at))
-  written = width_on_screen(line.signs) + Int(joining.has_blank(line, script, place))
+  written = width_on_screen(line.signs) + Int(backslashes.has_blank(line, script, place))
   max(written, fields.printed_width(line, marks, marks.between(line)))
 }
 
@@ -352,7 +353,7 @@ pub fn fit(
     })
 
     (signs, marks) = joined(left, inside, right, place.has_colors())
-    needs_blank = joining.needs_blank(signs, marks, trim, first + at, script, place)
+    needs_blank = backslashes.needs_blank(signs, marks, trim, first + at, script, place)
     caption_model = place.line_of(first + at)
     line = NewLine {
       model,
@@ -548,13 +549,8 @@ fn rows_to_show(place: Place, strokes: Picture) -> (Int, Int) {
     end = max(end, at + 1)
   }
 
-  // A backslash at the end of a comment can swallow the next line, so let that be a blank row.
-  marks = place.frame_of(place.bottom - 1)
-  ends_comment = marks.left > 0 and marks.right == 0 and place.trims[end - 1].caption == 0
-  if ends_comment
-      and not (place.has_logo() or place.has_colors())
-      and end < strokes.rows.size
-      and strokes.rows[end - 1].last() == '\\' {
+  if end < strokes.rows.size
+      and backslashes.needs_blank_row(strokes.rows[end - 1], end - 1, place) {
     end += 1
   }
 
@@ -754,9 +750,5 @@ fn end_of(row: [Char], start: Size) -> Int {
 
 // Returns how many blanks have to part a row from its right mark.
 fn least_gap(model: Line, marks: Frame, row: [Char]) -> Int {
-  has_dot = row.is_empty() and model.echo_end == marks.left
-
-  // It could begin an escape with whatever is put after the text.
-  has_backslash = row.last() == '\\' and model.ends_unfollowed_at(model.signs.size - marks.right)
-  if has_dot or has_backslash { 1 } else { 0 }
+  Int(batch.needs_dot(row, model, marks) or backslashes.needs_gap(row, model, marks))
 }

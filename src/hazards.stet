@@ -1,6 +1,7 @@
 // Judges whether new strokes could be taken for code. Most of a shell's can be escaped, but in
 // other languages there's only the look of the marks to go by, so this errs toward refusing.
 import unicode
+import ./backslashes
 import ./colors { is_in_name }
 import ./command { is_echo_option }
 import ./ends
@@ -191,21 +192,16 @@ pub fn new_closer(script: Script, place: Place, old_text: Str, new_text: Str) ->
 }
 
 fn risky_strokes(lines: [Line], place: Place, new_lines: [NewLine]) -> Text? {
-  (last, right) = (lines[place.bottom - 1], place.marks.middle.right)
-  special = special_in_other_file(lines, place) else {
-    // In C or a makefile, this would join the next line to the comment.
-    joins = new_lines.last()?.signs.last() == '\\' and last.signs.last() != '\\'
-    return if joins { "\\" } else { none }
-  }
-
+  special = special_in_other_file(lines, place)
+    else return if backslashes.continues_comment(new_lines, lines, place) { "\\" } else { none }
   if new_special(lines, place, new_lines, special) is some(strokes) { return strokes }
 
   old_strokes = place.lettering_in(lines).map(row => text_of(row)).join("\n")
   for line in new_lines {
+    if backslashes.escapes_mark(line, place, special) { return "\\" }
+    if line.strokes().is_empty() { continue }
+
     // The marks' inner edges can combine with a stroke, as the star of " *" does with a slash.
-    strokes = line.strokes()
-    if strokes.last() == '\\' and right > 0 and not special.signs.is_empty() { return "\\" }
-    if strokes.is_empty() { continue }
     inner = line.inner()
     edged = text_of(line.signs[max(inner.left - 1, 0)..line.signs.size - max(inner.right - 1, 0)])
     for closer in closers {

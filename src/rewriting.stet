@@ -1,6 +1,7 @@
 // Writes new banners into a script's bytes, keeping the old bytes wherever it can.
 part proofs/rewriting
 
+import ./backslashes
 import ./captions { Swap }
 import ./encoding { Encoding }
 import ./fitting { NewLine }
@@ -182,8 +183,7 @@ pub fn banner_bytes(script: Script, change: Edit) -> List<u8>? {
 
     written = try line_bytes(script, change, line, encoding)
     bytes.append(with_dot(script, change.place, line, written))
-    if ends_document_in_backslash(script, change, at)
-        or (line.needs_blank and bytes.last() == '\\')
+    if backslashes.takes_blank(bytes, change.lines, at, script.lines)
         or (ends_in_its_colors(script, change.place, line) and bytes.last() != ' ') {
       bytes.push(' ')
     }
@@ -311,17 +311,6 @@ fn ends_in_its_colors(script: Script, place: Place, line: NewLine) -> Bool {
 fn right_bytes(script: Script, line: Line, size: Size) -> List<u8> {
   if size == 0 { return [] }
   copy script.contents[script.cells(line)[line.signs.size - size].at..line.end]
-}
-
-// Whether a backslash may be the last of a here-document that isn't followed, once a $(…) has taken
-// off the line feeds after it.
-fn ends_document_in_backslash(script: Script, change: Edit, at: Int) -> Bool {
-  model = script.lines[change.lines[at].model]
-  change.lines[at].signs.last() == '\\'
-    and change.lines[at].inner().right == 0
-    and change.lines[at + 1..].all(line => line.signs.is_empty())
-    and model.is_in_shell_document()
-    and model.before.printing() == :unfollowed
 }
 
 // Puts a dot after a batch file's echo if its row is blank, or if the old strokes had one too.

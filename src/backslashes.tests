@@ -1,5 +1,5 @@
 import ./samples { font_of, framed, models, rows_of }
-import ./trials { bare, captioned, replaced, reworded }
+import ./trials { bare, beside, captioned, replaced, reworded, screen_logo }
 
 // Returns a file where the form's ROWS are these, each after the left mark.
 fn file(form: Str, left: Str, rows: [Text]) -> Text {
@@ -62,4 +62,18 @@ test "so does an old banner's" {
 test "a string that had no backslash at a row's end still takes none" {
   expect replaced(file("a = '''\nROWS\n'''", "", bare("V")), "V", "VA", "a.py")
     == `its \ could be taken for code there`
+}
+
+test "a comment's blank row comes back under a last backslash, or else the banner is refused" {
+  expect replaced(framed("// ", bare("TITLE")[..5]), "TITLE", "VEGA", "a.c")
+    == framed("// ", bare("VEGA"))
+  expect replaced(framed("// ", beside(screen_logo, bare("TITLE")[..5])), "TITLE", "VEGA", "a.c")
+    == `its \ could be taken for code there`
+}
+
+test "the last backslash of an unfollowed here-document gets a blank, which takes no room" {
+  form = "B=$(cat <<'END'\nROWS\nEND\n)"
+  rows = bare("VEGA")[..4] + with_blanks("VEGA")[4..]
+  expect replaced(file(form, "", bare("TITLE")), "TITLE", "VEGA", "a.sh", 28)
+    == file(form, "", rows)
 }

@@ -13,9 +13,9 @@
 //
 // A string or a command also takes no last backslash unless its old banner had one. That's so for
 // every special character, and is left to hazards.stet.
-import ./fitting { NewLine }
 import ./frame { Frame, Trim }
 import ./hazards { Special }
+import ./new_line { NewLine }
 import ./place { Place }
 import ./script { Line, Script }
 import ./strings

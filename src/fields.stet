@@ -1,6 +1,6 @@
 // Works out how wide a row is once a shell script's printf has printed it, and how wide it may be.
-import ./fitting { width_on_screen }
 import ./frame { Frame }
+import ./picture { width_on_screen }
 import ./script { Line, tab_stop }
 
 // The room that some printed text takes: its `columns` up to its first tab, and those from that

@@ -2,6 +2,8 @@ import ./alphabet { Alphabet }
 import ./drawing { draw }
 import ./finder
 import ./font { Font }
+import ./picture { text_of }
+import ./printing { escape_mark }
 import ./samples { classic, font_of, framed, rows_of }
 import ./script { Script }
 

@@ -5,8 +5,8 @@ import ./backslashes
 import ./colors { is_in_name }
 import ./command { is_echo_option }
 import ./ends
-import ./fitting { NewLine }
 import ./frame { Frame, is_quote }
+import ./new_line { NewLine }
 import ./picture { text_of }
 import ./place { Place }
 import ./printing { Printing, escape_mark }

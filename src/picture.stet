@@ -1,4 +1,5 @@
 // A block of strokes, apart from where it stands on its lines.
+import unicode
 
 // No row ends in a space, and there's no blank column on the left, so two pictures are equal just
 // when their strokes are.
@@ -75,6 +76,8 @@ pub fn text_of(cells: [Char]) -> Text {
 
   text
 }
+
+pub fn width_on_screen(signs: [Char]) -> Int { unicode.display_width(text_of(signs)) }
 
 pub fn Picture.width(self) -> Size { @rows.map(row => row.size).max() else 0 }
 

@@ -5,8 +5,9 @@ import ./blocks
 import ./captions { Swap }
 import ./drawing { MissingLetter }
 import ./finder
-import ./font { Font }
+import ./fitted
 import ./fitting { TooWide, Width }
+import ./font { Font }
 import ./hazards { Hazard }
 import ./logos
 import ./place { Place }
@@ -88,15 +89,15 @@ spec fn is_redrawing(
 ) -> Bool {
   Edit { place, lines, swaps } = change
   drawing.draw(font, wording) returns strokes
-    and fitting.shows(lines, strokes, swaps, script.lines, place)
+    and fitted.shows(lines, strokes, swaps, script.lines, place)
     and (not (script.reads_itself or place.has_logo()) or lines.size == place.bottom - place.top)
     and (every line in lines {
-      fitting.screen_has(line.width(), script, place, width)
-        and fitting.screen_has(line.printed_width(script.lines, place), script, place, width)
+      fitted.screen_has(line.width(), script, place, width)
+        and fitted.screen_has(line.printed_width(script.lines, place), script, place, width)
         and not line.overflows(script.lines, place)
     })
-    and if fitting.has_border(script.lines, place) {
-      fitting.keeps_border(lines, script.lines, place)
+    and if fitted.has_border(script.lines, place) {
+      fitted.keeps_border(lines, script.lines, place)
     }
 }
 

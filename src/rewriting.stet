@@ -4,8 +4,8 @@ part proofs/rewriting
 import ./backslashes
 import ./captions { Swap }
 import ./encoding { Encoding }
-import ./fitting { NewLine }
 import ./frame { is_quote }
+import ./new_line { NewLine }
 import ./passage { Passage }
 import ./picture { stroke_end }
 import ./place { Place }

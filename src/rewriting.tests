@@ -1,6 +1,7 @@
 import ./alphabet { Alphabet }
 import ./drawing { draw }
 import ./finder
+import ./fitting
 import ./font { Font }
 import ./picture { Picture }
 import ./samples { classic, font_of, framed, rows_of }

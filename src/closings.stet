@@ -1,7 +1,9 @@
 // Tells a border from a right mark that moves, and where each one goes.
+import ./backslashes
+import ./batch
 import ./colors
 import ./fitted
-import ./frame { is_quote }
+import ./frame { Frame, is_quote }
 import ./picture
 import ./place { Place }
 import ./printing { escape_mark }
@@ -110,4 +112,9 @@ pub fn is_just_colors(mark: [Char]) -> Bool {
 
 fn before_quote(mark: [Char]) -> [Char] {
   mark[..mark.find_where(sign => is_quote(sign)) else mark.size]
+}
+
+// Returns how many blanks have to part a row from the right mark of the old line `closer`.
+pub fn least_gap(row: [Char], closer: Line, marks: Frame) -> Int {
+  Int(batch.needs_dot(row, closer, marks) or backslashes.needs_gap(row, closer, marks))
 }

@@ -2,19 +2,19 @@
 // the code that they check.
 import ./captions { Swap }
 import ./closings
-import ./fitting { Width }
 import ./frame { Frame, Trim }
 import ./logos
 import ./new_line { NewLine }
 import ./picture { Picture }
 import ./place { Place }
+import ./room { Width }
 import ./script { Line, Script }
 
 // Whether the screen has this many columns, for a new banner at this place.
 pub spec fn screen_has(columns: Int, script: Script, place: Place, given: Width?) -> Bool {
   if given is some(screen) { return columns <= screen }
   columns <= 80
-    or any at in place.top..place.bottom { columns <= fitting.old_width(at, script, place) }
+    or any at in place.top..place.bottom { columns <= room.old_width(at, script, place) }
 }
 
 // Whether the new lines show all of these strokes and no others, between the old lines' marks. The

@@ -2,8 +2,9 @@ import ./alphabet { Alphabet }
 import ./drawing { draw }
 import ./finder
 import ./font { Font }
-import ./picture { text_of }
+import ./picture { text_of, width_on_screen }
 import ./printing { escape_mark }
+import ./room { Width }
 import ./samples { classic, font_of, framed, rows_of }
 import ./script { Script }
 
@@ -12,7 +13,7 @@ fn refitted(text: Str, wording: Str, width: Width? = none, lettering: Font = cla
   script = Script("notes", text)
   spot = copy finder.find(script.lines, Alphabet(lettering))[0].place
   strokes = draw(lettering, wording) catch _ { panic("the font has these letters") }
-  fit(script, spot, strokes, screen_width(script, spot, width))
+  fit(script, spot, strokes, room.screen_width(script, spot, width))
     .map(line => text_of(line.signs) + "\n")
     .join("")
 }

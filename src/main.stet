@@ -6,11 +6,11 @@ import ./alphabet { Alphabet }
 import ./drawing
 import ./files
 import ./finder
-import ./fitting { Width }
 import ./font { Font }
 import ./merging { Layout, Rule }
 import ./replacing { Request }
 import ./report { Fate }
+import ./room { Width }
 import ./script { Script }
 import ./word { Word }
 

@@ -6,13 +6,14 @@ import ./captions { Swap }
 import ./drawing { MissingLetter }
 import ./finder
 import ./fitted
-import ./fitting { TooWide, Width }
+import ./fitting
 import ./font { Font }
 import ./hazards { Hazard }
 import ./logos
 import ./place { Place }
 import ./rewording
 import ./rewriting { Edit }
+import ./room { TooWide, Width }
 import ./script { Script }
 import ./word { Word }
 
@@ -259,7 +260,7 @@ fn redraw(
 
   if script.contents.has(0) { fail Refusal.has_payload }
   strokes = drawing.draw(alphabet.font, wording)
-  screen = fitting.screen_width(script, settled.place, request.width)
+  screen = room.screen_width(script, settled.place, request.width)
   swaps = if request.caption_word is some(word) {
     rewording.swaps(script, settled.place, word, request.new_word.char_list())
   } else {

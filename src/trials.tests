@@ -1,10 +1,10 @@
 // Lists and replaces banners in the font of model names, for the tests.
 import ./alphabet { Alphabet }
 import ./finder
-import ./fitting { Width }
 import ./font { Font }
 import ./replacing { Request }
 import ./report
+import ./room { Width }
 import ./samples { models, rows_of }
 import ./script { Script }
 import ./word { Word }

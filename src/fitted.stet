@@ -7,6 +7,7 @@ import ./logos
 import ./new_line { NewLine }
 import ./picture { Picture }
 import ./place { Place }
+import ./printing { escape_mark }
 import ./room { Width }
 import ./script { Line, Script }
 
@@ -157,7 +158,8 @@ pub spec fn has_border(lines: [Line], place: Place) -> Bool {
   top = lines.get(place.top) else return false
   marks = place.frame_of(place.top)
   0 < marks.right <= top.signs.size
-    and top.signs[top.signs.size - marks.right] is not '"' | '\'' | '\\' | '\u{fdd0}'
+    and top.signs[top.signs.size - marks.right] is not '"' | '\'' | '\\'
+    and top.signs[top.signs.size - marks.right] != escape_mark
     and not closings.is_just_colors(top.signs[top.signs.size - marks.right..])
     and every at, line in lines {
       if place.top <= at < place.bottom {

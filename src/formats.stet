@@ -13,11 +13,11 @@ import ./syntax
 // This stands for a quote, or anything else in a word that isn't printed. No text has it.
 const unseen: Char = '\u{0}'
 
-// One of printf's words, with the line and the column where each of its signs is written.
-data Word { signs: List<Char> = [], spots: List<(Size, Size)> = [] }
+// printf's format or an argument, with the line and the column where each of its signs is written.
+data Operand { signs: List<Char> = [], spots: List<(Size, Size)> = [] }
 
 // A printf's format and its arguments so far. `role` is that of its latest sign.
-data Call { words: List<Word> = [], role: Role = :other }
+data Call { operands: List<Operand> = [], role: Role = :other }
 
 // `calls` has the current command, and then those inside each $(…) that's open. `found` has the
 // fields of those that have ended, each with its line.
@@ -32,7 +32,7 @@ pub fn Formats.scan(edit self, number: Size, line: Line, cells: [Cell], contents
     @end_calls_from(cells[at].depth + 1)
     @calls.grow_to(cells[at].depth + 1, Call {})
     edit call = @calls[cells[at].depth]
-    if cells[at].role == :other { @found.append(laid_out(replace(edit call.words, []))) }
+    if cells[at].role == :other { @found.append(laid_out(replace(edit call.operands, []))) }
     call.move_to(cells[at])
     call.add(sign, number, at)
   }
@@ -50,18 +50,20 @@ pub fn Formats.finish(take self) -> List<(Size, Field)> {
 }
 
 fn Formats.end_calls_from(edit self, depth: Size) {
-  while @calls.size > depth and @calls.pop() is some(call) { @found.append(laid_out(call.words)) }
+  while @calls.size > depth and @calls.pop() is some(call) {
+    @found.append(laid_out(call.operands))
+  }
 }
 
 fn Call.move_to(edit self, cell: Cell) {
   if cell.role == @role { return }
   match cell.role {
-    :format => @words = [Word {}]  // Any before it was an option.
-    :argument if not @words.is_empty() => @words.push(Word {})
+    :format => @operands = [Operand {}]  // Any before it was an option.
+    :argument if not @operands.is_empty() => @operands.push(Operand {})
 
     // A number just before a redirection names a stream.
-    :gap if cell.sign is '<' | '>' => if @words.last()?.text().to_u64() is not none {
-      _ = @words.pop()
+    :gap if cell.sign is '<' | '>' => if @operands.last()?.text().to_u64() is not none {
+      _ = @operands.pop()
     }
     else => {}
   }
@@ -70,13 +72,13 @@ fn Call.move_to(edit self, cell: Cell) {
 }
 
 fn Call.add(edit self, sign: Char, line: Size, column: Size) {
-  if @role is :format | :argument and edit @words.last() is some(word) {
-    word.signs.push(sign)
-    word.spots.push((line, column))
+  if @role is :format | :argument and edit @operands.last() is some(operand) {
+    operand.signs.push(sign)
+    operand.spots.push((line, column))
   }
 }
 
-fn Word.text(self) -> Text { text_of(@signs.filter(sign => sign != unseen)) }
+fn Operand.text(self) -> Text { text_of(@signs.filter(sign => sign != unseen)) }
 
 fn is_continued(line: Line, cells: [Cell]) -> Bool {
   cells.last() is some(cell)
@@ -139,7 +141,7 @@ data Run {
 // A conversion has what's between its percent sign and its letter.
 type Piece = text(Run) | conversion(Text)
 
-fn Word.pieces(self) -> List<Piece> {
+fn Operand.pieces(self) -> List<Piece> {
   var pieces = List<Piece>(), at: Size = 0
   while at < @signs.size {
     (rest, (line, start)) = (@signs[at..], @spots[at])
@@ -186,9 +188,9 @@ fn Run.add(edit self, text: [Char]) -> Size {
   size
 }
 
-// Returns a field for each run of a call's words, with its line.
-fn laid_out(words: [Word]) -> List<(Size, Field)> {
-  format = words.first()?.pieces() else return []
+// Returns a field for each run of a call's operands, with its line.
+fn laid_out(operands: [Operand]) -> List<(Size, Field)> {
+  format = operands.first()?.pieces() else return []
   var page = Page {}, next = 1
   loop {
     first = next
@@ -198,11 +200,11 @@ fn laid_out(words: [Word]) -> List<(Size, Field)> {
         :conversion(modifiers) => {
           var given = ""
           for sign in modifiers.chars {
-            given.add(if sign == '*' { words.get(next)?.text() else "" } else { "{sign}" })
+            given.add(if sign == '*' { operands.get(next)?.text() else "" } else { "{sign}" })
             if sign == '*' { next += 1 }
           }
 
-          page.add_argument(words.get(next)?.pieces() else [], given)
+          page.add_argument(operands.get(next)?.pieces() else [], given)
           next += 1
         }
       }
@@ -210,8 +212,8 @@ fn laid_out(words: [Word]) -> List<(Size, Field)> {
 
     // The format is used again for as long as there are arguments. One on another line is taken to
     // be printed on another, since a line feed may be in a variable.
-    is_done = next == first or next >= words.size
-    if is_done or words[next].spots[0].0 != words[next - 1].spots[0].0 { page.end_line() }
+    is_done = next == first or next >= operands.size
+    if is_done or operands[next].spots[0].0 != operands[next - 1].spots[0].0 { page.end_line() }
     if is_done { return page.found }
   }
 }

@@ -306,16 +306,6 @@ fn Ending.spell(self, endings: [Ending]) -> Text {
   wording
 }
 
-pub fn Lattice.shortest_wording(self) -> Text {
-  var wording = "", node = start
-  while node != finish {
-    wording.push_char(@steps[node][0].letter)
-    node = @steps[node][0].to
-  }
-
-  wording
-}
-
 // Whether any of the wordings has a letter or a digit.
 pub fn Lattice.has_word_letter(self) -> Bool {
   @steps.any(leaving => leaving.any(step => is_word_letter(step.letter)))

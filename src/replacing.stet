@@ -247,10 +247,6 @@ fn redraw(
   wording: Str,
   request: Request,
 ) -> Edit {
-  claim if succeeds and request.width is some(screen) {
-    every line in result.lines { line.width() <= screen }
-  }
-
   claim if succeeds {
     result.place == settled.place
       and is_redrawing(result, wording, script, alphabet.font, request.width)

@@ -107,7 +107,7 @@ pub fn Syntax.printed(self) -> Printed {
   var printed = Printed {}, at: Size = 0
   while at < @code.size {
     guessed = @guessed_size(@code[at..])
-    may_be_color = guessed is none and @code[at] is '$' | '\u{1b}' | '\u{fdd0}'
+    may_be_color = guessed is none and (@code[at] is '$' | '\u{1b}' or @code[at] == escape_mark)
     if may_be_color and colors.end_at(@code, at) is some(end) {
       at = end
       continue

@@ -71,6 +71,11 @@ pub fn fit(
 }
 
 fn line_at(at: Int, draft: Draft, columns: Columns, script: Script, place: Place) -> NewLine {
+  claim fitted.has_marks(result, script.lines, place)
+  claim if 0 <= at < draft.rows.size and place.size() <= draft.rows.size {
+    fitted.keeps_order(result, at, draft.rows.size, place)
+  }
+
   (lines, row) = (script.lines[..], draft.first + at)
   (model, right_model) = draft.models(at, place)
   is_added = place.size() - 1 <= at < draft.rows.size - 1

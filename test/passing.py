@@ -6,7 +6,7 @@ import random
 import re
 from pathlib import Path
 
-from shells import QUOTES, printed, unbanner, write_font
+from shells import QUOTES, printed, unbanner, with_rows, write_font
 
 STROKES = ["_|/", "_|/\\", "_/ \\", "_|%", "\\nc0E_", "\\'\"?_"]
 ESCAPE = r"""\\[\\0-7abcefnrtvEUux'"?]"""
@@ -35,11 +35,9 @@ OLD = ["+=+==", "=+=+", "+==++"]
 def write(way, quote, rows):
     if "«" not in way:
         quote = '"' if '"ROW' in way else ""
-    lines = [FUNCTIONS]
-    for line in way.replace("«", quote).replace("»", quote).split("\n"):
-        written = [QUOTES.get(quote, str)(row) for row in rows]
-        lines += [line.replace("ROW", row) for row in written] if "ROW" in line else [line]
-    Path("a.sh").write_text("\n".join(lines + ["echo end\n"]))
+    written = [QUOTES.get(quote, str)(row) for row in rows]
+    body = with_rows(way.replace("«", quote).replace("»", quote), written)
+    Path("a.sh").write_text(f"{FUNCTIONS}\n{body}echo end\n")
 
 
 def seen(shell):

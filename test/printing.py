@@ -4,10 +4,12 @@ script has to print the new banner stroke for stroke, and all else as it did. A 
 refused only if those shells misprint the new banner when this test writes it there itself, or
 if it has a % or an escape and goes through a function."""
 import itertools
-import os
 import random
 import re
-import subprocess
+from pathlib import Path
+
+import shells
+from shells import run, unbanner, with_rows, write_font
 
 HEIGHT, WIDTH = 4, 4
 STROKES = ["_|/\\", "\\%s_-", "\\'\"`$|", "\\nce01x", "%b-\\█"]
@@ -26,11 +28,8 @@ def as_format(row):
     return re.sub("^-", r"\\055", with_escapes(row).replace("%", "%%"))
 
 
-QUOTES = {
-    "'": lambda text: text.replace("'", "'\\''"),
-    '"': lambda text: re.sub(r'([\\"`$])', r"\\\1", text),
-    "$'": lambda text: re.sub(r"([\\'])", r"\\\1", text),
-}
+QUOTES = {**shells.QUOTES, "$'": lambda text: re.sub(r"([\\'])", r"\\\1", text)}
+SHOW = r"""show() { printf '%s\n' "$1"; }"""
 
 # The line with ROW is repeated for each row. « and » stand for any kind of quotes.
 WAYS = {
@@ -96,29 +95,13 @@ def random_glyph(strokes):
     return ["".join(row) for row in rows]
 
 
-def write(name, text):
-    with open(name, "w", encoding="utf-8") as file:
-        file.write(text)
-
-
-def write_font(glyphs):
-    rows = [row for code in range(32, 127) for row in glyphs.get(chr(code), [""] * HEIGHT)]
-    write("font.flf", f"flf2a~ {HEIGHT} 1 1 0 0 0 0\n" + "".join(row + "@\n" for row in rows))
-
-
-def run(*command):
-    return subprocess.run(command, capture_output=True, encoding="utf-8", errors="replace")
-
-
 def try_way(way, escape, quote, interpreter, strokes):
     """Returns whether the banner was replaced."""
 
     def script(rows):
-        lines = [f"#!{interpreter}", r"""show() { printf '%s\n' "$1"; }"""]
-        for line in way.replace("«", quote).replace("»", quote[-1]).split("\n"):
-            written = [QUOTES[quote](escape(row)) if "«" in way else row for row in rows]
-            lines += [line.replace("ROW", row) for row in written] if "ROW" in line else [line]
-        return "\n".join(lines + ["echo end\n"])
+        written = [QUOTES[quote](escape(row)) if "«" in way else row for row in rows]
+        body = with_rows(way.replace("«", quote).replace("»", quote[-1]), written)
+        return f"#!{interpreter}\n{SHOW}\n{body}echo end\n"
 
     outline = script([f"<{at}>" for at in range(HEIGHT)])
     outlines = {shell: run(shell, "-c", outline).stdout for shell in SHELLS[interpreter]}
@@ -150,13 +133,12 @@ def try_way(way, escape, quote, interpreter, strokes):
         raise AssertionError("no banner prints properly in this way")
 
     write_font(glyphs)
-    write("script", before)
-    unbanner = lambda *arguments: run(os.environ["PROGRAM"], *arguments, "-f", "font.flf", "script")
-    assert unbanner("list").stdout.endswith(' exact "AB"\n'), before
+    file = Path("script")
+    file.write_text(before, encoding="utf-8")
+    assert unbanner("list", name=file.name).stdout.endswith(' exact "AB"\n'), before
 
-    done = unbanner("replace", "--width", "120", "AB", "CD")
-    with open("script", encoding="utf-8") as file:
-        after = file.read()
+    done = unbanner("replace", "--width", "120", "AB", "CD", name=file.name)
+    after = file.read_text(encoding="utf-8")
     is_risky = "show" in way and special_in(new) - special_in(old)
     if is_risky or not prints(script(padded(new)), new):
         assert done.stdout.endswith(" could be taken for code there\n"), (done, after)
@@ -165,7 +147,7 @@ def try_way(way, escape, quote, interpreter, strokes):
 
     assert done.returncode == 0, (done, before, new)
     assert prints(after, new), after
-    assert unbanner("list").stdout.endswith(' exact "CD"\n'), after
+    assert unbanner("list", name=file.name).stdout.endswith(' exact "CD"\n'), after
     return True
 
 

@@ -13,7 +13,8 @@ QUOTES = {
 def write_font(glyphs):
     height = len(glyphs["A"])
     rows = [row for code in range(32, 127) for row in glyphs.get(chr(code), [""] * height)]
-    Path("font.flf").write_text(f"flf2a~ {height} 1 1 0 0 0 0\n" + "@\n".join(rows + [""]))
+    text = f"flf2a~ {height} 1 1 0 0 0 0\n" + "@\n".join(rows + [""])
+    Path("font.flf").write_text(text, encoding="utf-8")
 
 
 def run(*command):

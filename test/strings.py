@@ -1,12 +1,12 @@
 #!/usr/bin/env python3
 """Replaces random banners in scripts whose quotes are hard to follow, and runs the scripts. Each
 has to be left as it was, or else print the new banner where it printed the old one."""
-import os
 import random
 import re
-import subprocess
 import sys
 from pathlib import Path
+
+from shells import run, unbanner, with_rows, write_font
 
 HEIGHT = 3
 HARMLESS = "_|/"
@@ -70,20 +70,11 @@ def random_glyph(strokes):
     return ["+=+=+"] + ["".join(random.choices(strokes, k=5)) for _ in range(HEIGHT - 1)]
 
 
-def run(*command):
-    return subprocess.run(
-        command, stdin=subprocess.DEVNULL, capture_output=True, encoding="utf-8", errors="replace"
-    )
-
-
 def try_way(name, way, strokes, may_refuse):
     script = Path(name)
 
     def write(rows):
-        lines = []
-        for line in way.split("\n"):
-            lines += [line.replace("ROW", row) for row in rows] if "ROW" in line else [line]
-        script.write_text("\n".join(lines) + "\n")
+        script.write_text(with_rows(way, rows))
 
     def printed():
         done = run(*RUNNERS[script.suffix], name)
@@ -100,12 +91,10 @@ def try_way(name, way, strokes, may_refuse):
             break
 
     new = random_glyph(strokes)[::-1]
-    glyphs = [{"A": old, "B": new}.get(chr(code), [""] * HEIGHT) for code in range(32, 127)]
-    rows = "".join(row + "@\n" for glyph in glyphs for row in glyph)
-    Path("font.flf").write_text(f"flf2a~ {HEIGHT} 1 1 0 0 0 0\n{rows}")
+    write_font({"A": old, "B": new})
 
     before = script.read_text()
-    done = run(os.environ["PROGRAM"], "replace", "-f", "font.flf", "A", "B", name)
+    done = unbanner("replace", "A", "B", name=name)
     if done.returncode == 0:
         assert printed() == outline.format(*new), script.read_text()
     else:

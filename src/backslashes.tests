@@ -1,3 +1,4 @@
+import arrays
 import ./samples { font_of, framed, models, rows_of }
 import ./trials { bare, beside, captioned, replaced, reworded, screen_logo }
 
@@ -18,9 +19,10 @@ test "a last backslash gets a blank in strings, makefiles and Tcl" {
     ("a.sh", "cat >b <<'X'\ncat <<EOF\nROWS\nEOF\nX", ""),
   )
   ending = each("\n", "\r\n")
-  [before, after] = [rows_of(models(), "ATLAS"), with_blanks("VEGA")].map(
-    rows => file(form, left, rows).replace("\n", ending)
-  ) else panic("there are two")
+  [before, after] = arrays.map(
+    [rows_of(models(), "ATLAS"), with_blanks("VEGA")],
+    rows => file(form, left, rows).replace("\n", ending),
+  )
   expect replaced(before, "ATLAS", "VEGA", name) == after
 }
 
@@ -36,9 +38,8 @@ test "it gets none elsewhere" {
 
 test "a mark or a caption that continued its line still does" {
   right = each("", `' \`)
-  [before, after] = ["ATLAS", "TITLE"].map(
-    word => framed("# '", captioned(word, [(2, 2, `a \`)]), right)
-  ) else panic("there are two")
+  [before, after] =
+    arrays.map(["ATLAS", "TITLE"], word => framed("# '", captioned(word, [(2, 2, `a \`)]), right))
   expect replaced(before, "ATLAS", "TITLE", "Makefile") == after
 }
 

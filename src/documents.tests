@@ -1,3 +1,4 @@
+import arrays
 import ./samples { font_of, framed }
 import ./script { Script }
 import ./trials { captioned, replaced, reworded }
@@ -30,9 +31,10 @@ test "in a shell script, only those in text that it passes on count" {
 }
 
 test "a caption may begin as the end word does" {
-  [before, after] = ["TITLE", "ILL"].map(
-    word => "a <<'E'\n{framed("", captioned(word, [(2, 2, "E"), (5, 2, "Edition 2")]))}E\n"
-  ) else panic("there are two")
+  [before, after] = arrays.map(
+    ["TITLE", "ILL"],
+    word => "a <<'E'\n{framed("", captioned(word, [(2, 2, "E"), (5, 2, "Edition 2")]))}E\n",
+  )
   expect replaced(before, "TITLE", "ILL") == after
 }
 

@@ -1,3 +1,4 @@
+import arrays
 import ./samples { framed }
 import ./script { Script }
 import ./trials { bare, captioned, replaced }
@@ -19,17 +20,18 @@ test "a row's indent, marks and caption take some of its conversion's width" {
 }
 
 test "closing quotes that are lined up give up their blank for the last column" {
-  [before, after] = [("ATLAS", 34), ("MERCURY", 43)].map(
-    ((word, width)) => file(boxed, bare(word).map(row => row.pad_end(width)))
-  ) else panic("there are two")
+  [before, after] = arrays.map(
+    [("ATLAS", 34), ("MERCURY", 43)],
+    ((word, width)) => file(boxed, bare(word).map(row => row.pad_end(width))),
+  )
   expect replaced(before, "ATLAS", "MERCURY") == after
 }
 
 test "variables, colors and the next line are no side, and a variable is no width" {
   format =
     each(`%-34s ${RESET}\e[0m\n`, `%-34s\n|`, `%-${W}s|\n`, `%.${W}s\n`, `%9999999999s\n`, "$F")
-  [before, after] = ["TITLE", "MERCURY"].map(word => file("printf \"{format}\" '", bare(word)))
-    else panic("there are two")
+  [before, after] =
+    arrays.map(["TITLE", "MERCURY"], word => file("printf \"{format}\" '", bare(word)))
   expect replaced(before, "TITLE", "MERCURY") == after
 }
 
@@ -40,9 +42,10 @@ test "a printf inside another command is laid out by itself" {
 
 test "one argument may hold all the rows, and a line feed may be in a variable" {
   (opening, between) = each((`'%-34s|\n' '`, "\n"), (`"%s$NL" '`, "' \\\n  '"))
-  [before, after] = ["TITLE", "MERCURY"].map(
-    word => "#!/bin/bash\nprintf {opening}{bare(word).join(between)}'\n"
-  ) else panic("there are two")
+  [before, after] = arrays.map(
+    ["TITLE", "MERCURY"],
+    word => "#!/bin/bash\nprintf {opening}{bare(word).join(between)}'\n",
+  )
   expect replaced(before, "TITLE", "MERCURY") == after
 }
 
@@ -53,9 +56,10 @@ test "a row that comes back has to fit too" {
 }
 
 test "a border that's printed off the screen is refused, unless the screen is the old banner's" {
-  [before, after] = ["TITLE", "MERCURY"].map(
-    word => file(`printf '%40s%s\n' '' '# `, bare(word).map(row => row.pad_end(44)), "#'")
-  ) else panic("there are two")
+  [before, after] = arrays.map(
+    ["TITLE", "MERCURY"],
+    word => file(`printf '%40s%s\n' '' '# `, bare(word).map(row => row.pad_end(44)), "#'"),
+  )
   expect replaced(before, "TITLE", "MERCURY", width: 80) == "it needs 87 columns, and there are 80"
   expect replaced(before, "TITLE", "MERCURY") == after
 }

@@ -1,3 +1,4 @@
+import arrays
 import ./samples { framed }
 import ./trials { bare, beside, captioned, has_exact, listed, replaced, screen_logo }
 
@@ -31,9 +32,10 @@ test "a logo stays where it is, with or without captions" {
 
 test "so it does in a box, whose room it takes" {
   side = each("#", "|", "║")
-  [before, after] = ["ATLAS", "Vega"].map(
-    word => framed("{side}  ", beside(screen_logo, bare(word)).map(row => row.pad_end(54)), side)
-  ) else panic("there are two")
+  [before, after] = arrays.map(
+    ["ATLAS", "Vega"],
+    word => framed("{side}  ", beside(screen_logo, bare(word)).map(row => row.pad_end(54)), side),
+  )
   expect replaced(before, "ATLAS", "Vega") == after
   expect replaced(before, "ATLAS", "MERCURY") == "it needs 43 columns, and there are 42"
 }
@@ -45,11 +47,11 @@ test "its first and last pieces may share their lines with a shell's quotes" {
     (`printf '%s\n' '`, "' \\\n  '", "' >motd"),
     ("cat <<-'E'\n\t", "\n\t", "\n\tE"),
   )
-  [before, after] = ["rose", "Vega"].map(word => {
+  [before, after] = arrays.map(["rose", "Vega"], word => {
     quote = if opening.has('<') { "'" } else { `'\''` }
     rows = beside(screen_logo, bare(word)).map(row => row.replace("'", quote))
     "#!/bin/bash\n{opening}{rows.join(between)}{closing}\n"
-  }) else panic("there are two")
+  })
 
   expect replaced(before, "rose", "Vega") == after
   expect replaced(after, "Vega", "rose") == before
@@ -66,9 +68,10 @@ test "no line is added beside a logo, and no other line is taken for a piece of 
     ("a = r'''\n", "", "'''\n"),
     ("cat <<'E'\n", "", "E"),
   )
-  [before, after] = ["VEGA", "AVA"].map(
-    word => head + framed(left, beside(screen_logo, bare(word))[..5]) + foot
-  ) else panic("there are two")
+  [before, after] = arrays.map(
+    ["VEGA", "AVA"],
+    word => head + framed(left, beside(screen_logo, bare(word))[..5]) + foot,
+  )
   expect replaced(before, "VEGA", "Vega") == "a new row would break the logo"
   expect replaced(before, "VEGA", "AVA")
     == if head.has('=') { after.replace("\\\n", "\\ \n") } else { after }
@@ -91,9 +94,8 @@ test "a neighboring line takes strokes just if it's mostly made as the logo is" 
   own: List<Text> = ["*", "***", "++****+", "+**"]
   logo: List<Text> = if is_above { [neighbor] + own + [""] } else { [Text("")] + own + [neighbor] }
   taller = if is_above { "Vera" } else { "gear" }
-  [before, level, after] = ["nova", "rose", taller].map(
-    word => framed("# ", beside(logo, bare(word)))
-  ) else panic("there are three")
+  [before, level, after] =
+    arrays.map(["nova", "rose", taller], word => framed("# ", beside(logo, bare(word))))
 
   alike = signs.count(sign => sign is :star | :plus)
   unlike = signs.count(sign => sign is :letter | :stroke)
@@ -109,9 +111,8 @@ test "a #! line takes none, whatever the logo is made of" {
 }
 
 test "a short line under indented lettering is no logo" {
-  [before, after] = [bare("ATLAS")[..5], bare("Vega")[..]].map(
-    rows => framed("#      ", rows) + "# hi\n"
-  ) else panic("there are two")
+  [before, after] =
+    arrays.map([bare("ATLAS")[..5], bare("Vega")[..]], rows => framed("#      ", rows) + "# hi\n")
   expect replaced(before, "ATLAS", "Vega") == after
 }
 

@@ -1,4 +1,5 @@
 // These tests run the real main on a simulated machine.
+import arrays
 import server/scenarios {
   CommandResult, check_all_or_nothing, check_concurrent, read_file, run_command, write_file,
 }
@@ -536,9 +537,11 @@ test "logos and captions take their columns off the room" with scenarios {
 
 test "a row comes back above a line of text, but not beside a logo" with scenarios {
   with_tool(() => {
-    [logo, new_logo] = ["ATLAS", "VEGA"].map(
-      word => in_comment(beside(screen_logo, bare(word)[..5] + ["Startup and recovery"])) + "true\n"
-    ) else panic("there are two")
+    [logo, new_logo] = arrays.map(
+      ["ATLAS", "VEGA"],
+      word => in_comment(beside(screen_logo, bare(word)[..5] + ["Startup and recovery"]))
+        + "true\n",
+    )
     foot = "# Startup and recovery\ntrue\n"
     write_file("font.flf", models_file())
     write_file("logo.sh", logo)
@@ -566,11 +569,11 @@ test "lettering that's in doubt by itself is so beside a logo or a caption" with
       ('3', ` _____ @|___ / @  |_ \ @ ___) |@|____/ @       `),
     ])
     lettering = font.parse(file) catch _ { panic("it's well formed") }
-    [thirty, new_thirty] = ["ATLAS 30", "VEGA 30"].map(wording => {
+    [thirty, new_thirty] = arrays.map(["ATLAS 30", "VEGA 30"], wording => {
       var rows = rows_of(lettering, wording)
       rows[4] += " v2.1"
       in_comment(rows)
-    }) else panic("there are two")
+    })
 
     spot = beside(screen_logo, captioned("ATLAS", [(3, 2, "Recovery tools")]))
     write_file("font.flf", file)
@@ -600,7 +603,7 @@ fn tagged(wording: Str, word: Str) -> Text {
 test "--captions replaces the word beside the lettering too" with scenarios {
   with_tool(() => {
     names = ["tag.sh", "box.sh", "side.sh", "motd"]
-    [before, after] = ["ATLAS", "VEGA"].map(word => {
+    [before, after] = arrays.map(["ATLAS", "VEGA"], word => {
       rule = "#".repeat(56) + "\n"
       box = captioned(word, [(4, 2, "{word} tools")]).map(row => row.pad_end(53))
       welcome = trials.double_quoted(captioned(word, [(2, 2, "Welcome to {word}")]))
@@ -613,7 +616,7 @@ test "--captions replaces the word beside the lettering too" with scenarios {
         "#!/bin/bash\n" + framed(`echo "`, welcome, `"`),
         framed("", beside(logo, captioned(word, [(1, 2, "Welcome!")]))),
       ]
-    }) else panic("there are two")
+    })
 
     write_file("font.flf", models_file())
     for at, name in names { write_file(name, before[at]) }
@@ -653,15 +656,14 @@ test "captions change only on request, and only those that change are counted" w
 
 test "a banner that isn't redrawn keeps its captions" with scenarios {
   with_tool(() => {
-    [thirty, new_thirty, rescue] = [
-      ("ATLAS 30", "ATLAS"),
-      ("VEGA 30", "VEGA"),
-      ("RESCUE", "ATLAS"),
-    ].map(((wording, word)) => {
-      var rows = rows_of(outline(), wording)
-      rows[4] += "  {word} tools"
-      in_comment(rows)
-    }) else panic("there are three")
+    [thirty, new_thirty, rescue] = arrays.map(
+      [("ATLAS 30", "ATLAS"), ("VEGA 30", "VEGA"), ("RESCUE", "ATLAS")],
+      ((wording, word)) => {
+        var rows = rows_of(outline(), wording)
+        rows[4] += "  {word} tools"
+        in_comment(rows)
+      },
+    )
 
     write_file("thirty.sh", thirty)
     write_file("rescue.sh", rescue)
@@ -697,13 +699,13 @@ test "a banner that's refused or held back doesn't count its captions" with scen
 
 test "case matters in a caption, even in a font of capitals" with scenarios {
   with_tool(() => {
-    [before, after] = ["Atlas", "Vega"].map(word => {
+    [before, after] = arrays.map(["Atlas", "Vega"], word => {
       var rows = rows_of(outline(), word)
       rows[1] += "  {word} Recovery"
       rows[2] += "  ATLAS tools"
       rows[3] += "  Made for {word}"
       in_comment(rows)
-    }) else panic("there are two")
+    })
 
     write_file("caps.sh", before)
     expect run_command("replace --font outline.flf --captions Atlas Vega caps.sh")
@@ -799,8 +801,8 @@ fn starred(counts: [Size], margin: Size, rows: [Text]) -> List<Text> {
 
 test "a line next to a logo gets strokes only if it looks like the logo" with scenarios {
   with_tool(() => {
-    [rows, new_rows] = ["ATLAS", "Vega"].map(word => starred([1, 2, 3, 2, 1], 6, bare(word)))
-      else panic("there are two")
+    [rows, new_rows] =
+      arrays.map(["ATLAS", "Vega"], word => starred([1, 2, 3, 2, 1], 6, bare(word)))
     texts: List<(Text, Text)> = [
       ("end.pl", "print <<'EOF';\n{framed("", rows)}EOF\n"),
       ("half.sh", "#!/bin/bash\n" + framed("echo '", rows + ["OK**"], "'")),
@@ -830,10 +832,10 @@ test "a line next to a logo gets strokes only if it looks like the logo" with sc
 
 test "a message under a banner isn't its blank row" with scenarios {
   with_tool(() => {
-    [note, new_note] = [bare("ATLAS")[..5], bare("Vega")[..]].map(rows => {
+    [note, new_note] = arrays.map([bare("ATLAS")[..5], bare("Vega")[..]], rows => {
       echoes = framed(`echo "`, trials.double_quoted(rows) + ["  $NOTE"], `"`)
       "#!/bin/bash\nNOTE=\"Press F1\"\n{echoes}"
-    }) else panic("there are two")
+    })
 
     reader = note + "tail -n +11 \"$0\"\nexit\npayload\n"
     result = replace_models("ATLAS Vega", [("note.sh", note), ("self.sh", reader)])
@@ -849,7 +851,7 @@ test "a message under a banner isn't its blank row" with scenarios {
 
 test "a YAML block keeps its indent" with scenarios {
   with_tool(() => {
-    [before, after] = ["VEGA", "ATLAS"].map(word => {
+    [before, after] = arrays.map(["VEGA", "ATLAS"], word => {
       rows = copy bare(word)[..5]
       texts: List<(Text, Text)> = [
         ("a.yml", "motd: |\n{framed("  ", rows)}x: 1\n"),
@@ -858,7 +860,7 @@ test "a YAML block keeps its indent" with scenarios {
         ("comment.yml", "{framed("# ", rows)}x: 1\n"),
       ]
       texts
-    }) else panic("there are two")
+    })
 
     result = replace_models("VEGA ATLAS", before)
     refusal = `can't replace "VEGA" with "ATLAS": the block's indent would change`
@@ -880,7 +882,7 @@ fn indented_by_printf(indent: Size, wording: Str) -> Text {
 
 test "a banner has to fit as its format prints it" with scenarios {
   with_tool(() => {
-    [before, after] = ["ATLAS", "MERCURY"].map(word => {
+    [before, after] = arrays.map(["ATLAS", "MERCURY"], word => {
       formatted = ["| %-43s |", "| %-34s |", "%-34s"].map(
         format => "#!/bin/sh\n" + framed("printf '{format}\\n' '", bare(word), "'")
       )
@@ -892,7 +894,7 @@ test "a banner has to fit as its format prints it" with scenarios {
         ("open.sh", formatted[2]),
       ]
       texts
-    }) else panic("there are two")
+    })
 
     result = replace_models("--width 80 ATLAS MERCURY", before)
     expect result.stdout.lines() == [

@@ -1,3 +1,4 @@
+import arrays
 import ./font { Font }
 import ./samples { framed, hashes, outline, rows_of }
 
@@ -226,10 +227,10 @@ test "a row that comes back doesn't go into other empty quotes" {
     (`a --title '' \`, "  '", `' \`, "  --end ''"),
   )
   lettering = gappy_font()
-  [upper, lower, whole] = ["cc", "aa", "dd"].map(wording => {
+  [upper, lower, whole] = arrays.map(["cc", "aa", "dd"], wording => {
     rows = rows_of(lettering, wording).filter(row => not row.is_blank())
     "#!/bin/bash\n{above}\n{framed(left, rows, right)}{below}\n"
-  }) else panic("there are three")
+  })
 
   expect replaced(upper, "cc", "dd", [], lettering).1 == whole
   expect replaced(lower, "aa", "dd", [], lettering).1 == whole
@@ -245,10 +246,10 @@ test "a row doesn't come back if each line sets a variable of its own" {
 
 test "a row that comes back between two lines gets the first one's colors, in the same quotes" {
   lettering = samples.font_of(0, [('a', "._/ @/_) @    "), ('b', "__/ @ _) @(/_ ")])
-  [before, after] = ["aa", "bb"].map(wording => {
+  [before, after] = arrays.map(["aa", "bb"], wording => {
     rows = rows_of(lettering, wording).filter(row => not row.is_blank())
     script_of(rows, `printf '%s\n' "${A}ROW$X" \`, `"${A}ROW" \`, `"${B}ROW$Y"`)
-  }) else panic("there are two")
+  })
 
   expect replaced(before, "aa", "bb", [], lettering).1 == after
   expect replaced(before.replace(`"${B}`, "'").replace(`$Y"`, "'"), "aa", "bb", [], lettering).1

@@ -1,3 +1,4 @@
+import arrays
 import ./font
 import ./samples { font_of, framed, models_file, rows_of }
 import ./trials { captioned, listed, reworded }
@@ -19,9 +20,9 @@ test "a new word is refused just if its caption would no longer be read as one" 
   caption =
     each("", "(", "[", `${B}`, "x ") + "TITLE" + each("", ")", "-2", "$X", "$X.", " a", "_TITLE")
   (left, right) = each(("# ", ""), (`echo "`, `"`))
-  [before, after] = ["TITLE", "V"].map(word => {
+  [before, after] = arrays.map(["TITLE", "V"], word => {
     "#!/bin/bash\n" + framed(left, captioned(word, [(2, 2, caption.replace("TITLE", word))]), right)
-  }) else panic("there are two")
+  })
 
   is_read = listed(after) == ["a:2:{left.size + 1}: exact \"V\""]
   expect reworded(before, "TITLE", "V")
@@ -32,10 +33,10 @@ test "captions begin where they would without the option, and closing marks foll
   (left, right) = each(("", ""), ("\t// ", ""), ("/* ", " */"), ("echo '", "' >>motd"))
   head = if left.is_empty() or left.has('/') { "" } else { "#!/bin/bash\n" }
   new_word = each("MERCURY", "I", "Vega")
-  [before, after] = ["ATLAS", new_word].map(word => {
+  [before, after] = arrays.map(["ATLAS", new_word], word => {
     rows = captioned(word, [(0, 4, word), (2, 2, "x {word},{word}"), (5, 1, "{word} 2")])
     head + framed(left, rows, right)
-  }) else panic("there are two")
+  })
 
   expect reworded(before, "ATLAS", new_word) == after
 }
@@ -58,9 +59,10 @@ test "closing quotes that are lined up stay so" {
 }
 
 test "a caption keeps its tabs and its last blanks, and a tab keeps its width" {
-  [before, after] = [("ATLAS", 0), ("Vega", 1)].map(
-    ((word, gap)) => framed("# ", captioned(word, [(4, gap, "a\t{word}!")])).replace("!", " \t")
-  ) else panic("there are two")
+  [before, after] = arrays.map(
+    [("ATLAS", 0), ("Vega", 1)],
+    ((word, gap)) => framed("# ", captioned(word, [(4, gap, "a\t{word}!")])).replace("!", " \t"),
+  )
   expect reworded(before, "ATLAS", "Vega") == after
   expect reworded(framed("# ", captioned("ATLAS", [(4, 0, "ATLAS\tb")])), "ATLAS", "Vega")
     == "the file's encoding or quotes can't hold the new strokes"
@@ -69,11 +71,11 @@ test "a caption keeps its tabs and its last blanks, and a tab keeps its width" {
 test "the new word has the banner's encoding" {
   shape = ` _ @|.|@| |@| |@|_|@   `
   lettering = font.parse(models_file([('Ä', shape)])) catch _ { panic("it's well formed") }
-  [before, after] = ["ATLAS", "ÄRA"].map(word => {
+  [before, after] = arrays.map(["ATLAS", "ÄRA"], word => {
     var rows = rows_of(lettering, word)
     rows[2] += "  © {word} ©"
     framed("# ", rows).chars.map(sign => u8(Int(sign)))
-  }) else panic("there are two")
+  })
 
   expect reworded(before, "ATLAS", "ÄRA", lettering: lettering) == after.utf8_lossy()
 }

@@ -5,7 +5,7 @@ import ./font { Font }
 import ./picture { text_of, width_on_screen }
 import ./printing { escape_mark }
 import ./room { Width }
-import ./samples { classic, font_of, framed, rows_of }
+import ./samples { classic, classic_rows, font_of, framed }
 import ./script { Script }
 
 // Returns what the banner in `text` becomes.
@@ -18,16 +18,15 @@ fn refitted(text: Str, wording: Str, width: Width? = none, lettering: Font = cla
     .join("")
 }
 
-fn rows(wording: Str) -> List<Text> { rows_of(classic(), wording) }
-
 // "Hello" is 22 columns wide, and "World" 29.
 fn boxed(wording: Str, before: Int, inside: Int) -> Text {
-  framed("#", rows(wording).map(row => (" ".repeat(before) + row).pad_end(inside)), "#")
+  framed("#", classic_rows(wording).map(row => (" ".repeat(before) + row).pad_end(inside)), "#")
 }
 
 test "a banner keeps its marks and its left edge" {
   left = each("", "#", "  //    ")
-  expect refitted(framed(left, rows("Hello")), "World") == framed(left, rows("World"))
+  expect refitted(framed(left, classic_rows("Hello")), "World")
+    == framed(left, classic_rows("World"))
 }
 
 test "a border stays where it is, and a blank stays before it" {
@@ -36,7 +35,7 @@ test "a border stays where it is, and a blank stays before it" {
 }
 
 test "so does a border that follows a color code" {
-  text = framed(`say "| \e[1m`, rows("Hello"), `\e[0m |"`)
+  text = framed(`say "| \e[1m`, classic_rows("Hello"), `\e[0m |"`)
   expect refitted(text, "World") fails TooWide { needed: 29, available: 22 }
 }
 
@@ -52,7 +51,7 @@ test "whatever a box is made of, it keeps its width" {
   )
   rule = "{left}{"=".repeat(30)}{right}\n"
   box = ["Hello", "Hell"].map(
-    word => framed(left, rows(word).map(row => " {row}".pad_end(30)), right)
+    word => framed(left, classic_rows(word).map(row => " {row}".pad_end(30)), right)
   )
   expect refitted("{rule}{box[0]}{rule}", "Hell") == box[1]
   expect refitted("{rule}{box[0]}{rule}", "World") fails TooWide { needed: 29, available: 28 }
@@ -60,7 +59,8 @@ test "whatever a box is made of, it keeps its width" {
 
 test "escapes and quotes alone aren't a border" {
   (left, right) = each((`say "\e[1m`, `\e[0;39m\n" | tee`), (`"`, `"`))
-  expect refitted(framed(left, rows("Hello"), right), "World") == framed(left, rows("World"), right)
+  expect refitted(framed(left, classic_rows("Hello"), right), "World")
+    == framed(left, classic_rows("World"), right)
 }
 
 const unseen: List<Text> = [
@@ -80,10 +80,10 @@ test "whatever variables and colors a mark has, it's a border just if it shows a
   (first, ending) = (unseen[each(0..unseen.size)], each(`"`, ` " | tee`, `\n");`, ""))
   for second in unseen + [""] {
     right = "{first}{second}{ending}"
-    expect refitted(framed(`say "`, rows("Hello"), right), "World")
-      == framed(`say "`, rows("World"), right)
+    expect refitted(framed(`say "`, classic_rows("Hello"), right), "World")
+      == framed(`say "`, classic_rows("World"), right)
     for boxed_in in ["{first}|{second}", "{first}{second} #", "║{first}{second}"] {
-      text = framed(`say "`, rows("Hello"), boxed_in + ending)
+      text = framed(`say "`, classic_rows("Hello"), boxed_in + ending)
       expect refitted(text, "World") fails TooWide { needed: 29, available: 22 }
     }
   }
@@ -91,37 +91,38 @@ test "whatever variables and colors a mark has, it's a border just if it shows a
 
 test "any sign after a variable is a side, and so is a dollar sign that names none" {
   right = each(`${RESET}:"`, `$NC o"`, `${RESET:-|}"`, `$(echo :)"`, "$", "$$")
-  expect refitted(framed(`say "`, rows("Hello"), right), "World") fails TooWide { .. }
+  expect refitted(framed(`say "`, classic_rows("Hello"), right), "World") fails TooWide { .. }
 }
 
 test "a centered banner stays centered" {
   expect refitted(boxed("Hello", 9, 40), "World") == boxed("World", 6, 40)
   expect refitted(boxed("Hello", 4, 31), "World") == boxed("World", 1, 31)
-  expect refitted(framed(" ".repeat(29), rows("Hello")), "World")
-    == framed(" ".repeat(26), rows("World"))
+  expect refitted(framed(" ".repeat(29), classic_rows("Hello")), "World")
+    == framed(" ".repeat(26), classic_rows("World"))
 }
 
 test "a closing quote makes way" {
-  expect refitted(framed("say \"", rows("Hello"), "\""), "World")
-    == framed("say \"", rows("World"), "\"")
+  expect refitted(framed("say \"", classic_rows("Hello"), "\""), "World")
+    == framed("say \"", classic_rows("World"), "\"")
   ragged = ["Hello", "Hell"].map(
-    word => framed("say \"", rows(word).map(row => copy row.trim_end()), "\"")
+    word => framed("say \"", classic_rows(word).map(row => copy row.trim_end()), "\"")
   )
   expect refitted(ragged[0], "Hell") == ragged[1]
 }
 
 test "so does a comment's end that follows each row" {
-  ragged =
-    ["Holy", "Wordy"].map(word => framed("/* ", rows(word).map(row => copy row.trim_end()), " */"))
+  ragged = ["Holy", "Wordy"].map(
+    word => framed("/* ", classic_rows(word).map(row => copy row.trim_end()), " */")
+  )
   expect refitted(ragged[0], "Wordy") == ragged[1]
 }
 
 test "the marks count toward the screen's width" {
-  text = framed("# ", rows("Hello"))
-  expect refitted(text, "World", 31) == framed("# ", rows("World"))
+  text = framed("# ", classic_rows("Hello"))
+  expect refitted(text, "World", 31) == framed("# ", classic_rows("World"))
   expect refitted(text, "World", 30) fails TooWide { needed: 29, available: 28 }
   expect refitted(boxed("Hello", 1, 40), "Hell", 41) fails TooWide { needed: 42, available: 41 }
-  expect refitted(framed("注 ", rows("Hello")), "World", 31) fails TooWide {
+  expect refitted(framed("注 ", classic_rows("Hello")), "World", 31) fails TooWide {
     needed: 32,
     available: 31,
   }
@@ -130,16 +131,18 @@ test "the marks count toward the screen's width" {
 expect width_on_screen([escape_mark, 'n', printing.conversion_mark, 's']) == 4
 
 test "the screen is 80 columns, or as wide as the old banner" {
-  expect refitted(framed("#" + " ".repeat(50), rows("Hello")), "World").lines()[0].size == 80 - 1
-  expect refitted(framed("#" + " ".repeat(51), rows("Hello")), "World") fails TooWide { .. }
+  expect refitted(framed("#" + " ".repeat(50), classic_rows("Hello")), "World").lines()[0].size
+    == 80 - 1
+  expect refitted(framed("#" + " ".repeat(51), classic_rows("Hello")), "World") fails TooWide { .. }
   wide = "#" + " ".repeat(100)
-  expect refitted(framed(wide, rows("World")), "Hello") == framed(wide, rows("Hello"))
+  expect refitted(framed(wide, classic_rows("World")), "Hello")
+    == framed(wide, classic_rows("Hello"))
 }
 
 test "deleted rows come back only if they're needed, and inside the comment" {
-  short = framed(" * ", rows("ore")[1..5]).replace(" *   ___", "/*   ___")
+  short = framed(" * ", classic_rows("ore")[1..5]).replace(" *   ___", "/*   ___")
   expect refitted(short, "ore") == short
-  expect refitted(short, "Holy") == "/" + framed(" * ", rows("Holy"))[1..]
+  expect refitted(short, "Holy") == "/" + framed(" * ", classic_rows("Holy"))[1..]
 }
 
 test "a comment that would end in a backslash gets its blank row back" {

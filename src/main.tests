@@ -4,7 +4,7 @@ import server/scenarios {
   CommandResult, check_all_or_nothing, check_concurrent, read_file, run_command, write_file,
 }
 import ./samples {
-  classic_file, font_file, framed, models, models_file, outline, outline_file, rows_of,
+  classic_file, commented, font_file, framed, models, models_file, outline, outline_file, rows_of,
 }
 import ./trials { bare, beside, captioned, screen_logo, shown }
 
@@ -54,8 +54,6 @@ test "a bad font, rule or letter is reported" with scenarios {
     expect run_command("draw -f outline.flf A=") == trouble("the font has no \"=\"")
   })
 }
-
-fn commented(wording: Str) -> Text { framed("# ", rows_of(outline(), wording)) }
 
 test "list gives each banner's place and wording" with scenarios {
   with_tool(() => {
@@ -138,8 +136,8 @@ test "--word looks at every reading, even those that aren't shown" with scenario
     write_file("boot", commented("ATLAS") + commented("ZOOOOM"))
     expect run_command("list -f outline.flf --word atlas boot").stdout
       == "boot:1:3: exact \"ATLAS\"\n"
-    shown = run_command("list -f outline.flf --word {each("ZOOOOM", "Z0O0OM")} boot").stdout
-    expect shown.starts_with("boot:8:3: ambiguous") and shown.ends_with(" or others\n")
+    listed = run_command("list -f outline.flf --word {each("ZOOOOM", "Z0O0OM")} boot").stdout
+    expect listed.starts_with("boot:8:3: ambiguous") and listed.ends_with(" or others\n")
     expect run_command("list -f outline.flf --word ZOOM boot") == CommandResult { exit_code: 1 }
   })
 }

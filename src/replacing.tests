@@ -1,11 +1,9 @@
 import arrays
 import ./font { Font }
-import ./samples { framed, hashes, outline, rows_of }
-
-fn commented(wording: Str) -> Text { framed("# ", rows_of(outline(), wording)) }
+import ./samples { commented, framed, hashes, outline, rows_of }
 
 // Returns the verdicts, and the text to save.
-fn replaced(
+fn planned(
   text: Str,
   old_word: Str,
   new_word: Str,
@@ -23,48 +21,48 @@ fn replaced(
 
 test "each banner that has the word is drawn again" {
   (verdicts, text) =
-    replaced(commented("ATLAS 2") + commented("ATLAS2") + commented("ATLAS"), "atlas", "VEGA")
+    planned(commented("ATLAS 2") + commented("ATLAS2") + commented("ATLAS"), "atlas", "VEGA")
   expect verdicts == [:redrawn("ATLAS 2", "VEGA 2"), :redrawn("ATLAS", "VEGA")]
   expect text == commented("VEGA 2") + commented("ATLAS2") + commented("VEGA")
-  expect replaced(commented("ATLAS"), "VEGA", "X") == ([], none)
+  expect planned(commented("ATLAS"), "VEGA", "X") == ([], none)
 }
 
 test "one banner that's too wide holds back the whole file" {
-  (verdicts, text) = replaced(commented("X") + commented("X SERVER 12"), "X", "ATLAS")
+  (verdicts, text) = planned(commented("X") + commented("X SERVER 12"), "X", "ATLAS")
   expect verdicts is [:redrawn(_, _), :refused(_, _, :too_wide(TooWide { available: 78, .. }))]
   expect text is none
 }
 
 test "ambiguous and inexact banners are passed over" {
   unsure = commented("X 10") + commented("12 X").replace("|_   _|", "|_ . _|")
-  expect replaced(unsure, "X", "Y") == ([:unsure, :unsure], none)
-  expect replaced(unsure + commented("X"), "X", "Y").1 == unsure + commented("Y")
+  expect planned(unsure, "X", "Y") == ([:unsure, :unsure], none)
+  expect planned(unsure + commented("X"), "X", "Y").1 == unsure + commented("Y")
 }
 
 test "an ambiguous banner is settled by exactly one wording that draws it" {
   text = commented("X 10")
-  expect replaced(text, "10", "12", ["X 11", "x 10", "X 10"]).1 == commented("X 12")
-  expect replaced(text, "10", "12", ["X 1O"]) == ([], none)
-  expect replaced(text, "10", "12", ["X 10", "X 1O"]) == ([:unsure], none)
-  expect replaced(text, "10", "12", ["X 11"]) == ([:unsure], none)
+  expect planned(text, "10", "12", ["X 11", "x 10", "X 10"]).1 == commented("X 12")
+  expect planned(text, "10", "12", ["X 1O"]) == ([], none)
+  expect planned(text, "10", "12", ["X 10", "X 1O"]) == ([:unsure], none)
+  expect planned(text, "10", "12", ["X 11"]) == ([:unsure], none)
 }
 
 test "an assumed wording may have blanks around it, and settles no banner but its own" {
   others = commented("X 20") + commented("12 X").replace("|_   _|", "|_ . _|")
-  expect replaced(commented("X 10") + others, "X", "Y", [" x 10 ", "X 12"])
+  expect planned(commented("X 10") + others, "X", "Y", [" x 10 ", "X 12"])
     == ([:redrawn("X 10", "Y 10"), :unsure, :unsure], commented("Y 10") + others)
 }
 
 test "an assumed wording also says what's a mark" {
   text = framed("# ", rows_of(hashes(), "HOT")[..3])
-  expect replaced(text, "HOT", "COT", ["HOT"], hashes()).1
+  expect planned(text, "HOT", "COT", ["HOT"], hashes()).1
     == framed("# ", rows_of(hashes(), "COT")[..3])
-  expect replaced(text, "IHOT", "COT", ["IHOT"], hashes()).1
+  expect planned(text, "IHOT", "COT", ["IHOT"], hashes()).1
     == framed("", rows_of(hashes(), "COT")[..3])
 }
 
 test "a script that carries data is left alone" {
-  expect replaced(commented("X") + "exit\n\u{0}data", "X", "Y")
+  expect planned(commented("X") + "exit\n\u{0}data", "X", "Y")
     == ([:refused("X", "Y", :has_payload)], none)
 }
 
@@ -79,9 +77,9 @@ test "strokes that the file's encoding lacks are refused" {
 test "the usual screen takes a line of 80 columns, but not of 81" {
   indented = " ".repeat(79 - rows_of(outline(), "YY")[0].size)
   (fits, too_wide) = ("#{indented}", "# {indented}")
-  expect replaced(framed(fits, rows_of(outline(), "X")), "X", "YY").1
+  expect planned(framed(fits, rows_of(outline(), "X")), "X", "YY").1
     == framed(fits, rows_of(outline(), "YY"))
-  expect replaced(framed(too_wide, rows_of(outline(), "X")), "X", "YY")
+  expect planned(framed(too_wide, rows_of(outline(), "X")), "X", "YY")
     is ([:refused(_, _, :too_wide(_))], none)
 }
 
@@ -180,7 +178,7 @@ test "whichever rows are blank, DOS prints a batch file's new banner" {
   lettering = gappy_font()
   var text = framed(left, rows_of(lettering, "dd"), right), from = "dd"
   for to in ["aa", "bb", "cc", "aa", "cc", "bb", "aa", "dd"] {
-    text = replaced(text, from, to, [], lettering, name).1 else panic("{from} is replaced")
+    text = planned(text, from, to, [], lettering, name).1 else panic("{from} is replaced")
     expect printed_by_dos(text) == rows_of(lettering, to).map(row => copy row.trim_end())
     from = to
   }
@@ -210,7 +208,7 @@ test "a first or last row that was blank gets strokes again on its own line" {
   lettering = gappy_font()
   var text = script_of(rows_of(lettering, "dd"), first, middle, last), from = "dd"
   for to in ["aa", "cc", "bb", "cc", "aa", "dd"] {
-    text = replaced(text, from, to, [], lettering).1 else panic("{from} is replaced")
+    text = planned(text, from, to, [], lettering).1 else panic("{from} is replaced")
     expect text == script_of(rows_of(lettering, to), first, middle, last)
     from = to
   }
@@ -232,16 +230,16 @@ test "a row that comes back doesn't go into other empty quotes" {
     "#!/bin/bash\n{above}\n{framed(left, rows, right)}{below}\n"
   })
 
-  expect replaced(upper, "cc", "dd", [], lettering).1 == whole
-  expect replaced(lower, "aa", "dd", [], lettering).1 == whole
+  expect planned(upper, "cc", "dd", [], lettering).1 == whole
+  expect planned(lower, "aa", "dd", [], lettering).1 == whole
 }
 
 test "a row doesn't come back if each line sets a variable of its own" {
   lettering = gappy_font()
   text = script_of(rows_of(lettering, "cc")[..3], "a='ROW'", "b='ROW'", "c='ROW'")
-  expect replaced(text, "cc", "dd", [], lettering)
+  expect planned(text, "cc", "dd", [], lettering)
     == ([:refused("cc", "dd", :hazard(:no_marks))], none)
-  expect replaced(text, "cc", "c", [], lettering).1 is not none
+  expect planned(text, "cc", "c", [], lettering).1 is not none
 }
 
 test "a row that comes back between two lines gets the first one's colors, in the same quotes" {
@@ -251,7 +249,7 @@ test "a row that comes back between two lines gets the first one's colors, in th
     script_of(rows, `printf '%s\n' "${A}ROW$X" \`, `"${A}ROW" \`, `"${B}ROW$Y"`)
   })
 
-  expect replaced(before, "aa", "bb", [], lettering).1 == after
-  expect replaced(before.replace(`"${B}`, "'").replace(`$Y"`, "'"), "aa", "bb", [], lettering).1
+  expect planned(before, "aa", "bb", [], lettering).1 == after
+  expect planned(before.replace(`"${B}`, "'").replace(`$Y"`, "'"), "aa", "bb", [], lettering).1
     is none
 }

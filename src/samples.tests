@@ -101,10 +101,15 @@ pub fn rows_of(lettering: Font, wording: Str) -> List<Text> {
   banner.text().lines().map(row => row.pad_end(banner.width()))
 }
 
+pub fn classic_rows(wording: Str) -> List<Text> { rows_of(classic(), wording) }
+
 // Returns a line for each row, between these marks.
 pub fn framed(left: Str, rows: [Text], right: Str = "") -> Text {
   rows.map(row => "{left}{row}{right}".trim_end() + "\n").join("")
 }
+
+// Returns a banner in the outline font, as a comment.
+pub fn commented(wording: Str) -> Text { framed("# ", rows_of(outline(), wording)) }
 
 // Returns the wordings in the order in which they're to be shown. It's the tests' own model.
 pub fn in_shown_order(wordings: [Text]) -> List<Text> {

@@ -1,8 +1,5 @@
 import ./picture { text_of }
-
-fn shown(contents: [u8]) -> List<Text> {
-  Script("notes", contents).lines.map(line => text_of(line.signs))
-}
+import ./trials { shown }
 
 test "line endings, trailing blanks and a byte-order mark don't show" {
   expect shown("\u{feff}a \r\n\nb") == ["a", "", "b"]

@@ -79,6 +79,6 @@ pub fn double_quoted(rows: [Text]) -> List<Text> {
 }
 
 // Returns what each line of a script shows, however its strokes are escaped.
-pub fn shown(text: Str) -> List<Text> {
+pub fn shown(text: [u8]) -> List<Text> {
   Script("a", text).lines.map(line => line.signs.map(sign => "{sign}").join(""))
 }

@@ -8,10 +8,33 @@ import ./samples {
 }
 import ./trials { bare, beside, captioned, screen_logo, shown }
 
+// Files, each with its name.
+type Texts = List<(Text, Text)>
+
 fn with_tool(scene: fn()) {
   classic = classic_file()
   files: List<(Str, [u8])> = [("outline.flf", outline_file), ("classic.flf", classic.bytes)]
   scenarios.run(main, autostart: false, files: files, scene)
+}
+
+// Runs a command on these files, in the font of model names.
+fn run_models(command: Str, texts: [(Text, Text)]) -> CommandResult {
+  write_file("font.flf", models_file())
+  run_command("{command} --font font.flf {texts.map(file => copy file.0).join(" ")}")
+}
+
+// Writes these files, and runs `replace` on them.
+fn replace_models(arguments: Str, texts: [(Text, Text)]) -> CommandResult {
+  write_files(texts)
+  run_models("replace {arguments}", texts)
+}
+
+fn write_files(texts: [(Text, Text)]) {
+  for (name, text) in texts { write_file(name, text) }
+}
+
+fn expect_files(texts: [(Text, Text)]) {
+  for (name, text) in texts { expect read_file(name) == text }
 }
 
 fn trouble(message: Str) -> CommandResult {
@@ -253,7 +276,7 @@ test "a script with an archive after it is listed, but not changed" with scenari
 
 test "a banner in a shell's code, or before binary data, is refused" with scenarios {
   with_tool(() => {
-    texts: List<(Text, Text)> = [
+    texts: Texts = [
       ("bare.sh", "#!/bin/sh\nexit\n" + framed("", bare("TITLE"))),
       ("data.sh", in_comment(bare("TITLE")) + "exit\n\u{0}data"),
     ]
@@ -264,19 +287,17 @@ test "a banner in a shell's code, or before binary data, is refused" with scenar
         + "binary data follows the text, and would move",
     ]
     expect result.exit_code == 1
-    for (name, text) in texts { expect read_file(name) == text }
+    expect_files(texts)
   })
 }
 
 test "a script that reads itself gets no more lines" with scenarios {
   with_tool(() => {
-    write_file("models.flf", models_file())
     (atlas, vega) = (rows_of(models(), "ATLAS"), rows_of(models(), "Vega"))
     payload = " \"$0\" | base64 -d\nexit\naGVsbG8K\n"
     five = "#!/bin/sh\n{framed("# ", atlas[..5])}tail -n +9{payload}"
-    write_file("five.sh", five)
-    write_file("six.sh", "#!/bin/sh\n{framed("# ", atlas)}tail -n +10{payload}")
-    result = run_command("replace --font models.flf ATLAS Vega five.sh six.sh")
+    six = "#!/bin/sh\n{framed("# ", atlas)}tail -n +10{payload}"
+    result = replace_models("ATLAS Vega", [("five.sh", five), ("six.sh", six)])
     expect result.stdout.lines() == [
       `five.sh:2:3: can't replace "ATLAS" with "Vega": `
         + "the script reads itself, and its lines would move",
@@ -296,20 +317,17 @@ fn printing(shell: Str, left: Str, wording: Str, right: Str, backslash: Str = `\
 
 test "a banner in printf's format gets its backslashes doubled" with scenarios {
   with_tool(() => {
-    write_file("models.flf", models_file())
     (left, right, backslash) = each(("printf '", `\n'`, `\\`), (`printf "`, `\n"`, `\\\\`))
-    write_file("boot.sh", printing("sh", left, "TITLE", right))
-    expect run_command("replace --font models.flf TITLE VEGA boot.sh")
+    texts: Texts = [("boot.sh", printing("sh", left, "TITLE", right))]
+    expect replace_models("TITLE VEGA", texts)
       == CommandResult { stdout: "boot.sh:2:9: replaced \"TITLE\" with \"VEGA\"\n" }
     expect read_file("boot.sh") == printing("sh", left, "VEGA", right, backslash)
-    expect run_command("list --font models.flf boot.sh")
-      == CommandResult { stdout: "boot.sh:2:9: exact \"VEGA\"\n" }
+    expect run_models("list", texts) == CommandResult { stdout: "boot.sh:2:9: exact \"VEGA\"\n" }
   })
 }
 
 test "doubled backslashes are read as printf and echo -e print them" with scenarios {
   with_tool(() => {
-    write_file("models.flf", models_file())
     rows: List<Text> = [
       `    _  _____ _        _    ____`,
       `   / \\|_   _| |      / \\  / ___|`,
@@ -318,10 +336,13 @@ test "doubled backslashes are read as printf and echo -e print them" with scenar
       `/_/   \\_\\_| |_____/_/   \\_\\____/`,
     ]
     in_double_quotes = rows.map(row => row.replace(`\`, `\\`))
-    write_file("p.sh", "#!/bin/sh\n" + framed("printf '", rows, `\n'`))
-    write_file("e.sh", "#!/bin/bash\n" + framed(`echo -e "`, in_double_quotes, `"`))
-    write_file("b.sh", "#!/bin/sh\n" + framed(`printf '%b\n' '`, rows, "'"))
-    expect run_command("list --font models.flf p.sh e.sh b.sh") == CommandResult {
+    texts: Texts = [
+      ("p.sh", "#!/bin/sh\n" + framed("printf '", rows, `\n'`)),
+      ("e.sh", "#!/bin/bash\n" + framed(`echo -e "`, in_double_quotes, `"`)),
+      ("b.sh", "#!/bin/sh\n" + framed(`printf '%b\n' '`, rows, "'")),
+    ]
+    write_files(texts)
+    expect run_models("list", texts) == CommandResult {
       stdout: "p.sh:2:9: exact \"ATLAS\"\ne.sh:2:10: exact \"ATLAS\"\nb.sh:2:16: exact \"ATLAS\"\n",
     }
   })
@@ -329,35 +350,32 @@ test "doubled backslashes are read as printf and echo -e print them" with scenar
 
 test "an escaped stroke takes one column, and a mark as many as it's written in" with scenarios {
   with_tool(() => {
-    write_file("models.flf", models_file())
-    write_file("boot.sh", printing("sh", "printf '%s", "TITLE", `\n'`))
-    expect run_command("replace -f models.flf --width 40 TITLE VEGA boot.sh").stdout
+    texts: Texts = [("boot.sh", printing("sh", "printf '%s", "TITLE", `\n'`))]
+    expect replace_models("--width 40 TITLE VEGA", texts).stdout
       .ends_with("it needs 28 columns, and there are 27\n")
-    expect run_command("replace -f models.flf --width 41 TITLE VEGA boot.sh").exit_code == 0
+    expect run_models("replace --width 41 TITLE VEGA", texts).exit_code == 0
   })
 }
 
 test "plain echo takes two backslashes in a row only under bash" with scenarios {
   with_tool(() => {
-    write_file("models.flf", models_file())
-    write_file("boot.sh", printing("sh", "echo '", "TITLE", "'"))
-    expect run_command("replace --font models.flf TITLE Astro boot.sh") == CommandResult {
+    [in_sh, in_bash] = arrays.map(["sh", "bash"], shell => printing(shell, "echo '", "TITLE", "'"))
+    expect replace_models("TITLE Astro", [("boot.sh", in_sh)]) == CommandResult {
       exit_code: 1,
       stdout: `boot.sh:2:7: can't replace "TITLE" with "Astro": `
         + "its \\ could be taken for code there\n",
     }
 
-    expect read_file("boot.sh") == printing("sh", "echo '", "TITLE", "'")
+    expect read_file("boot.sh") == in_sh
 
-    write_file("boot.sh", printing("bash", "echo '", "TITLE", "'"))
-    expect run_command("replace --font models.flf TITLE Astro boot.sh")
+    expect replace_models("TITLE Astro", [("boot.sh", in_bash)])
       == CommandResult { stdout: "boot.sh:2:7: replaced \"TITLE\" with \"Astro\"\n" }
     expect read_file("boot.sh") == printing("bash", "echo '", "Astro", "'").replace("'__", `'\''__`)
   })
 }
 
 // Returns scripts whose first and last lines differ from the others outside the banner's quotes.
-fn uneven_scripts(rows: [Text]) -> List<(Text, Text)> {
+fn uneven_scripts(rows: [Text]) -> Texts {
   ragged = rows.map(row => copy row.trim_end())
   quote = "echo '{ragged[..rows.size - 1].join("\n")}\n{rows[rows.size - 1]}'\n"
   motd = framed("echo '", rows[..1], "' > motd") + framed("echo '", rows[1..], "' >> motd")
@@ -369,22 +387,21 @@ fn uneven_scripts(rows: [Text]) -> List<(Text, Text)> {
 
 test "a banner's first and last lines may differ outside its quotes" with scenarios {
   with_tool(() => {
-    write_file("models.flf", models_file())
-    for (name, text) in uneven_scripts(rows_of(models(), "ATLAS")[..5]) { write_file(name, text) }
-    files = "--font models.flf quote.sh motd.sh args.sh"
+    texts = uneven_scripts(rows_of(models(), "ATLAS")[..5])
+    write_files(texts)
     report = "quote.sh:2:1: ?\nmotd.sh:2:7: ?\nargs.sh:3:4: ?\n"
-    expect run_command("list {files}")
+    expect run_models("list", texts)
       == CommandResult { stdout: report.replace("?", `exact "ATLAS"`) }
-    expect run_command("replace ATLAS Vega {files}")
+    expect run_models("replace ATLAS Vega", texts)
       == CommandResult { stdout: report.replace("?", `replaced "ATLAS" with "Vega"`) }
-    for (name, text) in uneven_scripts(rows_of(models(), "Vega")) { expect read_file(name) == text }
-    expect run_command("list {files}")
+    expect_files(uneven_scripts(rows_of(models(), "Vega")))
+    expect run_models("list", texts)
       == CommandResult { stdout: report.replace("?", `exact "Vega"`) }
   })
 }
 
 // Returns scripts that print a banner through a variable, through a function and with cat.
-fn indirect_scripts(wording: Str, blank: Str = "") -> List<(Text, Text)> {
+fn indirect_scripts(wording: Str, blank: Str = "") -> Texts {
   rows = rows_of(models(), wording)
   said = framed("say '", rows, "{blank}'")
   [
@@ -396,42 +413,36 @@ fn indirect_scripts(wording: Str, blank: Str = "") -> List<(Text, Text)> {
 
 test "a banner whose printing isn't followed takes no new escape" with scenarios {
   with_tool(() => {
-    write_file("models.flf", models_file())
-    for (name, text) in indirect_scripts("TITLE") { write_file(name, text) }
-    result = run_command("replace --font models.flf TITLE Astro var.sh say.sh cat.sh")
+    result = replace_models("TITLE Astro", indirect_scripts("TITLE"))
     expect result.stdout.lines() == [
       `var.sh:3:1: can't replace "TITLE" with "Astro": its \ could be taken for code there`,
       `say.sh:3:6: can't replace "TITLE" with "Astro": its \ could be taken for code there`,
       `cat.sh:3:1: replaced "TITLE" with "Astro"`,
     ]
     expect result.exit_code == 1
-    for (name, text) in indirect_scripts("TITLE")[..2] { expect read_file(name) == text }
+    expect_files(indirect_scripts("TITLE")[..2])
   })
 }
 
 test "a backslash doesn't end a text whose printing isn't followed" with scenarios {
   with_tool(() => {
-    write_file("models.flf", models_file())
-    for (name, text) in indirect_scripts("TITLE") { write_file(name, text) }
-    expect run_command("replace --font models.flf TITLE VEGA var.sh say.sh") == CommandResult {
+    expect replace_models("TITLE VEGA", indirect_scripts("TITLE")[..2]) == CommandResult {
       stdout: `var.sh:3:1: replaced "TITLE" with "VEGA"`
         + "\n"
         + `say.sh:3:6: replaced "TITLE" with "VEGA"`
         + "\n",
     }
 
-    for (name, text) in indirect_scripts("VEGA", " ")[..2] { expect read_file(name) == text }
+    expect_files(indirect_scripts("VEGA", " ")[..2])
   })
 }
 
 test "a colored banner may grow, unless it's in a box" with scenarios {
   with_tool(() => {
-    write_file("models.flf", models_file())
     (left, right) = (`echo -e "${GREEN}`, `${RESET}"`)
     box = printing("bash", `echo -e "|${GREEN}`, "ATLAS", `${RESET}|"`, `\\\\`)
-    write_file("green.sh", printing("bash", left, "ATLAS", right, `\\\\`))
-    write_file("box.sh", box)
-    result = run_command("replace --font models.flf ATLAS MERCURY green.sh box.sh")
+    colored = printing("bash", left, "ATLAS", right, `\\\\`)
+    result = replace_models("ATLAS MERCURY", [("green.sh", colored), ("box.sh", box)])
     expect result.stdout.lines() == [
       `green.sh:2:18: replaced "ATLAS" with "MERCURY"`,
       `box.sh:2:19: can't replace "ATLAS" with "MERCURY": it needs 43 columns, and there are 33`,
@@ -444,11 +455,9 @@ test "a colored banner may grow, unless it's in a box" with scenarios {
 
 test "a batch file's row that becomes blank is written with a dot" with scenarios {
   with_tool(() => {
-    write_file("models.flf", models_file())
     before = "@echo off\n" + framed("echo ", rows_of(models(), "AVA")[..5])
     after = "@echo off\necho.\n" + framed("echo ", rows_of(models(), "vv")[1..5])
-    write_file("BOOT.BAT", before.replace("\n", "\r\n"))
-    expect run_command("replace --font models.flf AVA vv BOOT.BAT")
+    expect replace_models("AVA vv", [("BOOT.BAT", before.replace("\n", "\r\n"))])
       == CommandResult { stdout: "BOOT.BAT:2:6: replaced \"AVA\" with \"vv\"\n" }
     expect read_file("BOOT.BAT") == after.replace("\n", "\r\n")
   })
@@ -481,19 +490,21 @@ fn motd(wording: Str) -> Text {
 
 test "banners with captions, a logo or colored rows are read and replaced" with scenarios {
   with_tool(() => {
-    write_file("font.flf", models_file())
-    write_file("tag.sh", in_comment(captioned("ATLAS", [(4, 0, "v2.1")])))
-    write_file("side.sh", side("ATLAS"))
-    write_file("motd", motd("ATLAS"))
-    write_file("rainbow.sh", rainbow("ATLAS", ["RED", "YELLOW", "GREEN", "CYAN", "BLUE"]))
-    write_file("green.sh", green(for_echo_e("ATLAS")[..5]))
+    texts: Texts = [
+      ("tag.sh", in_comment(captioned("ATLAS", [(4, 0, "v2.1")]))),
+      ("side.sh", side("ATLAS")),
+      ("motd", motd("ATLAS")),
+      ("rainbow.sh", rainbow("ATLAS", ["RED", "YELLOW", "GREEN", "CYAN", "BLUE"])),
+      ("green.sh", green(for_echo_e("ATLAS")[..5])),
+    ]
+    write_files(texts)
     places = ["tag.sh:2:3", "side.sh:3:7", "motd:1:12", "rainbow.sh:2:19", "green.sh:2:1"]
     for (command, message) in [
       ("list", `exact "ATLAS"`),
       ("replace ATLAS Vega", `replaced "ATLAS" with "Vega"`),
       ("list", `exact "Vega"`),
     ] {
-      expect run_command("{command} --font font.flf tag.sh side.sh motd rainbow.sh green.sh")
+      expect run_models(command, texts)
         == CommandResult { stdout: places.map(place => "{place}: {message}\n").join("") }
     }
 
@@ -517,11 +528,12 @@ test "logos and captions take their columns off the room" with scenarios {
   with_tool(() => {
     long =
       in_comment(beside(screen_logo, captioned("ATLAS", [(3, 2, "Startup and recovery tools")])))
-    write_file("font.flf", models_file())
-    write_file("fits.sh", boxed("ATLAS", 53))
-    write_file("tight.sh", boxed("ATLAS", 52))
-    write_file("long.sh", long)
-    result = run_command("replace --font font.flf ATLAS MERCURY fits.sh tight.sh long.sh")
+    texts: Texts = [
+      ("fits.sh", boxed("ATLAS", 53)),
+      ("tight.sh", boxed("ATLAS", 52)),
+      ("long.sh", long),
+    ]
+    result = replace_models("ATLAS MERCURY", texts)
     expect result.stdout.lines() == [
       `fits.sh:3:3: replaced "ATLAS" with "MERCURY"`,
       `tight.sh:3:3: can't replace "ATLAS" with "MERCURY": it needs 43 columns, and there are 42`,
@@ -529,7 +541,7 @@ test "logos and captions take their columns off the room" with scenarios {
     ]
     expect result.exit_code == 1
     expect read_file("fits.sh") == boxed("MERCURY", 53)
-    expect read_file("tight.sh") == boxed("ATLAS", 52) and read_file("long.sh") == long
+    expect_files(texts[1..])
   })
 }
 
@@ -541,10 +553,8 @@ test "a row comes back above a line of text, but not beside a logo" with scenari
         + "true\n",
     )
     foot = "# Startup and recovery\ntrue\n"
-    write_file("font.flf", models_file())
-    write_file("logo.sh", logo)
-    write_file("under.sh", in_comment(captioned("ATLAS", [(4, 0, "v2.1")])[..5]) + foot)
-    result = run_command("replace --font font.flf ATLAS Vega logo.sh under.sh")
+    under = in_comment(captioned("ATLAS", [(4, 0, "v2.1")])[..5]) + foot
+    result = replace_models("ATLAS Vega", [("logo.sh", logo), ("under.sh", under)])
     expect result.stdout.lines() == [
       `logo.sh:2:14: can't replace "ATLAS" with "Vega": a new row would break the logo`,
       `under.sh:2:3: replaced "ATLAS" with "Vega"`,
@@ -552,7 +562,7 @@ test "a row comes back above a line of text, but not beside a logo" with scenari
     expect result.exit_code == 1 and read_file("logo.sh") == logo
     expect read_file("under.sh") == in_comment(captioned("Vega", [(4, 1, "v2.1")])) + foot
 
-    expect run_command("replace --font font.flf ATLAS VEGA logo.sh")
+    expect replace_models("ATLAS VEGA", [("logo.sh", logo)])
       == CommandResult { stdout: "logo.sh:2:14: replaced \"ATLAS\" with \"VEGA\"\n" }
     expect read_file("logo.sh") == new_logo
   })
@@ -600,7 +610,6 @@ fn tagged(wording: Str, word: Str) -> Text {
 
 test "--captions replaces the word beside the lettering too" with scenarios {
   with_tool(() => {
-    names = ["tag.sh", "box.sh", "side.sh", "motd"]
     [before, after] = arrays.map(["ATLAS", "VEGA"], word => {
       rule = "#".repeat(56) + "\n"
       box = captioned(word, [(4, 2, "{word} tools")]).map(row => row.pad_end(53))
@@ -608,21 +617,21 @@ test "--captions replaces the word beside the lettering too" with scenarios {
       logo: List<Text> = [
         ".-------.", "| ATLAS |", "|       |", "+-------+", " [=====]", "=========",
       ]
-      [
-        tagged(word, word),
-        "#!/bin/sh\n{rule}{framed("# ", box, "#")}{rule}",
-        "#!/bin/bash\n" + framed(`echo "`, welcome, `"`),
-        framed("", beside(logo, captioned(word, [(1, 2, "Welcome!")]))),
+      texts: Texts = [
+        ("tag.sh", tagged(word, word)),
+        ("box.sh", "#!/bin/sh\n{rule}{framed("# ", box, "#")}{rule}"),
+        ("side.sh", "#!/bin/bash\n" + framed(`echo "`, welcome, `"`)),
+        ("motd", framed("", beside(logo, captioned(word, [(1, 2, "Welcome!")])))),
       ]
+      texts
     })
 
-    write_file("font.flf", models_file())
-    for at, name in names { write_file(name, before[at]) }
+    write_files(before)
     for (words, message) in [
       ("ATLAS VEGA", `replaced "ATLAS" with "VEGA"`),
       ("--dry-run VEGA LYRA", `would replace "VEGA" with "LYRA"`),
     ] {
-      result = run_command("replace --font font.flf --captions {words} {names.join(" ")}")
+      result = run_models("replace --captions {words}", before)
       expect result.exit_code == 0
       expect result.stdout.lines() == [
         "tag.sh:2:3: {message}, and in 2 captions",
@@ -630,22 +639,22 @@ test "--captions replaces the word beside the lettering too" with scenarios {
         "side.sh:2:7: {message}, and in 1 caption",
         "motd:1:12: {message}",
       ]
-      for at in [0, 1, 3] { expect read_file(names[at]) == after[at] }
-      expect read_file("side.sh").map(text => shown(text)) == shown(after[2])
+      expect_files(after[..2] + after[3..])
+      expect read_file("side.sh").map(text => shown(text)) == shown(after[2].1)
     }
   })
 }
 
 test "captions change only on request, and only those that change are counted" with scenarios {
   with_tool(() => {
-    write_file("font.flf", models_file())
-    write_file("tag.sh", tagged("ATLAS", "ATLAS"))
+    texts: Texts = [("tag.sh", tagged("ATLAS", "ATLAS"))]
+    write_files(texts)
     for (option, from, to) in [
       ("--captions", "ATLAS", "ATLAS"),
       ("", "ATLAS", "VEGA"),
       ("--captions", "VEGA", "LYRA"),
     ] {
-      expect run_command("replace --font font.flf {option} {from} {to} tag.sh")
+      expect run_models("replace {option} {from} {to}", texts)
         == CommandResult { stdout: "tag.sh:2:3: replaced \"{from}\" with \"{to}\"\n" }
       expect read_file("tag.sh") == tagged(to, "ATLAS")
     }
@@ -684,13 +693,10 @@ test "a banner that isn't redrawn keeps its captions" with scenarios {
 test "a banner that's refused or held back doesn't count its captions" with scenarios {
   with_tool(() => {
     text = tagged("ATLAS", "ATLAS") + framed("# ", captioned("ATLAS", [(2, 32, "ATLAS")]))
-    write_file("font.flf", models_file())
-    write_file("two.sh", text)
-    expect run_command("replace --font font.flf --captions ATLAS MERCURY two.sh").stdout.lines()
-      == [
-        `two.sh:2:3: didn't replace "ATLAS" with "MERCURY": another banner in the file was refused`,
-        `two.sh:9:3: can't replace "ATLAS" with "MERCURY": it needs 43 columns, and there are 39`,
-      ]
+    expect replace_models("--captions ATLAS MERCURY", [("two.sh", text)]).stdout.lines() == [
+      `two.sh:2:3: didn't replace "ATLAS" with "MERCURY": another banner in the file was refused`,
+      `two.sh:9:3: can't replace "ATLAS" with "MERCURY": it needs 43 columns, and there are 39`,
+    ]
     expect read_file("two.sh") == text
   })
 }
@@ -715,14 +721,7 @@ test "case matters in a caption, even in a font of capitals" with scenarios {
   })
 }
 
-// Writes the font of model names and these files, and runs `replace` on them.
-fn replace_models(arguments: Str, texts: [(Text, Text)]) -> CommandResult {
-  write_file("font.flf", models_file())
-  for (name, text) in texts { write_file(name, text) }
-  run_command("replace --font font.flf {arguments} {texts.map(file => copy file.0).join(" ")}")
-}
-
-fn joining_files(rows: [Text]) -> List<(Text, Text)> {
+fn joining_files(rows: [Text]) -> Texts {
   recipe = rows.map(row => if row.is_empty() { "\t@#\n" } else { "\t@# {row}\n" }).join("")
   [
     ("a.py", "print(\"\"\"\n{rows.join("\n")}\n\"\"\")\n"),
@@ -741,8 +740,8 @@ test "a row's last backslash gets a blank where it would join the next line" wit
     }
 
     rows = bare("VEGA")[..5].map(row => if row.ends_with(`\`) { "{row} " } else { copy row })
-    for (name, text) in joining_files(rows + padded[5..]) { expect read_file(name) == text }
-    expect run_command("list --font font.flf a.py setup Makefile")
+    expect_files(joining_files(rows + padded[5..]))
+    expect run_models("list", joining_files(padded))
       == CommandResult { stdout: places.map(at => "{at}: exact \"VEGA\"\n").join("") }
   })
 }
@@ -750,7 +749,7 @@ test "a row's last backslash gets a blank where it would join the next line" wit
 test "a here-document that's opened in capitals needs no line of just its word" with scenarios {
   with_tool(() => {
     title = framed("", bare("TITLE"))
-    texts: List<(Text, Text)> = [
+    texts: Texts = [
       ("upper.php", "<?php\necho <<<EOT\n{title}EOT;\n"),
       ("lower.php", "<?php\necho <<<eot\n{title}eot;\n"),
       ("open.txt", "tee motd <<EOF\n{title}"),
@@ -763,7 +762,7 @@ test "a here-document that's opened in capitals needs no line of just its word" 
       "open.txt:2:1: {refusal}",
     ]
     expect result.exit_code == 1
-    for at in [0, 2] { expect read_file(texts[at].0) == texts[at].1 }
+    expect_files(texts[..1] + texts[2..])
     expect read_file("lower.php") == "<?php\necho <<<eot\n{framed("", bare("Vega"))}eot;\n"
   })
 }
@@ -771,7 +770,7 @@ test "a here-document that's opened in capitals needs no line of just its word" 
 test "a here-document takes no new code, however it's opened" with scenarios {
   with_tool(() => {
     title = framed("", bare("TITLE"))
-    texts: List<(Text, Text)> = [
+    texts: Texts = [
       ("functions", "tee motd << EOF\n{title}EOF\necho done\n"),
       ("setup", "cat > motd <<eof\n{title}eof\n"),
       ("a.pl", "print <<\"EOF\";\n{title}EOF\n"),
@@ -788,7 +787,7 @@ test "a here-document takes no new code, however it's opened" with scenarios {
       `notes.txt:2:1: replaced "TITLE" with "Vega"`,
     ]
     expect result.exit_code == 1
-    for (name, text) in texts[..4] { expect read_file(name) == text }
+    expect_files(texts[..4])
   })
 }
 
@@ -801,7 +800,7 @@ test "a line next to a logo gets strokes only if it looks like the logo" with sc
   with_tool(() => {
     [rows, new_rows] =
       arrays.map(["ATLAS", "Vega"], word => starred([1, 2, 3, 2, 1], 6, bare(word)))
-    texts: List<(Text, Text)> = [
+    texts: Texts = [
       ("end.pl", "print <<'EOF';\n{framed("", rows)}EOF\n"),
       ("half.sh", "#!/bin/bash\n" + framed("echo '", rows + ["OK**"], "'")),
       ("most.sh", "#!/bin/bash\n" + framed("echo '", rows + ["**+*"], "'")),
@@ -814,7 +813,7 @@ test "a line next to a logo gets strokes only if it looks like the logo" with sc
       `most.sh:2:13: replaced "ATLAS" with "Vega"`,
     ]
     expect result.exit_code == 1
-    for (name, text) in texts[..2] { expect read_file(name) == text }
+    expect_files(texts[..2])
     expect read_file("most.sh")
       == "#!/bin/bash\n" + framed("echo '", new_rows + ["**+*  {bare("Vega")[5]}"], "'")
 
@@ -851,7 +850,7 @@ test "a YAML block keeps its indent" with scenarios {
   with_tool(() => {
     [before, after] = arrays.map(["VEGA", "ATLAS"], word => {
       rows = copy bare(word)[..5]
-      texts: List<(Text, Text)> = [
+      texts: Texts = [
         ("a.yml", "motd: |\n{framed("  ", rows)}x: 1\n"),
         ("cloud.yaml", "write_files:\n  - content: |-\n\n{framed("      ", rows)}    path: motd\n"),
         ("lower.yml", "motd: |\n  Welcome to\n\n{framed("  ", rows)}x: 1\n"),
@@ -869,7 +868,7 @@ test "a YAML block keeps its indent" with scenarios {
       `comment.yml:1:3: replaced "VEGA" with "ATLAS"`,
     ]
     expect result.exit_code == 1
-    for (name, text) in before[..2] + after[2..] { expect read_file(name) == text }
+    expect_files(before[..2] + after[2..])
   })
 }
 
@@ -884,7 +883,7 @@ test "a banner has to fit as its format prints it" with scenarios {
       formatted = ["| %-43s |", "| %-34s |", "%-34s"].map(
         format => "#!/bin/sh\n" + framed("printf '{format}\\n' '", bare(word), "'")
       )
-      texts: List<(Text, Text)> = [
+      texts: Texts = [
         ("near.sh", indented_by_printf(37, word)),
         ("far.sh", indented_by_printf(38, word)),
         ("roomy.sh", formatted[0]),

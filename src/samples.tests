@@ -108,6 +108,8 @@ pub fn framed(left: Str, rows: [Text], right: Str = "") -> Text {
   rows.map(row => "{left}{row}{right}".trim_end() + "\n").join("")
 }
 
+pub fn in_comment(rows: [Text]) -> Text { "#!/bin/sh\n" + framed("# ", rows) }
+
 // Returns a banner in the outline font, as a comment.
 pub fn commented(wording: Str) -> Text { framed("# ", rows_of(outline(), wording)) }
 

@@ -1,5 +1,4 @@
-import arrays
-import ./samples { font_of, framed, models, rows_of }
+import ./samples { both, font_of, framed, models, rows_of }
 import ./trials { bare, beside, captioned, replaced, reworded, screen_logo }
 
 // Returns a file where the form's ROWS are these, each after the left mark.
@@ -19,7 +18,7 @@ test "a last backslash gets a blank in strings, makefiles and Tcl" {
     ("a.sh", "cat >b <<'X'\ncat <<EOF\nROWS\nEOF\nX", ""),
   )
   ending = each("\n", "\r\n")
-  [before, after] = arrays.map(
+  [before, after] = both(
     [rows_of(models(), "ATLAS"), with_blanks("VEGA")],
     rows => file(form, left, rows).replace("\n", ending),
   )
@@ -39,7 +38,7 @@ test "it gets none elsewhere" {
 test "a mark or a caption that continued its line still does" {
   right = each("", `' \`)
   [before, after] =
-    arrays.map(["ATLAS", "TITLE"], word => framed("# '", captioned(word, [(2, 2, `a \`)]), right))
+    both(["ATLAS", "TITLE"], word => framed("# '", captioned(word, [(2, 2, `a \`)]), right))
   expect replaced(before, "ATLAS", "TITLE", "Makefile") == after
 }
 

@@ -1,5 +1,4 @@
-import arrays
-import ./samples { framed }
+import ./samples { both, framed }
 import ./trials { bare, captioned, double_quoted, has_exact, listed, replaced, shown }
 
 test "captions stay on their rows, and move as far as the right edge does" {
@@ -34,7 +33,7 @@ test "lettering with a caption keeps its left edge, even if it was centered" {
 
 test "a row that comes back has no caption, and the marks stay first and last" {
   captions = [(1, 2, "top"), (4, 2, "end")]
-  [before, after] = arrays.map(
+  [before, after] = both(
     [captioned("vv", captions)[1..5], captioned("Vega", captions)[..]],
     rows => "#!/bin/bash\necho '{rows.join("\n")}' >motd\n",
   )
@@ -55,10 +54,8 @@ test "captions take their columns off the room, and a border stays" {
 }
 
 test "so does a border that a caption puts out of line" {
-  [before, after] = arrays.map(
-    ["ATLAS", "Vega"],
-    word => boxed("#", word, [(2, 2, "1234")], 40).replace("1234", "注意"),
-  )
+  [before, after] =
+    both(["ATLAS", "Vega"], word => boxed("#", word, [(2, 2, "1234")], 40).replace("1234", "注意"))
   expect replaced(before, "ATLAS", "Vega") == after
 }
 
@@ -84,7 +81,7 @@ test "the same words on every row are captions, unless they can be a border" {
 test "a caption keeps its variables, commands and escapes" {
   caption = each("on $HOST", `\$5 \"off\"`, `$(date "+%d") UTC`, "`uname -r`")
   (head, left, right, foot) = each(("", `echo "`, `"`, ""), ("cat <<-E\n", "\t", "", "\tE\n"))
-  [before, after] = arrays.map(["ATLAS", "Vega"], word => {
+  [before, after] = both(["ATLAS", "Vega"], word => {
     rows = double_quoted(captioned(word, [(2, 2, "?")]))
     "#!/bin/bash\n{head}{framed(left, rows, right).replace("?", caption)}{foot}"
   })
@@ -135,7 +132,7 @@ test "a blank row may have a caption, if that's clear of the lettering's columns
   (row, old_word, new_word) = each((5, "ATLAS", "Vega"), (0, "ego", "Vega"))
   (opening, between, closing) =
     each(("# ", "\n# ", ""), ("echo '", "\n", "'"), ("echo '", "'\necho '", "'; :"))
-  [before, after] = arrays.map(
+  [before, after] = both(
     [old_word, new_word],
     word => "#!/bin/bash\n{opening}{captioned(word, [(row, 2, "v2.1")]).join(between)}{closing}\n",
   )
@@ -160,7 +157,7 @@ test "whichever stroke is touched up, lettering reads as it would without its ca
     captioned("Vega", [(0, -12, "Startup and recovery tools"), (2, 1, "v2.1"), (5, -4, "(c) Ann")])
   for column, stroke in bare("Vega")[row].char_list() {
     if stroke == ' ' { continue }
-    [alone, with_captions] = arrays.map([bare("Vega"), beside], rows => {
+    [alone, with_captions] = both([bare("Vega"), beside], rows => {
       var touched = copy rows
       touched[row] = "{rows[row][..column]}x{rows[row][column + 1..]}"
       listed(framed("# ", touched))

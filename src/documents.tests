@@ -1,5 +1,4 @@
-import arrays
-import ./samples { font_of, framed }
+import ./samples { both, font_of, framed }
 import ./script { Script }
 import ./trials { captioned, replaced, reworded }
 
@@ -31,7 +30,7 @@ test "in a shell script, only those in text that it passes on count" {
 }
 
 test "a caption may begin as the end word does" {
-  [before, after] = arrays.map(
+  [before, after] = both(
     ["TITLE", "ILL"],
     word => "a <<'E'\n{framed("", captioned(word, [(2, 2, "E"), (5, 2, "Edition 2")]))}E\n",
   )

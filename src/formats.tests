@@ -1,5 +1,4 @@
-import arrays
-import ./samples { framed }
+import ./samples { both, framed }
 import ./script { Script }
 import ./trials { bare, captioned, replaced }
 
@@ -20,7 +19,7 @@ test "a row's indent, marks and caption take some of its conversion's width" {
 }
 
 test "closing quotes that are lined up give up their blank for the last column" {
-  [before, after] = arrays.map(
+  [before, after] = both(
     [("ATLAS", 34), ("MERCURY", 43)],
     ((word, width)) => file(boxed, bare(word).map(row => row.pad_end(width))),
   )
@@ -30,8 +29,7 @@ test "closing quotes that are lined up give up their blank for the last column" 
 test "variables, colors and the next line are no side, and a variable is no width" {
   format =
     each(`%-34s ${RESET}\e[0m\n`, `%-34s\n|`, `%-${W}s|\n`, `%.${W}s\n`, `%9999999999s\n`, "$F")
-  [before, after] =
-    arrays.map(["TITLE", "MERCURY"], word => file("printf \"{format}\" '", bare(word)))
+  [before, after] = both(["TITLE", "MERCURY"], word => file("printf \"{format}\" '", bare(word)))
   expect replaced(before, "TITLE", "MERCURY") == after
 }
 
@@ -42,10 +40,8 @@ test "a printf inside another command is laid out by itself" {
 
 test "one argument may hold all the rows, and a line feed may be in a variable" {
   (opening, between) = each((`'%-34s|\n' '`, "\n"), (`"%s$NL" '`, "' \\\n  '"))
-  [before, after] = arrays.map(
-    ["TITLE", "MERCURY"],
-    word => "#!/bin/bash\nprintf {opening}{bare(word).join(between)}'\n",
-  )
+  [before, after] =
+    both(["TITLE", "MERCURY"], word => "#!/bin/bash\nprintf {opening}{bare(word).join(between)}'\n")
   expect replaced(before, "TITLE", "MERCURY") == after
 }
 
@@ -56,7 +52,7 @@ test "a row that comes back has to fit too" {
 }
 
 test "a border that's printed off the screen is refused, unless the screen is the old banner's" {
-  [before, after] = arrays.map(
+  [before, after] = both(
     ["TITLE", "MERCURY"],
     word => file(`printf '%40s%s\n' '' '# `, bare(word).map(row => row.pad_end(44)), "#'"),
   )

@@ -1,5 +1,4 @@
-import arrays
-import ./samples { framed }
+import ./samples { all_three, both, framed }
 import ./trials { bare, beside, captioned, has_exact, listed, replaced, screen_logo }
 
 // Its left side is the same on all the rows of capitals, and only its foot is foreign or closes its
@@ -32,7 +31,7 @@ test "a logo stays where it is, with or without captions" {
 
 test "so it does in a box, whose room it takes" {
   side = each("#", "|", "║")
-  [before, after] = arrays.map(
+  [before, after] = both(
     ["ATLAS", "Vega"],
     word => framed("{side}  ", beside(screen_logo, bare(word)).map(row => row.pad_end(54)), side),
   )
@@ -47,7 +46,7 @@ test "its first and last pieces may share their lines with a shell's quotes" {
     (`printf '%s\n' '`, "' \\\n  '", "' >motd"),
     ("cat <<-'E'\n\t", "\n\t", "\n\tE"),
   )
-  [before, after] = arrays.map(["rose", "Vega"], word => {
+  [before, after] = both(["rose", "Vega"], word => {
     quote = if opening.has('<') { "'" } else { `'\''` }
     rows = beside(screen_logo, bare(word)).map(row => row.replace("'", quote))
     "#!/bin/bash\n{opening}{rows.join(between)}{closing}\n"
@@ -68,10 +67,8 @@ test "no line is added beside a logo, and no other line is taken for a piece of 
     ("a = r'''\n", "", "'''\n"),
     ("cat <<'E'\n", "", "E"),
   )
-  [before, after] = arrays.map(
-    ["VEGA", "AVA"],
-    word => head + framed(left, beside(screen_logo, bare(word))[..5]) + foot,
-  )
+  [before, after] =
+    both(["VEGA", "AVA"], word => head + framed(left, beside(screen_logo, bare(word))[..5]) + foot)
   expect replaced(before, "VEGA", "Vega") == "a new row would break the logo"
   expect replaced(before, "VEGA", "AVA")
     == if head.has('=') { after.replace("\\\n", "\\ \n") } else { after }
@@ -95,7 +92,7 @@ test "a neighboring line takes strokes just if it's mostly made as the logo is" 
   logo: List<Text> = if is_above { [neighbor] + own + [""] } else { [Text("")] + own + [neighbor] }
   taller = if is_above { "Vera" } else { "gear" }
   [before, level, after] =
-    arrays.map(["nova", "rose", taller], word => framed("# ", beside(logo, bare(word))))
+    all_three(["nova", "rose", taller], word => framed("# ", beside(logo, bare(word))))
 
   alike = signs.count(sign => sign is :star | :plus)
   unlike = signs.count(sign => sign is :letter | :stroke)
@@ -112,7 +109,7 @@ test "a #! line takes none, whatever the logo is made of" {
 
 test "a short line under indented lettering is no logo" {
   [before, after] =
-    arrays.map([bare("ATLAS")[..5], bare("Vega")[..]], rows => framed("#      ", rows) + "# hi\n")
+    both([bare("ATLAS")[..5], bare("Vega")[..]], rows => framed("#      ", rows) + "# hi\n")
   expect replaced(before, "ATLAS", "Vega") == after
 }
 

@@ -1,4 +1,4 @@
-import arrays
+import ./samples { both }
 import ./trials { bare, captioned, double_quoted, has_exact, listed, replaced, shown }
 
 // Returns a script with a line for each row. A row's colors go on each side of ROW.
@@ -25,7 +25,7 @@ test "an added line begins as the one above it does, and ends as they all do" {
 test "the first and last lines' colors stay first and last, and captions on their rows" {
   (opening, closing) =
     each((`echo "`, `"`), (`B="`, `"; echo "$B"`), ("cat <<E\n", "\nE"), ("cat <<-E\n\t", "\nE"))
-  [before, after] = arrays.map([("ro", 1, 5), ("Ig", 0, 6)], ((word, first, end)) => {
+  [before, after] = both([("ro", 1, 5), ("Ig", 0, 6)], ((word, first, end)) => {
     rows = double_quoted(captioned(word, [(1, 2, "v$V"), (4, 2, "on $HOST")])[first..end])
     between = if opening.has('\t') { "\n\t" } else { "\n" }
     "#!/bin/bash\n{opening}$\{GREEN}{rows.join(between)}$RESET{closing}\n"
@@ -62,7 +62,7 @@ test "blanks and then a variable are a row if the variable is known for a color"
 }
 
 test "an indented blank row may have a color of its own, as the others do" {
-  [before, after] = arrays.map(
+  [before, after] = both(
     ["ATLAS", "Vega"],
     word => painted(bare(word).map(row => row.pad_end(40)), named("A B C D E F", `  ${?}ROW${?}`)),
   )
@@ -77,7 +77,7 @@ test "new strokes go between a blank row's colors, even if those stand side by s
 
 test "colors that all the lines have are marks, so a line without them is no row" {
   captions: List<(Int, Int, Str)> = if each(false, true) { [(4, 2, "v$V")] } else { [] }
-  [before, after] = arrays.map([("ATLAS", 5), ("Vega", 6)], ((word, count)) => {
+  [before, after] = both([("ATLAS", 5), ("Vega", 6)], ((word, count)) => {
     painted(captioned(word, captions), List.filled(count, Text(`${G}ROW${X}`))) + "echo \"\"\n"
   })
 
@@ -87,18 +87,15 @@ test "colors that all the lines have are marks, so a line without them is no row
 test "a caption keeps the variables and the colors that are its own" {
   caption =
     each("Recovery $VERSION", `v${A}.${B}`, `${DIM}v2${RESET}`, `on \e[1mtty\e[0m`, "$A at $B")
-  [before, after] = arrays.map(
-    [("ATLAS", "A B C D E"), ("Vega", "A B C D D E")],
-    ((word, names)) => {
-      painted(captioned(word, [(4, 2, caption)]), named(names, `${C?}ROW`))
-    },
-  )
+  [before, after] = both([("ATLAS", "A B C D E"), ("Vega", "A B C D D E")], ((word, names)) => {
+    painted(captioned(word, [(4, 2, caption)]), named(names, `${C?}ROW`))
+  })
 
   expect shown(replaced(before, "ATLAS", "Vega")) == shown(after)
 }
 
 test "a variable that stands alone is taken for a color, and keeps its distance" {
-  [before, after] = arrays.map(
+  [before, after] = both(
     ["ATLAS", "MERCURY"],
     word => painted(captioned(word, [(2, 2, "$VERSION")]), List.filled(5, Text("ROW"))),
   )
@@ -107,7 +104,7 @@ test "a variable that stands alone is taken for a color, and keeps its distance"
 
 test "a border stays where it's printed, whichever side of it the colors are" {
   form = each(`${?}# ROW #$NC`, `# ${?}ROW$NC #`)
-  [before, after] = arrays.map(
+  [before, after] = both(
     [("ATLAS", "A BBB C DD E"), ("Vega", "A BBB C DD DD E")],
     ((word, names)) => painted(bare(word).map(row => row.pad_end(40)), named(names, form)),
   )
@@ -116,7 +113,7 @@ test "a border stays where it's printed, whichever side of it the colors are" {
 }
 
 test "colors count toward the screen's width as they're written" {
-  [fits, too_wide] = arrays.map(
+  [fits, too_wide] = both(
     [27, 28],
     size => painted(
       bare("ATLAS").map(row => row.pad_end(33)),
@@ -146,7 +143,7 @@ test "a stroke may not run on from a row's own color" {
 }
 
 test "the tabs that a shell takes off don't make a color's line a row" {
-  [before, after] = arrays.map([bare("ATLAS")[..5], bare("Vega")[..]], rows => {
+  [before, after] = both([bare("ATLAS")[..5], bare("Vega")[..]], rows => {
     "#!/bin/bash\ncat <<-E\n\t{double_quoted(rows).join("\n\t")}\n\t$NC\n\tE\n"
   })
 

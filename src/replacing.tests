@@ -1,6 +1,5 @@
-import arrays
 import ./font { Font }
-import ./samples { commented, framed, hashes, outline, rows_of }
+import ./samples { all_three, both, commented, framed, hashes, outline, rows_of }
 
 // Returns the verdicts, and the text to save.
 fn planned(
@@ -225,7 +224,7 @@ test "a row that comes back doesn't go into other empty quotes" {
     (`a --title '' \`, "  '", `' \`, "  --end ''"),
   )
   lettering = gappy_font()
-  [upper, lower, whole] = arrays.map(["cc", "aa", "dd"], wording => {
+  [upper, lower, whole] = all_three(["cc", "aa", "dd"], wording => {
     rows = rows_of(lettering, wording).filter(row => not row.is_blank())
     "#!/bin/bash\n{above}\n{framed(left, rows, right)}{below}\n"
   })
@@ -244,7 +243,7 @@ test "a row doesn't come back if each line sets a variable of its own" {
 
 test "a row that comes back between two lines gets the first one's colors, in the same quotes" {
   lettering = samples.font_of(0, [('a', "._/ @/_) @    "), ('b', "__/ @ _) @(/_ ")])
-  [before, after] = arrays.map(["aa", "bb"], wording => {
+  [before, after] = both(["aa", "bb"], wording => {
     rows = rows_of(lettering, wording).filter(row => not row.is_blank())
     script_of(rows, `printf '%s\n' "${A}ROW$X" \`, `"${A}ROW" \`, `"${B}ROW$Y"`)
   })

@@ -1,6 +1,5 @@
-import arrays
 import ./font
-import ./samples { font_of, framed, models_file, rows_of }
+import ./samples { both, font_of, framed, models_file, rows_of }
 import ./trials { captioned, listed, reworded }
 
 type Piece = word | small | digit | space | dash | accent
@@ -20,7 +19,7 @@ test "a new word is refused just if its caption would no longer be read as one" 
   caption =
     each("", "(", "[", `${B}`, "x ") + "TITLE" + each("", ")", "-2", "$X", "$X.", " a", "_TITLE")
   (left, right) = each(("# ", ""), (`echo "`, `"`))
-  [before, after] = arrays.map(["TITLE", "V"], word => {
+  [before, after] = both(["TITLE", "V"], word => {
     "#!/bin/bash\n" + framed(left, captioned(word, [(2, 2, caption.replace("TITLE", word))]), right)
   })
 
@@ -33,7 +32,7 @@ test "captions begin where they would without the option, and closing marks foll
   (left, right) = each(("", ""), ("\t// ", ""), ("/* ", " */"), ("echo '", "' >>motd"))
   head = if left.is_empty() or left.has('/') { "" } else { "#!/bin/bash\n" }
   new_word = each("MERCURY", "I", "Vega")
-  [before, after] = arrays.map(["ATLAS", new_word], word => {
+  [before, after] = both(["ATLAS", new_word], word => {
     rows = captioned(word, [(0, 4, word), (2, 2, "x {word},{word}"), (5, 1, "{word} 2")])
     head + framed(left, rows, right)
   })
@@ -59,7 +58,7 @@ test "closing quotes that are lined up stay so" {
 }
 
 test "a caption keeps its tabs and its last blanks, and a tab keeps its width" {
-  [before, after] = arrays.map(
+  [before, after] = both(
     [("ATLAS", 0), ("Vega", 1)],
     ((word, gap)) => framed("# ", captioned(word, [(4, gap, "a\t{word}!")])).replace("!", " \t"),
   )
@@ -71,7 +70,7 @@ test "a caption keeps its tabs and its last blanks, and a tab keeps its width" {
 test "the new word has the banner's encoding" {
   shape = ` _ @|.|@| |@| |@|_|@   `
   lettering = font.parse(models_file([('Ä', shape)])) catch _ { panic("it's well formed") }
-  [before, after] = arrays.map(["ATLAS", "ÄRA"], word => {
+  [before, after] = both(["ATLAS", "ÄRA"], word => {
     var rows = rows_of(lettering, word)
     rows[2] += "  © {word} ©"
     framed("# ", rows).chars.map(sign => u8(Int(sign)))

@@ -113,6 +113,15 @@ pub fn in_comment(rows: [Text]) -> Text { "#!/bin/sh\n" + framed("# ", rows) }
 // Returns a banner in the outline font, as a comment.
 pub fn commented(wording: Str) -> Text { framed("# ", rows_of(outline(), wording)) }
 
+// Makes two samples in the same way, such as a file before and after a replacement.
+pub fn both<T, R>(choices: [T; 2], make: fn(T) -> R) -> [R; 2] {
+  [make(choices[0]), make(choices[1])]
+}
+
+pub fn all_three<T, R>(choices: [T; 3], make: fn(T) -> R) -> [R; 3] {
+  [make(choices[0]), make(choices[1]), make(choices[2])]
+}
+
 // Returns the wordings in the order in which they're to be shown. It's the tests' own model.
 pub fn in_shown_order(wordings: [Text]) -> List<Text> {
   wordings.sorted_by(wording => {

@@ -1,5 +1,6 @@
+import ./samples { both }
+
 // Returns what's in force at the end of a script's last line.
-import arrays
 
 fn final_quoting(text: Str) -> Quoting? {
   var scanner = Scanner(is_shell: true), last: Quoting? = none
@@ -172,7 +173,7 @@ test "quotes that are never closed don't pile up" {
 test "whatever is repeated, the scanner stops growing" {
   start = each("", "printf \"", "a <<", "a \"$(")
   piece = each("a", "%s", "$(", "\"$(", `${`, "((", " <<E", ";case a in ") + each("", "\n", "\\\n")
-  [shorter, longer] = arrays.map([5000, 5002], count => {
+  [shorter, longer] = both([5000, 5002], count => {
     var scanner = scanner_after("{start}{piece.repeat(count)}$(")
     scanner.depth = 0
     for edit outer in scanner.suspended { outer.depth = 0 }

@@ -1,8 +1,7 @@
 // What `replace --captions` does.
-import arrays
 import server/scenarios { CommandResult, read_file, run_command, write_file }
 import ../main { Texts, expect_files, replace_models, run_models, with_tool, write_files }
-import ../samples { framed, in_comment, outline, rows_of }
+import ../samples { all_three, both, framed, in_comment, outline, rows_of }
 import ../trials { beside, captioned, double_quoted, shown }
 
 fn tagged(wording: Str, word: Str) -> Text {
@@ -13,7 +12,7 @@ fn tagged(wording: Str, word: Str) -> Text {
 
 test "--captions replaces the word beside the lettering too" with scenarios {
   with_tool(() => {
-    [before, after] = arrays.map(["ATLAS", "VEGA"], word => {
+    [before, after] = both(["ATLAS", "VEGA"], word => {
       rule = "#".repeat(56) + "\n"
       box = captioned(word, [(4, 2, "{word} tools")]).map(row => row.pad_end(53))
       welcome = double_quoted(captioned(word, [(2, 2, "Welcome to {word}")]))
@@ -66,7 +65,7 @@ test "captions change only on request, and only those that change are counted" w
 
 test "case matters in a caption, even in a font of capitals" with scenarios {
   with_tool(() => {
-    [before, after] = arrays.map(["Atlas", "Vega"], word => {
+    [before, after] = both(["Atlas", "Vega"], word => {
       var rows = rows_of(outline(), word)
       rows[1] += "  {word} Recovery"
       rows[2] += "  ATLAS tools"
@@ -86,7 +85,7 @@ test "case matters in a caption, even in a font of capitals" with scenarios {
 
 test "a banner that isn't redrawn keeps its captions" with scenarios {
   with_tool(() => {
-    [thirty, new_thirty, rescue] = arrays.map(
+    [thirty, new_thirty, rescue] = all_three(
       [("ATLAS 30", "ATLAS"), ("VEGA 30", "VEGA"), ("RESCUE", "ATLAS")],
       ((wording, word)) => {
         var rows = rows_of(outline(), wording)

@@ -1,8 +1,7 @@
 // Replacing banners in other languages' files, and in text that a shell script passes on.
-import arrays
 import server/scenarios { CommandResult, read_file }
 import ../main { Texts, expect_files, replace_models, run_models, with_tool, write_files }
-import ../samples { framed, models, rows_of }
+import ../samples { both, framed, models, rows_of }
 import ../trials { bare }
 
 test "a here-document takes no new code, however it's opened" with scenarios {
@@ -87,7 +86,7 @@ test "a batch file's row that becomes blank is written with a dot" with scenario
 
 test "a YAML block keeps its indent" with scenarios {
   with_tool(() => {
-    [before, after] = arrays.map(["VEGA", "ATLAS"], word => {
+    [before, after] = both(["VEGA", "ATLAS"], word => {
       rows = copy bare(word)[..5]
       texts: Texts = [
         ("a.yml", "motd: |\n{framed("  ", rows)}x: 1\n"),

@@ -1,9 +1,8 @@
 // Banners that have captions, a logo or colors beside them.
-import arrays
 import server/scenarios { CommandResult, read_file, run_command, write_file }
 import ../font
 import ../main { Texts, expect_files, replace_models, run_models, with_tool, write_files }
-import ../samples { framed, in_comment, models, models_file, rows_of }
+import ../samples { both, framed, in_comment, models, models_file, rows_of }
 import ../trials { bare, beside, captioned, double_quoted, screen_logo, shown }
 
 // Returns the rows as they're written for echo -e, with their blanks.
@@ -68,7 +67,7 @@ test "lettering that's in doubt by itself is so beside a logo or a caption" with
       ('3', ` _____ @|___ / @  |_ \ @ ___) |@|____/ @       `),
     ])
     lettering = font.parse(file) catch _ { panic("it's well formed") }
-    [thirty, new_thirty] = arrays.map(["ATLAS 30", "VEGA 30"], wording => {
+    [thirty, new_thirty] = both(["ATLAS 30", "VEGA 30"], wording => {
       var rows = rows_of(lettering, wording)
       rows[4] += " v2.1"
       in_comment(rows)
@@ -122,7 +121,7 @@ test "logos and captions take their columns off the room" with scenarios {
 
 test "a row comes back above a line of text, but not beside a logo" with scenarios {
   with_tool(() => {
-    [logo, new_logo] = arrays.map(
+    [logo, new_logo] = both(
       ["ATLAS", "VEGA"],
       word => in_comment(beside(screen_logo, bare(word)[..5] + ["Startup and recovery"]))
         + "true\n",
@@ -150,8 +149,7 @@ fn starred(counts: [Size], margin: Size, rows: [Text]) -> List<Text> {
 
 test "a line next to a logo gets strokes only if it looks like the logo" with scenarios {
   with_tool(() => {
-    [rows, new_rows] =
-      arrays.map(["ATLAS", "Vega"], word => starred([1, 2, 3, 2, 1], 6, bare(word)))
+    [rows, new_rows] = both(["ATLAS", "Vega"], word => starred([1, 2, 3, 2, 1], 6, bare(word)))
     texts: Texts = [
       ("end.pl", "print <<'EOF';\n{framed("", rows)}EOF\n"),
       ("half.sh", "#!/bin/bash\n" + framed("echo '", rows + ["OK**"], "'")),

@@ -1,8 +1,7 @@
 // Replacing banners that a shell script prints.
-import arrays
 import server/scenarios { CommandResult, read_file }
 import ../main { Texts, expect_files, replace_models, run_models, with_tool, write_files }
-import ../samples { framed, models, rows_of }
+import ../samples { both, framed, models, rows_of }
 import ../trials { bare, double_quoted, shown }
 
 // Returns a script that prints a banner in the font of model names, a row at a time.
@@ -46,7 +45,7 @@ test "doubled backslashes are read as printf and echo -e print them" with scenar
 
 test "plain echo takes two backslashes in a row only under bash" with scenarios {
   with_tool(() => {
-    [in_sh, in_bash] = arrays.map(["sh", "bash"], shell => printing(shell, "echo '", "TITLE", "'"))
+    [in_sh, in_bash] = both(["sh", "bash"], shell => printing(shell, "echo '", "TITLE", "'"))
     expect replace_models("TITLE Astro", [("boot.sh", in_sh)]) == CommandResult {
       exit_code: 1,
       stdout: `boot.sh:2:7: can't replace "TITLE" with "Astro": `
@@ -126,7 +125,7 @@ test "a backslash doesn't end a text whose printing isn't followed" with scenari
 
 test "a message under a banner isn't its blank row" with scenarios {
   with_tool(() => {
-    [note, new_note] = arrays.map([bare("ATLAS")[..5], bare("Vega")[..]], rows => {
+    [note, new_note] = both([bare("ATLAS")[..5], bare("Vega")[..]], rows => {
       echoes = framed(`echo "`, double_quoted(rows) + ["  $NOTE"], `"`)
       "#!/bin/bash\nNOTE=\"Press F1\"\n{echoes}"
     })
@@ -175,7 +174,7 @@ fn indented_by_printf(indent: Size, wording: Str) -> Text {
 
 test "a banner has to fit as its format prints it" with scenarios {
   with_tool(() => {
-    [before, after] = arrays.map(["ATLAS", "MERCURY"], word => {
+    [before, after] = both(["ATLAS", "MERCURY"], word => {
       formatted = ["| %-43s |", "| %-34s |", "%-34s"].map(
         format => "#!/bin/sh\n" + framed("printf '{format}\\n' '", bare(word), "'")
       )
